@@ -9,8 +9,12 @@
 .sign-in-again[open] { display: grid; gap: 1rem }
 .sign-in-again > .row { order: -1 }
 .sign-in-again::backdrop { background: var(--background) }
-fieldset[name=code] { display: contents }
+.emblem { width: 2.5rem; height: 2.5rem; color: var(--primary-text) }
 
 .entrance { padding-block-start: 12vh }
 .signed-in-as { flex-wrap: nowrap; --gap: 0.6rem }
 .signed-in-as a { display: grid; flex: 1; min-width: 0; color: inherit; text-decoration: none; line-height: 1.25 }
+
+.short-form { max-width: 28rem }
+.choices { display: grid; gap: 0.6rem }
+.choices small { display: block; color: var(--muted-foreground); font-weight: 400 }

@@ -25,7 +25,7 @@ pub view Entrance(children: view()) in Layout {
 
 // Goes around the screens that need an account.
 pub view Shell(children: view()) in Layout {
-  live name = await Server.account.my_name()
+  live me = await Server.account.me()
 
   task live { await Server.follow_changes() }
 
@@ -34,10 +34,15 @@ pub view Shell(children: view()) in Layout {
       <a class="brand" href="/"><Icon name={icons.shield_check}/>"Vendor Checks"</a>
       <nav>
         <a href="/" aria-current={current("")}><Icon name={icons.factory}/>"Suppliers"</a>
+        if @me.role is :admin {
+          <a href="/people" aria-current={current("people")}><Icon name={icons.users}/>"People"</a>
+        }
       </nav>
       <div class="row signed-in-as">
-        <Avatar name={@name}/>
-        <a href="/account" aria-label="Your account">{@name}</a>
+        <Avatar name={@me.name}/>
+        <a href="/account" aria-label="Your account">
+          {@me.name} <small class="muted">{@me.role.title}</small>
+        </a>
         <button
           class="ghost icon"
           aria-label="Sign out"
