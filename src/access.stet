@@ -1,7 +1,47 @@
 // Who may see and do what. Queries and mutations get their rows from these functions, and don't
-// test the user themselves.
+// test the user's role themselves.
+import calls
 import server/backend { User }
-import ./state { State, Supplier }
+import server/private_rows
+import ./roles { Role }
+import ./state { Account, State, Supplier }
+
+pub table Action | refusal: Str {
+  enter          | "Only a clerk can enter suppliers, contacts and requests."
+  call           | "Only a clerk can record a confirming call."
+  decide         | "Only a controller can decide on a change."
+  retire         | "Only a clerk or a controller can retire a contact."
+  comment        | "Only a clerk or a controller can write a note."
+}
+
+pub table may(role: Role, action: Action) -> Bool {
+  :clerk                | :enter or :call     => true
+  :controller           | :decide             => true
+  :clerk or :controller | :retire or :comment => true
+  _                     | _                   => false
+}
+
+pub fn allowed(user: User) -> List<Action> {
+  Action.all.filter(action => may(roles.with_rank(user.role), action))
+}
+
+pub fn permit(tx: backend.Tx, action: Action) {
+  if not may(roles.with_rank(tx.role), action) { fail calls.forbidden(action.refusal) }
+}
 
 // Everyone who has been invited may read the register.
 pub fn all_suppliers(db: State, _user: User) -> List<Supplier> { db.suppliers.all().values() }
+
+pub fn supplier(db: State, _user: User, id: Str) -> Supplier {
+  db.suppliers.get(id) else fail calls.not_found("There's no such supplier.")
+}
+
+pub fn whole_number(db: State, user: User, account: Account) -> Text? {
+  claim if result is not none {
+    user.role == Role.controller.rank or user.role == Role.auditor.rank
+  }
+
+  if roles.with_rank(user.role) is not (:controller | :auditor) { return none }
+  stored = try db.numbers.get(account.number_id)
+  copy (try stored.read(private_rows.read_as(stored.owner)))
+}

@@ -1,17 +1,45 @@
 // What the server saves, and the rules that it follows. Rows are held in memory, and each change is
 // synced to a log on disk before the reply is sent.
+import codec
+import sha256
+import unicode
 import server/members
+import server/private_rows { Private }
 import server/saved_state
 import server/store
 import ./roles { Role }
 import ./details { Name, Profile }
 
-pub data Supplier { id: Text, profile: Profile }
+// Two accounts have the same `number_id` just if they have the same number.
+pub data Account { holder: Name, bank: Name, number_id: Text, ending: Text, country: Text? }
+
+pub data Supplier { id: Text, profile: Profile, first_account: Account }
+
+pub data SupplierIndexes { vendor_number: store.Index<Text> }
+
+pub SupplierIndexes is store.Indexes<Text, Supplier> {
+  fn add_keys(edit self, _id: Text, supplier: Supplier) {
+    @vendor_number.add_unique(unicode.name_key(supplier.profile.vendor_number))
+  }
+}
+
+// An index's keys aren't private, so a number is found by its digest.
+pub data NumberIndexes { digest: store.Index<Text> }
+
+pub NumberIndexes is store.Indexes<Text, Private<Text>> {
+  fn add_keys(edit self, _id: Text, number: Private<Text>) {
+    @digest.add_unique(digest_of(number.read_for_index(@digest)))
+  }
+}
+
+pub fn digest_of(number: Str) -> Text { codec.hex(sha256.sha256(number)) }
 
 pub type State {
   // By user id. Show these to others, and not email addresses.
   pub names: store.Table<Text, Name> = store.Table(),
-  pub suppliers: store.Table<Text, Supplier> = store.Table(),  // by id
+  pub suppliers: store.Table<Text, Supplier, store.InMemory, SupplierIndexes> = store.Table(),
+  // Whole account numbers, by an account's `number_id`.
+  pub numbers: store.Table<Text, Private<Text>, store.InMemory, NumberIndexes> = store.Table(),
 }
 
 pub State is store.Tables
@@ -38,12 +66,17 @@ pub State is saved_state.Stored {
   // nothing is saved. To add a rule, copy one of these, and test it in state.tests.
   fn rules(before: State, after: State, edit tx: saved_state.Tx) {
     // A new table won't compile until it's listed here. Give it a rule, or write `name: _`.
-    State { names, suppliers: _ } = after
+    State { names, suppliers: _, numbers } = after
 
     only_own_name = names.all_changes(before.names, (member_id, _, _) => member_id == tx.user_id)
     tx.guard_rule(
       "only an admin can set someone else's name",
       only_own_name or tx.role >= Role.admin.rank,
+    )
+
+    tx.guard_rule(
+      "an account number is never rewritten",
+      numbers.all_old_rows(before.numbers, _ => false),
     )
   }
 }

@@ -1,17 +1,66 @@
-// The list of suppliers.
+// Listing, adding and renaming suppliers.
+import calls { Edit }
 import fields
-import server/backend { User }
+import unicode
+import server/backend { Tx, User }
 import ./access
-import ./state { State }
+import ./bank_accounts { ShownAccount }
+import ./details { BankDetails, Profile }
+import ./state { State, Supplier }
 
-pub data SupplierRow { key id: Text, name: Text, vendor_number: Text }
+pub data SupplierRow { key id: Text, name: Text, vendor_number: Text, account: Text }
 
 pub SupplierRow is fields.Fields
+
+pub data SupplierPage { id: Text, profile: Profile, account: ShownAccount }
 
 export query list(user: User, db: State) -> List<SupplierRow> {
   access.all_suppliers(db, user).map(supplier => SupplierRow {
     id: supplier.id,
     name: supplier.profile.name,
     vendor_number: supplier.profile.vendor_number,
+    account: bank_accounts.masked(supplier.first_account),
   })
+}
+
+export query one(user: User, db: State, id: Text) -> SupplierPage {
+  supplier = access.supplier(db, user, id)
+  SupplierPage {
+    id,
+    profile: supplier.profile,
+    account: bank_accounts.shown(db, user, supplier.first_account),
+  }
+}
+
+export mutation add(edit db: State, edit tx: Tx, profile: Profile, account: BankDetails) -> Text {
+  access.permit(tx, :enter)
+  id = tx.new_id()
+  check_number_is_free(db, id, profile)
+  first_account = bank_accounts.save(edit db, edit tx, account)
+  db.suppliers.insert(id, Supplier { id, profile, first_account })
+  id
+}
+
+export mutation rename(
+  user: User,
+  edit db: State,
+  edit tx: Tx,
+  id: Text,
+  change: Edit<Profile>,
+) -> Profile {
+  access.permit(tx, :enter)
+  supplier = access.supplier(db, user, id)
+  profile = change.over(supplier.profile)
+  if profile == supplier.profile { return profile }
+  check_number_is_free(db, id, profile)
+  db.suppliers.put(id, Supplier { ..supplier, profile })
+  profile
+}
+
+// A second row for the same supplier would be a way around a hold.
+fn check_number_is_free(db: State, id: Str, profile: Profile) {
+  found = db.suppliers.find(it => it.vendor_number, unicode.name_key(profile.vendor_number))
+  if found is some((other_id, other)) and other_id != id {
+    fail calls.invalid("{other.profile.name} already has that number.", field: "vendor_number")
+  }
 }

@@ -1,0 +1,23 @@
+test "an IBAN is accepted however it's spaced" {
+  typed = each("GB82WEST12345698765432", "gb82 west 1234 5698 7654 32", " GB82-WEST-12345698765432")
+  expect is_valid(typed)
+  expect printed(normalized(typed)) == "GB82 WEST 1234 5698 7654 32"
+  expect country(normalized(typed)) == "GB" and ending(normalized(typed)) == "5432"
+}
+
+test "a wrong or swapped digit in an IBAN is caught, even behind a pasted label" {
+  expect not is_valid(
+    each("GB82WEST12345698765433", "GB82WEST12345698765423", "IBAN GB82WEST12345698765433")
+  )
+}
+
+test "a bank code and an account number need no check digits" {
+  expect is_valid("20-45-77 31926819")
+  expect country("20457731926819") is none and printed("20457731926819") == "20457731926819"
+}
+
+test "other text is refused" {
+  expect not is_valid(
+    each("", "1234567", "see the letter", "12345678é", "12345678901234567890123456789012345")
+  )
+}
