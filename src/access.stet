@@ -4,7 +4,8 @@ import calls
 import server/backend { User }
 import server/private_rows
 import ./roles { Role }
-import ./state { Account, State, Supplier }
+import ./state { State, Supplier }
+import ./register { Account }
 
 pub table Action | refusal: Str {
   enter          | "Only a clerk can enter suppliers, contacts and requests."

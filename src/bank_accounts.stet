@@ -5,7 +5,8 @@ import server/private_rows { Private }
 import ../share/account_numbers
 import ./access
 import ./details { BankDetails }
-import ./state { Account, State }
+import ./state { State }
+import ./register { Account }
 
 // `number` is whole only for those who may see that.
 pub data ShownAccount { holder: Text, bank: Text, number: Text }

@@ -9,11 +9,19 @@ import server/saved_state
 import server/store
 import ./roles { Role }
 import ./details { Name, Profile }
+import ./register { Account, Register }
 
-// Two accounts have the same `number_id` just if they have the same number.
-pub data Account { holder: Name, bank: Name, number_id: Text, ending: Text, country: Text? }
+pub data Supplier {
+  id: Text,
+  profile: Profile,
+  first_account: Account,
+  register: Register = Register {},
+}
 
-pub data Supplier { id: Text, profile: Profile, first_account: Account }
+pub fn Supplier.account(self) -> Account {
+  number = @register.change_in_force() else return @first_account
+  @register.requests[number].account
+}
 
 pub data SupplierIndexes { vendor_number: store.Index<Text> }
 

@@ -19,7 +19,7 @@ export query list(user: User, db: State) -> List<SupplierRow> {
     id: supplier.id,
     name: supplier.profile.name,
     vendor_number: supplier.profile.vendor_number,
-    account: bank_accounts.masked(supplier.first_account),
+    account: bank_accounts.masked(supplier.account()),
   })
 }
 
@@ -28,7 +28,7 @@ export query one(user: User, db: State, id: Text) -> SupplierPage {
   SupplierPage {
     id,
     profile: supplier.profile,
-    account: bank_accounts.shown(db, user, supplier.first_account),
+    account: bank_accounts.shown(db, user, supplier.account()),
   }
 }
 

@@ -1,0 +1,99 @@
+// One supplier's contacts and requests, and how trust is traced through them.
+import ./details { Arrival, ContactDetails, Name }
+
+// Who did something, by their user id, and when.
+pub data Stamp { by: Text, at: Moment }
+
+// Two accounts have the same `number_id` just if they have the same number.
+pub data Account { holder: Name, bank: Name, number_id: Text, ending: Text, country: Text? }
+
+// The places to find a phone number that the sender of a request can't tamper with.
+pub table Evidence | title: Str {
+  contract         | "Signed contract"
+  onboarding       | "Onboarding file"
+  public_register  | "Official register"
+  in_person        | "Met in person"
+}
+
+// What introduced a contact. A contact's id is its place in the list, and an introducer is always
+// earlier in it.
+pub type Source = independent(Evidence) | request(Int) | contact(Int)
+
+pub data Contact { details: ContactDetails, source: Source, added: Stamp, is_retired: Bool = false }
+
+pub type Outcome = confirmed | mismatch | denied | no_answer
+pub data Call { contact: Int, outcome: Outcome, made: Stamp }
+
+pub type Status =
+  | waiting
+  | reopened(cause: Int)  // Its confirmation relied on that request, which no longer stands.
+  | disputed
+  | confirmed(Call)
+  | released(Call, Stamp)
+  | closed
+  | fraudulent
+
+pub data Request {
+  account: Account,
+  arrival: Arrival,
+  entered: Stamp,
+  calls: List<Call> = [],
+  status: Status = :waiting,
+}
+
+// Requests are kept by their numbers, which go up as they're entered.
+pub data Register { contacts: List<Contact> = [], requests: Map<Int, Request> = Map() }
+
+// Where a chain of introductions begins. A chain with a missing link is `unknown`.
+pub type Origin = independent | request(Int) | unknown
+
+pub table Status.is_open(self) -> Bool {
+  :waiting or :reopened(_) or :disputed or :confirmed(_) => true
+  :released(_, _) or :closed or :fraudulent              => false
+}
+
+pub fn Status.needs_call(self) -> Bool { self is :waiting | :reopened(_) }
+
+pub fn Status.confirmation(self) -> Call? {
+  match self {
+    :confirmed(call) | :released(call, _) => call
+    else => none
+  }
+}
+
+pub fn origin(contacts: [Contact], id: Int) -> Origin {
+  var current = id
+  loop {
+    contact = contacts.get(current) else return :unknown
+    match contact.source {
+      :independent(_) => return :independent
+      :request(number) => return :request(number)
+      :contact(introducer) if 0 <= introducer < current => current = introducer
+      :contact(_) => return :unknown
+    }
+  }
+}
+
+pub fn Register.is_released(self, number: Int) -> Bool {
+  @requests.get(number) is some(request) and request.status is :released(_, _)
+}
+
+// A request that's waiting for its call isn't released, so none of its own contacts is trusted.
+pub fn Register.trusts(self, contact: Int) -> Bool {
+  match origin(@contacts, contact) {
+    :independent => true
+    :request(number) => @is_released(number)
+    :unknown => false
+  }
+}
+
+pub fn Register.is_safe_to_phone(self, id: Int) -> Bool {
+  @contacts.get(id) is some(contact) and not contact.is_retired and @trusts(id)
+}
+
+pub fn Register.is_on_hold(self) -> Bool { @requests.any((_, request) => request.status.is_open()) }
+
+// The newest released change, so releasing an old one again can't undo a later one.
+pub fn Register.change_in_force(self) -> Int? {
+  @requests.keys().filter(number => @is_released(number)).max()
+}
