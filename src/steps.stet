@@ -1,0 +1,113 @@
+// The steps that change a register. Whether someone's role allows a step is up to access.stet.
+import ../share/phones
+import ./register { Call, Contact, Register, Request, Source, Stamp, Status, origin }
+
+pub table Refusal    | message: Str {
+  no_request         | "There's no such request for this supplier."
+  no_contact         | "There's no such contact for this supplier."
+  retired            | "That contact has been retired."
+  doubtful_number    | "That number came from a request that isn't released, so it can't be added as a trusted contact."
+  own_contact        | "This request introduced that contact, so they can never confirm it."
+  untrusted_contact  | "That contact came from a request that isn't released, so they can't confirm anything."
+  entered_it         | "You entered this request, so someone else has to take this step."
+  confirmed_it       | "You recorded the confirming call, so someone else has to release it."
+  already_confirmed  | "This change has already been confirmed."
+  disputed           | "A contact has denied this request, so a controller has to decide on it."
+  not_confirmed      | "This change hasn't been confirmed by a trusted contact."
+  not_open           | "This request is no longer open."
+  already_waiting    | "This request is already waiting for a call."
+  already_fraudulent | "This request has been marked fraudulent, which can't be undone."
+}
+
+// ## Contacts
+
+pub fn add_contact(edit register: Register, contact: Contact) {
+  is_trusted = passes_on_trust(register, contact.source)
+  if is_trusted and is_doubtful(register, contact.details.phone) { fail Refusal.doubtful_number }
+  register.contacts.push(contact)
+}
+
+fn passes_on_trust(register: Register, source: Source) -> Bool {
+  match source {
+    :independent(_) => true
+    :request(number) => {
+      if not register.requests.has(number) { fail Refusal.no_request }
+      register.is_released(number)
+    }
+    :contact(id) => {
+      check_is_active(register, id)
+      register.trusts(id)
+    }
+  }
+}
+
+// A number that's known only from an untrusted source doesn't become safe by being entered again.
+// One that we already trusted stays safe, since a fake request may well quote the real switchboard.
+fn is_doubtful(register: Register, phone: Str) -> Bool {
+  var is_listed = false
+  for id, contact in register.contacts {
+    if phones.line_key(contact.details.phone) != phones.line_key(phone) { continue }
+    if register.trusts(id) { return false }
+    is_listed = true
+  }
+
+  is_listed
+}
+
+// Someone who has left can't be phoned, but what they confirmed and whom they introduced stand.
+pub fn retire(edit register: Register, id: Int) {
+  check_is_active(register, id)
+  register.contacts[id].is_retired = true
+}
+
+fn check_is_active(register: Register, id: Int) {
+  contact = register.contacts.get(id) else fail Refusal.no_contact
+  if contact.is_retired { fail Refusal.retired }
+}
+
+// ## Entering, confirming and releasing
+
+pub fn enter(edit register: Register, number: Int, request: Request) {
+  require not register.requests.has(number) and request.status is :waiting
+
+  register.requests[number] = request
+}
+
+pub fn call_refusal(request: Request, clerk: Str) -> Refusal? {
+  if not request.status.is_open() { return :not_open }
+  if request.entered.by == clerk { :entered_it } else { none }
+}
+
+// A call that goes badly is recorded even if another has just confirmed the change.
+pub fn record_call(edit register: Register, number: Int, call: Call) {
+  var request = copy (register.requests.get(number) else fail Refusal.no_request)
+  if call_refusal(request, call.made.by) is some(refusal) { fail refusal }
+  check_is_active(register, call.contact)
+  if origin(register.contacts, call.contact) == :request(number) { fail Refusal.own_contact }
+  if not register.trusts(call.contact) { fail Refusal.untrusted_contact }
+
+  request.status = match (call.outcome, request.status) {
+    (:confirmed, :confirmed(_)) => fail Refusal.already_confirmed
+    (:confirmed, :disputed) => fail Refusal.disputed
+    (:confirmed, _) => :confirmed(call)
+    (:denied, _) => :disputed
+    (:mismatch | :no_answer, status) => status
+  }
+
+  request.calls.push(call)
+  register.requests[number] = request
+}
+
+pub fn release_refusal(request: Request, controller: Str) -> Refusal? {
+  if not request.status.is_open() { return :not_open }
+  :confirmed(call) = request.status else return :not_confirmed
+  if request.entered.by == controller { return :entered_it }
+  if call.made.by == controller { :confirmed_it } else { none }
+}
+
+pub fn release(edit register: Register, number: Int, stamp: Stamp) {
+  request = register.requests.get(number) else fail Refusal.no_request
+  if release_refusal(request, stamp.by) is some(refusal) { fail refusal }
+  call = request.status.confirmation() else panic("release_refusal has found its call")
+  register.requests[number].status = :released(call, stamp)
+}
