@@ -1,5 +1,6 @@
 // One supplier's contacts and requests, and how trust is traced through them.
 import ./details { Arrival, ContactDetails, Name }
+import ./soundness { chain_start }
 
 // Who did something, by their user id, and when.
 pub data Stamp { by: Text, at: Moment }
@@ -62,8 +63,12 @@ pub fn Status.confirmation(self) -> Call? {
 }
 
 pub fn origin(contacts: [Contact], id: Int) -> Origin {
+  claim result == chain_start(contacts, id)
+
   var current = id
   loop {
+    invariant chain_start(contacts, current) == chain_start(contacts, id)
+
     contact = contacts.get(current) else return :unknown
     match contact.source {
       :independent(_) => return :independent
@@ -91,9 +96,23 @@ pub fn Register.is_safe_to_phone(self, id: Int) -> Bool {
   @contacts.get(id) is some(contact) and not contact.is_retired and @trusts(id)
 }
 
-pub fn Register.is_on_hold(self) -> Bool { @requests.any((_, request) => request.status.is_open()) }
+pub fn Register.is_on_hold(self) -> Bool {
+  // A supplier is never shown as clear while a controller has yet to decide on one of its requests.
+  claim result
+    != every _, request in @requests { request.status is :released(_, _) | :closed | :fraudulent }
+
+  @requests.any((_, request) => request.status.is_open())
+}
 
 // The newest released change, so releasing an old one again can't undo a later one.
 pub fn Register.change_in_force(self) -> Int? {
+  claim if result is some(number) {
+    @requests.get(number) is some(it) and it.status is :released(_, _)
+  }
+
+  claim every number, request in @requests {
+    if request.status is :released(_, _) { result is some(newest) and newest >= number }
+  }
+
   @requests.keys().filter(number => @is_released(number)).max()
 }

@@ -1,6 +1,7 @@
 // The steps that change a register. Whether someone's role allows a step is up to access.stet.
 import ../share/phones
 import ./register { Call, Contact, Register, Request, Source, Stamp, Status, origin }
+import ./soundness { chain_start, is_sound }
 
 pub table Refusal    | message: Str {
   no_request         | "There's no such request for this supplier."
@@ -22,9 +23,16 @@ pub table Refusal    | message: Str {
 // ## Contacts
 
 pub fn add_contact(edit register: Register, contact: Contact) {
+  claim if is_sound(old register) { is_sound(register) }
+
   is_trusted = passes_on_trust(register, contact.source)
   if is_trusted and is_doubtful(register, contact.details.phone) { fail Refusal.doubtful_number }
   register.contacts.push(contact)
+  prove every id in 0..old register.contacts.size {
+    chain_start(register.contacts, id) == chain_start(old register.contacts, id)
+  } by {
+    soundness.adding_keeps_chains(old register.contacts, register.contacts, id)
+  }
 }
 
 fn passes_on_trust(register: Register, source: Source) -> Bool {
@@ -56,8 +64,15 @@ fn is_doubtful(register: Register, phone: Str) -> Bool {
 
 // Someone who has left can't be phoned, but what they confirmed and whom they introduced stand.
 pub fn retire(edit register: Register, id: Int) {
+  claim if is_sound(old register) { is_sound(register) }
+
   check_is_active(register, id)
   register.contacts[id].is_retired = true
+  prove every other in 0..register.contacts.size {
+    chain_start(register.contacts, other) == chain_start(old register.contacts, other)
+  } by {
+    soundness.adding_keeps_chains(old register.contacts, register.contacts, other)
+  }
 }
 
 fn check_is_active(register: Register, id: Int) {
@@ -69,6 +84,7 @@ fn check_is_active(register: Register, id: Int) {
 
 pub fn enter(edit register: Register, number: Int, request: Request) {
   require not register.requests.has(number) and request.status is :waiting
+  claim if is_sound(old register) { is_sound(register) }
 
   register.requests[number] = request
 }
@@ -80,6 +96,14 @@ pub fn call_refusal(request: Request, clerk: Str) -> Refusal? {
 
 // A call that goes badly is recorded even if another has just confirmed the change.
 pub fn record_call(edit register: Register, number: Int, call: Call) {
+  claim if is_sound(old register) { is_sound(register) }
+  claim if chain_start(old register.contacts, call.contact) == :request(number) { fails }
+
+  // Refusing every call would keep the rules too, so this says which ones are accepted.
+  claim if (old register).requests.get(number) is some(open) and open.status.needs_call() {
+    succeeds == (open.entered.by != call.made.by and (old register).is_safe_to_phone(call.contact))
+  }
+
   var request = copy (register.requests.get(number) else fail Refusal.no_request)
   if call_refusal(request, call.made.by) is some(refusal) { fail refusal }
   check_is_active(register, call.contact)
@@ -106,6 +130,14 @@ pub fn release_refusal(request: Request, controller: Str) -> Refusal? {
 }
 
 pub fn release(edit register: Register, number: Int, stamp: Stamp) {
+  claim if is_sound(old register) { is_sound(register) }
+  claim succeeds
+    == ((old register).requests.get(number) is some(open)
+      and open.status is :confirmed(confirming)
+      and stamp.by != open.entered.by
+      and stamp.by != confirming.made.by)
+  claim if succeeds { register.is_released(number) }
+
   request = register.requests.get(number) else fail Refusal.no_request
   if release_refusal(request, stamp.by) is some(refusal) { fail refusal }
   call = request.status.confirmation() else panic("release_refusal has found its call")

@@ -1,6 +1,7 @@
 // A controller's verdicts against a request, and what they do to the changes that relied on it.
 import ./register { Register, Status }
 import ./steps { Refusal }
+import ./soundness { is_sound, only_reopens, relies_on }
 
 pub table Verdict | status: Status {
   send_back       | :waiting
@@ -20,11 +21,72 @@ pub table refusal(verdict: Verdict, status: Status) -> Refusal? {
 // Each change that goes back on hold takes the trust of its own contacts with it, so this goes on
 // until every confirmation that's left has a trusted contact.
 pub fn give(edit register: Register, number: Int, verdict: Verdict) {
+  claim if is_sound(old register) { is_sound(register) }
+
+  // Every change that relied on this request goes back on hold.
+  claim if succeeds {
+    every change: Int, depth: Int {
+      if change != number and relies_on(old register, change, number, depth) {
+        register.requests.get(change) is some(it) and it.status == :reopened(number)
+      }
+    }
+  }
+
+  // No other change is touched.
+  claim if is_sound(old register) {
+    any chain: Chain {
+      only_touches_reliers(old register, register, number, chain.depth)
+    }
+  }
+
   request = register.requests.get(number) else fail Refusal.no_request
   if refusal(verdict, request.status) is some(reason) { fail reason }
   register.requests[number].status = verdict.status
+  spec var rounds = 0
   while first_unsupported(register) is some(next) {
+    invariant identical(register.contacts, old register.contacts)
+    invariant every other, _ in register.requests { (old register).requests.has(other) }
+    invariant register.requests.get(number) is some(it) and it.status == verdict.status
+    invariant only_reopens(old register, register, number)
+    invariant rounds >= 0
+    invariant if is_sound(old register) {
+      only_touches_reliers(old register, register, number, rounds)
+    }
+
+    prove every change: Int {
+      if relies_on(old register, change, number, rounds) {
+        relies_on(old register, change, number, rounds + 1)
+      }
+    } by {
+      soundness.relies_deeper(old register, change, number, rounds)
+    }
+
     register.requests[next].status = :reopened(number)
+    spec rounds += 1
+  }
+
+  prove every change: Int, depth: Int {
+    if change != number and relies_on(old register, change, number, depth) {
+      register.requests.get(change) is some(it) and it.status == :reopened(number)
+    }
+  } by {
+    soundness.none_is_missed(old register, register, change, number, depth)
+  }
+
+  spec longest = Chain { depth: rounds }
+  prove if is_sound(old register) {
+    only_touches_reliers(old register, register, number, longest.depth)
+  }
+}
+
+// An `any` over this covers chains of every length, where one over Int would stop at 64 bits.
+spec data Chain { depth: Int }
+
+spec fn only_touches_reliers(before: Register, after: Register, source: Int, depth: Int) -> Bool {
+  every change, request in before.requests {
+    change == source
+      or identical(after.requests.get(change), some(request))
+      or relies_on(before, change, source, depth)
   }
 }
 

@@ -1,0 +1,122 @@
+// What has to be true of every register. Each step is proved to keep it true, and State.invariants
+// tests it of whatever is saved.
+import ./register { Origin, Contact, Register, Request, origin }
+
+pub fn is_sound(register: Register) -> Bool {
+  none_confirms_itself(register)
+    and confirmers_are_trusted(register)
+    and duties_are_separate(register)
+}
+
+pub fn none_confirms_itself(register: Register) -> Bool {
+  register.requests.all((number, request) => {
+    call = request.status.confirmation() else return true
+    origin(register.contacts, call.contact) != :request(number)
+  })
+}
+
+pub fn confirmers_are_trusted(register: Register) -> Bool {
+  register.requests.all((_, request) => {
+    call = request.status.confirmation() else return true
+    register.trusts(call.contact)
+  })
+}
+
+pub fn duties_are_separate(register: Register) -> Bool {
+  register.requests.all((_, request) => took_different_people(request))
+}
+
+fn took_different_people(request: Request) -> Bool {
+  enterer = request.entered.by
+  match request.status {
+    :confirmed(call) => call.made.by != enterer
+    :released(call, release) =>
+      call.made.by != enterer and release.by != enterer and release.by != call.made.by
+    else => true
+  }
+}
+
+// ## For proofs
+
+pub spec fn chain_start(contacts: [Contact], id: Int) -> Origin {
+  decreases max(id, 0)
+
+  if id < 0 or id >= contacts.size { return :unknown }
+  match contacts[id].source {
+    :independent(_) => :independent
+    :request(number) => :request(number)
+    :contact(introducer) => if 0 <= introducer < id {
+      chain_start(contacts, introducer)
+    } else {
+      :unknown
+    }
+  }
+}
+
+// Whether `change` was confirmed by one of `source`'s contacts, or by a contact of a request that
+// itself relies on `source`, through at most `depth` requests.
+pub spec fn relies_on(register: Register, change: Int, source: Int, depth: Int) -> Bool {
+  if depth <= 0 { return false }
+  request = register.requests.get(change) else return false
+  call = request.status.confirmation() else return false
+  :request(parent) = chain_start(register.contacts, call.contact) else return false
+  parent == source or relies_on(register, parent, source, depth - 1)
+}
+
+pub proof fn adding_keeps_chains(before: [Contact], after: [Contact], id: Int) {
+  require id < before.size <= after.size
+  require every i in 0..before.size { after[i].source == before[i].source }
+  claim chain_start(after, id) == chain_start(before, id)
+  decreases max(id, 0)
+
+  if id >= 0 and before[id].source is :contact(introducer) and 0 <= introducer < id {
+    adding_keeps_chains(before, after, introducer)
+  }
+}
+
+// If no untrusted confirmation is left, then nothing that relied on `source` has been missed.
+pub proof fn none_is_missed(
+  before: Register,
+  after: Register,
+  change: Int,
+  source: Int,
+  depth: Int,
+) {
+  require identical(after.contacts, before.contacts)
+  require confirmers_are_trusted(after) and not after.is_released(source)
+  require only_reopens(before, after, source)
+  claim if change != source and relies_on(before, change, source, depth) {
+    after.requests.get(change) is some(request) and request.status == :reopened(source)
+  }
+
+  if depth > 0
+      and before.requests.get(change) is some(request)
+      and request.status.confirmation() is some(call)
+      and chain_start(before.contacts, call.contact) is :request(parent) {
+    none_is_missed(before, after, parent, source, depth - 1)
+  }
+}
+
+// Each request but `source` is as it was, or else differs only in being back on hold.
+pub spec fn only_reopens(before: Register, after: Register, source: Int) -> Bool {
+  every number, request in before.requests {
+    after.requests.get(number) is some(now)
+      and identical(now, Request { ..request, status: now.status })
+      and (number == source
+        or identical(now.status, request.status)
+        or now.status == :reopened(source))
+  }
+}
+
+pub proof fn relies_deeper(register: Register, change: Int, source: Int, depth: Int) {
+  claim if relies_on(register, change, source, depth) {
+    relies_on(register, change, source, depth + 1)
+  }
+
+  if depth > 0
+      and register.requests.get(change) is some(request)
+      and request.status.confirmation() is some(call)
+      and chain_start(register.contacts, call.contact) is :request(parent) {
+    relies_deeper(register, parent, source, depth - 1)
+  }
+}
