@@ -34,7 +34,9 @@ pub fn permit(tx: backend.Tx, action: Action) {
 pub fn all_suppliers(db: State, _user: User) -> List<Supplier> { db.suppliers.all().values() }
 
 pub fn supplier(db: State, _user: User, id: Str) -> Supplier {
-  db.suppliers.get(id) else fail calls.not_found("There's no such supplier.")
+  found = db.suppliers.get(id) else fail calls.not_found("There's no such supplier.")
+  if found.id != id { panic("a supplier is saved under its own id") }
+  found
 }
 
 pub fn whole_number(db: State, user: User, account: Account) -> Text? {

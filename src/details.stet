@@ -11,6 +11,8 @@ pub type VendorNumber = Text
 
 pub data Profile { name: Name, vendor_number: VendorNumber }
 
+pub fn Profile.label(self) -> Text { "{@name} ({@vendor_number})" }
+
 pub type AccountNumber = Text
   where account_numbers.is_valid(it),
     "Check this for a typo. Enter a valid IBAN, or else the bank code and then the account number."

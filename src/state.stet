@@ -9,7 +9,9 @@ import server/saved_state
 import server/store
 import ./roles { Role }
 import ./details { Name, Profile }
-import ./register { Account, Register }
+import ./register { Account, Register, Stamp }
+import ./changes
+import ./soundness { is_sound }
 
 pub data Supplier {
   id: Text,
@@ -42,12 +44,26 @@ pub NumberIndexes is store.Indexes<Text, Private<Text>> {
 
 pub fn digest_of(number: Str) -> Text { codec.hex(sha256.sha256(number)) }
 
+pub type EventKind = supplier | contact | request | call | release | hold | close | fraud | note
+
+// `text` follows a person's name, as in "entered CR-12". `request` is the one that it's about.
+pub data Event { kind: EventKind, text: Text, request: Int? = none, note: Text = "" }
+pub data Logged { event: Event, stamp: Stamp }
+
+pub data HistoryIndexes { order: store.Index<Text> }
+
+pub HistoryIndexes is store.Indexes<(Text, Text), Logged> {
+  fn add_keys(edit self, key: (Text, Text), _logged: Logged) { @order.add(key.1) }
+}
+
 pub type State {
   // By user id. Show these to others, and not email addresses.
   pub names: store.Table<Text, Name> = store.Table(),
   pub suppliers: store.Table<Text, Supplier, store.InMemory, SupplierIndexes> = store.Table(),
   // Whole account numbers, by an account's `number_id`.
   pub numbers: store.Table<Text, Private<Text>, store.InMemory, NumberIndexes> = store.Table(),
+  // By the supplier's id and then the event's, which sorts after earlier ones.
+  pub history: store.Table<(Text, Text), Logged, store.InMemory, HistoryIndexes> = store.Table(),
 }
 
 pub State is store.Tables
@@ -70,21 +86,71 @@ pub State is saved_state.Stored {
   keeps_jobs = true
   staff_role = Role.admin.rank  // The lowest rank for an export that takes `Staff`.
 
-  // This runs after every change, whichever mutation, job or sign-up made it. If a rule is broken,
-  // nothing is saved. To add a rule, copy one of these, and test it in state.tests.
+  // This runs after every change. If a rule is broken, nothing is saved.
   fn rules(before: State, after: State, edit tx: saved_state.Tx) {
-    // A new table won't compile until it's listed here. Give it a rule, or write `name: _`.
-    State { names, suppliers: _, numbers } = after
+    State { names, suppliers, numbers, history } = after
+
+    stays_sound = suppliers.all_changes(before.suppliers, (_, was, now) => {
+      not is_sound(register_of(was)) or is_sound(register_of(now))
+    })
+
+    kept_sound = tx.keeps_rule("a register stays sound", stays_sound)
+    proved require kept_sound
+
+    is_intact = suppliers.all_changes(before.suppliers, (_, was, now) => keeps_entries(was, now))
+    kept_entries = tx.keeps_rule("what has been entered is never rewritten", is_intact)
+    proved require kept_entries
+
+    kept_numbers = tx.keeps_rule(
+      "an account number is never rewritten",
+      numbers.all_old_rows(before.numbers, _ => false),
+    )
+    proved require kept_numbers
+
+    actor = changes.Actor { id: tx.user_id, rank: tx.role }
+    is_permitted = suppliers.all_changes(before.suppliers, (_, was, now) => {
+      changes.may_change_contacts(actor, register_of(was), register_of(now))
+        and changes.may_change_requests(actor, register_of(was), register_of(now))
+    })
+
+    kept_roles = tx.keeps_rule("people act in their own name, and within their role", is_permitted)
+    proved require kept_roles
+
+    only_grows = history.all_changes(before.history, (_, was, now) => {
+      was is none and now?.stamp.by == tx.user_id
+    })
+
+    kept_history = tx.keeps_rule("the history is only added to, in one's own name", only_grows)
+    proved require kept_history
+
+    is_logged = suppliers.all_changes(before.suppliers, (id, _, _) => {
+      history.count_under(id) > before.history.count_under(id)
+    })
+
+    tx.guard_rule("every change to a supplier is in its history", is_logged)
 
     only_own_name = names.all_changes(before.names, (member_id, _, _) => member_id == tx.user_id)
     tx.guard_rule(
       "only an admin can set someone else's name",
       only_own_name or tx.role >= Role.admin.rank,
     )
-
-    tx.guard_rule(
-      "an account number is never rewritten",
-      numbers.all_old_rows(before.numbers, _ => false),
-    )
   }
+
+  // A server doesn't start on data that breaks this.
+  fn invariants(before: State, after: State, edit checks: saved_state.Checks) {
+    all_sound =
+      after.suppliers.all_changes(before.suppliers, (_, _, now) => is_sound(register_of(now)))
+    checks.guard_rule("every register is sound", all_sound)
+  }
+}
+
+// A supplier that has yet to be added counts as having an empty register.
+fn register_of(supplier: Supplier?) -> Register { supplier?.register else Register {} }
+
+fn keeps_entries(before: Supplier?, after: Supplier?) -> Bool {
+  was = before else return true
+  after is some(now)
+    and now.first_account == was.first_account
+    and changes.keeps_contacts(was.register, now.register)
+    and changes.keeps_requests(was.register, now.register)
 }

@@ -1,17 +1,124 @@
-// These tests break each rule in `State.rules` on purpose. The mutations never do, so nothing else
-// would notice if a rule were weakened or removed. The same works for a rule that you add.
+// These tests break each rule on purpose. The mutations never do, so nothing else would notice if a
+// rule were weakened or removed.
+import ./register { Status, call_to, contact_from, request_by, stamp }
 
-// Returns whether the rules let `user_id` make this edit.
-fn is_allowed(user_id: Str, role: Int = 0, make_edit: fn(edit State)) -> Bool {
-  before = State {}
-  var after = copy before, tx = saved_state.fake_tx(user_id, Moment.epoch(), role)
+// Contact 0 is in the contract, request 1 introduced contact 1, and they introduced contact 2. Ann
+// entered both requests.
+fn sample(first: Status = :waiting, second: Status = :waiting) -> Supplier {
+  var register = Register {
+    contacts: [
+      contact_from(:independent(:contract)), contact_from(:request(1)), contact_from(:contact(1)),
+    ],
+  }
+
+  register.requests[1] = request_by("ann", first)
+  register.requests[2] = request_by("ann", second)
+  profile = Profile { name: "Acme", vendor_number: "V-1" }
+  Supplier { id: "acme", profile, first_account: request_by("ann").account, register }
+}
+
+fn released(contact: Int, by: Str = "cleo") -> Status { :released(call_to(contact), stamp(by)) }
+
+fn logged_by(user_id: Str) -> Logged {
+  Logged { event: Event { kind: :note, text: "" }, stamp: stamp(user_id) }
+}
+
+// Returns the name of the rule that an edit breaks, or "".
+fn broken_by_edit(user_id: Str, role: Role, start: Supplier, make_edit: fn(edit State)) -> Text {
+  var before = State {}
+  before.suppliers.insert("acme", start)
+  before.numbers.insert("n", Private("controllers", Text("12345678")))
+  before.history.insert(("acme", "1"), logged_by("ann"))
+  var after = copy before, tx = saved_state.fake_tx(user_id, Moment.epoch(), role.rank)
   make_edit(edit after)
   saved_state.run_rules(before, after, edit tx)
-  tx.broken_rule is none  // It's an Error, whose text() is the rule's message, or else its name.
+  if tx.broken_rule is some(rule) { "{rule.text()}" } else { "" }
+}
+
+fn broken(user_id: Str, role: Role, start: Supplier, end: Supplier) -> Text {
+  broken_by_edit(user_id, role, start, db => {
+    db.suppliers.put("acme", end)
+    db.history.insert(("acme", "2"), logged_by(user_id))
+  })
+}
+
+test "the ordinary steps break no rule" {
+  expect broken("bo", :clerk, sample(), sample(:confirmed(call_to(0)))) == ""
+  expect broken("cleo", :controller, sample(:confirmed(call_to(0))), sample(released(0))) == ""
+  expect broken(
+    "cleo",
+    :controller,
+    sample(released(0), released(2)),
+    sample(:fraudulent, :reopened(1)),
+  ) == ""
+}
+
+test "a request can't be confirmed by its own contact, or by another that isn't trusted" {
+  confirmed = Status.confirmed(call_to(each(1, 2)))
+  expect broken("bo", :clerk, sample(), sample(confirmed)).contains("sound")
+  expect broken("bo", :clerk, sample(), sample(:waiting, confirmed)).contains("sound")
+}
+
+test "one person can't take two steps" {
+  expect broken("ann", :clerk, sample(), sample(:confirmed(call_to(0, by: "ann"))))
+    .contains("sound")
+  who = each("ann", "bo")
+  expect broken(who, :controller, sample(:confirmed(call_to(0))), sample(released(0, who)))
+    .contains("sound")
+}
+
+test "fraud can't leave a change that relied on it released" {
+  start = sample(released(0), released(2))
+  expect broken("cleo", :controller, start, sample(:fraudulent, released(2))).contains("sound")
+}
+
+test "nobody skips a step, or acts in another's name or outside their role" {
+  confirmed = sample(:confirmed(call_to(0)))
+  expect broken("cleo", :controller, sample(), sample(released(0))).contains("role")
+  expect broken("di", :clerk, sample(), confirmed).contains("role")
+  expect broken("bo", :controller, sample(), confirmed).contains("role")
+  expect broken("di", :controller, confirmed, sample(released(0))).contains("role")
+  expect broken("cleo", each(:clerk, :auditor, :admin), confirmed, sample(released(0)))
+    .contains("role")
+  expect broken("bo", :clerk, sample(), sample(:closed)).contains("role")
+
+  var with_anns_contact = sample()
+  with_anns_contact.register.contacts.push(contact_from(:contact(0)))
+  expect broken("bo", :clerk, sample(), with_anns_contact).contains("role")
+}
+
+test "what has been entered is never rewritten" {
+  start = sample(:fraudulent)
+  var end = copy start
+  match each(0..7) {
+    0 => end.register.contacts[1].source = :independent(:contract)
+    1 => end.register.contacts[0].details.phone = "020 7946 0666"
+    2 => _ = end.register.contacts.pop()
+    3 => end.register.requests[2].account.number_id = "other"
+    4 => _ = end.register.requests.swap_remove(2)
+    5 => end.register.requests[1].status = :waiting
+    else => end.first_account.number_id = "other"
+  }
+
+  expect broken("cleo", :controller, start, end).contains("rewritten")
+  expect broken_by_edit("ann", :clerk, start, db => db.suppliers.remove("acme"))
+    .contains("rewritten")
+  expect broken_by_edit("ann", :clerk, start, db => db.numbers.remove("n")).contains("rewritten")
+}
+
+test "the history can't be skipped, erased or forged" {
+  edit_number = each(0..3)
+  rule = broken_by_edit("cleo", :controller, sample(), db => match edit_number {
+    0 => db.suppliers.put("acme", sample(:closed))
+    1 => _ = db.history.remove(("acme", "1"))
+    else => db.history.insert(("acme", "2"), logged_by("ann"))
+  })
+
+  expect rule.contains("history")
 }
 
 test "only an admin can set someone else's name" {
-  expect is_allowed("ann", current => current.names.put("ann", "Ann"))
-  expect not is_allowed("bo", current => current.names.put("ann", "Ann"))
-  expect is_allowed("bo", Role.admin.rank, current => current.names.put("ann", "Ann"))
+  role = each(Role.clerk, Role.controller, Role.admin)
+  expect broken_by_edit("bo", role, sample(), db => db.names.put("ann", "Ann")).is_empty()
+    == (role is :admin)
 }

@@ -6,7 +6,8 @@ import server/backend { Tx, User }
 import ./access
 import ./bank_accounts { ShownAccount }
 import ./details { BankDetails, Profile }
-import ./state { State, Supplier }
+import ./state { Event, State, Supplier }
+import ./history
 
 pub data SupplierRow { key id: Text, name: Text, vendor_number: Text, account: Text }
 
@@ -37,7 +38,13 @@ export mutation add(edit db: State, edit tx: Tx, profile: Profile, account: Bank
   id = tx.new_id()
   check_number_is_free(db, id, profile)
   first_account = bank_accounts.save(edit db, edit tx, account)
+  event = Event {
+    kind: :supplier,
+    text: "added the supplier, with account {bank_accounts.masked(first_account)}",
+  }
+
   db.suppliers.insert(id, Supplier { id, profile, first_account })
+  history.add(edit db, edit tx, id, event)
   id
 }
 
@@ -53,7 +60,8 @@ export mutation rename(
   profile = change.over(supplier.profile)
   if profile == supplier.profile { return profile }
   check_number_is_free(db, id, profile)
-  db.suppliers.put(id, Supplier { ..supplier, profile })
+  event = Event { kind: :supplier, text: "renamed {supplier.profile.label()} to {profile.label()}" }
+  history.save(edit db, edit tx, Supplier { ..supplier, profile }, event)
   profile
 }
 
