@@ -30,6 +30,8 @@ pub fn find_number(db: State, typed: Str) -> Text? {
 
 pub fn masked(account: Account) -> Text { "•••• {account.ending}" }
 
+pub fn summary(account: Account) -> Text { "{account.bank} {masked(account)}" }
+
 pub fn shown(db: State, user: User, account: Account) -> ShownAccount {
   whole = access.whole_number(db, user, account).map(number => account_numbers.printed(number))
   ShownAccount { holder: account.holder, bank: account.bank, number: whole else masked(account) }

@@ -1,17 +1,24 @@
 // The people and the supplier that most scenes begin with.
+import time
 import server/scenarios { TestClient }
-import ./details { BankDetails, Profile }
+import ./details { Arrival, BankDetails, ContactDetails, Profile }
 import ./people { invited }
 import ./suppliers
+import ./contacts
+import ./directory
+import ./register { Source }
+import ./requests
 
 pub const first_number = "GB82 WEST 1234 5698 7654 32"
 
-// Ann and Bo are clerks, and Cleo is a controller. `acme` is their one supplier's id.
+// Ann and Bo are clerks, and Cleo is a controller. `acme` is their one supplier's id. Its contract
+// names Dana, who is contact 0.
 pub data Team { ann: TestClient, bo: TestClient, cleo: TestClient, acme: Text }
 
 pub fn Team.new() -> Team {
   (ann, bo, cleo) = (invited("ann").0, invited("bo").0, invited("cleo", :controller).0)
   acme = add_supplier(ann, "Acme", "V-100")
+  ann.send(Server.contacts.add(acme, :independent(:contract), person("Dana", "020 7946 0001")))
   Team { ann, bo, cleo, acme }
 }
 
@@ -21,4 +28,33 @@ pub fn bank_details(account_number: Str) -> BankDetails {
 
 pub fn add_supplier(clerk: TestClient, name: Str, vendor_number: Str) -> Text {
   clerk.send(Server.suppliers.add(Profile { name, vendor_number }, bank_details(first_number)))
+}
+
+pub fn person(name: Str, phone: Str) -> ContactDetails {
+  ContactDetails { name, job_title: "Accounts", phone, note: "Page 4" }
+}
+
+pub fn arrival(received: Str = "2027-02-26") -> Arrival {
+  day = time.Date.parse(received) else panic("not a date")
+  Arrival {
+    channel: :email,
+    sender: "billing@acme.example",
+    received: day,
+    is_urgent: false,
+    note: "",
+  }
+}
+
+pub fn Team.add_contact(self, source: Source, name: Str, phone: Str) {
+  @ann.send(Server.contacts.add(@acme, source, person(name, phone)))
+}
+
+// Ann enters a request for Acme, and this returns its number.
+pub fn Team.enter(self, account_number: Str, contact: ContactDetails? = none) -> Int {
+  @ann.send(Server.requests.enter(@acme, bank_details(account_number), arrival(), contact))
+}
+
+pub fn Team.safe_names(self) -> List<Text> {
+  listed = @bo.send(Server.directory.of_supplier(@acme)).contacts
+  listed.filter(contact => contact.standing is :safe).map(contact => Text(contact.details.name))
 }

@@ -96,6 +96,12 @@ pub fn Register.is_safe_to_phone(self, id: Int) -> Bool {
   @contacts.get(id) is some(contact) and not contact.is_retired and @trusts(id)
 }
 
+// The fraudulent request that introduced a contact, if one did.
+pub fn Register.fraud_behind(self, contact: Int) -> Int? {
+  :request(number) = origin(@contacts, contact) else return none
+  if (try @requests.get(number)).status is :fraudulent { number } else { none }
+}
+
 pub fn Register.is_on_hold(self) -> Bool {
   // A supplier is never shown as clear while a controller has yet to decide on one of its requests.
   claim result

@@ -25,11 +25,12 @@ pub fn Supplier.account(self) -> Account {
   @register.requests[number].account
 }
 
-pub data SupplierIndexes { vendor_number: store.Index<Text> }
+pub data SupplierIndexes { vendor_number: store.Index<Text>, request: store.Index<Int> }
 
 pub SupplierIndexes is store.Indexes<Text, Supplier> {
   fn add_keys(edit self, _id: Text, supplier: Supplier) {
     @vendor_number.add_unique(unicode.name_key(supplier.profile.vendor_number))
+    for number, _ in supplier.register.requests { @request.add_unique(number) }
   }
 }
 
@@ -64,6 +65,7 @@ pub type State {
   pub numbers: store.Table<Text, Private<Text>, store.InMemory, NumberIndexes> = store.Table(),
   // By the supplier's id and then the event's, which sorts after earlier ones.
   pub history: store.Table<(Text, Text), Logged, store.InMemory, HistoryIndexes> = store.Table(),
+  pub last_request: Int = 0,
 }
 
 pub State is store.Tables
@@ -88,7 +90,7 @@ pub State is saved_state.Stored {
 
   // This runs after every change. If a rule is broken, nothing is saved.
   fn rules(before: State, after: State, edit tx: saved_state.Tx) {
-    State { names, suppliers, numbers, history } = after
+    State { names, suppliers, numbers, history, last_request: _ } = after
 
     stays_sound = suppliers.all_changes(before.suppliers, (_, was, now) => {
       not is_sound(register_of(was)) or is_sound(register_of(now))

@@ -1,0 +1,2 @@
+// What people call a request.
+pub fn reference(number: Int) -> Text { "CR-{number}" }

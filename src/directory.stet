@@ -1,0 +1,47 @@
+// A supplier's contacts, as the page shows them.
+import server/backend { User }
+import ./access
+import ./account
+import ./details { ContactDetails }
+import ./state { State, Supplier }
+import ./tracing { Link, Standing }
+
+pub data ShownContact {
+  key id: Int,
+  details: ContactDetails,
+  standing: Standing,
+  explanation: Text,
+  chain: List<Link>,
+  is_retired: Bool,
+  added_by: Text,
+  added_at: Moment,
+}
+
+pub data Directory { contacts: List<ShownContact>, links: List<Link> }
+
+export query of_supplier(user: User, db: State, supplier_id: Text) -> Directory {
+  supplier = access.supplier(db, user, supplier_id)
+  Directory {
+    contacts: shown_contacts(db, supplier, none),
+    links: tracing.all_links(supplier.register),
+  }
+}
+
+// `about` is the request that someone would be phoning about.
+pub fn shown_contacts(db: State, supplier: Supplier, about: Int?) -> List<ShownContact> {
+  var shown = List<ShownContact>()
+  for id, contact in supplier.register.contacts {
+    shown.push(ShownContact {
+      id,
+      details: contact.details,
+      standing: tracing.standing(supplier.register, id),
+      explanation: tracing.explain(supplier.register, id, about),
+      chain: tracing.chain(supplier.register, id),
+      is_retired: contact.is_retired,
+      added_by: account.name_of(db, contact.added.by),
+      added_at: contact.added.at,
+    })
+  }
+
+  shown
+}

@@ -1,0 +1,99 @@
+// Entering and listing requests to change a supplier's account.
+import calls
+import fields
+import time
+import server/backend { Tx, User }
+import ../share/references { reference }
+import ./access
+import ./account
+import ./bank_accounts
+import ./contacts
+import ./details { Arrival, BankDetails, ContactDetails }
+import ./history
+import ./register { Account, Request }
+import ./stages { Stage, stage_of }
+import ./state { Event, State, Supplier }
+import ./steps
+
+pub data RequestRow {
+  key number: Int,
+  reference: Text,
+  supplier: Text,
+  stage: Stage,
+  account: Text,
+  received: time.Date,
+  entered_by: Text,
+}
+
+pub RequestRow is fields.Fields
+
+pub fn row(db: State, supplier: Supplier, number: Int, request: Request) -> RequestRow {
+  RequestRow {
+    number,
+    reference: reference(number),
+    supplier: supplier.profile.name,
+    stage: stage_of(request.status),
+    account: bank_accounts.summary(request.account),
+    received: request.arrival.received,
+    entered_by: account.name_of(db, request.entered.by),
+  }
+}
+
+// Newest first.
+pub fn rows_of(db: State, supplier: Supplier) -> List<RequestRow> {
+  supplier.register.requests.map((number, request) => row(db, supplier, number, request)).reversed()
+}
+
+export query list(user: User, db: State) -> List<RequestRow> {
+  access.all_suppliers(db, user).flat_map(supplier => rows_of(db, supplier))
+}
+
+// `contact` is whoever the request says to phone. This returns the request's number.
+export mutation enter(
+  user: User,
+  edit db: State,
+  edit tx: Tx,
+  supplier_id: Text,
+  new_account: BankDetails,
+  arrival: Arrival,
+  contact: ContactDetails?,
+) -> Int {
+  access.permit(tx, :enter)
+  var supplier = access.supplier(db, user, supplier_id)
+  check_has_arrived(arrival, tx.now)
+  asked_for = bank_accounts.save(edit db, edit tx, new_account)
+  check_is_not_repeated(supplier, asked_for)
+
+  db.last_request += 1
+  number = db.last_request
+  steps.enter(edit supplier.register, number, Request {
+    account: asked_for,
+    arrival,
+    entered: history.stamp(tx),
+  })
+
+  text = "entered {reference(number)}, to pay {bank_accounts.summary(asked_for)}"
+  history.add(edit db, edit tx, supplier.id, Event { kind: :request, text, request: number })
+  if contact is some(person) {
+    contacts.introduce(edit db, edit tx, edit supplier, :request(number), person)
+  }
+
+  db.suppliers.put(supplier.id, supplier)
+  number
+}
+
+// The clerk's clock may be up to 14 hours ahead of UTC.
+fn check_has_arrived(arrival: Arrival, now: Moment) {
+  if arrival.received > time.date(now + 14h) {
+    fail calls.invalid("That date is in the future.", field: "arrival.received")
+  }
+}
+
+// The same email often reaches two clerks.
+fn check_is_not_repeated(supplier: Supplier, asked_for: Account) {
+  for number, request in supplier.register.requests {
+    if request.status.is_open() and request.account.number_id == asked_for.number_id {
+      fail calls.invalid("{reference(number)} already asks for that account, and is still open.")
+    }
+  }
+}
