@@ -22,12 +22,20 @@ pub table may(role: Role, action: Action) -> Bool {
   _                     | _                   => false
 }
 
+// A rank that no role has may do nothing.
+fn rank_may(rank: Int, action: Action) -> Bool {
+  role = roles.with_rank(rank)
+  role.rank == rank and may(role, action)
+}
+
+expect not rank_may(each(-1, 3, 9), :enter)
+
 pub fn allowed(user: User) -> List<Action> {
-  Action.all.filter(action => may(roles.with_rank(user.role), action))
+  Action.all.filter(action => rank_may(user.role, action))
 }
 
 pub fn permit(tx: backend.Tx, action: Action) {
-  if not may(roles.with_rank(tx.role), action) { fail calls.forbidden(action.refusal) }
+  if not rank_may(tx.role, action) { fail calls.forbidden(action.refusal) }
 }
 
 // Everyone who has been invited may read the register.
