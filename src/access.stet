@@ -47,6 +47,12 @@ pub fn supplier(db: State, _user: User, id: Str) -> Supplier {
   found
 }
 
+pub fn supplier_of(db: State, user: User, request: Int) -> Supplier {
+  (id, _) = db.suppliers.find(it => it.request, request)
+    else fail calls.not_found("There's no such request.")
+  supplier(db, user, id)
+}
+
 pub fn whole_number(db: State, user: User, account: Account) -> Text? {
   claim if result is not none {
     user.role == Role.controller.rank or user.role == Role.auditor.rank

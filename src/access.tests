@@ -14,6 +14,9 @@ test "each route keeps users apart" with scenarios {
     :shared("/_calls/contacts/*"),
     :shared("/_calls/directory/*"),
     :shared("/_calls/requests/*"),
+    :shared("/_calls/callbacks/*"),
+    :shared("/_calls/decisions/*"),
+    :shared("/_calls/review/*"),
     :shared("/_calls/suppliers/*"),
   ])
 }

@@ -1,4 +1,5 @@
 // The people and the supplier that most scenes begin with.
+import calls { Seen }
 import time
 import server/scenarios { TestClient }
 import ./details { Arrival, BankDetails, ContactDetails, Profile }
@@ -6,8 +7,12 @@ import ./people { invited }
 import ./suppliers
 import ./contacts
 import ./directory
-import ./register { Source }
+import ./register { Outcome, Source }
 import ./requests
+import ./callbacks
+import ./decisions { Case }
+import ./review
+import ./verdicts { Verdict }
 
 pub const first_number = "GB82 WEST 1234 5698 7654 32"
 
@@ -57,4 +62,40 @@ pub fn Team.enter(self, account_number: Str, contact: ContactDetails? = none) ->
 pub fn Team.safe_names(self) -> List<Text> {
   listed = @bo.send(Server.directory.of_supplier(@acme)).contacts
   listed.filter(contact => contact.standing is :safe).map(contact => Text(contact.details.name))
+}
+
+// Bo phones a contact, who reads out this account number.
+pub fn Team.phone(self, request: Int, contact: Int, heard: Str) -> Outcome {
+  @bo.send(Server.callbacks.record(request, contact, :read_out(heard), ""))
+}
+
+pub fn Team.case(self, request: Int) -> Case { @cleo.send(Server.review.of_request(request)).case }
+
+pub fn Team.release(self, request: Int, note: Str = "") {
+  @cleo.send(Server.decisions.release(Seen.of(@case(request)), note))
+}
+
+pub fn Team.rule(self, request: Int, verdict: Verdict) {
+  @cleo.send(Server.decisions.rule_against(Seen.of(@case(request)), verdict, "The bank told us."))
+}
+
+// Takes a change through all three steps.
+pub fn Team.complete(
+  self,
+  account_number: Str,
+  confirmed_by: Int,
+  contact: ContactDetails? = none,
+) {
+  request = @enter(account_number, contact)
+  expect @phone(request, confirmed_by, account_number) is :confirmed
+  @release(request)
+}
+
+// Dana confirms CR-1, which brings Mal. Mal confirms CR-2, which brings Nia. Nia confirms CR-3.
+pub fn Team.with_three_changes() -> Team {
+  team = Team()
+  team.complete("11111111", 0, person("Mal", "07700 900666"))
+  team.complete("22222222", 1, person("Nia", "07700 900777"))
+  team.complete("33333333", 2)
+  team
 }

@@ -10,6 +10,9 @@ import ./suppliers
 import ./contacts
 import ./directory
 import ./requests
+import ./callbacks
+import ./decisions
+import ./review
 
 // To keep one user from filling the server, add `calls_per_tenant` (`stet doc OVERLOAD`).
 pub fn config() -> http.Config {
@@ -21,11 +24,14 @@ pub fn config() -> http.Config {
 // A file's add_routes serves its queries and mutations.
 pub fn add(edit router: backend.Router) {
   account.add_routes(edit router)
+  callbacks.add_routes(edit router)
   contacts.add_routes(edit router)
+  decisions.add_routes(edit router)
   directory.add_routes(edit router)
   people.add_routes(edit router)
   requests.add_routes(edit router)
   reset.add_routes(edit router)
+  review.add_routes(edit router)
   suppliers.add_routes(edit router)
   backend.add_sign_out(edit router, database)
   router.background(() => account_mail.send_links(database))

@@ -25,6 +25,13 @@ pub fn Supplier.account(self) -> Account {
   @register.requests[number].account
 }
 
+// The account that a request would replace, or did.
+pub fn Supplier.account_before(self, request: Int) -> Account {
+  earlier = @register.requests.keys().filter(it => it < request and @register.is_released(it))
+  number = earlier.max() else return @first_account
+  @register.requests[number].account
+}
+
 pub data SupplierIndexes { vendor_number: store.Index<Text>, request: store.Index<Int> }
 
 pub SupplierIndexes is store.Indexes<Text, Supplier> {

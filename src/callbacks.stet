@@ -1,0 +1,54 @@
+// Recording a call to a supplier's contact.
+import calls
+import server/backend { Tx, User }
+import ../share/references { reference }
+import ./access
+import ./bank_accounts
+import ./details { AccountNumber, Note }
+import ./history
+import ./register { Call, Outcome, Request }
+import ./state { Event, State }
+import ./steps
+
+// A clerk can't simply say that a change was confirmed. They type the number that they heard.
+pub type Answer = read_out(AccountNumber) | denied | no_answer
+
+export mutation record(
+  user: User,
+  edit db: State,
+  edit tx: Tx,
+  number: Int,
+  contact: Int,
+  answer: Answer,
+  note: Note,
+) -> Outcome {
+  access.permit(tx, :call)
+  var supplier = access.supplier_of(db, user, number)
+  outcome = outcome_of(db, supplier.register.requests[number], answer)
+  call = Call { contact, outcome, made: history.stamp(tx) }
+  steps.record_call(edit supplier.register, number, call) catch refusal {
+    fail calls.invalid(refusal.message)
+  }
+
+  person = supplier.register.contacts[contact].details
+  text = "phoned {person.name} on {person.phone} about {reference(number)}: {wording(outcome)}"
+  history.save(edit db, edit tx, supplier, Event { kind: :call, text, request: number, note })
+  outcome
+}
+
+fn outcome_of(db: State, request: Request, answer: Answer) -> Outcome {
+  match answer {
+    :read_out(heard) if bank_accounts.find_number(db, heard) == request.account.number_id =>
+      :confirmed
+    :read_out(_) => :mismatch
+    :denied => :denied
+    :no_answer => :no_answer
+  }
+}
+
+table wording(outcome: Outcome) -> Str {
+  :confirmed => "they confirmed it"
+  :mismatch  => "they gave a different account"
+  :denied    => "they denied asking for it"
+  :no_answer => "there was no answer"
+}

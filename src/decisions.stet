@@ -1,0 +1,94 @@
+// A controller's decisions on a request.
+import calls { Seen }
+import server/backend { Tx, User }
+import ../share/references { reference }
+import ./access
+import ./bank_accounts
+import ./details { Note, Reason }
+import ./history
+import ./stages { Stage, stage_of }
+import ./state { Event, EventKind, State, Supplier }
+import ./steps
+import ./verdicts { Verdict }
+
+// All that a decision depends on. The page passes back what the controller saw, and the decision is
+// refused if any of it has changed since.
+pub data Case {
+  number: Int,
+  stage: Stage,
+  call_count: Int,
+  newer_change: Int?,  // A later change that's in force, and that releasing this won't replace.
+  relied_on_by: List<Int>,
+  account_without_it: Text,
+}
+
+pub fn case_of(supplier: Supplier, number: Int) -> Case {
+  request = supplier.register.requests[number]
+  in_force = supplier.register.change_in_force()
+  is_overtaken = request.status is :confirmed(_) and in_force is some(newer) and newer > number
+  fallen = without(supplier, number)
+  Case {
+    number,
+    stage: stage_of(request.status),
+    call_count: request.calls.size,
+    newer_change: if is_overtaken { in_force } else { none },
+    relied_on_by: verdicts.reopened(supplier.register, fallen.register),
+    account_without_it: bank_accounts.summary(fallen.account()),
+  }
+}
+
+// The supplier as it would be if this request proved fraudulent.
+fn without(take supplier: Supplier, number: Int) -> Supplier {
+  // This is only refused if the request is fraudulent already.
+  verdicts.give(edit supplier.register, number, :fraud) catch _ {}
+  supplier
+}
+
+export mutation release(user: User, edit db: State, edit tx: Tx, seen: Seen<Case>, note: Note) {
+  access.permit(tx, :decide)
+  number = seen.value.number
+  var supplier = access.supplier_of(db, user, number)
+  seen.check_unchanged(case_of(supplier, number))
+  steps.release(edit supplier.register, number, history.stamp(tx)) catch refusal {
+    fail calls.invalid(refusal.message)
+  }
+
+  event = Event { kind: :release, text: "released {reference(number)}", request: number, note }
+  history.save(edit db, edit tx, supplier, event)
+}
+
+export mutation rule_against(
+  user: User,
+  edit db: State,
+  edit tx: Tx,
+  seen: Seen<Case>,
+  verdict: Verdict,
+  reason: Reason,
+) {
+  access.permit(tx, :decide)
+  number = seen.value.number
+  before = access.supplier_of(db, user, number)
+  seen.check_unchanged(case_of(before, number))
+  var supplier = copy before
+  verdicts.give(edit supplier.register, number, verdict) catch refusal {
+    fail calls.invalid(refusal.message)
+  }
+
+  (kind, text) = wording(verdict, reference(number))
+  history.save(edit db, edit tx, supplier, Event { kind, text, request: number, note: reason })
+  for change in verdicts.reopened(before.register, supplier.register) {
+    history.add(edit db, edit tx, supplier.id, Event {
+      kind: :hold,
+      text: "put {reference(change)} back on hold, since it relied on {reference(number)}",
+      request: change,
+    })
+  }
+}
+
+fn wording(verdict: Verdict, request: Str) -> (EventKind, Text) {
+  match verdict {
+    :send_back => (:hold, "sent {request} back for a new call")
+    :close => (:close, "closed {request}")
+    :fraud => (:fraud, "marked {request} fraudulent")
+  }
+}

@@ -1,0 +1,96 @@
+// One request, with all that someone needs in order to confirm it or decide on it.
+import server/backend { User }
+import ./access
+import ./account
+import ./bank_accounts { ShownAccount }
+import ./decisions { Case }
+import ./details { Arrival, Profile }
+import ./directory { ShownContact }
+import ./register { Request, Stamp }
+import ./state { State }
+import ./steps
+import ./verdicts { Verdict }
+
+pub data Signature { by: Text, at: Moment }
+
+pub data Progress {
+  entered: Signature,
+  confirmed: Signature?,
+  confirming_contact: Int?,
+  released: Signature?,
+  reopened_by: Int?,
+}
+
+// What this user may do now. `obstacle` is why they can't take a step that their role allows.
+pub data Options {
+  may_call: Bool = false,
+  may_release: Bool = false,
+  verdicts: List<Verdict> = [],
+  obstacle: Text? = none,
+}
+
+pub data Review {
+  case: Case,
+  supplier_id: Text,
+  supplier: Profile,
+  is_on_hold: Bool,
+  change_in_force: Int?,
+  old_account: ShownAccount,
+  new_account: ShownAccount,
+  arrival: Arrival,
+  progress: Progress,
+  contacts: List<ShownContact>,
+  options: Options,
+}
+
+export query of_request(user: User, db: State, number: Int) -> Review {
+  supplier = access.supplier_of(db, user, number)
+  request = supplier.register.requests[number]
+  Review {
+    case: decisions.case_of(supplier, number),
+    supplier_id: supplier.id,
+    supplier: supplier.profile,
+    is_on_hold: supplier.register.is_on_hold(),
+    change_in_force: supplier.register.change_in_force(),
+    old_account: bank_accounts.shown(db, user, supplier.account_before(number)),
+    new_account: bank_accounts.shown(db, user, request.account),
+    arrival: request.arrival,
+    progress: progress_of(db, request),
+    contacts: directory.shown_contacts(db, supplier, number),
+    options: options_for(user, request),
+  }
+}
+
+fn progress_of(db: State, request: Request) -> Progress {
+  call = request.status.confirmation()
+  Progress {
+    entered: signature(db, request.entered),
+    confirmed: call.map(it => signature(db, it.made)),
+    confirming_contact: call?.contact,
+    released: if request.status is :released(_, stamp) { signature(db, stamp) } else { none },
+    reopened_by: if request.status is :reopened(cause) { cause } else { none },
+  }
+}
+
+fn signature(db: State, stamp: Stamp) -> Signature {
+  Signature { by: account.name_of(db, stamp.by), at: stamp.at }
+}
+
+pub fn options_for(user: User, request: Request) -> Options {
+  var options = Options {}, obstacle: steps.Refusal? = none
+  if access.allowed(user).has(:call) {
+    refusal = steps.call_refusal(request, user.id)
+    options.may_call = refusal is none
+    if request.status.needs_call() { obstacle = refusal }
+  }
+
+  if access.allowed(user).has(:decide) {
+    refusal = steps.release_refusal(request, user.id)
+    options.may_release = refusal is none
+    options.verdicts =
+      Verdict.all.filter(verdict => verdicts.refusal(verdict, request.status) is none)
+    if request.status is :confirmed(_) { obstacle = refusal }
+  }
+
+  Options { ..options, obstacle: obstacle.map(it => Text(it.message)) }
+}
