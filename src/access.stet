@@ -41,6 +41,14 @@ pub fn permit(tx: backend.Tx, action: Action) {
 // Everyone who has been invited may read the register.
 pub fn all_suppliers(db: State, _user: User) -> List<Supplier> { db.suppliers.all().values() }
 
+pub fn suppliers_with_account(db: State, _user: User, number_id: Str) -> List<Supplier> {
+  db.suppliers.all_with_key(it => it.account, number_id).values()
+}
+
+pub fn suppliers_defrauded_from(db: State, _user: User, line_key: Str) -> List<Supplier> {
+  db.suppliers.all_with_key(it => it.fraud_phone, line_key).values()
+}
+
 pub fn supplier(db: State, _user: User, id: Str) -> Supplier {
   found = db.suppliers.get(id) else fail calls.not_found("There's no such supplier.")
   if found.id != id { panic("a supplier is saved under its own id") }

@@ -10,6 +10,7 @@ import ./stages { Stage, stage_of }
 import ./state { Event, EventKind, State, Supplier }
 import ./steps
 import ./verdicts { Verdict }
+import ./warnings { Warning }
 
 // All that a decision depends on. The page passes back what the controller saw, and the decision is
 // refused if any of it has changed since.
@@ -17,12 +18,13 @@ pub data Case {
   number: Int,
   stage: Stage,
   call_count: Int,
+  warnings: List<Warning>,
   newer_change: Int?,  // A later change that's in force, and that releasing this won't replace.
   relied_on_by: List<Int>,
   account_without_it: Text,
 }
 
-pub fn case_of(supplier: Supplier, number: Int) -> Case {
+pub fn case_of(db: State, user: User, supplier: Supplier, number: Int) -> Case {
   request = supplier.register.requests[number]
   in_force = supplier.register.change_in_force()
   is_overtaken = request.status is :confirmed(_) and in_force is some(newer) and newer > number
@@ -31,6 +33,11 @@ pub fn case_of(supplier: Supplier, number: Int) -> Case {
     number,
     stage: stage_of(request.status),
     call_count: request.calls.size,
+    warnings: if request.status.is_open() {
+      warnings.of_request(db, user, supplier, number)
+    } else {
+      []
+    },
     newer_change: if is_overtaken { in_force } else { none },
     relied_on_by: verdicts.reopened(supplier.register, fallen.register),
     account_without_it: bank_accounts.summary(fallen.account()),
@@ -48,9 +55,14 @@ export mutation release(user: User, edit db: State, edit tx: Tx, seen: Seen<Case
   access.permit(tx, :decide)
   number = seen.value.number
   var supplier = access.supplier_of(db, user, number)
-  seen.check_unchanged(case_of(supplier, number))
+  case = case_of(db, user, supplier, number)
+  seen.check_unchanged(case)
   steps.release(edit supplier.register, number, history.stamp(tx)) catch refusal {
     fail calls.invalid(refusal.message)
+  }
+
+  if note.is_blank() and case.warnings.any(warning => warning.is_serious) {
+    fail calls.invalid("This change has a serious warning, so say why it's safe.", field: "note")
   }
 
   event = Event { kind: :release, text: "released {reference(number)}", request: number, note }
@@ -68,7 +80,7 @@ export mutation rule_against(
   access.permit(tx, :decide)
   number = seen.value.number
   before = access.supplier_of(db, user, number)
-  seen.check_unchanged(case_of(before, number))
+  seen.check_unchanged(case_of(db, user, before, number))
   var supplier = copy before
   verdicts.give(edit supplier.register, number, verdict) catch refusal {
     fail calls.invalid(refusal.message)

@@ -5,6 +5,7 @@ import ./account
 import ./details { ContactDetails }
 import ./state { State, Supplier }
 import ./tracing { Link, Standing }
+import ./warnings { Warning }
 
 pub data ShownContact {
   key id: Int,
@@ -12,6 +13,7 @@ pub data ShownContact {
   standing: Standing,
   explanation: Text,
   chain: List<Link>,
+  warnings: List<Warning>,  // Only for a contact who is otherwise safe.
   is_retired: Bool,
   added_by: Text,
   added_at: Moment,
@@ -22,21 +24,32 @@ pub data Directory { contacts: List<ShownContact>, links: List<Link> }
 export query of_supplier(user: User, db: State, supplier_id: Text) -> Directory {
   supplier = access.supplier(db, user, supplier_id)
   Directory {
-    contacts: shown_contacts(db, supplier, none),
+    contacts: shown_contacts(db, user, supplier, none),
     links: tracing.all_links(supplier.register),
   }
 }
 
 // `about` is the request that someone would be phoning about.
-pub fn shown_contacts(db: State, supplier: Supplier, about: Int?) -> List<ShownContact> {
+pub fn shown_contacts(
+  db: State,
+  user: User,
+  supplier: Supplier,
+  about: Int?,
+) -> List<ShownContact> {
   var shown = List<ShownContact>()
   for id, contact in supplier.register.contacts {
+    standing = tracing.standing(supplier.register, id)
     shown.push(ShownContact {
       id,
       details: contact.details,
-      standing: tracing.standing(supplier.register, id),
+      standing,
       explanation: tracing.explain(supplier.register, id, about),
       chain: tracing.chain(supplier.register, id),
+      warnings: if standing is :safe {
+        warnings.of_contact(db, user, supplier, id, about)
+      } else {
+        []
+      },
       is_retired: contact.is_retired,
       added_by: account.name_of(db, contact.added.by),
       added_at: contact.added.at,

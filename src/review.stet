@@ -47,7 +47,7 @@ export query of_request(user: User, db: State, number: Int) -> Review {
   supplier = access.supplier_of(db, user, number)
   request = supplier.register.requests[number]
   Review {
-    case: decisions.case_of(supplier, number),
+    case: decisions.case_of(db, user, supplier, number),
     supplier_id: supplier.id,
     supplier: supplier.profile,
     is_on_hold: supplier.register.is_on_hold(),
@@ -56,7 +56,7 @@ export query of_request(user: User, db: State, number: Int) -> Review {
     new_account: bank_accounts.shown(db, user, request.account),
     arrival: request.arrival,
     progress: progress_of(db, request),
-    contacts: directory.shown_contacts(db, supplier, number),
+    contacts: directory.shown_contacts(db, user, supplier, number),
     options: options_for(user, request),
   }
 }

@@ -12,6 +12,7 @@ import ./details { Name, Profile }
 import ./register { Account, Register, Stamp }
 import ./changes
 import ./soundness { is_sound }
+import ../share/phones
 
 pub data Supplier {
   id: Text,
@@ -32,12 +33,29 @@ pub fn Supplier.account_before(self, request: Int) -> Account {
   @register.requests[number].account
 }
 
-pub data SupplierIndexes { vendor_number: store.Index<Text>, request: store.Index<Int> }
+pub data SupplierIndexes {
+  vendor_number: store.Index<Text>,
+  request: store.Index<Int>,
+  account: store.Index<Text>,  // The `number_id` of each account that has been given for it.
+  fraud_phone: store.Index<Text>,
+  on_hold: store.Index<Text>,  // Only those that are on hold have a key, which is their name.
+}
 
 pub SupplierIndexes is store.Indexes<Text, Supplier> {
   fn add_keys(edit self, _id: Text, supplier: Supplier) {
     @vendor_number.add_unique(unicode.name_key(supplier.profile.vendor_number))
-    for number, _ in supplier.register.requests { @request.add_unique(number) }
+    @account.add(supplier.first_account.number_id)
+    if supplier.register.is_on_hold() { @on_hold.add(supplier.profile.name) }
+    for number, request in supplier.register.requests {
+      @request.add_unique(number)
+      @account.add(request.account.number_id)
+    }
+
+    for id, contact in supplier.register.contacts {
+      if supplier.register.fraud_behind(id) is not none {
+        @fraud_phone.add(phones.line_key(contact.details.phone))
+      }
+    }
   }
 }
 

@@ -1,0 +1,147 @@
+// Signs that a request or a contact deserves a second look. None of them changes who is trusted.
+import unicode
+import server/backend { User }
+import ../share/phones
+import ../share/references { reference }
+import ./access
+import ./state { State, Supplier }
+
+// A controller has to give a reason for releasing a change that has a serious warning.
+pub data Warning { text: Text, is_serious: Bool = false }
+
+const new_contact_age = 720h
+
+fn serious(text: Str) -> Warning { Warning { text, is_serious: true } }
+
+// The serious ones come first.
+pub fn of_request(db: State, user: User, supplier: Supplier, number: Int) -> List<Warning> {
+  var found = about_other_uses(db, user, supplier, number)
+    + about_calls(supplier, number)
+    + about_confirmer(db, user, supplier, number)
+    + about_the_change(supplier, number)
+  found.sort_by(warning => not warning.is_serious)
+  found
+}
+
+fn about_other_uses(db: State, user: User, supplier: Supplier, number: Int) -> List<Warning> {
+  number_id = supplier.register.requests[number].account.number_id
+  var found = List<Warning>()
+  for other in access.suppliers_with_account(db, user, number_id) {
+    fraud = other.register.requests.keys().first_where(it => {
+      request = other.register.requests[it]
+      it != number and request.status is :fraudulent and request.account.number_id == number_id
+    })
+
+    if fraud is some(earlier) {
+      found.push(serious("This account was used in {fraud_label(other, earlier)}."))
+    } else if other.id != supplier.id {
+      found.push(serious("This account has also been given for {other.profile.name}."))
+    }
+  }
+
+  found
+}
+
+fn about_calls(supplier: Supplier, number: Int) -> List<Warning> {
+  supplier.register.requests[number].calls.filter_map(call => {
+    name = supplier.register.contacts[call.contact].details.name
+    match call.outcome {
+      :denied => some(serious("{name} denied asking for this change."))
+      :mismatch => some(serious("{name} read out a different account."))
+      :confirmed | :no_answer => none
+    }
+  })
+}
+
+fn about_confirmer(db: State, user: User, supplier: Supplier, number: Int) -> List<Warning> {
+  call = supplier.register.requests[number].status.confirmation() else return []
+  contact = supplier.register.contacts[call.contact]
+  var found = of_contact(db, user, supplier, call.contact, number)
+  if contact.is_retired {
+    found.push(serious("{contact.details.name} has been retired since confirming this."))
+  }
+
+  found
+}
+
+fn about_the_change(supplier: Supplier, number: Int) -> List<Warning> {
+  request = supplier.register.requests[number]
+  before = supplier.account_before(number)
+  var texts = List<Text>()
+  if unicode.name_key(request.account.holder) != unicode.name_key(before.holder) {
+    texts.push("The account is in a different name.")
+  }
+
+  if request.account.country is some(country) and country != before.country {
+    texts.push(match before.country {
+      some(earlier) => "The account moves from {earlier} to {country}."
+      none => "The account is in {country}, which may be a different country."
+    })
+  }
+
+  if request.arrival.is_urgent { texts.push("The sender pressed for urgency or secrecy.") }
+  if supplier.register.contacts.any(contact => contact.source == :request(number)) {
+    texts.push("The request names its own contact to phone.")
+  }
+
+  for other, it in supplier.register.requests {
+    if other != number and it.status.is_open() {
+      texts.push("{reference(other)} is also open for this supplier.")
+    }
+  }
+
+  texts.map(text => Warning { text })
+}
+
+// `about` is the request that someone would be phoning about.
+pub fn of_contact(
+  db: State,
+  user: User,
+  supplier: Supplier,
+  id: Int,
+  about: Int?,
+) -> List<Warning> {
+  contact = supplier.register.contacts[id]
+  name = contact.details.name
+  var found = frauds_giving_phone(db, user, contact.details.phone)
+    .map(fraud => { serious("{name}'s number also came with {fraud}.") })
+
+  for number, request in supplier.register.requests {
+    if request.status is :fraudulent
+        and request.calls.any(call => call.contact == id and call.outcome is :confirmed) {
+      found.push(serious("{name} confirmed {reference(number)}, which was fraudulent."))
+    }
+  }
+
+  entered = supplier.register.requests[about else return found].entered
+  whose: Str = if contact.added.by == entered.by { ", by the clerk who entered it" } else { "" }
+  if contact.added.at > entered.at {
+    found.push(Warning {
+      text: "{name} was added after this request{whose}.",
+      is_serious: not whose.is_empty(),
+    })
+  } else if entered.at - contact.added.at < new_contact_age {
+    found.push(Warning { text: "{name} was added less than 30 days before this request{whose}." })
+  }
+
+  found
+}
+
+fn frauds_giving_phone(db: State, user: User, phone: Str) -> List<Text> {
+  line = phones.line_key(phone)
+  var labels = List<Text>()
+  for supplier in access.suppliers_defrauded_from(db, user, line) {
+    for id, contact in supplier.register.contacts {
+      label = fraud_label(supplier, supplier.register.fraud_behind(id) else continue)
+      if phones.line_key(contact.details.phone) == line and not labels.has(label) {
+        labels.push(label)
+      }
+    }
+  }
+
+  labels
+}
+
+fn fraud_label(supplier: Supplier, number: Int) -> Text {
+  "{reference(number)}, a fraudulent request for {supplier.profile.name}"
+}

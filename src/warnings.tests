@@ -1,0 +1,83 @@
+import server/scenarios { wait }
+import ./contacts
+import ./details { Arrival, BankDetails }
+import ./directory
+import ./fixtures { Team, add_supplier, arrival, person }
+import ./main { play }
+import ./requests
+
+with scenarios
+
+fn texts(team: Team, request: Int) -> List<Text> {
+  team.case(request).warnings.map(it => copy it.text)
+}
+
+test "a plain request has no warnings, and a typical fake has several" {
+  play(() => {
+    team = Team()
+    expect texts(team, team.enter("GB29NWBK60161331926819")).is_empty()
+    abroad = BankDetails {
+      holder: "AC Trading",
+      bank: "Ostbank",
+      account_number: "DE89370400440532013000",
+    }
+
+    urgent = Arrival { ..arrival(), is_urgent: true }
+    fake =
+      team.ann.send(Server.requests.enter(team.acme, abroad, urgent, person("Mal", "07700 900666")))
+    expect texts(team, fake) == [
+      "The account is in a different name.",
+      "The account moves from GB to DE.",
+      "The sender pressed for urgency or secrecy.",
+      "The request names its own contact to phone.",
+      "CR-1 is also open for this supplier.",
+    ]
+  })
+}
+
+test "a fraud's account and phone number are recognized at another supplier" {
+  play(() => {
+    team = Team()
+    team.complete("11111111", 0, person("Mal", "07700 900666"))
+    birch = Team { ..team, acme: add_supplier(team.ann, "Birch", "V-200") }
+    birch.add_contact(:independent(:onboarding), "Mel", "+44 7700 900666")
+    request = birch.enter("1111 1111")
+    expect texts(team, request) == ["This account has also been given for Acme."]
+
+    team.rule(1, :fraud)
+    expect texts(team, request) == ["This account was used in CR-1, a fraudulent request for Acme."]
+    expect team.bo.send(Server.directory.of_supplier(birch.acme)).contacts[0].warnings
+      == [serious("Mel's number also came with CR-1, a fraudulent request for Acme.")]
+    expect team.bo.send(Server.directory.of_supplier(team.acme)).contacts[0].warnings
+      == [serious("Dana confirmed CR-1, which was fraudulent.")]
+  })
+}
+
+test "a release needs a reason if the clerk who entered the request then supplied its contact" {
+  play(() => {
+    team = Team()
+    request = team.enter("11111111")
+    wait(1m)
+    team.add_contact(:contact(0), "Pat", "020 7946 0002")
+    _ = team.phone(request, 1, "11111111")
+    expect texts(team, request)
+      == ["Pat was added after this request, by the clerk who entered it."]
+    expect team.release(request) fails e and e.message.contains("serious warning")
+    team.release(request, note: "I know Pat.")
+  })
+}
+
+test "calls that went badly are still shown after one that went well" {
+  play(() => {
+    team = Team()
+    request = team.enter("11111111")
+    _ = team.phone(request, 0, "99999999")
+    _ = team.phone(request, 0, "11111111")
+    team.cleo.send(Server.contacts.retire(team.acme, 0, "She has left."))
+    expect texts(team, request) == [
+      "Dana read out a different account.",
+      "Dana has been retired since confirming this.",
+      "Dana was added less than 30 days before this request, by the clerk who entered it.",
+    ]
+  })
+}
