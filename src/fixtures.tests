@@ -13,6 +13,7 @@ import ./callbacks
 import ./decisions { Case }
 import ./review
 import ./verdicts { Verdict }
+import test_tabs { BrowserTab }
 
 pub const first_number = "GB82 WEST 1234 5698 7654 32"
 
@@ -98,4 +99,10 @@ pub fn Team.with_three_changes() -> Team {
   team.complete("22222222", 1, person("Nia", "07700 900777"))
   team.complete("33333333", 2)
   team
+}
+
+pub fn fill_account(tab: BrowserTab, account_number: Str) {
+  tab.type("Account holder", "Acme Ltd")
+  tab.type("Bank", "Westbank")
+  tab.type("IBAN, or bank code and account number", account_number)
 }

@@ -96,6 +96,12 @@ pub fn Register.is_safe_to_phone(self, id: Int) -> Bool {
   @contacts.get(id) is some(contact) and not contact.is_retired and @trusts(id)
 }
 
+pub fn Register.safe_contact_count(self) -> Int {
+  var count = 0
+  for id in 0..@contacts.size { if @is_safe_to_phone(id) { count += 1 } }
+  count
+}
+
 // The fraudulent request that introduced a contact, if one did.
 pub fn Register.fraud_behind(self, contact: Int) -> Int? {
   :request(number) = origin(@contacts, contact) else return none

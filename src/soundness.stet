@@ -104,7 +104,7 @@ pub spec fn only_reopens(before: Register, after: Register, source: Int) -> Bool
       and identical(now, Request { ..request, status: now.status })
       and (number == source
         or identical(now.status, request.status)
-        or now.status == :reopened(source))
+        or (request.status.confirmation() is not none and now.status == :reopened(source)))
   }
 }
 

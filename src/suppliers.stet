@@ -8,19 +8,36 @@ import ./bank_accounts { ShownAccount }
 import ./details { BankDetails, Profile }
 import ./state { Event, State, Supplier }
 import ./history
+import ./requests { RequestRow }
 
-pub data SupplierRow { key id: Text, name: Text, vendor_number: Text, account: Text }
+pub data SupplierRow {
+  key id: Text,
+  name: Text,
+  vendor_number: Text,
+  is_on_hold: Bool,
+  account: Text,
+  safe_contacts: Int,
+}
 
 pub SupplierRow is fields.Fields
 
-pub data SupplierPage { id: Text, profile: Profile, account: ShownAccount }
+pub data SupplierPage {
+  id: Text,
+  profile: Profile,
+  is_on_hold: Bool,
+  account: ShownAccount,
+  change_in_force: Int?,
+  requests: List<RequestRow>,
+}
 
 export query list(user: User, db: State) -> List<SupplierRow> {
   access.all_suppliers(db, user).map(supplier => SupplierRow {
     id: supplier.id,
     name: supplier.profile.name,
     vendor_number: supplier.profile.vendor_number,
-    account: bank_accounts.masked(supplier.account()),
+    is_on_hold: supplier.register.is_on_hold(),
+    account: bank_accounts.summary(supplier.account()),
+    safe_contacts: supplier.register.safe_contact_count(),
   })
 }
 
@@ -29,7 +46,10 @@ export query one(user: User, db: State, id: Text) -> SupplierPage {
   SupplierPage {
     id,
     profile: supplier.profile,
+    is_on_hold: supplier.register.is_on_hold(),
     account: bank_accounts.shown(db, user, supplier.account()),
+    change_in_force: supplier.register.change_in_force(),
+    requests: requests.rows_of(db, supplier),
   }
 }
 

@@ -1,9 +1,9 @@
-import test_tabs
+import test_tabs { css }
 import server/scenarios { anonymous }
 import ./account { joined, signed_in }
 import ./main { play }
 import ./people { invited }
-import ./fixtures { Team, add_supplier }
+import ./fixtures { Team, add_supplier, fill_account }
 
 test "a new register has no suppliers, and a visitor can't read it" with scenarios, test_tabs {
   play(() => {
@@ -33,5 +33,46 @@ test "two suppliers can't share a vendor number, however it's typed" with scenar
     renaming =
       Server.suppliers.rename(birch, Edit.of(seen, Profile { ..seen, vendor_number: "V-100" }))
     expect team.bo.send(renaming) fails e and e.message == "Acme already has that number."
+  })
+}
+
+test "a clerk adds a supplier after mending a typo, and renames it" with scenarios, test_tabs {
+  play(() => {
+    tab = joined("ann").open_tab("/")
+    tab.click("New supplier")
+    tab.type("Name", "Birch")
+    tab.type("Number in your ledger", "V-200")
+    fill_account(tab, "GB82 WEST 1234 5698 7654 23")
+    tab.click("Add supplier")
+    expect tab.has_text(css("dialog"), "Check this for a typo.")
+    fill_account(tab, "GB82 WEST 1234 5698 7654 32")
+    tab.click("Add supplier")
+    expect tab.texts(css(".account-on-record dd")) == ["Acme Ltd", "Westbank", "•••• 5432"]
+
+    tab.click("Rename")
+    tab.type("Name", "Birch & Sons")
+    tab.click("Save")
+    expect tab.texts(css("h1")) == ["Birch & Sons"]
+  })
+}
+
+test "both screens show the hold and the account, before and after a fraud"
+    with scenarios, test_tabs {
+  play(() => {
+    team = Team.with_three_changes()
+    _ = add_supplier(team.ann, "Birch", "V-200")
+    birch: List<Text> = ["Birch", "V-200", "Clear to pay", "Westbank •••• 5432", "None"]
+    tab = team.bo.open_tab("/")
+    expect tab.texts(css("td"))
+      == ["Acme", "V-100", "Clear to pay", "Westbank •••• 3333", "3"] + birch
+
+    team.rule(2, :fraud)
+    tab.reload()
+    expect tab.texts(css("td")) == ["Acme", "V-100", "On hold", "Westbank •••• 1111", "2"] + birch
+    tab.click("Acme")
+    expect tab.texts(css(".hold-notice")) == ["Don't pay this supplier. Still open: CR-3."]
+    expect tab.texts(css(".requests .badge")) == ["Back on hold", "Fraudulent", "Released"]
+    expect tab.texts(css(".account-on-record .digits")) == ["•••• 1111"]
+    expect tab.is_visible("It was set by CR-1.")
   })
 }

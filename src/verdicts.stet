@@ -23,6 +23,17 @@ pub table refusal(verdict: Verdict, status: Status) -> Refusal? {
 pub fn give(edit register: Register, number: Int, verdict: Verdict) {
   claim if is_sound(old register) { is_sound(register) }
 
+  // Only statuses change, and this request gets the verdict's.
+  claim identical(register.contacts, old register.contacts)
+    and only_reopens(old register, register, number)
+  claim every other, _ in register.requests { (old register).requests.has(other) }
+  claim if succeeds {
+    register.requests.get(number) is some(it) and it.status == verdict.status
+  }
+
+  claim succeeds
+    == ((old register).requests.get(number) is some(it) and refusal(verdict, it.status) is none)
+
   // Every change that relied on this request goes back on hold.
   claim if succeeds {
     every change: Int, depth: Int {

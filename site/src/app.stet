@@ -8,6 +8,7 @@ import ./people_screen
 import ./reset_screens
 import ./sign_in { SignInForm }
 import ./suppliers_screen
+import ./supplier_screen
 
 // The page's settings, which an ordinary app leaves as they are.
 const config = site.Config {}
