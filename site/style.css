@@ -3,6 +3,8 @@
 /* The build works out the page's colors from this one. `stet doc PAGE-PARTS.look` has the other settings, and the classes. */
 @palette { color: #2b4a8b; gray: cool }
 
+:root { --safe: light-dark(#15703f, #6fd39a); --unsafe: light-dark(#b42318, #ff958a) }
+
 .sign-in { width: 100%; max-width: 24rem; margin-inline: auto }
 .signed-out { visibility: hidden }
 .sign-in-again { width: 26rem; border: 0; background: none; box-shadow: none }
@@ -43,3 +45,35 @@
 .facts dt { color: var(--muted-foreground); font-weight: 400; white-space: nowrap }
 .facts dd { margin: 0 }
 .digits { font-family: ui-monospace, monospace; font-size: 0.95em; word-spacing: -0.25em }
+
+/* Contacts, and where their trust comes from. */
+.contacts, .chain, .warnings { margin: 0; padding: 0; list-style: none }
+.contact { display: grid; gap: 0.45rem; padding-block: 0.9rem; border-block-start: 1px solid var(--border) }
+.contact:last-child { padding-block-end: 0 }
+.phone { display: inline-flex; gap: 0.45rem; align-items: center; font-variant-numeric: tabular-nums }
+a.phone { font-size: 1.1rem; font-weight: 600; text-decoration: none }
+.chain { display: flex; flex-wrap: wrap; gap: 0.3rem }
+.chain li { display: flex; gap: 0.3rem; align-items: center; margin: 0 }
+.chain li + li::before { content: "→" / ""; color: var(--muted-foreground) }
+.link-chip {
+  --tint: var(--muted-foreground);
+  display: inline-flex;
+  gap: 0.3rem;
+  align-items: center;
+  padding: 0.1rem 0.55rem;
+  border: 1px solid color-mix(in srgb, var(--tint) 40%, transparent);
+  border-radius: 1rem;
+  color: var(--tint);
+  font-size: 0.8rem;
+}
+.link-chip.anchor { --tint: var(--safe) }
+.link-chip.broken { --tint: var(--unsafe); border-style: dashed }
+.warnings { display: grid; gap: 0.4rem }
+.warnings li { display: flex; gap: 0.5rem; margin: 0 }
+.warnings svg { flex: none; margin-block-start: 0.2em }
+.warnings .serious { color: var(--unsafe); font-weight: 500 }
+.contact .warnings { font-size: 0.85rem }
+.trust-tree { max-height: 32rem }
+.tree-node { display: inline-flex; gap: 0.5rem; align-items: center; white-space: nowrap }
+.tree-node b { font-weight: 500 }
+.tree-node .status { font-size: 0.8rem }

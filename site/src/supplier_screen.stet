@@ -8,10 +8,13 @@ import ../../src/suppliers { SupplierPage }
 import ./layout { Shell }
 import ./parts { AccountFacts, HoldBadge, StageBadge }
 import ./supplier_forms { RenameDialog }
+import ../../src/directory
+import ./contacts_panel { ContactsPanel, TrustTree }
 
 view SupplierScreen(id: Text) at "/suppliers/{id}" in Shell {
   live me = await Server.account.me()
   live supplier = await Server.suppliers.one(id)
+  live known = await Server.directory.of_supplier(id)
   var is_renaming = false
 
   <title>{@supplier.profile.name}</title>
@@ -27,10 +30,13 @@ view SupplierScreen(id: Text) at "/suppliers/{id}" in Shell {
   if @supplier.is_on_hold { <HoldNotice requests={@supplier.requests}/> }
   <div class="with-aside">
     <div class="panels">
-      <Requests requests={@supplier.requests}/>
+      <ContactsPanel supplier={@supplier} contacts={@known.contacts} may={@me.may}/>
+      // The key opens each branch again when a contact is added or a request moves.
+      if not @known.links.is_empty() { <TrustTree directory={@known} key={@known.links.count(it => it.parent is not none)}/> }
     </div>
     <div class="panels">
       <AccountOnRecord supplier={@supplier}/>
+      <Requests requests={@supplier.requests}/>
     </div>
   </div>
   if @is_renaming { <RenameDialog supplier={@supplier} on.close={@is_renaming = false}/> }

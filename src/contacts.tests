@@ -1,0 +1,78 @@
+import test_tabs { BrowserTab, css }
+import server/scenarios
+import ./fixtures { Team }
+import ./main { play }
+
+with scenarios
+
+fn fill_contact(tab: BrowserTab, name: Str, phone: Str, kind: Str) {
+  tab.click("New contact")
+  tab.type("Contact's name", name)
+  tab.type("Phone", phone)
+  tab.click(kind)
+}
+
+fn at_level(tab: BrowserTab, level: Int) -> List<Text> {
+  tab.texts(css("[aria-level=\"{level}\"] b"))
+}
+
+test "a clerk adds contacts from each kind of source, and sees who is safe" with test_tabs {
+  play(() => {
+    team = Team()
+    _ = team.enter("11111111")
+    tab = team.ann.open_tab("/suppliers/{team.acme}")
+    fill_contact(tab, "Mal", "07700 900666", "A change request")
+    tab.type("Which request?", "1")
+    tab.click("Add contact")
+    fill_contact(tab, "Mo", "07700 900667", "Another contact")
+    tab.type("Which contact?", "1")
+    tab.click("Add contact")
+    fill_contact(tab, "Eve", "020 7946 0003", "An independent source")
+    tab.type("Which source?", "in_person")
+    tab.click("Add contact")
+    expect tab.is_visible("Say where you found the number, so that others can check it.")
+    tab.type("Where exactly?", "At their works")
+    tab.click("Add contact")
+
+    expect tab.texts(css(".contact strong")) == ["Dana", "Eve", "Mal", "Mo"]
+    expect tab.texts(css(".contact .badge"))
+      == ["Safe to phone", "Safe to phone", "Don't phone", "Don't phone"]
+    expect tab.texts(css("a.phone")) == ["020 7946 0001", "020 7946 0003"]
+    expect at_level(tab, 1) == ["Signed contract", "CR-1", "Met in person"]
+    expect at_level(tab, 2) == ["Dana", "Mal", "Eve"] and at_level(tab, 3) == ["Mo"]
+  })
+}
+
+test "a chain runs through released requests, until a fraud breaks it" with test_tabs {
+  play(() => {
+    team = Team.with_three_changes()
+    tab = team.bo.open_tab("/suppliers/{team.acme}")
+    nias_chain = css(`[aria-label="How we know Nia"] li`)
+    expect tab.texts(nias_chain) == ["Signed contract", "Dana", "CR-1", "Mal", "CR-2", "Nia"]
+    expect at_level(tab, 1) == ["Signed contract"] and at_level(tab, 6) == ["Nia"]
+
+    team.rule(1, :fraud)
+    tab.reload()
+    expect tab.texts(nias_chain) == ["CR-2", "Nia"]
+    expect at_level(tab, 1) == ["Signed contract", "CR-1", "CR-2"]
+    expect tab.texts(css(".tree-node .status")) == ["Safe to phone", "From a fraud", "Don't phone"]
+    expect tab.texts(css(".explanation")) == [
+      "Traces back to an independent source.",
+      "Traces back to CR-2, which isn't released.",
+      "Traces back to CR-1, which was fraudulent.",
+    ]
+  })
+}
+
+test "retiring the last safe contact leaves nobody to phone" with test_tabs {
+  play(() => {
+    team = Team()
+    tab = team.cleo.open_tab("/suppliers/{team.acme}")
+    expect not tab.is_visible("New contact")
+    tab.click("Retire Dana")
+    tab.type("Reason", "She has left.")
+    tab.click("Retire contact")
+    expect tab.texts(css(".contact .badge")) == ["Retired"]
+    expect tab.has_text(css("main"), "Nobody is safe to phone")
+  })
+}
