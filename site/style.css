@@ -77,3 +77,15 @@ a.phone { font-size: 1.1rem; font-weight: 600; text-decoration: none }
 .tree-node { display: inline-flex; gap: 0.5rem; align-items: center; white-space: nowrap }
 .tree-node b { font-weight: 500 }
 .tree-node .status { font-size: 0.8rem }
+
+/* A request. */
+h1 .badge { letter-spacing: 0; font-size: 0.85rem }
+.three-steps { display: grid; gap: 0.75rem; grid-template-columns: repeat(3, minmax(0, 1fr)); padding: 0; list-style: none }
+.three-steps li { display: grid; align-content: start; margin: 0; padding-block-start: 0.6rem; border-block-start: 4px solid var(--border); color: var(--muted-foreground) }
+.three-steps .done { border-color: var(--safe) }
+.three-steps .done strong { color: var(--foreground) }
+.three-steps .done strong::before { content: "✓ " / ""; color: var(--safe) }
+.three-steps [aria-current] { border-color: var(--primary-text); color: var(--primary-text) }
+.new-account { border-color: var(--primary-text) }
+.panel blockquote { margin: 0; white-space: pre-line }
+.script { margin: 0; padding: 0.8rem 1rem 0.8rem 2rem; border-radius: var(--radius); background: var(--muted); list-style: decimal }

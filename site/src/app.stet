@@ -5,6 +5,7 @@ import site
 import ./layout { Entrance }
 import ./account_screen
 import ./people_screen
+import ./request_screen
 import ./reset_screens
 import ./sign_in { SignInForm }
 import ./suppliers_screen
