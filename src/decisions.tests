@@ -1,5 +1,6 @@
 import tasks
-import server/scenarios { kill, start }
+import test_tabs { css }
+import server/scenarios { becomes_true, kill, start }
 import ./account { signed_in }
 import ./callbacks
 import ./fixtures { Team, person }
@@ -103,5 +104,68 @@ test "a controller can't release on the strength of a call that they haven't see
     _ = team.phone(1, 0, "11111111")
     expect team.cleo.send(Server.decisions.release(seen, "")) fails e
       and e.code == "changed_elsewhere"
+  })
+}
+
+// ## Through the page
+
+test "a controller is shown what a fraud will undo, and others see it at once" with test_tabs {
+  play(() => {
+    team = Team.with_three_changes()
+    (tab, clerks) = (team.cleo.open_tab("/requests/1"), team.bo.open_tab("/requests/3"))
+    expect tab.texts(css(".decisions button")) == ["Send back…", "Mark fraudulent…"]
+    expect clerks.count(css(".decisions button")) == 0
+    tab.click("Mark fraudulent…")
+    expect tab.texts(css("dialog dd")) == ["CR-2, CR-3", "Westbank •••• 5432"]
+    tab.type("Reason", "Acme was never paid.")
+    tab.click("Mark fraudulent")
+    expect tab.texts(css("hgroup .badge")) == ["Fraudulent", "On hold"]
+    expect tab.count(css(".decisions button")) == 0
+    expect becomes_true(15s, () => clerks.has_text(css("main"), "Its confirmation relied on CR-1"))
+  })
+}
+
+test "a release is stopped once if a warning came while its dialog was open" with test_tabs {
+  play(() => {
+    team = Team()
+    _ = team.phone(team.enter("11111111"), 0, "11111111")
+    tab = team.cleo.open_tab("/requests/1")
+    tab.click("Release…")
+    expect tab.texts(css("dialog dd")) == ["Acme Ltd", "Westbank", "11111111"]
+    tab.type("Note", "All in order.")
+    _ = team.phone(1, 0, "99999999")
+    expect becomes_true(
+      15s,
+      () => tab.has_text(css("dialog"), "Dana read out a different account."),
+    )
+    tab.click("Release")
+    expect tab.has_text(css("body"), "has changed since") and team.case(1).stage is :needs_release
+    tab.click("Release")
+    expect tab.texts(css("hgroup .badge")) == ["Released", "Clear to pay"]
+  })
+}
+
+test "releasing an older change doesn't replace a newer one" with test_tabs {
+  play(() => {
+    team = Team()
+    _ = team.phone(team.enter("11111111"), 0, "11111111")
+    team.complete("22222222", 0)
+    tab = team.cleo.open_tab("/requests/1")
+    tab.click("Release…")
+    expect tab.is_visible("CR-2 is newer and already released, so the account to pay won't change.")
+    tab.click("Release")
+    expect tab.texts(css(".situation")) == ["This change has been replaced by CR-2."]
+  })
+}
+
+test "closing a request lifts the hold" with test_tabs {
+  play(() => {
+    team = Team()
+    tab = team.cleo.open_tab("/requests/{team.enter("11111111")}")
+    expect tab.texts(css(".decisions button")) == ["Close…", "Mark fraudulent…"]
+    tab.click("Close…")
+    tab.type("Reason", "It was for another supplier.")
+    tab.click("Close")
+    expect tab.texts(css("hgroup .badge")) == ["Closed", "Clear to pay"]
   })
 }

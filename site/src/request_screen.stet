@@ -7,6 +7,7 @@ import ./call_panel { CallPanel }
 import ./contact_card { WarningList }
 import ./layout { Shell }
 import ./parts { AccountFacts, HoldBadge, StageBadge }
+import ./decision_buttons { DecisionButtons }
 
 view RequestScreen(number: Int) at "/requests/{number}" in Shell {
   live request = await Server.review.of_request(number)
@@ -20,6 +21,7 @@ view RequestScreen(number: Int) at "/requests/{number}" in Shell {
         <HoldBadge is_on_hold={@request.is_on_hold}/>
       </p>
     </hgroup>
+    <DecisionButtons request={@request}/>
   </header>
   <ThreeSteps request={@request}/>
   if situation(@request) is some(text) { <p class="alert situation {@request.case.stage.tone}">{text}</p> }
