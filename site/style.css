@@ -17,6 +17,7 @@
 .signed-in-as { flex-wrap: nowrap; --gap: 0.6rem }
 .signed-in-as a { display: grid; flex: 1; min-width: 0; color: inherit; text-decoration: none; line-height: 1.25 }
 
+.long-form { max-width: 44rem }
 .short-form { max-width: 28rem }
 .choices { display: grid; gap: 0.6rem }
 .choices small { display: block; color: var(--muted-foreground); font-weight: 400 }

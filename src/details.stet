@@ -26,7 +26,7 @@ pub type Note = Text where it.char_count() <= 2_000, "Keep this to 2,000 charact
 pub type Reason = Text
   where not it.is_blank() and it.char_count() <= 2_000, "Write a few words, up to 2,000 characters."
 
-pub data ContactDetails { name: Name, job_title: JobTitle, phone: Phone, note: Note }
+pub data ContactDetails { name: Name, job_title: JobTitle, phone: Phone, note: Note = "" }
 
 pub table Channel | title: Str {
   email           | "Email"

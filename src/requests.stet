@@ -14,6 +14,7 @@ import ./register { Account, Request }
 import ./stages { Stage, stage_of }
 import ./state { Event, State, Supplier }
 import ./steps
+import ../share/account_numbers
 
 pub data RequestRow {
   key number: Int,
@@ -61,6 +62,7 @@ export mutation enter(
   access.permit(tx, :enter)
   var supplier = access.supplier(db, user, supplier_id)
   check_has_arrived(arrival, tx.now)
+  check_keeps_number_hidden(arrival, new_account)
   asked_for = bank_accounts.save(edit db, edit tx, new_account)
   check_is_not_repeated(supplier, asked_for)
 
@@ -86,6 +88,17 @@ export mutation enter(
 fn check_has_arrived(arrival: Arrival, now: Moment) {
   if arrival.received > time.date(now + 14h) {
     fail calls.invalid("That date is in the future.", field: "arrival.received")
+  }
+}
+
+// A pasted email would show the number to the clerk who has to hear it from the contact.
+fn check_keeps_number_hidden(arrival: Arrival, asked_for: BankDetails) {
+  number = account_numbers.normalized(asked_for.account_number)
+  if account_numbers.normalized(arrival.note).bytes.contains(number.bytes[number.size - 8..]) {
+    fail calls.invalid(
+      "Take the account number out of this, since the caller mustn't see it.",
+      field: "arrival.note",
+    )
   }
 }
 

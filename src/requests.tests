@@ -1,5 +1,6 @@
 import tasks
-import server/scenarios { kill, start }
+import test_tabs { css }
+import server/scenarios { kill, start, wait }
 import ./fixtures { Team, arrival, bank_details, person }
 import ./main { play }
 
@@ -26,6 +27,15 @@ test "a request can't have arrived in the future" {
   })
 }
 
+test "a request's note can't give away its account number" {
+  play(() => {
+    team = Team()
+    pasted = Arrival { ..arrival(), note: "Sort code 20-45-77, account 3192 6819" }
+    entering = Server.requests.enter(team.acme, bank_details("20457731926819"), pasted, none)
+    expect team.ann.send(entering) fails e and e.message.starts_with("Take the account number out")
+  })
+}
+
 test "of two clerks who enter the same request at once, one is told that it's there" {
   play(() => {
     team = Team()
@@ -47,5 +57,51 @@ test "a request is entered once, even if it's sent again after a restart" {
     start([])
     expect same_call.send(entering) == 1
     expect team.enter("22222222") == 2
+  })
+}
+
+test "a clerk enters a request with its contact, though the reply is lost" with test_tabs {
+  play(() => {
+    team = Team()
+    tab = team.ann.open_tab("/requests")
+    expect tab.is_visible("No requests have been entered yet.")
+    tab.click("Enter a request")
+    tab.type("Supplier", "acm")
+    tab.press("enter")
+    fixtures.fill_account(tab, "DE89 3704 0044 0532 0130 00")
+    tab.type("By", "letter")
+    tab.type("Who it says it's from", "Mal at Acme")
+    tab.click("It gives a phone number")
+    tab.type("Contact's name", "Mal")
+    tab.type("Phone", "07700 900666")
+    tab.set_network(:lost_reply(1))
+    tab.click("Enter and hold payments")
+    wait(45s)
+    expect tab.texts(css("hgroup .badge")) == ["Needs a call", "On hold"]
+    expect tab.texts(css(".arrival dd")) == ["Letter", "Mal at Acme", "Mar 1, 2027"]
+    expect tab.texts(css(".not-to-phone strong")) == ["Mal"]
+    expect team.ann.send(Server.requests.list()).size == 1
+  })
+}
+
+test "a request needn't name a contact, and a link can choose its supplier" with test_tabs {
+  play(() => {
+    team = Team()
+    tab = team.ann.open_tab("/new-request?supplier={team.acme}")
+    fixtures.fill_account(tab, "11111111")
+    tab.type("Who it says it's from", "Dana")
+    tab.click("Enter and hold payments")
+    expect tab.address() == "/requests/1" and tab.count(css(".contact")) == 1
+  })
+}
+
+test "requests are listed newest first, with CR-10 above CR-9" with test_tabs {
+  play(() => {
+    team = Team()
+    for number in 1..=10 { _ = team.enter(number.zero_pad(8)) }
+    tab = team.cleo.open_tab("/requests")
+    expect tab.texts(css("td"))[..7]
+      == ["CR-10", "Acme", "Needs a call", "Westbank •••• 0010", "Feb 26, 2027", "ann", "CR-9"]
+    expect not tab.is_visible("Enter a request")
   })
 }

@@ -10,6 +10,8 @@ import ./reset_screens
 import ./sign_in { SignInForm }
 import ./suppliers_screen
 import ./supplier_screen
+import ./new_request_screen
+import ./requests_screen
 
 // The page's settings, which an ordinary app leaves as they are.
 const config = site.Config {}

@@ -33,6 +33,7 @@ pub view Shell(children: view()) in Layout {
     <header>
       <a class="brand" href="/"><Icon name={icons.shield_check}/>"Vendor Checks"</a>
       <nav>
+        <a href="/requests" aria-current={current("requests")}><Icon name={icons.mail}/>"Requests"</a>
         <a href="/" aria-current={current("")}><Icon name={icons.factory}/>"Suppliers"</a>
         if @me.role is :admin {
           <a href="/people" aria-current={current("people")}><Icon name={icons.users}/>"People"</a>

@@ -49,3 +49,5 @@ pub view FormDialog(title: Str, on.close, children: view()) {
 }
 
 pub view CancelButton(...button) {<button type="button" ...>"Cancel"</button>}
+
+pub view NewRequestLink(...a) {<a class="button primary" ...><Icon name={icons.plus}/>"Enter a request"</a>}

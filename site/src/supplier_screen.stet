@@ -6,7 +6,7 @@ import ../../src/account
 import ../../src/requests { RequestRow }
 import ../../src/suppliers { SupplierPage }
 import ./layout { Shell }
-import ./parts { AccountFacts, HoldBadge, StageBadge }
+import ./parts { AccountFacts, HoldBadge, NewRequestLink, StageBadge }
 import ./supplier_forms { RenameDialog }
 import ../../src/directory
 import ./contacts_panel { ContactsPanel, TrustTree }
@@ -25,6 +25,7 @@ view SupplierScreen(id: Text) at "/suppliers/{id}" in Shell {
     </hgroup>
     if @me.may.has(:enter) {
       <button class="ghost" on.click={@is_renaming = true}>"Rename"</button>
+      <NewRequestLink href="/new-request?supplier={id}"/>
     }
   </header>
   if @supplier.is_on_hold { <HoldNotice requests={@supplier.requests}/> }
