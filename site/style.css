@@ -90,3 +90,28 @@ h1 .badge { letter-spacing: 0; font-size: 0.85rem }
 .new-account { border-color: var(--primary-text) }
 .panel blockquote { margin: 0; white-space: pre-line }
 .script { margin: 0; padding: 0.8rem 1rem 0.8rem 2rem; border-radius: var(--radius); background: var(--muted); list-style: decimal }
+
+/* The history. */
+.timeline { margin-block-end: 0; padding: 0; list-style: none; font-size: 0.9rem; overflow-wrap: anywhere }
+.timeline li { position: relative; display: flex; gap: 0.75rem; margin: 0; padding-block-end: 0.9rem }
+.timeline li:not(:last-child)::before {
+  content: "";
+  position: absolute;
+  inset-block: 1.75rem 0;
+  inset-inline-start: 0.85rem;
+  border-inline-start: 1px solid var(--border);
+}
+.timeline li > div { display: grid; gap: 0.1rem; padding-block-start: 0.15rem }
+.timeline q { font-style: italic; white-space: pre-line }
+.marker {
+  display: grid;
+  flex: none;
+  place-items: center;
+  width: 1.75rem;
+  height: 1.75rem;
+  border-radius: 50%;
+  background: color-mix(in srgb, currentColor 12%, transparent);
+  color: var(--muted-foreground);
+}
+.release-marker { color: var(--safe) }
+.fraud-marker, .hold-marker { color: var(--unsafe) }

@@ -4,8 +4,9 @@ import calls
 import server/backend { User }
 import server/private_rows
 import ./roles { Role }
-import ./state { State, Supplier }
+import ./state { Logged, State, Supplier }
 import ./register { Account }
+import server/store
 
 pub table Action | refusal: Str {
   enter          | "Only a clerk can enter suppliers, contacts and requests."
@@ -59,6 +60,17 @@ pub fn supplier_of(db: State, user: User, request: Int) -> Supplier {
   (id, _) = db.suppliers.find(it => it.request, request)
     else fail calls.not_found("There's no such request.")
   supplier(db, user, id)
+}
+
+// An event, under its supplier's id and its own.
+pub type HistoryRow = ((Text, Text), Logged)
+
+pub fn history_of(db: State, _user: User, supplier_id: Str) -> List<HistoryRow> {
+  db.history.all().under(supplier_id).reversed().to_list()
+}
+
+pub fn history_page(db: State, _user: User, cursor: Str, size: Int) -> store.Page<HistoryRow> {
+  db.history.all_by(it => it.order).reversed().page(cursor, size, (key, logged) => some((copy key, copy logged)))
 }
 
 pub fn whole_number(db: State, user: User, account: Account) -> Text? {

@@ -11,6 +11,7 @@ test "each route keeps users apart" with scenarios {
   set_time_limit(5m)
   access_test.run(play, set_up_users, [
     :shared("/_calls/reset/*"),
+    :shared("/_calls/activity/*"),
     :shared("/_calls/contacts/*"),
     :shared("/_calls/directory/*"),
     :shared("/_calls/requests/*"),

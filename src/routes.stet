@@ -13,6 +13,7 @@ import ./requests
 import ./callbacks
 import ./decisions
 import ./review
+import ./activity
 
 // To keep one user from filling the server, add `calls_per_tenant` (`stet doc OVERLOAD`).
 pub fn config() -> http.Config {
@@ -24,6 +25,7 @@ pub fn config() -> http.Config {
 // A file's add_routes serves its queries and mutations.
 pub fn add(edit router: backend.Router) {
   account.add_routes(edit router)
+  activity.add_routes(edit router)
   callbacks.add_routes(edit router)
   contacts.add_routes(edit router)
   decisions.add_routes(edit router)

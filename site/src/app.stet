@@ -12,6 +12,7 @@ import ./suppliers_screen
 import ./supplier_screen
 import ./new_request_screen
 import ./requests_screen
+import ./activity_screen
 
 // The page's settings, which an ordinary app leaves as they are.
 const config = site.Config {}

@@ -35,6 +35,7 @@ pub view Shell(children: view()) in Layout {
       <nav>
         <a href="/requests" aria-current={current("requests")}><Icon name={icons.mail}/>"Requests"</a>
         <a href="/" aria-current={current("")}><Icon name={icons.factory}/>"Suppliers"</a>
+        <a href="/activity" aria-current={current("activity")}><Icon name={icons.history}/>"Activity"</a>
         if @me.role is :admin {
           <a href="/people" aria-current={current("people")}><Icon name={icons.users}/>"People"</a>
         }

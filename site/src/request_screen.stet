@@ -8,9 +8,14 @@ import ./contact_card { WarningList }
 import ./layout { Shell }
 import ./parts { AccountFacts, HoldBadge, StageBadge }
 import ./decision_buttons { DecisionButtons }
+import ../../src/account
+import ../../src/activity
+import ./timeline { HistoryPanel, NoteForm }
 
 view RequestScreen(number: Int) at "/requests/{number}" in Shell {
   live request = await Server.review.of_request(number)
+  live entries = await Server.activity.of_request(number)
+  live me = await Server.account.me()
 
   <title>"{reference(number)} · {@request.supplier.name}"</title>
   <header>
@@ -42,6 +47,9 @@ view RequestScreen(number: Int) at "/requests/{number}" in Shell {
     </div>
     <div class="panels">
       <HowItArrived arrival={@request.arrival}/>
+      <HistoryPanel entries={@entries}>
+        if @me.may.has(:comment) { <NoteForm number={number}/> }
+      </HistoryPanel>
     </div>
   </div>
 }

@@ -10,11 +10,14 @@ import ./parts { AccountFacts, HoldBadge, NewRequestLink, StageBadge }
 import ./supplier_forms { RenameDialog }
 import ../../src/directory
 import ./contacts_panel { ContactsPanel, TrustTree }
+import ../../src/activity
+import ./timeline { HistoryPanel }
 
 view SupplierScreen(id: Text) at "/suppliers/{id}" in Shell {
   live me = await Server.account.me()
   live supplier = await Server.suppliers.one(id)
   live known = await Server.directory.of_supplier(id)
+  live entries = await Server.activity.of_supplier(id)
   var is_renaming = false
 
   <title>{@supplier.profile.name}</title>
@@ -38,6 +41,7 @@ view SupplierScreen(id: Text) at "/suppliers/{id}" in Shell {
     <div class="panels">
       <AccountOnRecord supplier={@supplier}/>
       <Requests requests={@supplier.requests}/>
+      <HistoryPanel entries={@entries}/>
     </div>
   </div>
   if @is_renaming { <RenameDialog supplier={@supplier} on.close={@is_renaming = false}/> }
