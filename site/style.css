@@ -115,3 +115,8 @@ h1 .badge { letter-spacing: 0; font-size: 0.85rem }
 }
 .release-marker { color: var(--safe) }
 .fraud-marker, .hold-marker { color: var(--unsafe) }
+
+/* A row of the queue, all of which is its link. */
+.waiting { position: relative }
+.waiting a { font-weight: 600 }
+.waiting a::after { content: ""; position: absolute; inset: 0 }

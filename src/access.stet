@@ -3,10 +3,10 @@
 import calls
 import server/backend { User }
 import server/private_rows
+import server/store
 import ./roles { Role }
 import ./state { Logged, State, Supplier }
 import ./register { Account }
-import server/store
 
 pub table Action | refusal: Str {
   enter          | "Only a clerk can enter suppliers, contacts and requests."
@@ -42,6 +42,12 @@ pub fn permit(tx: backend.Tx, action: Action) {
 // Everyone who has been invited may read the register.
 pub fn all_suppliers(db: State, _user: User) -> List<Supplier> { db.suppliers.all().values() }
 
+pub fn supplier_count(db: State, _user: User) -> Int { db.suppliers.size() }
+
+pub fn suppliers_on_hold(db: State, _user: User) -> List<Supplier> {
+  db.suppliers.all_by(it => it.on_hold).values()
+}
+
 pub fn suppliers_with_account(db: State, _user: User, number_id: Str) -> List<Supplier> {
   db.suppliers.all_with_key(it => it.account, number_id).values()
 }
@@ -70,7 +76,10 @@ pub fn history_of(db: State, _user: User, supplier_id: Str) -> List<HistoryRow> 
 }
 
 pub fn history_page(db: State, _user: User, cursor: Str, size: Int) -> store.Page<HistoryRow> {
-  db.history.all_by(it => it.order).reversed().page(cursor, size, (key, logged) => some((copy key, copy logged)))
+  db.history
+    .all_by(it => it.order)
+    .reversed()
+    .page(cursor, size, (key, logged) => some((copy key, copy logged)))
 }
 
 pub fn whole_number(db: State, user: User, account: Account) -> Text? {

@@ -14,6 +14,7 @@ test "each route keeps users apart" with scenarios {
     :shared("/_calls/activity/*"),
     :shared("/_calls/contacts/*"),
     :shared("/_calls/directory/*"),
+    :shared("/_calls/queue/*"),
     :shared("/_calls/requests/*"),
     :shared("/_calls/callbacks/*"),
     :shared("/_calls/decisions/*"),

@@ -1,5 +1,6 @@
 // The people and the supplier that most scenes begin with.
 import calls { Seen }
+import test_tabs { BrowserTab }
 import time
 import server/scenarios { TestClient }
 import ./details { Arrival, BankDetails, ContactDetails, Profile }
@@ -13,7 +14,6 @@ import ./callbacks
 import ./decisions { Case }
 import ./review
 import ./verdicts { Verdict }
-import test_tabs { BrowserTab }
 
 pub const first_number = "GB82 WEST 1234 5698 7654 32"
 

@@ -98,7 +98,10 @@ pub fn Register.is_safe_to_phone(self, id: Int) -> Bool {
 
 pub fn Register.safe_contact_count(self) -> Int {
   var count = 0
-  for id in 0..@contacts.size { if @is_safe_to_phone(id) { count += 1 } }
+  for id in 0..@contacts.size {
+    if @is_safe_to_phone(id) { count += 1 }
+  }
+
   count
 }
 

@@ -14,6 +14,7 @@ import ./callbacks
 import ./decisions
 import ./review
 import ./activity
+import ./queue
 
 // To keep one user from filling the server, add `calls_per_tenant` (`stet doc OVERLOAD`).
 pub fn config() -> http.Config {
@@ -31,6 +32,7 @@ pub fn add(edit router: backend.Router) {
   decisions.add_routes(edit router)
   directory.add_routes(edit router)
   people.add_routes(edit router)
+  queue.add_routes(edit router)
   requests.add_routes(edit router)
   reset.add_routes(edit router)
   review.add_routes(edit router)

@@ -7,7 +7,7 @@ import ./fixtures { Team, add_supplier, fill_account }
 
 test "a new register has no suppliers, and a visitor can't read it" with scenarios, test_tabs {
   play(() => {
-    expect joined("ann").open_tab("/").is_visible("No suppliers have been added yet.")
+    expect joined("ann").open_tab("/suppliers").is_visible("No suppliers have been added yet.")
     expect anonymous().send(Server.suppliers.list()) fails e and e.kind is :signed_out
   })
 }
@@ -38,7 +38,7 @@ test "two suppliers can't share a vendor number, however it's typed" with scenar
 
 test "a clerk adds a supplier after mending a typo, and renames it" with scenarios, test_tabs {
   play(() => {
-    tab = joined("ann").open_tab("/")
+    tab = joined("ann").open_tab("/suppliers")
     tab.click("New supplier")
     tab.type("Name", "Birch")
     tab.type("Number in your ledger", "V-200")
@@ -62,7 +62,7 @@ test "both screens show the hold and the account, before and after a fraud"
     team = Team.with_three_changes()
     _ = add_supplier(team.ann, "Birch", "V-200")
     birch: List<Text> = ["Birch", "V-200", "Clear to pay", "Westbank •••• 5432", "None"]
-    tab = team.bo.open_tab("/")
+    tab = team.bo.open_tab("/suppliers")
     expect tab.texts(css("td"))
       == ["Acme", "V-100", "Clear to pay", "Westbank •••• 3333", "3"] + birch
 

@@ -13,6 +13,7 @@ import ./supplier_screen
 import ./new_request_screen
 import ./requests_screen
 import ./activity_screen
+import ./queue_screen
 
 // The page's settings, which an ordinary app leaves as they are.
 const config = site.Config {}

@@ -19,7 +19,11 @@ pub view CallPanel(request: Review) {
   if @confirmer is some(contact) {
     <section class="panel confirmer">
       <h2>"Confirmed by"</h2>
-      <Callable contacts={[contact]} may_call={request.options.may_call} on.call={@calling = value}/>
+      <Callable
+        contacts={[contact]}
+        may_call={request.options.may_call}
+        on.call={@calling = value}
+      />
     </section>
   }
   if request.case.stage.is_open and (@confirmer is none or not @trusted.is_empty()) {
@@ -51,7 +55,11 @@ view Callable(contacts: [ShownContact], may_call: Bool, on.call: ShownContact) {
     for contact in contacts {
       <ContactCard contact={contact}>
         if may_call and contact.standing is :safe {
-          <button class="small" aria-label="Record a call to {contact.details.name}" on.click={on.call(contact)}>
+          <button
+            class="small"
+            aria-label="Record a call to {contact.details.name}"
+            on.click={on.call(contact)}
+          >
             <Icon name={icons.phone_call}/>
             "Record a call"
           </button>
@@ -63,8 +71,8 @@ view Callable(contacts: [ShownContact], may_call: Bool, on.call: ShownContact) {
 
 // These are named after the cases of callbacks.Answer, which the form reads.
 table Reply | title: Str {
-  read_out | "They read out a new account"
-  denied | "They didn't ask for any change"
+  read_out  | "They read out a new account"
+  denied    | "They didn't ask for any change"
   no_answer | "I couldn't reach them"
 }
 
@@ -80,7 +88,11 @@ view CallDialog(number: Int, contact: ShownContact, on.close) {
       }
     >
       <ol class="script">
-        <li>"Dial " <strong>{contact.details.phone}</strong> " yourself. A call that comes in doesn't count."</li>
+        <li>
+          "Dial "
+          <strong>{contact.details.phone}</strong>
+          " yourself. A call that comes in doesn't count."
+        </li>
         <li>"Ask whether they've changed their bank details."</li>
         <li>"Have them read the new account to you. Don't read it to them."</li>
       </ol>
@@ -88,11 +100,26 @@ view CallDialog(number: Int, contact: ShownContact, on.close) {
       <fieldset class="choices">
         <legend>"What happened?"</legend>
         for reply in Reply.all key reply {
-          <label><input type="radio" name="answer" value={reply.name} required on.change={@chosen = reply}/> {reply.title}</label>
+          <label>
+            <input
+              type="radio"
+              name="answer"
+              value={reply.name}
+              required
+              on.change={@chosen = reply}
+            /> {reply.title}
+          </label>
         }
       </fieldset>
       if @chosen is some(:read_out) {
-        <Field label="The IBAN, or bank code and account number, that you heard" name="answer.read_out" class="digits" required autocomplete="off" data-never-store=""/>
+        <Field
+          label="The IBAN, or bank code and account number, that you heard"
+          name="answer.read_out"
+          class="digits"
+          required
+          autocomplete="off"
+          data-never-store=""
+        />
       }
       <Field label="Note" name="note" autocomplete="off"/>
       <footer>
@@ -106,7 +133,11 @@ view CallDialog(number: Int, contact: ShownContact, on.close) {
 fn announce(outcome: Outcome) {
   match outcome {
     :confirmed => toasts.show("That matches. A controller can now release it.", kind: :success)
-    :mismatch => toasts.show("That isn't the account in this request, so the call didn't confirm it.", kind: :error, duration: 0s)
+    :mismatch => toasts.show(
+      "That isn't the account in this request, so the call didn't confirm it.",
+      kind: :error,
+      duration: 0s,
+    )
     :denied => toasts.show("The denial is recorded, for a controller to decide on.", kind: :warning)
     :no_answer => toasts.show("The attempt is recorded.")
   }

@@ -57,7 +57,10 @@ pub view WarningList(warnings: [Warning]) {
   <ul class="warnings">
     for i, warning in warnings key i {
       <li class.serious={warning.is_serious}>
-        <Icon name={if warning.is_serious { icons.octagon_alert } else { icons.triangle_alert }} class={if warning.is_serious { "danger" } else { "warning" }}/>
+        <Icon
+          name={if warning.is_serious { icons.octagon_alert } else { icons.triangle_alert }}
+          class={if warning.is_serious { "danger" } else { "warning" }}
+        />
         {warning.text}
       </li>
     }

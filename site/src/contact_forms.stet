@@ -8,10 +8,10 @@ import ./layout { Field }
 import ./parts { CancelButton, FormDialog, LongField }
 
 // These are named after the cases of Source, which the form reads.
-table SourceKind | title: Str | hint: Str {
-  independent | "An independent source" | "You found it yourself, somewhere that a sender couldn't tamper with."
-  contact | "Another contact" | "Someone on this list gave it to you."
-  request | "A change request" | "It was in the email, the letter or an attachment."
+table SourceKind | title: Str              | hint: Str {
+  independent    | "An independent source" | "You found it yourself, somewhere that a sender couldn't tamper with."
+  contact        | "Another contact"       | "Someone on this list gave it to you."
+  request        | "A change request"      | "It was in the email, the letter or an attachment."
 }
 
 pub view NewContactDialog(supplier: SupplierPage, known: [ShownContact], on.close) {
@@ -24,7 +24,11 @@ pub view NewContactDialog(supplier: SupplierPage, known: [ShownContact], on.clos
     >
       <ContactFields/>
       <SourceFields requests={supplier.requests} known={known}/>
-      <Field label="Where exactly?" name="contact.note" placeholder="Such as: page 4 of the 2024 contract"/>
+      <Field
+        label="Where exactly?"
+        name="contact.note"
+        placeholder="Such as: page 4 of the 2024 contract"
+      />
       <footer>
         <CancelButton on.click={on.close()}/>
         <button class="primary">"Add contact"</button>
@@ -49,14 +53,23 @@ view SourceFields(requests: [RequestRow], known: [ShownContact]) {
     <legend>"Where did this number come from? This can't be changed later."</legend>
     for kind in SourceKind.all key kind {
       <label>
-        <input type="radio" name="source" value={kind.name} aria-label={kind.title} required on.change={@chosen = kind}/>
+        <input
+          type="radio"
+          name="source"
+          value={kind.name}
+          aria-label={kind.title}
+          required
+          on.change={@chosen = kind}
+        />
         <span>{kind.title} <small>{kind.hint}</small></span>
       </label>
     }
   </fieldset>
   match @chosen {
     some(:independent) => <Choice label="Which source?" name="source.independent">
-      for evidence in Evidence.all key evidence { <option value={evidence.name}>{evidence.title}</option> }
+      for evidence in Evidence.all key evidence {
+        <option value={evidence.name}>{evidence.title}</option>
+      }
     </Choice>
     some(:contact) => <Choice label="Which contact?" name="source.contact">
       for contact in known if not contact.is_retired {
@@ -64,9 +77,13 @@ view SourceFields(requests: [RequestRow], known: [ShownContact]) {
       }
     </Choice>
     some(:request) => <Choice label="Which request?" name="source.request">
-      for request in requests { <option value="{request.number}">"{request.reference}, {request.account}"</option> }
+      for request in requests {
+        <option value="{request.number}">"{request.reference}, {request.account}"</option>
+      }
     </Choice>
-    none => <p class="muted">"If it reached you in any other way, don't add it. Ask a trusted contact for it."</p>
+    none => <p class="muted">
+      "If it reached you in any other way, don't add it. Ask a trusted contact for it."
+    </p>
   }
 }
 

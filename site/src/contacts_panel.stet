@@ -19,7 +19,9 @@ pub view ContactsPanel(supplier: SupplierPage, contacts: [ShownContact], may: [A
     <div class="row">
       <h2>"Contacts"</h2>
       if may.has(:enter) {
-        <button class="end small" on.click={@is_adding = true}><Icon name={icons.plus}/>"New contact"</button>
+        <button class="end small" on.click={@is_adding = true}>
+          <Icon name={icons.plus}/>"New contact"
+        </button>
       }
     </div>
     if not contacts.any(contact => contact.standing is :safe) {
@@ -31,14 +33,24 @@ pub view ContactsPanel(supplier: SupplierPage, contacts: [ShownContact], may: [A
       for contact in contacts.sorted_by(it => Int(it.standing)) {
         <ContactCard contact={contact}>
           if may.has(:retire) and not contact.is_retired {
-            <button class="ghost small" aria-label="Retire {contact.details.name}" on.click={@retiring = contact}>"Retire"</button>
+            <button
+              class="ghost small"
+              aria-label="Retire {contact.details.name}"
+              on.click={@retiring = contact}
+            >
+              "Retire"
+            </button>
           }
         </ContactCard>
       }
     </ul>
   </section>
-  if @is_adding { <NewContactDialog supplier={supplier} known={contacts} on.close={@is_adding = false}/> }
-  if @retiring is some(contact) { <RetireDialog supplier_id={supplier.id} contact={contact} on.close={@retiring = none}/> }
+  if @is_adding {
+    <NewContactDialog supplier={supplier} known={contacts} on.close={@is_adding = false}/>
+  }
+  if @retiring is some(contact) {
+    <RetireDialog supplier_id={supplier.id} contact={contact} on.close={@retiring = none}/>
+  }
 }
 
 pub view TrustTree(directory: Directory) {
@@ -52,7 +64,9 @@ pub view TrustTree(directory: Directory) {
   <section class="panel">
     <hgroup>
       <h2>"Who introduced whom"</h2>
-      <p>"A released request sits under the contact who confirmed it. Any other stands alone, and passes on no trust."</p>
+      <p>
+        "A released request sits under the contact who confirmed it. Any other stands alone, and passes on no trust."
+      </p>
     </hgroup>
     <tree_view.Rows tree={@tree} label="Introductions" class="trust-tree">
       view row(it) {

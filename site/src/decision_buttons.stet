@@ -11,14 +11,14 @@ import ./parts { AccountFacts, CancelButton, FormDialog, LongField }
 
 table verb(verdict: Verdict) -> Str {
   :send_back => "Send back"
-  :close => "Close"
-  :fraud => "Mark fraudulent"
+  :close     => "Close"
+  :fraud     => "Mark fraudulent"
 }
 
 table meaning(verdict: Verdict) -> Str {
   :send_back => "It will need a new call and a new release, and the supplier will be on hold until then."
-  :close => "This is for a request that was entered by mistake or withdrawn. It can't be reopened, and its contacts won't be trusted."
-  :fraud => "This can't be undone. Nobody whom it introduced will be trusted again."
+  :close     => "This is for a request that was entered by mistake or withdrawn. It can't be reopened, and its contacts won't be trusted."
+  :fraud     => "This can't be undone. Nobody whom it introduced will be trusted again."
 }
 
 pub view DecisionButtons(request: Review) {
@@ -27,14 +27,25 @@ pub view DecisionButtons(request: Review) {
 
   <div class="row decisions">
     for verdict in request.options.verdicts key verdict {
-      <button class={if verdict is :fraud { "danger" } else { "ghost" }} on.click={@ruling = verdict}>"{verb(verdict)}…"</button>
+      <button
+        class={if verdict is :fraud { "danger" } else { "ghost" }}
+        on.click={@ruling = verdict}
+      >
+        "{verb(verdict)}…"
+      </button>
     }
     if request.options.may_release {
-      <button class="primary" on.click={@is_releasing = true}><Icon name={icons.check}/>"Release…"</button>
+      <button class="primary" on.click={@is_releasing = true}>
+        <Icon name={icons.check}/>"Release…"
+      </button>
     }
   </div>
-  if @is_releasing { <ReleaseDialog request={request} on.close={@is_releasing = false}/> }
-  if @ruling is some(verdict) { <VerdictDialog case={request.case} verdict={verdict} on.close={@ruling = none}/> }
+  if @is_releasing {
+    <ReleaseDialog request={request} on.close={@is_releasing = false}/>
+  }
+  if @ruling is some(verdict) {
+    <VerdictDialog case={request.case} verdict={verdict} on.close={@ruling = none}/>
+  }
 }
 
 view ReleaseDialog(request: Review, on.close) {
@@ -50,13 +61,18 @@ view ReleaseDialog(request: Review, on.close) {
       }
     >
       if request.case.newer_change is some(newer) {
-        <p>"{reference(newer)} is newer and already released, so the account to pay won't change."</p>
+        <p>
+          "{reference(newer)} is newer and already released, so the account to pay won't change."
+        </p>
       } else {
         <p>"Payments to {request.supplier.name} will go to this account:"</p>
       }
       <div class="panel"><AccountFacts account={request.new_account}/></div>
       <WarningList warnings={request.case.warnings}/>
-      <LongField label={if @needs_reason { "Why is it safe, despite the warnings?" } else { "Note" }} name="note"/>
+      <LongField
+        label={if @needs_reason { "Why is it safe, despite the warnings?" } else { "Note" }}
+        name="note"
+      />
       <footer>
         <CancelButton on.click={on.close()}/>
         <button class="primary">"Release"</button>
@@ -68,7 +84,10 @@ view ReleaseDialog(request: Review, on.close) {
 view VerdictDialog(case: Case, verdict: Verdict, on.close) {
   live decision = calls.deciding_on(case)
 
-  <FormDialog title="{reference(case.number)}: {verb(verdict).lower_ascii()}?" on.close={on.close()}>
+  <FormDialog
+    title="{reference(case.number)}: {verb(verdict).lower_ascii()}?"
+    on.close={on.close()}
+  >
     <form
       on.submit={
         await Server.decisions.rule_against(@decision.seen, verdict, form)
@@ -80,8 +99,12 @@ view VerdictDialog(case: Case, verdict: Verdict, on.close) {
         <dl class="facts">
           <dt>"Goes back on hold"</dt>
           <dd>
-            if case.relied_on_by.is_empty() { "No other change" } else {
-              <strong class="danger">{case.relied_on_by.map(number => reference(number)).join(", ")}</strong>
+            if case.relied_on_by.is_empty() {
+              "No other change"
+            } else {
+              <strong class="danger">
+                {case.relied_on_by.map(number => reference(number)).join(", ")}
+              </strong>
             }
           </dd>
           <dt>"Account afterward"</dt>
@@ -91,7 +114,9 @@ view VerdictDialog(case: Case, verdict: Verdict, on.close) {
       <LongField label="Reason" name="reason" required/>
       <footer>
         <CancelButton on.click={on.close()}/>
-        <button class={if verdict is :fraud { "danger" } else { "primary" }}>{verb(verdict)}</button>
+        <button class={if verdict is :fraud { "danger" } else { "primary" }}>
+          {verb(verdict)}
+        </button>
       </footer>
     </form>
   </FormDialog>

@@ -33,9 +33,16 @@ pub view Shell(children: view()) in Layout {
     <header>
       <a class="brand" href="/"><Icon name={icons.shield_check}/>"Vendor Checks"</a>
       <nav>
-        <a href="/requests" aria-current={current("requests")}><Icon name={icons.mail}/>"Requests"</a>
-        <a href="/" aria-current={current("")}><Icon name={icons.factory}/>"Suppliers"</a>
-        <a href="/activity" aria-current={current("activity")}><Icon name={icons.history}/>"Activity"</a>
+        <a href="/" aria-current={current("")}><Icon name={icons.inbox}/>"Queue"</a>
+        <a href="/requests" aria-current={current("requests")}>
+          <Icon name={icons.mail}/>"Requests"
+        </a>
+        <a href="/suppliers" aria-current={current("suppliers")}>
+          <Icon name={icons.factory}/>"Suppliers"
+        </a>
+        <a href="/activity" aria-current={current("activity")}>
+          <Icon name={icons.history}/>"Activity"
+        </a>
         if @me.role is :admin {
           <a href="/people" aria-current={current("people")}><Icon name={icons.users}/>"People"</a>
         }

@@ -14,7 +14,8 @@ import ./parts { BankFields, CancelButton, LongField }
 view NewRequestScreen(supplier: Text? = none) at "/new-request" in Shell {
   live me = await Server.account.me()
   live rows = await Server.suppliers.list()
-  live options = @rows.map(row => Option { value: row.id, label: "{row.name} ({row.vendor_number})" })
+  live options =
+    @rows.map(row => Option { value: row.id, label: "{row.name} ({row.vendor_number})" })
 
   <title>"Enter a request"</title>
   <header>
@@ -43,7 +44,16 @@ view RequestForm(options: [Option], initial: Option?) {
     <section class="panel">
       <h2>"What it asks for"</h2>
       <div>
-        <label>"Supplier" <SearchableSelect name="supplier_id" options={options} initial={initial} mode={:auto_highlight} required/></label>
+        <label>
+          "Supplier"
+          <SearchableSelect
+            name="supplier_id"
+            options={options}
+            initial={initial}
+            mode={:auto_highlight}
+            required
+          />
+        </label>
       </div>
       <BankFields/>
     </section>
@@ -65,14 +75,22 @@ view ArrivalFields() {
       <label>
         "By"
         <select name="arrival.channel">
-          for channel in Channel.all key channel { <option value={channel.name}>{channel.title}</option> }
+          for channel in Channel.all key channel {
+            <option value={channel.name}>{channel.title}</option>
+          }
         </select>
       </label>
       <Field label="Received" name="arrival.received" type="date" value={@today} required/>
     </div>
     <Field label="Who it says it's from" name="arrival.sender" required autocomplete="off"/>
-    <LongField label="What it says" name="arrival.note" placeholder="Leave out the account number, which the caller mustn't see."/>
-    <label><input type="checkbox" name="arrival.is_urgent"/> "It presses for urgency or secrecy"</label>
+    <LongField
+      label="What it says"
+      name="arrival.note"
+      placeholder="Leave out the account number, which the caller mustn't see."
+    />
+    <label>
+      <input type="checkbox" name="arrival.is_urgent"/> "It presses for urgency or secrecy"
+    </label>
   </section>
 }
 
@@ -82,7 +100,9 @@ view OwnContactFields() {
   <section class="panel">
     <hgroup>
       <h2>"Whom it says to phone"</h2>
-      <p>"Record the number, so that nobody uses it to confirm this request. You can add more on the supplier's page."</p>
+      <p>
+        "Record the number, so that nobody uses it to confirm this request. You can add more on the supplier's page."
+      </p>
     </hgroup>
     <label><input type="checkbox" checked={edit @names_someone}/> "It gives a phone number"</label>
     if @names_someone { <ContactFields/> }

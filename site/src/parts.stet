@@ -5,7 +5,7 @@ import ../../src/bank_accounts { ShownAccount }
 import ../../src/stages { Stage }
 import ./layout { Field }
 
-pub view StageBadge(stage: Stage) {<span class="badge {stage.tone}">{stage.title}</span>}
+pub view StageBadge(stage: Stage) { <span class="badge {stage.tone}">{stage.title}</span> }
 
 pub view HoldBadge(is_on_hold: Bool) {
   if is_on_hold {
@@ -39,7 +39,9 @@ pub view BankFields() {
   />
 }
 
-pub view LongField(label: Str, ...textarea) {<div><label>{label} <textarea ...></textarea></label></div>}
+pub view LongField(label: Str, ...textarea) {
+  <div><label>{label} <textarea ...></textarea></label></div>
+}
 
 pub view FormDialog(title: Str, on.close, children: view()) {
   <dialog.AlertDialog aria-label={title} class="form-dialog" on.close={on.close()}>
@@ -50,4 +52,6 @@ pub view FormDialog(title: Str, on.close, children: view()) {
 
 pub view CancelButton(...button) {<button type="button" ...>"Cancel"</button>}
 
-pub view NewRequestLink(...a) {<a class="button primary" ...><Icon name={icons.plus}/>"Enter a request"</a>}
+pub view NewRequestLink(...a) {
+  <a class="button primary" ...><Icon name={icons.plus}/>"Enter a request"</a>
+}

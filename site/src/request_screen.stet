@@ -29,13 +29,19 @@ view RequestScreen(number: Int) at "/requests/{number}" in Shell {
     <DecisionButtons request={@request}/>
   </header>
   <ThreeSteps request={@request}/>
-  if situation(@request) is some(text) { <p class="alert situation {@request.case.stage.tone}">{text}</p> }
+  if situation(@request) is some(text) {
+    <p class="alert situation {@request.case.stage.tone}">{text}</p>
+  }
   if @request.options.obstacle is some(text) { <p class="alert">{text}</p> }
   <div class="with-aside">
     <div class="panels">
       <div class="pair">
-        <section class="panel old-account"><h2>"From"</h2> <AccountFacts account={@request.old_account}/></section>
-        <section class="panel new-account"><h2>"To"</h2> <AccountFacts account={@request.new_account}/></section>
+        <section class="panel old-account">
+          <h2>"From"</h2> <AccountFacts account={@request.old_account}/>
+        </section>
+        <section class="panel new-account">
+          <h2>"To"</h2> <AccountFacts account={@request.new_account}/>
+        </section>
       </div>
       if not @request.case.warnings.is_empty() {
         <section class="panel signs">
@@ -62,7 +68,8 @@ fn situation(request: Review) -> Text? {
   match request.case.stage {
     :disputed => "A trusted contact has denied asking for this. A controller has to decide on it."
     :fraudulent => "This request was fraudulent. Nobody whom it introduced can confirm anything."
-    :released if request.change_in_force is some(newer) and newer != request.case.number => "This change has been replaced by {reference(newer)}."
+    :released if request.change_in_force is some(newer) and newer != request.case.number =>
+      "This change has been replaced by {reference(newer)}."
     else => none
   }
 }
@@ -73,8 +80,18 @@ view ThreeSteps(request: Review) {
 
   <ol class="three-steps" aria-label="Progress">
     <Step title="Entered" signature={@progress.entered} is_next={false} whose="A clerk"/>
-    <Step title="Confirmed by phone" signature={@progress.confirmed} is_next={@stage is :needs_call | :back_on_hold} whose="A second clerk"/>
-    <Step title="Released" signature={@progress.released} is_next={@stage is :needs_release} whose="A controller"/>
+    <Step
+      title="Confirmed by phone"
+      signature={@progress.confirmed}
+      is_next={@stage is :needs_call | :back_on_hold}
+      whose="A second clerk"
+    />
+    <Step
+      title="Released"
+      signature={@progress.released}
+      is_next={@stage is :needs_release}
+      whose="A controller"
+    />
   </ol>
 }
 

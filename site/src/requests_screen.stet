@@ -1,11 +1,11 @@
 // Every request, open or not.
+import locale
 import extra/data_table { DataTable, FilterOption, column }
 import ../../src/account
 import ../../src/requests
 import ../../src/stages { Stage }
 import ./layout { Shell }
 import ./parts { NewRequestLink, StageBadge }
-import locale
 
 view RequestsScreen() at "/requests" in Shell {
   live me = await Server.account.me()

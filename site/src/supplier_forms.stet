@@ -17,7 +17,9 @@ pub view NewSupplierDialog(on.close) {
         <Field label="Name" name="name" required autocomplete="off"/>
         <Field label="Number in your ledger" name="vendor_number" required autocomplete="off"/>
       </div>
-      <p class="muted">"Enter the account that you pay today. From now on, only a released request can change it."</p>
+      <p class="muted">
+        "Enter the account that you pay today. From now on, only a released request can change it."
+      </p>
       <BankFields/>
       <footer>
         <CancelButton on.click={on.close()}/>

@@ -24,7 +24,9 @@ view SupplierScreen(id: Text) at "/suppliers/{id}" in Shell {
   <header>
     <hgroup>
       <h1>{@supplier.profile.name}</h1>
-      <p class="row">{@supplier.profile.vendor_number} <HoldBadge is_on_hold={@supplier.is_on_hold}/></p>
+      <p class="row">
+        {@supplier.profile.vendor_number} <HoldBadge is_on_hold={@supplier.is_on_hold}/>
+      </p>
     </hgroup>
     if @me.may.has(:enter) {
       <button class="ghost" on.click={@is_renaming = true}>"Rename"</button>
@@ -36,7 +38,9 @@ view SupplierScreen(id: Text) at "/suppliers/{id}" in Shell {
     <div class="panels">
       <ContactsPanel supplier={@supplier} contacts={@known.contacts} may={@me.may}/>
       // The key opens each branch again when a contact is added or a request moves.
-      if not @known.links.is_empty() { <TrustTree directory={@known} key={@known.links.count(it => it.parent is not none)}/> }
+      if not @known.links.is_empty() {
+        <TrustTree directory={@known} key={@known.links.count(it => it.parent is not none)}/>
+      }
     </div>
     <div class="panels">
       <AccountOnRecord supplier={@supplier}/>
@@ -44,7 +48,9 @@ view SupplierScreen(id: Text) at "/suppliers/{id}" in Shell {
       <HistoryPanel entries={@entries}/>
     </div>
   </div>
-  if @is_renaming { <RenameDialog supplier={@supplier} on.close={@is_renaming = false}/> }
+  if @is_renaming {
+    <RenameDialog supplier={@supplier} on.close={@is_renaming = false}/>
+  }
 }
 
 view HoldNotice(requests: [RequestRow]) {
@@ -58,7 +64,9 @@ view HoldNotice(requests: [RequestRow]) {
 
 view AccountOnRecord(supplier: SupplierPage) {
   <section class="panel account-on-record">
-    <h2>if supplier.is_on_hold { "Account on record" } else { "Account to pay" }</h2>
+    <h2>
+      if supplier.is_on_hold { "Account on record" } else { "Account to pay" }
+    </h2>
     <AccountFacts account={supplier.account}/>
     <p class="muted">
       match supplier.change_in_force {
@@ -72,7 +80,9 @@ view AccountOnRecord(supplier: SupplierPage) {
 view Requests(requests: [RequestRow]) {
   <section class="panel">
     <h2>"Change requests"</h2>
-    if requests.is_empty() { <p class="muted">"Nobody has asked to change this supplier's account."</p> }
+    if requests.is_empty() {
+      <p class="muted">"Nobody has asked to change this supplier's account."</p>
+    }
     <ul class="list requests">
       for request in requests {
         <li>

@@ -12,7 +12,7 @@ const hold_options: List<FilterOption> = [
   FilterOption { value: "false", label: "Clear to pay" },
 ]
 
-view SuppliersScreen() at "/" in Shell {
+view SuppliersScreen() at "/suppliers" in Shell {
   live me = await Server.account.me()
   live rows = await Server.suppliers.list()
   live columns = [
@@ -32,7 +32,9 @@ view SuppliersScreen() at "/" in Shell {
       <p>"A supplier is on hold while any request to change its account is open."</p>
     </hgroup>
     if @me.may.has(:enter) {
-      <button class="primary" on.click={@is_adding = true}><Icon name={icons.plus}/>"New supplier"</button>
+      <button class="primary" on.click={@is_adding = true}>
+        <Icon name={icons.plus}/>"New supplier"
+      </button>
     }
   </header>
   <DataTable table={@table} label="Suppliers" empty="No suppliers have been added yet.">

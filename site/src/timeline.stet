@@ -12,7 +12,9 @@ pub view Timeline(entries: [Entry], names_supplier: Bool = false) {
           <p><strong>{entry.by}</strong> " {entry.text}"</p>
           if not entry.note.is_blank() { <q>{entry.note}</q> }
           <small class="muted">
-            if names_supplier { <a href="/suppliers/{entry.supplier_id}">{entry.supplier}</a> " · " }
+            if names_supplier {
+              <a href="/suppliers/{entry.supplier_id}">{entry.supplier}</a> " · "
+            }
             {locale.date_time(entry.at)}
           </small>
         </div>
@@ -32,7 +34,9 @@ pub view HistoryPanel(entries: [Entry], children: view()) {
     <h2>"History"</h2>
     children()
     <Timeline entries={entries[..@count]}/>
-    if @count < entries.size { <button class="ghost small" on.click={@shows_all = true}>"Show all {entries.size}"</button> }
+    if @count < entries.size {
+      <button class="ghost small" on.click={@shows_all = true}>"Show all {entries.size}"</button>
+    }
   </section>
 }
 
@@ -44,7 +48,15 @@ pub view NoteForm(number: Int) {
       form.reset()
     }
   >
-    <div><input name="remark" aria-label="New note" placeholder="Add a note" required autocomplete="off"/></div>
+    <div>
+      <input
+        name="remark"
+        aria-label="New note"
+        placeholder="Add a note"
+        required
+        autocomplete="off"
+      />
+    </div>
     <button>"Add"</button>
   </form>
 }

@@ -1,0 +1,32 @@
+import test_tabs { css }
+import server/scenarios
+import ./callbacks
+import ./fixtures { Team, add_supplier }
+import ./main { play }
+
+test "each person's queue has their own turn first, and the same figures"
+    with scenarios, test_tabs {
+  play(() => {
+    team = Team.with_three_changes()
+    _ = add_supplier(team.ann, "Cedar", "V-300")
+    birch = Team { ..team, acme: add_supplier(team.ann, "Birch", "V-200") }
+    team.rule(2, :fraud)
+    _ = birch.enter("44444444")
+    _ = team.phone(team.enter("55555555"), 0, "55555555")
+    _ = team.phone(team.enter("66666666"), 0, "66666666")
+    _ = team.bo.send(Server.callbacks.record(team.enter("77777777"), 0, :denied, ""))
+    _ = team.enter("88888888")
+
+    (anns, bos, cleos) = (team.ann.open_tab("/"), team.bo.open_tab("/"), team.cleo.open_tab("/"))
+    expect anns.is_visible("Nothing is waiting for you.") and anns.count(css(".others li")) == 6
+    expect bos.texts(css(".mine a")) == ["Acme · CR-3", "Birch · CR-4", "Acme · CR-8"]
+    expect bos.texts(css(".mine .badge"))
+      == ["Back on hold", "Nobody to phone", "Needs a call", "Needs a call"]
+    expect cleos.texts(css(".mine a")) == ["Acme · CR-7", "Acme · CR-5", "Acme · CR-6"]
+    expect cleos.texts(css(".mine .first-warning"))[0]
+      == "Dana denied asking for this change. And 4 more."
+    for tab in [anns, bos, cleos] {
+      expect tab.texts(css(".stats dd")) == ["2 of 3", "3", "2", "1"]
+    }
+  })
+}
