@@ -13,11 +13,12 @@
 .sign-in-again::backdrop { background: var(--background) }
 .emblem { width: 2.5rem; height: 2.5rem; color: var(--primary-text) }
 
-.entrance { padding-block-start: 12vh }
+.entrance > :first-child { margin-block-start: 12vh }
 .signed-in-as { flex-wrap: nowrap; --gap: 0.6rem }
 .signed-in-as a { display: grid; flex: 1; min-width: 0; color: inherit; text-decoration: none; line-height: 1.25 }
 
 .long-form { max-width: 44rem }
+.long-form [role=combobox] { width: 100% }
 .short-form { max-width: 28rem }
 .choices { display: grid; gap: 0.6rem }
 .choices small { display: block; color: var(--muted-foreground); font-weight: 400 }
@@ -28,6 +29,8 @@
 /* A record's screen has a main column of panels, and a narrower one beside it. */
 .with-aside { display: grid; gap: 1.25rem; align-items: start; grid-template-columns: minmax(0, 1fr) }
 @media (min-width: 70rem) { .with-aside { grid-template-columns: minmax(0, 5fr) minmax(0, 3fr) } }
+main > :is(.panels, .with-aside) { margin-block-start: 1.5rem }
+main > .alert { max-width: none }
 .panels { display: flex; flex-direction: column; gap: 1.25rem }
 .panel {
   display: flex;
@@ -40,6 +43,7 @@
   background: var(--card);
   overflow-wrap: anywhere;
 }
+.panel > *, .panel h2, .timeline p { margin-block: 0 }
 .panel h2 { font-size: 1rem }
 .panel .list:empty { display: none }
 .facts { display: grid; grid-template-columns: auto minmax(0, 1fr); gap: 0.4rem 1rem; margin: 0; align-items: baseline }
@@ -88,7 +92,7 @@ h1 .badge { letter-spacing: 0; font-size: 0.85rem }
 .three-steps .done strong::before { content: "✓ " / ""; color: var(--safe) }
 .three-steps [aria-current] { border-color: var(--primary-text); color: var(--primary-text) }
 .new-account { border-color: var(--primary-text) }
-.panel blockquote { margin: 0; white-space: pre-line }
+.panel blockquote { margin: 0; border-inline-start: 3px solid var(--border); white-space: pre-line }
 .script { margin: 0; padding: 0.8rem 1rem 0.8rem 2rem; border-radius: var(--radius); background: var(--muted); list-style: decimal }
 
 /* The history. */
@@ -117,6 +121,9 @@ h1 .badge { letter-spacing: 0; font-size: 0.85rem }
 .fraud-marker, .hold-marker { color: var(--unsafe) }
 
 /* A row of the queue, all of which is its link. */
-.waiting { position: relative }
+.waiting { position: relative; flex-wrap: wrap }
+.waiting > div { flex: 1 1 18rem }
+.waiting small { white-space: normal }
 .waiting a { font-weight: 600 }
+.waiting a:not(:hover) { text-decoration: none }
 .waiting a::after { content: ""; position: absolute; inset: 0 }

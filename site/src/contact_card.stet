@@ -9,7 +9,7 @@ import ../../src/warnings { Warning }
 pub view ContactCard(contact: ShownContact, children: view()) {
   live person = contact.details
 
-  <li class="contact" class.unsafe={contact.standing is not :safe}>
+  <li class="contact">
     <div class="row">
       <strong>{@person.name}</strong>
       <span class="muted">{@person.job_title}</span>

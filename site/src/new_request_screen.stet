@@ -50,7 +50,7 @@ view RequestForm(options: [Option], initial: Option?) {
             name="supplier_id"
             options={options}
             initial={initial}
-            mode={:auto_highlight}
+            mode={:auto_highlight} placeholder="Search by name or vendor number"
             required
           />
         </label>

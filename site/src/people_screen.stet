@@ -16,14 +16,14 @@ view PeopleScreen() at "/people" in Shell {
       <p>"Every change takes two clerks and a controller."</p>
     </hgroup>
   </header>
-  <div class="columns">
-    <section class="wide">
+  <div class="with-aside">
+    <section class="panel">
       <h2>"The team"</h2>
       <ul class="list">
         for person in @everyone { <PersonRow person={person}/> }
       </ul>
     </section>
-    <section>
+    <section class="panel">
       <h2>"Invite someone"</h2>
       <InvitationForm/>
     </section>

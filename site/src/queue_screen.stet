@@ -24,20 +24,12 @@ view QueueScreen() at "/" in Shell {
     return
   }
   <Figures open={@open}/>
-  if @takes_steps {
-    <WaitingList
-      title="Your turn"
-      items={@open.mine}
-      if_empty="Nothing is waiting for you."
-      class="mine"
-    />
-  }
-  <WaitingList
-    title={if @takes_steps { "Waiting for others" } else { "Open requests" }}
-    items={@open.others}
-    if_empty="There are none."
-    class="others"
-  />
+  <div class="panels">
+    if @takes_steps {
+      <WaitingList title="Your turn" items={@open.mine} if_empty="Nothing is waiting for you." class="mine"/>
+    }
+    <WaitingList title={if @takes_steps { "Waiting for others" } else { "Open requests" }} items={@open.others} if_empty="There are none." class="others"/>
+  </div>
 }
 
 view Figures(open: Queue) {

@@ -37,10 +37,10 @@ view RequestScreen(number: Int) at "/requests/{number}" in Shell {
     <div class="panels">
       <div class="pair">
         <section class="panel old-account">
-          <h2>"From"</h2> <AccountFacts account={@request.old_account}/>
+          <h2>"Old account"</h2> <AccountFacts account={@request.old_account}/>
         </section>
         <section class="panel new-account">
-          <h2>"To"</h2> <AccountFacts account={@request.new_account}/>
+          <h2>"New account"</h2> <AccountFacts account={@request.new_account}/>
         </section>
       </div>
       if not @request.case.warnings.is_empty() {
@@ -62,7 +62,7 @@ view RequestScreen(number: Int) at "/requests/{number}" in Shell {
 
 fn situation(request: Review) -> Text? {
   if request.progress.reopened_by is some(cause) {
-    return "Its confirmation relied on {reference(cause)}, so it went back on hold when that request fell. It needs a new call and a new release."
+    return "Its confirmation relied on {reference(cause)}, which a controller then marked fraudulent or sent back. It needs a new call and a new release."
   }
 
   match request.case.stage {
