@@ -38,7 +38,7 @@ pub fn shown_contacts(
 ) -> List<ShownContact> {
   var shown = List<ShownContact>()
   for id, contact in supplier.register.contacts {
-    standing = tracing.standing(supplier.register, id)
+    standing = tracing.standing(supplier.register, id, about)
     shown.push(ShownContact {
       id,
       details: contact.details,

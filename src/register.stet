@@ -1,6 +1,7 @@
 // One supplier's contacts and requests, and how trust is traced through them.
 import ./details { Arrival, ContactDetails, Name }
 import ./soundness { chain_start }
+import ../share/phones
 
 // Who did something, by their user id, and when.
 pub data Stamp { by: Text, at: Moment }
@@ -94,6 +95,19 @@ pub fn Register.trusts(self, contact: Int) -> Bool {
 
 pub fn Register.is_safe_to_phone(self, id: Int) -> Bool {
   @contacts.get(id) is some(contact) and not contact.is_retired and @trusts(id)
+}
+
+// Whether a contact's phone number first reached the list through this request. It may have been
+// entered again since, under a source that's trusted.
+pub fn Register.phone_came_with(self, contact: Int, request: Int) -> Bool {
+  listed = @contacts.get(contact) else return false
+  line = phones.line_key(listed.details.phone)
+  first = @contacts.find_where(it => phones.line_key(it.details.phone) == line) else return false
+  origin(@contacts, first) == :request(request)
+}
+
+pub fn Register.may_confirm(self, contact: Int, request: Int) -> Bool {
+  @is_safe_to_phone(contact) and not @phone_came_with(contact, request)
 }
 
 pub fn Register.safe_contact_count(self) -> Int {

@@ -77,3 +77,14 @@ test "a replaced change shows the account that it replaced, and what replaced it
     expect tab.is_visible("There's no such request.")
   })
 }
+
+test "a number that first came with a request isn't offered for it under another entry"
+    with test_tabs {
+  play(() => {
+    team = Team()
+    _ = team.enter("11111111", person("Mal", "07700 900666"))
+    team.complete("22222222", 0, person("Mel", "+44 7700 900666"))
+    tab = team.bo.open_tab("/requests/1")
+    expect tab.texts(css(".not-to-phone strong")) == ["Mal", "Mel"]
+  })
+}

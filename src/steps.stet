@@ -101,7 +101,8 @@ pub fn record_call(edit register: Register, number: Int, call: Call) {
 
   // Refusing every call would keep the rules too, so this says which ones are accepted.
   claim if (old register).requests.get(number) is some(open) and open.status.needs_call() {
-    succeeds == (open.entered.by != call.made.by and (old register).is_safe_to_phone(call.contact))
+    succeeds
+      == (open.entered.by != call.made.by and (old register).may_confirm(call.contact, number))
   }
 
   var request = copy (register.requests.get(number) else fail Refusal.no_request)
@@ -109,6 +110,7 @@ pub fn record_call(edit register: Register, number: Int, call: Call) {
   check_is_active(register, call.contact)
   if origin(register.contacts, call.contact) == :request(number) { fail Refusal.own_contact }
   if not register.trusts(call.contact) { fail Refusal.untrusted_contact }
+  if register.phone_came_with(call.contact, number) { fail Refusal.own_contact }
 
   request.status = match (call.outcome, request.status) {
     (:confirmed, :confirmed(_)) => fail Refusal.already_confirmed

@@ -71,11 +71,21 @@ test "a request's number can't be entered again under a trusted source" {
   expect add_contact(edit register, laundered) fails Refusal.doubtful_number
 }
 
+test "a number can't confirm the request that first gave it, even if a later one is released" {
+  var register = one_request()
+  add_contact(edit register, contact_from(:request(1), line: 666))
+  enter(edit register, 2, request_by("ann"))
+  add_contact(edit register, contact_from(:request(2), line: 666))
+  confirm_and_release(edit register, 2, 0)
+  expect record_call(edit register, 1, call_to(2)) fails Refusal.own_contact
+}
+
 test "a request that quotes a trusted number doesn't spoil it" {
   var register = one_request()
   add_contact(edit register, contact_from(:request(1), line: 0))
   add_contact(edit register, contact_from(:contact(0), line: 0))
   expect [0, 1, 2].filter(id => register.is_safe_to_phone(id)) == [0, 2]
+  confirm_and_release(edit register, 1, 0)
 }
 
 test "a retired contact can't confirm or introduce, but those they introduced can" {

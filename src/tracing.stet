@@ -65,23 +65,34 @@ pub fn all_links(register: Register) -> List<Link> {
   links
 }
 
-pub fn standing(register: Register, contact: Int) -> Standing {
-  claim (result is :safe) == register.is_safe_to_phone(contact)
+// `about` is the request that someone would be phoning about.
+pub fn standing(register: Register, contact: Int, about: Int?) -> Standing {
+  claim if result is :safe { register.trusts(contact) }
 
-  if register.is_safe_to_phone(contact) { return :safe }
+  is_safe = match about {
+    some(request) => register.may_confirm(contact, request)
+    none => register.is_safe_to_phone(contact)
+  }
+
+  if is_safe { return :safe }
   if register.fraud_behind(contact) is not none { return :tainted }
   if register.contacts[contact].is_retired { :retired } else { :unproven }
 }
 
 // Why a contact may or may not be phoned, about one request or in general.
 pub fn explain(register: Register, contact: Int, about: Int?) -> Text {
-  if standing(register, contact) is :retired { return "No longer a contact for this supplier." }
-  :request(number) =
-    origin(register.contacts, contact) else return "Traces back to an independent source."
-  if number == about {
+  if standing(register, contact, about) is :retired {
+    return "No longer a contact for this supplier."
+  }
+
+  if about is some(request)
+      and (origin(register.contacts, contact) == :request(request)
+        or register.phone_came_with(contact, request)) {
     return "Traces back to this very request, so can never confirm it."
   }
 
+  :request(number) =
+    origin(register.contacts, contact) else return "Traces back to an independent source."
   outcome: Str = match register.requests[number].status {
     :released(_, _) => "was confirmed by a trusted contact and released"
     :fraudulent => "was fraudulent"

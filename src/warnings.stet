@@ -5,6 +5,7 @@ import ../share/phones
 import ../share/references { reference }
 import ./access
 import ./state { State, Supplier }
+import ./details { ContactDetails }
 
 // A controller has to give a reason for releasing a change that has a serious warning.
 pub data Warning { text: Text, is_serious: Bool = false }
@@ -16,6 +17,7 @@ fn serious(text: Str) -> Warning { Warning { text, is_serious: true } }
 // The serious ones come first.
 pub fn of_request(db: State, user: User, supplier: Supplier, number: Int) -> List<Warning> {
   var found = about_other_uses(db, user, supplier, number)
+    + about_own_contacts(db, user, supplier, number)
     + about_calls(supplier, number)
     + about_confirmer(db, user, supplier, number)
     + about_the_change(supplier, number)
@@ -40,6 +42,12 @@ fn about_other_uses(db: State, user: User, supplier: Supplier, number: Int) -> L
   }
 
   found
+}
+
+fn about_own_contacts(db: State, user: User, supplier: Supplier, number: Int) -> List<Warning> {
+  supplier.register.contacts
+    .filter(contact => contact.source == :request(number))
+    .flat_map(contact => about_phone(db, user, contact.details))
 }
 
 fn about_calls(supplier: Supplier, number: Int) -> List<Warning> {
@@ -103,9 +111,7 @@ pub fn of_contact(
 ) -> List<Warning> {
   contact = supplier.register.contacts[id]
   name = contact.details.name
-  var found = frauds_giving_phone(db, user, contact.details.phone)
-    .map(fraud => { serious("{name}'s number also came with {fraud}.") })
-
+  var found = about_phone(db, user, contact.details)
   for number, request in supplier.register.requests {
     if request.status is :fraudulent
         and request.calls.any(call => call.contact == id and call.outcome is :confirmed) {
@@ -127,8 +133,8 @@ pub fn of_contact(
   found
 }
 
-fn frauds_giving_phone(db: State, user: User, phone: Str) -> List<Text> {
-  line = phones.line_key(phone)
+fn about_phone(db: State, user: User, person: ContactDetails) -> List<Warning> {
+  line = phones.line_key(person.phone)
   var labels = List<Text>()
   for supplier in access.suppliers_defrauded_from(db, user, line) {
     for id, contact in supplier.register.contacts {
@@ -139,7 +145,7 @@ fn frauds_giving_phone(db: State, user: User, phone: Str) -> List<Text> {
     }
   }
 
-  labels
+  labels.map(fraud => serious("{person.name}'s number also came with {fraud}."))
 }
 
 fn fraud_label(supplier: Supplier, number: Int) -> Text {

@@ -50,6 +50,9 @@ test "a fraud's account and phone number are recognized at another supplier" {
       == [serious("Mel's number also came with CR-1, a fraudulent request for Acme.")]
     expect team.bo.send(Server.directory.of_supplier(team.acme)).contacts[0].warnings
       == [serious("Dana confirmed CR-1, which was fraudulent.")]
+    again = birch.enter("22222222", person("Max", "07700 900666"))
+    expect texts(team, again)[0]
+      == "Max's number also came with CR-1, a fraudulent request for Acme."
   })
 }
 

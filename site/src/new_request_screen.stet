@@ -50,7 +50,8 @@ view RequestForm(options: [Option], initial: Option?) {
             name="supplier_id"
             options={options}
             initial={initial}
-            mode={:auto_highlight} placeholder="Search by name or vendor number"
+            mode={:auto_highlight}
+            placeholder="Search by name or vendor number"
             required
           />
         </label>

@@ -26,9 +26,19 @@ view QueueScreen() at "/" in Shell {
   <Figures open={@open}/>
   <div class="panels">
     if @takes_steps {
-      <WaitingList title="Your turn" items={@open.mine} if_empty="Nothing is waiting for you." class="mine"/>
+      <WaitingList
+        title="Your turn"
+        items={@open.mine}
+        if_empty="Nothing is waiting for you."
+        class="mine"
+      />
     }
-    <WaitingList title={if @takes_steps { "Waiting for others" } else { "Open requests" }} items={@open.others} if_empty="There are none." class="others"/>
+    <WaitingList
+      title={if @takes_steps { "Waiting for others" } else { "Open requests" }}
+      items={@open.others}
+      if_empty="There are none."
+      class="others"
+    />
   </div>
 }
 
