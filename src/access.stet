@@ -44,7 +44,7 @@ pub fn all_suppliers(db: State, _user: User) -> List<Supplier> { db.suppliers.al
 
 pub fn supplier_count(db: State, _user: User) -> Int { db.suppliers.size() }
 
-pub fn suppliers_on_hold(db: State, _user: User) -> List<Supplier> {
+pub fn suppliers_on_hold(db: State) -> List<Supplier> {
   db.suppliers.all_by(it => it.on_hold).values()
 }
 

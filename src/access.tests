@@ -20,6 +20,7 @@ test "each route keeps users apart" with scenarios {
     :shared("/_calls/decisions/*"),
     :shared("/_calls/review/*"),
     :shared("/_calls/suppliers/*"),
+    :shared("/hold-list.csv"),
   ])
 }
 

@@ -22,7 +22,7 @@ pub data Queue {
 }
 
 export query open(user: User, db: State) -> Queue {
-  on_hold = access.suppliers_on_hold(db, user)
+  on_hold = access.suppliers_on_hold(db)
   var queue = Queue { supplier_count: access.supplier_count(db, user), on_hold_count: on_hold.size }
   for supplier in on_hold {
     for number, request in supplier.register.requests {

@@ -15,6 +15,8 @@ import ./decisions
 import ./review
 import ./activity
 import ./queue
+import ./hold_list
+import server/verbs { Verbs }
 
 // To keep one user from filling the server, add `calls_per_tenant` (`stet doc OVERLOAD`).
 pub fn config() -> http.Config {
@@ -37,6 +39,7 @@ pub fn add(edit router: backend.Router) {
   reset.add_routes(edit router)
   review.add_routes(edit router)
   suppliers.add_routes(edit router)
+  router.read("GET /hold-list.csv", hold_list.download)
   backend.add_sign_out(edit router, database)
   router.background(() => account_mail.send_links(database))
 }
