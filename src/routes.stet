@@ -1,6 +1,7 @@
 // The server's routes.
 import server/backend
 import server/http
+import server/verbs { Verbs }
 import ./account
 import ./account_mail
 import ./people
@@ -16,7 +17,6 @@ import ./review
 import ./activity
 import ./queue
 import ./hold_list
-import server/verbs { Verbs }
 
 // To keep one user from filling the server, add `calls_per_tenant` (`stet doc OVERLOAD`).
 pub fn config() -> http.Config {

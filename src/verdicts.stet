@@ -34,6 +34,12 @@ pub fn give(edit register: Register, number: Int, verdict: Verdict) {
   claim succeeds
     == ((old register).requests.get(number) is some(it) and refusal(verdict, it.status) is none)
 
+  claim every other, now in register.requests {
+    (old register).requests.get(other) is some(was)
+      and (was.status == now.status
+        or now.status is :waiting | :reopened(_) | :closed | :fraudulent)
+  }
+
   // Every change that relied on this request goes back on hold.
   claim if succeeds {
     every change: Int, depth: Int {

@@ -80,6 +80,7 @@ view CallDialog(number: Int, contact: ShownContact, on.close) {
   var chosen: Reply? = none
 
   <FormDialog title="Phone {contact.details.name}" on.close={on.close()}>
+    // allow(unchecked-edit): This only adds a call.
     <form
       on.submit={
         outcome = await Server.callbacks.record(number, contact.id, form)

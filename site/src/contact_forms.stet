@@ -16,6 +16,7 @@ table SourceKind | title: Str              | hint: Str {
 
 pub view NewContactDialog(supplier: SupplierPage, known: [ShownContact], on.close) {
   <FormDialog title="Add a contact" on.close={on.close()}>
+    // allow(unchecked-edit): This only adds a contact.
     <form
       on.submit={
         await Server.contacts.add(supplier.id, form)

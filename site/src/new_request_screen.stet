@@ -34,6 +34,7 @@ view NewRequestScreen(supplier: Text? = none) at "/new-request" in Shell {
 }
 
 view RequestForm(options: [Option], initial: Option?) {
+  // allow(unchecked-edit): This only adds a request.
   <form
     class="long-form"
     on.submit={

@@ -31,7 +31,9 @@ view SuppliersScreen() at "/suppliers" in Shell {
       <h1>"Suppliers"</h1>
       <p>"A supplier is on hold while any request to change its account is open."</p>
     </hgroup>
-    <a class="button ghost" href="/hold-list.csv" rel="external"><Icon name={icons.download}/>"Hold list"</a>
+    <a class="button ghost" href="/hold-list.csv" rel="external">
+      <Icon name={icons.download}/>"Hold list"
+    </a>
     if @me.may.has(:enter) {
       <button class="primary" on.click={@is_adding = true}>
         <Icon name={icons.plus}/>"New supplier"
