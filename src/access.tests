@@ -1,9 +1,18 @@
+import calls { Edit, Seen }
 import server/access_test { Customer }
-import server/scenarios { anonymous }
+import server/scenarios { TestClient, anonymous }
 import server/two_worlds
 import ./account { joined, signed_in }
 import ./main { play }
 import ./people { invited }
+import ./activity
+import ./callbacks
+import ./contacts
+import ./decisions
+import ./details { Profile }
+import ./fixtures { Team, arrival, bank_details, person }
+import ./requests
+import ./suppliers
 
 // This finds each export by itself, and fails if a visitor, someone who has left or the wrong role
 // can use one. The whole team works on one register, so its routes are listed as shared.
@@ -29,13 +38,92 @@ test "each route keeps users apart" with scenarios {
 test "only an admin can tell what a member's email address is" with scenarios {
   set_time_limit(5m)
   two_worlds.run(play, worlds => {
-    (admin, (bo, _)) = (signed_in("admin"), invited("bo"))
+    (admin, team) = (signed_in("admin"), Team())
     _ = worlds.secretly_either(
       owner: admin,
-      outsiders: [bo, anonymous()],
+      outsiders: [team.bo, anonymous()],
       () => admin.post_call(Server.people.invite("Ann", "ann@example.com", :clerk)),
       () => admin.post_call(Server.people.invite("Ann", "amy@example.com", :clerk)),
     )
+
+    try_clerks_forms(team)
+  })
+}
+
+// A clerk who types the whole number is meant to learn that it's the one: a call then confirms the
+// request, and a second request for it is refused as a repeat.
+test "only controllers and auditors can tell what the start of an account number is"
+    with scenarios {
+  set_time_limit(5m)
+  two_worlds.run(
+    play,
+    worlds => {
+      team = Team()
+      _ = worlds.secretly_either(
+        owner: team.cleo,
+        outsiders: [team.bo, signed_in("admin"), anonymous()],
+        () => team.ann.post_call(
+          Server.requests.enter(team.acme, bank_details("20457731926819"), arrival(), none)
+        ),
+        () => team.ann.post_call(
+          Server.requests.enter(team.acme, bank_details("60161355506819"), arrival(), none)
+        ),
+      )
+
+      try_clerks_forms(team)
+    },
+    except: ["POST /_calls/callbacks/record", "POST /_calls/requests/enter"],
+  )
+}
+
+// The test can't make up valid arguments for these.
+fn try_clerks_forms(team: Team) {
+  team.bo.send(Server.contacts.add(team.acme, :contact(0), person("Pat", "020 7946 0002")))
+  team.bo.send(Server.contacts.retire(team.acme, 1, "Left"))
+  _ = team.bo.send(Server.requests.enter(team.acme, bank_details("99999999"), arrival(), none))
+}
+
+// Tries every change to the register, and returns the status of each reply.
+fn statuses_for(caller: TestClient, team: Team) -> List<Int> {
+  _ = team.phone(team.enter("11111111"), 0, "11111111")
+  acme = Profile { name: "Acme", vendor_number: "V-100" }
+  [
+    caller.post_call(
+      Server.suppliers.add(
+        Profile { name: "Birch", vendor_number: "V-2" },
+        bank_details("22222222"),
+      )
+    ),
+    caller.post_call(Server.suppliers.rename(team.acme, Edit.of(acme, Profile {
+      ..acme,
+      name: "Acme 2",
+    }))),
+    caller.post_call(Server.contacts.add(team.acme, :contact(0), person("Pat", "020 7946 0002"))),
+    caller.post_call(Server.requests.enter(team.acme, bank_details("33333333"), arrival(), none)),
+    caller.post_call(Server.callbacks.record(1, 0, :no_answer, "")),
+    caller.post_call(Server.decisions.release(Seen.of(team.case(1)), "")),
+    caller.post_call(Server.decisions.rule_against(Seen.of(team.case(1)), :fraud, "Fake")),
+    caller.post_call(Server.contacts.retire(team.acme, 0, "Left")),
+    caller.post_call(Server.activity.add_note(1, "Noted")),
+  ].map(reply => Int(reply.status()))
+}
+
+test "the server lets each role make just its own changes" with scenarios {
+  role = each(Role.clerk, Role.controller, Role.auditor, Role.admin)
+  expected: List<Int> = match role {
+    :clerk => [200, 200, 200, 200, 200, 403, 403, 200, 200]
+    :controller => [403, 403, 403, 403, 403, 200, 200, 200, 200]
+    :auditor | :admin => List.filled(9, 403)
+  }
+
+  play(() => {
+    expect statuses_for(invited("di", role).0, Team()) == expected
+  })
+}
+
+test "a visitor can change nothing" with scenarios {
+  play(() => {
+    expect statuses_for(anonymous(), Team()) == List.filled(9, 401)
   })
 }
 
@@ -45,6 +133,7 @@ fn set_up_users(name: Str) -> Customer {
   (user, signed_out, admin) = (joined(name), joined("old-{name}"), signed_in("admin"))
   expect signed_out.post("/_calls/sign_out", "").status() == 204
   (leaver, leaver_id) = invited("left-{name}")
+  _ = fixtures.add_supplier(leaver, "Supplier of {name}", name)
   Customer {
     people: [user],
     staff: [copy admin],
