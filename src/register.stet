@@ -57,6 +57,10 @@ pub table Status.is_open(self) -> Bool {
 pub fn Status.needs_call(self) -> Bool { self is :waiting | :reopened(_) }
 
 pub fn Status.confirmation(self) -> Call? {
+  // The rules and the steps both call this and `trusts`, so only their own claims would catch a
+  // slip.
+  claim (result is not none) == (self is :confirmed(_) | :released(_, _))
+
   match self {
     :confirmed(call) | :released(call, _) => call
     else => none
@@ -86,6 +90,12 @@ pub fn Register.is_released(self, number: Int) -> Bool {
 
 // A request that's waiting for its call isn't released, so none of its own contacts is trusted.
 pub fn Register.trusts(self, contact: Int) -> Bool {
+  claim result
+    == (chain_start(@contacts, contact) is :independent
+      or (chain_start(@contacts, contact) is :request(start)
+        and @requests.get(start) is some(request)
+        and request.status is :released(_, _)))
+
   match origin(@contacts, contact) {
     :independent => true
     :request(number) => @is_released(number)
