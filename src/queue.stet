@@ -32,7 +32,7 @@ export query open(user: User, db: State) -> Queue {
         since: request.entered.at,
         warnings: warnings.of_request(db, user, supplier, number),
         has_nobody_to_phone: request.status.needs_call()
-          and supplier.register.safe_contact_count() == 0,
+          and not supplier.register.has_someone_to_confirm(number),
       }
 
       if is_turn_of(user, request) { queue.mine.push(waiting) } else { queue.others.push(waiting) }

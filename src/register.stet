@@ -117,7 +117,16 @@ pub fn Register.phone_came_with(self, contact: Int, request: Int) -> Bool {
 }
 
 pub fn Register.may_confirm(self, contact: Int, request: Int) -> Bool {
-  @is_safe_to_phone(contact) and not @phone_came_with(contact, request)
+  @is_safe_to_phone(contact)
+    and (@contacts[contact].source is :independent(_) or not @phone_came_with(contact, request))
+}
+
+pub fn Register.has_someone_to_confirm(self, request: Int) -> Bool {
+  for id in 0..@contacts.size {
+    if @may_confirm(id, request) { return true }
+  }
+
+  false
 }
 
 pub fn Register.safe_contact_count(self) -> Int {

@@ -14,7 +14,7 @@ test "a request's contact isn't safe to phone, and nor is anyone they introduce"
     team.add_contact(:contact(0), "Dana's deputy", "020 7946 0002")
     expect team.safe_names() == ["Dana", "Dana's deputy"]
     expect team.add_contact(:independent(:contract), "Mel", "+44 7700 900 666") fails e
-      and e.message.contains("can't be added as a trusted contact")
+      and e.message.contains("only be trusted if another clerk finds it")
   })
 }
 

@@ -7,7 +7,7 @@ pub table Refusal    | message: Str {
   no_request         | "There's no such request for this supplier."
   no_contact         | "There's no such contact for this supplier."
   retired            | "That contact has been retired."
-  doubtful_number    | "That number came from a request that isn't released, so it can't be added as a trusted contact."
+  doubtful_number    | "That number came from a request that isn't released. It can only be trusted if another clerk finds it in an independent source."
   own_contact        | "This request introduced that contact, so they can never confirm it."
   untrusted_contact  | "That contact came from a request that isn't released, so they can't confirm anything."
   entered_it         | "You entered this request, so someone else has to take this step."
@@ -26,7 +26,7 @@ pub fn add_contact(edit register: Register, contact: Contact) {
   claim if is_sound(old register) { is_sound(register) }
 
   is_trusted = passes_on_trust(register, contact.source)
-  if is_trusted and is_doubtful(register, contact.details.phone) { fail Refusal.doubtful_number }
+  if is_trusted and is_doubtful(register, contact) { fail Refusal.doubtful_number }
   register.contacts.push(contact)
   prove every id in 0..old register.contacts.size {
     chain_start(register.contacts, id) == chain_start(old register.contacts, id)
@@ -49,17 +49,19 @@ fn passes_on_trust(register: Register, source: Source) -> Bool {
   }
 }
 
-// A number that's known only from an untrusted source doesn't become safe by being entered again.
-// One that we already trusted stays safe, since a fake request may well quote the real switchboard.
-fn is_doubtful(register: Register, phone: Str) -> Bool {
-  var is_listed = false
-  for id, contact in register.contacts {
-    if phones.line_key(contact.details.phone) != phones.line_key(phone) { continue }
+// A number that's known only from a request doesn't become safe by being entered again. But a
+// request may well quote the real switchboard, so a second clerk can vouch for it from a document.
+fn is_doubtful(register: Register, contact: Contact) -> Bool {
+  var needs_vouching = false
+  for id, listed in register.contacts {
+    if phones.line_key(listed.details.phone) != phones.line_key(contact.details.phone) { continue }
     if register.trusts(id) { return false }
-    is_listed = true
+    if contact.source is not :independent(_) or listed.added.by == contact.added.by {
+      needs_vouching = true
+    }
   }
 
-  is_listed
+  needs_vouching
 }
 
 // Someone who has left can't be phoned, but what they confirmed and whom they introduced stand.
@@ -110,7 +112,7 @@ pub fn record_call(edit register: Register, number: Int, call: Call) {
   check_is_active(register, call.contact)
   if origin(register.contacts, call.contact) == :request(number) { fail Refusal.own_contact }
   if not register.trusts(call.contact) { fail Refusal.untrusted_contact }
-  if register.phone_came_with(call.contact, number) { fail Refusal.own_contact }
+  if not register.may_confirm(call.contact, number) { fail Refusal.own_contact }
 
   request.status = match (call.outcome, request.status) {
     (:confirmed, :confirmed(_)) => fail Refusal.already_confirmed

@@ -86,6 +86,7 @@ pub fn explain(register: Register, contact: Int, about: Int?) -> Text {
   }
 
   if about is some(request)
+      and not register.may_confirm(contact, request)
       and (origin(register.contacts, contact) == :request(request)
         or register.phone_came_with(contact, request)) {
     return "Traces back to this very request, so can never confirm it."

@@ -119,7 +119,20 @@ pub fn of_contact(
     }
   }
 
-  entered = supplier.register.requests[about else return found].entered
+  if about is some(number) { found + about_timing(supplier, id, number) } else { found }
+}
+
+fn about_timing(supplier: Supplier, id: Int, number: Int) -> List<Warning> {
+  contact = supplier.register.contacts[id]
+  name = contact.details.name
+  var found = List<Warning>()
+  if supplier.register.phone_came_with(id, number) {
+    found.push(
+      serious("This request gave {name}'s number before it was on file. Check the source yourself.")
+    )
+  }
+
+  entered = supplier.register.requests[number].entered
   whose: Str = if contact.added.by == entered.by { ", by the clerk who entered it" } else { "" }
   if contact.added.at > entered.at {
     found.push(Warning {

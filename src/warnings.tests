@@ -84,3 +84,20 @@ test "calls that went badly are still shown after one that went well" {
     ]
   })
 }
+
+test "a request's number can be used once a second clerk finds it in the contract" {
+  play(() => {
+    team = Team()
+    request = team.enter("11111111", person("Accounts", "020 7946 0500"))
+    wait(1m)
+    switchboard = person("Reception", "020 7946 0500")
+    expect team.bo.send(Server.contacts.add(team.acme, :contact(0), switchboard)) fails e
+      and e.message.contains("only be trusted if another clerk finds it")
+    team.bo.send(Server.contacts.add(team.acme, :independent(:contract), switchboard))
+    expect team.phone(request, 1, "11111111") fails e and e.message.contains("can never confirm it")
+    expect team.phone(request, 2, "11111111") is :confirmed
+    expect team.case(request).warnings[0] == serious(
+      "This request gave Reception's number before it was on file. Check the source yourself."
+    )
+  })
+}
