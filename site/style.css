@@ -13,7 +13,7 @@
 .sign-in-again::backdrop { background: var(--background) }
 .emblem { width: 2.5rem; height: 2.5rem; color: var(--primary-text) }
 
-.entrance > :first-child { margin-block-start: 12vh }
+.entrance { padding-block-start: 12vh }
 .signed-in-as { flex-wrap: nowrap; --gap: 0.6rem }
 .signed-in-as a { display: grid; flex: 1; min-width: 0; color: inherit; text-decoration: none; line-height: 1.25 }
 
@@ -45,7 +45,7 @@ main > .alert { max-width: none }
 }
 .panel > *, .panel h2, .timeline p { margin-block: 0 }
 .panel h2 { font-size: 1rem }
-.panel .list:empty { display: none }
+.panel ul:empty { display: none }
 .facts { display: grid; grid-template-columns: auto minmax(0, 1fr); gap: 0.4rem 1rem; margin: 0; align-items: baseline }
 .facts dt { color: var(--muted-foreground); font-weight: 400; white-space: nowrap }
 .facts dd { margin: 0 }

@@ -2,30 +2,32 @@
 // import that file here.
 import calls { CallError }
 import site
-import ./layout { Entrance }
 import ./account_screen
+import ./activity_screen
+import ./layout { Layout }
+import ./new_request_screen
 import ./people_screen
+import ./queue_screen
 import ./request_screen
+import ./requests_screen
 import ./reset_screens
 import ./sign_in { SignInForm }
-import ./suppliers_screen
 import ./supplier_screen
-import ./new_request_screen
-import ./requests_screen
-import ./activity_screen
-import ./queue_screen
+import ./suppliers_screen
 
 // The page's settings, which an ordinary app leaves as they are.
 const config = site.Config {}
 
 // This takes a screen's place if there's no such address, or if a query that the screen awaits is
 // refused.
-view ErrorPage(error: CallError) at else in Entrance {
-  // If a session has just ended, the layout is already offering a sign-in.
-  if error.kind is :signed_out and not Server.session_ended {
-    <SignInForm/>
-  } else {
-    <h1>{error.message}</h1>
-    <a href="/">"Back to the register"</a>
-  }
+view ErrorPage(error: CallError) at else in Layout {
+  <main class="flow narrow entrance">
+    // If a session has just ended, the layout is already offering a sign-in.
+    if error.kind is :signed_out and not Server.session_ended {
+      <SignInForm/>
+    } else {
+      <h1>{error.message}</h1>
+      <a href="/">"Back to the register"</a>
+    }
+  </main>
 }
