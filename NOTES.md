@@ -3,7 +3,8 @@
 ## Open questions for the owner
 1. **Are a request's "contacts" only those that it introduced?** We assume so. Someone who merely
    confirmed a request that proved fraudulent stays on the list, with a caution beside their name,
-   until a clerk or a controller retires them. The other changes that they confirmed stand.
+   until a clerk or a controller retires them. The other changes that they confirmed stand. The same
+   goes for a separately trusted contact whose number a fraud also gave, since fakes quote real ones.
 2. **Should a second person approve each new contact?** For now, one clerk's word on where a contact
    came from is enough. The caller and the controller are cautioned if the contact is new.
 3. **Should a new supplier's first account be confirmed too?** It isn't a change, so we assume that
@@ -21,7 +22,7 @@
 7. Nobody can rewrite or remove a request, a contact's number, or who introduced them.
 8. Nobody acts in another person's name, or outside their role.
 9. Every change to a supplier is in its history, and the history is never rewritten.
-10. Only controllers and auditors see a whole account number. Visitors see nothing.
+10. Only controllers and auditors are shown a saved account number in full. Visitors see nothing.
 
 | Role | May |
 |-|-|
@@ -32,3 +33,24 @@
 
 ## Other rules
 - Nobody joins without an invitation.
+- No two suppliers have the same vendor number. A contact belongs to one supplier.
+- An account is an IBAN with the right check digits, or a bank code followed by an account number.
+  Spacing and case don't matter, but the two forms of one account count as different numbers.
+- A request is refused if it's dated in the future, if an open request for that supplier asks for the
+  same account, or if its text contains that account's number.
+- A mistaken request is closed by a controller and entered again. A released one has to be sent back
+  before it can be closed. A closed one can still be marked fraudulent.
+- A call confirms a change only if the caller types the request's whole account number. Calls that
+  get another number, a denial or no answer are recorded too.
+- A denial cancels any confirmation, and no call can confirm the request until a controller sends it
+  back.
+- Sending a released change back also puts the changes that relied on it back on hold. Each needs a
+  new call and a new release.
+- The account on record is that of the released request that was entered last.
+- Releasing a change that has a serious warning takes a written reason.
+- A contact from an independent source needs a note of where the number was found.
+- A retired contact can't confirm or introduce anyone. What they did earlier stands.
+- Two phone numbers count as the same if their last seven digits are.
+- A number that's known only from a request that isn't released can be entered as trusted only by
+  another clerk, from an independent source. No other second entry can confirm the request that
+  first gave the number, and that one carries a serious warning.

@@ -1,4 +1,4 @@
-// The history of each supplier. Every mutation saves through here, along with what it did.
+// The history of each supplier. A mutation that changes one has to say here what it did.
 import server/backend { Tx }
 import ./register { Stamp }
 import ./state { Event, State, Supplier }
