@@ -19,6 +19,12 @@ test "a request's history has its own events and notes, newest first" with scena
       "ann entered CR-2, to pay Westbank •••• 2222",
     ]
     expect tab.texts(css(".timeline q"))[0] == "I'll ask Dana."
+
+    tab.type("New note", "She's away.")
+    tab.click("Add")
+    expect tab.count(css(".timeline li")) == 6
+    tab.click("Show all 7")
+    expect tab.count(css(".timeline li")) == 7
   })
 }
 

@@ -107,6 +107,14 @@ test "a controller can't release on the strength of a call that they haven't see
   })
 }
 
+test "a verdict's preview names the account that would then be on record" {
+  play(() => {
+    team = Team.with_three_changes()
+    expect team.case(2).account_without_it == "Westbank •••• 1111"
+    expect team.case(3).account_without_it == "Westbank •••• 2222"
+  })
+}
+
 // ## Through the page
 
 test "a controller is shown what a fraud will undo, and others see it at once" with test_tabs {

@@ -1,10 +1,11 @@
 import server/scenarios { wait }
 import ./contacts
-import ./details { Arrival, BankDetails }
+import ./details { Arrival, BankDetails, Profile }
 import ./directory
 import ./fixtures { Team, add_supplier, arrival, person }
 import ./main { play }
 import ./requests
+import ./steps { one_request }
 
 with scenarios
 
@@ -100,4 +101,13 @@ test "a request's number can be used once a second clerk finds it in the contrac
       "This request gave Reception's number before it was on file. Check the source yourself."
     )
   })
+}
+
+test "a contact counts as new for 30 days" {
+  days = each(29, 30)
+  var register = one_request()
+  register.requests[1].entered.at = Moment.epoch() + 24h * days
+  profile = Profile { name: "Acme", vendor_number: "V-1" }
+  supplier = Supplier { id: "acme", profile, first_account: register.requests[1].account, register }
+  expect about_timing(supplier, 0, 1).is_empty() == (days == 30)
 }
