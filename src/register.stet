@@ -117,6 +117,13 @@ pub fn Register.phone_came_with(self, contact: Int, request: Int) -> Bool {
 }
 
 pub fn Register.may_confirm(self, contact: Int, request: Int) -> Bool {
+  // Nothing that a request says can rule out a contact from an independent source.
+  claim if @contacts.get(contact) is some(it)
+      and it.source is :independent(_)
+      and not it.is_retired {
+    result
+  }
+
   @is_safe_to_phone(contact)
     and (@contacts[contact].source is :independent(_) or not @phone_came_with(contact, request))
 }
