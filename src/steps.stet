@@ -24,6 +24,9 @@ pub table Refusal    | message: Str {
 
 pub fn add_contact(edit register: Register, contact: Contact) {
   claim if is_sound(old register) { is_sound(register) }
+  claim if fails { identical(register, old register) }
+  claim if succeeds { register.contacts == (old register).contacts + [contact] }
+  claim identical(register.requests, old register.requests)
 
   is_trusted = passes_on_trust(register, contact.source)
   if is_trusted and is_doubtful(register, contact) { fail Refusal.doubtful_number }
@@ -67,6 +70,15 @@ fn is_doubtful(register: Register, contact: Contact) -> Bool {
 // Someone who has left can't be phoned, but what they confirmed and whom they introduced stand.
 pub fn retire(edit register: Register, id: Int) {
   claim if is_sound(old register) { is_sound(register) }
+  claim succeeds == ((old register).contacts.get(id) is some(it) and not it.is_retired)
+  claim if fails { identical(register, old register) }
+  claim identical(register.requests, old register.requests)
+  claim register.contacts.size == old register.contacts.size
+  claim if succeeds {
+    every other, was in old register.contacts {
+      register.contacts[other] == Contact { ..was, is_retired: was.is_retired or other == id }
+    }
+  }
 
   check_is_active(register, id)
   register.contacts[id].is_retired = true
@@ -87,6 +99,7 @@ fn check_is_active(register: Register, id: Int) {
 pub fn enter(edit register: Register, number: Int, request: Request) {
   require not register.requests.has(number) and request.status is :waiting
   claim if is_sound(old register) { is_sound(register) }
+  claim register.requests.get(number) == request and only_touches(old register, register, number)
 
   register.requests[number] = request
 }
@@ -105,6 +118,22 @@ pub fn record_call(edit register: Register, number: Int, call: Call) {
   claim if (old register).requests.get(number) is some(open) and open.status.needs_call() {
     succeeds
       == (open.entered.by != call.made.by and (old register).may_confirm(call.contact, number))
+  }
+
+  claim if fails { identical(register, old register) }
+  claim only_touches(old register, register, number)
+
+  // The call is added to the others, and only a match confirms the change.
+  claim if succeeds {
+    (old register).requests.get(number) is some(was)
+      and register.requests.get(number) is some(now)
+      and identical(now, Request { ..was, calls: now.calls, status: now.status })
+      and now.calls == was.calls + [call]
+      and now.status == match call.outcome {
+        :confirmed => Status.confirmed(call)
+        :denied => Status.disputed
+        :mismatch | :no_answer => was.status
+      }
   }
 
   var request = copy (register.requests.get(number) else fail Refusal.no_request)
@@ -140,10 +169,23 @@ pub fn release(edit register: Register, number: Int, stamp: Stamp) {
       and open.status is :confirmed(confirming)
       and stamp.by != open.entered.by
       and stamp.by != confirming.made.by)
-  claim if succeeds { register.is_released(number) }
+  claim if fails { identical(register, old register) }
+  claim only_touches(old register, register, number)
+  claim if succeeds {
+    (old register).requests.get(number) is some(was)
+      and was.status is :confirmed(confirming)
+      and register.requests.get(number) == Request { ..was, status: :released(confirming, stamp) }
+  }
 
   request = register.requests.get(number) else fail Refusal.no_request
   if release_refusal(request, stamp.by) is some(refusal) { fail refusal }
   call = request.status.confirmation() else panic("release_refusal has found its call")
   register.requests[number].status = :released(call, stamp)
+}
+
+// The contacts are as they were, and so is every request but this one.
+spec fn only_touches(before: Register, after: Register, number: Int) -> Bool {
+  identical(after.contacts, before.contacts) and every other: Int {
+    other == number or identical(after.requests.get(other), before.requests.get(other))
+  }
 }
