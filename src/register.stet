@@ -1,4 +1,5 @@
 // One supplier's contacts and requests, and how trust is traced through them.
+import ./contact_specs { can_confirm, first_came_with, is_trusted }
 import ./details { Arrival, ContactDetails, Name }
 import ./soundness { chain_start }
 import ../share/phones
@@ -90,11 +91,7 @@ pub fn Register.is_released(self, number: Int) -> Bool {
 
 // A request that's waiting for its call isn't released, so none of its own contacts is trusted.
 pub fn Register.trusts(self, contact: Int) -> Bool {
-  claim result
-    == (chain_start(@contacts, contact) is :independent
-      or (chain_start(@contacts, contact) is :request(start)
-        and @requests.get(start) is some(request)
-        and request.status is :released(_, _)))
+  claim result == is_trusted(self, contact)
 
   match origin(@contacts, contact) {
     :independent => true
@@ -110,6 +107,8 @@ pub fn Register.is_safe_to_phone(self, id: Int) -> Bool {
 // Whether a contact's phone number first reached the list through this request. It may have been
 // entered again since, under a source that's trusted.
 pub fn Register.phone_came_with(self, contact: Int, request: Int) -> Bool {
+  claim result == first_came_with(@contacts, contact, request)
+
   listed = @contacts.get(contact) else return false
   line = phones.line_key(listed.details.phone)
   first = @contacts.find_where(it => phones.line_key(it.details.phone) == line) else return false
@@ -117,6 +116,8 @@ pub fn Register.phone_came_with(self, contact: Int, request: Int) -> Bool {
 }
 
 pub fn Register.may_confirm(self, contact: Int, request: Int) -> Bool {
+  claim result == can_confirm(self, contact, request)
+
   // Nothing that a request says can rule out a contact from an independent source.
   claim if @contacts.get(contact) is some(it)
       and it.source is :independent(_)
@@ -125,10 +126,13 @@ pub fn Register.may_confirm(self, contact: Int, request: Int) -> Bool {
   }
 
   @is_safe_to_phone(contact)
+    and origin(@contacts, contact) != :request(request)
     and (@contacts[contact].source is :independent(_) or not @phone_came_with(contact, request))
 }
 
 pub fn Register.has_someone_to_confirm(self, request: Int) -> Bool {
+  claim result == any id in 0..@contacts.size { can_confirm(self, id, request) }
+
   for id in 0..@contacts.size {
     if @may_confirm(id, request) { return true }
   }

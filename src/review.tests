@@ -88,3 +88,13 @@ test "a number that first came with a request isn't offered for it under another
     expect tab.texts(css(".not-to-phone strong")) == ["Mal", "Mel"]
   })
 }
+
+test "a request's own contact is never called safe for it, even with a known number, once released" {
+  play(() => {
+    team = Team()
+    team.complete("11111111", 0, person("Mal", "020 7946 0001"))
+    mal = team.bo.send(Server.review.of_request(1)).contacts[1]
+    expect mal.standing is :unproven
+    expect mal.explanation == "Traces back to this very request, so can never confirm it."
+  })
+}

@@ -1,5 +1,6 @@
 // The steps that change a register. Whether someone's role allows a step is up to access.stet.
 import ../share/phones
+import ./contact_specs { can_confirm, is_active }
 import ./register { Call, Contact, Register, Request, Source, Stamp, Status, origin }
 import ./soundness { chain_start, is_sound }
 
@@ -70,7 +71,7 @@ fn is_doubtful(register: Register, contact: Contact) -> Bool {
 // Someone who has left can't be phoned, but what they confirmed and whom they introduced stand.
 pub fn retire(edit register: Register, id: Int) {
   claim if is_sound(old register) { is_sound(register) }
-  claim succeeds == ((old register).contacts.get(id) is some(it) and not it.is_retired)
+  claim succeeds == is_active(old register, id)
   claim if fails { identical(register, old register) }
   claim identical(register.requests, old register.requests)
   claim register.contacts.size == old register.contacts.size
@@ -115,10 +116,12 @@ pub fn record_call(edit register: Register, number: Int, call: Call) {
   claim if chain_start(old register.contacts, call.contact) == :request(number) { fails }
 
   // Refusing every call would keep the rules too, so this says which ones are accepted.
-  claim if (old register).requests.get(number) is some(open) and open.status.needs_call() {
-    succeeds
-      == (open.entered.by != call.made.by and (old register).may_confirm(call.contact, number))
-  }
+  claim succeeds
+    == ((old register).requests.get(number) is some(open)
+      and open.entered.by != call.made.by
+      and can_confirm(old register, call.contact, number)
+      and (open.status is :waiting | :reopened(_)
+        or (open.status is :confirmed(_) | :disputed and call.outcome is not :confirmed)))
 
   claim if fails { identical(register, old register) }
   claim only_touches(old register, register, number)

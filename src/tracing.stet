@@ -1,5 +1,6 @@
 // Puts into words where each contact's trust comes from. register.stet decides who is trusted.
 import ../share/references { reference }
+import ./contact_specs { can_confirm, is_active, is_trusted }
 import ./register { Register, Source, origin }
 import ./stages { Stage, stage_of }
 
@@ -67,7 +68,11 @@ pub fn all_links(register: Register) -> List<Link> {
 
 // `about` is the request that someone would be phoning about.
 pub fn standing(register: Register, contact: Int, about: Int?) -> Standing {
-  claim if result is :safe { register.trusts(contact) }
+  // The page offers just the contacts that steps.record_call accepts.
+  claim (result is :safe) == match about {
+    some(request) => can_confirm(register, contact, request)
+    none => is_active(register, contact) and is_trusted(register, contact)
+  }
 
   is_safe = match about {
     some(request) => register.may_confirm(contact, request)

@@ -1,0 +1,38 @@
+// NOTES.md's rules on who may be listed and who may confirm, for claims to hold the code to. None
+// of this runs. Don't call register.stet or steps.stet from here, or one slip would change both.
+import ../share/phones
+import ./register { Contact, Register }
+import ./soundness { chain_start }
+
+pub spec fn is_active(register: Register, id: Int) -> Bool {
+  register.contacts.get(id) is some(contact) and not contact.is_retired
+}
+
+pub spec fn is_trusted(register: Register, id: Int) -> Bool {
+  match chain_start(register.contacts, id) {
+    :independent => true
+    :request(start) => register.requests.get(start) is some(it) and it.status is :released(_, _)
+    :unknown => false
+  }
+}
+
+pub spec fn have_same_line(one: Contact, other: Contact) -> Bool {
+  phones.line_key(one.details.phone) == phones.line_key(other.details.phone)
+}
+
+// Whether the earliest entry with this contact's number traces back to the request.
+pub spec fn first_came_with(contacts: [Contact], id: Int, request: Int) -> Bool {
+  0 <= id < contacts.size and any first in 0..contacts.size {
+    have_same_line(contacts[first], contacts[id])
+      and chain_start(contacts, first) == :request(request)
+      and every earlier in 0..first { not have_same_line(contacts[earlier], contacts[id]) }
+  }
+}
+
+pub spec fn can_confirm(register: Register, id: Int, request: Int) -> Bool {
+  is_active(register, id)
+    and is_trusted(register, id)
+    and chain_start(register.contacts, id) != :request(request)
+    and (register.contacts[id].source is :independent(_)
+      or not first_came_with(register.contacts, id, request))
+}
