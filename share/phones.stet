@@ -11,6 +11,9 @@ pub fn is_valid(typed: Str) -> Bool {
 
 // One line can be written with its country's code or without it, so only the ends are compared.
 pub fn line_key(typed: Str) -> Text {
+  spec dialed = typed.bytes.filter(byte => '0' <= byte <= '9')
+  claim result.bytes == dialed[max(0, dialed.size - 7)..]
+
   all = digits(typed)
   all[max(0, all.size - 7)..].utf8_lossy()
 }

@@ -1,7 +1,7 @@
 // NOTES.md's rules on who may be listed and who may confirm, for claims to hold the code to. None
 // of this runs. Don't call register.stet or steps.stet from here, or one slip would change both.
 import ../share/phones
-import ./register { Contact, Register }
+import ./register { Contact, Register, Source }
 import ./soundness { chain_start }
 
 pub spec fn is_active(register: Register, id: Int) -> Bool {
@@ -35,4 +35,37 @@ pub spec fn can_confirm(register: Register, id: Int, request: Int) -> Bool {
     and chain_start(register.contacts, id) != :request(request)
     and (register.contacts[id].source is :independent(_)
       or not first_came_with(register.contacts, id, request))
+}
+
+// ## Listing a contact
+
+pub spec fn can_introduce(register: Register, source: Source) -> Bool {
+  match source {
+    :independent(_) => true
+    :request(number) => register.requests.has(number)
+    :contact(id) => is_active(register, id)
+  }
+}
+
+pub spec fn gives_trust(register: Register, source: Source) -> Bool {
+  match source {
+    :independent(_) => true
+    :request(number) => register.requests.get(number) is some(it) and it.status is :released(_, _)
+    :contact(id) => is_trusted(register, id)
+  }
+}
+
+// Whether the number is listed already, but only for contacts who aren't trusted.
+pub spec fn has_unproven_line(register: Register, contact: Contact) -> Bool {
+  (any listed in register.contacts { have_same_line(listed, contact) })
+    and every id, listed in register.contacts {
+      if have_same_line(listed, contact) { not is_trusted(register, id) }
+    }
+}
+
+// Whether a clerk who hasn't listed this number before has found it in an independent source.
+pub spec fn is_vouched_for(register: Register, contact: Contact) -> Bool {
+  contact.source is :independent(_) and every listed in register.contacts {
+    if have_same_line(listed, contact) { listed.added.by != contact.added.by }
+  }
 }

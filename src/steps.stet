@@ -1,6 +1,9 @@
 // The steps that change a register. Whether someone's role allows a step is up to access.stet.
 import ../share/phones
-import ./contact_specs { can_confirm, is_active }
+import ./contact_specs {
+  can_confirm, can_introduce, gives_trust, has_unproven_line, have_same_line, is_active, is_trusted,
+  is_vouched_for,
+}
 import ./register { Call, Contact, Register, Request, Source, Stamp, Status, origin }
 import ./soundness { chain_start, is_sound }
 
@@ -28,9 +31,29 @@ pub fn add_contact(edit register: Register, contact: Contact) {
   claim if fails { identical(register, old register) }
   claim if succeeds { register.contacts == (old register).contacts + [contact] }
   claim identical(register.requests, old register.requests)
+  claim succeeds
+    == (can_introduce(old register, contact.source)
+      and if gives_trust(old register, contact.source)
+          and has_unproven_line(old register, contact) {
+            is_vouched_for(old register, contact)
+          })
 
-  is_trusted = passes_on_trust(register, contact.source)
-  if is_trusted and is_doubtful(register, contact) { fail Refusal.doubtful_number }
+  claim if succeeds {
+    is_trusted(register, old register.contacts.size) == gives_trust(old register, contact.source)
+  }
+
+  // A new number from any trusted source can confirm whichever request is open.
+  claim if succeeds
+      and not contact.is_retired
+      and gives_trust(old register, contact.source)
+      and every listed in old register.contacts { not have_same_line(listed, contact) } {
+    every number, request in register.requests {
+      if request.status.is_open() { can_confirm(register, old register.contacts.size, number) }
+    }
+  }
+
+  would_be_trusted = passes_on_trust(register, contact.source)
+  if would_be_trusted and is_doubtful(register, contact) { fail Refusal.doubtful_number }
   register.contacts.push(contact)
   prove every id in 0..old register.contacts.size {
     chain_start(register.contacts, id) == chain_start(old register.contacts, id)
@@ -56,8 +79,19 @@ fn passes_on_trust(register: Register, source: Source) -> Bool {
 // A number that's known only from a request doesn't become safe by being entered again. But a
 // request may well quote the real switchboard, so a second clerk can vouch for it from a document.
 fn is_doubtful(register: Register, contact: Contact) -> Bool {
+  claim result == (has_unproven_line(register, contact) and not is_vouched_for(register, contact))
+
   var needs_vouching = false
   for id, listed in register.contacts {
+    invariant every earlier in 0..id {
+      if have_same_line(register.contacts[earlier], contact) { not is_trusted(register, earlier) }
+    }
+
+    invariant needs_vouching == any earlier in register.contacts[..id] {
+      have_same_line(earlier, contact)
+        and (contact.source is not :independent(_) or earlier.added.by == contact.added.by)
+    }
+
     if phones.line_key(listed.details.phone) != phones.line_key(contact.details.phone) { continue }
     if register.trusts(id) { return false }
     if contact.source is not :independent(_) or listed.added.by == contact.added.by {
