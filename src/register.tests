@@ -26,6 +26,7 @@ pub fn request_by(clerk: Str, status: Status = :waiting) -> Request {
     },
     arrival: Arrival { channel: :email, sender: "Mal", received, is_urgent: false, note: "" },
     entered: stamp(clerk),
+    calls: if status.confirmation() is some(call) { [call] } else { [] },
     status,
   }
 }

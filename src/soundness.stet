@@ -6,6 +6,7 @@ pub fn is_sound(register: Register) -> Bool {
   none_confirms_itself(register)
     and confirmers_are_trusted(register)
     and duties_are_separate(register)
+    and confirmations_are_calls(register)
 }
 
 pub fn none_confirms_itself(register: Register) -> Bool {
@@ -34,6 +35,15 @@ fn took_different_people(request: Request) -> Bool {
       call.made.by != enterer and release.by != enterer and release.by != call.made.by
     else => true
   }
+}
+
+// A confirmation is one of its request's own calls, which matched and hasn't been denied since.
+pub fn confirmations_are_calls(register: Register) -> Bool {
+  register.requests.all((_, request) => {
+    call = request.status.confirmation() else return true
+    call.outcome is :confirmed
+      and request.calls.last_where(it => it.outcome is :confirmed | :denied) == call
+  })
 }
 
 // ## For proofs

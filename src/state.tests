@@ -1,6 +1,6 @@
 // These tests break each rule on purpose. The mutations never do, so nothing else would notice if a
 // rule were weakened or removed.
-import ./register { Status, call_to, contact_from, request_by, stamp }
+import ./register { Call, Status, call_to, contact_from, request_by, stamp }
 
 // Contact 0 is in the contract, request 1 introduced contact 1, and they introduced contact 2. Ann
 // entered both requests.
@@ -18,6 +18,13 @@ fn sample(first: Status = :waiting, second: Status = :waiting) -> Supplier {
 }
 
 fn released(contact: Int, by: Str = "cleo") -> Status { :released(call_to(contact), stamp(by)) }
+
+// The sample, with these calls about request 1.
+fn called(status: Status, calls: [Call]) -> Supplier {
+  var supplier = sample(status)
+  supplier.register.requests[1].calls = calls
+  supplier
+}
 
 fn logged_by(user_id: Str) -> Logged {
   Logged { event: Event { kind: :note, text: "" }, stamp: stamp(user_id) }
@@ -57,6 +64,19 @@ test "a request can't be confirmed by its own contact, or by another that isn't 
   confirmed = Status.confirmed(call_to(each(1, 2)))
   expect broken("bo", :clerk, sample(), sample(confirmed)).contains("sound")
   expect broken("bo", :clerk, sample(), sample(:waiting, confirmed)).contains("sound")
+}
+
+test "a confirmation has to be a recorded call that matched, with no denial since" {
+  failed = call_to(0, outcome: each(:mismatch, :denied, :no_answer))
+  (matched, denied) = (call_to(0), call_to(0, outcome: :denied))
+  for end in [
+    called(:confirmed(failed), [failed]),
+    called(:confirmed(matched), [failed]),
+    called(:confirmed(matched), []),
+    called(:confirmed(matched), [matched, denied]),
+  ] {
+    expect broken("bo", :clerk, sample(), end).contains("sound")
+  }
 }
 
 test "one person can't take two steps" {
