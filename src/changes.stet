@@ -1,9 +1,12 @@
 // How a register may differ from one save to the next, for State.rules. This names the roles
 // itself, so that a slip in access.stet can't get past it.
-import ./register { Register, Status }
+import ./register { Call, Register, Request, Stamp, Status }
 import ./roles { Role }
 
-pub data Actor { id: Text, rank: Int }
+pub data Actor { id: Text, rank: Int, now: Moment }
+
+// A contact that was backdated would escape the warning about new ones.
+fn Actor.signed(self, stamp: Stamp) -> Bool { stamp.by == @id and stamp.at == @now }
 
 fn Actor.is_clerk(self) -> Bool { @rank == Role.clerk.rank }
 fn Actor.is_controller(self) -> Bool { @rank == Role.controller.rank }
@@ -25,6 +28,8 @@ pub fn keeps_requests(before: Register, after: Register) -> Bool {
       and now.account == was.account
       and now.arrival == was.arrival
       and now.entered == was.entered
+      and now.calls.size >= was.calls.size
+      and now.calls[..was.calls.size] == was.calls
       and (was.status is not :fraudulent or now.status is :fraudulent)
   })
 }
@@ -33,7 +38,7 @@ pub fn may_change_contacts(actor: Actor, before: Register, after: Register) -> B
   for id, now in after.contacts {
     is_allowed = match before.contacts.get(id) {
       some(was) => was.is_retired == now.is_retired or actor.is_clerk() or actor.is_controller()
-      none => actor.is_clerk() and now.added.by == actor.id
+      none => actor.is_clerk() and actor.signed(now.added)
     }
 
     if not is_allowed { return false }
@@ -44,8 +49,9 @@ pub fn may_change_contacts(actor: Actor, before: Register, after: Register) -> B
 
 pub fn may_change_requests(actor: Actor, before: Register, after: Register) -> Bool {
   after.requests.all((number, now) => match before.requests.get(number) {
-    some(was) => was.status == now.status or may_move(actor, was.status, now.status)
-    none => actor.is_clerk() and now.entered.by == actor.id and now.status is :waiting
+    some(was) => (was.status == now.status or may_move(actor, was.status, now.status))
+      and new_calls(was, now).all(call => actor.is_clerk() and actor.signed(call.made))
+    none => actor.is_clerk() and actor.signed(now.entered) and now.status is :waiting
   })
 }
 
@@ -53,8 +59,43 @@ fn may_move(actor: Actor, was: Status, now: Status) -> Bool {
   match now {
     :confirmed(call) => actor.is_clerk() and call.made.by == actor.id and was.needs_call()
     :released(call, release) =>
-      actor.is_controller() and release.by == actor.id and was == :confirmed(call)
+      actor.is_controller() and actor.signed(release) and was == :confirmed(call)
     :disputed => actor.is_clerk() and was.is_open()
     :waiting | :reopened(_) | :closed | :fraudulent => actor.is_controller()
+  }
+}
+
+// ## Calls
+
+pub fn new_calls(was: Request, now: Request) -> [Call] {
+  now.calls[min(was.calls.size, now.calls.size)..]
+}
+
+pub fn calls_are_in_order(before: Register, after: Register) -> Bool {
+  after.requests.all((number, now) => {
+    was = before.requests.get(number) else return now.calls.is_empty()
+    new_calls(was, now).all(call => {
+      was.status.is_open()
+        and call.made.by != was.entered.by
+        and before.may_confirm(call.contact, number)
+        and takes_effect(call, was.status, now.status)
+    }) and (was.status == now.status or has_its_call(now.status, new_calls(was, now)))
+  })
+}
+
+fn takes_effect(call: Call, was: Status, now: Status) -> Bool {
+  match call.outcome {
+    :confirmed => was is :waiting | :reopened(_) and now == :confirmed(call)
+    :denied => now is :disputed
+    :mismatch | :no_answer => true
+  }
+}
+
+// A change that has gone back on hold still has its old call, which mustn't count again.
+fn has_its_call(status: Status, added: [Call]) -> Bool {
+  match status {
+    :confirmed(call) => added.has(call)
+    :disputed => added.any(call => call.outcome is :denied)
+    else => true
   }
 }

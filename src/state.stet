@@ -134,7 +134,7 @@ pub State is saved_state.Stored {
     )
     proved require kept_numbers
 
-    actor = changes.Actor { id: tx.user_id, rank: tx.role }
+    actor = changes.Actor { id: tx.user_id, rank: tx.role, now: tx.now }
     is_permitted = suppliers.all_changes(before.suppliers, (_, was, now) => {
       changes.may_change_contacts(actor, register_of(was), register_of(now))
         and changes.may_change_requests(actor, register_of(was), register_of(now))
@@ -142,6 +142,13 @@ pub State is saved_state.Stored {
 
     kept_roles = tx.keeps_rule("people act in their own name, and within their role", is_permitted)
     proved require kept_roles
+
+    calls_in_order = suppliers.all_changes(before.suppliers, (_, was, now) => {
+      changes.calls_are_in_order(register_of(was), register_of(now))
+    })
+
+    kept_calls = tx.keeps_rule("a call is to someone safe, and has its effect", calls_in_order)
+    proved require kept_calls
 
     only_grows = history.all_changes(before.history, (_, was, now) => {
       was is none and now?.stamp.by == tx.user_id

@@ -49,15 +49,18 @@ fn broken(user_id: Str, role: Role, start: Supplier, end: Supplier) -> Text {
   })
 }
 
+// The supplier with these statuses, and the calls that it had.
+fn moved(take supplier: Supplier, first: Status, second: Status = :waiting) -> Supplier {
+  supplier.register.requests[1].status = first
+  supplier.register.requests[2].status = second
+  supplier
+}
+
 test "the ordinary steps break no rule" {
   expect broken("bo", :clerk, sample(), sample(:confirmed(call_to(0)))) == ""
   expect broken("cleo", :controller, sample(:confirmed(call_to(0))), sample(released(0))) == ""
-  expect broken(
-    "cleo",
-    :controller,
-    sample(released(0), released(2)),
-    sample(:fraudulent, :reopened(1)),
-  ) == ""
+  chain = sample(released(0), released(2))
+  expect broken("cleo", :controller, chain, moved(chain, :fraudulent, :reopened(1))) == ""
 }
 
 test "a request can't be confirmed by its own contact, or by another that isn't trusted" {
@@ -89,7 +92,8 @@ test "one person can't take two steps" {
 
 test "fraud can't leave a change that relied on it released" {
   start = sample(released(0), released(2))
-  expect broken("cleo", :controller, start, sample(:fraudulent, released(2))).contains("sound")
+  expect broken("cleo", :controller, start, moved(start, :fraudulent, released(2)))
+    .contains("sound")
 }
 
 test "nobody skips a step, or acts in another's name or outside their role" {
@@ -124,6 +128,47 @@ test "what has been entered is never rewritten" {
   expect broken_by_edit("ann", :clerk, start, db => db.suppliers.remove("acme"))
     .contains("rewritten")
   expect broken_by_edit("ann", :clerk, start, db => db.numbers.remove("n")).contains("rewritten")
+}
+
+test "a call is never dropped or altered" {
+  bad = call_to(0, outcome: each(:mismatch, :denied))
+  unanswered = call_to(0, outcome: :no_answer)
+  for end in [sample(), called(:waiting, [unanswered]), called(:waiting, [unanswered, bad])] {
+    expect broken("bo", :clerk, called(:waiting, [bad]), end).contains("rewritten")
+  }
+}
+
+test "a call is recorded by the clerk who made it, at the time" {
+  var call = call_to(0, outcome: each(:mismatch, :no_answer))
+  expect broken("bo", :clerk, sample(), called(:waiting, [call])) == ""
+  expect broken("di", :clerk, sample(), called(:waiting, [call])).contains("role")
+  expect broken("bo", :controller, sample(), called(:waiting, [call])).contains("role")
+  call.made.at = Moment.epoch() + 1h
+  expect broken("bo", :clerk, sample(), called(:waiting, [call])).contains("role")
+}
+
+test "even an unanswered call takes a second clerk, a safe contact and an open request" {
+  (unanswered, anns) = (call_to(0, outcome: :no_answer), call_to(0, "ann", :no_answer))
+  expect broken("ann", :clerk, sample(), called(:waiting, [anns])).contains("a call")
+  expect broken("bo", :clerk, sample(:closed), called(:closed, [unanswered])).contains("a call")
+  expect broken("bo", :clerk, sample(), called(:waiting, [Call { ..unanswered, contact: 2 }]))
+    .contains("a call")
+
+  var end = sample()
+  end.register.requests[3] = called(:waiting, [unanswered]).register.requests[1]
+  expect broken("ann", :clerk, sample(), end).contains("a call")
+}
+
+test "a denial can't be ignored or made up, and an old call can't confirm again" {
+  (matched, denied) = (call_to(0), call_to(0, outcome: :denied))
+  for (start, end) in [
+    (sample(), called(:waiting, [denied])),
+    (sample(), sample(:disputed)),
+    (called(:disputed, [denied]), called(:disputed, [denied, matched])),
+    (called(:reopened(2), [matched]), called(:confirmed(matched), [matched])),
+  ] {
+    expect broken("bo", :clerk, start, end).contains("a call")
+  }
 }
 
 test "the history can't be skipped, erased or forged" {

@@ -36,6 +36,7 @@ pub fn give(edit register: Register, number: Int, verdict: Verdict) {
 
   claim every other, now in register.requests {
     (old register).requests.get(other) is some(was)
+      and identical(now.calls, was.calls)
       and (was.status == now.status
         or now.status is :waiting | :reopened(_) | :closed | :fraudulent)
   }
