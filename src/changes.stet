@@ -2,6 +2,7 @@
 // itself, so that a slip in access.stet can't get past it.
 import ./register { Call, Register, Request, Stamp, Status }
 import ./roles { Role }
+import ./steps
 
 pub data Actor { id: Text, rank: Int, now: Moment }
 
@@ -17,6 +18,8 @@ pub fn keeps_contacts(before: Register, after: Register) -> Bool {
     if now.details != was.details or now.source != was.source or now.added != was.added {
       return false
     }
+
+    if was.is_retired and not now.is_retired { return false }
   }
 
   true
@@ -63,6 +66,24 @@ fn may_move(actor: Actor, was: Status, now: Status) -> Bool {
     :disputed => actor.is_clerk() and was.is_open()
     :waiting | :reopened(_) | :closed | :fraudulent => actor.is_controller()
   }
+}
+
+// ## New contacts
+
+pub fn introductions_are_in_order(before: Register, after: Register) -> Bool {
+  for id in before.contacts.size..after.contacts.size {
+    contact = after.contacts[id]
+    has_introducer = match contact.source {
+      :independent(_) => not contact.details.note.is_blank()
+      :request(number) => after.requests.has(number)
+      :contact(introducer) => before.contacts.get(introducer) is some(it) and not it.is_retired
+    }
+
+    if not has_introducer { return false }
+    if after.trusts(id) and steps.is_doubtful(before, contact) { return false }
+  }
+
+  true
 }
 
 // ## Calls

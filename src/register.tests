@@ -8,7 +8,7 @@ pub fn contact_from(source: Source, line: Int = 0) -> Contact {
     name: "Dana",
     job_title: "",
     phone: "020 7946 {line.zero_pad(4)}",
-    note: "",
+    note: "Page 4",
   }
 
   Contact { details, source, added: stamp("ann") }

@@ -143,6 +143,13 @@ pub State is saved_state.Stored {
     kept_roles = tx.keeps_rule("people act in their own name, and within their role", is_permitted)
     proved require kept_roles
 
+    is_introduced = suppliers.all_changes(before.suppliers, (_, was, now) => {
+      changes.introductions_are_in_order(register_of(was), register_of(now))
+    })
+
+    kept_introductions = tx.keeps_rule("a new contact is properly introduced", is_introduced)
+    proved require kept_introductions
+
     calls_in_order = suppliers.all_changes(before.suppliers, (_, was, now) => {
       changes.calls_are_in_order(register_of(was), register_of(now))
     })

@@ -1,6 +1,6 @@
 // These tests break each rule on purpose. The mutations never do, so nothing else would notice if a
 // rule were weakened or removed.
-import ./register { Call, Status, call_to, contact_from, request_by, stamp }
+import ./register { Call, Contact, Status, call_to, contact_from, request_by, stamp }
 
 // Contact 0 is in the contract, request 1 introduced contact 1, and they introduced contact 2. Ann
 // entered both requests.
@@ -169,6 +169,42 @@ test "a denial can't be ignored or made up, and an old call can't confirm again"
   ] {
     expect broken("bo", :clerk, start, end).contains("a call")
   }
+}
+
+fn broken_by_listing(start: Supplier, contact: Contact) -> Text {
+  var end = copy start
+  end.register.contacts.push(contact)
+  broken(contact.added.by, :clerk, start, end)
+}
+
+test "a retired contact can't confirm, introduce or come back" {
+  var start = sample(), confirmed = sample(:confirmed(call_to(0)))
+  expect broken_by_listing(start, contact_from(:contact(0))) == ""
+  start.register.contacts[0].is_retired = true
+  confirmed.register.contacts[0].is_retired = true
+  expect broken("bo", :clerk, sample(), start) == ""
+  expect broken("bo", each(:auditor, :admin), sample(), start).contains("role")
+  expect broken("bo", :clerk, start, confirmed).contains("a call")
+  expect broken_by_listing(start, contact_from(:contact(0))).contains("introduced")
+  expect broken("bo", each(:clerk, :controller), start, sample()).contains("rewritten")
+}
+
+test "a contact's source has to exist, or to be written down" {
+  missing = contact_from(each(:contact(-1), :contact(3), :request(3)))
+  expect broken_by_listing(sample(), missing).contains("introduced")
+  var unexplained = contact_from(:independent(:contract))
+  unexplained.details.note = " "
+  expect broken_by_listing(sample(), unexplained).contains("introduced")
+}
+
+test "a request's number becomes trusted only if another clerk finds it independently" {
+  var start = sample()
+  start.register.contacts.push(contact_from(:request(1), line: 666))
+  (clerk, is_independent) = (each("ann", "bo"), each(true, false))
+  again =
+    contact_from(if is_independent { :independent(:contract) } else { :contact(0) }, line: 666)
+  rule = broken_by_listing(start, Contact { ..again, added: stamp(clerk) })
+  expect if clerk == "bo" and is_independent { rule == "" } else { rule.contains("introduced") }
 }
 
 test "the history can't be skipped, erased or forged" {

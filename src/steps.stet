@@ -78,7 +78,7 @@ fn passes_on_trust(register: Register, source: Source) -> Bool {
 
 // A number that's known only from a request doesn't become safe by being entered again. But a
 // request may well quote the real switchboard, so a second clerk can vouch for it from a document.
-fn is_doubtful(register: Register, contact: Contact) -> Bool {
+pub fn is_doubtful(register: Register, contact: Contact) -> Bool {
   claim result == (has_unproven_line(register, contact) and not is_vouched_for(register, contact))
 
   var needs_vouching = false
