@@ -52,20 +52,36 @@ pub fn may_change_contacts(actor: Actor, before: Register, after: Register) -> B
 
 pub fn may_change_requests(actor: Actor, before: Register, after: Register) -> Bool {
   after.requests.all((number, now) => match before.requests.get(number) {
-    some(was) => (was.status == now.status or may_move(actor, was.status, now.status))
+    some(was) => (was.status == now.status or may_set(actor, now.status))
       and new_calls(was, now).all(call => actor.is_clerk() and actor.signed(call.made))
     none => actor.is_clerk() and actor.signed(now.entered) and now.status is :waiting
   })
 }
 
-fn may_move(actor: Actor, was: Status, now: Status) -> Bool {
-  match now {
-    :confirmed(call) => actor.is_clerk() and call.made.by == actor.id and was.needs_call()
-    :released(call, release) =>
-      actor.is_controller() and actor.signed(release) and was == :confirmed(call)
-    :disputed => actor.is_clerk() and was.is_open()
+fn may_set(actor: Actor, status: Status) -> Bool {
+  match status {
+    :confirmed(call) => actor.is_clerk() and actor.signed(call.made)
+    :released(_, release) => actor.is_controller() and actor.signed(release)
+    :disputed => actor.is_clerk()
     :waiting | :reopened(_) | :closed | :fraudulent => actor.is_controller()
   }
+}
+
+// ## Statuses
+
+pub fn moves_are_in_order(before: Register, after: Register) -> Bool {
+  after.requests.all((number, now) => {
+    was = before.requests.get(number) else return true
+    was.status == now.status or match now.status {
+      :waiting => was.status is :disputed | :confirmed(_) | :released(_, _)
+      :reopened(_) => was.status.confirmation() is some(call) and not after.trusts(call.contact)
+      :closed => was.status is :waiting | :reopened(_) | :disputed | :confirmed(_)
+      :confirmed(_) => was.status is :waiting | :reopened(_)
+      :disputed => was.status is :waiting | :reopened(_) | :confirmed(_)
+      :released(call, _) => was.status == :confirmed(call)
+      :fraudulent => true
+    }
+  })
 }
 
 // ## New contacts

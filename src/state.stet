@@ -143,6 +143,13 @@ pub State is saved_state.Stored {
     kept_roles = tx.keeps_rule("people act in their own name, and within their role", is_permitted)
     proved require kept_roles
 
+    moves_in_order = suppliers.all_changes(before.suppliers, (_, was, now) => {
+      changes.moves_are_in_order(register_of(was), register_of(now))
+    })
+
+    kept_moves = tx.keeps_rule("a request's status moves in order", moves_in_order)
+    proved require kept_moves
+
     is_introduced = suppliers.all_changes(before.suppliers, (_, was, now) => {
       changes.introductions_are_in_order(register_of(was), register_of(now))
     })

@@ -99,6 +99,8 @@ test "fraud can't leave a change that relied on it released" {
 test "nobody skips a step, or acts in another's name or outside their role" {
   confirmed = sample(:confirmed(call_to(0)))
   expect broken("cleo", :controller, sample(), sample(released(0))).contains("role")
+  expect broken("cleo", :controller, moved(confirmed, :waiting), sample(released(0)))
+    .contains("in order")
   expect broken("di", :clerk, sample(), confirmed).contains("role")
   expect broken("bo", :controller, sample(), confirmed).contains("role")
   expect broken("di", :controller, confirmed, sample(released(0))).contains("role")
@@ -109,6 +111,21 @@ test "nobody skips a step, or acts in another's name or outside their role" {
   var with_anns_contact = sample()
   with_anns_contact.register.contacts.push(contact_from(:contact(0)))
   expect broken("bo", :clerk, sample(), with_anns_contact).contains("role")
+}
+
+test "a closed request stays closed, and a released one can't be closed" {
+  reopened = sample(each(:waiting, :reopened(2)))
+  expect broken("cleo", :controller, sample(:closed), reopened).contains("in order")
+  expect broken("cleo", :controller, sample(:closed), sample(:fraudulent)) == ""
+  start = sample(released(0))
+  expect broken("cleo", :controller, start, moved(start, :closed)).contains("in order")
+  expect broken("cleo", :controller, start, moved(start, :waiting)) == ""
+}
+
+test "fraud can't reopen a change that didn't rely on it" {
+  start = sample(released(0), released(0))
+  expect broken("cleo", :controller, start, moved(start, :fraudulent, :reopened(1)))
+    .contains("in order")
 }
 
 test "what has been entered is never rewritten" {

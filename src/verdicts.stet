@@ -1,4 +1,5 @@
 // A controller's verdicts against a request, and what they do to the changes that relied on it.
+import ./changes
 import ./register { Register, Status }
 import ./steps { Refusal }
 import ./soundness { is_sound, only_reopens, relies_on }
@@ -32,7 +33,11 @@ pub fn give(edit register: Register, number: Int, verdict: Verdict) {
   }
 
   claim succeeds
-    == ((old register).requests.get(number) is some(it) and refusal(verdict, it.status) is none)
+    == ((old register).requests.get(number) is some(it) and match verdict {
+      :send_back => it.status is :disputed | :confirmed(_) | :released(_, _)
+      :close => it.status is :waiting | :reopened(_) | :disputed | :confirmed(_)
+      :fraud => it.status is not :fraudulent
+    })
 
   claim every other, now in register.requests {
     (old register).requests.get(other) is some(was)
@@ -49,6 +54,8 @@ pub fn give(edit register: Register, number: Int, verdict: Verdict) {
       }
     }
   }
+
+  claim changes.moves_are_in_order(old register, register)
 
   // No other change is touched.
   claim if is_sound(old register) {
