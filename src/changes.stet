@@ -37,6 +37,12 @@ pub fn keeps_requests(before: Register, after: Register) -> Bool {
   })
 }
 
+pub fn numbers_new_requests(before: Register, after: Register, above: Int, up_to: Int) -> Bool {
+  after.requests.all((number, _) => before.requests.has(number) or above < number <= up_to)
+}
+
+// ## Roles
+
 pub fn may_change_contacts(actor: Actor, before: Register, after: Register) -> Bool {
   for id, now in after.contacts {
     is_allowed = match before.contacts.get(id) {
@@ -54,7 +60,7 @@ pub fn may_change_requests(actor: Actor, before: Register, after: Register) -> B
   after.requests.all((number, now) => match before.requests.get(number) {
     some(was) => (was.status == now.status or may_set(actor, now.status))
       and new_calls(was, now).all(call => actor.is_clerk() and actor.signed(call.made))
-    none => actor.is_clerk() and actor.signed(now.entered) and now.status is :waiting
+    none => actor.is_clerk() and actor.signed(now.entered)
   })
 }
 
@@ -71,7 +77,7 @@ fn may_set(actor: Actor, status: Status) -> Bool {
 
 pub fn moves_are_in_order(before: Register, after: Register) -> Bool {
   after.requests.all((number, now) => {
-    was = before.requests.get(number) else return true
+    was = before.requests.get(number) else return now.status is :waiting
     was.status == now.status or match now.status {
       :waiting => was.status is :disputed | :confirmed(_) | :released(_, _)
       :reopened(_) => was.status.confirmation() is some(call) and not after.trusts(call.contact)

@@ -16,6 +16,7 @@ import ./people
 import ./routes
 import ./state { database }
 import ./access
+import ./harms  // so that its claims are proved
 
 // Only access.whole_number can read a saved account number.
 claim never uses private_rows.read_as except [access.whole_number]

@@ -22,6 +22,18 @@ pub data Supplier {
 }
 
 pub fn Supplier.account(self) -> Account {
+  claim if every _, request in @register.requests { request.status is not :released(_, _) } {
+    result == @first_account
+  }
+
+  claim every number, request in @register.requests {
+    is_newest = every other, it in @register.requests {
+      other <= number or it.status is not :released(_, _)
+    }
+
+    if request.status is :released(_, _) and is_newest { result == request.account }
+  }
+
   number = @register.change_in_force() else return @first_account
   @register.requests[number].account
 }
@@ -115,7 +127,7 @@ pub State is saved_state.Stored {
 
   // This runs after every change. If a rule is broken, nothing is saved.
   fn rules(before: State, after: State, edit tx: saved_state.Tx) {
-    State { names, suppliers, numbers, history, last_request: _ } = after
+    State { names, suppliers, numbers, history, last_request } = after
 
     stays_sound = suppliers.all_changes(before.suppliers, (_, was, now) => {
       not is_sound(register_of(was)) or is_sound(register_of(now))
@@ -133,6 +145,20 @@ pub State is saved_state.Stored {
       numbers.all_old_rows(before.numbers, _ => false),
     )
     proved require kept_numbers
+
+    // Supplier.account takes the highest number to be the request that was entered last.
+    is_numbered = last_request >= before.last_request
+      and suppliers.all_changes(before.suppliers, (_, was, now) => {
+        changes.numbers_new_requests(
+          register_of(was),
+          register_of(now),
+          before.last_request,
+          last_request,
+        )
+      })
+
+    kept_numbering = tx.keeps_rule("requests are numbered as they're entered", is_numbered)
+    proved require kept_numbering
 
     actor = changes.Actor { id: tx.user_id, rank: tx.role, now: tx.now }
     is_permitted = suppliers.all_changes(before.suppliers, (_, was, now) => {
@@ -195,7 +221,7 @@ pub State is saved_state.Stored {
 // A supplier that has yet to be added counts as having an empty register.
 fn register_of(supplier: Supplier?) -> Register { supplier?.register else Register {} }
 
-fn keeps_entries(before: Supplier?, after: Supplier?) -> Bool {
+pub fn keeps_entries(before: Supplier?, after: Supplier?) -> Bool {
   was = before else return true
   after is some(now)
     and now.first_account == was.first_account

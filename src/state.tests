@@ -32,7 +32,7 @@ fn logged_by(user_id: Str) -> Logged {
 
 // Returns the name of the rule that an edit breaks, or "".
 fn broken_by_edit(user_id: Str, role: Role, start: Supplier, make_edit: fn(edit State)) -> Text {
-  var before = State {}
+  var before = State { last_request: 2 }
   before.suppliers.insert("acme", start)
   before.numbers.insert("n", Private("controllers", Text("12345678")))
   before.history.insert(("acme", "1"), logged_by("ann"))
@@ -42,11 +42,14 @@ fn broken_by_edit(user_id: Str, role: Role, start: Supplier, make_edit: fn(edit 
   if tx.broken_rule is some(rule) { "{rule.text()}" } else { "" }
 }
 
+fn save(edit db: State, user_id: Str, supplier: Supplier) {
+  db.suppliers.put("acme", supplier)
+  db.last_request = max(2, supplier.register.requests.size)
+  db.history.insert(("acme", "2"), logged_by(user_id))
+}
+
 fn broken(user_id: Str, role: Role, start: Supplier, end: Supplier) -> Text {
-  broken_by_edit(user_id, role, start, db => {
-    db.suppliers.put("acme", end)
-    db.history.insert(("acme", "2"), logged_by(user_id))
-  })
+  broken_by_edit(user_id, role, start, db => save(edit db, user_id, end))
 }
 
 // The supplier with these statuses, and the calls that it had.
@@ -145,6 +148,21 @@ test "what has been entered is never rewritten" {
   expect broken_by_edit("ann", :clerk, start, db => db.suppliers.remove("acme"))
     .contains("rewritten")
   expect broken_by_edit("ann", :clerk, start, db => db.numbers.remove("n")).contains("rewritten")
+}
+
+test "a new request gets a higher number than any before it" {
+  for (number, last, is_allowed) in [(3, 3, true), (0, 3, false), (3, 2, false)] {
+    var end = sample()
+    end.register.requests[number] = request_by("ann")
+    rule = broken_by_edit("ann", :clerk, sample(), db => {
+      save(edit db, "ann", end)
+      db.last_request = last
+    })
+
+    expect if is_allowed { rule == "" } else { rule.contains("numbered") }
+  }
+
+  expect broken_by_edit("ann", :clerk, sample(), db => { db.last_request = 1 }).contains("numbered")
 }
 
 test "a call is never dropped or altered" {

@@ -1,0 +1,85 @@
+// What must never happen to the company that pays. These follow from State.rules alone, so they
+// hold for any mutation, and they stop being proved if those rules are loosened too far.
+import ./changes { Actor }
+import ./contact_specs { is_trusted }
+import ./register { Register }
+import ./roles { Role }
+import ./soundness { chain_start, is_sound, relies_on }
+import ./state { Supplier }
+
+// Money never goes to a new account that three people and a trusted contact haven't agreed on.
+pub proof fn no_unchecked_account_is_paid(supplier: Supplier) {
+  require is_sound(supplier.register)
+  claim supplier.account() == supplier.first_account
+    or any number, request in supplier.register.requests {
+      request.account == supplier.account()
+        and request.status is :released(call, release)
+        and call.outcome is :confirmed
+        and request.calls.has(call)
+        and is_trusted(supplier.register, call.contact)
+        and chain_start(supplier.register.contacts, call.contact) != :request(number)
+        and request.entered.by != call.made.by
+        and request.entered.by != release.by
+        and call.made.by != release.by
+    }
+}
+
+// However many clerks act together, they can't redirect a payment or lift a hold.
+pub proof fn only_a_controller_affects_payment(actor: Actor, before: Supplier, after: Supplier) {
+  require actor.rank != Role.controller.rank
+  require state.keeps_entries(before, after)
+  require changes.may_change_requests(actor, before.register, after.register)
+  require changes.moves_are_in_order(before.register, after.register)
+  claim after.account() == before.account()
+  claim if before.register.is_on_hold() { after.register.is_on_hold() }
+}
+
+// No confirmation rests on a fraud, or on any request that isn't released, however far back.
+pub proof fn nothing_rests_on_a_fraud(register: Register, change: Int, source: Int, depth: Int) {
+  require is_sound(register)
+  claim if relies_on(register, change, source, depth) { register.is_released(source) }
+
+  if depth > 0 and parent_of(register, change) is some(parent) {
+    nothing_rests_on_a_fraud(register, parent, source, depth - 1)
+  }
+}
+
+// Requests can't vouch for each other in a ring. A new register has none, and no save makes one.
+pub proof fn no_save_closes_a_ring(before: Register, after: Register, change: Int, depth: Int) {
+  require is_sound(before) and is_sound(after)
+  require changes.keeps_contacts(before, after) and changes.moves_are_in_order(before, after)
+  claim if relies_on(after, change, change, depth) { relies_on(before, change, change, depth) }
+
+  nothing_rests_on_a_fraud(after, change, change, depth)
+  released_chains_are_old(before, after, change, change, depth)
+}
+
+proof fn released_chains_are_old(
+  before: Register,
+  after: Register,
+  change: Int,
+  source: Int,
+  depth: Int,
+) {
+  require is_sound(before) and is_sound(after)
+  require changes.keeps_contacts(before, after) and changes.moves_are_in_order(before, after)
+  claim if after.is_released(change) and relies_on(after, change, source, depth) {
+    relies_on(before, change, source, depth)
+  }
+
+  prove every id in 0..before.contacts.size {
+    chain_start(after.contacts, id) == chain_start(before.contacts, id)
+  } by {
+    soundness.adding_keeps_chains(before.contacts, after.contacts, id)
+  }
+
+  if depth > 0 and parent_of(after, change) is some(parent) {
+    released_chains_are_old(before, after, parent, source, depth - 1)
+  }
+}
+
+// The request whose contact confirmed this change.
+spec fn parent_of(register: Register, change: Int) -> Int? {
+  call = try (try register.requests.get(change)).status.confirmation()
+  if chain_start(register.contacts, call.contact) is :request(parent) { parent } else { none }
+}
