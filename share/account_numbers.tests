@@ -21,3 +21,19 @@ test "other text is refused" {
     each("", "1234567", "see the letter", "12345678é", "12345678901234567890123456789012345")
   )
 }
+
+type Symbol = u8 where it < 36
+type Gap = u8 where it < 7
+
+test "only spacing and case are ignored" (keys: List<(Symbol, Gap, Bool)>) {
+  gaps: [Str] = ["", " ", "\t", "\u{a0}", "-", ".", "/"]
+  var typed = "", plain = ""
+  for (symbol, gap, is_lower) in keys {
+    upper: Text = "{Char("0123456789ABCDEFGHIJKLMNOPQRSTUVWXYZ"[symbol])}"
+    plain.add(upper)
+    typed.add(if is_lower { upper.lower_ascii() } else { upper })
+    typed.add(gaps[gap])
+  }
+
+  expect normalized(typed) == plain
+}

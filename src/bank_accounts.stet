@@ -12,9 +12,13 @@ import ./register { Account }
 pub data ShownAccount { holder: Text, bank: Text, number: Text }
 
 pub fn save(edit db: State, edit tx: Tx, typed: BankDetails) -> Account {
+  claim has_number(db, result.number_id, typed.account_number)
+  claim result.holder == typed.holder and result.bank == typed.bank
+
   number = account_numbers.normalized(typed.account_number)
-  number_id = find_number(db, number) else tx.new_id()
-  if not db.numbers.has(number_id) { db.numbers.insert(number_id, Private("controllers", number)) }
+  known_id = find_number(db, typed.account_number)
+  number_id = known_id else tx.new_id()
+  if known_id is none { db.numbers.insert(number_id, Private("controllers", number)) }
   Account {
     holder: typed.holder,
     bank: typed.bank,
@@ -25,7 +29,17 @@ pub fn save(edit db: State, edit tx: Tx, typed: BankDetails) -> Account {
 }
 
 pub fn find_number(db: State, typed: Str) -> Text? {
+  claim every id: Text { (result == id) == has_number(db, id, typed) }
+
   db.numbers.find(it => it.digest, state.digest_of(account_numbers.normalized(typed)))?.0
+}
+
+// Whether the whole of what was typed is the number that's saved under this id, going by their
+// SHA-256 digests.
+pub spec fn has_number(db: State, number_id: Str, typed: Str) -> Bool {
+  db.numbers.row(number_id) is some(stored)
+    and stored.read(private_rows.read_as(stored.owner)) is some(saved)
+    and state.digest_of(saved) == state.digest_of(account_numbers.normalized(typed))
 }
 
 pub fn masked(account: Account) -> Text { "•••• {account.ending}" }

@@ -3,7 +3,7 @@ import calls
 import server/backend { Tx, User }
 import ../share/references { reference }
 import ./access
-import ./bank_accounts
+import ./bank_accounts { has_number }
 import ./details { AccountNumber, Note }
 import ./history
 import ./register { Call, Outcome, Request }
@@ -22,6 +22,22 @@ export mutation record(
   answer: Answer,
   note: Note,
 ) -> Outcome {
+  // What's saved is what the clerk reported, and it's a match only if the whole number is right.
+  claim if succeeds {
+    any id: Text {
+      (old db).request_at(id, number) is some(was)
+        and db.request_at(id, number) is some(now)
+        and now.calls == was.calls + [Call { contact, outcome: result, made: history.stamp(tx) }]
+        and match answer {
+          :read_out(heard) if has_number(old db, was.account.number_id, heard) =>
+            result is :confirmed
+          :read_out(_) => result is :mismatch
+          :denied => result is :denied
+          :no_answer => result is :no_answer
+        }
+    }
+  }
+
   access.permit(tx, :call)
   var supplier = access.supplier_of(db, user, number)
   outcome = outcome_of(db, supplier.register.requests[number], answer)

@@ -23,6 +23,21 @@ test "a call confirms a change only if the contact reads out its number" {
   })
 }
 
+test "a number with one digit changed, missing or added confirms nothing" {
+  play(() => {
+    (team, asked_for) = (Team(), "204577319")
+    request = team.enter(asked_for)
+    for at in 0..asked_for.size {
+      (start, rest) = (asked_for[..at], asked_for[at..])
+      for heard in ["{start}8{rest[1..]}", "{start}{rest[1..]}", "{start}0{rest}"] {
+        expect team.phone(request, 0, heard) is :mismatch
+      }
+    }
+
+    expect team.case(request).stage is :needs_call
+  })
+}
+
 test "the server refuses a call to a request's own contact, or by the clerk who entered it" {
   play(() => {
     team = Team()

@@ -59,6 +59,21 @@ export mutation enter(
   arrival: Arrival,
   contact: ContactDetails?,
 ) -> Int {
+  // The request is saved for the supplier and the account that the clerk gave.
+  claim if succeeds {
+    db.request_at(supplier_id, result) is some(saved)
+      and saved.status is :waiting
+      and bank_accounts.has_number(db, saved.account.number_id, new_account.account_number)
+  }
+
+  // Its contact is saved as coming from it, which is what keeps them from confirming it.
+  claim if succeeds and contact is some(named) {
+    db.suppliers.row(supplier_id) is some(saved)
+      and saved.register.contacts.last() is some(listed)
+      and listed.details == named
+      and listed.source == :request(result)
+  }
+
   access.permit(tx, :enter)
   var supplier = access.supplier(db, user, supplier_id)
   check_has_arrived(arrival, tx.now)

@@ -9,7 +9,7 @@ import server/saved_state
 import server/store
 import ./roles { Role }
 import ./details { Name, Profile }
-import ./register { Account, Register, Stamp }
+import ./register { Account, Register, Request, Stamp }
 import ./changes
 import ./soundness { is_sound }
 import ../share/phones
@@ -106,6 +106,10 @@ pub type State {
 }
 
 pub State is store.Tables
+
+pub spec fn State.request_at(self, supplier_id: Text, number: Int) -> Request? {
+  (try @suppliers.row(supplier_id)).register.requests.get(number)
+}
 
 pub const database = saved_state.Database<State>.new()
 
