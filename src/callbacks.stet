@@ -47,7 +47,8 @@ export mutation record(
   }
 
   person = supplier.register.contacts[contact].details
-  text = "phoned {person.name} on {person.phone} about {reference(number)}: {wording(outcome)}"
+  text =
+    "phoned {person.name} on {person.phone} about {reference(number)}: {history.wording(outcome)}"
   history.save(edit db, edit tx, supplier, Event { kind: :call, text, request: number, note })
   outcome
 }
@@ -60,11 +61,4 @@ fn outcome_of(db: State, request: Request, answer: Answer) -> Outcome {
     :denied => :denied
     :no_answer => :no_answer
   }
-}
-
-table wording(outcome: Outcome) -> Str {
-  :confirmed => "they confirmed it"
-  :mismatch  => "they gave a different account"
-  :denied    => "they denied asking for it"
-  :no_answer => "there was no answer"
 }

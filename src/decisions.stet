@@ -3,7 +3,9 @@ import calls { Seen }
 import server/backend { Tx, User }
 import ../share/references { reference }
 import ./access
+import ./audit
 import ./bank_accounts
+import ./changes
 import ./details { Note, Reason }
 import ./history
 import ./stages { Stage, stage_of }
@@ -77,6 +79,12 @@ export mutation rule_against(
   verdict: Verdict,
   reason: Reason,
 ) {
+  claim if succeeds {
+    any id: Text {
+      db.request_at(id, seen.value.number)?.status == verdict.status
+    }
+  }
+
   access.permit(tx, :decide)
   number = seen.value.number
   before = access.supplier_of(db, user, number)
@@ -86,12 +94,34 @@ export mutation rule_against(
     fail calls.invalid(refusal.message)
   }
 
+  spec actor = changes.Actor { id: tx.user_id, rank: tx.role, now: tx.now }
+  prove changes.may_change_requests(actor, before.register, supplier.register)
+
   (kind, text) = wording(verdict, reference(number))
   history.save(edit db, edit tx, supplier, Event { kind, text, request: number, note: reason })
-  for change in verdicts.reopened(before.register, supplier.register) {
-    history.add(edit db, edit tx, supplier.id, Event {
+  reopened = verdicts.reopened(before.register, supplier.register)
+  log_holds(edit db, edit tx, supplier.id, reopened, number)
+  proof audit.verdict_is_told(old db, db, before, supplier, number, kind, reopened)
+  prove db.suppliers.differs_only_at(old db.suppliers, supplier.id)
+  prove identical((old db).suppliers.row(supplier.id), some(before))
+  prove identical(db.suppliers.row(supplier.id), some(supplier))
+}
+
+fn log_holds(edit db: State, edit tx: Tx, supplier_id: Text, reopened: [Int], cause: Int) {
+  claim identical(db, State { ..old db, history: db.history })
+  claim tx.user_id == old tx.user_id and tx.role == old tx.role and tx.now == old tx.now
+  claim db.history.has_same_origin(old db.history) and history.only_grew(old db, db, tx.user_id)
+  claim every change in reopened { history.has_new(old db, db, supplier_id, :hold, change) }
+
+  for done, change in reopened {
+    invariant history.only_grew(old db, db, tx.user_id)
+    invariant every at in 0..done {
+      history.has_new(old db, db, supplier_id, :hold, reopened[at])
+    }
+
+    history.add(edit db, edit tx, supplier_id, Event {
       kind: :hold,
-      text: "put {reference(change)} back on hold, since it relied on {reference(number)}",
+      text: "put {reference(change)} back on hold, since it relied on {reference(cause)}",
       request: change,
     })
   }

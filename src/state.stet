@@ -10,6 +10,7 @@ import server/store
 import ./roles { Role }
 import ./details { Name, Profile }
 import ./register { Account, Register, Request, Stamp }
+import ./audit
 import ./changes
 import ./soundness { is_sound }
 import ../share/phones
@@ -201,11 +202,19 @@ pub State is saved_state.Stored {
     kept_history = tx.keeps_rule("the history is only added to, in one's own name", only_grows)
     proved require kept_history
 
-    is_logged = suppliers.all_changes(before.suppliers, (id, _, _) => {
-      history.count_under(id) > before.history.count_under(id)
+    is_logged = suppliers.all_changes(before.suppliers, (id, was, now) => {
+      audit.Save { before, after, supplier_id: id }.tells_of(was, now)
     })
 
-    tx.guard_rule("every change to a supplier is in its history", is_logged)
+    kept_log = tx.keeps_rule("every change to a supplier is in its history", is_logged)
+    proved require kept_log
+
+    is_described = suppliers.all_changes(before.suppliers, (id, was, now) => {
+      history.count_under(id) > before.history.count_under(id)
+        and audit.Save { before, after, supplier_id: id, checks_wording: true }.tells_of(was, now)
+    })
+
+    tx.guard_rule("the history's wording says what changed", is_described)
 
     only_own_name = names.all_changes(before.names, (member_id, _, _) => member_id == tx.user_id)
     tx.guard_rule(

@@ -1,6 +1,7 @@
 // These tests break each rule on purpose. The mutations never do, so nothing else would notice if a
 // rule were weakened or removed.
-import ./register { Call, Contact, Status, call_to, contact_from, request_by, stamp }
+import ./history
+import ./register { Call, Contact, Outcome, Status, call_to, contact_from, request_by, stamp }
 
 // Contact 0 is in the contract, request 1 introduced contact 1, and they introduced contact 2. Ann
 // entered both requests.
@@ -42,10 +43,18 @@ fn broken_by_edit(user_id: Str, role: Role, start: Supplier, make_edit: fn(edit 
   if tx.broken_rule is some(rule) { "{rule.text()}" } else { "" }
 }
 
+// This logs every event that a step could need, so that only the other rules can object.
 fn save(edit db: State, user_id: Str, supplier: Supplier) {
   db.suppliers.put("acme", supplier)
   db.last_request = max(2, supplier.register.requests.size)
-  db.history.insert(("acme", "2"), logged_by(user_id))
+  text = "Acme CR-1 CR-2 CR-3 retired Dana 020 7946 0000 020 7946 0666 "
+    + Outcome.all.map(outcome => Text(history.wording(outcome))).join(" ")
+  for kind in EventKind.all {
+    for number in 0..=3 {
+      event = Event { kind, text, request: if number > 0 { number } else { none } }
+      db.history.insert(("acme", "{kind.name} {number}"), Logged { event, stamp: stamp(user_id) })
+    }
+  }
 }
 
 fn broken(user_id: Str, role: Role, start: Supplier, end: Supplier) -> Text {
@@ -251,6 +260,67 @@ test "the history can't be skipped, erased or forged" {
   })
 
   expect rule.contains("history")
+}
+
+fn broken_by_logging(
+  user_id: Str,
+  role: Role,
+  start: Supplier,
+  end: Supplier,
+  events: [Event],
+) -> Text {
+  broken_by_edit(user_id, role, start, db => {
+    db.suppliers.put("acme", end)
+    db.last_request = 3
+    for at, event in events {
+      db.history.insert(("acme", "new {at}"), Logged { event, stamp: stamp(user_id) })
+    }
+  })
+}
+
+test "an event has to be of the right kind, under the right request, and say what changed" {
+  var renamed = sample(), listed = sample(), retired = sample(), entered = sample()
+  renamed.profile.name = "Birch"
+  listed.register.contacts.push(contact_from(:request(1)))
+  retired.register.contacts[0].is_retired = true
+  entered.register.requests[3] = request_by("ann")
+  denied = called(:disputed, [call_to(0, outcome: :denied)])
+  cases: List<(Text, Supplier, Event)> = [
+    ("ann", renamed, Event { kind: :supplier, text: "renamed it Birch" }),
+    ("ann", listed, Event { kind: :contact, text: "added Dana, 020 7946 0000", request: 1 }),
+    ("ann", retired, Event { kind: :contact, text: "retired Dana" }),
+    ("ann", entered, Event { kind: :request, text: "entered CR-3", request: 3 }),
+    (
+      "bo",
+      denied,
+      Event { kind: :call, text: "020 7946 0000, CR-1: they denied asking for it", request: 1 },
+    ),
+    ("cleo", sample(:closed), Event { kind: :close, text: "closed CR-1", request: 1 }),
+  ]
+
+  for (user_id, end, event) in cases {
+    role: Role = if user_id == "cleo" { :controller } else { :clerk }
+    expect broken_by_logging(user_id, role, sample(), end, [event]) == ""
+    for wrong in [
+      Event { ..event, kind: :note },
+      Event { ..event, request: 2 },
+      Event { ..event, text: "did something" },
+    ] {
+      expect broken_by_logging(user_id, role, sample(), end, [wrong]).contains("history")
+    }
+  }
+
+  untrue = Event { kind: :call, text: "020 7946 0000, CR-1: they confirmed it", request: 1 }
+  expect broken_by_logging("bo", :clerk, sample(), denied, [untrue]).contains("wording")
+}
+
+test "each change that goes back on hold needs an event of its own" {
+  start = sample(released(0), released(2))
+  end = moved(start, :fraudulent, :reopened(1))
+  marked = Event { kind: :fraud, text: "marked CR-1 fraudulent", request: 1 }
+  held = Event { kind: :hold, text: "put CR-2 back on hold", request: 2 }
+  expect broken_by_logging("cleo", :controller, start, end, [marked, held]) == ""
+  expect broken_by_logging("cleo", :controller, start, end, [marked]).contains("history")
 }
 
 test "only an admin can set someone else's name" {

@@ -55,6 +55,9 @@ pub fn give(edit register: Register, number: Int, verdict: Verdict) {
     }
   }
 
+  // It keeps the rules of a save.
+  claim changes.keeps_requests(old register, register)
+  claim changes.calls_are_in_order(old register, register)
   claim changes.moves_are_in_order(old register, register)
 
   // No other change is touched.
@@ -127,6 +130,14 @@ fn first_unsupported(register: Register) -> Int? {
 
 // The changes that have gone back on hold between two versions of a register.
 pub fn reopened(before: Register, after: Register) -> List<Int> {
+  claim every number, now in after.requests {
+    if now.status is :reopened(_)
+        and before.requests.get(number) is some(was)
+        and was.status is not :reopened(_) {
+      result.has(number)
+    }
+  }
+
   after.requests.keys().filter(number => {
     after.requests.get(number)?.status is some(:reopened(_))
       and before.requests.get(number)?.status is not some(:reopened(_))
