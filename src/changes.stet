@@ -7,10 +7,10 @@ import ./steps
 pub data Actor { id: Text, rank: Int, now: Moment }
 
 // A contact that was backdated would escape the warning about new ones.
-fn Actor.signed(self, stamp: Stamp) -> Bool { stamp.by == @id and stamp.at == @now }
+pub fn Actor.signed(self, stamp: Stamp) -> Bool { stamp.by == @id and stamp.at == @now }
 
-fn Actor.is_clerk(self) -> Bool { @rank == Role.clerk.rank }
-fn Actor.is_controller(self) -> Bool { @rank == Role.controller.rank }
+pub fn Actor.is_clerk(self) -> Bool { @rank == Role.clerk.rank }
+pub fn Actor.is_controller(self) -> Bool { @rank == Role.controller.rank }
 
 pub fn keeps_contacts(before: Register, after: Register) -> Bool {
   for id, was in before.contacts {

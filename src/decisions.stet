@@ -110,11 +110,12 @@ export mutation rule_against(
 fn log_holds(edit db: State, edit tx: Tx, supplier_id: Text, reopened: [Int], cause: Int) {
   claim identical(db, State { ..old db, history: db.history })
   claim tx.user_id == old tx.user_id and tx.role == old tx.role and tx.now == old tx.now
-  claim db.history.has_same_origin(old db.history) and history.only_grew(old db, db, tx.user_id)
+  claim db.history.has_same_origin(old db.history)
+    and history.only_grew(old db, db, history.stamp(tx))
   claim every change in reopened { history.has_new(old db, db, supplier_id, :hold, change) }
 
   for done, change in reopened {
-    invariant history.only_grew(old db, db, tx.user_id)
+    invariant history.only_grew(old db, db, history.stamp(tx))
     invariant every at in 0..done {
       history.has_new(old db, db, supplier_id, :hold, reopened[at])
     }

@@ -39,9 +39,9 @@ pub spec fn has_new(
   }
 }
 
-pub spec fn only_grew(before: State, after: State, user_id: Str) -> Bool {
+pub spec fn only_grew(before: State, after: State, by: Stamp) -> Bool {
   every key: (Text, Text) {
     identical(after.history.row(key), before.history.row(key))
-      or (before.history.row(key) is none and after.history.row(key)?.stamp.by == user_id)
+      or (before.history.row(key) is none and after.history.row(key)?.stamp == by)
   }
 }

@@ -167,7 +167,8 @@ pub State is saved_state.Stored {
 
     actor = changes.Actor { id: tx.user_id, rank: tx.role, now: tx.now }
     is_permitted = suppliers.all_changes(before.suppliers, (_, was, now) => {
-      changes.may_change_contacts(actor, register_of(was), register_of(now))
+      (was?.profile == now?.profile or actor.is_clerk())
+        and changes.may_change_contacts(actor, register_of(was), register_of(now))
         and changes.may_change_requests(actor, register_of(was), register_of(now))
     })
 
@@ -196,10 +197,14 @@ pub State is saved_state.Stored {
     proved require kept_calls
 
     only_grows = history.all_changes(before.history, (_, was, now) => {
-      was is none and now?.stamp.by == tx.user_id
+      was is none
+        and now is some(logged)
+        and actor.signed(logged.stamp)
+        and (actor.is_clerk() or actor.is_controller())
     })
 
-    kept_history = tx.keeps_rule("the history is only added to, in one's own name", only_grows)
+    kept_history =
+      tx.keeps_rule("the history is only added to, by a clerk or a controller", only_grows)
     proved require kept_history
 
     is_logged = suppliers.all_changes(before.suppliers, (id, was, now) => {

@@ -125,6 +125,31 @@ test "nobody skips a step, or acts in another's name or outside their role" {
   expect broken("bo", :clerk, sample(), with_anns_contact).contains("role")
 }
 
+test "only a clerk renames a supplier, and an auditor or an admin can't even write a note" {
+  role = each(Role.clerk, Role.controller, Role.auditor, Role.admin)
+  var renamed = sample()
+  renamed.profile.vendor_number = "V-2"
+  expect broken("di", role, sample(), renamed).is_empty() == (role is :clerk)
+  rule =
+    broken_by_edit("di", role, sample(), db => db.history.insert(("acme", "2"), logged_by("di")))
+  expect rule.is_empty() == (role is :clerk | :controller)
+}
+
+test "a contact, a request, a release or an event can't be given another time" {
+  start = sample(:confirmed(call_to(0)))
+  var listed = copy start, entered = copy start
+  (anns, cleos) =
+    (Stamp { by: "ann", at: Moment.epoch() - 1h }, Stamp { by: "cleo", at: Moment.epoch() - 1h })
+  listed.register.contacts.push(Contact { ..contact_from(:contact(0)), added: anns })
+  entered.register.requests[3] = Request { ..request_by("ann"), entered: anns }
+  expect broken("ann", :clerk, start, listed).contains("role")
+  expect broken("ann", :clerk, start, entered).contains("role")
+  expect broken("cleo", :controller, start, sample(:released(call_to(0), cleos))).contains("role")
+  backdated = Logged { ..logged_by("ann"), stamp: anns }
+  expect broken_by_edit("ann", :clerk, start, db => db.history.insert(("acme", "2"), backdated))
+    .contains("history")
+}
+
 test "a closed request stays closed, and a released one can't be closed" {
   reopened = sample(each(:waiting, :reopened(2)))
   expect broken("cleo", :controller, sample(:closed), reopened).contains("in order")
