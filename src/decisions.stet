@@ -54,6 +54,17 @@ fn without(take supplier: Supplier, number: Int) -> Supplier {
 }
 
 export mutation release(user: User, edit db: State, edit tx: Tx, seen: Seen<Case>, note: Note) {
+  // This releases the request that was shown, and not without a reason if a call went badly.
+  claim if succeeds {
+    any id: Text {
+      db.request_at(id, seen.value.number) is some(saved)
+        and saved.status is :released(_, _)
+        and if note.is_blank() {
+          saved.calls.all(call => call.outcome is :confirmed | :no_answer)
+        }
+    }
+  }
+
   access.permit(tx, :decide)
   number = seen.value.number
   var supplier = access.supplier_of(db, user, number)

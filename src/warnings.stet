@@ -16,6 +16,12 @@ fn serious(text: Str) -> Warning { Warning { text, is_serious: true } }
 
 // The serious ones come first.
 pub fn of_request(db: State, user: User, supplier: Supplier, number: Int) -> List<Warning> {
+  // A denial or a mismatch is never forgotten, whatever calls came after it.
+  claim if supplier.register.requests.get(number) is some(request)
+      and request.calls.any(call => call.outcome is :denied | :mismatch) {
+    result.any(warning => warning.is_serious)
+  }
+
   var found = about_other_uses(db, user, supplier, number)
     + about_own_contacts(db, user, supplier, number)
     + about_calls(supplier, number)
