@@ -77,7 +77,7 @@ export mutation enter(
   access.permit(tx, :enter)
   var supplier = access.supplier(db, user, supplier_id)
   check_has_arrived(arrival, tx.now)
-  check_keeps_number_hidden(arrival, new_account)
+  check_keeps_number_hidden(arrival, new_account, contact)
   asked_for = bank_accounts.save(edit db, edit tx, new_account)
   check_is_not_repeated(supplier, asked_for)
 
@@ -107,12 +107,25 @@ fn check_has_arrived(arrival: Arrival, now: Moment) {
 }
 
 // A pasted email would show the number to the clerk who has to hear it from the contact.
-fn check_keeps_number_hidden(arrival: Arrival, asked_for: BankDetails) {
-  number = account_numbers.normalized(asked_for.account_number)
-  if account_numbers.normalized(arrival.note).bytes.contains(number.bytes[number.size - 8..]) {
+fn check_keeps_number_hidden(arrival: Arrival, asked_for: BankDetails, contact: ContactDetails?) {
+  number = asked_for.account_number
+  check_leaves_out(number, asked_for.holder, "holder")
+  check_leaves_out(number, asked_for.bank, "bank")
+  check_leaves_out(number, arrival.sender, "arrival.sender")
+  check_leaves_out(number, arrival.note, "arrival.note")
+  person = contact else return
+  check_leaves_out(number, person.name, "contact.name")
+  check_leaves_out(number, person.job_title, "contact.job_title")
+  check_leaves_out(number, person.note, "contact.note")
+}
+
+fn check_leaves_out(account_number: Str, text: Str, field: Str) {
+  number = account_numbers.normalized(account_number)
+  unwrapped = account_numbers.normalized(text.lines().join(""))
+  if unwrapped.bytes.contains(number.bytes[number.size - 8..]) {
     fail calls.invalid(
       "Take the account number out of this, since the caller mustn't see it.",
-      field: "arrival.note",
+      field: field,
     )
   }
 }
