@@ -16,7 +16,8 @@ import ./people
 import ./routes
 import ./state { database }
 import ./access
-import ./harms  // so that its claims are proved
+import ./harms    // so that its claims are proved
+import ./privacy  // likewise
 
 // Only access.whole_number can read a saved account number.
 claim never uses private_rows.read_as except [access.whole_number]
