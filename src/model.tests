@@ -1,0 +1,249 @@
+// Runs the server beside a plain model of NOTES.md, which shares no code with it. This covers what
+// the proofs don't: that each fair step is accepted, and that every reply then tells the same
+// story.
+import random
+import server/scenarios
+import ./activity
+import ./callbacks { Answer }
+import ./contacts
+import ./fixtures { Team, arrival, bank_details, person }
+import ./main { play }
+import ./queue
+import ./register { Outcome, Source }
+import ./requests
+import ./review
+import ./stages { Stage }
+import ./state { EventKind }
+import ./suppliers
+import ./verdicts { Verdict }
+
+type Clerk = ann | bo
+
+type Step =
+  | enter(Clerk)
+  | list(Clerk, Source, line: Int)
+  | retire(contact: Int)
+  | call(Clerk, request: Int, contact: Int, Outcome)
+  | release(request: Int)
+  | rule(request: Int, Verdict)
+
+data Listing { by: Clerk, source: Source, line: Int, is_retired: Bool = false }
+data Change { by: Clerk, stage: Stage = :needs_call, confirmer: Int? = none }
+
+data Model {
+  listings: List<Listing> = [Listing { by: :ann, source: :independent(:contract), line: 1 }],
+  changes: Map<Int, Change> = Map(),
+  events: List<EventKind> = [:supplier, :contact],
+}
+
+// Each request that a source's trust passes through, nearest first.
+fn Model.behind(self, source: Source) -> List<Int> {
+  match source {
+    :independent(_) => []
+    :contact(id) => @behind(@listings[id].source)
+    :request(number) => match @changes[number].confirmer {
+      some(id) => [number] + @behind(:contact(id))
+      none => [number]
+    }
+  }
+}
+
+fn Model.trusts(self, source: Source) -> Bool {
+  @behind(source).all(number => @changes[number].stage is :released)
+}
+
+fn Model.can_confirm(self, id: Int, number: Int) -> Bool {
+  listing = @listings[id]
+  first = @listings.first_where(it => it.line == listing.line) else panic("it's listed")
+  not listing.is_retired
+    and @trusts(listing.source)
+    and (listing.source is :independent(_) or @behind(first.source).first() != number)
+}
+
+fn Model.open(self) -> List<Int> {
+  @changes.keys().filter(it => @changes[it].stage is not (:released | :closed | :fraudulent))
+}
+
+fn Model.move(edit self, number: Int, stage: Stage, confirmer: Int? = none) {
+  @changes[number].stage = stage
+  @changes[number].confirmer = confirmer
+}
+
+// Each of these returns whether the step is allowed.
+fn Model.apply(edit self, step: Step) -> Bool {
+  match step {
+    :enter(by) => {
+      @changes[@changes.size + 1] = Change { by }
+      @events.push(:request)
+    }
+    :list(by, source, line) => return @list(Listing { by, source, line })
+    :retire(id) => {
+      if @listings[id].is_retired { return false }
+      @listings[id].is_retired = true
+      @events.push(:contact)
+    }
+    :call(by, number, id, outcome) => return @call(by, number, id, outcome)
+    :release(number) => {
+      if @changes[number].stage is not :needs_release { return false }
+      @changes[number].stage = :released
+      @events.push(:release)
+    }
+    :rule(number, verdict) => return @rule(number, verdict)
+  }
+
+  true
+}
+
+fn Model.list(edit self, new: Listing) -> Bool {
+  if new.source is :contact(id) and @listings[id].is_retired { return false }
+  same = @listings.filter(it => it.line == new.line)
+  is_doubtful = not same.is_empty() and not same.any(it => @trusts(it.source))
+  is_vouched_for = new.source is :independent(_) and same.all(it => it.by != new.by)
+  if @trusts(new.source) and is_doubtful and not is_vouched_for { return false }
+  @listings.push(new)
+  @events.push(:contact)
+  true
+}
+
+fn Model.call(edit self, by: Clerk, number: Int, id: Int, outcome: Outcome) -> Bool {
+  change = @changes[number]
+  if change.by == by or not @open().has(number) or not @can_confirm(id, number) { return false }
+  if outcome is :confirmed {
+    if change.stage is not (:needs_call | :back_on_hold) { return false }
+    @move(number, :needs_release, id)
+  }
+
+  if outcome is :denied { @move(number, :disputed) }
+  @events.push(:call)
+  true
+}
+
+fn Model.rule(edit self, number: Int, verdict: Verdict) -> Bool {
+  was = @changes[number].stage
+  (is_allowed, stage, kind) = match verdict {
+    :send_back => (was is :disputed | :needs_release | :released, Stage.needs_call, EventKind.hold)
+    :close => (@open().has(number), Stage.closed, EventKind.close)
+    :fraud => (was is not :fraudulent, Stage.fraudulent, EventKind.fraud)
+  }
+
+  if not is_allowed { return false }
+  reliers = @changes.keys().filter(it => it != number and @behind(:request(it)).has(number))
+  @move(number, stage)
+  @events.push(kind)
+  for relier in reliers {
+    @move(relier, :back_on_hold)
+    @events.push(:hold)
+  }
+
+  true
+}
+
+// Recent requests and contacts are favored, so that chains form. There are few lines, so they
+// recur.
+fn Model.random_step(self, edit rng: random.Rng) -> Step {
+  clerk = Clerk.all[rng.below(2)]
+  if @open().is_empty() and (@changes.size == 0 or rng.below(2) == 0) { return :enter(clerk) }
+  number = max(1, @changes.size - rng.below(2))
+  contact = max(0, @listings.size - 1 - rng.below(3))
+  line = rng.below(8)
+  match rng.below(30) {
+    0 => :enter(clerk)
+    1 => :list(clerk, :independent(:contract), line)
+    2..=5 => :list(clerk, :request(number), line)
+    6..=7 => :list(clerk, :contact(contact), line)
+    8 => :retire(contact)
+    9..=11 => :call(clerk, number, rng.below(@listings.size), Outcome.all[rng.below(4)])
+    12..=13 => :call(clerk, number, 0, :confirmed)
+    14..=21 => :call(clerk, number, contact, :confirmed)
+    22..=27 => :release(number)
+    else => :rule(1 + rng.below(@changes.size), Verdict.all[rng.below(3)])
+  }
+}
+
+// Changes that each rely on the one before, which random steps seldom make.
+fn chain_of(length: Int) -> List<Step> {
+  var steps = List<Step>()
+  for number in 1..=length {
+    steps.push(:enter(:ann))
+    steps.push(:list(:ann, :request(number), number + 1))
+    steps.push(:call(:bo, number, number - 1, :confirmed))
+    steps.push(:release(number))
+  }
+
+  steps
+}
+
+// Each request asks for the account that has its own number.
+fn send(team: Team, step: Step, next_number: Int) {
+  clerks = [copy team.ann, copy team.bo]
+  match step {
+    :enter(by) => _ = clerks[Int(by)].send(
+      Server.requests.enter(team.acme, bank_details(next_number.zero_pad(8)), arrival(), none)
+    )
+    :list(by, source, line) => clerks[Int(by)].send(
+      Server.contacts.add(team.acme, source, person("Pat", "020 7946 {line.zero_pad(4)}"))
+    )
+    :retire(id) => team.cleo.send(Server.contacts.retire(team.acme, id, "Left"))
+    :call(by, number, id, outcome) => {
+      answer: Answer = match outcome {
+        :confirmed => :read_out(number.zero_pad(8))
+        :mismatch => :read_out((number - 1).zero_pad(8))
+        :denied => :denied
+        :no_answer => :no_answer
+      }
+
+      recorded = clerks[Int(by)].send(Server.callbacks.record(number, id, answer, ""))
+      expect recorded == outcome
+    }
+    :release(number) => team.release(number, note: "I checked.")
+    :rule(number, verdict) => team.rule(number, verdict)
+  }
+}
+
+fn is_accepted(team: Team, step: Step, next_number: Int) -> Bool {
+  send(team, step, next_number) catch refusal {
+    expect refusal.kind is :invalid
+    return false
+  }
+
+  true
+}
+
+fn compare(team: Team, model: Model) {
+  open = model.open()
+  paid = model.changes.keys().last_where(it => model.changes[it].stage is :released)
+  page = team.cleo.send(Server.suppliers.one(team.acme))
+  expect page.requests.map(row => row.stage).reversed() == model.changes.map((_, it) => it.stage)
+  expect page.is_on_hold != open.is_empty()
+  expect page.account.number == (paid.map(it => it.zero_pad(8)) else fixtures.first_number)
+
+  held = open.map(number => Text("CR-{number}")).join(" ")
+  rows = team.bo.get("/hold-list.csv").body.lines()[1..].join("\n")
+  expect rows == if open.is_empty() { "" } else { "V-100,Acme,{held}" }
+  queued = team.bo.send(Server.queue.open())
+  expect (queued.mine + queued.others).map(it => it.request.number).sorted() == open
+
+  entries = team.bo.send(Server.activity.of_supplier(team.acme))
+  expect entries.map(entry => entry.kind).reversed() == model.events
+  for number in open {
+    for contact in team.bo.send(Server.review.of_request(number)).contacts {
+      expect (contact.standing is :safe) == model.can_confirm(contact.id, number)
+    }
+  }
+}
+
+test "the server agrees with a plain model of the rules" (seed: u32) with scenarios {
+  set_time_limit(5m)
+  play(() => {
+    team = Team()
+    var model = Model {}, rng = random.new(seed)
+    opening = chain_of(rng.below(4))
+    for at in 0..80 {
+      step = opening.get(at) else model.random_step(edit rng)
+      was_accepted = is_accepted(team, step, model.changes.size + 1)
+      is_allowed = model.apply(step)
+      expect was_accepted == is_allowed
+      if was_accepted { compare(team, model) }
+    }
+  })
+}
