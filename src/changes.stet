@@ -12,6 +12,8 @@ pub fn Actor.signed(self, stamp: Stamp) -> Bool { stamp.by == @id and stamp.at =
 pub fn Actor.is_clerk(self) -> Bool { @rank == Role.clerk.rank }
 pub fn Actor.is_controller(self) -> Bool { @rank == Role.controller.rank }
 
+// ## What has been entered
+
 pub fn keeps_contacts(before: Register, after: Register) -> Bool {
   for id, was in before.contacts {
     now = after.contacts.get(id) else return false

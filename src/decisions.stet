@@ -105,6 +105,7 @@ export mutation rule_against(
     fail calls.invalid(refusal.message)
   }
 
+  // This step is for State.rules' rule about roles.
   spec actor = changes.Actor { id: tx.user_id, rank: tx.role, now: tx.now }
   prove changes.may_change_requests(actor, before.register, supplier.register)
 
@@ -112,6 +113,9 @@ export mutation rule_against(
   history.save(edit db, edit tx, supplier, Event { kind, text, request: number, note: reason })
   reopened = verdicts.reopened(before.register, supplier.register)
   log_holds(edit db, edit tx, supplier.id, reopened, number)
+
+  // These steps show State.rules that only this supplier changed, and that its history says how.
+  prove db.history.has_same_origin(old db.history)
   proof audit.verdict_is_told(old db, db, before, supplier, number, kind, reopened)
   prove db.suppliers.differs_only_at(old db.suppliers, supplier.id)
   prove identical((old db).suppliers.row(supplier.id), some(before))

@@ -23,6 +23,8 @@ pub table wording(outcome: Outcome) -> Str {
   :no_answer => "there was no answer"
 }
 
+// ## For proofs
+
 pub spec fn has_new(
   before: State,
   after: State,
