@@ -9,6 +9,8 @@
    came from is enough. The caller and the controller are cautioned if the contact is new.
 3. **Should a new supplier's first account be confirmed too?** It isn't a change, so we assume that
    it was checked when the supplier was taken on.
+4. **May the clerk who entered a request vouch for its phone number?** They can today, if it was
+   another clerk who listed that number as the request's. The change then carries a serious warning.
 
 ## Rules that must always hold
 1. A contact that a request introduced can never confirm it, even through a chain of other contacts.
@@ -19,10 +21,14 @@
    every change that relied on theirs. It touches no other change, and it can't be undone.
 5. A supplier is on hold for as long as any of its requests is open.
 6. A supplier's account is its first one, or else that of a released change.
-7. Nobody can rewrite or remove a request, a contact's number, or who introduced them.
+7. Nobody can rewrite or remove a request, a call, a contact's number, or who introduced them.
 8. Nobody acts in another person's name, or outside their role.
-9. Every change to a supplier is in its history, and the history is never rewritten.
+9. Every change to a supplier has an event that says what it was. The history is never rewritten.
 10. Only controllers and auditors are shown a saved account number in full. Visitors see nothing.
+11. A confirmation is a recorded call in which the caller typed the request's whole account number,
+    and that no denial has followed.
+12. A retired contact can't confirm or introduce anyone, and stays retired. What they did earlier
+    stands.
 
 | Role | May |
 |-|-|
@@ -37,11 +43,11 @@
 - An account is an IBAN with the right check digits, or a bank code followed by an account number.
   Spacing and case don't matter, but the two forms of one account count as different numbers.
 - A request is refused if it's dated in the future, if an open request for that supplier asks for the
-  same account, or if its text contains that account's number.
+  same account, or if its text, its sender, its account's holder or bank, or its contact's name, job
+  title or note contains the last eight characters of that account's number.
 - A mistaken request is closed by a controller and entered again. A released one has to be sent back
-  before it can be closed. A closed one can still be marked fraudulent.
-- A call confirms a change only if the caller types the request's whole account number. Calls that
-  get another number, a denial or no answer are recorded too.
+  before it can be closed. A closed one can't be reopened, but can still be marked fraudulent.
+- Calls that get another number, a denial or no answer are recorded too, while the request is open.
 - A denial cancels any confirmation, and no call can confirm the request until a controller sends it
   back.
 - Sending a released change back also puts the changes that relied on it back on hold. Each needs a
@@ -49,7 +55,6 @@
 - The account on record is that of the released request that was entered last.
 - Releasing a change that has a serious warning takes a written reason.
 - A contact from an independent source needs a note of where the number was found.
-- A retired contact can't confirm or introduce anyone. What they did earlier stands.
 - Two phone numbers count as the same if their last seven digits are.
 - A number that's known only from a request that isn't released can be entered as trusted only by
   another clerk, from an independent source. No other second entry can confirm the request that
