@@ -339,6 +339,18 @@ test "an event has to be of the right kind, under the right request, and say wha
   expect broken_by_logging("bo", :clerk, sample(), denied, [untrue]).contains("wording")
 }
 
+test "an event in another supplier's history doesn't count" {
+  supplier_id = each("acme", "birch")
+  event = Event { kind: :close, text: "closed CR-1", request: 1 }
+  rule = broken_by_edit("cleo", :controller, sample(), db => {
+    db.suppliers.put("acme", sample(:closed))
+    db.history.insert(("acme", "2"), logged_by("cleo"))
+    db.history.insert((supplier_id, "3"), Logged { event, stamp: stamp("cleo") })
+  })
+
+  expect rule.is_empty() == (supplier_id == "acme")
+}
+
 test "each change that goes back on hold needs an event of its own" {
   start = sample(released(0), released(2))
   end = moved(start, :fraudulent, :reopened(1))
