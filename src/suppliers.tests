@@ -36,6 +36,20 @@ test "two suppliers can't share a vendor number, however it's typed" with scenar
   })
 }
 
+test "a clerk can't free a held supplier's vendor number for another account" with scenarios {
+  play(() => {
+    team = Team()
+    _ = team.enter("11111111")
+    seen = team.bo.send(Server.suppliers.one(team.acme)).profile
+    moving =
+      Server.suppliers.rename(team.acme, Edit.of(seen, Profile { ..seen, vendor_number: "X" }))
+    expect team.bo.send(moving) fails e and e.message == "A vendor number can't be changed."
+    expect add_supplier(team.bo, "Acme", "V-100") fails e
+      and e.message == "Acme already has that number."
+    expect team.bo.get("/hold-list.csv").body.lines()[1..] == ["V-100,Acme,CR-1"]
+  })
+}
+
 test "a clerk adds a supplier after mending a typo, and renames it" with scenarios, test_tabs {
   play(() => {
     tab = joined("ann").open_tab("/suppliers")
