@@ -24,12 +24,14 @@ pub proof fn no_unchecked_account_is_paid(supplier: Supplier) {
     }
 }
 
-// However many clerks act together, they can't redirect a payment or lift a hold.
+// However many clerks act together, they can't redirect a payment or lift a hold. A payment run
+// goes by vendor numbers, so moving a number to another supplier would do both.
 pub proof fn only_a_controller_affects_payment(actor: Actor, before: Supplier, after: Supplier) {
   require actor.rank != Role.controller.rank
   require state.keeps_entries(before, after)
   require changes.may_change_requests(actor, before.register, after.register)
   require changes.moves_are_in_order(before.register, after.register)
+  claim after.profile.vendor_number == before.profile.vendor_number
   claim after.account() == before.account()
   claim if before.register.is_on_hold() { after.register.is_on_hold() }
 }

@@ -242,6 +242,7 @@ fn register_of(supplier: Supplier?) -> Register { supplier?.register else Regist
 pub fn keeps_entries(before: Supplier?, after: Supplier?) -> Bool {
   was = before else return true
   after is some(now)
+    and now.profile.vendor_number == was.profile.vendor_number
     and now.first_account == was.first_account
     and changes.keeps_contacts(was.register, now.register)
     and changes.keeps_requests(was.register, now.register)

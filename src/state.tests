@@ -47,7 +47,7 @@ fn broken_by_edit(user_id: Str, role: Role, start: Supplier, make_edit: fn(edit 
 fn save(edit db: State, user_id: Str, supplier: Supplier) {
   db.suppliers.put("acme", supplier)
   db.last_request = max(2, supplier.register.requests.size)
-  text = "Acme CR-1 CR-2 CR-3 retired Dana 020 7946 0000 020 7946 0666 "
+  text = "Birch CR-1 CR-2 CR-3 retired Dana 020 7946 0000 020 7946 0666 "
     + Outcome.all.map(outcome => Text(history.wording(outcome))).join(" ")
   for kind in EventKind.all {
     for number in 0..=3 {
@@ -128,7 +128,7 @@ test "nobody skips a step, or acts in another's name or outside their role" {
 test "only a clerk renames a supplier, and an auditor or an admin can't even write a note" {
   role = each(Role.clerk, Role.controller, Role.auditor, Role.admin)
   var renamed = sample()
-  renamed.profile.vendor_number = "V-2"
+  renamed.profile.name = "Birch"
   expect broken("di", role, sample(), renamed).is_empty() == (role is :clerk)
   rule =
     broken_by_edit("di", role, sample(), db => db.history.insert(("acme", "2"), logged_by("di")))
@@ -168,13 +168,14 @@ test "fraud can't reopen a change that didn't rely on it" {
 test "what has been entered is never rewritten" {
   start = sample(:fraudulent)
   var end = copy start
-  match each(0..7) {
+  match each(0..8) {
     0 => end.register.contacts[1].source = :independent(:contract)
     1 => end.register.contacts[0].details.phone = "020 7946 0666"
     2 => _ = end.register.contacts.pop()
     3 => end.register.requests[2].account.number_id = "other"
     4 => _ = end.register.requests.swap_remove(2)
     5 => end.register.requests[1].status = :waiting
+    6 => end.profile.vendor_number = "V-2"
     else => end.first_account.number_id = "other"
   }
 
