@@ -29,6 +29,7 @@
     and that no denial has followed.
 12. A retired contact can't confirm or introduce anyone, and stays retired. What they did earlier
     stands.
+13. A supplier keeps its vendor number for good, and no other supplier has it.
 
 | Role | May |
 |-|-|
@@ -39,7 +40,7 @@
 
 ## Other rules
 - Nobody joins without an invitation.
-- No two suppliers have the same vendor number. A contact belongs to one supplier.
+- A contact belongs to one supplier.
 - An account is an IBAN with the right check digits, or a bank code followed by an account number.
   Spacing and case don't matter, but the two forms of one account count as different numbers.
 - A request is refused if it's dated in the future, if an open request for that supplier asks for the

@@ -55,8 +55,8 @@ export query one(user: User, db: State, id: Text) -> SupplierPage {
 
 export mutation add(edit db: State, edit tx: Tx, profile: Profile, account: BankDetails) -> Text {
   access.permit(tx, :enter)
+  check_number_is_free(db, profile)
   id = tx.new_id()
-  check_number_is_free(db, id, profile)
   first_account = bank_accounts.save(edit db, edit tx, account)
   event = Event {
     kind: :supplier,
@@ -79,16 +79,19 @@ export mutation rename(
   supplier = access.supplier(db, user, id)
   profile = change.over(supplier.profile)
   if profile == supplier.profile { return profile }
-  check_number_is_free(db, id, profile)
+  if profile.vendor_number != supplier.profile.vendor_number {
+    fail calls.invalid("A vendor number can't be changed.")
+  }
+
   event = Event { kind: :supplier, text: "renamed {supplier.profile.label()} to {profile.label()}" }
   history.save(edit db, edit tx, Supplier { ..supplier, profile }, event)
   profile
 }
 
 // A second row for the same supplier would be a way around a hold.
-fn check_number_is_free(db: State, id: Str, profile: Profile) {
+fn check_number_is_free(db: State, profile: Profile) {
   found = db.suppliers.find(it => it.vendor_number, unicode.name_key(profile.vendor_number))
-  if found is some((other_id, other)) and other_id != id {
+  if found is some((_, other)) {
     fail calls.invalid("{other.profile.name} already has that number.", field: "vendor_number")
   }
 }

@@ -32,7 +32,7 @@ test "two suppliers can't share a vendor number, however it's typed" with scenar
     seen = team.bo.send(Server.suppliers.one(birch)).profile
     renaming =
       Server.suppliers.rename(birch, Edit.of(seen, Profile { ..seen, vendor_number: "V-100" }))
-    expect team.bo.send(renaming) fails e and e.message == "Acme already has that number."
+    expect team.bo.send(renaming) fails e and e.message == "A vendor number can't be changed."
   })
 }
 

@@ -18,7 +18,7 @@ pub view NewSupplierDialog(on.close) {
         <Field label="Number in your ledger" name="vendor_number" required autocomplete="off"/>
       </div>
       <p class="muted">
-        "Enter the account that you pay today. From now on, only a released request can change it."
+        "Check the number, since it can't be changed later. Enter the account that you pay today. From now on, only a released request can change it."
       </p>
       <BankFields/>
       <footer>
@@ -42,7 +42,6 @@ pub view RenameDialog(supplier: SupplierPage, on.close) {
       }
     >
       <Field label="Name" value={edit @draft.name} required/>
-      <Field label="Number in your ledger" value={edit @draft.vendor_number} required/>
       <footer>
         <CancelButton on.click={on.close()}/>
         <button class="primary">"Save"</button>
