@@ -11,3 +11,16 @@ test "the hold list has just the suppliers on hold, and a visitor can't get it" 
     expect anonymous().get("/hold-list.csv").status() == 401
   })
 }
+
+test "a vendor number that was pasted with spaces is listed as the ledger has it" with scenarios {
+  play(() => {
+    team = Team()
+    birch = Team {
+      ..team,
+      acme: add_supplier(team.ann, "Birch", each(" V-200", "V-200\t", "V-200\u{a0}")),
+    }
+
+    _ = birch.enter("11111111")
+    expect team.bo.get("/hold-list.csv").body.lines()[1..] == ["V-200,Birch,CR-1"]
+  })
+}
