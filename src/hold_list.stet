@@ -1,5 +1,6 @@
 // A spreadsheet of the suppliers to leave out of a payment run.
 import csv
+import unicode
 import server/http { Request, SignedIn }
 import server/sheets
 import ../share/references { reference }
@@ -14,7 +15,7 @@ pub fn download(_caller: SignedIn<Text>, request: Request) -> http.Response {
       requests = supplier.register.requests
       open = requests.keys().filter(number => requests[number].status.is_open())
       listed = open.map(number => reference(number)).join(" ")
-      sheet.write_row([supplier.profile.vendor_number, supplier.profile.name, listed])
+      sheet.write_row([unicode.trim(supplier.profile.vendor_number), supplier.profile.name, listed])
     }
 
     sheets.download("suppliers-on-hold.csv", sheet)
