@@ -1,6 +1,7 @@
+import unicode
 import server/scenarios
 import ./details { Arrival, Profile }
-import ./fixtures { Team, arrival, bank_details }
+import ./fixtures { Team, arrival, bank_details, person }
 import ./main { play }
 import ./requests
 import ./suppliers
@@ -23,5 +24,60 @@ test "a new supplier's bank can't give away its account number" {
     account = BankDetails { ..bank_details(secret), bank: "Westbank 20-45-77 31926819" }
     adding = Server.suppliers.add(Profile { name: "Birch", vendor_number: "V-200" }, account)
     expect Team().ann.send(adding) fails e and e.message.starts_with("Take the account number out")
+  })
+}
+
+// Every text that's typed beside an account number, in either form.
+type TextField =
+  | first_holder
+  | first_bank
+  | holder
+  | bank
+  | sender
+  | message
+  | name
+  | job_title
+  | note
+
+fn submit(team: Team, field: TextField, text: Str, number: Str) {
+  var account = bank_details(number), arrived = arrival(), named = person("Mal", "07700 900666")
+  match field {
+    :first_holder | :holder => account.holder = text
+    :first_bank | :bank => account.bank = text
+    :sender => arrived.sender = text
+    :message => arrived.note = text
+    :name => named.name = text
+    :job_title => named.job_title = text
+    :note => named.note = text
+  }
+
+  if field is :first_holder | :first_bank {
+    _ = team.ann.send(
+      Server.suppliers.add(Profile { name: "Birch", vendor_number: field.name }, account)
+    )
+  } else {
+    _ = team.ann.send(Server.requests.enter(team.acme, account, arrived, named))
+  }
+}
+
+// The digits with these characters between them, in turn.
+fn spread_out(digits: Str, gaps: [Char]) -> Text {
+  var text = ""
+  for at, digit in digits.bytes { text.add("{Char(digit)}{gaps[at % gaps.size]}") }
+  text
+}
+
+test "a text is refused if it has an account's last eight digits, whatever is between them" (
+  drawn: List<Char>,
+) {
+  gaps = drawn.filter(char => not unicode.is_letter(char) and not unicode.is_digit(char)) + [' ']
+  play(() => {
+    team = Team()
+    for field in TextField.all {
+      number: Text = "{secret}{Int(field)}"
+      expect submit(team, field, spread_out(number[number.size - 8..], gaps), number) fails e
+        and e.message.starts_with("Take the account number out")
+      submit(team, field, spread_out(number[number.size - 7..], gaps), number)
+    }
   })
 }
