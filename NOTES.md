@@ -44,8 +44,9 @@
 - An account is an IBAN with the right check digits, or a bank code followed by an account number.
   Spacing and case don't matter, but the two forms of one account count as different numbers.
 - A request is refused if it's dated in the future, if an open request for that supplier asks for the
-  same account, or if its text, its sender, its account's holder or bank, or its contact's name, job
-  title or note contains the last eight characters of that account's number.
+  same account, or if its text, its sender, or its contact's name, job title or note has the last
+  eight characters of that account's number, whatever spaces or marks are between them. So is any
+  account, including a supplier's first, whose holder or bank has them.
 - A mistaken request is closed by a controller and entered again. A released one has to be sent back
   before it can be closed. A closed one can't be reopened, but can still be marked fraudulent.
 - Calls that get another number, a denial or no answer are recorded too, while the request is open.

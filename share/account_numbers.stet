@@ -43,6 +43,16 @@ fn has_right_check_digits(iban: [u8]) -> Bool {
 // The last four characters, which anyone on the team may see.
 pub fn ending(number: Str) -> Text { number.bytes[max(0, number.size - 4)..].utf8_lossy() }
 
+// Whether a text has a number's last eight characters, whatever spaces or marks are between them.
+pub fn is_given_away(number: Str, text: Str) -> Bool {
+  whole = letters_and_digits(number)
+  letters_and_digits(text).contains(whole[max(0, whole.size - 8)..])
+}
+
+fn letters_and_digits(text: Str) -> List<u8> {
+  text.bytes.upper_ascii().filter(byte => byte is '0'..='9' | 'A'..='Z')
+}
+
 // An IBAN is printed in groups of four.
 pub fn printed(number: Str) -> Text {
   if country(number) is none { return number }

@@ -1,5 +1,6 @@
 // Bank accounts. Whole numbers are kept apart, in a private table, so that the clerk who makes a
 // confirming call has to hear the number from the contact.
+import calls
 import server/backend { Tx, User }
 import server/private_rows { Private }
 import ../share/account_numbers
@@ -12,9 +13,11 @@ import ./register { Account }
 pub data ShownAccount { holder: Text, bank: Text, number: Text }
 
 pub fn save(edit db: State, edit tx: Tx, typed: BankDetails) -> Account {
-  claim has_number(db, result.number_id, typed.account_number)
-  claim result.holder == typed.holder and result.bank == typed.bank
+  claim if succeeds { has_number(db, result.number_id, typed.account_number) }
+  claim if succeeds { result.holder == typed.holder and result.bank == typed.bank }
 
+  check_leaves_out(typed.account_number, typed.holder, "holder")
+  check_leaves_out(typed.account_number, typed.bank, "bank")
   number = account_numbers.normalized(typed.account_number)
   known_id = find_number(db, typed.account_number)
   number_id = known_id else tx.new_id()
@@ -25,6 +28,16 @@ pub fn save(edit db: State, edit tx: Tx, typed: BankDetails) -> Account {
     number_id,
     ending: account_numbers.ending(number),
     country: account_numbers.country(number),
+  }
+}
+
+// For a text that every clerk will see.
+pub fn check_leaves_out(account_number: Str, text: Str, field: Str) {
+  if account_numbers.is_given_away(account_number, text) {
+    fail calls.invalid(
+      "Take the account number out of this, since other clerks mustn't see it.",
+      field: field,
+    )
   }
 }
 

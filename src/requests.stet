@@ -6,7 +6,7 @@ import server/backend { Tx, User }
 import ../share/references { reference }
 import ./access
 import ./account
-import ./bank_accounts
+import ./bank_accounts { check_leaves_out }
 import ./contacts
 import ./details { Arrival, BankDetails, ContactDetails }
 import ./history
@@ -14,7 +14,6 @@ import ./register { Account, Request }
 import ./stages { Stage, stage_of }
 import ./state { Event, State, Supplier }
 import ./steps
-import ../share/account_numbers
 
 pub data RequestRow {
   key number: Int,
@@ -77,7 +76,7 @@ export mutation enter(
   access.permit(tx, :enter)
   var supplier = access.supplier(db, user, supplier_id)
   check_has_arrived(arrival, tx.now)
-  check_keeps_number_hidden(arrival, new_account, contact)
+  check_keeps_number_hidden(new_account.account_number, arrival, contact)
   asked_for = bank_accounts.save(edit db, edit tx, new_account)
   check_is_not_repeated(supplier, asked_for)
 
@@ -107,27 +106,13 @@ fn check_has_arrived(arrival: Arrival, now: Moment) {
 }
 
 // A pasted email would show the number to the clerk who has to hear it from the contact.
-fn check_keeps_number_hidden(arrival: Arrival, asked_for: BankDetails, contact: ContactDetails?) {
-  number = asked_for.account_number
-  check_leaves_out(number, asked_for.holder, "holder")
-  check_leaves_out(number, asked_for.bank, "bank")
+fn check_keeps_number_hidden(number: Str, arrival: Arrival, contact: ContactDetails?) {
   check_leaves_out(number, arrival.sender, "arrival.sender")
   check_leaves_out(number, arrival.note, "arrival.note")
   person = contact else return
   check_leaves_out(number, person.name, "contact.name")
   check_leaves_out(number, person.job_title, "contact.job_title")
   check_leaves_out(number, person.note, "contact.note")
-}
-
-fn check_leaves_out(account_number: Str, text: Str, field: Str) {
-  number = account_numbers.normalized(account_number)
-  unwrapped = account_numbers.normalized(text.lines().join(""))
-  if unwrapped.bytes.contains(number.bytes[number.size - 8..]) {
-    fail calls.invalid(
-      "Take the account number out of this, since the caller mustn't see it.",
-      field: field,
-    )
-  }
 }
 
 // The same email often reaches two clerks.
