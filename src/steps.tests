@@ -1,4 +1,5 @@
 import ./register { call_to, contact_from, request_by, stamp }
+import ./verdicts
 
 // Contact 0 is in the contract, and Ann has entered request 1.
 pub fn one_request() -> Register {
@@ -78,6 +79,35 @@ test "a number can't confirm the request that first gave it, even if a later one
   add_contact(edit register, contact_from(:request(2), line: 666))
   confirm_and_release(edit register, 2, 0)
   expect record_call(edit register, 1, call_to(2)) fails Refusal.own_contact
+}
+
+// Enters the next request, which gives this line, and returns the contact's id.
+pub fn enter_naming(edit register: Register, line: Int) -> Int {
+  number = register.requests.size + 1
+  enter(edit register, number, request_by("ann"))
+  add_contact(edit register, contact_from(:request(number), line: line))
+  register.contacts.size - 1
+}
+
+test "whoever that number introduces can't confirm the request either" {
+  var register = one_request()
+  add_contact(edit register, contact_from(:request(1), line: 666))
+  again = enter_naming(edit register, 666)
+  confirm_and_release(edit register, 2, 0)
+  friend = introduce(edit register, :contact(again))
+  expect record_call(edit register, 1, call_to(friend)) fails Refusal.untrusted_contact
+}
+
+test "nor can a request's number confirm it because it was closed and entered again" {
+  var register = one_request()
+  add_contact(edit register, contact_from(:request(1), line: 666))
+  verdicts.give(edit register, 1, :close)
+  corrected = enter_naming(edit register, 666)
+  again = enter_naming(edit register, 666)
+  confirm_and_release(edit register, 3, 0)
+  expect record_call(edit register, 2, call_to(again)) fails Refusal.untrusted_contact
+  confirm_and_release(edit register, 2, 0)
+  expect register.is_safe_to_phone(corrected) and register.is_safe_to_phone(again)
 }
 
 test "a request that quotes a trusted number doesn't spoil it" {

@@ -1,5 +1,7 @@
-import ./register { call_to, request_by, stamp }
-import ./steps { confirm_and_release, enter, introduce, one_request, record_call, release }
+import ./register { call_to, contact_from, request_by, stamp }
+import ./steps {
+  confirm_and_release, enter, enter_naming, introduce, one_request, record_call, release,
+}
 
 // Request 2 relies on 1 through two contacts, and 3 and 4 rely on 2. Request 5 stands by itself.
 // All are released except 4, which is only confirmed.
@@ -24,6 +26,19 @@ test "fraud puts back on hold just the changes that relied on it, however remote
     give(edit register, fraudulent, :fraud)
     expect reopened(family(), register) == expected
   }
+}
+
+test "fraud puts a change back on hold even if its contact had been listed a second time" {
+  var register = one_request()
+  steps.add_contact(edit register, contact_from(:request(1), line: 666))
+  confirm_and_release(edit register, 1, 0)
+  again = enter_naming(edit register, 666)
+  confirm_and_release(edit register, 2, 0)
+  enter(edit register, 3, request_by("ann"))
+  confirm_and_release(edit register, 3, again)
+  give(edit register, 1, :fraud)
+  expect register.is_released(2) and register.requests[3].status == :reopened(1)
+  expect not register.is_safe_to_phone(again)
 }
 
 test "sending a released change back also reopens what relied on it" {
