@@ -1,8 +1,8 @@
 // What must never happen to the company that pays. These follow from State.rules alone, so they
 // hold for any mutation, and they stop being proved if those rules are loosened too far.
 import ./changes { Actor }
-import ./contact_specs { is_trusted }
-import ./register { Register }
+import ./contact_specs { first_came_with, have_same_line, is_trusted }
+import ./register { Contact, Register }
 import ./roles { Role }
 import ./soundness { chain_start, is_sound, relies_on }
 import ./state { Supplier }
@@ -44,6 +44,33 @@ pub proof fn nothing_rests_on_a_fraud(register: Register, change: Int, source: I
   if depth > 0 and parent_of(register, change) is some(parent) {
     nothing_rests_on_a_fraud(register, parent, source, depth - 1)
   }
+}
+
+// However often it's listed, a number that came from a fraud or from an open request confirms
+// nothing, and nor does anyone whom it introduced, unless it has been found independently.
+pub proof fn nothing_rests_on_a_suspect_number(register: Register, listing: Int, source: Int) {
+  require is_sound(register)
+  require register.requests.get(source) is some(suspect)
+    and (suspect.status is :fraudulent or suspect.status.is_open())
+  require first_came_with(register.contacts, listing, source)
+  require every other in register.contacts {
+    if have_same_line(other, register.contacts[listing]) { other.source is not :independent(_) }
+  }
+
+  claim every _, change in register.requests {
+    if change.status.confirmation() is some(call) {
+      not leads_back_to(register.contacts, call.contact, listing)
+    }
+  }
+}
+
+spec fn leads_back_to(contacts: [Contact], id: Int, ancestor: Int) -> Bool {
+  decreases max(id, 0)
+
+  id == ancestor
+    or (contacts.get(id)?.source is some(:contact(introducer))
+      and 0 <= introducer < id
+      and leads_back_to(contacts, introducer, ancestor))
 }
 
 // Requests can't vouch for each other in a ring. A new register has none, and no save makes one.

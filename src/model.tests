@@ -36,16 +36,52 @@ data Model {
   events: List<EventKind> = [:supplier, :contact],
 }
 
-// Each request that a source's trust passes through, nearest first.
-fn Model.behind(self, source: Source) -> List<Int> {
+fn Model.on_line(self, line: Int) -> List<Int> {
+  var ids = List<Int>()
+  for id, listing in @listings {
+    if listing.line == line { ids.push(id) }
+  }
+
+  ids
+}
+
+// The request at which a source's introductions begin.
+fn Model.start(self, source: Source) -> Int? {
   match source {
-    :independent(_) => []
-    :contact(id) => @behind(@listings[id].source)
-    :request(number) => match @changes[number].confirmer {
-      some(id) => [number] + @behind(:contact(id))
-      none => [number]
+    :independent(_) => none
+    :contact(id) => @start(@listings[id].source)
+    :request(number) => number
+  }
+}
+
+// The listing that brought this one's line, unless that has been found independently.
+fn Model.original(self, id: Int) -> Int? {
+  so_far = @on_line(@listings[id].line).filter(it => it <= id)
+  if so_far.any(it => @listings[it].source is :independent(_)) { return none }
+  so_far.first_where(
+    it => @start(:contact(it)).map(number => @changes[number].stage) != Stage.closed
+  )
+}
+
+// Each request that a source's trust passes through.
+fn Model.behind(self, source: Source) -> List<Int> {
+  var seen = Set<Source>(), pending: List<Source> = [source], found = List<Int>()
+  while pending.pop() is some(next) {
+    if not seen.add(next) { continue }
+    match next {
+      :independent(_) => {}
+      :contact(id) => {
+        pending.push(@listings[id].source)
+        if @original(id) is some(original) { pending.push(:contact(original)) }
+      }
+      :request(number) => {
+        found.push(number)
+        if @changes[number].confirmer is some(id) { pending.push(:contact(id)) }
+      }
     }
   }
+
+  found
 }
 
 fn Model.trusts(self, source: Source) -> Bool {
@@ -56,8 +92,8 @@ fn Model.can_confirm(self, id: Int, number: Int) -> Bool {
   listing = @listings[id]
   first = @listings.first_where(it => it.line == listing.line) else panic("it's listed")
   not listing.is_retired
-    and @trusts(listing.source)
-    and (listing.source is :independent(_) or @behind(first.source).first() != number)
+    and @trusts(:contact(id))
+    and (listing.source is :independent(_) or @start(first.source) != number)
 }
 
 fn Model.open(self) -> List<Int> {
@@ -96,9 +132,9 @@ fn Model.apply(edit self, step: Step) -> Bool {
 
 fn Model.list(edit self, new: Listing) -> Bool {
   if new.source is :contact(id) and @listings[id].is_retired { return false }
-  same = @listings.filter(it => it.line == new.line)
-  is_doubtful = not same.is_empty() and not same.any(it => @trusts(it.source))
-  is_vouched_for = new.source is :independent(_) and same.all(it => it.by != new.by)
+  same = @on_line(new.line)
+  is_doubtful = not same.is_empty() and not same.any(id => @trusts(:contact(id)))
+  is_vouched_for = new.source is :independent(_) and same.all(id => @listings[id].by != new.by)
   if @trusts(new.source) and is_doubtful and not is_vouched_for { return false }
   @listings.push(new)
   @events.push(:contact)
@@ -127,8 +163,8 @@ fn Model.rule(edit self, number: Int, verdict: Verdict) -> Bool {
   }
 
   if not is_allowed { return false }
-  reliers = @changes.keys().filter(it => it != number and @behind(:request(it)).has(number))
   @move(number, stage)
+  reliers = @changes.keys().filter(it => it != number and @behind(:request(it)).has(number))
   @events.push(kind)
   for relier in reliers {
     @move(relier, :back_on_hold)
@@ -170,6 +206,24 @@ fn chain_of(length: Int) -> List<Step> {
     steps.push(:release(number))
   }
 
+  steps
+}
+
+// Requests that all give the same line. Each is left open, closed or released.
+fn repeats(edit rng: random.Rng) -> List<Step> {
+  var steps = List<Step>()
+  for number in 1..=4 {
+    steps.push(:enter(:ann))
+    steps.push(:list(:ann, :request(number), 2))
+    steps.push(:call(:bo, number, if number <= 2 { 0 } else { number - 1 }, :confirmed))
+    match rng.below(5) {
+      0 => {}
+      1 => steps.push(:rule(number, :close))
+      else => steps.push(:release(number))
+    }
+  }
+
+  steps.push(:rule(1 + rng.below(2), Verdict.all[rng.below(3)]))
   steps
 }
 
@@ -234,10 +288,11 @@ fn compare(team: Team, model: Model) {
 
 test "the server agrees with a plain model of the rules" (seed: u32) with scenarios {
   set_time_limit(5m)
+  starts_with_repeats = each(false, true)
   play(() => {
     team = Team()
     var model = Model {}, rng = random.new(seed)
-    opening = chain_of(rng.below(4))
+    opening = if starts_with_repeats { repeats(edit rng) } else { chain_of(rng.below(4)) }
     for at in 0..80 {
       step = opening.get(at) else model.random_step(edit rng)
       was_accepted = is_accepted(team, step, model.changes.size + 1)
