@@ -15,7 +15,9 @@
 ## Rules that must always hold
 1. A contact that a request introduced can never confirm it, even through a chain of other contacts.
 2. A confirmation only counts while its contact is trusted. A contact is trusted if their chain of
-   introductions begins at an independent source, or at a request that is released.
+   introductions begins at an independent source, or at a request that is released. Listing a
+   number again doesn't change where it came from: unless it has been found in an independent
+   source, its later entries, and whoever they introduce, are only trusted while its first is.
 3. Entering, confirming and releasing a change take three different people, even if roles change.
 4. Marking a request fraudulent puts every change that relied on its contacts back on hold, and then
    every change that relied on theirs. It touches no other change, and it can't be undone.
@@ -49,6 +51,7 @@
   account, including a supplier's first, whose holder or bank has them.
 - A mistaken request is closed by a controller and entered again. A released one has to be sent back
   before it can be closed. A closed one can't be reopened, but can still be marked fraudulent.
+  Until then its contacts don't count as first entries, so the corrected request can give them again.
 - Calls that get another number, a denial or no answer are recorded too, while the request is open.
 - A denial cancels any confirmation, and no call can confirm the request until a controller sends it
   back.

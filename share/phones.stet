@@ -11,11 +11,15 @@ pub fn is_valid(typed: Str) -> Bool {
 
 // One line can be written with its country's code or without it, so only the ends are compared.
 pub fn line_key(typed: Str) -> Text {
-  spec dialed = typed.bytes.filter(byte => '0' <= byte <= '9')
-  claim result.bytes == dialed[max(0, dialed.size - 7)..]
+  claim result.bytes == last_seven_digits(typed)
 
   all = digits(typed)
   all[max(0, all.size - 7)..].utf8_lossy()
+}
+
+pub spec fn last_seven_digits(typed: Str) -> [u8] {
+  dialed = typed.bytes.filter(byte => '0' <= byte <= '9')
+  dialed[max(0, dialed.size - 7)..]
 }
 
 fn digits(typed: Str) -> List<u8> { typed.bytes.filter(byte => byte.is_digit()) }

@@ -104,7 +104,13 @@ pub fn introductions_are_in_order(before: Register, after: Register) -> Bool {
     }
 
     if not has_introducer { return false }
-    if after.trusts(id) and steps.is_doubtful(before, contact) { return false }
+    has_trusted_source = match contact.source {
+      :independent(_) => true
+      :request(number) => after.is_released(number)
+      :contact(introducer) => before.trusts(introducer)
+    }
+
+    if has_trusted_source and steps.is_doubtful(before, contact) { return false }
   }
 
   true

@@ -8,16 +8,46 @@ pub spec fn is_active(register: Register, id: Int) -> Bool {
   register.contacts.get(id) is some(contact) and not contact.is_retired
 }
 
+// A contact needs a trusted source. If that isn't independent and their number was already listed,
+// one of its earlier entries has to be trusted too.
 pub spec fn is_trusted(register: Register, id: Int) -> Bool {
-  match chain_start(register.contacts, id) {
-    :independent => true
-    :request(start) => register.requests.get(start) is some(it) and it.status is :released(_, _)
-    :unknown => false
+  claim if result {
+    match chain_start(register.contacts, id) {
+      :independent => true
+      :request(start) => register.requests.get(start) is some(it) and it.status is :released(_, _)
+      :unknown => false
+    }
   }
+
+  decreases max(id, 0)
+
+  if id < 0 or id >= register.contacts.size { return false }
+  contact = register.contacts[id]
+  has_trusted_source = match contact.source {
+    :independent(_) => return true
+    :request(number) => register.requests.get(number) is some(it) and it.status is :released(_, _)
+    :contact(introducer) => 0 <= introducer < id and is_trusted(register, introducer)
+  }
+
+  is_new = every earlier in 0..id {
+    if have_same_line(register.contacts[earlier], contact) { is_withdrawn(register, earlier) }
+  }
+
+  has_trusted_source
+    and (is_new or any earlier in 0..id {
+      have_same_line(register.contacts[earlier], contact) and is_trusted(register, earlier)
+    })
+}
+
+// A mistaken request is closed and entered again, with the same contacts.
+pub spec fn is_withdrawn(register: Register, id: Int) -> Bool {
+  chain_start(register.contacts, id) is :request(start)
+    and register.requests.get(start) is some(it)
+    and it.status is :closed
 }
 
 pub spec fn have_same_line(one: Contact, other: Contact) -> Bool {
-  phones.line_key(one.details.phone) == phones.line_key(other.details.phone)
+  phones.last_seven_digits(one.details.phone) == phones.last_seven_digits(other.details.phone)
 }
 
 // Whether the earliest entry with this contact's number traces back to the request.

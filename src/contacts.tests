@@ -1,7 +1,8 @@
 import test_tabs { BrowserTab, css }
 import server/scenarios
-import ./fixtures { Team }
+import ./fixtures { Team, person }
 import ./main { play }
+import ./suppliers
 
 with scenarios
 
@@ -61,6 +62,27 @@ test "a chain runs through released requests, until a fraud breaks it" with test
       "Traces back to CR-2, which isn't released.",
       "Traces back to CR-1, which was fraudulent.",
     ]
+  })
+}
+
+test "a fraud's number isn't safe under a later entry, until it's found independently"
+    with test_tabs {
+  play(() => {
+    team = Team()
+    team.complete("11111111", 0, person("Mal", "07700 900666"))
+    team.complete("22222222", 0, person("Mel", "+44 7700 900666"))
+    team.add_contact(:contact(2), "Mo", "07700 900667")
+    team.rule(1, :fraud)
+    team.bo.send(
+      Server.contacts.add(team.acme, :independent(:contract), person("Reception", "07700 900666"))
+    )
+    tab = team.bo.open_tab("/suppliers/{team.acme}")
+    expect tab.texts(css(".contact strong")) == ["Dana", "Reception", "Mal", "Mel", "Mo"]
+    expect tab.texts(css(".contact .badge"))
+      == ["Safe to phone", "Safe to phone", "From a fraud", "From a fraud", "From a fraud"]
+    expect tab.texts(css(".explanation"))[4]
+      == "Relies on a number that first came with CR-1, which was fraudulent."
+    expect team.bo.send(Server.suppliers.list())[0].safe_contacts == 2
   })
 }
 

@@ -50,18 +50,35 @@ pub proof fn nothing_rests_on_a_fraud(register: Register, change: Int, source: I
 // nothing, and nor does anyone whom it introduced, unless it has been found independently.
 pub proof fn nothing_rests_on_a_suspect_number(register: Register, listing: Int, source: Int) {
   require is_sound(register)
-  require register.requests.get(source) is some(suspect)
-    and (suspect.status is :fraudulent or suspect.status.is_open())
-  require first_came_with(register.contacts, listing, source)
-  require every other in register.contacts {
-    if have_same_line(other, register.contacts[listing]) { other.source is not :independent(_) }
-  }
-
+  require has_suspect_number(register, listing, source)
   claim every _, change in register.requests {
     if change.status.confirmation() is some(call) {
       not leads_back_to(register.contacts, call.contact, listing)
     }
   }
+
+  suspicion_spreads(register, listing, source, register.contacts.size)
+}
+
+proof fn suspicion_spreads(register: Register, listing: Int, source: Int, count: Int) {
+  require has_suspect_number(register, listing, source) and count <= register.contacts.size
+  claim every id in 0..count {
+    if have_same_line(register.contacts[id], register.contacts[listing])
+        or leads_back_to(register.contacts, id, listing) {
+      not is_trusted(register, id)
+    }
+  }
+
+  if count > 0 { suspicion_spreads(register, listing, source, count - 1) }
+}
+
+spec fn has_suspect_number(register: Register, listing: Int, source: Int) -> Bool {
+  register.requests.get(source) is some(suspect)
+    and (suspect.status is :fraudulent or suspect.status.is_open())
+    and first_came_with(register.contacts, listing, source)
+    and every other in register.contacts {
+      if have_same_line(other, register.contacts[listing]) { other.source is not :independent(_) }
+    }
 }
 
 spec fn leads_back_to(contacts: [Contact], id: Int, ancestor: Int) -> Bool {

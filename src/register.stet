@@ -1,5 +1,5 @@
 // One supplier's contacts and requests, and how trust is traced through them.
-import ./contact_specs { can_confirm, first_came_with, is_trusted }
+import ./contact_specs { can_confirm, first_came_with, is_trusted, is_withdrawn }
 import ./details { Arrival, ContactDetails, Name }
 import ./soundness { chain_start }
 import ../share/phones
@@ -90,14 +90,70 @@ pub fn Register.is_released(self, number: Int) -> Bool {
 }
 
 // A request that's waiting for its call isn't released, so none of its own contacts is trusted.
-pub fn Register.trusts(self, contact: Int) -> Bool {
-  claim result == is_trusted(self, contact)
-
-  match origin(@contacts, contact) {
+pub fn Register.stands(self, basis: Origin) -> Bool {
+  match basis {
     :independent => true
     :request(number) => @is_released(number)
     :unknown => false
   }
+}
+
+// What each contact's trust hangs on. That's their origin, unless they or one of their introducers
+// only repeats a number that isn't trusted. Then it's the request behind that number.
+pub fn Register.bases(self) -> List<Origin> {
+  claim result.size == @contacts.size
+  claim every id, basis in result { @stands(basis) == is_trusted(self, id) }
+
+  var bases = List<Origin>(), by_line = Map<Text, Origin>()
+  for id, contact in @contacts {
+    invariant bases.size == id
+    invariant every done in 0..id { @stands(bases[done]) == is_trusted(self, done) }
+    invariant every done in 0..id { @was_closed(bases[done]) == is_withdrawn(self, done) }
+    invariant every done in 0..id {
+      @was_closed(bases[done]) or any key, best in by_line {
+        key.bytes == phones.last_seven_digits(@contacts[done].details.phone)
+          and if @stands(bases[done]) { @stands(best) }
+      }
+    }
+
+    invariant every key, best in by_line {
+      not @was_closed(best) and any done in 0..id {
+        key.bytes == phones.last_seven_digits(@contacts[done].details.phone) and bases[done] == best
+      }
+    }
+
+    line = phones.line_key(contact.details.phone)
+    var basis: Origin = match contact.source {
+      :independent(_) => :independent
+      :request(number) => :request(number)
+      :contact(introducer) => bases.get(introducer) else :unknown
+    }
+
+    if contact.source is not :independent(_)
+        and @stands(basis)
+        and by_line.get(line) is some(earlier)
+        and not @stands(earlier) {
+      basis = earlier
+    }
+
+    // A mistaken request is closed and entered again, so its numbers aren't held against anyone.
+    if @stands(basis) or not (by_line.has(line) or @was_closed(basis)) { by_line[line] = basis }
+    bases.push(basis)
+  }
+
+  bases
+}
+
+fn Register.was_closed(self, basis: Origin) -> Bool {
+  basis is :request(number) and @requests.get(number) is some(request) and request.status is :closed
+}
+
+pub fn Register.basis(self, contact: Int) -> Origin { @bases().get(contact) else :unknown }
+
+pub fn Register.trusts(self, contact: Int) -> Bool {
+  claim result == is_trusted(self, contact)
+
+  @stands(@basis(contact))
 }
 
 pub fn Register.is_safe_to_phone(self, id: Int) -> Bool {
@@ -113,6 +169,10 @@ pub fn Register.phone_came_with(self, contact: Int, request: Int) -> Bool {
   line = phones.line_key(listed.details.phone)
   first = @contacts.find_where(it => phones.line_key(it.details.phone) == line) else return false
   origin(@contacts, first) == :request(request)
+}
+
+pub fn Register.came_with(self, contact: Int, request: Int) -> Bool {
+  origin(@contacts, contact) == :request(request) or @phone_came_with(contact, request)
 }
 
 pub fn Register.may_confirm(self, contact: Int, request: Int) -> Bool {
@@ -142,8 +202,8 @@ pub fn Register.has_someone_to_confirm(self, request: Int) -> Bool {
 
 pub fn Register.safe_contact_count(self) -> Int {
   var count = 0
-  for id in 0..@contacts.size {
-    if @is_safe_to_phone(id) { count += 1 }
+  for id, basis in @bases() {
+    if @stands(basis) and not @contacts[id].is_retired { count += 1 }
   }
 
   count

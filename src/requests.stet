@@ -11,6 +11,7 @@ import ./contacts
 import ./details { Arrival, BankDetails, ContactDetails }
 import ./history
 import ./register { Account, Request }
+import ./soundness
 import ./stages { Stage, stage_of }
 import ./state { Event, State, Supplier }
 import ./steps
@@ -75,6 +76,7 @@ export mutation enter(
 
   access.permit(tx, :enter)
   var supplier = access.supplier(db, user, supplier_id)
+  spec before = supplier.register
   check_has_arrived(arrival, tx.now)
   check_keeps_number_hidden(new_account.account_number, arrival, contact)
   asked_for = bank_accounts.save(edit db, edit tx, new_account)
@@ -93,6 +95,9 @@ export mutation enter(
   if contact is some(person) {
     contacts.introduce(edit db, edit tx, edit supplier, :request(number), person)
   }
+
+  // This step shows State.rules that the register is still sound.
+  proof soundness.trust_lasts(before, supplier.register, before.contacts.size)
 
   db.suppliers.put(supplier.id, supplier)
   number

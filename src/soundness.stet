@@ -1,5 +1,6 @@
 // What has to be true of every register. Each step is proved to keep it true, and State.invariants
 // tests it of whatever is saved.
+import ./contact_specs { is_trusted }
 import ./register { Origin, Contact, Register, Request, origin }
 
 pub fn is_sound(register: Register) -> Bool {
@@ -84,6 +85,29 @@ pub proof fn adding_keeps_chains(before: [Contact], after: [Contact], id: Int) {
   }
 }
 
+// Nobody loses their trust unless a request stops being released or closed.
+pub proof fn trust_lasts(before: Register, after: Register, count: Int) {
+  require count <= before.contacts.size <= after.contacts.size
+  require every id, was in before.contacts {
+    after.contacts[id].source == was.source and after.contacts[id].details == was.details
+  }
+
+  require every number, was in before.requests {
+    (if was.status is :released(_, _) { after.is_released(number) })
+      and if was.status is :closed { after.requests.get(number)?.status is some(:closed) }
+  }
+
+  claim every id in 0..count {
+    chain_start(after.contacts, id) == chain_start(before.contacts, id)
+      and if is_trusted(before, id) { is_trusted(after, id) }
+  }
+
+  if count > 0 {
+    trust_lasts(before, after, count - 1)
+    adding_keeps_chains(before.contacts, after.contacts, count - 1)
+  }
+}
+
 // If no untrusted confirmation is left, then nothing that relied on `source` has been missed.
 pub proof fn none_is_missed(
   before: Register,
@@ -93,7 +117,11 @@ pub proof fn none_is_missed(
   depth: Int,
 ) {
   require identical(after.contacts, before.contacts)
-  require confirmers_are_trusted(after) and not after.is_released(source)
+  require every _, request in after.requests {
+    if request.status.confirmation() is some(call) { is_trusted(after, call.contact) }
+  }
+
+  require not after.is_released(source)
   require only_reopens(before, after, source)
   claim if change != source and relies_on(before, change, source, depth) {
     after.requests.get(change) is some(request) and request.status == :reopened(source)
@@ -115,18 +143,5 @@ pub spec fn only_reopens(before: Register, after: Register, source: Int) -> Bool
       and (number == source
         or identical(now.status, request.status)
         or (request.status.confirmation() is not none and now.status == :reopened(source)))
-  }
-}
-
-pub proof fn relies_deeper(register: Register, change: Int, source: Int, depth: Int) {
-  claim if relies_on(register, change, source, depth) {
-    relies_on(register, change, source, depth + 1)
-  }
-
-  if depth > 0
-      and register.requests.get(change) is some(request)
-      and request.status.confirmation() is some(call)
-      and chain_start(register.contacts, call.contact) is :request(parent) {
-    relies_deeper(register, parent, source, depth - 1)
   }
 }

@@ -4,7 +4,7 @@ import ./contact_specs {
   can_confirm, can_introduce, gives_trust, has_unproven_line, have_same_line, is_active, is_trusted,
   is_vouched_for,
 }
-import ./register { Call, Contact, Register, Request, Source, Stamp, Status, origin }
+import ./register { Call, Contact, Register, Request, Source, Stamp, Status }
 import ./soundness { chain_start, is_sound }
 
 pub table Refusal    | message: Str {
@@ -55,11 +55,7 @@ pub fn add_contact(edit register: Register, contact: Contact) {
   would_be_trusted = passes_on_trust(register, contact.source)
   if would_be_trusted and is_doubtful(register, contact) { fail Refusal.doubtful_number }
   register.contacts.push(contact)
-  prove every id in 0..old register.contacts.size {
-    chain_start(register.contacts, id) == chain_start(old register.contacts, id)
-  } by {
-    soundness.adding_keeps_chains(old register.contacts, register.contacts, id)
-  }
+  proof soundness.trust_lasts(old register, register, old register.contacts.size)
 }
 
 fn passes_on_trust(register: Register, source: Source) -> Bool {
@@ -117,11 +113,7 @@ pub fn retire(edit register: Register, id: Int) {
 
   check_is_active(register, id)
   register.contacts[id].is_retired = true
-  prove every other in 0..register.contacts.size {
-    chain_start(register.contacts, other) == chain_start(old register.contacts, other)
-  } by {
-    soundness.adding_keeps_chains(old register.contacts, register.contacts, other)
-  }
+  proof soundness.trust_lasts(old register, register, old register.contacts.size)
 }
 
 fn check_is_active(register: Register, id: Int) {
@@ -137,6 +129,7 @@ pub fn enter(edit register: Register, number: Int, request: Request) {
   claim register.requests.get(number) == request and only_touches(old register, register, number)
 
   register.requests[number] = request
+  proof soundness.trust_lasts(old register, register, old register.contacts.size)
 }
 
 pub fn call_refusal(request: Request, clerk: Str) -> Refusal? {
@@ -176,9 +169,10 @@ pub fn record_call(edit register: Register, number: Int, call: Call) {
   var request = copy (register.requests.get(number) else fail Refusal.no_request)
   if call_refusal(request, call.made.by) is some(refusal) { fail refusal }
   check_is_active(register, call.contact)
-  if origin(register.contacts, call.contact) == :request(number) { fail Refusal.own_contact }
-  if not register.trusts(call.contact) { fail Refusal.untrusted_contact }
-  if not register.may_confirm(call.contact, number) { fail Refusal.own_contact }
+  if not register.may_confirm(call.contact, number) {
+    if register.came_with(call.contact, number) { fail Refusal.own_contact }
+    fail Refusal.untrusted_contact
+  }
 
   request.status = match (call.outcome, request.status) {
     (:confirmed, :confirmed(_)) => fail Refusal.already_confirmed
@@ -190,6 +184,7 @@ pub fn record_call(edit register: Register, number: Int, call: Call) {
 
   request.calls.push(call)
   register.requests[number] = request
+  proof soundness.trust_lasts(old register, register, old register.contacts.size)
 }
 
 pub fn release_refusal(request: Request, controller: Str) -> Refusal? {
@@ -218,6 +213,7 @@ pub fn release(edit register: Register, number: Int, stamp: Stamp) {
   if release_refusal(request, stamp.by) is some(refusal) { fail refusal }
   call = request.status.confirmation() else panic("release_refusal has found its call")
   register.requests[number].status = :released(call, stamp)
+  proof soundness.trust_lasts(old register, register, old register.contacts.size)
 }
 
 // The contacts are as they were, and so is every request but this one.

@@ -80,7 +80,11 @@ pub fn standing(register: Register, contact: Int, about: Int?) -> Standing {
   }
 
   if is_safe { return :safe }
-  if register.fraud_behind(contact) is not none { return :tainted }
+  if register.basis(contact) is :request(number)
+      and register.requests[number].status is :fraudulent {
+    return :tainted
+  }
+
   if register.contacts[contact].is_retired { :retired } else { :unproven }
 }
 
@@ -92,13 +96,12 @@ pub fn explain(register: Register, contact: Int, about: Int?) -> Text {
 
   if about is some(request)
       and not register.may_confirm(contact, request)
-      and (origin(register.contacts, contact) == :request(request)
-        or register.phone_came_with(contact, request)) {
+      and register.came_with(contact, request) {
     return "Traces back to this very request, so can never confirm it."
   }
 
-  :request(number) =
-    origin(register.contacts, contact) else return "Traces back to an independent source."
+  basis = register.basis(contact)
+  :request(number) = basis else return "Traces back to an independent source."
   outcome: Str = match register.requests[number].status {
     :released(_, _) => "was confirmed by a trusted contact and released"
     :fraudulent => "was fraudulent"
@@ -106,5 +109,9 @@ pub fn explain(register: Register, contact: Int, about: Int?) -> Text {
     else => "isn't released"
   }
 
-  "Traces back to {reference(number)}, which {outcome}."
+  if basis == origin(register.contacts, contact) {
+    "Traces back to {reference(number)}, which {outcome}."
+  } else {
+    "Relies on a number that first came with {reference(number)}, which {outcome}."
+  }
 }

@@ -1,5 +1,6 @@
 // A controller's verdicts against a request, and what they do to the changes that relied on it.
 import ./changes
+import ./contact_specs { is_trusted }
 import ./register { Register, Status }
 import ./steps { Refusal }
 import ./soundness { is_sound, only_reopens, relies_on }
@@ -60,37 +61,46 @@ pub fn give(edit register: Register, number: Int, verdict: Verdict) {
   claim changes.calls_are_in_order(old register, register)
   claim changes.moves_are_in_order(old register, register)
 
-  // No other change is touched.
-  claim if is_sound(old register) {
-    any chain: Chain {
-      only_touches_reliers(old register, register, number, chain.depth)
+  // No other change is touched: one that stands in any sound outcome of this verdict stands here.
+  claim every other: Register {
+    if succeeds and is_sound_outcome(old register, other, number, verdict) {
+      spares_as_much(register, other)
     }
   }
 
   request = register.requests.get(number) else fail Refusal.no_request
   if refusal(verdict, request.status) is some(reason) { fail reason }
   register.requests[number].status = verdict.status
-  spec var rounds = 0
   while first_unsupported(register) is some(next) {
     invariant identical(register.contacts, old register.contacts)
     invariant every other, _ in register.requests { (old register).requests.has(other) }
     invariant register.requests.get(number) is some(it) and it.status == verdict.status
     invariant only_reopens(old register, register, number)
-    invariant rounds >= 0
-    invariant if is_sound(old register) {
-      only_touches_reliers(old register, register, number, rounds)
+    invariant every other: Register {
+      if is_sound_outcome(old register, other, number, verdict) { spares_as_much(register, other) }
     }
 
-    prove every change: Int {
-      if relies_on(old register, change, number, rounds) {
-        relies_on(old register, change, number, rounds + 1)
+    invariant every change, was in old register.requests {
+      if change != number
+          and was.status.confirmation() is some(call)
+          and is_trusted(register, call.contact) {
+        register.requests.get(change)?.status == was.status
+      }
+    }
+
+    prove every other: Register {
+      if is_sound_outcome(old register, other, number, verdict) {
+        other.requests.get(next) is some(it) and it.status.confirmation() is none
       }
     } by {
-      soundness.relies_deeper(old register, change, number, rounds)
+      if is_sound_outcome(old register, other, number, verdict) {
+        soundness.trust_lasts(other, register, other.contacts.size)
+      }
     }
 
+    spec earlier = register
     register.requests[next].status = :reopened(number)
-    spec rounds += 1
+    proof soundness.trust_lasts(register, earlier, earlier.contacts.size)
   }
 
   prove every change: Int, depth: Int {
@@ -100,29 +110,29 @@ pub fn give(edit register: Register, number: Int, verdict: Verdict) {
   } by {
     soundness.none_is_missed(old register, register, change, number, depth)
   }
-
-  spec longest = Chain { depth: rounds }
-  prove if is_sound(old register) {
-    only_touches_reliers(old register, register, number, longest.depth)
-  }
 }
 
-// An `any` over this covers chains of every length, where one over Int would stop at 64 bits.
-spec data Chain { depth: Int }
+spec fn is_sound_outcome(before: Register, after: Register, number: Int, verdict: Verdict) -> Bool {
+  is_sound(after)
+    and identical(after.contacts, before.contacts)
+    and only_reopens(before, after, number)
+    and after.requests.get(number)?.status == verdict.status
+    and every change, _ in after.requests { before.requests.has(change) }
+}
 
-spec fn only_touches_reliers(before: Register, after: Register, source: Int, depth: Int) -> Bool {
-  every change, request in before.requests {
-    change == source
-      or identical(after.requests.get(change), some(request))
-      or relies_on(before, change, source, depth)
+spec fn spares_as_much(register: Register, other: Register) -> Bool {
+  every change, spared in other.requests {
+    if spared.status.confirmation() is not none {
+      register.requests.get(change)?.status == spared.status
+    }
   }
 }
 
 fn first_unsupported(register: Register) -> Int? {
+  bases = register.bases()
   for number, request in register.requests {
-    if request.status.confirmation() is some(call) and not register.trusts(call.contact) {
-      return number
-    }
+    call = request.status.confirmation() else continue
+    if not register.stands(bases.get(call.contact) else :unknown) { return number }
   }
 
   none
