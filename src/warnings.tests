@@ -103,6 +103,26 @@ test "a request's number can be used once a second clerk finds it in the contrac
   })
 }
 
+test "that still takes a reason if the request was entered again, or the number passes the call on" {
+  play(() => {
+    (team, switchboard) = (Team(), person("Reception", "020 7946 0500"))
+    var request = team.enter("11111111", switchboard)
+    is_entered_again = each(true, false)
+    if is_entered_again {
+      team.rule(request, :close)
+      request = team.enter("11111111", switchboard)
+    }
+
+    team.bo.send(Server.contacts.add(team.acme, :independent(:contract), switchboard))
+    if not is_entered_again {
+      team.bo.send(Server.contacts.add(team.acme, :contact(2), person("Pat", "020 7946 0501")))
+    }
+
+    expect team.phone(request, 3, "11111111") is :confirmed
+    expect team.release(request) fails e and e.message.contains("serious warning")
+  })
+}
+
 test "a contact counts as new for 30 days" {
   days = each(29, 30)
   var register = one_request()
