@@ -5,7 +5,9 @@ import ./directory
 import ./fixtures { Team, add_supplier, arrival, person }
 import ./main { play }
 import ./requests
-import ./steps { one_request }
+import ./register { Contact, Register, contact_from, stamp }
+import ./steps { add_contact, confirm_and_release, enter_naming, introduce, one_request }
+import ./verdicts
 
 with scenarios
 
@@ -123,11 +125,62 @@ test "that still takes a reason if the request was entered again, or the number 
   })
 }
 
+fn supplier_with(register: Register) -> Supplier {
+  profile = Profile { name: "Acme", vendor_number: "V-1" }
+  Supplier { id: "acme", profile, first_account: register.requests[1].account, register }
+}
+
+// What became of an earlier request that gave the same number.
+type Fate = open | closed | fraud
+
+// How trust is passed on, by an introduction or by confirming a request that names someone.
+type Hop = introduction | confirmation
+
+test "any trust that comes through a request's own number is a serious warning, unless it was on file" (
+  fates: List<Fate>,
+  hops: List<Hop>,
+  was_on_file: Bool,
+) {
+  var register = one_request()
+  if was_on_file {
+    add_contact(edit register, contact_from(:contact(0), line: 9999))
+  }
+
+  for fate in fates {
+    _ = enter_naming(edit register, 9999)
+    if fate is :open { continue }
+    verdicts.give(
+      edit register,
+      register.requests.size,
+      if fate is :closed { :close } else { :fraud },
+    )
+  }
+
+  _ = enter_naming(edit register, 9999)
+  number = register.requests.size
+  add_contact(edit register, Contact {
+    ..contact_from(:independent(:contract), line: 9999),
+    added: stamp("bo"),
+  })
+
+  var phoned = register.contacts.size - 1
+  for hop in hops {
+    if hop is :introduction {
+      phoned = introduce(edit register, :contact(phoned))
+    } else {
+      named = enter_naming(edit register, register.contacts.size)
+      confirm_and_release(edit register, register.requests.size, phoned)
+      phoned = named
+    }
+  }
+
+  expect about_timing(supplier_with(register), phoned, number).any(it => it.is_serious)
+    != was_on_file
+}
+
 test "a contact counts as new for 30 days" {
   days = each(29, 30)
   var register = one_request()
   register.requests[1].entered.at = Moment.epoch() + 24h * days
-  profile = Profile { name: "Acme", vendor_number: "V-1" }
-  supplier = Supplier { id: "acme", profile, first_account: register.requests[1].account, register }
-  expect about_timing(supplier, 0, 1).is_empty() == (days == 30)
+  expect about_timing(supplier_with(register), 0, 1).is_empty() == (days == 30)
 }
