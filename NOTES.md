@@ -63,4 +63,5 @@
 - Two phone numbers count as the same if their last seven digits are.
 - A number that's known only from a request that isn't released can be entered as trusted only by
   another clerk, from an independent source. No other second entry can confirm the request that
-  first gave the number, and that one carries a serious warning.
+  first gave the number, and that one carries a serious warning, as does anyone whose trust comes
+  through it.

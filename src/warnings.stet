@@ -4,6 +4,8 @@ import server/backend { User }
 import ../share/phones
 import ../share/references { reference }
 import ./access
+import ./register { Register }
+import ./tracing
 import ./state { State, Supplier }
 import ./details { ContactDetails }
 
@@ -131,13 +133,7 @@ pub fn of_contact(
 fn about_timing(supplier: Supplier, id: Int, number: Int) -> List<Warning> {
   contact = supplier.register.contacts[id]
   name = contact.details.name
-  var found = List<Warning>()
-  if supplier.register.phone_came_with(id, number) {
-    found.push(
-      serious("This request gave {name}'s number before it was on file. Check the source yourself.")
-    )
-  }
-
+  var found = about_given_numbers(supplier.register, id, number)
   entered = supplier.register.requests[number].entered
   whose: Str = if contact.added.by == entered.by { ", by the clerk who entered it" } else { "" }
   if contact.added.at > entered.at {
@@ -150,6 +146,33 @@ fn about_timing(supplier: Supplier, id: Int, number: Int) -> List<Warning> {
   }
 
   found
+}
+
+// A second clerk may have vouched for a number that the request gave, anywhere in a contact's
+// chain.
+fn about_given_numbers(register: Register, id: Int, number: Int) -> List<Warning> {
+  listings = listings_of_new_numbers(register, number)
+  if listings.is_empty() { return [] }
+  tracing.chain(register, id)
+    .filter(link => link.source is :contact(listing) and listings.has(listing))
+    .map(
+      link => serious(
+        "This request gave {link.label}'s number before it was on file. Check the source yourself."
+      )
+    )
+}
+
+// The entries of each number that this request gave before any trusted contact had it.
+fn listings_of_new_numbers(register: Register, number: Int) -> Set<Int> {
+  var on_file = Set<Text>(), given = Set<Text>(), listings = Set<Int>()
+  for id, basis in register.bases() {
+    line = phones.line_key(register.contacts[id].details.phone)
+    if basis == :request(number) and not on_file.has(line) { given.add(line) }
+    if register.stands(basis) { on_file.add(line) }
+    if given.has(line) { listings.add(id) }
+  }
+
+  listings
 }
 
 fn about_phone(db: State, user: User, person: ContactDetails) -> List<Warning> {
