@@ -83,11 +83,10 @@ pub fn history_page(db: State, _user: User, cursor: Str, size: Int) -> store.Pag
 }
 
 pub fn whole_number(db: State, user: User, account: Account) -> Text? {
-  claim if result is not none {
-    user.role == Role.controller.rank or user.role == Role.auditor.rank
-  }
+  claim (result is not none)
+    == (user.role == Role.controller.rank or user.role == Role.auditor.rank)
 
   if roles.with_rank(user.role) is not (:controller | :auditor) { return none }
-  stored = try db.numbers.get(account.number_id)
-  copy (try stored.read(private_rows.read_as(stored.owner)))
+  stored = db.numbers.get(account.number_id) else panic("an account's number is never removed")
+  copy (stored.read(private_rows.read_as(stored.owner)) else panic("an owner can read their row"))
 }
