@@ -11,6 +11,7 @@ import ./contacts
 import ./decisions
 import ./details { Profile }
 import ./fixtures { Team, arrival, bank_details, person }
+import ./register { Evidence }
 import ./requests
 import ./suppliers
 
@@ -133,12 +134,27 @@ fn set_up_users(name: Str) -> Customer {
   (user, signed_out, admin) = (joined(name), joined("old-{name}"), signed_in("admin"))
   expect signed_out.post("/_calls/sign_out", "").status() == 204
   (leaver, leaver_id) = invited("left-{name}")
-  _ = fixtures.add_supplier(leaver, "Supplier of {name}", name)
+  controller = invited("controller-{name}", :controller).0
+  acme = fixtures.add_supplier(leaver, "Supplier of {name}", name)
+  team = Team { ann: leaver, bo: user, cleo: controller, acme }
+  for evidence in Evidence.all {
+    team.add_contact(:independent(evidence), "Dana", "020 7946 0001")
+  }
+
+  own_number = Int(name[0]).zero_pad(8)  // A shared one would give the second team a warning.
+  request = team.enter(own_number)
+  _ = team.phone(request, 0, own_number)
+  team.release(request, note: "I checked.")
+  team.rule(request, :send_back)
+
+  admin.send(Server.people.set_disabled(leaver_id, true))
+  members_only: Text = "/hold-list.csv /_calls/* "
+    + "except /_calls/reset/* /_calls/account/sign_in /_calls/sign_out /_calls/live"
   Customer {
-    people: [user],
+    people: [user, controller],
     staff: [copy admin],
     staff_only: ["/_calls/people/*"],
-    refused: [(signed_out, "/_calls/account/me")],
-    leavers: [(leaver, admin.new_call(Server.people.set_disabled(leaver_id, true)))],
+    // Anyone in `leavers` would still be allowed the shared routes.
+    refused: [(signed_out, members_only), (leaver, members_only)],
   }
 }
