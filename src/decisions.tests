@@ -110,6 +110,21 @@ test "a release that races with the fraud that it relies on ends on hold" {
   })
 }
 
+// Saves take effect one at a time, so these are the only two orders that the race can have.
+test "it ends on hold whichever of the two is saved first" {
+  play(() => {
+    team = Team()
+    team.complete("11111111", 0, person("Mal", "07700 900666"))
+    _ = team.phone(team.enter("22222222"), 1, "22222222")
+    releasing = Server.decisions.release(Seen.of(team.case(2)), "")
+    marking = Server.decisions.rule_against(Seen.of(team.case(1)), :fraud, "The bank told us.")
+    if each(true, false) { team.cleo.send(releasing) }
+    team.cleo.send(marking)
+    expect team.cleo.send(releasing) fails e and e.code == "changed_elsewhere"
+    expect team.case(2).stage is :back_on_hold
+  })
+}
+
 test "a controller can't release on the strength of a call that they haven't seen" {
   play(() => {
     team = Team()
