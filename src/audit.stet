@@ -78,6 +78,27 @@ fn Save.has_event(self, kind: EventKind, request: Int?, mentions: [Str]) -> Bool
   })
 }
 
+// A new request needs its own event, and one for any contact that it names.
+pub proof fn entry_is_told(before: State, after: State, was: Supplier, now: Supplier, number: Int) {
+  require after.history.has_same_origin(before.history) and was.profile == now.profile
+  require history.has_new(before, after, now.id, :request, number)
+  require not was.register.requests.has(number)
+  require every other, request in now.register.requests {
+    other == number or identical(was.register.requests.get(other), some(request))
+  }
+
+  require every id, contact in now.register.contacts {
+    if id < was.register.contacts.size {
+      contact == was.register.contacts[id]
+    } else {
+      contact.source == :request(number)
+        and history.has_new(before, after, now.id, :contact, number)
+    }
+  }
+
+  claim Save { before, after, supplier_id: now.id }.tells_of(was, now)
+}
+
 // A verdict needs its own event, and one for each change that it reopened.
 pub proof fn verdict_is_told(
   before: State,

@@ -130,6 +130,7 @@ fn log_holds(edit db: State, edit tx: Tx, supplier_id: Text, reopened: [Int], ca
   claim every change in reopened { history.has_new(old db, db, supplier_id, :hold, change) }
 
   for done, change in reopened {
+    // A later event leaves the earlier ones in place.
     invariant history.only_grew(old db, db, history.stamp(tx))
     invariant every at in 0..done {
       history.has_new(old db, db, supplier_id, :hold, reopened[at])

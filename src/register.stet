@@ -73,6 +73,7 @@ pub fn origin(contacts: [Contact], id: Int) -> Origin {
 
   var current = id
   loop {
+    // Everyone on one chain has the same start.
     invariant chain_start(contacts, current) == chain_start(contacts, id)
 
     contact = contacts.get(current) else return :unknown
@@ -109,6 +110,8 @@ pub fn Register.bases(self) -> List<Origin> {
     invariant bases.size == id
     invariant every done in 0..id { @stands(bases[done]) == is_trusted(self, done) }
     invariant every done in 0..id { @was_closed(bases[done]) == is_withdrawn(self, done) }
+
+    // `by_line` has the basis of one entry of each number, and of a trusted one if there is any.
     invariant every done in 0..id {
       @was_closed(bases[done]) or any key, best in by_line {
         key.bytes == phones.last_seven_digits(@contacts[done].details.phone)

@@ -6,6 +6,7 @@ import server/backend { Tx, User }
 import ../share/references { reference }
 import ./access
 import ./account
+import ./audit
 import ./bank_accounts { check_leaves_out }
 import ./contacts
 import ./details { Arrival, BankDetails, ContactDetails }
@@ -76,7 +77,7 @@ export mutation enter(
 
   access.permit(tx, :enter)
   var supplier = access.supplier(db, user, supplier_id)
-  spec before = supplier.register
+  spec before = supplier
   check_has_arrived(arrival, tx.now)
   check_keeps_number_hidden(new_account.account_number, arrival, contact)
   asked_for = bank_accounts.save(edit db, edit tx, new_account)
@@ -96,10 +97,16 @@ export mutation enter(
     contacts.introduce(edit db, edit tx, edit supplier, :request(number), person)
   }
 
-  // This step shows State.rules that the register is still sound.
-  proof soundness.trust_lasts(before, supplier.register, before.contacts.size)
-
+  spec after = supplier
   db.suppliers.put(supplier.id, supplier)
+
+  // These steps show State.rules that this supplier is still sound, that its history says how it
+  // changed, and that no other did.
+  proof soundness.trust_lasts(before.register, after.register, before.register.contacts.size)
+  proof audit.entry_is_told(old db, db, before, after, number)
+  prove db.suppliers.differs_only_at(old db.suppliers, after.id)
+  prove identical((old db).suppliers.row(after.id), some(before))
+  prove identical(db.suppliers.row(after.id), some(after))
   number
 }
 

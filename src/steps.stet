@@ -83,6 +83,7 @@ pub fn is_doubtful(register: Register, contact: Contact) -> Bool {
       if have_same_line(register.contacts[earlier], contact) { not is_trusted(register, earlier) }
     }
 
+    // This is `not is_vouched_for`, for the entries so far.
     invariant needs_vouching == any earlier in register.contacts[..id] {
       have_same_line(earlier, contact)
         and (contact.source is not :independent(_) or earlier.added.by == contact.added.by)

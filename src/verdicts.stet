@@ -88,6 +88,7 @@ pub fn give(edit register: Register, number: Int, verdict: Verdict) {
       }
     }
 
+    // No sound outcome trusts anyone whom this one doesn't, so none can spare `next`.
     prove every other: Register {
       if is_sound_outcome(old register, other, number, verdict) {
         other.requests.get(next) is some(it) and it.status.confirmation() is none
