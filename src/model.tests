@@ -279,6 +279,12 @@ fn compare(team: Team, model: Model) {
 
   entries = team.bo.send(Server.activity.of_supplier(team.acme))
   expect entries.map(entry => entry.kind).reversed() == model.events
+
+  // No change vouches for itself, even by way of a repeated number.
+  for number, change in model.changes {
+    if change.confirmer is some(id) { expect not model.behind(:contact(id)).has(number) }
+  }
+
   for number in open {
     for contact in team.bo.send(Server.review.of_request(number)).contacts {
       expect (contact.standing is :safe) == model.can_confirm(contact.id, number)
