@@ -1,42 +1,7 @@
 # Notes
 
 ## Open questions for the owner
-Questions 1 to 5 can each leave a fraudster's account "Clear to pay". Please answer them before the
-app is relied on for a payment run.
-
-1. **Are a request's "contacts" only those that it introduced?** We assume so. Someone who merely
-   confirmed a request that proved fraudulent stays "Safe to phone", with a caution beside their
-   name, until they're retired. The other changes that they confirmed stand, and whoever they
-   introduced gets no caution. The same goes for a number that a fraud gave, if it was on file
-   first, has been found in an independent source, or is listed for another supplier, since fakes
-   quote real ones. The alternative is to put all of those changes back on hold.
-2. **Should a fraud also hold every other change to its account?** If a separate released request,
-   for any supplier, asked for the same account, that account stays "Clear to pay" with no warning.
-   Only open requests get one. The spec speaks only of contacts.
-3. **Should a denial of a released change put it back on hold?** Today the call is refused, even if
-   the release came while the clerk was on the phone. So is a denial that's heard by the clerk who
-   entered the request. They can only write a note, which alerts nobody.
-4. **Should a second person approve each new contact?** For now, one clerk's word on where a contact
-   came from is enough, and the caller may add the very contact whom they phone. The controller gets
-   a mild caution that the contact is new.
-5. **Should a new supplier's first account be confirmed too?** It isn't a change, so we assume that
-   it was checked when the supplier was taken on. But one clerk can add a second "Acme" with any
-   account, under a vendor number that looks like the first one's, such as V100 for V-100.
-6. **May the clerk who entered a request vouch for its phone number?** They can today, if it was
-   another clerk who listed that number as the request's. The change then carries a serious warning.
-7. **Should a mistyped vendor number be correctable, and by whom?** Nobody can change one, since
-   that would move a hold or an account to another vendor. Add the supplier again under the right
-   number. The wrong row stays, and keeps its number.
-8. **Does retiring a contact retire their number?** No, since people share switchboards. A number
-   that was retired as stolen can be listed again, and is then "Safe to phone" with no caution.
-9. **Should later notes and contacts be checked for an account number?** They aren't, and nor is a
-   phone number, so someone can show the caller the number by mistake. A check would let a clerk
-   test guesses at the number without leaving a trace.
-10. **What reads the hold list?** It's written for a spreadsheet, so a vendor number such as 00123 is
-    listed as '00123 to keep its zeros. A lookup or an import that expects 00123 would miss the hold.
-11. **Should other spellings of one number count as the same?** An IBAN and its domestic form don't,
-    so an honest contact can cause a mismatch, and a fraud's account can return with no warning. Nor
-    does a phone number with a digit added at its end.
+None.
 
 ## Rules that must always hold
 1. A contact that a request introduced can never confirm it, even through a chain of other contacts.
@@ -70,7 +35,8 @@ app is relied on for a payment run.
 - Nobody joins without an invitation.
 - A contact belongs to one supplier.
 - An account is an IBAN with the right check digits, or a bank code followed by an account number.
-  Spacing and case don't matter, but the two forms of one account count as different numbers.
+  Spacing and case don't matter, but the two forms of one account count as different numbers. So an
+  honest contact can cause a mismatch, and a fraud's account isn't recognized in its other form.
 - A request is refused if it's dated in the future, if an open request for that supplier asks for the
   same account, or if its text, its sender, or its contact's name, job title or note has the last
   eight characters of that account's number, whatever spaces or marks are between them. So is any
@@ -86,8 +52,25 @@ app is relied on for a payment run.
 - The account on record is that of the released request that was entered last.
 - Releasing a change that has a serious warning takes a written reason.
 - A contact from an independent source needs a note of where the number was found.
-- Two phone numbers count as the same if their last seven digits are.
-- A number that's known only from a request that isn't released can be entered as trusted only by
-  another clerk, from an independent source. No other second entry can confirm the request that
-  first gave the number, and that one carries a serious warning, as does anyone whose trust comes
-  through it.
+- Two phone numbers count as the same if their last seven digits are, so a digit added at the end
+  makes a different number.
+- A number that's known only from a request that isn't released can be entered as trusted only from
+  an independent source, by a clerk who neither listed it nor entered the request at which its chain
+  begins. No other second entry can confirm the request that first gave the number, and that one
+  carries a serious warning, as does anyone whose trust comes through it.
+- One clerk's word on where a contact came from is enough. But a change has a serious warning if its
+  caller added the confirming contact, or anyone in that contact's chain, after the request was
+  entered. That's the whole chain that the page shows, which runs on through released requests.
+- Retiring a contact doesn't retire their number, since people share switchboards. Each other contact
+  of that supplier who has the number gets a mild caution that names the retired one.
+- A request's contacts are only those that it introduced. Someone who merely confirmed a fraud stays
+  "Safe to phone", with a caution, until they're retired. The changes to other accounts that they
+  confirmed stand, and whoever they introduced gets no caution. The same goes for a number that a
+  fraud gave, if it was on file first, has been found in an independent source, or is listed for
+  another supplier, since fakes quote real ones.
+- A supplier's first account needs no confirmation, since it's checked when the supplier is taken on.
+  So one clerk can add a second "Acme" with any account, under a vendor number such as V100 for V-100.
+- A mistyped vendor number can't be corrected. The supplier is added again under the right one, and
+  the wrong row stays, with its number.
+- Later notes and contacts aren't checked for an account number, and nor is a phone number, since a
+  clerk could then test guesses at it without leaving a trace.
