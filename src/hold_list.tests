@@ -24,3 +24,21 @@ test "a vendor number that was pasted with spaces is listed as the ledger has it
     expect team.bo.get("/hold-list.csv").body.lines()[1..] == ["V-200,Birch,CR-1"]
   })
 }
+
+// Puts a new supplier on hold.
+fn hold(team: Team, name: Str, vendor_number: Str) {
+  _ = Team { ..team, acme: add_supplier(team.ann, name, vendor_number) }.enter("11111111")
+}
+
+test "a vendor number keeps its zeros, and only a formula gets an apostrophe" with scenarios {
+  play(() => {
+    team = Team()
+    for at, vendor_number in ["00123", "12345678901234567", "1-2", "1E5", "=1+1"] {
+      hold(team, "Supplier {at}", vendor_number)
+    }
+
+    rows = csv.rows(team.bo.get("/hold-list.csv").body, ',')
+    expect rows[1..].map(row => copy row[0])
+      == ["00123", "12345678901234567", "1-2", "1E5", "'=1+1"]
+  })
+}
