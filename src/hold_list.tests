@@ -42,3 +42,44 @@ test "a vendor number keeps its zeros, and only a formula gets an apostrophe" wi
       == ["00123", "12345678901234567", "1-2", "1E5", "'=1+1"]
   })
 }
+
+// What a spreadsheet or a CSV reader might treat specially.
+const pieces: List<Text> = [
+  "0", "7", "E", "true", "é", ".", "=", "+", "-", "@", "'", "\"", ",", ";", "\t", " ", "\r", "\n",
+]
+
+type Picks = List<u8> where it.size <= 5
+type Drawn = List<(Picks, Picks)> where it.size <= 30
+
+fn spelled(picks: Picks) -> Text { picks.map(it => copy pieces[Int(it) % pieces.size]).join("") }
+
+test "any vendor number reads back as entered, unless it begins a formula, and names stay guarded" (
+  drawn: Drawn,
+) with scenarios {
+  set_time_limit(2m)
+  play(() => {
+    team = Team()
+    typed = drawn.map(((number, name)) => (spelled(number), spelled(name)))
+      + pieces.flat_map(it => [(Text("{it}5"), Text("{it}5")), (Text("A{it}=1"), Text("A{it}=1"))])
+    var expected = List<List<Text>>(), taken = Set<Text>()
+    for (number, name) in typed {
+      if number.is_blank() or name.is_blank() or not taken.add(unicode.name_key(number)) {
+        continue
+      }
+
+      hold(team, name, number)
+      mark: Str = if number.trim()[0] is '=' | '+' | '-' | '@' { "'" } else { "" }
+      var guarding = csv.Writer.for_people(',', [:words])
+      guarding.write_row([name])
+      guarded = csv.rows(guarding.take_text(), ',')[0][0]
+      expected.push(["{mark}{number.trim()}", guarded, "CR-{expected.size + 1}"])
+    }
+
+    file = team.bo.get("/hold-list.csv").body
+    expect file.starts_with("\u{feff}Vendor number,Supplier,Open requests\r\n")
+    expect csv.rows(file, ',')[1..].sorted() == expected.sorted()
+
+    // Without quotes, a spreadsheet that's set to another separator would find a formula in these.
+    expect file.contains("\n\"A;=1\",") and file.contains("\n\"A\t=1\",")
+  })
+}
