@@ -3,7 +3,7 @@ import test_tabs { css }
 import server/scenarios { becomes_true, kill, start }
 import ./account { signed_in }
 import ./callbacks
-import ./fixtures { Team, person }
+import ./fixtures { Team, one_account_three_times, person }
 import ./main { play }
 import ./people { give_role }
 import ./review
@@ -142,6 +142,30 @@ test "a verdict's preview names the account that would then be on record" {
     team = Team.with_three_changes()
     expect team.case(2).account_without_it == "Westbank •••• 1111"
     expect team.case(3).account_without_it == "Westbank •••• 2222"
+  })
+}
+
+// ## A fraud's account
+
+test "a fraud holds every change to its account, and those that relied on them" {
+  play(() => {
+    (acme, birch) = one_account_three_times()
+    acme.rule(1, :fraud)
+    for number in 2..=4 { expect acme.case(number).stage is :back_on_hold }
+    expect acme.account_on_record() == fixtures.first_number
+    expect birch.account_on_record() == fixtures.birchs_first_number
+    expect acme.bo.get("/hold-list.csv").body.lines()[1..]
+      == ["V-100,Acme,CR-2", "V-200,Birch,CR-3 CR-4"]
+  })
+}
+
+test "sending back and closing don't spread by account" {
+  play(() => {
+    (acme, _) = one_account_three_times()
+    for verdict in [Verdict.send_back, :close] {
+      acme.rule(1, verdict)
+      for number in 2..=4 { expect acme.case(number).stage is :released }
+    }
   })
 }
 

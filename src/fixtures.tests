@@ -36,6 +36,17 @@ pub fn add_supplier(clerk: TestClient, name: Str, vendor_number: Str) -> Text {
   clerk.send(Server.suppliers.add(Profile { name, vendor_number }, bank_details(first_number)))
 }
 
+pub const birchs_first_number = "55550000"
+
+// The same team, at work on a second supplier. Its contract names a Dana too.
+pub fn Team.with_birch(self) -> Team {
+  profile = Profile { name: "Birch", vendor_number: "V-200" }
+  id = @ann.send(Server.suppliers.add(profile, bank_details(birchs_first_number)))
+  birch = Team { ..self, acme: id }
+  birch.add_contact(:independent(:contract), "Dana", "020 7946 0100")
+  birch
+}
+
 pub fn person(name: Str, phone: Str) -> ContactDetails {
   ContactDetails { name, job_title: "Accounts", phone, note: "Page 4" }
 }
@@ -100,6 +111,20 @@ pub fn Team.with_three_changes() -> Team {
   team.complete("33333333", 2)
   team
 }
+
+// Acme's CR-1 and CR-2 and Birch's CR-3 ask for one account. CR-3 brings Mal, who confirms CR-4.
+pub fn one_account_three_times() -> (Team, Team) {
+  acme = Team()
+  birch = acme.with_birch()
+  acme.complete("11110010", 0)
+  acme.complete("11110010", 0)
+  _ = birch.phone(birch.enter("11110010", person("Mal", "07700 900666")), 0, "11110010")
+  birch.release(3, note: "They share a factor.")
+  birch.complete("11110011", 1)
+  (acme, birch)
+}
+
+pub fn Team.account_on_record(self) -> Text { @cleo.send(Server.suppliers.one(@acme)).account.number }
 
 pub fn fill_account(tab: BrowserTab, account_number: Str) {
   tab.type("Account holder", "Acme Ltd")
