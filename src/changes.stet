@@ -2,6 +2,7 @@
 // itself, so that a slip in access.stet can't get past it.
 import ./register { Call, Register, Request, Stamp, Status }
 import ./roles { Role }
+import ./state { State }
 import ./steps
 
 pub data Actor { id: Text, rank: Int, now: Moment }
@@ -89,6 +90,28 @@ pub fn moves_are_in_order(before: Register, after: Register) -> Bool {
       :released(call, _) => was.status == :confirmed(call)
       :fraudulent => true
     }
+  })
+}
+
+// ## Frauds
+
+// `db` is as the save leaves it. An earlier fraud's account may have been confirmed again.
+pub fn frauds_stop_their_accounts(db: State, before: Register, after: Register) -> Bool {
+  after.requests.all((number, now) => {
+    not is_new_fraud(before, after, number) or is_stopped(db, now.account.number_id)
+  })
+}
+
+fn is_new_fraud(before: Register, after: Register, number: Int) -> Bool {
+  after.requests.get(number)?.status is some(:fraudulent)
+    and before.requests.get(number)?.status is not some(:fraudulent)
+}
+
+fn is_stopped(db: State, number_id: Text) -> Bool {
+  db.suppliers.all_with_key(it => it.account, number_id).values().all(supplier => {
+    supplier.register.requests.all((_, request) => {
+      request.account.number_id != number_id or request.status.confirmation() is none
+    })
   })
 }
 

@@ -20,7 +20,7 @@ import ./verdicts { Verdict }
 type Clerk = ann | bo
 
 type Step =
-  | enter(Clerk)
+  | enter(Clerk, account: Int)
   | list(Clerk, Source, line: Int)
   | retire(contact: Int)
   | call(Clerk, request: Int, contact: Int, Outcome)
@@ -28,8 +28,9 @@ type Step =
   | rule(request: Int, Verdict)
 
 data Listing { by: Clerk, source: Source, line: Int, is_retired: Bool = false }
-data Change { by: Clerk, stage: Stage = :needs_call, confirmer: Int? = none }
+data Change { by: Clerk, account: Int, stage: Stage = :needs_call, confirmer: Int? = none }
 
+// One supplier.
 data Model {
   listings: List<Listing> = [Listing { by: :ann, source: :independent(:contract), line: 1 }],
   changes: Map<Int, Change> = Map(),
@@ -105,11 +106,37 @@ fn Model.move(edit self, number: Int, stage: Stage, confirmer: Int? = none) {
   @changes[number].confirmer = confirmer
 }
 
+// Holds each of these that is confirmed or released, and every change that relied on one.
+fn Model.hold(edit self, fallen: [Int]) {
+  held = @changes.keys().filter(it => {
+    @changes[it].confirmer is not none and @behind(:request(it)).any(number => fallen.has(number))
+  })
+
+  for number in held {
+    @move(number, :back_on_hold)
+    @events.push(:hold)
+  }
+}
+
 // Each of these returns whether the step is allowed.
-fn Model.apply(edit self, step: Step) -> Bool {
+fn apply(edit models: List<Model>, supplier: Int, step: Step) -> Bool {
+  next_number = 1 + models.sum(it => it.changes.size)
+  if not models[supplier].apply(step, next_number) { return false }
+  if step is :rule(number, :fraud) {
+    account = models[supplier].changes[number].account
+    for edit model in models {
+      model.hold(model.changes.keys().filter(it => model.changes[it].account == account))
+    }
+  }
+
+  true
+}
+
+fn Model.apply(edit self, step: Step, next_number: Int) -> Bool {
   match step {
-    :enter(by) => {
-      @changes[@changes.size + 1] = Change { by }
+    :enter(by, account) => {
+      if @open().any(it => @changes[it].account == account) { return false }
+      @changes[next_number] = Change { by, account }
       @events.push(:request)
     }
     :list(by, source, line) => return @list(Listing { by, source, line })
@@ -164,26 +191,23 @@ fn Model.rule(edit self, number: Int, verdict: Verdict) -> Bool {
 
   if not is_allowed { return false }
   @move(number, stage)
-  reliers = @changes.keys().filter(it => it != number and @behind(:request(it)).has(number))
   @events.push(kind)
-  for relier in reliers {
-    @move(relier, :back_on_hold)
-    @events.push(:hold)
-  }
-
+  @hold([number])
   true
 }
 
-// Recent requests and contacts are favored, so that chains form. There are few lines, so they
-// recur.
+// Recent requests and contacts are favored, so that chains form. There are few lines and accounts,
+// so they recur.
 fn Model.random_step(self, edit rng: random.Rng) -> Step {
   clerk = Clerk.all[rng.below(2)]
-  if @open().is_empty() and (@changes.size == 0 or rng.below(2) == 0) { return :enter(clerk) }
-  number = max(1, @changes.size - rng.below(2))
+  entry = Step.enter(clerk, 1 + rng.below(4))
+  numbers = @changes.keys()
+  if @open().is_empty() and (numbers.is_empty() or rng.below(2) == 0) { return entry }
+  number = numbers[max(0, numbers.size - 1 - rng.below(2))]
   contact = max(0, @listings.size - 1 - rng.below(3))
   line = rng.below(8)
   match rng.below(30) {
-    0 => :enter(clerk)
+    0 => entry
     1 => :list(clerk, :independent(:contract), line)
     2..=5 => :list(clerk, :request(number), line)
     6..=7 => :list(clerk, :contact(contact), line)
@@ -192,17 +216,18 @@ fn Model.random_step(self, edit rng: random.Rng) -> Step {
     12..=13 => :call(clerk, number, 0, :confirmed)
     14..=21 => :call(clerk, number, contact, :confirmed)
     22..=27 => :release(number)
-    else => :rule(1 + rng.below(@changes.size), Verdict.all[rng.below(3)])
+    else => :rule(numbers[rng.below(numbers.size)], Verdict.all[rng.below(3)])
   }
 }
 
 // Changes that each rely on the one before, which random steps seldom make.
-fn chain_of(length: Int) -> List<Step> {
+fn chain_of(length: Int, first_number: Int, edit rng: random.Rng) -> List<Step> {
   var steps = List<Step>()
-  for number in 1..=length {
-    steps.push(:enter(:ann))
-    steps.push(:list(:ann, :request(number), number + 1))
-    steps.push(:call(:bo, number, number - 1, :confirmed))
+  for at in 0..length {
+    number = first_number + at
+    steps.push(:enter(:ann, 1 + rng.below(3)))
+    steps.push(:list(:ann, :request(number), at + 2))
+    steps.push(:call(:bo, number, at, :confirmed))
     steps.push(:release(number))
   }
 
@@ -213,7 +238,7 @@ fn chain_of(length: Int) -> List<Step> {
 fn repeats(edit rng: random.Rng) -> List<Step> {
   var steps = List<Step>()
   for number in 1..=4 {
-    steps.push(:enter(:ann))
+    steps.push(:enter(:ann, number))
     steps.push(:list(:ann, :request(number), 2))
     steps.push(:call(:bo, number, if number <= 2 { 0 } else { number - 1 }, :confirmed))
     match rng.below(5) {
@@ -227,21 +252,21 @@ fn repeats(edit rng: random.Rng) -> List<Step> {
   steps
 }
 
-// Each request asks for the account that has its own number.
-fn send(team: Team, step: Step, next_number: Int) {
+fn send(team: Team, step: Step, model: Model) {
   clerks = [copy team.ann, copy team.bo]
   match step {
-    :enter(by) => _ = clerks[Int(by)].send(
-      Server.requests.enter(team.acme, bank_details(next_number.zero_pad(8)), arrival(), none)
+    :enter(by, account) => _ = clerks[Int(by)].send(
+      Server.requests.enter(team.acme, bank_details(account.zero_pad(8)), arrival(), none)
     )
     :list(by, source, line) => clerks[Int(by)].send(
       Server.contacts.add(team.acme, source, person("Pat", "020 7946 {line.zero_pad(4)}"))
     )
     :retire(id) => team.cleo.send(Server.contacts.retire(team.acme, id, "Left"))
     :call(by, number, id, outcome) => {
+      account = model.changes[number].account
       answer: Answer = match outcome {
-        :confirmed => :read_out(number.zero_pad(8))
-        :mismatch => :read_out((number - 1).zero_pad(8))
+        :confirmed => :read_out(account.zero_pad(8))
+        :mismatch => :read_out((account - 1).zero_pad(8))
         :denied => :denied
         :no_answer => :no_answer
       }
@@ -254,8 +279,8 @@ fn send(team: Team, step: Step, next_number: Int) {
   }
 }
 
-fn is_accepted(team: Team, step: Step, next_number: Int) -> Bool {
-  send(team, step, next_number) catch refusal {
+fn is_accepted(team: Team, step: Step, model: Model) -> Bool {
+  send(team, step, model) catch refusal {
     expect refusal.kind is :invalid
     return false
   }
@@ -263,19 +288,27 @@ fn is_accepted(team: Team, step: Step, next_number: Int) -> Bool {
   true
 }
 
-fn compare(team: Team, model: Model) {
+fn compare_lists(team: Team, models: [Model]) {
+  var rows = List<Text>()
+  for at, supplier in ["V-100,Acme", "V-200,Birch"] {
+    held = models[at].open().map(number => Text("CR-{number}"))
+    if not held.is_empty() { rows.push("{supplier},{held.join(" ")}") }
+  }
+
+  expect team.bo.get("/hold-list.csv").body.lines()[1..].join("\n") == rows.join("\n")
+  queued = team.bo.send(Server.queue.open())
+  expect (queued.mine + queued.others).map(it => it.request.number).sorted()
+    == models.flat_map(it => it.open()).sorted()
+}
+
+fn compare(team: Team, model: Model, first_number: Str) {
   open = model.open()
   paid = model.changes.keys().last_where(it => model.changes[it].stage is :released)
   page = team.cleo.send(Server.suppliers.one(team.acme))
   expect page.requests.map(row => row.stage).reversed() == model.changes.map((_, it) => it.stage)
   expect page.is_on_hold != open.is_empty()
-  expect page.account.number == (paid.map(it => it.zero_pad(8)) else fixtures.first_number)
-
-  held = open.map(number => Text("CR-{number}")).join(" ")
-  rows = team.bo.get("/hold-list.csv").body.lines()[1..].join("\n")
-  expect rows == if open.is_empty() { "" } else { "V-100,Acme,{held}" }
-  queued = team.bo.send(Server.queue.open())
-  expect (queued.mine + queued.others).map(it => it.request.number).sorted() == open
+  expect page.account.number
+    == (paid.map(it => model.changes[it].account.zero_pad(8)) else first_number)
 
   entries = team.bo.send(Server.activity.of_supplier(team.acme))
   expect entries.map(entry => entry.kind).reversed() == model.events
@@ -296,15 +329,27 @@ test "the server agrees with a plain model of the rules" (seed: u32) with scenar
   set_time_limit(5m)
   starts_with_repeats = each(false, true)
   play(() => {
-    team = Team()
-    var model = Model {}, rng = random.new(seed)
-    opening = if starts_with_repeats { repeats(edit rng) } else { chain_of(rng.below(4)) }
-    for at in 0..80 {
-      step = opening.get(at) else model.random_step(edit rng)
-      was_accepted = is_accepted(team, step, model.changes.size + 1)
-      is_allowed = model.apply(step)
+    acme = Team()
+    teams = [copy acme, acme.with_birch()]
+    var models = List.filled(2, Model {}), rng = random.new(seed)
+    acmes = if starts_with_repeats {
+      repeats(edit rng)
+    } else {
+      chain_of(rng.below(4), 1, edit rng)
+    }
+
+    birchs = chain_of(rng.below(4), 1 + acmes.count(it => it is :enter(_, _)), edit rng)
+    opening = acmes + birchs
+    for at in 0..110 {
+      supplier = if at >= acmes.size and (at < opening.size or rng.below(4) == 0) { 1 } else { 0 }
+      step = opening.get(at) else models[supplier].random_step(edit rng)
+      was_accepted = is_accepted(teams[supplier], step, models[supplier])
+      is_allowed = apply(edit models, supplier, step)
       expect was_accepted == is_allowed
-      if was_accepted { compare(team, model) }
+      if not was_accepted { continue }
+      compare(teams[0], models[0], fixtures.first_number)
+      compare(teams[1], models[1], fixtures.birchs_first_number)
+      compare_lists(acme, models)
     }
   })
 }

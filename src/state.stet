@@ -182,6 +182,13 @@ pub State is saved_state.Stored {
     kept_moves = tx.keeps_rule("a request's status moves in order", moves_in_order)
     proved require kept_moves
 
+    stops_frauds = suppliers.all_changes(before.suppliers, (_, was, now) => {
+      changes.frauds_stop_their_accounts(after, register_of(was), register_of(now))
+    })
+
+    kept_frauds = tx.keeps_rule("a fraud leaves no change to its account confirmed", stops_frauds)
+    proved require kept_frauds
+
     is_introduced = suppliers.all_changes(before.suppliers, (_, was, now) => {
       changes.introductions_are_in_order(register_of(was), register_of(now))
     })

@@ -4,7 +4,7 @@ import ./history
 import ./register { Call, Contact, Outcome, Status, call_to, contact_from, request_by, stamp }
 
 // Contact 0 is in the contract, request 1 introduced contact 1, and they introduced contact 2. Ann
-// entered both requests.
+// entered both requests, for different accounts.
 fn sample(first: Status = :waiting, second: Status = :waiting) -> Supplier {
   var register = Register {
     contacts: [
@@ -14,6 +14,7 @@ fn sample(first: Status = :waiting, second: Status = :waiting) -> Supplier {
 
   register.requests[1] = request_by("ann", first)
   register.requests[2] = request_by("ann", second)
+  register.requests[2].account.number_id = "second"
   profile = Profile { name: "Acme", vendor_number: "V-1" }
   Supplier { id: "acme", profile, first_account: request_by("ann").account, register }
 }
@@ -32,9 +33,16 @@ fn logged_by(user_id: Str) -> Logged {
 }
 
 // Returns the name of the rule that an edit breaks, or "".
-fn broken_by_edit(user_id: Str, role: Role, start: Supplier, make_edit: fn(edit State)) -> Text {
+fn broken_by_edit(
+  user_id: Str,
+  role: Role,
+  start: Supplier,
+  make_edit: fn(edit State),
+  beside: Supplier? = none,
+) -> Text {
   var before = State { last_request: 2 }
   before.suppliers.insert("acme", start)
+  if beside is some(other) { before.suppliers.insert(other.id, other) }
   before.numbers.insert("n", Private("controllers", Text("12345678")))
   before.history.insert(("acme", "1"), logged_by("ann"))
   var after = copy before, tx = saved_state.fake_tx(user_id, Moment.epoch(), role.rank)
@@ -163,6 +171,41 @@ test "fraud can't reopen a change that didn't rely on it" {
   start = sample(released(0), released(0))
   expect broken("cleo", :controller, start, moved(start, :fraudulent, :reopened(1)))
     .contains("in order")
+}
+
+// Birch's request 3 is released, and asks for this account. Cleo saves Acme, and gives it a status.
+fn broken_at_birch(start: Supplier, end: Supplier, number_id: Str, status: Status) -> Text {
+  var birch = Supplier {
+    ..sample(),
+    id: "birch",
+    profile: Profile { name: "Birch", vendor_number: "V-2" },
+  }
+
+  birch.register.requests = Map()
+  birch.register.requests[3] = request_by("ann", released(0))
+  birch.register.requests[3].account.number_id = number_id
+  broken_by_edit("cleo", :controller, start, db => {
+    save(edit db, "cleo", end)
+    _ = db.suppliers.update("birch", it => { it.register.requests[3].status = status })
+    event = Event { kind: :hold, text: "put CR-3 back on hold", request: 3 }
+    db.history.insert(("birch", "2"), Logged { event, stamp: stamp("cleo") })
+  }, beside: birch)
+}
+
+test "fraud can't leave a change to its account standing, for any supplier" {
+  var start = sample(:waiting, each(Status.confirmed(call_to(0)), released(0)))
+  start.register.requests[2].account.number_id = "n"
+  expect broken(
+    "cleo",
+    :controller,
+    start,
+    moved(start, :fraudulent, start.register.requests[2].status),
+  ).contains("its account")
+  expect broken_at_birch(sample(), sample(:fraudulent), "n", released(0)).contains("its account")
+  expect broken_at_birch(sample(), sample(:fraudulent), "other", released(0)) == ""
+
+  // An earlier verdict isn't revisited.
+  expect broken_at_birch(sample(:fraudulent), sample(:fraudulent, :closed), "n", released(0)) == ""
 }
 
 test "what has been entered is never rewritten" {
