@@ -10,8 +10,9 @@ None.
    number again doesn't change where it came from: unless it has been found in an independent
    source, its later entries, and whoever they introduce, are only trusted while its first is.
 3. Entering, confirming and releasing a change take three different people, even if roles change.
-4. Marking a request fraudulent puts every change that relied on its contacts back on hold, and then
-   every change that relied on theirs. It touches no other change, and it can't be undone.
+4. When a request is marked fraudulent, no change to the same account stays confirmed or released,
+   for any supplier. Those go back on hold, and so does every change that relied on their contacts or
+   the fraud's, however remotely. It touches no other change, and it can't be undone.
 5. A supplier is on hold for as long as any of its requests is open.
 6. A supplier's account is its first one, or else that of a released change.
 7. Nobody can rewrite or remove a request, a call, a contact's number, or who introduced them.
@@ -49,6 +50,11 @@ None.
   back.
 - Sending a released change back also puts the changes that relied on it back on hold. Each needs a
   new call and a new release.
+- Closing or sending back doesn't spread by account, and only the request that's marked becomes
+  fraudulent. A change to its account is held even if it has been replaced, and its page and history
+  say why. It can be confirmed again, and released with a reason. One that only relied on it needs a
+  reason only if it has a serious warning of its own.
+- A fraud holds changes only at the moment that it's marked. Earlier verdicts aren't revisited.
 - The account on record is that of the released request that was entered last.
 - Releasing a change that has a serious warning takes a written reason.
 - A contact from an independent source needs a note of where the number was found.

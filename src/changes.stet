@@ -83,7 +83,7 @@ pub fn moves_are_in_order(before: Register, after: Register) -> Bool {
     was = before.requests.get(number) else return now.status is :waiting
     was.status == now.status or match now.status {
       :waiting => was.status is :disputed | :confirmed(_) | :released(_, _)
-      :reopened(_) => was.status.confirmation() is some(call) and not after.trusts(call.contact)
+      :reopened(_) => was.status is :confirmed(_) | :released(_, _)
       :closed => was.status is :waiting | :reopened(_) | :disputed | :confirmed(_)
       :confirmed(_) => was.status is :waiting | :reopened(_)
       :disputed => was.status is :waiting | :reopened(_) | :confirmed(_)
@@ -93,7 +93,25 @@ pub fn moves_are_in_order(before: Register, after: Register) -> Bool {
   })
 }
 
-// ## Frauds
+// ## Frauds and holds
+
+// A change goes back on hold only if its contact has lost their trust, or if this very save marks a
+// request for its account fraudulent.
+pub fn holds_have_cause(old_db: State, db: State, before: Register, after: Register) -> Bool {
+  after.requests.all((number, now) => {
+    :reopened(cause) = now.status else return true
+    was = before.requests.get(number) else return true
+    call = was.status.confirmation() else return true
+    marks_fraudulent(old_db, db, cause, now.account.number_id) or not after.trusts(call.contact)
+  })
+}
+
+fn marks_fraudulent(old_db: State, db: State, number: Int, number_id: Str) -> Bool {
+  (id, now) = db.suppliers.find(it => it.request, number) else return false
+  was = old_db.suppliers.get(id) else return false
+  is_new_fraud(was.register, now.register, number)
+    and now.register.requests[number].account.number_id == number_id
+}
 
 // `db` is as the save leaves it. An earlier fraud's account may have been confirmed again.
 pub fn frauds_stop_their_accounts(db: State, before: Register, after: Register) -> Bool {

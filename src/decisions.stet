@@ -8,6 +8,7 @@ import ./bank_accounts
 import ./changes
 import ./details { Note, Reason }
 import ./history
+import ./holds { Effect }
 import ./stages { Stage, stage_of }
 import ./state { Event, EventKind, State, Supplier }
 import ./steps
@@ -105,43 +106,25 @@ export mutation rule_against(
     fail calls.invalid(refusal.message)
   }
 
-  // This step is for State.rules' rule about roles.
-  spec actor = changes.Actor { id: tx.user_id, rank: tx.role, now: tx.now }
-  prove changes.may_change_requests(actor, before.register, supplier.register)
-
   (kind, text) = wording(verdict, reference(number))
-  history.save(edit db, edit tx, supplier, Event { kind, text, request: number, note: reason })
-  reopened = verdicts.reopened(before.register, supplier.register)
-  log_holds(edit db, edit tx, supplier.id, reopened, number)
-
-  // These steps show State.rules that only this supplier changed, and that its history says how.
-  prove db.history.has_same_origin(old db.history)
-  proof audit.verdict_is_told(old db, db, before, supplier, number, kind, reopened)
-  prove db.suppliers.differs_only_at(old db.suppliers, supplier.id)
-  prove identical((old db).suppliers.row(supplier.id), some(before))
-  prove identical(db.suppliers.row(supplier.id), some(supplier))
+  others = if verdict is :fraud { others_held_by(db, user, before, number) } else { [] }
+  history.add(edit db, edit tx, supplier.id, Event { kind, text, request: number, note: reason })
+  holds.save(edit db, edit tx, user, Effect { before, after: supplier })
+  for other in others { holds.save(edit db, edit tx, user, other) }
 }
 
-fn log_holds(edit db: State, edit tx: Tx, supplier_id: Text, reopened: [Int], cause: Int) {
-  claim identical(db, State { ..old db, history: db.history })
-  claim tx.user_id == old tx.user_id and tx.role == old tx.role and tx.now == old tx.now
-  claim db.history.has_same_origin(old db.history)
-    and history.only_grew(old db, db, history.stamp(tx))
-  claim every change in reopened { history.has_new(old db, db, supplier_id, :hold, change) }
-
-  for done, change in reopened {
-    // A later event leaves the earlier ones in place.
-    invariant history.only_grew(old db, db, history.stamp(tx))
-    invariant every at in 0..done {
-      history.has_new(old db, db, supplier_id, :hold, reopened[at])
-    }
-
-    history.add(edit db, edit tx, supplier_id, Event {
-      kind: :hold,
-      text: "put {reference(change)} back on hold, since it relied on {reference(cause)}",
-      request: change,
-    })
+// What this request would do to other suppliers if it proved fraudulent.
+fn others_held_by(db: State, user: User, supplier: Supplier, fraud: Int) -> List<Effect> {
+  number_id = supplier.register.requests[fraud].account.number_id
+  var effects = List<Effect>()
+  for before in access.suppliers_with_account(db, user, number_id) {
+    if before.id == supplier.id { continue }
+    var after = copy before
+    verdicts.hold_account(edit after.register, number_id, fraud)
+    effects.push(Effect { before, after })
   }
+
+  effects
 }
 
 fn wording(verdict: Verdict, request: Str) -> (EventKind, Text) {

@@ -150,6 +150,7 @@ test "a verdict's preview names the account that would then be on record" {
 test "a fraud holds every change to its account, and those that relied on them" {
   play(() => {
     (acme, birch) = one_account_three_times()
+    for earlier in [Verdict.send_back, :close][..each(0..=2)] { acme.rule(1, earlier) }
     acme.rule(1, :fraud)
     for number in 2..=4 { expect acme.case(number).stage is :back_on_hold }
     expect acme.account_on_record() == fixtures.first_number
@@ -166,6 +167,16 @@ test "sending back and closing don't spread by account" {
       acme.rule(1, verdict)
       for number in 2..=4 { expect acme.case(number).stage is :released }
     }
+  })
+}
+
+test "a fraud holds a change to its account that has since been replaced" {
+  play(() => {
+    team = Team()
+    for account_number in ["11110010", "11110010", "11110011"] { team.complete(account_number, 0) }
+    team.rule(2, :fraud)
+    expect stages(team) == [:back_on_hold, :fraudulent, :released]
+    expect team.account_on_record() == "11110011"
   })
 }
 

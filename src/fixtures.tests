@@ -124,7 +124,9 @@ pub fn one_account_three_times() -> (Team, Team) {
   (acme, birch)
 }
 
-pub fn Team.account_on_record(self) -> Text { @cleo.send(Server.suppliers.one(@acme)).account.number }
+pub fn Team.account_on_record(self) -> Text {
+  @cleo.send(Server.suppliers.one(@acme)).account.number
+}
 
 pub fn fill_account(tab: BrowserTab, account_number: Str) {
   tab.type("Account holder", "Acme Ltd")

@@ -29,7 +29,7 @@ pub data Call { contact: Int, outcome: Outcome, made: Stamp }
 
 pub type Status =
   | waiting
-  | reopened(cause: Int)  // Its confirmation relied on that request, which no longer stands.
+  | reopened(cause: Int)  // It relied on that request, or else that's a fraud with its account.
   | disputed
   | confirmed(Call)
   | released(Call, Stamp)

@@ -31,6 +31,12 @@ pub fn request_by(clerk: Str, status: Status = :waiting) -> Request {
   }
 }
 
+pub fn request_for(number_id: Str) -> Request {
+  var request = request_by("ann")
+  request.account.number_id = number_id
+  request
+}
+
 pub fn call_to(contact: Int, by: Str = "bo", outcome: Outcome = :confirmed) -> Call {
   Call { contact, outcome, made: stamp(by) }
 }

@@ -6,6 +6,7 @@ import ./bank_accounts { ShownAccount }
 import ./decisions { Case }
 import ./details { Arrival, Profile }
 import ./directory { ShownContact }
+import ./holds { SharedAccount }
 import ./register { Request, Stamp }
 import ./state { State }
 import ./steps
@@ -39,6 +40,7 @@ pub data Review {
   new_account: ShownAccount,
   arrival: Arrival,
   progress: Progress,
+  shared_account: SharedAccount?,
   contacts: List<ShownContact>,
   options: Options,
 }
@@ -56,6 +58,7 @@ export query of_request(user: User, db: State, number: Int) -> Review {
     new_account: bank_accounts.shown(db, user, request.account),
     arrival: request.arrival,
     progress: progress_of(db, request),
+    shared_account: holds.shared_account(db, user, supplier.register, number),
     contacts: directory.shown_contacts(db, user, supplier, number),
     options: options_for(user, request),
   }

@@ -1,5 +1,5 @@
 import random
-import ./register { call_to, request_by, stamp }
+import ./register { call_to, request_for, stamp }
 import ./steps { enter, introduce, one_request, record_call, release }
 import ./verdicts { Verdict }
 
@@ -23,8 +23,18 @@ fn requests_behind_change(register: Register, number: Int) -> List<Int> {
 fn give_and_compare(edit register: Register, number: Int, verdict: Verdict) {
   before = copy register
   verdicts.give(edit register, number, verdict)
-  reliers = before.requests.keys().filter(it => requests_behind_change(before, it).has(number))
-  expect verdicts.reopened(before, register) == reliers
+  account = before.requests[number].account
+  fallen = before.requests.keys().filter(it => {
+    it == number or (verdict is :fraud and before.requests[it].account == account)
+  })
+
+  held = before.requests.keys().filter(it => {
+    it != number
+      and before.requests[it].status is :confirmed(_) | :released(_, _)
+      and (fallen.has(it) or requests_behind_change(before, it).any(source => fallen.has(source)))
+  })
+
+  expect verdicts.reopened(before, register) == held
 }
 
 // Recent contacts are favored, so that long chains form.
@@ -32,7 +42,7 @@ fn take_random_step(edit register: Register, edit rng: random.Rng) {
   number = 1 + rng.below(register.requests.size)
   contact = max(0, register.contacts.size - 1 - rng.below(6))
   match rng.below(30) {
-    0..=1 => enter(edit register, register.requests.size + 1, request_by("ann"))
+    0..=1 => enter(edit register, register.requests.size + 1, request_for("account {rng.below(8)}"))
     2..=4 => _ = introduce(edit register, :request(number))
     5..=6 => _ = introduce(edit register, :contact(contact))
     7 => record_call(edit register, number, call_to(0))

@@ -177,6 +177,7 @@ pub State is saved_state.Stored {
 
     moves_in_order = suppliers.all_changes(before.suppliers, (_, was, now) => {
       changes.moves_are_in_order(register_of(was), register_of(now))
+        and changes.holds_have_cause(before, after, register_of(was), register_of(now))
     })
 
     kept_moves = tx.keeps_rule("a request's status moves in order", moves_in_order)

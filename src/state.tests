@@ -208,6 +208,18 @@ test "fraud can't leave a change to its account standing, for any supplier" {
   expect broken_at_birch(sample(:fraudulent), sample(:fraudulent, :closed), "n", released(0)) == ""
 }
 
+test "only a new fraud with its account can hold another supplier's change" {
+  expect broken_at_birch(sample(), sample(:fraudulent), "n", :reopened(1)) == ""
+  for rule in [
+    broken_at_birch(sample(), sample(:fraudulent), "other", :reopened(1)),
+    broken_at_birch(sample(), sample(:fraudulent), "n", :reopened(2)),
+    broken_at_birch(sample(), sample(:closed), "n", :reopened(1)),
+    broken_at_birch(sample(:fraudulent), sample(:fraudulent), "n", :reopened(1)),
+  ] {
+    expect rule.contains("in order")
+  }
+}
+
 test "what has been entered is never rewritten" {
   start = sample(:fraudulent)
   var end = copy start

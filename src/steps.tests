@@ -1,4 +1,4 @@
-import ./register { call_to, contact_from, request_by, stamp }
+import ./register { call_to, contact_from, request_by, request_for, stamp }
 import ./verdicts
 
 // Contact 0 is in the contract, and Ann has entered request 1.
@@ -84,7 +84,7 @@ test "a number can't confirm the request that first gave it, even if a later one
 // Enters the next request, which gives this line, and returns the contact's id.
 pub fn enter_naming(edit register: Register, line: Int) -> Int {
   number = register.requests.size + 1
-  enter(edit register, number, request_by("ann"))
+  enter(edit register, number, request_for("account {number}"))
   add_contact(edit register, contact_from(:request(number), line: line))
   register.contacts.size - 1
 }

@@ -20,8 +20,7 @@ pub table refusal(verdict: Verdict, status: Status) -> Refusal? {
   _          | _                        => none
 }
 
-// Each change that goes back on hold takes the trust of its own contacts with it, so this goes on
-// until every confirmation that's left has a trusted contact.
+// For a fraud, the caller also has to give every other supplier to `hold_account`.
 pub fn give(edit register: Register, number: Int, verdict: Verdict) {
   claim if is_sound(old register) { is_sound(register) }
 
@@ -71,45 +70,25 @@ pub fn give(edit register: Register, number: Int, verdict: Verdict) {
   request = register.requests.get(number) else fail Refusal.no_request
   if refusal(verdict, request.status) is some(reason) { fail reason }
   register.requests[number].status = verdict.status
-  while first_unsupported(register) is some(next) {
-    invariant identical(register.contacts, old register.contacts)
-    invariant every other, _ in register.requests { (old register).requests.has(other) }
-    invariant register.requests.get(number) is some(it) and it.status == verdict.status
-    invariant only_reopens(old register, register, number)
-    invariant every other: Register {
-      if is_sound_outcome(old register, other, number, verdict) { spares_as_much(register, other) }
-    }
-
-    invariant every change, was in old register.requests {
-      if change != number
-          and was.status.confirmation() is some(call)
-          and is_trusted(register, call.contact) {
-        register.requests.get(change)?.status == was.status
-      }
-    }
-
-    // No sound outcome trusts anyone whom this one doesn't, so none can spare `next`.
-    prove every other: Register {
-      if is_sound_outcome(old register, other, number, verdict) {
-        other.requests.get(next) is some(it) and it.status.confirmation() is none
-      }
-    } by {
-      if is_sound_outcome(old register, other, number, verdict) {
-        soundness.trust_lasts(other, register, other.contacts.size)
-      }
-    }
-
-    spec earlier = register
-    register.requests[next].status = :reopened(number)
-    proof soundness.trust_lasts(register, earlier, earlier.contacts.size)
+  reopen_unsupported(edit register, number)
+  if verdict is :fraud {
+    hold_account(edit register, request.account.number_id, number)
   }
+}
 
-  prove every change: Int, depth: Int {
-    if change != number and relies_on(old register, change, number, depth) {
-      register.requests.get(change) is some(it) and it.status == :reopened(number)
-    }
-  } by {
-    soundness.none_is_missed(old register, register, change, number, depth)
+// Puts each change to a fraud's account back on hold, along with those that relied on it.
+pub fn hold_account(edit register: Register, number_id: Str, fraud: Int) {
+  while first_confirmed_to(register, number_id) is some(next) {
+    register.requests[next].status = :reopened(fraud)
+    reopen_unsupported(edit register, next)
+  }
+}
+
+// Each change that goes back on hold takes the trust of its own contacts with it, so this goes on
+// until every confirmation that's left has a trusted contact.
+fn reopen_unsupported(edit register: Register, cause: Int) {
+  while first_unsupported(register) is some(next) {
+    register.requests[next].status = :reopened(cause)
   }
 }
 
@@ -127,6 +106,16 @@ spec fn spares_as_much(register: Register, other: Register) -> Bool {
       register.requests.get(change)?.status == spared.status
     }
   }
+}
+
+fn first_confirmed_to(register: Register, number_id: Str) -> Int? {
+  for number, request in register.requests {
+    if request.account.number_id == number_id and request.status.confirmation() is not none {
+      return number
+    }
+  }
+
+  none
 }
 
 fn first_unsupported(register: Register) -> Int? {

@@ -1,4 +1,4 @@
-import ./register { call_to, contact_from, request_by, stamp }
+import ./register { call_to, contact_from, request_for, stamp }
 import ./steps {
   confirm_and_release, enter, enter_naming, introduce, one_request, record_call, release,
 }
@@ -7,7 +7,10 @@ import ./steps {
 // All are released except 4, which is only confirmed.
 fn family() -> Register {
   var register = one_request()
-  for number in 2..=5 { enter(edit register, number, request_by("ann")) }
+  for number in 2..=5 {
+    enter(edit register, number, request_for("account {number}"))
+  }
+
   confirm_and_release(edit register, 1, 0)
   from_first = introduce(edit register, :request(1))
   colleague = introduce(edit register, :contact(from_first))
@@ -34,7 +37,7 @@ test "fraud puts a change back on hold even if its contact had been listed a sec
   confirm_and_release(edit register, 1, 0)
   again = enter_naming(edit register, 666)
   confirm_and_release(edit register, 2, 0)
-  enter(edit register, 3, request_by("ann"))
+  enter(edit register, 3, request_for("account 3"))
   confirm_and_release(edit register, 3, again)
   give(edit register, 1, :fraud)
   expect register.is_released(2) and register.requests[3].status == :reopened(1)

@@ -190,6 +190,6 @@ fn about_phone(db: State, user: User, person: ContactDetails) -> List<Warning> {
   labels.map(fraud => serious("{person.name}'s number also came with {fraud}."))
 }
 
-fn fraud_label(supplier: Supplier, number: Int) -> Text {
+pub fn fraud_label(supplier: Supplier, number: Int) -> Text {
   "{reference(number)}, a fraudulent request for {supplier.profile.name}"
 }

@@ -62,7 +62,13 @@ view RequestScreen(number: Int) at "/requests/{number}" in Shell {
 
 fn situation(request: Review) -> Text? {
   if request.progress.reopened_by is some(cause) {
-    return "Its confirmation relied on {reference(cause)}, which a controller then marked fraudulent or sent back. It needs a new call and a new release."
+    why = match request.shared_account {
+      some(it) if it.change == request.case.number => "It asks for the same account as {it.fraud}."
+      some(it) => "Its confirmation relied on {reference(cause)}, which asks for the same account as {it.fraud}."
+      none => "Its confirmation relied on {reference(cause)}, which was then marked fraudulent or put back on hold."
+    }
+
+    return "{why} It needs a new call and a new release."
   }
 
   match request.case.stage {
