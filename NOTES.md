@@ -54,6 +54,8 @@ None.
   fraudulent. A change to its account is held even if it has been replaced, and its page and history
   say why. It can be confirmed again, and released with a reason. One that only relied on it needs a
   reason only if it has a serious warning of its own.
+- A controller sees all that a fraud will hold, by supplier, and that verdict is refused if the list
+  has changed since. Their other decisions don't depend on it.
 - A fraud holds changes only at the moment that it's marked. Earlier verdicts aren't revisited.
 - The account on record is that of the released request that was entered last.
 - Releasing a change that has a serious warning takes a written reason.

@@ -23,15 +23,34 @@ pub data Case {
   call_count: Int,
   warnings: List<Warning>,
   newer_change: Int?,  // A later change that's in force, and that releasing this won't replace.
+  // What goes back on hold if it's sent back or closed, and the account that's then on record.
   relied_on_by: List<Int>,
   account_without_it: Text,
+  if_fraudulent: Fallout? = none,  // Only a verdict of fraud depends on this.
 }
 
+// All that a verdict puts back on hold, and the account that its own supplier is left with.
+pub data Fallout { held: List<Held>, account: Text }
+pub data Held { supplier: Text, changes: List<Int> }
+
 pub fn case_of(db: State, user: User, supplier: Supplier, number: Int) -> Case {
+  case = case_short_of_fraud(db, user, supplier, number)
+  if case.stage is :fraudulent { return case }
+  own = Effect { before: supplier, after: after_verdict(supplier, number, :fraud) }
+  held = ([copy own] + others_held_by(db, user, supplier, number))
+    .map(it => Held { supplier: it.after.profile.name, changes: it.reopened() })
+    .filter(it => not it.changes.is_empty())
+  Case {
+    ..case,
+    if_fraudulent: Fallout { held, account: bank_accounts.summary(own.after.account()) },
+  }
+}
+
+fn case_short_of_fraud(db: State, user: User, supplier: Supplier, number: Int) -> Case {
   request = supplier.register.requests[number]
   in_force = supplier.register.change_in_force()
   is_overtaken = request.status is :confirmed(_) and in_force is some(newer) and newer > number
-  fallen = without(supplier, number)
+  fallen = after_verdict(supplier, number, :send_back)
   Case {
     number,
     stage: stage_of(request.status),
@@ -47,11 +66,14 @@ pub fn case_of(db: State, user: User, supplier: Supplier, number: Int) -> Case {
   }
 }
 
-// The supplier as it would be if this request proved fraudulent.
-fn without(take supplier: Supplier, number: Int) -> Supplier {
-  // This is only refused if the request is fraudulent already.
-  verdicts.give(edit supplier.register, number, :fraud) catch _ {}
+// A verdict that would be refused changes nothing.
+fn after_verdict(take supplier: Supplier, number: Int, verdict: Verdict) -> Supplier {
+  verdicts.give(edit supplier.register, number, verdict) catch _ {}
   supplier
+}
+
+fn check_all_but_fraud(seen: Seen<Case>, case: Case) {
+  seen.check_unchanged(Case { ..case, if_fraudulent: seen.value.if_fraudulent })
 }
 
 export mutation release(user: User, edit db: State, edit tx: Tx, seen: Seen<Case>, note: Note) {
@@ -69,8 +91,8 @@ export mutation release(user: User, edit db: State, edit tx: Tx, seen: Seen<Case
   access.permit(tx, :decide)
   number = seen.value.number
   var supplier = access.supplier_of(db, user, number)
-  case = case_of(db, user, supplier, number)
-  seen.check_unchanged(case)
+  case = case_short_of_fraud(db, user, supplier, number)
+  check_all_but_fraud(seen, case)
   steps.release(edit supplier.register, number, history.stamp(tx)) catch refusal {
     fail calls.invalid(refusal.message)
   }
@@ -100,7 +122,12 @@ export mutation rule_against(
   access.permit(tx, :decide)
   number = seen.value.number
   before = access.supplier_of(db, user, number)
-  seen.check_unchanged(case_of(db, user, before, number))
+  if verdict is :fraud {
+    seen.check_unchanged(case_of(db, user, before, number))
+  } else {
+    check_all_but_fraud(seen, case_short_of_fraud(db, user, before, number))
+  }
+
   var supplier = copy before
   verdicts.give(edit supplier.register, number, verdict) catch refusal {
     fail calls.invalid(refusal.message)

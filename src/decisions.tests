@@ -1,6 +1,6 @@
 import tasks
 import test_tabs { css }
-import server/scenarios { becomes_true, kill, start }
+import server/scenarios { becomes_true, kill, start, wait }
 import ./account { signed_in }
 import ./callbacks
 import ./fixtures { Team, one_account_three_times, person }
@@ -180,7 +180,78 @@ test "a fraud holds a change to its account that has since been replaced" {
   })
 }
 
+test "a verdict of fraud is refused if its list has changed, and what it holds can be released again" {
+  play(() => {
+    acme = Team()
+    birch = acme.with_birch()
+    (_, _) = (acme.enter("11110010"), birch.enter("11110010"))
+    marking = Server.decisions.rule_against(Seen.of(acme.case(1)), :fraud, "The bank told us.")
+    _ = birch.phone(2, 0, "11110010")
+    expect acme.cleo.send(marking) fails e and e.code == "changed_elsewhere"
+    acme.rule(1, :fraud)
+    expect birch.case(2).stage is :back_on_hold
+
+    _ = birch.phone(2, 0, "11110010")
+    expect birch.release(2) fails e and e.message.contains("serious warning")
+    birch.release(2, note: "The fake quoted Birch's real account.")
+    expect birch.account_on_record() == "11110010"
+    expect acme.bo.get("/hold-list.csv").body.lines()[1..].is_empty()
+  })
+}
+
+test "no other decision is refused because that list has changed" with test_tabs {
+  play(() => {
+    acme = Team()
+    birch = acme.with_birch()
+    _ = acme.phone(acme.enter("11110010"), 0, "11110010")
+    _ = birch.enter("11110010")
+    (button, stage) =
+      each(("Release", Stage.released), ("Send back", Stage.needs_call), ("Close", Stage.closed))
+    tab = acme.cleo.open_tab("/requests/1")
+    tab.click("{button}…")
+    tab.type(css("dialog textarea"), "I checked.")
+    _ = birch.phone(2, 0, "11110010")
+    wait(15s)
+    tab.click(button)
+    expect acme.case(1).stage == stage
+  })
+}
+
+test "a release that races with a fraud on its account ends on hold" {
+  set_time_limit(3m)
+  play(() => {
+    acme = Team()
+    birch = acme.with_birch()
+    _ = acme.enter("11110010")
+    _ = birch.phone(birch.enter("11110010"), 0, "11110010")
+    controllers = [copy acme.cleo, people.invited("di", :controller).0]
+    racing = [
+      Server.decisions.release(Seen.of(acme.case(2)), "They share a factor."),
+      Server.decisions.rule_against(Seen.of(acme.case(1)), :fraud, "The bank told us."),
+    ]
+
+    _ = simulate(only: [], () => tasks.map_index(2, i => controllers[i].post_call(racing[i])))
+    expect acme.case(1).stage is :fraudulent and acme.case(2).stage is :back_on_hold
+  })
+}
+
 // ## Through the page
+
+test "a controller is shown each supplier's changes that a fraud's account will hold"
+    with test_tabs {
+  play(() => {
+    tab = one_account_three_times().0.cleo.open_tab("/requests/1")
+    tab.click("Send back…")
+    expect tab.texts(css("dialog dd")) == ["No other change", "Westbank •••• 0010"]
+    tab.click("Cancel")
+    tab.click("Mark fraudulent…")
+    expect tab.texts(css("dialog .held")) == ["CR-2 for Acme", "CR-3, CR-4 for Birch"]
+    expect tab.texts(css("dialog dd"))[1] == "Westbank •••• 5432"
+    tab.type("Reason", "Acme was never paid.")
+    tab.click("Mark fraudulent")
+    expect tab.texts(css("hgroup .badge")) == ["Fraudulent", "On hold"]
+  })
+}
 
 test "a controller is shown what a fraud will undo, and others see it at once" with test_tabs {
   play(() => {
@@ -189,7 +260,7 @@ test "a controller is shown what a fraud will undo, and others see it at once" w
     expect tab.texts(css(".decisions button")) == ["Send back…", "Mark fraudulent…"]
     expect clerks.count(css(".decisions button")) == 0
     tab.click("Mark fraudulent…")
-    expect tab.texts(css("dialog dd")) == ["CR-2, CR-3", "Westbank •••• 5432"]
+    expect tab.texts(css("dialog dd")) == ["CR-2, CR-3 for Acme", "Westbank •••• 5432"]
     tab.type("Reason", "Acme was never paid.")
     tab.click("Mark fraudulent")
     expect tab.texts(css("hgroup .badge")) == ["Fraudulent", "On hold"]

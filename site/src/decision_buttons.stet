@@ -7,6 +7,7 @@ import ../../src/decisions { Case }
 import ../../src/review { Review }
 import ../../src/verdicts { Verdict }
 import ./contact_card { WarningList }
+import ./fallout { FalloutFacts }
 import ./parts { AccountFacts, CancelButton, FormDialog, LongField }
 
 table verb(verdict: Verdict) -> Str {
@@ -44,12 +45,12 @@ pub view DecisionButtons(request: Review) {
     <ReleaseDialog request={request} on.close={@is_releasing = false}/>
   }
   if @ruling is some(verdict) {
-    <VerdictDialog case={request.case} verdict={verdict} on.close={@ruling = none}/>
+    <VerdictDialog request={request} verdict={verdict} on.close={@ruling = none}/>
   }
 }
 
 view ReleaseDialog(request: Review, on.close) {
-  live decision = calls.deciding_on(request.case)
+  live decision = calls.deciding_on(Case { ..request.case, if_fraudulent: none })
   live needs_reason = request.case.warnings.any(warning => warning.is_serious)
 
   <FormDialog title="Release {reference(request.case.number)}?" on.close={on.close()}>
@@ -81,11 +82,12 @@ view ReleaseDialog(request: Review, on.close) {
   </FormDialog>
 }
 
-view VerdictDialog(case: Case, verdict: Verdict, on.close) {
-  live decision = calls.deciding_on(case)
+view VerdictDialog(request: Review, verdict: Verdict, on.close) {
+  live if_fraudulent = if verdict is :fraud { request.case.if_fraudulent } else { none }
+  live decision = calls.deciding_on(Case { ..request.case, if_fraudulent: @if_fraudulent })
 
   <FormDialog
-    title="{reference(case.number)}: {verb(verdict).lower_ascii()}?"
+    title="{reference(request.case.number)}: {verb(verdict).lower_ascii()}?"
     on.close={on.close()}
   >
     <form
@@ -95,22 +97,7 @@ view VerdictDialog(case: Case, verdict: Verdict, on.close) {
       }
     >
       <p>{meaning(verdict)}</p>
-      <div class="panel">
-        <dl class="facts">
-          <dt>"Goes back on hold"</dt>
-          <dd>
-            if case.relied_on_by.is_empty() {
-              "No other change"
-            } else {
-              <strong class="danger">
-                {case.relied_on_by.map(number => reference(number)).join(", ")}
-              </strong>
-            }
-          </dd>
-          <dt>"Account afterward"</dt>
-          <dd>{case.account_without_it}</dd>
-        </dl>
-      </div>
+      <FalloutFacts fallout={@if_fraudulent else fallout.if_sent_back(request)}/>
       <LongField label="Reason" name="reason" required/>
       <footer>
         <CancelButton on.click={on.close()}/>

@@ -1,0 +1,33 @@
+// What a step will undo, for the dialog that comes before it.
+import ../../share/references { reference }
+import ../../src/decisions { Fallout, Held }
+import ../../src/review { Review }
+
+pub fn if_sent_back(request: Review) -> Fallout {
+  changes = request.case.relied_on_by
+  Fallout {
+    held: if changes.is_empty() { [] } else { [Held { supplier: request.supplier.name, changes }] },
+    account: request.case.account_without_it,
+  }
+}
+
+pub view FalloutFacts(fallout: Fallout) {
+  <div class="panel">
+    <dl class="facts">
+      <dt>"Goes back on hold"</dt>
+      <dd>
+        if fallout.held.is_empty() { "No other change" }
+        for i, held in fallout.held key i {
+          <div class="held">
+            <strong class="danger">
+              {held.changes.map(number => reference(number)).join(", ")}
+            </strong>
+            " for {held.supplier}"
+          </div>
+        }
+      </dd>
+      <dt>"Account afterward"</dt>
+      <dd>{fallout.account}</dd>
+    </dl>
+  </div>
+}
