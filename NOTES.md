@@ -56,6 +56,8 @@ None.
   reason only if it has a serious warning of its own.
 - A controller sees all that a fraud will hold, by supplier, and that verdict is refused if the list
   has changed since. Their other decisions don't depend on it.
+- A first account isn't held. While its number is the one on record, its supplier's page has a
+  serious warning that names each fraud that asked for it.
 - A fraud holds changes only at the moment that it's marked. Earlier verdicts aren't revisited.
 - The account on record is that of the released request that was entered last.
 - Releasing a change that has a serious warning takes a written reason.

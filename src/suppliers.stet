@@ -9,6 +9,7 @@ import ./details { BankDetails, Profile }
 import ./state { Event, State, Supplier }
 import ./history
 import ./requests { RequestRow }
+import ./warnings { Warning }
 
 pub data SupplierRow {
   key id: Text,
@@ -26,6 +27,7 @@ pub data SupplierPage {
   profile: Profile,
   is_on_hold: Bool,
   account: ShownAccount,
+  warnings: List<Warning>,
   change_in_force: Int?,
   requests: List<RequestRow>,
 }
@@ -48,6 +50,7 @@ export query one(user: User, db: State, id: Text) -> SupplierPage {
     profile: supplier.profile,
     is_on_hold: supplier.register.is_on_hold(),
     account: bank_accounts.shown(db, user, supplier.account()),
+    warnings: warnings.of_first_account(db, user, supplier),
     change_in_force: supplier.register.change_in_force(),
     requests: requests.rows_of(db, supplier),
   }

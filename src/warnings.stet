@@ -37,19 +37,33 @@ fn about_other_uses(db: State, user: User, supplier: Supplier, number: Int) -> L
   number_id = supplier.register.requests[number].account.number_id
   var found = List<Warning>()
   for other in access.suppliers_with_account(db, user, number_id) {
-    fraud = other.register.requests.keys().first_where(it => {
-      request = other.register.requests[it]
-      it != number and request.status is :fraudulent and request.account.number_id == number_id
-    })
-
-    if fraud is some(earlier) {
-      found.push(serious("This account was used in {fraud_label(other, earlier)}."))
+    if frauds_to(other, number_id).first_where(it => it != number) is some(earlier) {
+      found.push(used_in_fraud(other, earlier))
     } else if other.id != supplier.id {
       found.push(serious("This account has also been given for {other.profile.name}."))
     }
   }
 
   found
+}
+
+// A first account isn't a change, so a fraud that asks for it can't put it on hold.
+pub fn of_first_account(db: State, user: User, supplier: Supplier) -> List<Warning> {
+  number_id = supplier.first_account.number_id
+  if supplier.account().number_id != number_id { return [] }
+  access.suppliers_with_account(db, user, number_id)
+    .flat_map(other => frauds_to(other, number_id).map(fraud => used_in_fraud(other, fraud)))
+}
+
+fn frauds_to(supplier: Supplier, number_id: Str) -> List<Int> {
+  supplier.register.requests.keys().filter(number => {
+    request = supplier.register.requests[number]
+    request.status is :fraudulent and request.account.number_id == number_id
+  })
+}
+
+fn used_in_fraud(supplier: Supplier, fraud: Int) -> Warning {
+  serious("This account was used in {fraud_label(supplier, fraud)}.")
 }
 
 fn about_own_contacts(db: State, user: User, supplier: Supplier, number: Int) -> List<Warning> {

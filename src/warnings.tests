@@ -1,3 +1,4 @@
+import test_tabs { css }
 import server/scenarios { wait }
 import ./contacts
 import ./details { Arrival, BankDetails, Profile }
@@ -56,6 +57,30 @@ test "a fraud's account and phone number are recognized at another supplier" {
     again = birch.enter("22222222", person("Max", "07700 900666"))
     expect texts(team, again)[0]
       == "Max's number also came with CR-1, a fraudulent request for Acme."
+  })
+}
+
+test "a first account that a fraud asked for has a serious warning while it's on record"
+    with test_tabs {
+  play(() => {
+    acme = Team()
+    birch = acme.with_birch()
+    (asked, name) = if each(true, false) { (copy acme, "Acme") } else { (copy birch, "Birch") }
+    _ = asked.enter(fixtures.birchs_first_number)
+    tab = acme.bo.open_tab("/suppliers/{birch.acme}")
+    expect tab.count(css(".serious")) == 0
+
+    acme.rule(1, :fraud)
+    tab.reload()
+    warning = "This account was used in CR-1, a fraudulent request for {name}."
+    expect tab.texts(css("hgroup .badge")) == ["Clear to pay"]
+    expect tab.texts(css(".serious")) == [warning]
+    birch.complete("11110012", 0)
+    tab.reload()
+    expect tab.count(css(".serious")) == 0
+    birch.rule(2, :send_back)
+    tab.reload()
+    expect tab.texts(css(".serious")) == [warning]
   })
 }
 

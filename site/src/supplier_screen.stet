@@ -5,6 +5,7 @@ import ../../share/references { reference }
 import ../../src/account
 import ../../src/requests { RequestRow }
 import ../../src/suppliers { SupplierPage }
+import ./contact_card { WarningList }
 import ./layout { Shell }
 import ./parts { AccountFacts, HoldBadge, NewRequestLink, StageBadge }
 import ./supplier_forms { RenameDialog }
@@ -67,6 +68,7 @@ view AccountOnRecord(supplier: SupplierPage) {
     <h2>
       if supplier.is_on_hold { "Account on record" } else { "Account to pay" }
     </h2>
+    <WarningList warnings={supplier.warnings}/>
     <AccountFacts account={supplier.account}/>
     <p class="muted">
       match supplier.change_in_force {
