@@ -94,6 +94,7 @@ fn Model.can_confirm(self, id: Int, number: Int) -> Bool {
   first = @listings.first_where(it => it.line == listing.line) else panic("it's listed")
   not listing.is_retired
     and @trusts(:contact(id))
+    and not @behind(:contact(id)).has(number)
     and (listing.source is :independent(_) or @start(first.source) != number)
 }
 
@@ -170,14 +171,25 @@ fn Model.list(edit self, new: Listing) -> Bool {
 
 fn Model.call(edit self, by: Clerk, number: Int, id: Int, outcome: Outcome) -> Bool {
   change = @changes[number]
-  if change.by == by or not @open().has(number) or not @can_confirm(id, number) { return false }
+  is_open = @open().has(number)
+  may_record = if outcome is :denied {
+    is_open or change.stage is :released
+  } else {
+    is_open and change.by != by
+  }
+
+  if not may_record or not @can_confirm(id, number) { return false }
   if outcome is :confirmed {
     if change.stage is not (:needs_call | :back_on_hold) { return false }
     @move(number, :needs_release, id)
   }
 
-  if outcome is :denied { @move(number, :disputed) }
   @events.push(:call)
+  if outcome is :denied {
+    @move(number, :disputed)
+    @hold([number])
+  }
+
   true
 }
 
@@ -206,7 +218,7 @@ fn Model.random_step(self, edit rng: random.Rng) -> Step {
   number = numbers[max(0, numbers.size - 1 - rng.below(2))]
   contact = max(0, @listings.size - 1 - rng.below(3))
   line = rng.below(8)
-  match rng.below(30) {
+  match rng.below(32) {
     0 => entry
     1 => :list(clerk, :independent(:contract), line)
     2..=5 => :list(clerk, :request(number), line)
@@ -216,6 +228,7 @@ fn Model.random_step(self, edit rng: random.Rng) -> Step {
     12..=13 => :call(clerk, number, 0, :confirmed)
     14..=21 => :call(clerk, number, contact, :confirmed)
     22..=27 => :release(number)
+    28..=29 => :call(clerk, numbers[rng.below(numbers.size)], rng.below(@listings.size), :denied)
     else => :rule(numbers[rng.below(numbers.size)], Verdict.all[rng.below(3)])
   }
 }
@@ -318,7 +331,8 @@ fn compare(team: Team, model: Model, first_number: Str) {
     if change.confirmer is some(id) { expect not model.behind(:contact(id)).has(number) }
   }
 
-  for number in open {
+  for number, change in model.changes {
+    if change.stage is :closed | :fraudulent { continue }
     for contact in team.bo.send(Server.review.of_request(number)).contacts {
       expect (contact.standing is :safe) == model.can_confirm(contact.id, number)
     }
