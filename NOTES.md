@@ -1,7 +1,9 @@
 # Notes
 
 ## Open questions for the owner
-None.
+1. **May someone deny a released change if they're trusted only because of it?** Say that CR-1 names
+   Mal, who confirms CR-2, which names Nia. She could never have confirmed CR-1, so we assume that she
+   can't deny it. The clerk has to phone someone else, or ask a controller to send it back.
 
 ## Rules that must always hold
 1. A contact that a request introduced can never confirm it, even through a chain of other contacts.
@@ -24,6 +26,8 @@ None.
 12. A retired contact can't confirm or introduce anyone, and stays retired. What they did earlier
     stands.
 13. A supplier keeps its vendor number for good, and no other supplier has it.
+14. Whatever clerks do, they never lift a hold, and if they change a supplier's account on record,
+    that supplier is left on hold. They can change it only by recording a denial.
 
 | Role | May |
 |-|-|
@@ -43,13 +47,15 @@ None.
   eight characters of that account's number, whatever spaces or marks are between them. So is any
   account, including a supplier's first, whose holder or bank has them.
 - A mistaken request is closed by a controller and entered again. A released one has to be sent back
-  before it can be closed. A closed one can't be reopened, but can still be marked fraudulent.
+  or denied first. A closed one can't be reopened, but can still be marked fraudulent.
   Until then its contacts don't count as first entries, so the corrected request can give them again.
-- Calls that get another number, a denial or no answer are recorded too, while the request is open.
+- A second clerk also records calls that get another number or no answer, while the request is open.
+- Any clerk can record a denial of an open or released request, by any contact who could confirm it.
+  That leaves out its own contacts, and anyone who is trusted only because it's released.
 - A denial cancels any confirmation, and no call can confirm the request until a controller sends it
   back.
-- Sending a released change back also puts the changes that relied on it back on hold. Each needs a
-  new call and a new release.
+- Sending a released change back, or recording its denial, also puts the changes that relied on it
+  back on hold. Each needs a new call and a new release.
 - Closing or sending back doesn't spread by account, and only the request that's marked becomes
   fraudulent. A change to its account is held even if it has been replaced, and its page and history
   say why. It can be confirmed again, and released with a reason. One that only relied on it needs a

@@ -6,6 +6,7 @@ import ./access
 import ./bank_accounts { has_number }
 import ./details { AccountNumber, Note }
 import ./history
+import ./holds { Effect }
 import ./register { Call, Outcome, Request }
 import ./state { Event, State }
 import ./steps
@@ -39,7 +40,8 @@ export mutation record(
   }
 
   access.permit(tx, :call)
-  var supplier = access.supplier_of(db, user, number)
+  before = access.supplier_of(db, user, number)
+  var supplier = copy before
   outcome = outcome_of(db, supplier.register.requests[number], answer)
   call = Call { contact, outcome, made: history.stamp(tx) }
   steps.record_call(edit supplier.register, number, call) catch refusal {
@@ -49,7 +51,8 @@ export mutation record(
   person = supplier.register.contacts[contact].details
   text =
     "phoned {person.name} on {person.phone} about {reference(number)}: {history.wording(outcome)}"
-  history.save(edit db, edit tx, supplier, Event { kind: :call, text, request: number, note })
+  history.add(edit db, edit tx, supplier.id, Event { kind: :call, text, request: number, note })
+  holds.save(edit db, edit tx, user, Effect { before, after: supplier })
   outcome
 }
 

@@ -1,7 +1,11 @@
+import calls { Seen }
+import tasks
 import server/scenarios
+import ./contacts
 import ./fixtures { Team, person }
 import ./main { play }
 import ./queue
+import ./decisions
 
 with scenarios
 
@@ -39,5 +43,45 @@ test "the clerk who entered a request can record its denial, and no other call" 
     expect team.case(1).stage is :disputed
     team.rule(1, each(:close, :fraud))
     expect team.ann.send(denial) fails e and e.message == "This request is no longer open."
+  })
+}
+
+test "a released change takes no other call, and no denial by someone who couldn't confirm it" {
+  play(() => {
+    team = Team.with_three_changes()
+    for answer in [Answer.read_out("11111111"), :read_out("22222222"), :no_answer] {
+      expect team.bo.send(Server.callbacks.record(1, 0, answer, "")) fails e
+        and e.message == "This request is no longer open."
+    }
+
+    _ = team.enter("44444444", person("Oz", "07700 900888"))
+    team.cleo.send(Server.contacts.retire(team.acme, 0, "She has left."))
+    refusals: List<Text> = [
+      "retired",
+      "introduced that contact",
+      "only trusted because",
+      "isn't released",
+    ]
+    for contact, refusal in refusals {
+      expect team.bo.send(Server.callbacks.record(1, contact, :denied, "")) fails e
+        and e.message.contains(refusal)
+    }
+
+    expect team.account_on_record() == "33333333"
+  })
+}
+
+test "a denial that races with the release is recorded, and ends on hold" {
+  set_time_limit(3m)
+  play(() => {
+    team = Team()
+    _ = team.phone(team.enter("11110010"), 0, "11110010")
+    releasing = Server.decisions.release(Seen.of(team.case(1)), "")
+    denying = Server.callbacks.record(1, 0, :denied, "")
+    _ = simulate(only: [], () => tasks.map_index(2, i => {
+      if i == 0 { team.cleo.post_call(releasing) } else { team.ann.post_call(denying) }
+    }))
+
+    expect team.case(1).stage is :disputed and team.account_on_record() == fixtures.first_number
   })
 }

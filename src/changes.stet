@@ -61,18 +61,22 @@ pub fn may_change_contacts(actor: Actor, before: Register, after: Register) -> B
 
 pub fn may_change_requests(actor: Actor, before: Register, after: Register) -> Bool {
   after.requests.all((number, now) => match before.requests.get(number) {
-    some(was) => (was.status == now.status or may_set(actor, now.status))
+    some(was) => (was.status == now.status or may_set(actor, now.status, before, after))
       and new_calls(was, now).all(call => actor.is_clerk() and actor.signed(call.made))
     none => actor.is_clerk() and actor.signed(now.entered)
   })
 }
 
-fn may_set(actor: Actor, status: Status) -> Bool {
+fn may_set(actor: Actor, status: Status, before: Register, after: Register) -> Bool {
   match status {
     :confirmed(call) => actor.is_clerk() and actor.signed(call.made)
     :released(_, release) => actor.is_controller() and actor.signed(release)
     :disputed => actor.is_clerk()
-    :waiting | :reopened(_) | :closed | :fraudulent => actor.is_controller()
+    :reopened(cause) => actor.is_controller()
+      or (actor.is_clerk()
+        and before.is_released(cause)
+        and after.requests.get(cause)?.status is some(:disputed))
+    :waiting | :closed | :fraudulent => actor.is_controller()
   }
 }
 
@@ -86,7 +90,7 @@ pub fn moves_are_in_order(before: Register, after: Register) -> Bool {
       :reopened(_) => was.status is :confirmed(_) | :released(_, _)
       :closed => was.status is :waiting | :reopened(_) | :disputed | :confirmed(_)
       :confirmed(_) => was.status is :waiting | :reopened(_)
-      :disputed => was.status is :waiting | :reopened(_) | :confirmed(_)
+      :disputed => was.status is :waiting | :reopened(_) | :confirmed(_) | :released(_, _)
       :released(call, _) => was.status == :confirmed(call)
       :fraudulent => true
     }
@@ -167,8 +171,13 @@ pub fn calls_are_in_order(before: Register, after: Register) -> Bool {
   after.requests.all((number, now) => {
     was = before.requests.get(number) else return now.calls.is_empty()
     new_calls(was, now).all(call => {
-      was.status.is_open()
-        and call.made.by != was.entered.by
+      may_record = if call.outcome is :denied {
+        was.status.is_open() or (was.status is :released(_, _) and after.trusts(call.contact))
+      } else {
+        was.status.is_open() and call.made.by != was.entered.by
+      }
+
+      may_record
         and before.may_confirm(call.contact, number)
         and takes_effect(call, was.status, now.status)
     }) and (was.status == now.status or has_its_call(now.status, new_calls(was, now)))

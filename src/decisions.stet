@@ -23,7 +23,7 @@ pub data Case {
   call_count: Int,
   warnings: List<Warning>,
   newer_change: Int?,  // A later change that's in force, and that releasing this won't replace.
-  // What goes back on hold if it's sent back or closed, and the account that's then on record.
+  // What goes back on hold if it's sent back, denied or closed, and the account that's left.
   relied_on_by: List<Int>,
   account_without_it: Text,
   if_fraudulent: Fallout? = none,  // Only a verdict of fraud depends on this.
@@ -67,7 +67,7 @@ fn case_short_of_fraud(db: State, user: User, supplier: Supplier, number: Int) -
 }
 
 // A verdict that would be refused changes nothing.
-fn after_verdict(take supplier: Supplier, number: Int, verdict: Verdict) -> Supplier {
+pub fn after_verdict(take supplier: Supplier, number: Int, verdict: Verdict) -> Supplier {
   verdicts.give(edit supplier.register, number, verdict) catch _ {}
   supplier
 }

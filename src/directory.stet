@@ -2,6 +2,7 @@
 import server/backend { User }
 import ./access
 import ./account
+import ./decisions
 import ./details { ContactDetails }
 import ./state { State, Supplier }
 import ./tracing { Link, Standing }
@@ -36,14 +37,21 @@ pub fn shown_contacts(
   supplier: Supplier,
   about: Int?,
 ) -> List<ShownContact> {
+  dependents = about.map(number => dependents_of(supplier, number)) else Set()
   var shown = List<ShownContact>()
   for id, contact in supplier.register.contacts {
-    standing = tracing.standing(supplier.register, id, about)
+    var standing = tracing.standing(supplier.register, id, about)
+    var explanation = tracing.explain(supplier.register, id, about)
+    if standing is :safe and dependents.has(id) {
+      standing = :unproven
+      explanation = "Only trusted because of this request, so can't deny it."
+    }
+
     shown.push(ShownContact {
       id,
       details: contact.details,
       standing,
-      explanation: tracing.explain(supplier.register, id, about),
+      explanation,
       chain: tracing.chain(supplier.register, id),
       warnings: if standing is :safe {
         warnings.of_contact(db, user, supplier, id, about)
@@ -57,4 +65,16 @@ pub fn shown_contacts(
   }
 
   shown
+}
+
+// The contacts who would have no trust without this request's release.
+fn dependents_of(supplier: Supplier, number: Int) -> Set<Int> {
+  var dependents = Set<Int>()
+  if not supplier.register.is_released(number) { return dependents }
+  register = decisions.after_verdict(supplier, number, :send_back).register
+  for id, basis in register.bases() {
+    if not register.stands(basis) { dependents.add(id) }
+  }
+
+  dependents
 }

@@ -24,16 +24,25 @@ pub proof fn no_unchecked_account_is_paid(supplier: Supplier) {
     }
 }
 
-// However many clerks act together, they can't redirect a payment or lift a hold. A payment run
-// goes by vendor numbers, so moving a number to another supplier would do both.
-pub proof fn only_a_controller_affects_payment(actor: Actor, before: Supplier, after: Supplier) {
+// However many clerks act together, they can't lift a hold or redirect a payment. The account on
+// record moves only by a denial of a released change, which leaves the supplier on hold. A payment
+// run goes by vendor numbers, so moving a number to another supplier would do both harms.
+pub proof fn clerks_can_only_stop_payment(actor: Actor, before: Supplier, after: Supplier) {
   require actor.rank != Role.controller.rank
   require state.keeps_entries(before, after)
   require changes.may_change_requests(actor, before.register, after.register)
   require changes.moves_are_in_order(before.register, after.register)
+  require changes.calls_are_in_order(before.register, after.register)
   claim after.profile.vendor_number == before.profile.vendor_number
-  claim after.account() == before.account()
   claim if before.register.is_on_hold() { after.register.is_on_hold() }
+  claim if after.account() != before.account() { after.register.is_on_hold() }
+  claim if after.account() != before.account() {
+    any number, was in before.register.requests {
+      was.status is :released(_, _)
+        and after.register.requests.get(number) is some(now)
+        and changes.new_calls(was, now).any(call => call.outcome is :denied)
+    }
+  }
 }
 
 // No confirmation rests on a fraud, or on any request that isn't released, however far back.

@@ -82,7 +82,7 @@ fn signature(db: State, stamp: Stamp) -> Signature {
 pub fn options_for(user: User, request: Request) -> Options {
   var options = Options {}, obstacle: steps.Refusal? = none
   if access.allowed(user).has(:call) {
-    refusal = steps.call_refusal(request, user.id)
+    refusal = steps.call_refusal(request, user.id, :confirmed)
     options.may_call = refusal is none
     if request.status.needs_call() { obstacle = refusal }
   }

@@ -296,6 +296,31 @@ test "a denial can't be ignored or made up, and an old call can't confirm again"
   }
 }
 
+// The supplier with one more call about request 1.
+fn with_call(take supplier: Supplier, call: Call) -> Supplier {
+  supplier.register.requests[1].calls.push(call)
+  supplier
+}
+
+test "a clerk undoes a release only by a denial, from someone who could confirm it" {
+  var start = sample(released(0), released(2))
+  start.register.contacts.push(contact_from(:request(2), line: 666))
+  (held, denial) = (moved(start, :disputed, :reopened(1)), call_to(0, "ann", :denied))
+  expect broken("ann", :clerk, start, with_call(held, denial)) == ""
+  cases: List<(Supplier, Text)> = [
+    (held, "a call"),
+    (with_call(held, Call { ..denial, contact: 1 }), "a call"),
+    (with_call(held, Call { ..denial, contact: 3 }), "a call"),
+    (with_call(start, Call { ..denial, outcome: :no_answer }), "a call"),
+    (with_call(start, denial), "sound"),
+    (with_call(moved(start, :disputed, released(2)), denial), "sound"),
+    (with_call(moved(start, :waiting, :reopened(1)), denial), "role"),
+    (moved(start, released(0), :reopened(1)), "role"),
+  ]
+
+  for (end, rule) in cases { expect broken("ann", :clerk, start, end).contains(rule) }
+}
+
 fn broken_by_listing(start: Supplier, contact: Contact) -> Text {
   var end = copy start
   end.register.contacts.push(contact)

@@ -4,8 +4,9 @@ import ./contact_specs {
   can_confirm, can_introduce, gives_trust, has_unproven_line, have_same_line, is_active, is_trusted,
   is_vouched_for,
 }
-import ./register { Call, Contact, Register, Request, Source, Stamp, Status }
-import ./soundness { chain_start, is_sound }
+import ./register { Call, Contact, Outcome, Register, Request, Source, Stamp, Status }
+import ./soundness { chain_start, is_sound, only_reopens }
+import ./verdicts
 
 pub table Refusal    | message: Str {
   no_request         | "There's no such request for this supplier."
@@ -14,6 +15,7 @@ pub table Refusal    | message: Str {
   doubtful_number    | "That number came from a request that isn't released. It can only be trusted if another clerk finds it in an independent source."
   own_contact        | "This request introduced that contact, so they can never confirm it."
   untrusted_contact  | "That contact came from a request that isn't released, so they can't confirm anything."
+  dependent_contact  | "That contact is only trusted because of this request, so they can't deny it."
   entered_it         | "You entered this request, so someone else has to take this step."
   confirmed_it       | "You recorded the confirming call, so someone else has to release it."
   already_confirmed  | "This change has already been confirmed."
@@ -133,7 +135,8 @@ pub fn enter(edit register: Register, number: Int, request: Request) {
   proof soundness.trust_lasts(old register, register, old register.contacts.size)
 }
 
-pub fn call_refusal(request: Request, clerk: Str) -> Refusal? {
+pub fn call_refusal(request: Request, clerk: Str, outcome: Outcome) -> Refusal? {
+  if outcome is :denied and request.status is not (:closed | :fraudulent) { return none }
   if not request.status.is_open() { return :not_open }
   if request.entered.by == clerk { :entered_it } else { none }
 }
@@ -144,15 +147,26 @@ pub fn record_call(edit register: Register, number: Int, call: Call) {
   claim if chain_start(old register.contacts, call.contact) == :request(number) { fails }
 
   // Refusing every call would keep the rules too, so this says which ones are accepted.
-  claim succeeds
-    == ((old register).requests.get(number) is some(open)
-      and open.entered.by != call.made.by
-      and can_confirm(old register, call.contact, number)
-      and (open.status is :waiting | :reopened(_)
-        or (open.status is :confirmed(_) | :disputed and call.outcome is not :confirmed)))
+  spec is_fair = (old register).requests.get(number) is some(it)
+    and can_confirm(old register, call.contact, number)
+    and (it.entered.by != call.made.by or call.outcome is :denied)
+    and match it.status {
+      :waiting | :reopened(_) => true
+      :confirmed(_) | :disputed => call.outcome is not :confirmed
+      :released(_, _) => call.outcome is :denied
+      :closed | :fraudulent => false
+    }
+
+  claim if succeeds { is_fair and is_trusted(register, call.contact) }
+  claim if is_fair and not (old register).is_released(number) { succeeds }
 
   claim if fails { identical(register, old register) }
-  claim only_touches(old register, register, number)
+  claim if (old register).is_released(number) {
+    identical(register.contacts, old register.contacts)
+      and only_reopens(old register, register, number)
+  } else {
+    only_touches(old register, register, number)
+  }
 
   // The call is added to the others, and only a match confirms the change.
   claim if succeeds {
@@ -168,7 +182,7 @@ pub fn record_call(edit register: Register, number: Int, call: Call) {
   }
 
   var request = copy (register.requests.get(number) else fail Refusal.no_request)
-  if call_refusal(request, call.made.by) is some(refusal) { fail refusal }
+  if call_refusal(request, call.made.by, call.outcome) is some(refusal) { fail refusal }
   check_is_active(register, call.contact)
   if not register.may_confirm(call.contact, number) {
     if register.came_with(call.contact, number) { fail Refusal.own_contact }
@@ -184,8 +198,17 @@ pub fn record_call(edit register: Register, number: Int, call: Call) {
   }
 
   request.calls.push(call)
-  register.requests[number] = request
-  proof soundness.trust_lasts(old register, register, old register.contacts.size)
+  var after = copy register
+  after.requests[number] = request
+  if register.is_released(number) {
+    // Anyone who loses their trust along with this release could never have confirmed it.
+    verdicts.reopen_unsupported(edit after, number)
+    if not after.trusts(call.contact) { fail Refusal.dependent_contact }
+  } else {
+    proof soundness.trust_lasts(register, after, register.contacts.size)
+  }
+
+  register = after
 }
 
 pub fn release_refusal(request: Request, controller: Str) -> Refusal? {

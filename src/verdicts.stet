@@ -86,7 +86,7 @@ pub fn hold_account(edit register: Register, number_id: Str, fraud: Int) {
 
 // Each change that goes back on hold takes the trust of its own contacts with it, so this goes on
 // until every confirmation that's left has a trusted contact.
-fn reopen_unsupported(edit register: Register, cause: Int) {
+pub fn reopen_unsupported(edit register: Register, cause: Int) {
   while first_unsupported(register) is some(next) {
     register.requests[next].status = :reopened(cause)
   }
