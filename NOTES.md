@@ -51,7 +51,8 @@
   Until then its contacts don't count as first entries, so the corrected request can give them again.
 - A second clerk also records calls that get another number or no answer, while the request is open.
 - Any clerk can record a denial of an open or released request, by any contact who could confirm it.
-  That leaves out its own contacts, and anyone who is trusted only because it's released.
+  That leaves out its own contacts, and anyone who is trusted only because it's released. The page
+  shows what it will undo, but a denial is never refused because that has changed since.
 - A denial cancels any confirmation, and no call can confirm the request until a controller sends it
   back.
 - Sending a released change back, or recording its denial, also puts the changes that relied on it

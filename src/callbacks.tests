@@ -1,6 +1,8 @@
 import calls { Seen }
 import tasks
-import server/scenarios
+import test_tabs { css }
+import server/scenarios { becomes_true }
+import ./activity
 import ./contacts
 import ./fixtures { Team, person }
 import ./main { play }
@@ -83,5 +85,53 @@ test "a denial that races with the release is recorded, and ends on hold" {
     }))
 
     expect team.case(1).stage is :disputed and team.account_on_record() == fixtures.first_number
+  })
+}
+
+// ## Through the page
+
+test "a clerk is shown what a denial of a released change will undo" with test_tabs {
+  play(() => {
+    team = two_changes()
+    team.add_contact(:request(2), "Nia", "07700 900777")
+    team.add_contact(:contact(0), "Pat", "020 7946 0002")
+    expect team.cleo.open_tab("/requests/1").count(css(".contact button")) == 0
+    tab = team.ann.open_tab("/requests/1")
+    expect tab.texts(css(".contact strong")) == ["Dana", "Pat"]
+    tab.click("Record a denial by {each("Dana", "Pat")}")
+    expect tab.texts(css("dialog .choices label")) == ["They didn't ask for any change"]
+    expect tab.has_text(css("dialog"), "puts Acme on hold")
+    expect tab.texts(css("dialog dd")) == ["CR-2 for Acme", "Westbank •••• 5432"]
+    tab.click("They didn't ask for any change")
+    tab.click("Save the call")
+    expect tab.texts(css("hgroup .badge")) == ["Denied by contact", "On hold"]
+    expect team.bo.send(Server.activity.of_request(2))[0].text
+      == "put CR-2 back on hold, since it relied on CR-1"
+  })
+}
+
+test "the clerk who entered an open request is offered only its denial" with test_tabs {
+  play(() => {
+    team = Team()
+    tab = team.ann.open_tab("/requests/{team.enter("11110010")}")
+    tab.click("Record a denial by Dana")
+    expect tab.count(css("dialog .choices label")) == 1 and tab.count(css("dialog dd")) == 0
+    tab.click("They didn't ask for any change")
+    tab.click("Save the call")
+    expect tab.texts(css("h1 .badge")) == ["Denied by contact"]
+  })
+}
+
+test "a denial is recorded if the release came while the clerk was on the phone" with test_tabs {
+  play(() => {
+    team = Team()
+    _ = team.phone(team.enter("11110010"), 0, "11110010")
+    tab = team.bo.open_tab("/requests/1")
+    tab.click("Record a call to Dana")
+    tab.click("They didn't ask for any change")
+    team.release(1)
+    expect becomes_true(15s, () => tab.has_text(css("dialog"), "CR-1 is released."))
+    tab.click("Save the call")
+    expect tab.texts(css("hgroup .badge")) == ["Denied by contact", "On hold"]
   })
 }

@@ -25,6 +25,7 @@ pub data Progress {
 // What this user may do now. `obstacle` is why they can't take a step that their role allows.
 pub data Options {
   may_call: Bool = false,
+  may_record_denial: Bool = false,
   may_release: Bool = false,
   verdicts: List<Verdict> = [],
   obstacle: Text? = none,
@@ -84,6 +85,7 @@ pub fn options_for(user: User, request: Request) -> Options {
   if access.allowed(user).has(:call) {
     refusal = steps.call_refusal(request, user.id, :confirmed)
     options.may_call = refusal is none
+    options.may_record_denial = steps.call_refusal(request, user.id, :denied) is none
     if request.status.needs_call() { obstacle = refusal }
   }
 

@@ -1,11 +1,13 @@
 // Whom to phone about a request, and the dialog that records the call.
 import icons { Icon }
 import widgets/toasts
+import ../../share/references { reference }
 import ../../src/callbacks
 import ../../src/directory { ShownContact }
 import ../../src/register { Outcome }
-import ../../src/review { Review }
+import ../../src/review { Options, Review }
 import ./contact_card { ContactCard, WarningList }
+import ./fallout { FalloutFacts }
 import ./layout { Field }
 import ./parts { CancelButton, FormDialog }
 
@@ -14,19 +16,16 @@ pub view CallPanel(request: Review) {
   live others = request.contacts.filter(it => it.id != request.progress.confirming_contact)
   live trusted = @others.filter(it => it.standing is :safe).sorted_by(it => it.warnings.size)
   live untrusted = @others.filter(it => it.standing is not :safe)
+  live takes_calls = request.case.stage.is_open or request.options.may_record_denial
   var calling: ShownContact? = none
 
   if @confirmer is some(contact) {
     <section class="panel confirmer">
       <h2>"Confirmed by"</h2>
-      <Callable
-        contacts={[contact]}
-        may_call={request.options.may_call}
-        on.call={@calling = value}
-      />
+      <Callable contacts={[contact]} options={request.options} on.call={@calling = value}/>
     </section>
   }
-  if request.case.stage.is_open and (@confirmer is none or not @trusted.is_empty()) {
+  if @takes_calls and (@confirmer is none or not @trusted.is_empty()) {
     <section class="panel to-phone">
       <h2>"Safe to phone"</h2>
       if @trusted.is_empty() {
@@ -36,32 +35,34 @@ pub view CallPanel(request: Review) {
           "."
         </p>
       }
-      <Callable contacts={@trusted} may_call={request.options.may_call} on.call={@calling = value}/>
+      <Callable contacts={@trusted} options={request.options} on.call={@calling = value}/>
     </section>
   }
   if request.case.stage.is_open and not @untrusted.is_empty() {
     <section class="panel not-to-phone">
       <h2>"Can't confirm this request"</h2>
-      <Callable contacts={@untrusted} may_call={false}/>
+      <Callable contacts={@untrusted} options={request.options}/>
     </section>
   }
   if @calling is some(contact) {
-    <CallDialog number={request.case.number} contact={contact} on.close={@calling = none}/>
+    <CallDialog request={request} contact={contact} on.close={@calling = none}/>
   }
 }
 
-view Callable(contacts: [ShownContact], may_call: Bool, on.call: ShownContact) {
+view Callable(contacts: [ShownContact], options: Options, on.call: ShownContact) {
+  live label = if options.may_call { "Record a call" } else { "Record a denial" }
+
   <ul class="contacts">
     for contact in contacts {
       <ContactCard contact={contact}>
-        if may_call and contact.standing is :safe {
+        if options.may_record_denial and contact.standing is :safe {
           <button
             class="small"
-            aria-label="Record a call to {contact.details.name}"
+            aria-label="{@label} {if options.may_call { "to" } else { "by" }} {contact.details.name}"
             on.click={on.call(contact)}
           >
             <Icon name={icons.phone_call}/>
-            "Record a call"
+            {@label}
           </button>
         }
       </ContactCard>
@@ -76,14 +77,14 @@ table Reply | title: Str {
   no_answer | "I couldn't reach them"
 }
 
-view CallDialog(number: Int, contact: ShownContact, on.close) {
+view CallDialog(request: Review, contact: ShownContact, on.close) {
   var chosen: Reply? = none
 
   <FormDialog title="Phone {contact.details.name}" on.close={on.close()}>
     // allow(unchecked-edit): This only adds a call.
     <form
       on.submit={
-        outcome = await Server.callbacks.record(number, contact.id, form)
+        outcome = await Server.callbacks.record(request.case.number, contact.id, form)
         announce(outcome)
         on.close()
       }
@@ -95,12 +96,15 @@ view CallDialog(number: Int, contact: ShownContact, on.close) {
           " yourself. A call that comes in doesn't count."
         </li>
         <li>"Ask whether they've changed their bank details."</li>
-        <li>"Have them read the new account to you. Don't read it to them."</li>
+        if request.options.may_call {
+          <li>"Have them read the new account to you. Don't read it to them."</li>
+        }
       </ol>
       <WarningList warnings={contact.warnings}/>
       <fieldset class="choices">
         <legend>"What happened?"</legend>
         for reply in Reply.all key reply {
+          if reply is not :denied and not request.options.may_call { continue }
           <label>
             <input
               type="radio"
@@ -112,7 +116,7 @@ view CallDialog(number: Int, contact: ShownContact, on.close) {
           </label>
         }
       </fieldset>
-      if @chosen is some(:read_out) {
+      if @chosen is some(:read_out) and request.options.may_call {
         <Field
           label="The IBAN, or bank code and account number, that you heard"
           name="answer.read_out"
@@ -121,6 +125,12 @@ view CallDialog(number: Int, contact: ShownContact, on.close) {
           autocomplete="off"
           data-never-store=""
         />
+      }
+      if request.case.stage is :released {
+        <p class="alert warning">
+          "{reference(request.case.number)} is released. A denial undoes that, and puts {request.supplier.name} on hold for a controller to decide."
+        </p>
+        <FalloutFacts fallout={fallout.if_sent_back(request)}/>
       }
       <Field label="Note" name="note" autocomplete="off"/>
       <footer>
