@@ -4,7 +4,8 @@ import server/backend { User }
 import ../share/phones
 import ../share/references { reference }
 import ./access
-import ./register { Register }
+import ./account
+import ./register { Call, Register }
 import ./tracing
 import ./state { State, Supplier }
 import ./details { ContactDetails }
@@ -87,11 +88,24 @@ fn about_confirmer(db: State, user: User, supplier: Supplier, number: Int) -> Li
   call = supplier.register.requests[number].status.confirmation() else return []
   contact = supplier.register.contacts[call.contact]
   var found = of_contact(db, user, supplier, call.contact, number)
+    + about_callers_contacts(db, supplier.register, number, call)
   if contact.is_retired {
     found.push(serious("{contact.details.name} has been retired since confirming this."))
   }
 
   found
+}
+
+// A caller who supplies the contact, or anyone whom that contact's trust comes through, has only
+// their own word for who answered.
+fn about_callers_contacts(db: State, register: Register, number: Int, call: Call) -> List<Warning> {
+  caller = account.name_of(db, call.made.by)
+  tracing.chain(register, call.contact).filter_map(link => {
+    :contact(id) = link.source else return none
+    added = register.contacts[id].added
+    if added.by != call.made.by or added.at <= register.requests[number].entered.at { return none }
+    some(serious("The caller, {caller}, added {link.label} after this request was entered."))
+  })
 }
 
 fn about_the_change(supplier: Supplier, number: Int) -> List<Warning> {

@@ -6,7 +6,7 @@ import ./directory
 import ./fixtures { Team, add_supplier, arrival, person }
 import ./main { play }
 import ./requests
-import ./register { Contact, Register, contact_from, stamp }
+import ./register { Contact, Register, Stamp, contact_from, stamp }
 import ./steps { add_contact, confirm_and_release, enter_naming, introduce, one_request }
 import ./verdicts
 
@@ -98,6 +98,21 @@ test "a release needs a reason if the clerk who entered the request then supplie
   })
 }
 
+test "a release needs a reason if the caller added the contact after the request" {
+  play(() => {
+    team = Team()
+    request = team.enter("11110010")
+    team.bo.send(
+      Server.contacts.add(team.acme, :independent(:contract), person("Zed", "07700 900671"))
+    )
+    _ = team.phone(request, 1, "11110010")
+    expect team.case(request).warnings[0]
+      == serious("The caller, bo, added Zed after this request was entered.")
+    expect team.release(request) fails e and e.message.contains("serious warning")
+    team.release(request, note: "I've seen the contract.")
+  })
+}
+
 test "calls that went badly are still shown after one that went well" {
   play(() => {
     team = Team()
@@ -146,6 +161,7 @@ test "that still takes a reason if the request was entered again, or the number 
     }
 
     expect team.phone(request, 3, "11111111") is :confirmed
+    expect texts(team, request)[0].starts_with("This request gave Reception's number")
     expect team.release(request) fails e and e.message.contains("serious warning")
   })
 }
@@ -160,6 +176,14 @@ type Fate = open | closed | fraud
 
 // How trust is passed on, by an introduction or by confirming a request that names someone.
 type Hop = introduction | confirmation
+
+// Returns the new contact's id.
+fn pass_on(edit register: Register, from: Int, hop: Hop) -> Int {
+  if hop is :introduction { return introduce(edit register, :contact(from)) }
+  named = enter_naming(edit register, register.contacts.size)
+  confirm_and_release(edit register, register.requests.size, from)
+  named
+}
 
 test "any trust that comes through a request's own number is a serious warning, unless it was on file" (
   fates: List<Fate>,
@@ -189,18 +213,37 @@ test "any trust that comes through a request's own number is a serious warning, 
   })
 
   var phoned = register.contacts.size - 1
-  for hop in hops {
-    if hop is :introduction {
-      phoned = introduce(edit register, :contact(phoned))
-    } else {
-      named = enter_naming(edit register, register.contacts.size)
-      confirm_and_release(edit register, register.requests.size, phoned)
-      phoned = named
-    }
-  }
+  for hop in hops { phoned = pass_on(edit register, phoned, hop) }
 
   expect about_timing(supplier_with(register), phoned, number).any(it => it.is_serious)
     != was_on_file
+}
+
+data Added { hop: Hop, is_by_caller: Bool, is_late: Bool }
+
+test "the caller's warning names just those whom they added late, anywhere in the chain" (
+  chain: List<Added>,
+) {
+  var register = one_request(), phoned = 0, expected = List<Warning>()
+  for link in chain {
+    phoned = pass_on(edit register, phoned, link.hop)
+
+    edit contact = register.contacts[phoned]
+    contact.details.name = "Pat {phoned}"
+    contact.added = stamp(if link.is_by_caller { "bo" } else { "di" })
+    contact.added.at = if link.is_late { Moment.epoch() + 1ms } else { Moment.epoch() - 1ms }
+    if link.is_by_caller and link.is_late {
+      expected.push(serious("The caller, Bo, added Pat {phoned} after this request was entered."))
+    }
+  }
+
+  // The caller's other contacts don't count.
+  aside = introduce(edit register, :contact(phoned))
+  register.contacts[aside].added = Stamp { by: "bo", at: Moment.epoch() + 1ms }
+  confirm_and_release(edit register, 1, phoned)
+  var db = State {}
+  db.names.put("bo", "Bo")
+  expect about_callers_contacts(db, register, 1, register.requests[1].calls[0]) == expected
 }
 
 test "a contact counts as new for 30 days" {
