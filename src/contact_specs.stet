@@ -93,9 +93,17 @@ pub spec fn has_unproven_line(register: Register, contact: Contact) -> Bool {
     }
 }
 
-// Whether a clerk who hasn't listed this number before has found it in an independent source.
+// Whether a clerk who had no hand in this number's entries has found it in an independent source.
 pub spec fn is_vouched_for(register: Register, contact: Contact) -> Bool {
-  contact.source is :independent(_) and every listed in register.contacts {
-    if have_same_line(listed, contact) { listed.added.by != contact.added.by }
+  contact.source is :independent(_) and every id, listed in register.contacts {
+    if have_same_line(listed, contact) { not had_a_hand_in(register, id, contact.added.by) }
   }
+}
+
+// Whether a clerk listed this contact, or entered the request at which their chain begins.
+pub spec fn had_a_hand_in(register: Register, id: Int, clerk: Str) -> Bool {
+  (register.contacts.get(id) is some(listed) and listed.added.by == clerk)
+    or (chain_start(register.contacts, id) is :request(start)
+      and register.requests.get(start) is some(request)
+      and request.entered.by == clerk)
 }

@@ -3,6 +3,7 @@ import server/scenarios
 import ./fixtures { Team, person }
 import ./main { play }
 import ./suppliers
+import ./people
 
 with scenarios
 
@@ -83,6 +84,22 @@ test "a fraud's number isn't safe under a later entry, until it's found independ
     expect tab.texts(css(".explanation"))[4]
       == "Relies on a number that first came with CR-1, which was fraudulent."
     expect team.bo.send(Server.suppliers.list())[0].safe_contacts == 2
+  })
+}
+
+test "the clerk who entered a request can't vouch for a number whose chain begins at it" {
+  play(() => {
+    (team, mal) = (Team(), person("Mal", "07700 900672"))
+    _ = team.enter("11110010")
+    team.bo.send(Server.contacts.add(team.acme, :request(1), person("Mo", "07700 900673")))
+    team.bo.send(Server.contacts.add(team.acme, each(:request(1), :contact(1)), mal))
+    vouching = Server.contacts.add(team.acme, :independent(:contract), mal)
+    for clerk in [copy team.ann, copy team.bo] {
+      expect clerk.send(vouching) fails e and e.message.contains("if another clerk finds it")
+    }
+
+    people.invited("di").0.send(vouching)
+    expect team.safe_names() == ["Dana", "Mal"]
   })
 }
 

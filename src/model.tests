@@ -162,7 +162,10 @@ fn Model.list(edit self, new: Listing) -> Bool {
   if new.source is :contact(id) and @listings[id].is_retired { return false }
   same = @on_line(new.line)
   is_doubtful = not same.is_empty() and not same.any(id => @trusts(:contact(id)))
-  is_vouched_for = new.source is :independent(_) and same.all(id => @listings[id].by != new.by)
+  is_vouched_for = new.source is :independent(_) and same.all(id => {
+    @listings[id].by != new.by and @start(:contact(id)).map(it => @changes[it].by) != new.by
+  })
+
   if @trusts(new.source) and is_doubtful and not is_vouched_for { return false }
   @listings.push(new)
   @events.push(:contact)

@@ -349,7 +349,8 @@ test "a contact's source has to exist, or to be written down" {
 
 test "a request's number becomes trusted only if another clerk finds it independently" {
   var start = sample()
-  start.register.contacts.push(contact_from(:request(1), line: 666))
+  listed = contact_from(each(:request(1), :contact(2)), line: 666)
+  start.register.contacts.push(Contact { ..listed, added: stamp(each("ann", "di")) })
   (clerk, is_independent) = (each("ann", "bo"), each(true, false))
   again =
     contact_from(if is_independent { :independent(:contract) } else { :contact(0) }, line: 666)

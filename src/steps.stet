@@ -1,10 +1,10 @@
 // The steps that change a register. Whether someone's role allows a step is up to access.stet.
 import ../share/phones
 import ./contact_specs {
-  can_confirm, can_introduce, gives_trust, has_unproven_line, have_same_line, is_active, is_trusted,
-  is_vouched_for,
+  can_confirm, can_introduce, gives_trust, had_a_hand_in, has_unproven_line, have_same_line,
+  is_active, is_trusted, is_vouched_for,
 }
-import ./register { Call, Contact, Outcome, Register, Request, Source, Stamp, Status }
+import ./register { Call, Contact, Outcome, Register, Request, Source, Stamp, Status, origin }
 import ./soundness { chain_start, is_sound, only_reopens }
 import ./verdicts
 
@@ -86,14 +86,19 @@ pub fn is_doubtful(register: Register, contact: Contact) -> Bool {
     }
 
     // This is `not is_vouched_for`, for the entries so far.
-    invariant needs_vouching == any earlier in register.contacts[..id] {
-      have_same_line(earlier, contact)
-        and (contact.source is not :independent(_) or earlier.added.by == contact.added.by)
+    invariant needs_vouching == any earlier in 0..id {
+      have_same_line(register.contacts[earlier], contact)
+        and (contact.source is not :independent(_)
+          or had_a_hand_in(register, earlier, contact.added.by))
     }
 
     if phones.line_key(listed.details.phone) != phones.line_key(contact.details.phone) { continue }
     if register.trusts(id) { return false }
-    if contact.source is not :independent(_) or listed.added.by == contact.added.by {
+    entered_its_request = origin(register.contacts, id) is :request(number)
+      and register.requests.get(number)?.entered.by == contact.added.by
+    if contact.source is not :independent(_)
+        or listed.added.by == contact.added.by
+        or entered_its_request {
       needs_vouching = true
     }
   }
