@@ -103,6 +103,33 @@ test "the clerk who entered a request can't vouch for a number whose chain begin
   })
 }
 
+test "a retired contact's number brings a mild caution, for that supplier alone" with test_tabs {
+  play(() => {
+    acme = Team()
+    birch = acme.with_birch()
+    acme.add_contact(:contact(0), "Pat", "020 7946 0001")
+    acme.cleo.send(Server.contacts.retire(acme.acme, 0, "Her phone was stolen."))
+    for team in [copy acme, copy birch] {
+      team.add_contact(:independent(:contract), "Eve", "+44 20 7946 0001")
+    }
+
+    _ = acme.enter("11110010", person("Mal", "020 7946 0001"))
+    tab = acme.bo.open_tab("/suppliers/{acme.acme}")
+    expect tab.texts(css(".contact .badge"))
+      == ["Safe to phone", "Safe to phone", "Don't phone", "Retired"]
+    expect tab.texts(css(".warnings li")) == ["Pat", "Eve", "Mal"].map(
+      name => Text("{name} has the same number as Dana, who was retired.")
+    )
+    expect tab.count(css(".serious")) == 0
+    tab.visit("/suppliers/{birch.acme}")
+    expect tab.texts(css(".contact strong")) == ["Dana", "Eve"]
+      and tab.count(css(".warnings li")) == 0
+
+    _ = acme.phone(1, 2, "11110010")
+    acme.release(1)
+  })
+}
+
 test "retiring the last safe contact leaves nobody to phone" with test_tabs {
   play(() => {
     team = Team()

@@ -14,7 +14,7 @@ pub data ShownContact {
   standing: Standing,
   explanation: Text,
   chain: List<Link>,
-  warnings: List<Warning>,  // Only for a contact who is otherwise safe.
+  warnings: List<Warning>,  // A contact who isn't safe has only those about a retired number.
   is_retired: Bool,
   added_by: Text,
   added_at: Moment,
@@ -56,7 +56,7 @@ pub fn shown_contacts(
       warnings: if standing is :safe {
         warnings.of_contact(db, user, supplier, id, about)
       } else {
-        []
+        warnings.about_retired_number(supplier.register, id)
       },
       is_retired: contact.is_retired,
       added_by: account.name_of(db, contact.added.by),

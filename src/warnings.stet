@@ -155,7 +155,24 @@ pub fn of_contact(
     }
   }
 
+  found += about_retired_number(supplier.register, id)
   if about is some(number) { found + about_timing(supplier, id, number) } else { found }
+}
+
+// The number may have been retired because it was stolen.
+pub fn about_retired_number(register: Register, id: Int) -> List<Warning> {
+  person = register.contacts[id].details
+  line = phones.line_key(person.phone)
+  var found = List<Warning>()
+  for other_id, other in register.contacts {
+    if other_id != id and other.is_retired and phones.line_key(other.details.phone) == line {
+      found.push(Warning {
+        text: "{person.name} has the same number as {other.details.name}, who was retired.",
+      })
+    }
+  }
+
+  found
 }
 
 fn about_timing(supplier: Supplier, id: Int, number: Int) -> List<Warning> {
