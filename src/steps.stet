@@ -203,16 +203,17 @@ pub fn record_call(edit register: Register, number: Int, call: Call) {
   }
 
   request.calls.push(call)
-  var after = copy register
-  after.requests[number] = request
-  if register.is_released(number) {
-    // Anyone who loses their trust along with this release could never have confirmed it.
-    verdicts.reopen_unsupported(edit after, number)
-    if not after.trusts(call.contact) { fail Refusal.dependent_contact }
-  } else {
-    proof soundness.trust_lasts(register, after, register.contacts.size)
-  }
+  if register.is_released(number) { return undo_release(edit register, number, request, call.contact) }
+  register.requests[number] = request
+  proof soundness.trust_lasts(old register, register, old register.contacts.size)
+}
 
+// Anyone who loses their trust along with a release could never have confirmed it, so can't deny it.
+fn undo_release(edit register: Register, number: Int, denied: Request, denier: Int) {
+  var after = copy register
+  after.requests[number] = denied
+  verdicts.reopen_unsupported(edit after, number)
+  if not after.trusts(denier) { fail Refusal.dependent_contact }
   register = after
 }
 

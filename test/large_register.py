@@ -1,6 +1,7 @@
 #!/usr/bin/env python3
 """Runs the built server with 1,000 suppliers, one of which has a chain of 60 changes that each
-relied on the one before. Marking the first fraudulent has to put all the others back on hold."""
+relied on the one before. Denying one in the middle, and then marking the first fraudulent, has to
+put all the others back on hold, along with the other suppliers' changes to the fraud's account."""
 import json
 import os
 import re
@@ -11,7 +12,7 @@ import uuid
 
 URL = os.environ["URL"].rstrip("/")
 PASSWORD = "a-long-test-password"
-SUPPLIERS, CHAIN = 1000, 60
+SUPPLIERS, CHAIN, SHARING = 1000, 60, 200
 
 
 def client():
@@ -82,7 +83,7 @@ def check():
     admin = signed_in("admin")
     ann, bo = invited(admin, "ann", "clerk"), invited(admin, "bo", "clerk")
     cleo = invited(admin, "cleo", "controller")
-    acme = [add_supplier(ann, number) for number in range(SUPPLIERS)][0]
+    acme, *others = [add_supplier(ann, number) for number in range(SUPPLIERS)]
     ann("contacts/add", supplier_id=acme, source={"independent": "contract"}, contact=person(0))
 
     def seen(number):
@@ -98,11 +99,26 @@ def check():
            answer={"read_out": new["account_number"]}, note="")
         cleo("decisions/release", seen=seen(number), note="")
 
-    started = time.monotonic()
+    shared = account(SUPPLIERS + 1)
+    for other in others[:SHARING]:
+        ann("contacts/add", supplier_id=other, source={"independent": "contract"}, contact=person(0))
+        number = ann("requests/enter", supplier_id=other, new_account=shared, arrival=arrival,
+                     contact=None)
+        bo("callbacks/record", number=number, contact=0,
+           answer={"read_out": shared["account_number"]}, note="")
+        cleo("decisions/release", seen=seen(number), note="They share a factor.")
+
+    def queue(user):
+        return [it["request"]["number"] for it in user("queue/open")["mine"]]
+
+    started, denied = time.monotonic(), CHAIN // 2
+    ann("callbacks/record", number=denied, contact=0, answer="denied", note="")
+    assert queue(cleo) == [denied] and queue(bo) == [*range(denied + 1, CHAIN + 1)]
     cleo("decisions/rule_against", seen=seen(1), verdict="fraud", reason="The bank told us.")
-    assert [it["request"]["number"] for it in bo("queue/open")["mine"]] == [*range(2, CHAIN + 1)]
-    assert [row["id"] for row in bo("suppliers/list") if row["is_on_hold"]] == [acme]
-    print(f"The verdict and both lists took {time.monotonic() - started:.2f} s.")
+    assert queue(bo) == [number for number in range(2, CHAIN + SHARING + 1) if number != denied]
+    on_hold = [row["id"] for row in bo("suppliers/list") if row["is_on_hold"]]
+    assert on_hold == [acme, *others[:SHARING]]
+    print(f"The denial, the verdict and the lists took {time.monotonic() - started:.2f} s.")
 
 
 settings = {"ADMIN_EMAIL": "admin@example.com", "ADMIN_PASSWORD": PASSWORD, "SMTP": "log"}
