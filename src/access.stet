@@ -49,7 +49,16 @@ pub fn suppliers_on_hold(db: State) -> List<Supplier> {
 }
 
 pub fn suppliers_with_account(db: State, _user: User, number_id: Str) -> List<Supplier> {
-  db.suppliers.all_with_key(it => it.account, number_id).values()
+  claim every found in result { identical(db.suppliers.row(found.id), some(found)) }
+  claim every id: Text, number: Int {
+    if db.request_at(id, number)?.account.number_id == number_id {
+      any found in result { found.id == id }
+    }
+  }
+
+  rows = db.suppliers.all_with_key(it => it.account, number_id).to_list()
+  if rows.any(((id, found)) => found.id != id) { panic("a supplier is saved under its own id") }
+  rows.map(((_, found)) => copy found)
 }
 
 pub fn suppliers_defrauded_from(db: State, _user: User, line_key: Str) -> List<Supplier> {

@@ -3,7 +3,10 @@
 import ../share/references { reference }
 import ./changes
 import ./history
-import ./register { Register, Request, Status }
+import ./hold_proofs { is_saved }
+import ./holds { Effect }
+import ./register { Call, Register, Request, Status }
+import ./soundness { only_reopens }
 import ./state { EventKind, State, Supplier }
 
 // One save, and a supplier that it changed. The wording has a rule of its own, which isn't proved.
@@ -55,7 +58,7 @@ fn Save.tells_of_request(
     })
 }
 
-table kind_for(status: Status) -> EventKind {
+pub table kind_for(status: Status) -> EventKind {
   :confirmed(_) or :disputed => :call
   :released(_, _)            => :release
   :waiting or :reopened(_)   => :hold
@@ -99,30 +102,19 @@ pub proof fn entry_is_told(before: State, after: State, was: Supplier, now: Supp
   claim Save { before, after, supplier_id: now.id }.tells_of(was, now)
 }
 
-// A verdict needs its own event, and one for each change that it reopened.
-pub proof fn verdict_is_told(
-  before: State,
-  after: State,
-  was: Supplier,
-  now: Supplier,
-  number: Int,
-  kind: EventKind,
-  reopened: [Int],
-) {
-  require after.history.has_same_origin(before.history)
-  require was.profile == now.profile and identical(was.register.contacts, now.register.contacts)
-  require history.has_new(before, after, now.id, kind, number)
-  require every change in reopened { history.has_new(before, after, now.id, :hold, change) }
-  require every change, request in now.register.requests {
-    was.register.requests.get(change) is some(earlier)
-      and identical(earlier.calls, request.calls)
-      and if change == number {
-        kind_for(request.status) == kind
-      } else {
-        earlier.status == request.status
-          or (request.status is :reopened(_) and reopened.has(change))
-      }
-  }
+// A call needs its own event, and one for each change that it reopened.
+pub proof fn call_is_told(before: State, after: State, effect: Effect, number: Int, call: Call) {
+  spec was = effect.before
+  spec now = effect.after
+
+  require after.history.has_same_origin(before.history) and is_saved(before, after, effect)
+  require was.profile == now.profile and only_reopens(was.register, now.register, number)
+  require history.has_new(before, after, now.id, :call, number)
+  require 0 <= call.contact < now.register.contacts.size
+  require was.register.requests.get(number) is some(earlier)
+    and now.register.requests.get(number) is some(request)
+    and request.calls == earlier.calls + [call]
+    and (request.status == earlier.status or request.status is :confirmed(_) | :disputed)
 
   claim Save { before, after, supplier_id: now.id }.tells_of(was, now)
 }

@@ -10,6 +10,9 @@ import ./holds { Effect }
 import ./register { Call, Outcome, Request }
 import ./state { Event, State }
 import ./steps
+import ./hold_proofs
+import ./audit
+import ./changes
 
 // A clerk can't simply say that a change was confirmed. They type the number that they heard.
 pub type Answer = read_out(AccountNumber) | denied | no_answer
@@ -39,6 +42,8 @@ export mutation record(
     }
   }
 
+  claim if succeeds { hold_proofs.is_fair_save(old db, db, tx) }
+
   access.permit(tx, :call)
   before = access.supplier_of(db, user, number)
   var supplier = copy before
@@ -51,8 +56,25 @@ export mutation record(
   person = supplier.register.contacts[contact].details
   text =
     "phoned {person.name} on {person.phone} about {reference(number)}: {history.wording(outcome)}"
-  history.add(edit db, edit tx, supplier.id, Event { kind: :call, text, request: number, note })
-  holds.save(edit db, edit tx, user, Effect { before, after: supplier })
+  effect = Effect { before, after: supplier }
+  holds.save(edit db, edit tx, user, [copy effect], Event {
+    kind: :call,
+    text,
+    request: number,
+    note,
+  })
+
+  // These steps show State.rules that only this supplier changed, and that its history says how.
+  prove hold_proofs.is_saved(old db, db, effect)
+  prove every id: Text {
+    id == effect.after.id or identical(db.suppliers.row(id), (old db).suppliers.row(id))
+  }
+
+  prove changes.holds_have_cause(old db, db, effect.before.register, effect.after.register)
+  prove changes.frauds_stop_their_accounts(db, effect.before.register, effect.after.register)
+  prove db.suppliers.differs_only_at(old db.suppliers, effect.after.id)
+  prove identical((old db).suppliers.row(effect.after.id), some(effect.before))
+  proof audit.call_is_told(old db, db, effect, number, call)
   outcome
 }
 

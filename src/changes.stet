@@ -130,6 +130,9 @@ fn is_new_fraud(before: Register, after: Register, number: Int) -> Bool {
 }
 
 fn is_stopped(db: State, number_id: Text) -> Bool {
+  // The verdict finds its suppliers by the same index, so this says that it misses none.
+  claim result != db.confirms_account(number_id)
+
   db.suppliers.all_with_key(it => it.account, number_id).values().all(supplier => {
     supplier.register.requests.all((_, request) => {
       request.account.number_id != number_id or request.status.confirmation() is none

@@ -3,12 +3,12 @@ import calls { Seen }
 import server/backend { Tx, User }
 import ../share/references { reference }
 import ./access
-import ./audit
 import ./bank_accounts
 import ./changes
 import ./details { Note, Reason }
 import ./history
-import ./holds { Effect }
+import ./hold_proofs
+import ./holds
 import ./stages { Stage, stage_of }
 import ./state { Event, EventKind, State, Supplier }
 import ./steps
@@ -35,14 +35,15 @@ pub data Held { supplier: Text, changes: List<Int> }
 
 pub fn case_of(db: State, user: User, supplier: Supplier, number: Int) -> Case {
   case = case_short_of_fraud(db, user, supplier, number)
-  if case.stage is :fraudulent { return case }
-  own = Effect { before: supplier, after: after_verdict(supplier, number, :fraud) }
-  held = ([copy own] + others_held_by(db, user, supplier, number))
+
+  // This is only refused if the request is fraudulent already.
+  effects = holds.effects_of(db, user, supplier, number, :fraud) catch _ { return case }
+  held = effects
     .map(it => Held { supplier: it.after.profile.name, changes: it.reopened() })
     .filter(it => not it.changes.is_empty())
   Case {
     ..case,
-    if_fraudulent: Fallout { held, account: bank_accounts.summary(own.after.account()) },
+    if_fraudulent: Fallout { held, account: bank_accounts.summary(effects[0].after.account()) },
   }
 }
 
@@ -115,9 +116,13 @@ export mutation rule_against(
 ) {
   claim if succeeds {
     any id: Text {
-      db.request_at(id, seen.value.number)?.status == verdict.status
+      db.request_at(id, seen.value.number) is some(saved)
+        and saved.status == verdict.status
+        and if verdict is :fraud { not db.confirms_account(saved.account.number_id) }
     }
   }
+
+  claim if succeeds { hold_proofs.is_fair_save(old db, db, tx) }
 
   access.permit(tx, :decide)
   number = seen.value.number
@@ -128,30 +133,21 @@ export mutation rule_against(
     check_all_but_fraud(seen, case_short_of_fraud(db, user, before, number))
   }
 
-  var supplier = copy before
-  verdicts.give(edit supplier.register, number, verdict) catch refusal {
+  effects = holds.effects_of(db, user, before, number, verdict) catch refusal {
     fail calls.invalid(refusal.message)
   }
 
   (kind, text) = wording(verdict, reference(number))
-  others = if verdict is :fraud { others_held_by(db, user, before, number) } else { [] }
-  history.add(edit db, edit tx, supplier.id, Event { kind, text, request: number, note: reason })
-  holds.save(edit db, edit tx, user, Effect { before, after: supplier })
-  for other in others { holds.save(edit db, edit tx, user, other) }
-}
+  holds.save(edit db, edit tx, user, effects, Event { kind, text, request: number, note: reason })
 
-// What this request would do to other suppliers if it proved fraudulent.
-fn others_held_by(db: State, user: User, supplier: Supplier, fraud: Int) -> List<Effect> {
-  number_id = supplier.register.requests[fraud].account.number_id
-  var effects = List<Effect>()
-  for before in access.suppliers_with_account(db, user, number_id) {
-    if before.id == supplier.id { continue }
-    var after = copy before
-    verdicts.hold_account(edit after.register, number_id, fraud)
-    effects.push(Effect { before, after })
-  }
-
-  effects
+  spec actor = changes.Actor { id: tx.user_id, rank: tx.role, now: tx.now }
+  proof hold_proofs.verdict_keeps_rules(
+    holds.Ruling(before, number, verdict),
+    old db,
+    db,
+    actor,
+    effects,
+  )
 }
 
 fn wording(verdict: Verdict, request: Str) -> (EventKind, Text) {

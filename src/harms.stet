@@ -43,6 +43,22 @@ pub proof fn clerks_can_only_stop_payment(actor: Actor, before: Supplier, after:
         and changes.new_calls(was, now).any(call => call.outcome is :denied)
     }
   }
+
+  prove every number: Int {
+    if after.register.is_released(number) { before.register.is_released(number) }
+  }
+
+  prove every number, was in before.register.requests {
+    if was.status is :released(_, _) and not after.register.is_released(number) {
+      after.register.requests.get(number) is some(now) and now.status is :disputed | :reopened(_)
+    }
+  }
+
+  prove if after.account() != before.account() {
+    any number, now in after.register.requests {
+      before.register.is_released(number) and now.status is :disputed
+    }
+  }
 }
 
 // No confirmation rests on a fraud, or on any request that isn't released, however far back.

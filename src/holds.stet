@@ -1,24 +1,121 @@
-// Saving the changes that go back on hold, and saying why each one did.
+// Which changes go back on hold across all suppliers, saving them, and saying why each one did.
 import server/backend { Tx, User }
 import ../share/references { reference }
 import ./access
 import ./history
+import ./hold_proofs { are_saved, is_effect_of, is_plan, is_saved, only_saves }
 import ./register { Register, Request }
 import ./state { Event, State, Supplier }
-import ./verdicts
+import ./verdicts { Verdict }
 import ./warnings
+
+// A verdict on one supplier's request, which asks for the account with this `number_id`.
+pub data Ruling { supplier_id: Text, number: Int, number_id: Text, verdict: Verdict }
+
+pub fn Ruling.new(supplier: Supplier, number: Int, verdict: Verdict) -> Ruling {
+  number_id = supplier.register.requests[number].account.number_id
+  Ruling { supplier_id: supplier.id, number, number_id, verdict }
+}
 
 // What a step does to one supplier.
 pub data Effect { before: Supplier, after: Supplier }
 
 pub fn Effect.reopened(self) -> List<Int> { verdicts.reopened(@before.register, @after.register) }
 
-// Saves the supplier, with an event for each change that has gone back on hold. A fraud's own
-// supplier has to be saved first, since the others' events name it.
-pub fn save(edit db: State, edit tx: Tx, user: User, effect: Effect) {
+// What a verdict would do, to the request's own supplier first. A controller is shown the same
+// effects that are then saved.
+pub fn effects_of(
+  db: State,
+  user: User,
+  supplier: Supplier,
+  number: Int,
+  verdict: Verdict,
+) -> List<Effect> {
+  claim if succeeds and identical(db.suppliers.row(supplier.id), some(supplier)) {
+    is_plan(Ruling(supplier, number, verdict), db, result)
+  }
+
+  claim if succeeds { result.first()?.after.id == supplier.id }
+
+  var own = Effect { before: supplier, after: supplier }
+  verdicts.give(edit own.after.register, number, verdict)
+  var effects: List<Effect> = if verdict is :fraud {
+    effects_elsewhere(db, user, Ruling(supplier, number, verdict))
+  } else {
+    []
+  }
+
+  effects.insert(0, own)
+  effects
+}
+
+fn effects_elsewhere(db: State, user: User, fraud: Ruling) -> List<Effect> {
+  require fraud.verdict is :fraud
+  claim every it in result {
+    it.after.id != fraud.supplier_id and is_effect_of(fraud, db, it)
+  }
+
+  claim every id: Text, number: Int {
+    if id != fraud.supplier_id and db.request_at(id, number)?.account.number_id == fraud.number_id {
+      any it in result { it.after.id == id }
+    }
+  }
+
+  suppliers = access.suppliers_with_account(db, user, fraud.number_id)
+  var effects = List<Effect>()
+  for done, before in suppliers {
+    invariant every it in effects {
+      it.after.id != fraud.supplier_id and is_effect_of(fraud, db, it)
+    }
+
+    invariant every at in 0..done {
+      suppliers[at].id == fraud.supplier_id or any it in effects { it.after.id == suppliers[at].id }
+    }
+
+    if before.id == fraud.supplier_id { continue }
+    var after = copy before
+    verdicts.hold_account(edit after.register, fraud.number_id, fraud.number)
+    effects.push(Effect { before, after })
+  }
+
+  effects
+}
+
+// Saves a step's event under the first of these suppliers, and then what it did to each.
+pub fn save(edit db: State, edit tx: Tx, user: User, effects: [Effect], event: Event) {
+  require not effects.is_empty()
+  claim only_saves(old db, db, history.stamp(tx))
+  claim tx.user_id == old tx.user_id and tx.role == old tx.role and tx.now == old tx.now
+  claim history.has_new(old db, db, effects[0].after.id, event.kind, event.request)
+  claim are_saved(old db, db, effects, effects.size)
+
+  history.add(edit db, edit tx, effects[0].after.id, event)
+  for done, effect in effects {
+    invariant only_saves(old db, db, history.stamp(tx))
+    invariant history.has_new(old db, db, effects[0].after.id, event.kind, event.request)
+    invariant are_saved(old db, db, effects, done)
+
+    save_one(edit db, edit tx, user, effect)
+  }
+}
+
+// Each change that has gone back on hold gets an event.
+fn save_one(edit db: State, edit tx: Tx, user: User, effect: Effect) {
+  claim only_saves(old db, db, history.stamp(tx))
+  claim tx.user_id == old tx.user_id and tx.role == old tx.role and tx.now == old tx.now
+  claim db.suppliers.differs_only_at(old db.suppliers, effect.after.id)
+  claim is_saved(old db, db, effect)
+
   supplier = effect.after
   db.suppliers.put(supplier.id, supplier)
-  for change in effect.reopened() {
+  reopened = effect.reopened()
+  for done, change in reopened {
+    // A later event leaves the earlier ones in place.
+    invariant history.only_grew(old db, db, history.stamp(tx))
+    invariant every at in 0..done {
+      history.has_new(old db, db, supplier.id, :hold, reopened[at])
+    }
+
     text =
       "put {reference(change)} back on hold, since {reason(db, user, supplier.register, change)}"
     history.add(edit db, edit tx, supplier.id, Event { kind: :hold, text, request: change })

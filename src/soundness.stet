@@ -116,16 +116,14 @@ pub proof fn none_is_missed(
   source: Int,
   depth: Int,
 ) {
-  require identical(after.contacts, before.contacts)
-  require every _, request in after.requests {
-    if request.status.confirmation() is some(call) { is_trusted(after, call.contact) }
+  require identical(after.contacts, before.contacts) and is_supported(after)
+  require not after.is_released(source)
+  require every number, was in before.requests {
+    after.requests.get(number) is some(now)
+      and (now.status == was.status or now.status.confirmation() is none)
   }
 
-  require not after.is_released(source)
-  require only_reopens(before, after, source)
-  claim if change != source and relies_on(before, change, source, depth) {
-    after.requests.get(change) is some(request) and request.status == :reopened(source)
-  }
+  claim if relies_on(before, change, source, depth) { not is_confirmed(after, change) }
 
   if depth > 0
       and before.requests.get(change) is some(request)
@@ -135,13 +133,33 @@ pub proof fn none_is_missed(
   }
 }
 
-// Each request but `source` is as it was, or else differs only in being back on hold.
-pub spec fn only_reopens(before: Register, after: Register, source: Int) -> Bool {
-  every number, request in before.requests {
-    after.requests.get(number) is some(now)
-      and identical(now, Request { ..request, status: now.status })
-      and (number == source
-        or identical(now.status, request.status)
-        or (request.status.confirmation() is not none and now.status == :reopened(source)))
+pub spec fn is_supported(register: Register) -> Bool {
+  every _, request in register.requests {
+    if request.status.confirmation() is some(call) { is_trusted(register, call.contact) }
   }
+}
+
+// A released change counts too.
+pub spec fn is_confirmed(register: Register, number: Int) -> Bool {
+  register.requests.get(number) is some(it) and it.status is :confirmed(_) | :released(_, _)
+}
+
+pub spec fn confirms_account(register: Register, number_id: Str) -> Bool {
+  any number, request in register.requests {
+    request.account.number_id == number_id and is_confirmed(register, number)
+  }
+}
+
+// Each request but `source` is as it was, or else differs only in being back on hold.
+pub spec fn only_reopens(before: Register, after: Register, source: Int?) -> Bool {
+  identical(after.contacts, before.contacts)
+    and (every number, _ in after.requests { before.requests.has(number) })
+    and every number, request in before.requests {
+      after.requests.get(number) is some(now)
+        and (source == number
+          or identical(now, request)
+          or (identical(now, Request { ..request, status: now.status })
+            and request.status.confirmation() is not none
+            and now.status is :reopened(_)))
+    }
 }

@@ -56,6 +56,12 @@ pub data SupplierIndexes {
 
 pub SupplierIndexes is store.Indexes<Text, Supplier> {
   fn add_keys(edit self, _id: Text, supplier: Supplier) {
+    claim every number: Int {
+      @request.has(number) == ((old @request).has(number) or supplier.register.requests.has(number))
+    }
+
+    claim every _, it in supplier.register.requests { @account.has(it.account.number_id) }
+
     @vendor_number.add_unique(unicode.name_key(supplier.profile.vendor_number))
     @account.add(supplier.first_account.number_id)
     if supplier.register.is_on_hold() { @on_hold.add(supplier.profile.name) }
@@ -110,6 +116,13 @@ pub State is store.Tables
 
 pub spec fn State.request_at(self, supplier_id: Text, number: Int) -> Request? {
   (try @suppliers.row(supplier_id)).register.requests.get(number)
+}
+
+// Whether any supplier has a confirmed or released change to this account.
+pub spec fn State.confirms_account(self, number_id: Str) -> Bool {
+  any id: Text {
+    @suppliers.row(id) is some(it) and soundness.confirms_account(it.register, number_id)
+  }
 }
 
 pub const database = saved_state.Database<State>.new()

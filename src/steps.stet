@@ -1,11 +1,13 @@
 // The steps that change a register. Whether someone's role allows a step is up to access.stet.
 import ../share/phones
+import ./changes
 import ./contact_specs {
   can_confirm, can_introduce, gives_trust, had_a_hand_in, has_unproven_line, have_same_line,
   is_active, is_trusted, is_vouched_for,
 }
 import ./register { Call, Contact, Outcome, Register, Request, Source, Stamp, Status, origin }
-import ./soundness { chain_start, is_sound, only_reopens }
+import ./roles { Role }
+import ./soundness { chain_start, is_confirmed, is_sound, only_reopens }
 import ./verdicts
 
 pub table Refusal    | message: Str {
@@ -165,13 +167,32 @@ pub fn record_call(edit register: Register, number: Int, call: Call) {
   claim if succeeds { is_fair and is_trusted(register, call.contact) }
   claim if is_fair and not (old register).is_released(number) { succeeds }
 
+  // A release can be denied by anyone who could be trusted without it.
+  claim every other: Register {
+    if is_fair
+        and verdicts.fits_within(other, old register)
+        and not is_confirmed(other, number)
+        and is_trusted(other, call.contact) {
+      succeeds
+    }
+  }
+
   claim if fails { identical(register, old register) }
   claim if (old register).is_released(number) {
-    identical(register.contacts, old register.contacts)
-      and only_reopens(old register, register, number)
+    only_reopens(old register, register, number)
+      and verdicts.only_untrusted_fall(old register, register, number)
   } else {
     only_touches(old register, register, number)
   }
+
+  // It keeps the rules of a save.
+  claim changes.calls_are_in_order(old register, register)
+  claim changes.moves_are_in_order(old register, register)
+  claim changes.may_change_requests(
+    changes.Actor { id: call.made.by, rank: Role.clerk.rank, now: call.made.at },
+    old register,
+    register,
+  )
 
   // The call is added to the others, and only a match confirms the change.
   claim if succeeds {
@@ -203,16 +224,32 @@ pub fn record_call(edit register: Register, number: Int, call: Call) {
   }
 
   request.calls.push(call)
-  if register.is_released(number) { return undo_release(edit register, number, request, call.contact) }
+  if register.is_released(number) {
+    return undo_release(edit register, number, request, call.contact)
+  }
+
   register.requests[number] = request
   proof soundness.trust_lasts(old register, register, old register.contacts.size)
 }
 
-// Anyone who loses their trust along with a release could never have confirmed it, so can't deny it.
+// Anyone who loses their trust along with a release could never have confirmed it, so can't deny
+// it.
 fn undo_release(edit register: Register, number: Int, denied: Request, denier: Int) {
+  claim if succeeds { is_trusted(register, denier) }
+
   var after = copy register
   after.requests[number] = denied
   verdicts.reopen_unsupported(edit after, number)
+  prove every other: Register {
+    if verdicts.fits_within(other, after) and is_trusted(other, denier) {
+      is_trusted(after, denier)
+    }
+  } by {
+    if verdicts.fits_within(other, after) {
+      soundness.trust_lasts(other, after, other.contacts.size)
+    }
+  }
+
   if not after.trusts(denier) { fail Refusal.dependent_contact }
   register = after
 }
