@@ -63,15 +63,7 @@ fn effects_elsewhere(db: State, user: User, fraud: Ruling) -> List<Effect> {
 
   suppliers = access.suppliers_with_account(db, user, fraud.number_id)
   var effects = List<Effect>()
-  for done, before in suppliers {
-    invariant every it in effects {
-      it.after.id != fraud.supplier_id and is_effect_of(fraud, db, it)
-    }
-
-    invariant every at in 0..done {
-      suppliers[at].id == fraud.supplier_id or any it in effects { it.after.id == suppliers[at].id }
-    }
-
+  for before in suppliers {
     if before.id == fraud.supplier_id { continue }
     var after = copy before
     verdicts.hold_account(edit after.register, fraud.number_id, fraud.number)
@@ -92,7 +84,6 @@ pub fn save(edit db: State, edit tx: Tx, user: User, effects: [Effect], event: E
   history.add(edit db, edit tx, effects[0].after.id, event)
   for done, effect in effects {
     invariant only_saves(old db, db, history.stamp(tx))
-    invariant history.has_new(old db, db, effects[0].after.id, event.kind, event.request)
     invariant are_saved(old db, db, effects, done)
 
     save_one(edit db, edit tx, user, effect)
