@@ -18,7 +18,9 @@ pub fn download(_caller: SignedIn<Text>, request: Request) -> http.Response {
       file.add("{vendor_cell(supplier.profile.vendor_number)},{guarded.take_text()}")
     }
 
-    http.bytes(200, sheets.content_type, file.into_bytes()).as_attachment("suppliers-on-hold.csv")
+    http.bytes(200, sheets.content_type, file.into_bytes())
+      .as_attachment("suppliers-on-hold.csv")
+      .header("cache-control", "private, no-store")
   })
 }
 
