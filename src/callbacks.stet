@@ -3,16 +3,16 @@ import calls
 import server/backend { Tx, User }
 import ../share/references { reference }
 import ./access
+import ./audit
 import ./bank_accounts { has_number }
+import ./changes
 import ./details { AccountNumber, Note }
 import ./history
+import ./hold_proofs
 import ./holds { Effect }
 import ./register { Call, Outcome, Request }
 import ./state { Event, State }
 import ./steps
-import ./hold_proofs
-import ./audit
-import ./changes
 
 // A clerk can't simply say that a change was confirmed. They type the number that they heard.
 pub type Answer = read_out(AccountNumber) | denied | no_answer
@@ -57,12 +57,8 @@ export mutation record(
   text =
     "phoned {person.name} on {person.phone} about {reference(number)}: {history.wording(outcome)}"
   effect = Effect { before, after: supplier }
-  holds.save(edit db, edit tx, user, [copy effect], Event {
-    kind: :call,
-    text,
-    request: number,
-    note,
-  })
+  event = Event { kind: :call, text, request: number, note }
+  holds.save(edit db, edit tx, user, [copy effect], event)
 
   // These steps show State.rules that only this supplier changed, and that its history says how.
   prove hold_proofs.is_saved(old db, db, effect)

@@ -51,7 +51,7 @@ fn case_short_of_fraud(db: State, user: User, supplier: Supplier, number: Int) -
   request = supplier.register.requests[number]
   in_force = supplier.register.change_in_force()
   is_overtaken = request.status is :confirmed(_) and in_force is some(newer) and newer > number
-  fallen = after_verdict(supplier, number, :send_back)
+  fallen = without(supplier, number)
   Case {
     number,
     stage: stage_of(request.status),
@@ -67,9 +67,10 @@ fn case_short_of_fraud(db: State, user: User, supplier: Supplier, number: Int) -
   }
 }
 
-// A verdict that would be refused changes nothing.
-pub fn after_verdict(take supplier: Supplier, number: Int, verdict: Verdict) -> Supplier {
-  verdicts.give(edit supplier.register, number, verdict) catch _ {}
+// The supplier as it would be if this request were sent back.
+pub fn without(take supplier: Supplier, number: Int) -> Supplier {
+  // This is only refused if the request has no confirmation to lose.
+  verdicts.give(edit supplier.register, number, :send_back) catch _ {}
   supplier
 }
 

@@ -71,7 +71,7 @@ pub fn shown_contacts(
 fn dependents_of(supplier: Supplier, number: Int) -> Set<Int> {
   var dependents = Set<Int>()
   if not supplier.register.is_released(number) { return dependents }
-  register = decisions.after_verdict(supplier, number, :send_back).register
+  register = decisions.without(supplier, number).register
   for id, basis in register.bases() {
     if not register.stands(basis) { dependents.add(id) }
   }

@@ -19,7 +19,7 @@ table verb(verdict: Verdict) -> Str {
 table meaning(verdict: Verdict) -> Str {
   :send_back => "It will need a new call and a new release, and the supplier will be on hold until then."
   :close     => "This is for a request that was entered by mistake or withdrawn. It can't be reopened, and its contacts won't be trusted."
-  :fraud     => "This can't be undone. Nobody whom it introduced will be trusted again."
+  :fraud     => "This can't be undone. Nobody whom it introduced will be trusted again, and every confirmed or released change to its account goes back on hold."
 }
 
 pub view DecisionButtons(request: Review) {
