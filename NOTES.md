@@ -57,15 +57,16 @@
   back.
 - Sending a released change back, or recording its denial, also puts the changes that relied on it
   back on hold. Each needs a new call and a new release.
-- Closing or sending back doesn't spread by account, and only the request that's marked becomes
-  fraudulent. A change to its account is held even if it has been replaced, and its page and history
-  say why. It can be confirmed again, and released with a reason. One that only relied on it needs a
-  reason only if it has a serious warning of its own.
+- Only a fraud spreads by account, and not a closing, a denial or a sending back. It holds a change
+  even if that has been replaced, and each one's page and history say why. None becomes fraudulent.
+  A change to its account can be confirmed again, and released with a reason. One that merely relied
+  on such a change needs a reason only if it has a serious warning of its own.
 - A controller sees all that a fraud will hold, by supplier, and that verdict is refused if the list
   has changed since. Their other decisions don't depend on it.
 - A first account isn't held. While its number is the one on record, its supplier's page has a
   serious warning that names each fraud that asked for it.
-- A fraud holds changes only at the moment that it's marked. Earlier verdicts aren't revisited.
+- A fraud holds changes only at the moment that it's marked. Earlier verdicts aren't revisited, so
+  a change that one of those left released stays so, with no warning.
 - The account on record is that of the released request that was entered last.
 - Releasing a change that has a serious warning takes a written reason.
 - A contact from an independent source needs a note of where the number was found.
