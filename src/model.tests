@@ -349,6 +349,7 @@ test "the server agrees with a plain model of the rules" (seed: u32) with scenar
     acme = Team()
     teams = [copy acme, acme.with_birch()]
     var models = List.filled(2, Model {}), rng = random.new(seed)
+    models[1].listings[0].line = 100  // Birch's Dana has a number of her own.
     acmes = if starts_with_repeats {
       repeats(edit rng)
     } else {
