@@ -1,9 +1,11 @@
 # Notes
 
 ## Open questions for the owner
-1. **May someone deny a released change if they're trusted only because of it?** Say that CR-1 names
-   Mal, who confirms CR-2, which names Nia. She could never have confirmed CR-1, so we assume that she
-   can't deny it. The clerk has to phone someone else, or ask a controller to send it back.
+1. **Should a run that has been downloaded still be cancellable?** The app can't tell whether a file
+   went to the bank, so we take the controller's word. A wrong cancellation takes real payments off
+   the lists for recalling money, though the run stays on file. The dialog warns of that.
+2. **Should loading the same file twice be refused?** We assume not. It makes two runs, and both can
+   be approved.
 
 ## Rules that must always hold
 1. A contact that a request introduced can never confirm it, even through a chain of other contacts.
@@ -28,12 +30,18 @@
 13. A supplier keeps its vendor number for good, and no other supplier has it.
 14. Whatever clerks do, they never lift a hold, and if they change a supplier's account on record,
     that supplier is left on hold. They can change it only by recording a denial.
+15. A payment is approved or downloaded only while its supplier isn't on hold and its account is the
+    one on record.
+16. What was approved is never rewritten. A run is approved once at most, and never after it's
+    cancelled. Nothing else about it changes, and none is removed.
+17. Nothing in a run makes any difference to what a clerk or an admin is shown. Runs change no
+    supplier, hold or supplier's history.
 
 | Role | May |
 |-|-|
 | Clerk | Add and rename suppliers, add and retire contacts, enter requests, record calls, write notes |
-| Controller | Release a change, send it back, close it or mark it fraudulent, retire contacts, write notes |
-| Auditor | Only read |
+| Controller | Release a change, send it back, close it or mark it fraudulent, retire contacts, write notes, and load, read, approve, cancel and download payment runs |
+| Auditor | Only read, including payment runs, which they can't download |
 | Admin | Invite people, give roles and disable accounts. Admins can read the register, but not change it |
 
 ## Other rules
@@ -51,8 +59,10 @@
   Until then its contacts don't count as first entries, so the corrected request can give them again.
 - A second clerk also records calls that get another number or no answer, while the request is open.
 - Any clerk can record a denial of an open or released request, by any contact who could confirm it.
-  That leaves out its own contacts, and anyone who is trusted only because it's released. The page
-  shows what it will undo, but a denial is never refused because that has changed since.
+  The page shows what it will undo, but a denial is never refused because that has changed since.
+- Nobody can deny a change if it introduced them, or if they're trusted only because it's released.
+  So if CR-1 names Mal, who confirms CR-2, which names Nia, her denial of CR-1 is refused. The clerk
+  has to phone someone else, or ask a controller to send it back.
 - A denial cancels any confirmation, and no call can confirm the request until a controller sends it
   back.
 - Sending a released change back, or recording its denial, also puts the changes that relied on it
@@ -66,9 +76,12 @@
 - A first account isn't held. While its number is the one on record, its supplier's page has a
   serious warning that names each fraud that asked for it.
 - A fraud holds changes only at the moment that it's marked. Earlier verdicts aren't revisited, so
-  a change that one of those left released stays so, with no warning.
+  a change that one of those left released stays so, with no warning. A run stops payments to it.
 - The account on record is that of the released request that was entered last.
 - Releasing a change that has a serious warning takes a written reason.
+- A request's steps are headed "Confirm by phone" and "Release" until they're done.
+- Escape keeps what was typed in a decision's dialog, or the one that cancels a run, until the
+  controller leaves that page. Each dialog has its own text. Its Cancel button discards that.
 - A contact from an independent source needs a note of where the number was found.
 - Two phone numbers count as the same if their last seven digits are, so a digit added at the end
   makes a different number.
@@ -92,3 +105,34 @@
   the wrong row stays, with its number.
 - Later notes and contacts aren't checked for an account number, and nor is a phone number, since a
   clerk could then test guesses at it without leaving a trace.
+
+### Payment runs
+- A file is comma-separated. Its header has "Vendor number", "Account" and "Amount" once each, in any
+  order or case, with any spaces around them. It's refused whole if it has a bad header, broken
+  quotes or line ends, no payments, over 5,000 of them, readable or not, or over 2,000,000 bytes.
+- A byte order mark is ignored, and so is a line that's empty or only spaces. A line of commas is
+  Unreadable. Line numbers count every line of the file, including those inside a quoted cell.
+- A file that isn't UTF-8 is read as Latin-1, and its download has the same bytes in each cell.
+- An amount is digits, and then perhaps a point and one or two more, above zero and below a billion.
+  So "5.", ".5" and " 5" are Unreadable. There's one currency.
+- Vendor numbers and accounts are compared as the register compares them. A line gets the first of
+  these results that fits:
+  1. **Unreadable:** it has the wrong number of cells, an invalid account or a bad amount.
+  2. **Fraud's account:** a fraudulent request for any supplier asked for it, even if it's a first
+     account. The exception is where the line's supplier has it on record by a change whose latest
+     release came after all of those were marked. That goes by the history's order, not the clock.
+  3. **Unknown supplier.**
+  4. **On hold.**
+  5. **Wrong account:** it isn't the one on record.
+  6. **Pay.**
+- A run's results follow the register until it's approved or cancelled. Either one fixes them.
+- Any controller can approve a run's Pay lines, if it has any, even the one who loaded it. That's
+  refused if any line's result isn't what they saw, including the requests that it names and the
+  account on record that it shows. A supplier's new name doesn't count.
+- The download is refused while any approved payment would be stopped, and works again once none
+  would. Downloads aren't recorded.
+- Cancelling takes a reason. It's refused if the run has been approved since the controller looked.
+  A cancelled run's page doesn't say which payments would now be stopped.
+- Whatever a request's status, its page and its fraud dialog show controllers and auditors every
+  approved payment to its account, for any supplier, leaving out cancelled runs. A change to that
+  list never refuses a verdict.
