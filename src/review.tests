@@ -41,6 +41,23 @@ test "a second clerk is shown whom to phone, and confirms the change" with test_
   })
 }
 
+test "a step reads as done only while it is" with test_tabs {
+  play(() => {
+    team = Team()
+    tab = team.cleo.open_tab("/requests/{team.enter("11111111")}")
+    expect tab.texts(css(".three-steps strong")) == ["Entered", "Confirm by phone", "Release"]
+    _ = team.phone(1, 0, "11111111")
+    tab.reload()
+    expect tab.texts(css(".three-steps strong")) == ["Entered", "Confirmed by phone", "Release"]
+    team.release(1)
+    tab.reload()
+    expect tab.texts(css(".three-steps strong")) == ["Entered", "Confirmed by phone", "Released"]
+    team.rule(1, :send_back)
+    tab.reload()
+    expect tab.texts(css(".three-steps strong")) == ["Entered", "Confirm by phone", "Release"]
+  })
+}
+
 test "a denial is recorded once, whatever the network does" with test_tabs {
   play(() => {
     team = Team()

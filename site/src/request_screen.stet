@@ -87,13 +87,13 @@ view ThreeSteps(request: Review) {
   <ol class="three-steps" aria-label="Progress">
     <Step title="Entered" signature={@progress.entered} is_next={false} whose="A clerk"/>
     <Step
-      title="Confirmed by phone"
+      title={if @progress.confirmed is none { "Confirm by phone" } else { "Confirmed by phone" }}
       signature={@progress.confirmed}
       is_next={@stage is :needs_call | :back_on_hold}
       whose="A second clerk"
     />
     <Step
-      title="Released"
+      title={if @progress.released is none { "Release" } else { "Released" }}
       signature={@progress.released}
       is_next={@stage is :needs_release}
       whose="A controller"
