@@ -313,3 +313,63 @@ test "closing a request lifts the hold" with test_tabs {
     expect tab.texts(css("hgroup .badge")) == ["Closed", "Clear to pay"]
   })
 }
+
+test "Escape keeps a reason for its own dialog, and Cancel discards it" with test_tabs {
+  play(() => {
+    team = Team()
+    _ = team.phone(team.enter("11111111"), 0, "11111111")
+    (tab, field) = (team.cleo.open_tab("/requests/1"), css("dialog textarea"))
+    buttons = ["Mark fraudulent…", "Close…", "Send back…", "Release…"]
+    for button in buttons {
+      tab.click(button)
+      expect tab.value(field) == ""
+      tab.type(field, "Typed for {button}")
+      tab.press("escape")
+      expect tab.count(field) == 0
+    }
+
+    for button in buttons {
+      tab.click(button)
+      expect tab.value(field) == "Typed for {button}"
+      tab.click("Cancel")
+      tab.click(button)
+      expect tab.value(field) == ""
+      tab.press("escape")
+    }
+  })
+}
+
+test "a kept reason is saved, and isn't offered for another request or a later decision"
+    with test_tabs {
+  play(() => {
+    team = Team()
+    _ = team.phone(team.enter("11111111"), 0, "11111111")
+    (tab, field) =
+      (team.cleo.open_tab("/requests/{team.enter("22222222")}"), css("dialog textarea"))
+    tab.click("Close…")
+    tab.type(field, "It's a repeat.")
+    tab.press("escape")
+    tab.click("Requests")
+    tab.click("CR-1")
+    tab.click("Close…")
+    expect tab.value(field) == ""
+    tab.press("escape")
+
+    tab.click("Release…")
+    tab.type(field, "All in order.")
+    tab.press("escape")
+    tab.click("Release…")
+    tab.click("Release")
+    tab.click("Send back…")
+    tab.type(field, "Phone again.")
+    tab.click("Send back")
+    expect tab.texts(css(".timeline q")) == ["Phone again.", "All in order."]
+    _ = team.phone(1, 0, "11111111")
+    wait(15s)
+    for button in ["Release…", "Send back…"] {
+      tab.click(button)
+      expect tab.value(field) == ""
+      tab.press("escape")
+    }
+  })
+}

@@ -26,6 +26,10 @@ pub view DecisionButtons(request: Review) {
   var is_releasing = false
   var ruling: Verdict? = none
 
+  // These outlast their dialogs, so that Escape loses nothing.
+  var note = ""
+  var reasons = List.filled(Verdict.all.size, Text(""))
+
   <div class="row decisions">
     for verdict in request.options.verdicts key verdict {
       <button
@@ -42,23 +46,28 @@ pub view DecisionButtons(request: Review) {
     }
   </div>
   if @is_releasing {
-    <ReleaseDialog request={request} on.close={@is_releasing = false}/>
+    <ReleaseDialog request={request} note={edit @note} on.close={@is_releasing = false}/>
   }
   if @ruling is some(verdict) {
-    <VerdictDialog request={request} verdict={verdict} on.close={@ruling = none}/>
+    <VerdictDialog request={request} verdict={verdict} reason={edit @reasons[Int(verdict)]} on.close={@ruling = none}/>
   }
 }
 
-view ReleaseDialog(request: Review, on.close) {
+view ReleaseDialog(request: Review, edit note: Text, on.close) {
   live decision = calls.deciding_on(Case { ..request.case, if_fraudulent: none })
   live needs_reason = request.case.warnings.any(warning => warning.is_serious)
+
+  fn finish() {
+    @note = ""
+    on.close()
+  }
 
   <FormDialog title="Release {reference(request.case.number)}?" on.close={on.close()}>
     <form
       on.submit={
         await Server.decisions.release(@decision.seen, form)
         toasts.show("The change is released.", kind: :success)
-        on.close()
+        finish()
       }
     >
       if request.case.newer_change is some(newer) {
@@ -73,18 +82,24 @@ view ReleaseDialog(request: Review, on.close) {
       <LongField
         label={if @needs_reason { "Why is it safe, despite the warnings?" } else { "Note" }}
         name="note"
+        value={edit @note}
       />
       <footer>
-        <CancelButton on.click={on.close()}/>
+        <CancelButton on.click={finish()}/>
         <button class="primary">"Release"</button>
       </footer>
     </form>
   </FormDialog>
 }
 
-view VerdictDialog(request: Review, verdict: Verdict, on.close) {
+view VerdictDialog(request: Review, verdict: Verdict, edit reason: Text, on.close) {
   live if_fraudulent = if verdict is :fraud { request.case.if_fraudulent } else { none }
   live decision = calls.deciding_on(Case { ..request.case, if_fraudulent: @if_fraudulent })
+
+  fn finish() {
+    @reason = ""
+    on.close()
+  }
 
   <FormDialog
     title="{reference(request.case.number)}: {verb(verdict).lower_ascii()}?"
@@ -93,14 +108,14 @@ view VerdictDialog(request: Review, verdict: Verdict, on.close) {
     <form
       on.submit={
         await Server.decisions.rule_against(@decision.seen, verdict, form)
-        on.close()
+        finish()
       }
     >
       <p>{meaning(verdict)}</p>
       <FalloutFacts fallout={@if_fraudulent else fallout.if_sent_back(request)}/>
-      <LongField label="Reason" name="reason" required/>
+      <LongField label="Reason" name="reason" value={edit @reason} required/>
       <footer>
-        <CancelButton on.click={on.close()}/>
+        <CancelButton on.click={finish()}/>
         <button class={if verdict is :fraud { "danger" } else { "primary" }}>
           {verb(verdict)}
         </button>
