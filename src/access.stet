@@ -5,7 +5,7 @@ import server/backend { User }
 import server/private_rows
 import server/store
 import ./roles { Role }
-import ./state { Logged, State, Supplier }
+import ./state { Logged, Runs, State, Supplier }
 import ./register { Account }
 
 pub table Action | refusal: Str {
@@ -14,13 +14,16 @@ pub table Action | refusal: Str {
   decide         | "Only a controller can decide on a change."
   retire         | "Only a clerk or a controller can retire a contact."
   comment        | "Only a clerk or a controller can write a note."
+  read_runs      | "Only a controller or an auditor can see payment runs."
+  manage_runs    | "Only a controller can load, approve, cancel or download a payment run."
 }
 
 pub table may(role: Role, action: Action) -> Bool {
-  :clerk                | :enter or :call     => true
-  :controller           | :decide             => true
-  :clerk or :controller | :retire or :comment => true
-  _                     | _                   => false
+  :clerk                  | :enter or :call         => true
+  :controller             | :decide or :manage_runs => true
+  :controller or :auditor | :read_runs              => true
+  :clerk or :controller   | :retire or :comment     => true
+  _                       | _                       => false
 }
 
 // A rank that no role has may do nothing.
@@ -37,6 +40,10 @@ pub fn allowed(user: User) -> List<Action> {
 
 pub fn permit(tx: backend.Tx, action: Action) {
   if not rank_may(tx.role, action) { fail calls.forbidden(action.refusal) }
+}
+
+pub fn permit_reading(user: User, action: Action) {
+  if not rank_may(user.role, action) { fail calls.forbidden(action.refusal) }
 }
 
 // Everyone who has been invited may read the register.
@@ -98,4 +105,9 @@ pub fn whole_number(db: State, user: User, account: Account) -> Text? {
   if roles.with_rank(user.role) is not (:controller | :auditor) { return none }
   stored = db.numbers.get(account.number_id) else panic("an account's number is never removed")
   copy (stored.read(private_rows.read_as(stored.owner)) else panic("an owner can read their row"))
+}
+
+pub fn runs(db: State, user: User) -> read Runs {
+  permit_reading(user, :read_runs)
+  db.runs
 }

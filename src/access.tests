@@ -13,6 +13,8 @@ import ./details { Profile }
 import ./fixtures { Team, arrival, bank_details, person }
 import ./register { Evidence }
 import ./requests
+import ./run_fixtures { file_of, upload }
+import ./runs
 import ./suppliers
 
 // This finds each export by itself, and fails if a visitor, someone who has left or the wrong role
@@ -29,6 +31,8 @@ test "each route keeps users apart" with scenarios {
     :shared("/_calls/callbacks/*"),
     :shared("/_calls/decisions/*"),
     :shared("/_calls/review/*"),
+    :shared("/_calls/run_review/*"),
+    :shared("/_calls/runs/*"),
     :shared("/_calls/suppliers/*"),
     :shared("/hold-list.csv"),
   ])
@@ -106,15 +110,16 @@ fn statuses_for(caller: TestClient, team: Team) -> List<Int> {
     caller.post_call(Server.decisions.rule_against(Seen.of(team.case(1)), :fraud, "Fake")),
     caller.post_call(Server.contacts.retire(team.acme, 0, "Left")),
     caller.post_call(Server.activity.add_note(1, "Noted")),
+    caller.post_call(Server.runs.load(upload(file_of(["V-100,11111111,1"])))),
   ].map(reply => Int(reply.status()))
 }
 
 test "the server lets each role make just its own changes" with scenarios {
   role = each(Role.clerk, Role.controller, Role.auditor, Role.admin)
   expected: List<Int> = match role {
-    :clerk => [200, 200, 200, 200, 200, 403, 403, 200, 200]
-    :controller => [403, 403, 403, 403, 403, 200, 200, 200, 200]
-    :auditor | :admin => List.filled(9, 403)
+    :clerk => [200, 200, 200, 200, 200, 403, 403, 200, 200, 403]
+    :controller => [403, 403, 403, 403, 403, 200, 200, 200, 200, 200]
+    :auditor | :admin => List.filled(10, 403)
   }
 
   play(() => {
@@ -124,7 +129,7 @@ test "the server lets each role make just its own changes" with scenarios {
 
 test "a visitor can change nothing" with scenarios {
   play(() => {
-    expect statuses_for(anonymous(), Team()) == List.filled(9, 401)
+    expect statuses_for(anonymous(), Team()) == List.filled(10, 401)
   })
 }
 
@@ -146,6 +151,7 @@ fn set_up_users(name: Str) -> Customer {
   _ = team.phone(request, 0, own_number)
   team.release(request, note: "I checked.")
   team.rule(request, :send_back)
+  _ = run_fixtures.load(team, ["{name},{own_number},1"])
 
   admin.send(Server.people.set_disabled(leaver_id, true))
   members_only: Text = "/hold-list.csv /_calls/* "

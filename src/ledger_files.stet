@@ -3,7 +3,6 @@ import csv
 import unicode
 import ../share/account_numbers
 
-pub const max_bytes = 2_000_000
 const max_payments = 5_000
 
 pub type Money = Decimal(2)

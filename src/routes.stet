@@ -17,6 +17,8 @@ import ./review
 import ./activity
 import ./queue
 import ./hold_list
+import ./run_review
+import ./runs
 
 // To keep one user from filling the server, add `calls_per_tenant` (`stet doc OVERLOAD`).
 pub fn config() -> http.Config {
@@ -38,6 +40,8 @@ pub fn add(edit router: backend.Router) {
   requests.add_routes(edit router)
   reset.add_routes(edit router)
   review.add_routes(edit router)
+  run_review.add_routes(edit router)
+  runs.add_routes(edit router)
   suppliers.add_routes(edit router)
   router.read("GET /hold-list.csv", hold_list.download)
   backend.add_sign_out(edit router, database)

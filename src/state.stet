@@ -9,6 +9,8 @@ import server/saved_state
 import server/store
 import ./roles { Role }
 import ./details { Name, Profile }
+import ./ledger_files { LedgerFile }
+import ./payment_runs { Run }
 import ./register { Account, Register, Request, Stamp }
 import ./audit
 import ./changes
@@ -101,6 +103,8 @@ pub HistoryIndexes is store.Indexes<(Text, Text), Logged> {
   fn add_keys(edit self, key: (Text, Text), _logged: Logged) { @order.add(key.1) }
 }
 
+pub type Runs = store.Table<Int, Run>
+
 pub type State {
   // By user id. Show these to others, and not email addresses.
   pub names: store.Table<Text, Name> = store.Table(),
@@ -110,6 +114,9 @@ pub type State {
   // By the supplier's id and then the event's, which sorts after earlier ones.
   pub history: store.Table<(Text, Text), Logged, store.InMemory, HistoryIndexes> = store.Table(),
   pub last_request: Int = 0,
+  // Both are by the run's number.
+  pub runs: Runs = store.Table(),
+  pub run_files: store.Table<Int, Private<LedgerFile>> = store.Table(),
 }
 
 pub State is store.Tables
@@ -145,7 +152,7 @@ pub State is saved_state.Stored {
 
   // This runs after every change. If a rule is broken, nothing is saved.
   fn rules(before: State, after: State, edit tx: saved_state.Tx) {
-    State { names, suppliers, numbers, history, last_request } = after
+    State { names, suppliers, numbers, history, last_request, runs, run_files } = after
 
     stays_sound = suppliers.all_changes(before.suppliers, (_, was, now) => {
       not is_sound(register_of(was)) or is_sound(register_of(now))
@@ -241,6 +248,20 @@ pub State is saved_state.Stored {
     })
 
     tx.guard_rule("the history's wording says what changed", is_described)
+
+    files_stay = run_files.all_old_rows(before.run_files, _ => false)
+    kept_files = tx.keeps_rule("a run's file is never rewritten", files_stay)
+    proved require kept_files
+
+    leaves_runs = runs.all_changes(before.runs, (_, _, _) => false)
+      and run_files.all_changes(before.run_files, (_, _, _) => false)
+    leaves_the_rest = last_request == before.last_request
+      and suppliers.all_changes(before.suppliers, (_, _, _) => false)
+      and numbers.all_changes(before.numbers, (_, _, _) => false)
+      and history.all_changes(before.history, (_, _, _) => false)
+      and names.all_changes(before.names, (_, _, _) => false)
+    kept_apart = tx.keeps_rule("a run changes nothing else", leaves_runs or leaves_the_rest)
+    proved require kept_apart
 
     only_own_name = names.all_changes(before.names, (member_id, _, _) => member_id == tx.user_id)
     tx.guard_rule(

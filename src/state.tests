@@ -1,6 +1,7 @@
 // These tests break each rule on purpose. The mutations never do, so nothing else would notice if a
 // rule were weakened or removed.
 import ./history
+import ./ledger_files
 import ./register { Call, Contact, Outcome, Status, call_to, contact_from, request_by, stamp }
 
 // Contact 0 is in the contract, request 1 introduced contact 1, and they introduced contact 2. Ann
@@ -446,4 +447,56 @@ test "only an admin can set someone else's name" {
   role = each(Role.clerk, Role.controller, Role.admin)
   expect broken_by_edit("bo", role, sample(), db => db.names.put("ann", "Ann")).is_empty()
     == (role is :admin)
+}
+
+// ## Payment runs
+
+fn file_with(amount: Int) -> Private<LedgerFile> {
+  text = "Vendor number,Account,Amount\nV-1,12345678,{amount}"
+  Private("controllers", ledger_files.read(text) catch _ { panic("that's a good file") })
+}
+
+fn loaded_by(user_id: Str) -> Run { Run { loaded: stamp(user_id), line_count: 1 } }
+
+// Returns the name of the rule that's broken by an edit, where `start` is run 1.
+fn broken_for_run(
+  start: Run,
+  make_edit: fn(edit State),
+  role: Role = :controller,
+  supplier: Supplier = sample(:closed, :closed),
+) -> Text {
+  var before = State { last_request: 2 }
+  before.suppliers.insert("acme", supplier)
+  before.runs.insert(1, start)
+  before.run_files.insert(1, file_with(1))
+  var after = copy before, tx = saved_state.fake_tx("cleo", Moment.epoch(), role.rank)
+  make_edit(edit after)
+  saved_state.run_rules(before, after, edit tx)
+  if tx.broken_rule is some(rule) { "{rule.text()}" } else { "" }
+}
+
+fn load_second(edit db: State) {
+  db.runs.insert(2, loaded_by("cleo"))
+  db.run_files.insert(2, file_with(2))
+}
+
+test "a run's file can't be replaced or removed" {
+  expect broken_for_run(loaded_by("di"), db => load_second(edit db)) == ""
+  expect broken_for_run(loaded_by("di"), db => db.run_files.put(1, file_with(2))).contains("file")
+  expect broken_for_run(loaded_by("di"), db => db.run_files.remove(1)).contains("file")
+}
+
+test "a save that changes a run changes nothing else" {
+  other = each(0..4)
+  rule = broken_for_run(loaded_by("di"), db => {
+    load_second(edit db)
+    match other {
+      0 => db.history.insert(("acme", "1"), logged_by("cleo"))
+      1 => db.numbers.insert("n", Private("controllers", Text("12345678")))
+      2 => db.names.insert("cleo", "Cleo")
+      else => db.last_request = 3
+    }
+  })
+
+  expect rule.contains("nothing else")
 }

@@ -49,7 +49,12 @@ pub view DecisionButtons(request: Review) {
     <ReleaseDialog request={request} note={edit @note} on.close={@is_releasing = false}/>
   }
   if @ruling is some(verdict) {
-    <VerdictDialog request={request} verdict={verdict} reason={edit @reasons[Int(verdict)]} on.close={@ruling = none}/>
+    <VerdictDialog
+      request={request}
+      verdict={verdict}
+      reason={edit @reasons[Int(verdict)]}
+      on.close={@ruling = none}
+    />
   }
 }
 

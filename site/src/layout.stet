@@ -40,6 +40,11 @@ pub view Shell(children: view()) in Layout {
         <a href="/suppliers" aria-current={current("suppliers")}>
           <Icon name={icons.factory}/>"Suppliers"
         </a>
+        if @me.may.has(:read_runs) {
+          <a href="/runs" aria-current={current("runs")}>
+            <Icon name={icons.banknote}/>"Payment runs"
+          </a>
+        }
         <a href="/activity" aria-current={current("activity")}>
           <Icon name={icons.history}/>"Activity"
         </a>

@@ -9,7 +9,7 @@ import ./parts { NewRequestLink, StageBadge }
 view QueueScreen() at "/" in Shell {
   live me = await Server.account.me()
   live open = await Server.queue.open()
-  live takes_steps = not @me.may.is_empty()
+  live takes_steps = @me.may.any(it => it is not :read_runs)
 
   <title>"Queue"</title>
   <header>
