@@ -1,11 +1,12 @@
 // Who may see and do what. Queries and mutations get their rows from these functions, and don't
 // test the user's role themselves.
 import calls
+import unicode
 import server/backend { User }
 import server/private_rows
 import server/store
 import ./roles { Role }
-import ./state { Logged, Runs, State, Supplier }
+import ./state { EventKind, Logged, Runs, State, Supplier }
 import ./register { Account }
 
 pub table Action | refusal: Str {
@@ -68,12 +69,28 @@ pub fn suppliers_with_account(db: State, _user: User, number_id: Str) -> List<Su
   rows.map(((_, found)) => copy found)
 }
 
+// The fraudulent requests that asked for an account, for any supplier.
+pub fn frauds_to(db: State, _user: User, number_id: Str) -> List<Int> {
+  var frauds = List<Int>()
+  for row in db.suppliers.all_with_key(it => it.fraud_account, number_id) {
+    frauds += row.value().register.frauds_to(number_id)
+  }
+
+  frauds.sorted()
+}
+
 pub fn suppliers_defrauded_from(db: State, _user: User, line_key: Str) -> List<Supplier> {
   db.suppliers.all_with_key(it => it.fraud_phone, line_key).values()
 }
 
 pub fn supplier(db: State, _user: User, id: Str) -> Supplier {
   found = db.suppliers.get(id) else fail calls.not_found("There's no such supplier.")
+  if found.id != id { panic("a supplier is saved under its own id") }
+  found
+}
+
+pub fn supplier_numbered(db: State, _user: User, vendor_number: Str) -> Supplier? {
+  (id, found) = try db.suppliers.find(it => it.vendor_number, unicode.name_key(vendor_number))
   if found.id != id { panic("a supplier is saved under its own id") }
   found
 }
@@ -89,6 +106,13 @@ pub type HistoryRow = ((Text, Text), Logged)
 
 pub fn history_of(db: State, _user: User, supplier_id: Str) -> List<HistoryRow> {
   db.history.all().under(supplier_id).reversed().to_list()
+}
+
+// The id of the event in which a request was last released, or was marked fraudulent.
+pub fn last_decision(db: State, _user: User, request: Int, kind: EventKind) -> Text? {
+  require kind is :release | :fraud
+
+  db.history.all_with_key(it => it.decision, (request, kind.name)).keys().last()?.1
 }
 
 pub fn history_page(db: State, _user: User, cursor: Str, size: Int) -> store.Page<HistoryRow> {

@@ -12,8 +12,7 @@ pub fn download(_caller: SignedIn<Text>, request: Request) -> http.Response {
     var file = "\u{feff}Vendor number,Supplier,Open requests\r\n"  // Excel needs the mark.
     var guarded = csv.Writer.for_people(',', [:words, :words])
     for supplier in access.suppliers_on_hold(db) {
-      requests = supplier.register.requests
-      open = requests.keys().filter(number => requests[number].status.is_open())
+      open = supplier.register.open_requests()
       guarded.write_row([supplier.profile.name, open.map(number => reference(number)).join(" ")])
       file.add("{vendor_cell(supplier.profile.vendor_number)},{guarded.take_text()}")
     }

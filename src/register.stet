@@ -218,12 +218,23 @@ pub fn Register.fraud_behind(self, contact: Int) -> Int? {
   if (try @requests.get(number)).status is :fraudulent { number } else { none }
 }
 
+pub fn Register.frauds_to(self, number_id: Str) -> List<Int> {
+  @requests.keys().filter(number => {
+    request = @requests[number]
+    request.status is :fraudulent and request.account.number_id == number_id
+  })
+}
+
 pub fn Register.is_on_hold(self) -> Bool {
   // A supplier is never shown as clear while a controller has yet to decide on one of its requests.
   claim result
     != every _, request in @requests { request.status is :released(_, _) | :closed | :fraudulent }
 
   @requests.any((_, request) => request.status.is_open())
+}
+
+pub fn Register.open_requests(self) -> List<Int> {
+  @requests.keys().filter(number => @requests[number].status.is_open())
 }
 
 // The newest released change, so releasing an old one again can't undo a later one.

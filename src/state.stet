@@ -52,6 +52,7 @@ pub data SupplierIndexes {
   vendor_number: store.Index<Text>,
   request: store.Index<Int>,
   account: store.Index<Text>,  // The `number_id` of each account that has been given for it.
+  fraud_account: store.Index<Text>,  // Of those, the ones that a fraud asked for.
   fraud_phone: store.Index<Text>,
   on_hold: store.Index<Text>,  // Only those that are on hold have a key, which is their name.
 }
@@ -70,6 +71,7 @@ pub SupplierIndexes is store.Indexes<Text, Supplier> {
     for number, request in supplier.register.requests {
       @request.add_unique(number)
       @account.add(request.account.number_id)
+      if request.status is :fraudulent { @fraud_account.add(request.account.number_id) }
     }
 
     for id, contact in supplier.register.contacts {
@@ -97,10 +99,18 @@ pub type EventKind = supplier | contact | request | call | release | hold | clos
 pub data Event { kind: EventKind, text: Text, request: Int? = none, note: Text = "" }
 pub data Logged { event: Event, stamp: Stamp }
 
-pub data HistoryIndexes { order: store.Index<Text> }
+pub data HistoryIndexes {
+  order: store.Index<Text>,
+  decision: store.Index<(Int, Text)>,  // A release or a fraud, by its request and its kind's name.
+}
 
 pub HistoryIndexes is store.Indexes<(Text, Text), Logged> {
-  fn add_keys(edit self, key: (Text, Text), _logged: Logged) { @order.add(key.1) }
+  fn add_keys(edit self, key: (Text, Text), logged: Logged) {
+    @order.add(key.1)
+    if logged.event.kind is :release | :fraud and logged.event.request is some(request) {
+      @decision.add((request, logged.event.kind.name))
+    }
+  }
 }
 
 pub type Runs = store.Table<Int, Run>

@@ -38,7 +38,7 @@ fn about_other_uses(db: State, user: User, supplier: Supplier, number: Int) -> L
   number_id = supplier.register.requests[number].account.number_id
   var found = List<Warning>()
   for other in access.suppliers_with_account(db, user, number_id) {
-    if frauds_to(other, number_id).first_where(it => it != number) is some(earlier) {
+    if other.register.frauds_to(number_id).first_where(it => it != number) is some(earlier) {
       found.push(used_in_fraud(other, earlier))
     } else if other.id != supplier.id {
       found.push(serious("This account has also been given for {other.profile.name}."))
@@ -52,15 +52,9 @@ fn about_other_uses(db: State, user: User, supplier: Supplier, number: Int) -> L
 pub fn of_first_account(db: State, user: User, supplier: Supplier) -> List<Warning> {
   number_id = supplier.first_account.number_id
   if supplier.account().number_id != number_id { return [] }
-  access.suppliers_with_account(db, user, number_id)
-    .flat_map(other => frauds_to(other, number_id).map(fraud => used_in_fraud(other, fraud)))
-}
-
-fn frauds_to(supplier: Supplier, number_id: Str) -> List<Int> {
-  supplier.register.requests.keys().filter(number => {
-    request = supplier.register.requests[number]
-    request.status is :fraudulent and request.account.number_id == number_id
-  })
+  access.suppliers_with_account(db, user, number_id).flat_map(
+    other => other.register.frauds_to(number_id).map(fraud => used_in_fraud(other, fraud))
+  )
 }
 
 fn used_in_fraud(supplier: Supplier, fraud: Int) -> Warning {
