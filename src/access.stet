@@ -7,7 +7,8 @@ import server/private_rows
 import server/store
 import ./roles { Role }
 import ./state { EventKind, Logged, Runs, State, Supplier }
-import ./register { Account }
+import ./ledger_files { LedgerFile }
+import ./payment_runs { Run }
 
 pub table Action | refusal: Str {
   enter          | "Only a clerk can enter suppliers, contacts and requests."
@@ -122,16 +123,31 @@ pub fn history_page(db: State, _user: User, cursor: Str, size: Int) -> store.Pag
     .page(cursor, size, (key, logged) => some((copy key, copy logged)))
 }
 
-pub fn whole_number(db: State, user: User, account: Account) -> Text? {
+pub fn whole_number(db: State, user: User, number_id: Str) -> Text? {
   claim (result is not none)
     == (user.role == Role.controller.rank or user.role == Role.auditor.rank)
 
   if roles.with_rank(user.role) is not (:controller | :auditor) { return none }
-  stored = db.numbers.get(account.number_id) else panic("an account's number is never removed")
+  stored = db.numbers.get(number_id) else panic("an account's number is never removed")
   copy (stored.read(private_rows.read_as(stored.owner)) else panic("an owner can read their row"))
 }
 
 pub fn runs(db: State, user: User) -> read Runs {
   permit_reading(user, :read_runs)
   db.runs
+}
+
+// The role is tested first, so that a refusal doesn't say which runs exist.
+pub fn run(db: State, user: User, number: Int) -> Run {
+  runs(db, user).get(number) else fail calls.not_found("There's no such payment run.")
+}
+
+pub fn run_file(db: State, user: User, number: Int) -> LedgerFile {
+  claim if succeeds {
+    user.role == Role.controller.rank or user.role == Role.auditor.rank
+  }
+
+  permit_reading(user, :read_runs)
+  stored = db.run_files.get(number) else panic("each run has its file")
+  copy (stored.read(private_rows.read_as(stored.owner)) else panic("an owner can read their row"))
 }

@@ -60,6 +60,7 @@ pub fn masked(account: Account) -> Text { "•••• {account.ending}" }
 pub fn summary(account: Account) -> Text { "{account.bank} {masked(account)}" }
 
 pub fn shown(db: State, user: User, account: Account) -> ShownAccount {
-  whole = access.whole_number(db, user, account).map(number => account_numbers.printed(number))
+  whole =
+    access.whole_number(db, user, account.number_id).map(number => account_numbers.printed(number))
   ShownAccount { holder: account.holder, bank: account.bank, number: whole else masked(account) }
 }

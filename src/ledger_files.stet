@@ -2,10 +2,9 @@
 import csv
 import unicode
 import ../share/account_numbers
+import ../share/amounts { Money }
 
 const max_payments = 5_000
-
-pub type Money = Decimal(2)
 
 // `account` is spelled as the register saves it.
 pub data Payment { vendor_number: Text, account: Text, amount: Money }

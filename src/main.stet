@@ -19,8 +19,8 @@ import ./access
 import ./harms    // so that its claims are proved
 import ./privacy  // likewise
 
-// Only access.whole_number can read a saved account number.
-claim never uses private_rows.read_as except [access.whole_number]
+// Only these can read a saved account number, or a run's file.
+claim never uses private_rows.read_as except [access.whole_number, access.run_file]
 
 fn main() {
   system.private_file_modes()  // so that this machine's other users can't read what it saves

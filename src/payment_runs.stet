@@ -1,5 +1,5 @@
 // A payment run. Its file is saved apart, since that has whole account numbers.
-import ./ledger_files { Money }
+import ../share/amounts { Money }
 import ./register { Stamp }
 
 // A payment that agrees with the register.

@@ -76,7 +76,7 @@ fn progress_of(db: State, request: Request) -> Progress {
   }
 }
 
-fn signature(db: State, stamp: Stamp) -> Signature {
+pub fn signature(db: State, stamp: Stamp) -> Signature {
   Signature { by: account.name_of(db, stamp.by), at: stamp.at }
 }
 

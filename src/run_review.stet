@@ -5,6 +5,9 @@ import ../share/references { run_reference }
 import ./access
 import ./account
 import ./payment_runs { Run }
+import ./review { Signature, signature }
+import ./run_lines { LineRow, Result, Total }
+import ./screening
 import ./state { State }
 
 pub data RunRow {
@@ -29,5 +32,25 @@ fn run_row(db: State, number: Int, run: Run) -> RunRow {
     line_count: run.line_count,
     loaded_by: account.name_of(db, run.loaded.by),
     loaded_at: run.loaded.at,
+  }
+}
+
+pub data RunPage {
+  loaded: Signature,
+  totals: List<Total>,
+  stopped: List<LineRow>,
+  to_pay: List<LineRow>,
+}
+
+export query one(user: User, db: State, number: Int) -> RunPage {
+  run = access.run(db, user, number)
+  lines = access.run_file(db, user, number).lines
+  findings = screening.findings(db, user, lines)
+  rows = List.filled_by(lines.size, at => run_lines.row(db, user, lines[at], findings[at]))
+  RunPage {
+    loaded: signature(db, run.loaded),
+    totals: Result.all.map(result => run_lines.total_of(rows, result)),
+    stopped: rows.filter(it => it.result is not :pay),
+    to_pay: rows.filter(it => it.result is :pay),
   }
 }

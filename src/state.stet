@@ -51,7 +51,7 @@ pub fn Supplier.account_before(self, request: Int) -> Account {
 pub data SupplierIndexes {
   vendor_number: store.Index<Text>,
   request: store.Index<Int>,
-  account: store.Index<Text>,  // The `number_id` of each account that has been given for it.
+  account: store.Index<Text>,        // The `number_id` of each account that has been given for it.
   fraud_account: store.Index<Text>,  // Of those, the ones that a fraud asked for.
   fraud_phone: store.Index<Text>,
   on_hold: store.Index<Text>,  // Only those that are on hold have a key, which is their name.

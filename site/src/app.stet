@@ -11,6 +11,7 @@ import ./queue_screen
 import ./request_screen
 import ./requests_screen
 import ./reset_screens
+import ./run_screen
 import ./runs_screen
 import ./sign_in { SignInForm }
 import ./supplier_screen

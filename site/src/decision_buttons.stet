@@ -49,6 +49,7 @@ pub view DecisionButtons(request: Review) {
     <ReleaseDialog request={request} note={edit @note} on.close={@is_releasing = false}/>
   }
   if @ruling is some(verdict) {
+    // allow(old-index): Each verdict keeps its place in the list.
     <VerdictDialog
       request={request}
       verdict={verdict}

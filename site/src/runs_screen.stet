@@ -48,6 +48,7 @@ view RunsScreen() at "/runs" in Shell {
   <DataTable table={@table} label="Payment runs" empty="No runs have been loaded yet.">
     view cell(row, field) {
       match field {
+        "reference" => <a class="row-link" href="/runs/{row.number}">{row.reference}</a>
         "loaded_at" => "{locale.date_time(row.loaded_at)}"
         else => "{@table.cell_text(row, field)}"
       }
