@@ -91,6 +91,8 @@ fn try_clerks_forms(team: Team) {
 // Tries every change to the register, and returns the status of each reply.
 fn statuses_for(caller: TestClient, team: Team) -> List<Int> {
   _ = team.phone(team.enter("11111111"), 0, "11111111")
+  _ = fixtures.add_supplier(team.ann, "Cedar", "V-3")
+  run = run_fixtures.load(team, ["V-3,{fixtures.first_number},1"])
   acme = Profile { name: "Acme", vendor_number: "V-100" }
   [
     caller.post_call(
@@ -111,15 +113,16 @@ fn statuses_for(caller: TestClient, team: Team) -> List<Int> {
     caller.post_call(Server.contacts.retire(team.acme, 0, "Left")),
     caller.post_call(Server.activity.add_note(1, "Noted")),
     caller.post_call(Server.runs.load(upload(file_of(["V-100,11111111,1"])))),
+    caller.post_call(Server.runs.approve(run_fixtures.look(team, run))),
   ].map(reply => Int(reply.status()))
 }
 
 test "the server lets each role make just its own changes" with scenarios {
   role = each(Role.clerk, Role.controller, Role.auditor, Role.admin)
   expected: List<Int> = match role {
-    :clerk => [200, 200, 200, 200, 200, 403, 403, 200, 200, 403]
-    :controller => [403, 403, 403, 403, 403, 200, 200, 200, 200, 200]
-    :auditor | :admin => List.filled(10, 403)
+    :clerk => [200, 200, 200, 200, 200, 403, 403, 200, 200, 403, 403]
+    :controller => [403, 403, 403, 403, 403, 200, 200, 200, 200, 200, 200]
+    :auditor | :admin => List.filled(11, 403)
   }
 
   play(() => {
@@ -129,7 +132,7 @@ test "the server lets each role make just its own changes" with scenarios {
 
 test "a visitor can change nothing" with scenarios {
   play(() => {
-    expect statuses_for(anonymous(), Team()) == List.filled(10, 401)
+    expect statuses_for(anonymous(), Team()) == List.filled(11, 401)
   })
 }
 
@@ -151,7 +154,10 @@ fn set_up_users(name: Str) -> Customer {
   _ = team.phone(request, 0, own_number)
   team.release(request, note: "I checked.")
   team.rule(request, :send_back)
-  _ = run_fixtures.load(team, ["{name},{own_number},1"])
+  _ = fixtures.add_supplier(leaver, "Payee of {name}", "{name}-2")
+  for _ in 0..2 {
+    _ = run_fixtures.load(team, ["{name}-2,{fixtures.first_number},1"])
+  }
 
   admin.send(Server.people.set_disabled(leaver_id, true))
   members_only: Text = "/hold-list.csv /_calls/* "

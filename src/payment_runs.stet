@@ -1,9 +1,12 @@
 // A payment run. Its file is saved apart, since that has whole account numbers.
+import json { Json }
 import ../share/amounts { Money }
 import ./register { Stamp }
 
 // A payment that agrees with the register.
 pub data Transfer { supplier_id: Text, number_id: Text, amount: Money }
+
+pub Transfer is Json
 
 // What the register says about one line.
 pub type Finding =
@@ -14,4 +17,44 @@ pub type Finding =
   | wrong_account(number_id: Text)  // This is the one on record.
   | pay(Transfer)
 
-pub data Run { loaded: Stamp, line_count: Int }
+pub Finding is Json
+
+// A run that's decided keeps a finding for each line of its file, in order.
+pub type Status = open | approved(List<Finding>, Stamp)
+
+pub data Run { loaded: Stamp, line_count: Int, status: Status = :open }
+
+pub table Refusal | message: Str {
+  approved        | "This run has already been approved."
+  nothing_to_pay  | "No line of this run can be paid."
+}
+
+pub fn Run.approve(edit self, findings: [Finding], stamp: Stamp) {
+  claim succeeds == (old @status is :open and findings.any(it => it is :pay(_)))
+  claim if succeeds {
+    self == Run { ..old self, status: :approved(findings, stamp) }
+  }
+
+  if @status is :approved(_, _) { fail Refusal.approved }
+  if not findings.any(it => it is :pay(_)) { fail Refusal.nothing_to_pay }
+  @status = :approved(findings, stamp)
+}
+
+// The payments that are approved for the bank.
+pub fn Run.transfers(self) -> List<Transfer> {
+  :approved(findings, _) = @status else return []
+  findings.filter_map(finding => if finding is :pay(transfer) { some(copy transfer) } else { none })
+}
+
+// A run's status, as the page shows it.
+pub table Stage | title: Str     | tone: Literal {
+  open          | "Not approved" | "warning"
+  approved      | "Approved"     | "success"
+}
+
+pub fn Run.stage(self) -> Stage {
+  match @status {
+    :open => :open
+    :approved(_, _) => :approved
+  }
+}

@@ -1,10 +1,10 @@
 // The suppliers and the files that the scenes about payment runs begin with.
-import calls
+import calls { Seen }
 import ./details { Profile }
 import ./fixtures { Team, bank_details }
 import ./people { invited }
 import ./run_review
-import ./runs
+import ./runs { Results }
 import ./suppliers
 
 // Acme's first account, Birch's, and two that nobody has yet.
@@ -65,3 +65,9 @@ pub fn results(team: Team, run: Int) -> List<Text> {
     .sorted_by(row => row.number)
     .map(row => "{row.result.title}{row.requests.map(it => Text(" CR-{it}")).join("")}")
 }
+
+pub fn look(team: Team, run: Int) -> Seen<Results> {
+  Seen.of(team.cleo.send(Server.run_review.one(run)).results)
+}
+
+pub fn approve(team: Team, run: Int) { team.cleo.send(Server.runs.approve(look(team, run))) }

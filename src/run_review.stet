@@ -1,19 +1,23 @@
 // Payment runs, as controllers and auditors read them.
 import fields
 import server/backend { User }
+import ../share/amounts { Money }
 import ../share/references { run_reference }
 import ./access
 import ./account
-import ./payment_runs { Run }
+import ./payment_runs { Run, Stage }
 import ./review { Signature, signature }
 import ./run_lines { LineRow, Result, Total }
+import ./runs { Results }
 import ./screening
 import ./state { State }
 
 pub data RunRow {
   key number: Int,
   reference: Text,
+  stage: Stage,
   line_count: Int,
+  approved: Money?,
   loaded_by: Text,
   loaded_at: Moment,
 }
@@ -29,14 +33,19 @@ fn run_row(db: State, number: Int, run: Run) -> RunRow {
   RunRow {
     number,
     reference: run_reference(number),
+    stage: run.stage(),
     line_count: run.line_count,
+    approved: if run.stage() is :approved { run.transfers().sum(it => it.amount) } else { none },
     loaded_by: account.name_of(db, run.loaded.by),
     loaded_at: run.loaded.at,
   }
 }
 
 pub data RunPage {
+  results: Results,
+  stage: Stage,
   loaded: Signature,
+  approved: Signature?,
   totals: List<Total>,
   stopped: List<LineRow>,
   to_pay: List<LineRow>,
@@ -45,10 +54,13 @@ pub data RunPage {
 export query one(user: User, db: State, number: Int) -> RunPage {
   run = access.run(db, user, number)
   lines = access.run_file(db, user, number).lines
-  findings = screening.findings(db, user, lines)
+  findings = screening.findings(db, user, run, lines)
   rows = List.filled_by(lines.size, at => run_lines.row(db, user, lines[at], findings[at]))
   RunPage {
+    results: Results(number, findings),
+    stage: run.stage(),
     loaded: signature(db, run.loaded),
+    approved: if run.status is :approved(_, stamp) { signature(db, stamp) } else { none },
     totals: Result.all.map(result => run_lines.total_of(rows, result)),
     stopped: rows.filter(it => it.result is not :pay),
     to_pay: rows.filter(it => it.result is :pay),

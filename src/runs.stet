@@ -1,11 +1,13 @@
 // What a controller does with a payment run. None of it touches the register or its history.
-import calls
-import server/backend { Tx }
+import calls { Seen }
+import json
+import server/backend { Tx, User }
 import server/private_rows { Private }
 import ./access
 import ./history
 import ./ledger_files
-import ./payment_runs { Run }
+import ./payment_runs { Finding, Run }
+import ./screening
 import ./state { State }
 
 // This returns the run's number.
@@ -16,4 +18,21 @@ export mutation load(edit db: State, edit tx: Tx, file: calls.Upload<2_000_000>)
   db.runs.insert(number, Run { loaded: history.stamp(tx), line_count: ledger.lines.size })
   db.run_files.insert(number, Private("controllers", ledger))
   number
+}
+
+// Stands for every line's result, which the page passes back as the controller saw it.
+pub data Results { number: Int, digest: Text }
+
+pub fn Results.new(number: Int, findings: List<Finding>) -> Results {
+  Results { number, digest: state.digest_of(json.encode(findings)) }
+}
+
+export mutation approve(user: User, edit db: State, edit tx: Tx, seen: Seen<Results>) {
+  access.permit(tx, :manage_runs)
+  number = seen.value.number
+  var run = access.run(db, user, number)
+  findings = screening.findings(db, user, run, access.run_file(db, user, number).lines)
+  seen.check_unchanged(Results(number, findings))
+  run.approve(findings, history.stamp(tx)) catch refusal { fail calls.invalid(refusal.message) }
+  db.runs.put(number, run)
 }

@@ -1,9 +1,17 @@
+import calls { Edit }
+import tasks
 import test_tabs { BrowserTab, css }
-import server/scenarios
+import server/scenarios { kill, start, wait }
+import ./details { Profile }
+import ./fixtures { arrival, bank_details }
 import ./main { play }
 import ./people
-import ./run_fixtures { a, acme_and_birch, file_of, header, upload }
+import ./run_fixtures {
+  a, acme_and_birch, approve, b, file_of, header, look, results, upload, x, y,
+}
+import ./requests
 import ./run_review
+import ./suppliers
 
 with scenarios
 
@@ -19,8 +27,9 @@ test "a controller loads files, and they're listed newest first" with test_tabs 
     expect tab.is_visible("No runs have been loaded yet.")
     choose_file(tab, file_of(["00123,{a},1"]))
     choose_file(tab, file_of(["00123,{a},1", "?"]))
-    expect tab.texts(css("tbody td"))
-      == ["PR-2", "2", "cleo", "Mar 1, 2027, 9:00 AM", "PR-1", "1", "cleo", "Mar 1, 2027, 9:00 AM"]
+    expect tab.texts(css("tbody td:first-child")) == ["PR-2", "PR-1"]
+    expect tab.texts(css("tbody tr:first-child td"))
+      == ["PR-2", "Not approved", "2", "", "cleo", "Mar 1, 2027, 9:00 AM"]
   })
 }
 
@@ -69,5 +78,109 @@ test "an auditor can read the list, and it isn't offered to a clerk" with test_t
     expect not anns.is_visible("Payment runs")
     anns.visit("/runs")
     expect anns.is_visible("Only a controller or an auditor can see payment runs.")
+  })
+}
+
+// ## Approving
+
+test "an approval needs the results that were seen, and fixes them for good" {
+  play(() => {
+    (acme, birch) = acme_and_birch()
+    run = run_fixtures.load(acme, ["00123,{a},10", "V-200,{b},20"])
+    seen = look(acme, run)
+    _ = birch.enter(y)
+    expect acme.cleo.send(Server.runs.approve(seen)) fails e and e.code == "changed_elsewhere"
+    approve(acme, run)
+    birch.rule(1, :close)
+    for _ in 0..2 {
+      expect results(acme, run) == ["Pay", "On hold CR-1"]
+      expect acme.cleo.send(Server.run_review.list())[0].approved == 10
+      expect approve(acme, run) fails e and e.message == "This run has already been approved."
+      kill()
+      start([])
+    }
+  })
+}
+
+test "a change to a stopped line's result refuses an approval too, and nothing else does" {
+  play(() => {
+    (acme, birch) = acme_and_birch()
+    _ = birch.enter(x)
+    run = run_fixtures.load(acme, ["00123,{a},10", "V-200,{b},20"])
+    stale = look(acme, run)
+    _ = birch.enter(y)
+    expect acme.cleo.send(Server.runs.approve(stale)) fails e and e.code == "changed_elsewhere"
+
+    seen = look(acme, run)
+    was = Profile { name: "Acme", vendor_number: "00123" }
+    _ = acme.ann.send(Server.suppliers.rename(acme.acme, Edit.of(was, Profile {
+      ..was,
+      name: "Acme 2",
+    })))
+
+    _ = birch.phone(1, 0, x)
+    people.invited("di", :controller).0.send(Server.runs.approve(seen))
+    expect acme.cleo.send(Server.run_review.one(run)).approved?.by == "di"
+  })
+}
+
+test "a run with nothing to pay can't be approved" with test_tabs {
+  play(() => {
+    acme = acme_and_birch().0
+    _ = acme.enter(x)
+    run = run_fixtures.load(acme, ["00123,{a},1", "00123,{x},2", "V-200,{x},3", "999,{x},4"])
+    expect approve(acme, run) fails e and e.message == "No line of this run can be paid."
+    expect not acme.cleo.open_tab("/runs/1").is_visible("Approve…")
+  })
+}
+
+test "the page stops an approval once if a result changed while it was asking" with test_tabs {
+  play(() => {
+    (acme, birch) = acme_and_birch()
+    tab = acme.cleo.open_tab("/runs/{run_fixtures.load(acme, ["00123,{a},10", "V-200,{b},20"])}")
+    tab.click("Approve…")
+    expect tab.has_text(css("dialog"), "That's 2 payments, for 30.00.")
+    _ = birch.enter(y)
+    wait(each(0s, 15s))
+    tab.click("Approve")
+    expect tab.has_text(css("body"), "has changed")
+      and tab.texts(css("h1 .badge")) == ["Not approved"]
+
+    wait(1h)
+    tab.click("Approve…")
+    expect tab.has_text(css("dialog"), "That's 1 payment, for 10.00.")
+    tab.click("Approve")
+    expect tab.texts(css("h1 .badge")) == ["Approved"] and not tab.is_visible("Approve…")
+    expect tab.texts(css(".signed"))
+      == ["Loaded by cleo, Mar 1, 2027, 9:00 AM", "Approved by cleo, Mar 1, 2027, 10:00 AM"]
+    tab.click("Payment runs")
+    expect tab.texts(css("tbody td"))[..4] == ["PR-1", "Approved", "2", "10.00"]
+  })
+}
+
+test "of two approvals that race with a new request, one at most is saved, and as it was seen" {
+  set_time_limit(3m)
+  play(() => {
+    acme = acme_and_birch().0
+    run = run_fixtures.load(acme, ["00123,{a},10", "V-200,{b},20"])
+    controllers = [copy acme.cleo, people.invited("di", :controller).0]
+    approving = Server.runs.approve(look(acme, run))
+    entering = Server.requests.enter(acme.acme, bank_details(x), arrival(), none)
+    var statuses = List<Int>()
+    _ = simulate(only: [], () => {
+      statuses = tasks.map_index(3, i => {
+        reply = if i == 2 {
+          acme.ann.post_call(entering)
+        } else {
+          controllers[i].post_call(approving)
+        }
+
+        Int(reply.status())
+      })
+    })
+
+    approver = acme.cleo.send(Server.run_review.one(run)).approved?.by
+    expect statuses.map(it => it == 200) == [approver == "cleo", approver == "di", true]
+    expect results(acme, run)[0] == if approver is none { "On hold CR-1" } else { "Pay" }
   })
 }

@@ -3,11 +3,15 @@ import server/backend { User }
 import ./access
 import ./bank_accounts
 import ./ledger_files { Line }
-import ./payment_runs { Finding, Transfer }
+import ./payment_runs { Finding, Run, Transfer }
 import ./state { State, Supplier }
 
-pub fn findings(db: State, user: User, lines: [Line]) -> List<Finding> {
-  lines.map(line => finding(db, user, line))
+// A run's findings follow the register until it's decided.
+pub fn findings(db: State, user: User, run: Run, lines: [Line]) -> List<Finding> {
+  match run.status {
+    :open => lines.map(line => finding(db, user, line))
+    :approved(fixed, _) => fixed
+  }
 }
 
 pub fn finding(db: State, user: User, line: Line) -> Finding {

@@ -14,6 +14,7 @@ import ./payment_runs { Run }
 import ./register { Account, Register, Request, Stamp }
 import ./audit
 import ./changes
+import ./run_changes
 import ./soundness { is_sound }
 import ../share/phones
 
@@ -258,6 +259,18 @@ pub State is saved_state.Stored {
     })
 
     tx.guard_rule("the history's wording says what changed", is_described)
+
+    runs_in_order = runs.all_changes(before.runs, (_, was, now) => {
+      actor.is_controller() and run_changes.is_in_order(actor, was, now)
+    })
+
+    kept_runs = tx.keeps_rule("a run only moves forward, in a controller's own name", runs_in_order)
+    proved require kept_runs
+
+    are_payable =
+      runs.all_changes(before.runs, (_, _, now) => run_changes.approves_only_payable(after, now))
+    kept_payments = tx.keeps_rule("an approved payment agrees with the register", are_payable)
+    proved require kept_payments
 
     files_stay = run_files.all_old_rows(before.run_files, _ => false)
     kept_files = tx.keeps_rule("a run's file is never rewritten", files_stay)

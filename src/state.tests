@@ -2,6 +2,7 @@
 // rule were weakened or removed.
 import ./history
 import ./ledger_files
+import ./payment_runs { Transfer }
 import ./register { Call, Contact, Outcome, Status, call_to, contact_from, request_by, stamp }
 
 // Contact 0 is in the contract, request 1 introduced contact 1, and they introduced contact 2. Ann
@@ -499,4 +500,50 @@ test "a save that changes a run changes nothing else" {
   })
 
   expect rule.contains("nothing else")
+}
+
+// Run 1, with a payment to Acme's first account.
+fn approved_by(user_id: Str, supplier_id: Str = "acme", number_id: Str? = none) -> Run {
+  transfer = Transfer {
+    supplier_id,
+    number_id: number_id else sample().first_account.number_id,
+    amount: 1,
+  }
+
+  Run { ..loaded_by("di"), status: :approved([:pay(transfer)], stamp(user_id)) }
+}
+
+fn broken_by_step(start: Run, end: Run) -> Text { broken_for_run(start, db => db.runs.put(1, end)) }
+
+test "only a controller loads or approves a run, and in their own name" {
+  (open, role) = (loaded_by("di"), each(Role.clerk, Role.auditor, Role.admin))
+  expect broken_by_step(open, approved_by("cleo")) == ""
+  expect broken_by_step(open, approved_by("di")).contains("own name")
+  expect broken_for_run(open, db => db.runs.insert(2, loaded_by("di"))).contains("own name")
+  expect broken_for_run(open, db => load_second(edit db), role).contains("own name")
+  expect broken_for_run(open, db => db.runs.put(1, approved_by("cleo")), role).contains("own name")
+}
+
+test "a run isn't removed or rewritten, and nor is its approval" {
+  approved = approved_by("di")
+  expect broken_for_run(approved, db => db.runs.remove(1)).contains("forward")
+  for end in [
+    loaded_by("di"),
+    approved_by("cleo"),
+    Run { ..approved, status: :approved([], stamp("di")) },
+  ] {
+    expect broken_by_step(approved, end).contains("forward")
+  }
+
+  expect broken_by_step(loaded_by("ed"), approved_by("cleo")).contains("forward")
+}
+
+test "a payment isn't approved for a supplier that's unknown or on hold, or to another account" {
+  open = loaded_by("di")
+  expect broken_by_step(open, approved_by("cleo", "birch")).contains("agrees")
+  expect broken_by_step(open, approved_by("cleo", number_id: "second")).contains("agrees")
+  for supplier in [sample(:waiting, :closed), sample(:closed, released(0))] {
+    expect broken_for_run(open, db => db.runs.put(1, approved_by("cleo")), supplier: supplier)
+      .contains("agrees")
+  }
 }

@@ -3,23 +3,40 @@ import locale
 import extra/data_table { DataTable, column }
 import ../../share/amounts
 import ../../share/references { reference, run_reference }
+import ../../src/account
+import ../../src/review { Signature }
 import ../../src/run_lines { LineRow, Total }
 import ../../src/run_review
 import ./layout { Shell }
+import ./run_buttons { RunButtons }
 
 view RunScreen(number: Int) at "/runs/{number}" in Shell {
   live run = await Server.run_review.one(number)
+  live me = await Server.account.me()
 
   <title>{run_reference(number)}</title>
   <header>
     <hgroup>
-      <h1 class="row">{run_reference(number)}</h1>
-      <p class="signed">"Loaded by {@run.loaded.by}, {locale.date_time(@run.loaded.at)}"</p>
+      <h1 class="row">
+        {run_reference(number)} <span class="badge {@run.stage.tone}">{@run.stage.title}</span>
+      </h1>
+      <Signed step="Loaded" signature={@run.loaded}/>
+      if @run.approved is some(signature) { <Signed step="Approved" signature={signature}/> }
     </hgroup>
+    if @me.may.has(:manage_runs) { <RunButtons run={@run}/> }
   </header>
   <Totals totals={@run.totals}/>
   <Lines title="Stopped" rows={@run.stopped} empty="No line is stopped." class="stopped"/>
-  <Lines title="To pay" rows={@run.to_pay} empty="No line can be paid." class="to-pay"/>
+  <Lines
+    title={if @run.stage is :approved { "Approved" } else { "To pay" }}
+    rows={@run.to_pay}
+    empty="No line can be paid."
+    class="to-pay"
+  />
+}
+
+view Signed(step: Str, signature: Signature) {
+  <p class="signed">"{step} by {signature.by}, {locale.date_time(signature.at)}"</p>
 }
 
 view Totals(totals: [Total]) {

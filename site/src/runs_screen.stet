@@ -2,8 +2,10 @@
 import icons { Icon }
 import locale
 import uploads
-import extra/data_table { DataTable, column }
+import extra/data_table { DataTable, FilterOption, column }
+import ../../share/amounts
 import ../../src/account
+import ../../src/payment_runs { Stage }
 import ../../src/run_review
 import ../../src/runs
 import ./layout { Shell }
@@ -11,9 +13,12 @@ import ./layout { Shell }
 view RunsScreen() at "/runs" in Shell {
   live me = await Server.account.me()
   live rows = await Server.run_review.list()
+  live stages = Stage.all.map(stage => FilterOption { value: stage.name, label: stage.title })
   live columns = [
     column("reference", "Run"),
+    column("stage", "Status", options: @stages, cell_class: "card-top"),
     column("line_count", "Lines"),
+    column("approved", "Approved"),
     column("loaded_by", "Loaded by"),
     column("loaded_at", "Loaded"),
   ]
@@ -49,6 +54,8 @@ view RunsScreen() at "/runs" in Shell {
     view cell(row, field) {
       match field {
         "reference" => <a class="row-link" href="/runs/{row.number}">{row.reference}</a>
+        "stage" => <span class="badge {row.stage.tone}">{row.stage.title}</span>
+        "approved" => "{row.approved.map(it => amounts.printed(it)) else ""}"
         "loaded_at" => "{locale.date_time(row.loaded_at)}"
         else => "{@table.cell_text(row, field)}"
       }
