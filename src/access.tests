@@ -35,6 +35,7 @@ test "each route keeps users apart" with scenarios {
     :shared("/_calls/runs/*"),
     :shared("/_calls/suppliers/*"),
     :shared("/hold-list.csv"),
+    :shared("/runs/*"),
   ])
 }
 
@@ -155,12 +156,11 @@ fn set_up_users(name: Str) -> Customer {
   team.release(request, note: "I checked.")
   team.rule(request, :send_back)
   _ = fixtures.add_supplier(leaver, "Payee of {name}", "{name}-2")
-  for _ in 0..2 {
-    _ = run_fixtures.load(team, ["{name}-2,{fixtures.first_number},1"])
-  }
+  _ = run_fixtures.load(team, ["{name}-2,{fixtures.first_number},1"])
 
+  run_fixtures.approve(team, run_fixtures.load(team, ["{name}-2,{fixtures.first_number},2"]))
   admin.send(Server.people.set_disabled(leaver_id, true))
-  members_only: Text = "/hold-list.csv /_calls/* "
+  members_only: Text = "/hold-list.csv /runs/* /_calls/* "
     + "except /_calls/reset/* /_calls/account/sign_in /_calls/sign_out /_calls/live"
   Customer {
     people: [user, controller],

@@ -17,6 +17,7 @@ import ./review
 import ./activity
 import ./queue
 import ./hold_list
+import ./bank_file
 import ./run_review
 import ./runs
 
@@ -44,6 +45,7 @@ pub fn add(edit router: backend.Router) {
   runs.add_routes(edit router)
   suppliers.add_routes(edit router)
   router.read("GET /hold-list.csv", hold_list.download)
+  router.read("GET /runs/:number/approved.csv", bank_file.download)
   backend.add_sign_out(edit router, database)
   router.background(() => account_mail.send_links(database))
 }

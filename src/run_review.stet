@@ -5,6 +5,7 @@ import ../share/amounts { Money }
 import ../share/references { run_reference }
 import ./access
 import ./account
+import ./ledger_files { Line }
 import ./payment_runs { Run, Stage }
 import ./review { Signature, signature }
 import ./run_lines { LineRow, Result, Total }
@@ -49,6 +50,7 @@ pub data RunPage {
   totals: List<Total>,
   stopped: List<LineRow>,
   to_pay: List<LineRow>,
+  now_stopped: List<LineRow>,  // Approved payments, with the results that they'd get today.
 }
 
 export query one(user: User, db: State, number: Int) -> RunPage {
@@ -64,5 +66,18 @@ export query one(user: User, db: State, number: Int) -> RunPage {
     totals: Result.all.map(result => run_lines.total_of(rows, result)),
     stopped: rows.filter(it => it.result is not :pay),
     to_pay: rows.filter(it => it.result is :pay),
+    now_stopped: now_stopped(db, user, run, lines),
   }
+}
+
+fn now_stopped(db: State, user: User, run: Run, lines: [Line]) -> List<LineRow> {
+  :approved(fixed, _) = run.status else return []
+  var rows = List<LineRow>()
+  for at, line in lines {
+    if fixed[at] is not :pay(_) { continue }
+    today = screening.finding(db, user, line)
+    if today is not :pay(_) { rows.push(run_lines.row(db, user, line, today)) }
+  }
+
+  rows
 }

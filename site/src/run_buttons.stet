@@ -12,6 +12,11 @@ pub view RunButtons(run: RunPage) {
   live name = run_reference(run.results.number)
 
   <div class="row decisions">
+    if run.stage is :approved and run.now_stopped.is_empty() {
+      <a class="button primary" href="/runs/{run.results.number}/approved.csv" rel="external">
+        <Icon name={icons.download}/>"Download for the bank"
+      </a>
+    }
     if run.stage is :open and not run.to_pay.is_empty() {
       <button
         class="primary"

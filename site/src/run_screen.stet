@@ -25,6 +25,12 @@ view RunScreen(number: Int) at "/runs/{number}" in Shell {
     </hgroup>
     if @me.may.has(:manage_runs) { <RunButtons run={@run}/> }
   </header>
+  if not @run.now_stopped.is_empty() {
+    <p class="alert danger">
+      "{@run.now_stopped.size.with_noun("approved payment", "approved payments")} would now be stopped, so this run can't be downloaded."
+    </p>
+    <Lines title="Would now be stopped" rows={@run.now_stopped} class="now-stopped"/>
+  }
   <Totals totals={@run.totals}/>
   <Lines title="Stopped" rows={@run.stopped} empty="No line is stopped." class="stopped"/>
   <Lines
@@ -51,7 +57,7 @@ view Totals(totals: [Total]) {
   </dl>
 }
 
-view Lines(title: Str, rows: List<LineRow>, empty: Str, ...section) {
+view Lines(title: Str, rows: List<LineRow>, empty: Str = "", ...section) {
   live columns = [
     column("number", "Line"),
     column("result", "Result", cell_class: "card-top"),

@@ -1,0 +1,43 @@
+// The file of a run's approved payments. The bank reads it, so no cell is guarded against formulas.
+import calls { CallError }
+import error
+import server/backend { Request, User }
+import server/http
+import ../share/references { run_reference }
+import ./access
+import ./ledger_files { LedgerFile, Line }
+import ./screening
+import ./state { State, database }
+
+pub fn download(user: User, request: Request, number: Int) -> http.Response {
+  database.read(request, db => {
+    file = approved_file(db, user, number) catch CallError(refusal) { fail for_route(refusal) }
+    http.bytes(200, "text/csv", file.bytes())
+      .as_attachment("{run_reference(number)}.csv")
+      .header("cache-control", "private, no-store")
+  })
+}
+
+// A route can't fail as an export does.
+fn for_route(refusal: CallError) -> error.Error {
+  if refusal.kind is :not_found { return error.not_found("There's no such payment run.") }
+  error.forbidden("Only a controller can download a payment run.")
+}
+
+fn approved_file(db: State, user: User, number: Int) -> LedgerFile {
+  access.permit_reading(user, :manage_runs)
+  run = access.run(db, user, number)
+  :approved(findings, _) = run.status else fail error.conflict("This run isn't approved.")
+  file = access.run_file(db, user, number)
+  var lines = List<Line>()
+  for at, line in file.lines {
+    if findings[at] is not :pay(_) { continue }
+    if screening.finding(db, user, line) is not :pay(_) {
+      fail error.conflict("The payment on line {line.number} would now be stopped.")
+    }
+
+    lines.push(line)
+  }
+
+  LedgerFile { ..file, lines }
+}
