@@ -81,7 +81,8 @@
 - Releasing a change that has a serious warning takes a written reason.
 - A request's steps are headed "Confirm by phone" and "Release" until they're done.
 - Escape keeps what was typed in a decision's dialog, or the one that cancels a run, until the
-  controller leaves that page. Each dialog has its own text. Its Cancel button discards that.
+  controller leaves that page. Each dialog has its own text. Its Cancel or Keep button
+  discards that.
 - A contact from an independent source needs a note of where the number was found.
 - Two phone numbers count as the same if their last seven digits are, so a digit added at the end
   makes a different number.

@@ -115,15 +115,16 @@ fn statuses_for(caller: TestClient, team: Team) -> List<Int> {
     caller.post_call(Server.activity.add_note(1, "Noted")),
     caller.post_call(Server.runs.load(upload(file_of(["V-100,11111111,1"])))),
     caller.post_call(Server.runs.approve(run_fixtures.look(team, run))),
+    caller.post_call(Server.runs.cancel(run_fixtures.standing(team, run), "It never went.")),
   ].map(reply => Int(reply.status()))
 }
 
 test "the server lets each role make just its own changes" with scenarios {
   role = each(Role.clerk, Role.controller, Role.auditor, Role.admin)
   expected: List<Int> = match role {
-    :clerk => [200, 200, 200, 200, 200, 403, 403, 200, 200, 403, 403]
-    :controller => [403, 403, 403, 403, 403, 200, 200, 200, 200, 200, 200]
-    :auditor | :admin => List.filled(11, 403)
+    :clerk => [200, 200, 200, 200, 200, 403, 403, 200, 200, 403, 403, 403]
+    :controller => [403, 403, 403, 403, 403, 200, 200, 200, 200, 200, 200, 200]
+    :auditor | :admin => List.filled(12, 403)
   }
 
   play(() => {
@@ -133,7 +134,7 @@ test "the server lets each role make just its own changes" with scenarios {
 
 test "a visitor can change nothing" with scenarios {
   play(() => {
-    expect statuses_for(anonymous(), Team()) == List.filled(11, 401)
+    expect statuses_for(anonymous(), Team()) == List.filled(12, 401)
   })
 }
 

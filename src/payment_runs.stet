@@ -20,12 +20,16 @@ pub type Finding =
 pub Finding is Json
 
 // A run that's decided keeps a finding for each line of its file, in order.
-pub type Status = open | approved(List<Finding>, Stamp)
+pub type Status = open | approved(List<Finding>, Stamp) | cancelled(List<Finding>, Cancellation)
+
+// `approval` is the one that the run had, if any.
+pub data Cancellation { stamp: Stamp, reason: Text, approval: Stamp? }
 
 pub data Run { loaded: Stamp, line_count: Int, status: Status = :open }
 
 pub table Refusal | message: Str {
   approved        | "This run has already been approved."
+  cancelled       | "This run has been cancelled."
   nothing_to_pay  | "No line of this run can be paid."
 }
 
@@ -36,8 +40,28 @@ pub fn Run.approve(edit self, findings: [Finding], stamp: Stamp) {
   }
 
   if @status is :approved(_, _) { fail Refusal.approved }
+  if @status is :cancelled(_, _) { fail Refusal.cancelled }
   if not findings.any(it => it is :pay(_)) { fail Refusal.nothing_to_pay }
   @status = :approved(findings, stamp)
+}
+
+// `findings` are only needed for a run that hasn't fixed its own.
+pub fn Run.cancel(edit self, findings: [Finding], stamp: Stamp, reason: Str) {
+  claim succeeds == (old @status is not :cancelled(_, _))
+
+  @status = match @status {
+    :open => :cancelled(findings, Cancellation { stamp, reason, approval: none })
+    :approved(fixed, approval) => :cancelled(fixed, Cancellation { stamp, reason, approval })
+    :cancelled(_, _) => fail Refusal.cancelled
+  }
+}
+
+pub fn Run.approval(self) -> Stamp? {
+  match @status {
+    :open => none
+    :approved(_, approval) => approval
+    :cancelled(_, cancellation) => cancellation.approval
+  }
 }
 
 // The payments that are approved for the bank.
@@ -50,11 +74,13 @@ pub fn Run.transfers(self) -> List<Transfer> {
 pub table Stage | title: Str     | tone: Literal {
   open          | "Not approved" | "warning"
   approved      | "Approved"     | "success"
+  cancelled     | "Cancelled"    | "muted"
 }
 
 pub fn Run.stage(self) -> Stage {
   match @status {
     :open => :open
     :approved(_, _) => :approved
+    :cancelled(_, _) => :cancelled
   }
 }

@@ -8,6 +8,9 @@ pub fn is_in_order(actor: Actor, before: Run?, after: Run?) -> Bool {
   was = before else return actor.signed(now.loaded) and now.status is :open
   now.loaded == was.loaded and now.line_count == was.line_count and match (was.status, now.status) {
     (:open, :approved(_, approval)) => actor.signed(approval)
+    (:open, :cancelled(_, it)) => actor.signed(it.stamp) and it.approval is none
+    (:approved(fixed, approval), :cancelled(kept, it)) =>
+      actor.signed(it.stamp) and it.approval == approval and kept == fixed
     else => false
   }
 }

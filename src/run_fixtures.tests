@@ -4,7 +4,7 @@ import ./details { Profile }
 import ./fixtures { Team, bank_details }
 import ./people { invited }
 import ./run_review
-import ./runs { Results }
+import ./runs { Results, Standing }
 import ./suppliers
 
 // Acme's first account, Birch's, and two that nobody has yet.
@@ -71,3 +71,11 @@ pub fn look(team: Team, run: Int) -> Seen<Results> {
 }
 
 pub fn approve(team: Team, run: Int) { team.cleo.send(Server.runs.approve(look(team, run))) }
+
+pub fn standing(team: Team, run: Int) -> Seen<Standing> {
+  Seen.of(Standing { number: run, stage: team.cleo.send(Server.run_review.one(run)).stage })
+}
+
+pub fn cancel(team: Team, run: Int) {
+  team.cleo.send(Server.runs.cancel(standing(team, run), "It never went."))
+}

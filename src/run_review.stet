@@ -42,11 +42,14 @@ fn run_row(db: State, number: Int, run: Run) -> RunRow {
   }
 }
 
+pub data Cancelled { signature: Signature, reason: Text }
+
 pub data RunPage {
   results: Results,
   stage: Stage,
   loaded: Signature,
   approved: Signature?,
+  cancelled: Cancelled?,
   totals: List<Total>,
   stopped: List<LineRow>,
   to_pay: List<LineRow>,
@@ -62,7 +65,12 @@ export query one(user: User, db: State, number: Int) -> RunPage {
     results: Results(number, findings),
     stage: run.stage(),
     loaded: signature(db, run.loaded),
-    approved: if run.status is :approved(_, stamp) { signature(db, stamp) } else { none },
+    approved: run.approval().map(stamp => signature(db, stamp)),
+    cancelled: if run.status is :cancelled(_, it) {
+      Cancelled { signature: signature(db, it.stamp), reason: it.reason }
+    } else {
+      none
+    },
     totals: Result.all.map(result => run_lines.total_of(rows, result)),
     stopped: rows.filter(it => it.result is not :pay),
     to_pay: rows.filter(it => it.result is :pay),

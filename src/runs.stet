@@ -4,9 +4,10 @@ import json
 import server/backend { Tx, User }
 import server/private_rows { Private }
 import ./access
+import ./details { Reason }
 import ./history
 import ./ledger_files
-import ./payment_runs { Finding, Run }
+import ./payment_runs { Finding, Run, Stage }
 import ./screening
 import ./state { State }
 
@@ -34,5 +35,27 @@ export mutation approve(user: User, edit db: State, edit tx: Tx, seen: Seen<Resu
   findings = screening.findings(db, user, run, access.run_file(db, user, number).lines)
   seen.check_unchanged(Results(number, findings))
   run.approve(findings, history.stamp(tx)) catch refusal { fail calls.invalid(refusal.message) }
+  db.runs.put(number, run)
+}
+
+// Someone else may have approved a run, and sent it to the bank, since the controller looked.
+pub data Standing { number: Int, stage: Stage }
+
+export mutation cancel(
+  user: User,
+  edit db: State,
+  edit tx: Tx,
+  seen: Seen<Standing>,
+  reason: Reason,
+) {
+  access.permit(tx, :manage_runs)
+  number = seen.value.number
+  var run = access.run(db, user, number)
+  seen.check_unchanged(Standing { number, stage: run.stage() })
+  findings = screening.findings(db, user, run, access.run_file(db, user, number).lines)
+  run.cancel(findings, history.stamp(tx), reason) catch refusal {
+    fail calls.invalid(refusal.message)
+  }
+
   db.runs.put(number, run)
 }

@@ -7,7 +7,7 @@ import ./fixtures { arrival, bank_details }
 import ./main { play }
 import ./people
 import ./run_fixtures {
-  a, acme_and_birch, approve, b, file_of, header, look, results, upload, x, y,
+  a, acme_and_birch, approve, b, cancel, file_of, header, look, results, upload, x, y,
 }
 import ./requests
 import ./run_review
@@ -182,5 +182,65 @@ test "of two approvals that race with a new request, one at most is saved, and a
     approver = acme.cleo.send(Server.run_review.one(run)).approved?.by
     expect statuses.map(it => it == 200) == [approver == "cleo", approver == "di", true]
     expect results(acme, run)[0] == if approver is none { "On hold CR-1" } else { "Pay" }
+  })
+}
+
+// ## Cancelling
+
+test "a cancelled run keeps its results, and can't be approved, downloaded or cancelled again" {
+  play(() => {
+    (acme, birch) = acme_and_birch()
+    run = run_fixtures.load(acme, ["00123,{a},10", "V-200,{b},20"])
+    was_approved = each(true, false)
+    if was_approved { approve(acme, run) }
+    _ = birch.enter(y)
+    cancel(acme, run)
+    expect acme.cleo.get("/runs/1/approved.csv").status() == 409
+    birch.rule(1, :close)
+    expect acme.cleo.get("/runs/1/approved.csv").status() == 409
+    _ = acme.enter(x)
+
+    expect results(acme, run) == ["Pay", if was_approved { "Pay" } else { "On hold CR-1" }]
+    page = acme.cleo.send(Server.run_review.one(run))
+    expect (page.approved is not none) == was_approved and page.now_stopped.is_empty()
+    expect approve(acme, run) fails e and e.message == "This run has been cancelled."
+    expect cancel(acme, run) fails e and e.message == "This run has been cancelled."
+  })
+}
+
+test "a cancellation needs a reason, and is refused if the run has been approved since" {
+  play(() => {
+    acme = acme_and_birch().0
+    run = run_fixtures.load(acme, ["00123,{a},10"])
+    blank = `{"seen":{"number":1,"stage":"open"},"reason":" "}`
+    expect acme.cleo.post("/_calls/runs/cancel", blank).contains("Write a few words")
+    cancelling = Server.runs.cancel(run_fixtures.standing(acme, run), "It's a repeat.")
+    approve(acme, run)
+    expect acme.cleo.send(cancelling) fails e and e.code == "changed_elsewhere"
+  })
+}
+
+test "the page keeps a reason through Escape, and shows who cancelled a run and why"
+    with test_tabs {
+  play(() => {
+    acme = acme_and_birch().0
+    approve(acme, run_fixtures.load(acme, ["00123,{a},10"]))
+    wait(1h)
+    tab = people.invited("di", :controller).0.open_tab("/runs/1")
+    tab.click("Cancel the run…")
+    expect tab.has_text(css("dialog"), "Only cancel it if it never went to the bank.")
+    tab.type("Reason", "Wrong month.")
+    tab.press("escape")
+    tab.click("Cancel the run…")
+    tab.click("Cancel the run")
+    expect tab.texts(css(".signed")) == [
+      "Loaded by cleo, Mar 1, 2027, 9:00 AM",
+      "Approved by cleo, Mar 1, 2027, 9:00 AM",
+      "Cancelled by di, Mar 1, 2027, 10:00 AM",
+    ]
+    expect tab.is_visible("Why it was cancelled: Wrong month.")
+    expect tab.count(css(".decisions > *")) == 0
+    tab.click("Payment runs")
+    expect tab.texts(css("tbody td"))[..4] == ["PR-1", "Cancelled", "1", ""]
   })
 }

@@ -10,7 +10,7 @@ import ./state { State, Supplier }
 pub fn findings(db: State, user: User, run: Run, lines: [Line]) -> List<Finding> {
   match run.status {
     :open => lines.map(line => finding(db, user, line))
-    :approved(fixed, _) => fixed
+    :approved(fixed, _) | :cancelled(fixed, _) => fixed
   }
 }
 

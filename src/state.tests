@@ -2,7 +2,7 @@
 // rule were weakened or removed.
 import ./history
 import ./ledger_files
-import ./payment_runs { Transfer }
+import ./payment_runs { Cancellation, Transfer }
 import ./register { Call, Contact, Outcome, Status, call_to, contact_from, request_by, stamp }
 
 // Contact 0 is in the contract, request 1 introduced contact 1, and they introduced contact 2. Ann
@@ -545,5 +545,25 @@ test "a payment isn't approved for a supplier that's unknown or on hold, or to a
   for supplier in [sample(:waiting, :closed), sample(:closed, released(0))] {
     expect broken_for_run(open, db => db.runs.put(1, approved_by("cleo")), supplier: supplier)
       .contains("agrees")
+  }
+}
+
+test "a cancellation keeps what was approved, and is final" {
+  approved = approved_by("di")
+  :approved(findings, approval) = approved.status else panic("it's approved")
+  fair = Cancellation { stamp: stamp("cleo"), reason: "It never went.", approval }
+  cancelled = Run { ..approved, status: :cancelled(findings, fair) }
+  expect broken_by_step(approved, cancelled) == ""
+  steps: List<(Run, payment_runs.Status)> = [
+    (approved, :cancelled([], fair)),
+    (approved, :cancelled(findings, Cancellation { ..fair, approval: none })),
+    (approved, :cancelled(findings, Cancellation { ..fair, stamp: stamp("di") })),
+    (loaded_by("di"), cancelled.status),
+    (cancelled, :open),
+    (cancelled, approved_by("cleo").status),
+    (cancelled, :cancelled(findings, Cancellation { ..fair, reason: "Another." })),
+  ]
+  for (start, status) in steps {
+    expect broken_by_step(start, Run { ..start, status }).contains("forward")
   }
 }

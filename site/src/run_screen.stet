@@ -22,9 +22,13 @@ view RunScreen(number: Int) at "/runs/{number}" in Shell {
       </h1>
       <Signed step="Loaded" signature={@run.loaded}/>
       if @run.approved is some(signature) { <Signed step="Approved" signature={signature}/> }
+      if @run.cancelled is some(it) { <Signed step="Cancelled" signature={it.signature}/> }
     </hgroup>
     if @me.may.has(:manage_runs) { <RunButtons run={@run}/> }
   </header>
+  if @run.cancelled is some(it) {
+    <p class="alert reason">"Why it was cancelled: {it.reason}"</p>
+  }
   if not @run.now_stopped.is_empty() {
     <p class="alert danger">
       "{@run.now_stopped.size.with_noun("approved payment", "approved payments")} would now be stopped, so this run can't be downloaded."
@@ -34,7 +38,7 @@ view RunScreen(number: Int) at "/runs/{number}" in Shell {
   <Totals totals={@run.totals}/>
   <Lines title="Stopped" rows={@run.stopped} empty="No line is stopped." class="stopped"/>
   <Lines
-    title={if @run.stage is :approved { "Approved" } else { "To pay" }}
+    title={if @run.stage is :open { "To pay" } else { @run.stage.title }}
     rows={@run.to_pay}
     empty="No line can be paid."
     class="to-pay"
