@@ -7,6 +7,7 @@ import ./decisions { Case }
 import ./details { Arrival, Profile }
 import ./directory { ShownContact }
 import ./holds { SharedAccount }
+import ./recalls { Recall }
 import ./register { Request, Stamp }
 import ./state { State }
 import ./steps
@@ -44,6 +45,7 @@ pub data Review {
   shared_account: SharedAccount?,
   contacts: List<ShownContact>,
   options: Options,
+  recall: Recall?,  // This isn't in `case`, so that a change to it never refuses a verdict.
 }
 
 export query of_request(user: User, db: State, number: Int) -> Review {
@@ -62,6 +64,7 @@ export query of_request(user: User, db: State, number: Int) -> Review {
     shared_account: holds.shared_account(db, user, supplier.register, number),
     contacts: directory.shown_contacts(db, user, supplier, number),
     options: options_for(user, request),
+    recall: recalls.of_account(db, user, request.account.number_id),
   }
 }
 

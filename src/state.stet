@@ -114,7 +114,16 @@ pub HistoryIndexes is store.Indexes<(Text, Text), Logged> {
   }
 }
 
-pub type Runs = store.Table<Int, Run>
+// The `number_id` of each account that a run has an approved payment to.
+pub data RunIndexes { paid_account: store.Index<Text> }
+
+pub RunIndexes is store.Indexes<Int, Run> {
+  fn add_keys(edit self, _number: Int, run: Run) {
+    for transfer in run.transfers() { @paid_account.add(transfer.number_id) }
+  }
+}
+
+pub type Runs = store.Table<Int, Run, store.InMemory, RunIndexes>
 
 pub type State {
   // By user id. Show these to others, and not email addresses.

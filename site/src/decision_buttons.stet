@@ -9,6 +9,7 @@ import ../../src/verdicts { Verdict }
 import ./contact_card { WarningList }
 import ./fallout { FalloutFacts }
 import ./parts { AccountFacts, CancelButton, FormDialog, LongField }
+import ./recall_list { RecallList }
 
 table verb(verdict: Verdict) -> Str {
   :send_back => "Send back"
@@ -119,6 +120,7 @@ view VerdictDialog(request: Review, verdict: Verdict, edit reason: Text, on.clos
     >
       <p>{meaning(verdict)}</p>
       <FalloutFacts fallout={@if_fraudulent else fallout.if_sent_back(request)}/>
+      if verdict is :fraud and request.recall is some(recall) { <RecallList recall={recall}/> }
       <LongField label="Reason" name="reason" value={edit @reason} required/>
       <footer>
         <CancelButton on.click={finish()}/>

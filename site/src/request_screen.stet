@@ -7,6 +7,7 @@ import ./call_panel { CallPanel }
 import ./contact_card { WarningList }
 import ./layout { Shell }
 import ./parts { AccountFacts, HoldBadge, StageBadge }
+import ./recall_list { RecallList }
 import ./decision_buttons { DecisionButtons }
 import ../../src/account
 import ../../src/activity
@@ -49,6 +50,7 @@ view RequestScreen(number: Int) at "/requests/{number}" in Shell {
           <WarningList warnings={@request.case.warnings}/>
         </section>
       }
+      if @request.recall is some(recall) { <RecallList recall={recall}/> }
       <CallPanel request={@request}/>
     </div>
     <div class="panels">
