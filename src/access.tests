@@ -13,7 +13,9 @@ import ./details { Profile }
 import ./fixtures { Team, arrival, bank_details, person }
 import ./register { Evidence }
 import ./requests
-import ./run_fixtures { file_of, upload }
+import ./queue
+import ./run_fixtures { a, acme_and_birch, file_of, upload, y }
+import ./run_review
 import ./runs
 import ./suppliers
 
@@ -82,11 +84,43 @@ test "only controllers and auditors can tell what the start of an account number
   )
 }
 
+test "a clerk or an admin can't tell that a run was loaded, approved or cancelled" with scenarios {
+  set_time_limit(5m)
+  secret = each(0..3)
+  two_worlds.run(play, worlds => {
+    team = Team()
+    birch = team.with_birch()
+    _ = birch.enter(fixtures.first_number)
+    lines: [Str] = ["V-100,{fixtures.first_number},10", "V-200,99999999,20"]
+    if secret > 0 { _ = run_fixtures.load(team, lines) }
+    if secret > 1 { run_fixtures.approve(team, 1) }
+    _ = worlds.secretly(
+      owner: team.cleo,
+      outsiders: [team.bo, signed_in("admin"), anonymous()],
+      () => match secret {
+        0 => team.cleo.post_call(Server.runs.load(upload(file_of(lines))))
+        1 => team.cleo.post_call(Server.runs.approve(run_fixtures.look(team, 1)))
+        else => team.cleo.post_call(Server.runs.cancel(run_fixtures.standing(team, 1), "Unsent"))
+      },
+    )
+
+    worlds.also_get(["/runs/1/approved.csv"])
+    try_clerks_forms(team)
+  })
+}
+
 // The test can't make up valid arguments for these.
 fn try_clerks_forms(team: Team) {
   team.bo.send(Server.contacts.add(team.acme, :contact(0), person("Pat", "020 7946 0002")))
   team.bo.send(Server.contacts.retire(team.acme, 1, "Left"))
   _ = team.bo.send(Server.requests.enter(team.acme, bank_details("99999999"), arrival(), none))
+  seen = Seen.of(team.case(1))
+  for outsider in [copy team.bo, signed_in("admin")] {
+    _ = outsider.post_call(Server.runs.load(upload(file_of(["V-100,99999999,1"]))))
+    _ = outsider.post_call(Server.runs.approve(Seen.of(runs.Results { number: 1, digest: "" })))
+    _ = outsider.post_call(Server.decisions.release(seen, ""))
+    _ = outsider.post_call(Server.decisions.rule_against(seen, :fraud, "Fake"))
+  }
 }
 
 // Tries every change to the register, and returns the status of each reply.
@@ -135,6 +169,49 @@ test "the server lets each role make just its own changes" with scenarios {
 test "a visitor can change nothing" with scenarios {
   play(() => {
     expect statuses_for(anonymous(), Team()) == List.filled(12, 401)
+  })
+}
+
+// The status and the body of the reply to everything that can be asked about a run.
+fn replies_about_run(caller: TestClient, team: Team, number: Int) -> List<(Int, Text)> {
+  results = runs.Results { ..run_fixtures.look(team, 1).value, number }
+  [
+    caller.post_call(Server.run_review.list()),
+    caller.post_call(Server.run_review.one(number)),
+    caller.post_call(Server.runs.load(upload(file_of(["00123,{a},1"])))),
+    caller.post_call(Server.runs.approve(Seen.of(results))),
+    caller.post_call(Server.runs.cancel(Seen.of(runs.Standing { number, stage: :approved }), "No")),
+    caller.get("/runs/{number}/approved.csv"),
+  ].map(reply => (Int(reply.status()), copy reply.body))
+}
+
+fn register_as_shown(team: Team) -> List<Text> {
+  [
+    team.ann.post_call(Server.queue.open()),
+    team.ann.post_call(Server.suppliers.list()),
+    team.ann.post_call(Server.activity.all(none)),
+    team.ann.get("/hold-list.csv"),
+  ].map(reply => copy reply.body)
+}
+
+test "an auditor can only read a run, and others can't tell it from one that doesn't exist"
+    with scenarios {
+  play(() => {
+    team = acme_and_birch().0
+    shown = register_as_shown(team)
+    run_fixtures.approve(team, run_fixtures.load(team, ["00123,{a},10", "V-200,{y},20"]))
+    expect replies_about_run(invited("flo", :auditor).0, team, 1).map(it => it.0)
+      == [200, 200, 403, 403, 403, 403]
+    for (outsider, status) in [
+      (copy team.ann, 403),
+      (signed_in("admin"), 403),
+      (anonymous(), 401),
+    ] {
+      replies = replies_about_run(outsider, team, 1)
+      expect replies.all(it => it.0 == status) and replies == replies_about_run(outsider, team, 99)
+    }
+
+    expect register_as_shown(team) == shown
   })
 }
 

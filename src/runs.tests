@@ -66,7 +66,7 @@ test "a refused file takes no number, and one of 2 MB is accepted" {
   })
 }
 
-test "an auditor can read the list, and it isn't offered to a clerk" with test_tabs {
+test "an auditor can read runs, and they aren't offered to a clerk" with test_tabs {
   play(() => {
     team = acme_and_birch().0
     _ = run_fixtures.load(team, ["00123,{a},1"])
@@ -74,6 +74,8 @@ test "an auditor can read the list, and it isn't offered to a clerk" with test_t
     expect not flos.is_visible("Your turn")
     flos.click("Payment runs")
     expect flos.is_visible("PR-1") and not flos.is_visible("Load a file")
+    flos.click("PR-1")
+    expect flos.texts(css(".to-pay .digits")) == [a] and flos.count(css(".decisions")) == 0
     anns = team.ann.open_tab("/")
     expect not anns.is_visible("Payment runs")
     anns.visit("/runs")
