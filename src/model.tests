@@ -12,6 +12,7 @@ import ./queue
 import ./register { Outcome, Source }
 import ./requests
 import ./review
+import ./run_fixtures
 import ./stages { Stage }
 import ./state { EventKind }
 import ./suppliers
@@ -342,6 +343,92 @@ fn compare(team: Team, model: Model, first_number: Str) {
   }
 }
 
+// ## Payment runs
+
+// Each run has this line for each supplier and account. Supplier 2 is unknown, and account 0 is the
+// supplier's first.
+fn payments() -> List<(Int, Int)> { List.filled_by(15, at => (at / 5, at % 5)) }
+
+fn line_for(supplier: Int, account: Int) -> Text {
+  first: Text = if supplier == 0 { fixtures.first_number } else { fixtures.birchs_first_number }
+  "v-{supplier + 1}00,{if account == 0 { first } else { account.zero_pad(8) }},{supplier + 1}"
+}
+
+// `decisions` has the request of each release and each verdict of fraud, in order. `approved` has
+// the results of run 2 and each one after it. Run 1 is never approved.
+data Ledger { decisions: List<Int> = [], approved: List<List<Text>> = [] }
+
+fn Ledger.result(self, models: [Model], supplier: Int, account: Int) -> Text {
+  frauds = models
+    .flat_map(model => model.changes.keys().filter(it => {
+      model.changes[it].stage is :fraudulent and model.changes[it].account == account
+    }))
+    .sorted()
+  model = models.get(supplier) else Model {}
+  in_force = model.changes.keys().last_where(it => model.changes[it].stage is :released)
+  on_record = in_force.map(it => model.changes[it].account) else 0
+  latest = @decisions.last_where(it => frauds.has(it) or it == in_force)
+  if not frauds.is_empty() and not (on_record == account and latest == in_force) {
+    return "Fraud's account{named(frauds)}"
+  }
+
+  if supplier == 2 { return "Unknown supplier" }
+  if not model.open().is_empty() { return "On hold{named(model.open())}" }
+  if on_record == account { "Pay" } else { "Wrong account" }
+}
+
+fn named(requests: [Int]) -> Text { requests.map(it => Text(" CR-{it}")).join("") }
+
+fn Ledger.results(self, models: [Model]) -> List<Text> {
+  payments().map(((supplier, account)) => @result(models, supplier, account))
+}
+
+fn load_run(team: Team) -> Int {
+  lines = payments().map(((supplier, account)) => line_for(supplier, account))
+  run_fixtures.load(team, lines.map(line => line[..]))
+}
+
+// This approves a new run whenever it would pay something that the last one didn't.
+fn Ledger.follow(edit self, team: Team, models: [Model], step: Step) {
+  if step is :release(number) | :rule(number, :fraud) { @decisions.push(number) }
+  today = @results(models)
+  expect run_fixtures.results(team, 1) == today
+  if @approved.last() is some(fixed) {
+    expect run_fixtures.results(team, @approved.size + 1) == fixed
+    reply = team.cleo.get("/runs/{@approved.size + 1}/approved.csv")
+    if paid(fixed).all(it => paid(today).has(it)) {
+      expect reply.body.lines()[1..].join("\n")
+        == paid(fixed).map(it => line_for(it.0, it.1)).join("\n")
+    } else {
+      expect reply.status() == 409
+    }
+  }
+
+  if paid(today).any(it => not paid(@approved.last() else []).has(it)) {
+    run_fixtures.approve(team, load_run(team))
+    @approved.push(today)
+  }
+}
+
+fn paid(results: [Text]) -> List<(Int, Int)> {
+  payments().filter(((supplier, account)) => results.get(supplier * 5 + account) == "Pay")
+}
+
+fn Ledger.compare_recalls(self, team: Team, model: Model) {
+  for number, change in model.changes {
+    var expected = List<(Int, Text)>()
+    for at, fixed in @approved {
+      for (supplier, account) in paid(fixed) {
+        if account == change.account { expected.push((at + 2, ["Acme", "Birch"][supplier])) }
+      }
+    }
+
+    recall = team.cleo.send(Server.review.of_request(number)).recall else panic("she may see it")
+    expect recall.payments.map(it => (it.run, copy it.supplier)) == expected
+    expect recall.total.units == expected.sum(it => if it.1 == "Acme" { 100 } else { 200 })
+  }
+}
+
 test "the server agrees with a plain model of the rules" (seed: u32) with scenarios {
   set_time_limit(5m)
   starts_with_repeats = each(false, true)
@@ -358,6 +445,8 @@ test "the server agrees with a plain model of the rules" (seed: u32) with scenar
 
     birchs = chain_of(rng.below(4), 1 + acmes.count(it => it is :enter(_, _)), edit rng)
     opening = acmes + birchs
+    var ledger = Ledger {}
+    _ = load_run(acme)
     for at in 0..110 {
       supplier = if at >= acmes.size and (at < opening.size or rng.below(4) == 0) { 1 } else { 0 }
       step = opening.get(at) else models[supplier].random_step(edit rng)
@@ -368,6 +457,9 @@ test "the server agrees with a plain model of the rules" (seed: u32) with scenar
       compare(teams[0], models[0], fixtures.first_number)
       compare(teams[1], models[1], fixtures.birchs_first_number)
       compare_lists(acme, models)
+      ledger.follow(acme, models, step)
     }
+
+    for model in models { ledger.compare_recalls(acme, model) }
   })
 }
