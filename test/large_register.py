@@ -1,7 +1,8 @@
 #!/usr/bin/env python3
 """Runs the built server with 1,000 suppliers, one of which has a chain of 60 changes that each
 relied on the one before. Denying one in the middle, and then marking the first fraudulent, has to
-put all the others back on hold, along with the other suppliers' changes to the fraud's account."""
+put all the others back on hold, along with the other suppliers' changes to the fraud's account.
+Payment runs of the largest size are checked before and after that."""
 import json
 import os
 import re
@@ -12,23 +13,28 @@ import uuid
 
 URL = os.environ["URL"].rstrip("/")
 PASSWORD = "a-long-test-password"
-SUPPLIERS, CHAIN, SHARING = 1000, 60, 200
+SUPPLIERS, CHAIN, SHARING, PAYMENTS = 1000, 60, 200, 5000
 
 
 def client():
     opener = urllib.request.build_opener(
         urllib.request.ProxyHandler({}), urllib.request.HTTPCookieProcessor())
 
-    def call(export, /, **arguments):
-        headers = {"content-type": "application/json", "origin": URL,
-                   "idempotency-key": str(uuid.uuid4())}
-        request = urllib.request.Request(
-            f"{URL}/_calls/{export}", json.dumps(arguments).encode(), headers)
+    def call(export, /, file=None, **arguments):
+        kind, body = "application/json", json.dumps(arguments)
+        if file:
+            part = "--part\r\ncontent-disposition: form-data; name="
+            kind = "multipart/form-data; boundary=part"
+            body = (f'{part}"arguments"\r\n\r\n{{"file": 1}}\r\n'
+                    f'{part}"file"; filename="run.csv"\r\n\r\n{file}\r\n--part--\r\n')
+        headers = {"content-type": kind, "origin": URL, "idempotency-key": str(uuid.uuid4())}
+        request = urllib.request.Request(f"{URL}/_calls/{export}", body.encode(), headers)
         try:
             return json.load(opener.open(request, timeout=60))
         except urllib.error.HTTPError as refusal:
             raise SystemExit(f"{export}: {refusal.code} {refusal.read().decode()}")
 
+    call.download = lambda path: opener.open(f"{URL}{path}", timeout=60).read().decode()
     return call
 
 
@@ -79,6 +85,34 @@ def add_supplier(clerk, number):
     return clerk("suppliers/add", profile=profile, account=account(number))
 
 
+def largest_file(payees):
+    """Pays these suppliers and accounts in turn, in 5,000 lines and exactly 2 MB."""
+    text = "Vendor number,Account,Amount,Note\r\n"
+    for at in range(PAYMENTS):
+        supplier, number = payees[at % len(payees)]
+        text += f"V-{supplier},{number:012},999999999.99,".ljust(397, "x") + "\r\n"
+    return text[:-2].ljust(2_000_000 - 2, "x") + "\r\n"
+
+
+def timed(what, work):
+    started = time.monotonic()
+    result = work()
+    print(f"{what} took {time.monotonic() - started:.2f} s.")
+    return result
+
+
+def counts(page):
+    return {it["result"]: it["count"] for it in page["totals"] if it["count"]}
+
+
+def approve_run(cleo, file):
+    run = timed("Loading a run", lambda: cleo("runs/load", file=file))
+    page = timed("Reading it", lambda: cleo("run_review/one", number=run))
+    assert counts(page) == {"pay": PAYMENTS}
+    timed("Approving it", lambda: cleo("runs/approve", seen=page["results"]))
+    assert timed("Its download", lambda: cleo.download(f"/runs/{run}/approved.csv")) == file
+
+
 def check():
     admin = signed_in("admin")
     ann, bo = invited(admin, "ann", "clerk"), invited(admin, "bo", "clerk")
@@ -108,6 +142,12 @@ def check():
            answer={"read_out": shared["account_number"]}, note="")
         cleo("decisions/release", seen=seen(number), note="They share a factor.")
 
+    # One run pays every supplier, and the other only the one with the longest register.
+    everyone = largest_file([(number, SUPPLIERS + 1 if number <= SHARING else number)
+                             for number in range(1, SUPPLIERS)] + [(0, SUPPLIERS + CHAIN)])
+    approve_run(cleo, everyone)
+    approve_run(cleo, largest_file([(0, SUPPLIERS + CHAIN)]))
+
     def queue(user):
         return [it["request"]["number"] for it in user("queue/open")["mine"]]
 
@@ -119,6 +159,17 @@ def check():
     on_hold = [row["id"] for row in bo("suppliers/list") if row["is_on_hold"]]
     assert on_hold == [acme, *others[:SHARING]]
     print(f"The denial, the verdict and the lists took {time.monotonic() - started:.2f} s.")
+
+    for run, stopped in [(1, 5 * (SHARING + 1)), (2, PAYMENTS)]:
+        page = timed("Reading a stopped run", lambda: cleo("run_review/one", number=run))
+        assert counts(page) == {"pay": PAYMENTS} and len(page["now_stopped"]) == stopped
+    for number, paid in [(1, 5 * SHARING), (CHAIN, 5 + PAYMENTS)]:
+        page = timed("A recall", lambda: cleo("review/of_request", number=number))
+        assert len(page["recall"]["payments"]) == paid
+    page = cleo("run_review/one", number=cleo("runs/load", file=everyone))
+    assert counts(page) == {"fraud": 5 * SHARING, "on_hold": 5, "pay": PAYMENTS - 5 * SHARING - 5}
+    timed("Cancelling a run", lambda: cleo(
+        "runs/cancel", seen={"number": 3, "stage": "open"}, reason="It never went."))
 
 
 settings = {"ADMIN_EMAIL": "admin@example.com", "ADMIN_PASSWORD": PASSWORD, "SMTP": "log"}
