@@ -127,3 +127,7 @@ h1 .badge { letter-spacing: 0; font-size: 0.85rem }
 .waiting a { font-weight: 600 }
 .waiting a:not(:hover) { text-decoration: none }
 .waiting a::after { content: ""; position: absolute; inset: 0 }
+
+/* A payment run. */
+.totals { grid-template-columns: repeat(auto-fit, minmax(8rem, 1fr)) }
+.why, .reason { white-space: pre-line; overflow-wrap: anywhere }

@@ -30,7 +30,7 @@ test "a fraud's dialog and its page list what was approved for its account" with
     expect tab.count(css("dialog .recall")) == 0
     tab.click("Cancel")
     tab.click("Mark fraudulent…")
-    expect tab.texts(css("dialog .recall td")) == listed
+    expect tab.texts(css("dialog .recall td")) == listed and tab.is_focused("Reason")
     expect tab.texts(css("dialog .total")) == ["Total: 350.50"]
     tab.type("Reason", "Dana denied it.")
     tab.click("Mark fraudulent")

@@ -46,7 +46,7 @@ pub fn row(db: State, user: User, line: Line, finding: Finding) -> LineRow {
     :unreadable(flaw) => return LineRow {
       number,
       result,
-      why: "{flaw.explanation} It reads: {line.row.trim()}",
+      why: "{flaw.explanation}\nIt reads: {line.row.trim()}",
     }
   }
 
@@ -67,7 +67,11 @@ pub fn row(db: State, user: User, line: Line, finding: Finding) -> LineRow {
       LineRow { ..shown, why: "The one on record is {account_numbers.printed(on_record)}" }
     }
     // It may have been added since these results were fixed.
-    :unknown_supplier => LineRow { ..shown, supplier: "" }
+    :unknown_supplier => LineRow {
+      ..shown,
+      supplier: "",
+      why: "No supplier was found with this vendor number.",
+    }
     :unreadable | :pay(_) => shown
   }
 }

@@ -121,7 +121,7 @@ view VerdictDialog(request: Review, verdict: Verdict, edit reason: Text, on.clos
       <p>{meaning(verdict)}</p>
       <FalloutFacts fallout={@if_fraudulent else fallout.if_sent_back(request)}/>
       if verdict is :fraud and request.recall is some(recall) { <RecallList recall={recall}/> }
-      <LongField label="Reason" name="reason" value={edit @reason} required/>
+      <LongField label="Reason" name="reason" value={edit @reason} required autofocus/>
       <footer>
         <CancelButton on.click={finish()}/>
         <button class={if verdict is :fraud { "danger" } else { "primary" }}>

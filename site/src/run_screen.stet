@@ -33,10 +33,17 @@ view RunScreen(number: Int) at "/runs/{number}" in Shell {
     <p class="alert danger">
       "{@run.now_stopped.size.with_noun("approved payment", "approved payments")} would now be stopped, so this run can't be downloaded."
     </p>
-    <Lines title="Would now be stopped" rows={@run.now_stopped} class="now-stopped"/>
   }
   <Totals totals={@run.totals}/>
-  <Lines title="Stopped" rows={@run.stopped} empty="No line is stopped." class="stopped"/>
+  if not @run.now_stopped.is_empty() {
+    <Lines title="Would now be stopped" rows={@run.now_stopped} class="now-stopped"/>
+  }
+  <Lines
+    title="Stopped"
+    rows={@run.stopped}
+    empty={if @run.stage is :open { "No line is stopped." } else { "No line was stopped." }}
+    class="stopped"
+  />
   <Lines
     title={if @run.stage is :open { "To pay" } else { @run.stage.title }}
     rows={@run.to_pay}
