@@ -7,6 +7,7 @@ import server/private_rows
 import server/store
 import ./roles { Role }
 import ./state { EventKind, Logged, Runs, State, Supplier }
+import ./history
 import ./ledger_files { LedgerFile }
 import ./payment_runs { Run }
 
@@ -72,8 +73,19 @@ pub fn suppliers_with_account(db: State, _user: User, number_id: Str) -> List<Su
 
 // The fraudulent requests that asked for an account, for any supplier.
 pub fn frauds_to(db: State, _user: User, number_id: Str) -> List<Int> {
+  claim every number: Int { result.has(number) == db.is_fraud_to(number, number_id) }
+
   var frauds = List<Int>()
   for row in db.suppliers.all_with_key(it => it.fraud_account, number_id) {
+    invariant every number in frauds { db.is_fraud_to(number, number_id) }
+    invariant every id: Text, number: Int {
+      if db.request_at(id, number) is some(it)
+          and it.status is :fraudulent
+          and it.account.number_id == number_id {
+        frauds.has(number) or _rest.rows_left().has(id)
+      }
+    }
+
     frauds += row.value().register.frauds_to(number_id)
   }
 
@@ -91,6 +103,18 @@ pub fn supplier(db: State, _user: User, id: Str) -> Supplier {
 }
 
 pub fn supplier_numbered(db: State, _user: User, vendor_number: Str) -> Supplier? {
+  claim if result is some(it) {
+    identical(db.suppliers.row(it.id), some(it))
+      and unicode.name_key(it.profile.vendor_number) == unicode.name_key(vendor_number)
+  }
+
+  claim every id: Text {
+    if db.suppliers.row(id) is some(it)
+        and unicode.name_key(it.profile.vendor_number) == unicode.name_key(vendor_number) {
+      identical(result, some(it)) and it.id == id
+    }
+  }
+
   (id, found) = try db.suppliers.find(it => it.vendor_number, unicode.name_key(vendor_number))
   if found.id != id { panic("a supplier is saved under its own id") }
   found
@@ -112,6 +136,9 @@ pub fn history_of(db: State, _user: User, supplier_id: Str) -> List<HistoryRow> 
 // The id of the event in which a request was last released, or was marked fraudulent.
 pub fn last_decision(db: State, _user: User, request: Int, kind: EventKind) -> Text? {
   require kind is :release | :fraud
+  claim if result is some(id) {
+    any key: (Text, Text) { key.1 == id and history.tells(db, key, kind, request) }
+  }
 
   db.history.all_with_key(it => it.decision, (request, kind.name)).keys().last()?.1
 }
@@ -146,6 +173,8 @@ pub fn run_file(db: State, user: User, number: Int) -> LedgerFile {
   claim if succeeds {
     user.role == Role.controller.rank or user.role == Role.auditor.rank
   }
+
+  claim if succeeds { identical(db.run_file(number), some(result)) }
 
   permit_reading(user, :read_runs)
   stored = db.run_files.get(number) else panic("each run has its file")

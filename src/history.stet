@@ -47,3 +47,9 @@ pub spec fn only_grew(before: State, after: State, by: Stamp) -> Bool {
       or (before.history.row(key) is none and after.history.row(key)?.stamp == by)
   }
 }
+
+pub spec fn tells(db: State, key: (Text, Text), kind: EventKind, request: Int) -> Bool {
+  db.history.row(key) is some(logged)
+    and logged.event.kind == kind
+    and logged.event.request == request
+}

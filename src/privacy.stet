@@ -1,14 +1,18 @@
-// Proves that no saved account number makes a difference to what a clerk or an admin reads.
-// Nothing calls this code. Add a case for each new query.
+// Proves that no saved account number, and nothing in a payment run, makes a difference to what a
+// clerk or an admin reads. Nothing calls this code. Add a case for each new query.
 import server/backend { User }
 import server/private_rows { Private }
+import server/store
+import ./account
 import ./activity
 import ./directory
+import ./ledger_files { LedgerFile }
 import ./queue
 import ./requests
 import ./review
 import ./roles { Role }
-import ./state { State }
+import ./run_review
+import ./state { Runs, State }
 import ./suppliers
 
 pub type Query =
@@ -21,6 +25,9 @@ pub type Query =
   | activity(cursor: Text?)
   | supplier_activity(id: Text)
   | request_activity(number: Int)
+  | runs
+  | run(number: Int)
+  | me
 
 pub fn hidden_number_changes_no_reply(
   edit db: State,
@@ -34,6 +41,26 @@ pub fn hidden_number_changes_no_reply(
   if user.role == Role.controller.rank or user.role == Role.auditor.rank { return proof_only(true) }
   before = copy db
   db.numbers.put(number_id, Private("controllers", other_number))
+  replies_agree(before, db, user, query)
+}
+
+pub fn runs_change_no_reply(
+  edit db: State,
+  user: User,
+  query: Query,
+  take other_runs: Runs,
+  take other_files: store.Table<Int, Private<LedgerFile>>,
+) -> ProofOnly<Bool> fails nothing {
+  claim result
+
+  if user.role == Role.controller.rank or user.role == Role.auditor.rank { return proof_only(true) }
+  before = copy db
+  db.runs = other_runs
+  db.run_files = other_files
+  replies_agree(before, db, user, query)
+}
+
+fn replies_agree(before: State, db: State, user: User, query: Query) -> ProofOnly<Bool> {
   match query {
     :suppliers => agree(before, db, it => suppliers.list(user, it))
     :supplier(id) => agree(before, db, it => suppliers.one(user, it, id))
@@ -44,6 +71,9 @@ pub fn hidden_number_changes_no_reply(
     :activity(cursor) => agree(before, db, it => activity.all(user, it, cursor))
     :supplier_activity(id) => agree(before, db, it => activity.of_supplier(user, it, id))
     :request_activity(number) => agree(before, db, it => activity.of_request(user, it, number))
+    :runs => agree(before, db, it => run_review.list(user, it))
+    :run(number) => agree(before, db, it => run_review.one(user, it, number))
+    :me => agree(before, db, it => account.me(user, it))
   }
 }
 

@@ -4,6 +4,7 @@ import server/backend { User }
 import ../share/amounts { Money }
 import ../share/references { run_reference }
 import ./access
+import ./roles { Role }
 import ./state { State }
 
 pub data PaidRow {
@@ -21,6 +22,10 @@ pub data Recall { payments: List<PaidRow>, total: Money }
 
 // This is none for someone who may not see runs.
 pub fn of_account(db: State, user: User, number_id: Str) -> Recall? {
+  claim if user.role != Role.controller.rank and user.role != Role.auditor.rank {
+    succeeds and result is none
+  }
+
   runs = access.runs(db, user) catch _ { return none }
   var payments = List<PaidRow>()
   for row in runs.all_with_key(it => it.paid_account, number_id) {

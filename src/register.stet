@@ -219,6 +219,13 @@ pub fn Register.fraud_behind(self, contact: Int) -> Int? {
 }
 
 pub fn Register.frauds_to(self, number_id: Str) -> List<Int> {
+  claim every number: Int {
+    result.has(number)
+      == (@requests.get(number) is some(it)
+        and it.status is :fraudulent
+        and it.account.number_id == number_id)
+  }
+
   @requests.keys().filter(number => {
     request = @requests[number]
     request.status is :fraudulent and request.account.number_id == number_id

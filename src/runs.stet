@@ -29,6 +29,13 @@ pub fn Results.new(number: Int, findings: List<Finding>) -> Results {
 }
 
 export mutation approve(user: User, edit db: State, edit tx: Tx, seen: Seen<Results>) {
+  // State.rules checks each approved payment, and this ties it to its line of the file.
+  claim if succeeds {
+    db.run_file(seen.value.number) is some(file)
+      and db.runs.row(seen.value.number)?.status is some(:approved(fixed, _))
+      and screening.all_agree(old db, file.lines, fixed)
+  }
+
   access.permit(tx, :manage_runs)
   number = seen.value.number
   var run = access.run(db, user, number)

@@ -65,6 +65,15 @@ pub SupplierIndexes is store.Indexes<Text, Supplier> {
     }
 
     claim every _, it in supplier.register.requests { @account.has(it.account.number_id) }
+    claim every _, it in supplier.register.requests {
+      if it.status is :fraudulent { @fraud_account.has(it.account.number_id) }
+    }
+
+    claim every key: Text {
+      @vendor_number.has(key)
+        == ((old @vendor_number).has(key)
+          or key == unicode.name_key(supplier.profile.vendor_number))
+    }
 
     @vendor_number.add_unique(unicode.name_key(supplier.profile.vendor_number))
     @account.add(supplier.first_account.number_id)
@@ -150,6 +159,19 @@ pub spec fn State.confirms_account(self, number_id: Str) -> Bool {
   any id: Text {
     @suppliers.row(id) is some(it) and soundness.confirms_account(it.register, number_id)
   }
+}
+
+pub spec fn State.is_fraud_to(self, number: Int, number_id: Str) -> Bool {
+  any id: Text {
+    @request_at(id, number) is some(it)
+      and it.status is :fraudulent
+      and it.account.number_id == number_id
+  }
+}
+
+pub spec fn State.run_file(self, number: Int) -> LedgerFile? {
+  stored = try @run_files.row(number)
+  stored.read(private_rows.read_as(stored.owner))
 }
 
 pub const database = saved_state.Database<State>.new()
