@@ -1,11 +1,7 @@
 # Notes
 
 ## Open questions for the owner
-1. **Should a run that has been downloaded still be cancellable?** The app can't tell whether a file
-   went to the bank, so we take the controller's word. A wrong cancellation takes real payments off
-   the lists for recalling money, though the run stays on file. The dialog warns of that.
-2. **Should loading the same file twice be refused?** We assume not. It makes two runs, and both can
-   be approved.
+None.
 
 ## Rules that must always hold
 1. A contact that a request introduced can never confirm it, even through a chain of other contacts.
@@ -36,6 +32,9 @@
     cancelled. Nothing else about it changes, and none is removed.
 17. Nothing in a run makes any difference to what a clerk or an admin is shown. Runs change no
     supplier, hold or supplier's history.
+18. Going from Activity's newest page to its oldest never skips or repeats an entry, even if more is
+    done meanwhile.
+19. A run's entries in Activity agree with its page on who, when and how much.
 
 | Role | May |
 |-|-|
@@ -111,6 +110,8 @@
 - A file is comma-separated. Its header has "Vendor number", "Account" and "Amount" once each, in any
   order or case, with any spaces around them. It's refused whole if it has a bad header, broken
   quotes or line ends, no payments, over 5,000 of them, readable or not, or over 2,000,000 bytes.
+- The same file can be loaded twice, since one month's payments may equal the last. That makes two
+  runs, and both can be approved.
 - A byte order mark is ignored, and so is a line that's empty or only spaces. A line of commas is
   Unreadable. Line numbers count every line of the file, including those inside a quoted cell.
 - A file that isn't UTF-8 is read as Latin-1, and its download has the same bytes in each cell.
@@ -134,6 +135,19 @@
   would. Downloads aren't recorded.
 - Cancelling takes a reason. It's refused if the run has been approved since the controller looked.
   A cancelled run's page doesn't say which payments would now be stopped.
+- A downloaded run can be cancelled, since a bank may reject a file. That takes its payments off the
+  lists for recalling money, and the dialog warns of it.
 - Whatever a request's status, its page and its fraud dialog show controllers and auditors every
   approved payment to its account, for any supplier, leaving out cancelled runs. A change to that
   list never refuses a verdict.
+
+### Activity
+- Controllers and auditors get an entry for each loading, approval and cancellation of a run, which
+  links to that run. Clerks and admins get only the register's entries, by rule 17.
+- They read "loaded PR-1, with 3 lines", "approved PR-1: 2 payments, for 150.30" and "cancelled PR-1",
+  which has its reason as a note. Cancelling leaves the earlier ones as they were. A download or a
+  refused step has no entry.
+- Entries go by time, newest first. At one instant, runs go above the register's entries, and a later
+  run above an earlier one. The register's entries always keep their order, and so do a run's own
+  steps, even if the clock was set back between them.
+- A page has 50 entries, and offers "Older" just when there are more for that reader.
