@@ -29,6 +29,22 @@ fn approval(findings: [Finding], stamp: Stamp) -> Step {
   Step { deed: :approved(paid.size, paid.sum()), stamp }
 }
 
+// Where a step comes among those of all runs: a time in milliseconds, its run's number, and its
+// position in that run.
+pub type Order = (Int, Int, Int)
+
+// A step takes the time of its run's latest so far, so it comes after the one before it even if the
+// clock was set back.
+pub fn orders(number: Int, run: Run) -> List<Order> {
+  var found = List<Order>(), latest = run.loaded.at.ms()
+  for position, step in of(run) {
+    latest = max(latest, step.stamp.at.ms())
+    found.push((latest, number, position))
+  }
+
+  found
+}
+
 // This follows a person's name.
 pub fn Deed.wording(self, number: Int) -> Text {
   run = run_reference(number)

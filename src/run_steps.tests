@@ -30,5 +30,17 @@ test "a run that's cancelled unapproved has no approval, though it had a line to
   expect told(run) == ["cleo loaded PR-7, with 1 line", "di cancelled PR-7"]
 }
 
+fn at(ms: Int) -> Stamp {
+  Stamp { by: "cleo", at: Moment.epoch() + Duration.from_ms(ms) }
+}
+
+test "a run's steps keep their order when the clock is set back" {
+  var run = Run { loaded: at(50), line_count: 1 }
+  run.approve([pay(10)], at(20))
+  run.cancel([], at(60), "Rejected")
+  expect orders(7, run) == [(50, 7, 0), (50, 7, 1), (60, 7, 2)]
+  expect of(run)[1].stamp == at(20)
+}
+
 expect Deed.approved(1, 1250).wording(1) == "approved PR-1: 1 payment, for 1,250.00"
 expect Deed.loaded(5000).wording(1000) == "loaded PR-1000, with 5,000 lines"

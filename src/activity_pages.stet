@@ -1,0 +1,57 @@
+// Cuts a page from two lists that are each newest first: the register's events and the runs' steps.
+// They share no order but the clock's, which can stand still or be set back. So each list keeps its
+// own order, and a cursor has a place in both.
+import ./run_steps { Order, Step }
+import ./state { Logged }
+
+// An event, under its supplier's id and its own.
+pub type HistoryRow = ((Text, Text), Logged)
+pub type StepRow = (Order, Step)
+pub type Row = event(HistoryRow) | step(StepRow)
+
+// What's left is the event with this id and those before it, and the steps below this order. The id
+// is "" once there are no more events.
+pub data Cursor { event: Text, steps_below: Order }
+
+pub fn Cursor.text(self) -> Text {
+  (ms, number, position) = @steps_below
+  "{@event}_{ms}_{number}_{position}"
+}
+
+pub fn Cursor.read(text: Str) -> Cursor? {
+  [event, ms, number, position] = text.split('_').list() else return none
+  Cursor { event, steps_below: (try ms.to_int(), try number.to_int(), try position.to_int()) }
+}
+
+pub data Page { rows: List<Row>, next: Cursor? }
+
+// Both lists begin at the cursor, and need just their first `size + 1` rows. `steps_below` is the
+// cursor's, or none for the newest page.
+pub fn cut(events: [HistoryRow], steps: [StepRow], steps_below: Order?, size: Size) -> Page {
+  var rows = List<Row>(), next_event = 0, next_step = 0
+  var lowest = steps_below else (Int.max_value(), 0, 0)
+  while next_event < events.size or next_step < steps.size {
+    if rows.size == size {
+      event = if events.get(next_event) is some(((_, id), _)) { id } else { "" }
+      return Page { rows, next: Cursor { event, steps_below: lowest } }
+    }
+
+    if next_event == events.size
+        or (next_step < steps.size and steps[next_step].0 >= order_of(events[next_event])) {
+      rows.push(:step(steps[next_step]))
+      lowest = steps[next_step].0
+      next_step += 1
+    } else {
+      rows.push(:event(events[next_event]))
+
+      // This keeps a step that's taken meanwhile off the older pages.
+      if order_of(events[next_event]) < lowest { lowest = order_of(events[next_event]) }
+      next_event += 1
+    }
+  }
+
+  Page { rows, next: none }
+}
+
+// An event goes below the steps of its instant.
+fn order_of(event: HistoryRow) -> Order { (event.1.stamp.at.ms(), 0, 0) }
