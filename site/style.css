@@ -117,7 +117,7 @@ h1 .badge { letter-spacing: 0; font-size: 0.85rem }
   background: color-mix(in srgb, currentColor 12%, transparent);
   color: var(--muted-foreground);
 }
-.release-marker { color: var(--safe) }
+.release-marker, .approval-marker { color: var(--safe) }
 .fraud-marker, .hold-marker { color: var(--unsafe) }
 
 /* A row of the queue, all of which is its link. */

@@ -4,12 +4,12 @@ import calls
 import unicode
 import server/backend { User }
 import server/private_rows
-import server/store
 import ./roles { Role }
 import ./state { EventKind, Logged, Runs, State, Supplier }
 import ./history
 import ./ledger_files { LedgerFile }
 import ./payment_runs { Run }
+import ./run_steps { Order, Step }
 
 pub table Action | refusal: Str {
   enter          | "Only a clerk can enter suppliers, contacts and requests."
@@ -143,11 +143,11 @@ pub fn last_decision(db: State, _user: User, request: Int, kind: EventKind) -> T
   db.history.all_with_key(it => it.decision, (request, kind.name)).keys().last()?.1
 }
 
-pub fn history_page(db: State, _user: User, cursor: Str, size: Int) -> store.Page<HistoryRow> {
-  db.history
-    .all_by(it => it.order)
-    .reversed()
-    .page(cursor, size, (key, logged) => some((copy key, copy logged)))
+// Newest first, from the event with this id, if there is one.
+pub fn latest_events(db: State, _user: User, through: Text?, count: Int) -> List<HistoryRow> {
+  var events = db.history.all_by(it => it.order)
+  if through is some(id) { events = events.through(id) }
+  events.reversed().limit(count).to_list()
 }
 
 pub fn whole_number(db: State, user: User, number_id: Str) -> Text? {
@@ -162,6 +162,17 @@ pub fn whole_number(db: State, user: User, number_id: Str) -> Text? {
 pub fn runs(db: State, user: User) -> read Runs {
   permit_reading(user, :read_runs)
   db.runs
+}
+
+pub type StepRow = (Order, Step)
+
+// Newest first. There are none for someone who may not see runs.
+pub fn latest_steps(db: State, user: User, below: Order?, count: Int) -> List<StepRow> {
+  if not rank_may(user.role, :read_runs) { return [] }
+  db.runs.all_by(it => it.step).before(below).reversed().limit(count).map(row => {
+    order = row.walk_key()
+    (order, row.read(it => copy run_steps.of(it)[order.2]))
+  })
 }
 
 // The role is tested first, so that a refusal doesn't say which runs exist.

@@ -1,22 +1,17 @@
-// Reading the history, newest first, and adding a note to it.
+// Reading the history and the payment runs' steps, newest first, and adding a note to the history.
 import server/backend { Tx, User }
 import ../share/references { reference }
 import ./access
 import ./account
+import ./activity_pages { Cursor }
 import ./details { Reason }
 import ./history
+import ./run_steps { Deed, Order, Step }
 import ./state { Event, EventKind, Logged, State }
 
-pub data Entry {
-  key id: Text,
-  supplier_id: Text,
-  supplier: Text,
-  kind: EventKind,
-  by: Text,
-  at: Moment,
-  text: Text,
-  note: Text,
-}
+pub type Subject = supplier(id: Text, name: Text, kind: EventKind) | run(number: Int, deed: Deed)
+
+pub data Entry { key id: Text, subject: Subject, by: Text, at: Moment, text: Text, note: Text }
 
 // `next` is what to pass as `before` for the following page.
 pub data EntryPage { entries: List<Entry>, next: Text? }
@@ -24,10 +19,16 @@ pub data EntryPage { entries: List<Entry>, next: Text? }
 const page_size = 50
 
 export query all(user: User, db: State, before: Text?) -> EntryPage {
-  page = access.history_page(db, user, before else "", page_size)
+  start = Cursor.read(before else "")
+  events = access.latest_events(db, user, start?.event, page_size + 1)
+  steps = access.latest_steps(db, user, start?.steps_below, page_size + 1)
+  page = activity_pages.cut(events, steps, start?.steps_below, page_size)
   EntryPage {
-    entries: page.items.map(((key, logged)) => entry(db, user, key, logged)),
-    next: page.next,
+    entries: page.rows.map(row => match row {
+      :event((key, logged)) => entry(db, user, key, logged)
+      :step((order, step)) => run_entry(db, order, step)
+    }),
+    next: page.next.map(cursor => cursor.text()),
   }
 }
 
@@ -56,14 +57,25 @@ export mutation add_note(user: User, edit db: State, edit tx: Tx, number: Int, r
 
 fn entry(db: State, user: User, key: (Text, Text), logged: Logged) -> Entry {
   (supplier_id, id) = key
+  name = access.supplier(db, user, supplier_id).profile.name
   Entry {
     id,
-    supplier_id,
-    supplier: access.supplier(db, user, supplier_id).profile.name,
-    kind: logged.event.kind,
+    subject: :supplier(supplier_id, name, logged.event.kind),
     by: account.name_of(db, logged.stamp.by),
     at: logged.stamp.at,
     text: logged.event.text,
     note: logged.event.note,
+  }
+}
+
+fn run_entry(db: State, order: Order, step: Step) -> Entry {
+  (_, number, position) = order
+  Entry {
+    id: "{number}-{position}",
+    subject: :run(number, step.deed),
+    by: account.name_of(db, step.stamp.by),
+    at: step.stamp.at,
+    text: step.deed.wording(number),
+    note: if step.deed is :cancelled(reason) { reason } else { "" },
   }
 }

@@ -1,7 +1,12 @@
-import test_tabs { css }
-import server/scenarios
+import test_tabs { BrowserTab, css }
+import server/scenarios { kill, start, wait }
 import ./fixtures { Team, add_supplier }
+import ./account { signed_in }
+import ./callbacks
 import ./main { play }
+import ./people { invited }
+import ./run_fixtures { a, acme_and_birch, approve, b, load, look, standing, upload, x }
+import ./runs
 
 test "a request's history has its own events and notes, newest first" with scenarios, test_tabs {
   play(() => {
@@ -39,5 +44,110 @@ test "the activity of all suppliers is in order of time, across pages" with scen
     tab.click("Older")
     expect tab.texts(css(".timeline a")) == ["Birch", "Acme", "Acme"]
     expect team.cleo.send(Server.activity.of_supplier(birch)).size == 1
+  })
+}
+
+// ## Payment runs
+
+fn told(tab: BrowserTab) -> List<Text> { tab.texts(css(".timeline p")) }
+
+test "a run's loading and approval link to it, and its download has no entry"
+    with scenarios, test_tabs {
+  play(() => {
+    team = acme_and_birch().0
+    di = invited("di", :controller).0
+    wait(1m)
+    run = load(team, ["00123,{a},100.10", "V-200,{b},50.20", "999,{x},7"])
+    wait(1m)
+    di.send(Server.runs.approve(look(team, run)))
+    expect di.get("/runs/1/approved.csv").status() == 200
+
+    tab = invited("flo", :auditor).0.open_tab("/activity")
+    expect told(tab)[..2]
+      == ["di approved PR-1: 2 payments, for 150.30", "cleo loaded PR-1, with 3 lines"]
+    expect tab.texts(css(".timeline a")) == ["PR-1", "PR-1", "Birch", "Birch", "Acme", "Acme"]
+    expect tab.texts(css(".timeline small"))[..2]
+      == ["PR-1 · Mar 1, 2027, 9:02 AM", "PR-1 · Mar 1, 2027, 9:01 AM"]
+    expect tab.texts(css("hgroup p")) == [
+      "Everything that has been done to the register, and each payment run's loading, approval and cancellation. Nobody can edit or remove an entry.",
+    ]
+
+    tab.click(css(".timeline li:nth-child({each(1, 2)}) a"))
+    expect tab.address() == "/runs/1"
+    expect tab.texts(css(".signed"))
+      == ["Loaded by cleo, Mar 1, 2027, 9:01 AM", "Approved by di, Mar 1, 2027, 9:02 AM"]
+  })
+}
+
+test "an approval shows between a release and its denial, but not to a clerk or an admin"
+    with scenarios, test_tabs {
+  play(() => {
+    team = acme_and_birch().0
+    team.complete(x, 0)
+    wait(1m)
+    run = load(team, ["00123,{x},1250"])
+    wait(1m)
+    approve(team, run)
+    wait(1m)
+    _ = team.ann.send(Server.callbacks.record(1, 0, :denied, ""))
+
+    cleos = told(team.cleo.open_tab("/activity"))
+    expect cleos[..4] == [
+      "ann phoned Dana on 020 7946 0001 about CR-1: they denied asking for it",
+      "cleo approved PR-1: 1 payment, for 1,250.00",
+      "cleo loaded PR-1, with 1 line",
+      "cleo released CR-1",
+    ]
+
+    for outsider in [copy team.ann, signed_in("admin")] {
+      tab = outsider.open_tab("/activity")
+      expect told(tab) == cleos[..1] + cleos[3..]
+      expect tab.texts(css("hgroup p"))
+        == ["Everything that has been done to the register. Nobody can edit or remove an entry."]
+    }
+  })
+}
+
+test "cancelling adds an entry with its reason, and leaves the earlier ones"
+    with scenarios, test_tabs {
+  play(() => {
+    team = acme_and_birch().0
+    (di, flo) = (invited("di", :controller).0, invited("flo", :auditor).0)
+    approve(team, load(team, ["00123,{a},10"]))
+    expect team.cleo.get("/runs/1/approved.csv").status() == 200
+    earlier = flo.send(Server.activity.all(none)).entries
+    wait(1m)
+    team.cleo.send(Server.runs.cancel(standing(team, 1), "The bank rejected it"))
+    wait(1m)
+    _ = load(team, ["00123,{a},10"])
+    wait(1m)
+    di.send(Server.runs.cancel(standing(team, 2), "A repeat"))
+
+    for _ in 0..2 {
+      tab = flo.open_tab("/activity")
+      expect told(tab)[..5] == [
+        "di cancelled PR-2",
+        "cleo loaded PR-2, with 1 line",
+        "cleo cancelled PR-1",
+        "cleo approved PR-1: 1 payment, for 10.00",
+        "cleo loaded PR-1, with 1 line",
+      ]
+      expect tab.texts(css(".timeline q"))[..2] == ["A repeat", "The bank rejected it"]
+      expect flo.send(Server.activity.all(none)).entries[3..] == earlier
+      tab.close()
+      kill()
+      start([])
+    }
+  })
+}
+
+test "a refused step has no entry" with scenarios, test_tabs {
+  play(() => {
+    team = acme_and_birch().0
+    no_amounts = upload("Vendor number,Account\n00123,{a}\n")
+    expect team.cleo.send(Server.runs.load(no_amounts)) fails e and e.kind is :invalid
+    expect approve(team, load(team, ["999,{x},7"])) fails e and e.kind is :invalid
+    entries = told(team.cleo.open_tab("/activity"))
+    expect entries.size == 5 and entries[0] == "cleo loaded PR-1, with 1 line"
   })
 }

@@ -1,12 +1,9 @@
 // Cuts a page from two lists that are each newest first: the register's events and the runs' steps.
 // They share no order but the clock's, which can stand still or be set back. So each list keeps its
 // own order, and a cursor has a place in both.
-import ./run_steps { Order, Step }
-import ./state { Logged }
+import ./access { HistoryRow, StepRow }
+import ./run_steps { Order }
 
-// An event, under its supplier's id and its own.
-pub type HistoryRow = ((Text, Text), Logged)
-pub type StepRow = (Order, Step)
 pub type Row = event(HistoryRow) | step(StepRow)
 
 // What's left is the event with this id and those before it, and the steps below this order. The id

@@ -1,5 +1,6 @@
 import ./register { Stamp }
-import ./state { Event }
+import ./run_steps { Step }
+import ./state { Event, Logged }
 
 type Instant = Int where 0 <= it < 6
 type PageSize = Int where 1 <= it <= 4

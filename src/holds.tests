@@ -12,7 +12,12 @@ test "each change that a fraud's account holds says why, on its page and in its 
     same = "asks for the same account as CR-1, a fraudulent request for Acme"
     next = "It needs a new call and a new release."
     entries = acme.bo.send(Server.activity.all(none)).entries
-    expect entries[..4].reversed().map(it => Text("{it.supplier}: {it.text}")) == [
+    told = entries[..4].reversed().map(entry => {
+      :supplier(_, name, _) = entry.subject else panic("it's about a supplier")
+      Text("{name}: {entry.text}")
+    })
+
+    expect told == [
       "Acme: marked CR-1 fraudulent",
       "Acme: put CR-2 back on hold, since it {same}",
       "Birch: put CR-3 back on hold, since it {same}",

@@ -328,7 +328,12 @@ fn compare(team: Team, model: Model, first_number: Str) {
     == (paid.map(it => model.changes[it].account.zero_pad(8)) else first_number)
 
   entries = team.bo.send(Server.activity.of_supplier(team.acme))
-  expect entries.map(entry => entry.kind).reversed() == model.events
+  kinds = entries.map(entry => {
+    :supplier(_, _, kind) = entry.subject else panic("it's about a supplier")
+    kind
+  })
+
+  expect kinds.reversed() == model.events
 
   // No change vouches for itself, even by way of a repeated number.
   for number, change in model.changes {

@@ -15,6 +15,7 @@ import ./register { Account, Register, Request, Stamp }
 import ./audit
 import ./changes
 import ./run_changes
+import ./run_steps
 import ./soundness { is_sound }
 import ../share/phones
 
@@ -123,12 +124,15 @@ pub HistoryIndexes is store.Indexes<(Text, Text), Logged> {
   }
 }
 
-// The `number_id` of each account that a run has an approved payment to.
-pub data RunIndexes { paid_account: store.Index<Text> }
+pub data RunIndexes {
+  paid_account: store.Index<Text>,  // The `number_id` of each account with an approved payment.
+  step: store.Index<run_steps.Order>,
+}
 
 pub RunIndexes is store.Indexes<Int, Run> {
-  fn add_keys(edit self, _number: Int, run: Run) {
+  fn add_keys(edit self, number: Int, run: Run) {
     for transfer in run.transfers() { @paid_account.add(transfer.number_id) }
+    for order in run_steps.orders(number, run) { @step.add(order) }
   }
 }
 

@@ -1,19 +1,29 @@
 // Who did what, and when.
 import icons { Icon }
 import locale
+import ../../share/references { run_reference }
 import ../../src/activity { Entry }
+import ../../src/run_steps { Deed }
+import ../../src/state { EventKind }
 
-pub view Timeline(entries: [Entry], names_supplier: Bool = false) {
+pub view Timeline(entries: [Entry], names_subject: Bool = false) {
   <ol class="timeline">
     for entry in entries {
       <li>
-        <EntryIcon entry={entry}/>
+        match entry.subject {
+          :supplier(_, _, kind) => <EventIcon kind={kind}/>
+          :run(_, deed) => <DeedIcon deed={deed}/>
+        }
         <div>
           <p><strong>{entry.by}</strong> " {entry.text}"</p>
           if not entry.note.is_blank() { <q>{entry.note}</q> }
           <small class="muted">
-            if names_supplier {
-              <a href="/suppliers/{entry.supplier_id}">{entry.supplier}</a> " · "
+            if names_subject {
+              match entry.subject {
+                :supplier(id, name, _) => <a href="/suppliers/{id}">{name}</a>
+                :run(number, _) => <a href="/runs/{number}">{run_reference(number)}</a>
+              }
+              " · "
             }
             {locale.date_time(entry.at)}
           </small>
@@ -61,9 +71,9 @@ pub view NoteForm(number: Int) {
   </form>
 }
 
-view EntryIcon(entry: Entry) {
-  <span class="marker {entry.kind.name}-marker">
-    match entry.kind {
+view EventIcon(kind: EventKind) {
+  <span class="marker {kind.name}-marker">
+    match kind {
       :supplier => <Icon name={icons.factory}/>
       :contact => <Icon name={icons.user}/>
       :request => <Icon name={icons.mail}/>
@@ -73,6 +83,16 @@ view EntryIcon(entry: Entry) {
       :close => <Icon name={icons.x}/>
       :fraud => <Icon name={icons.octagon_alert}/>
       :note => <Icon name={icons.message_square}/>
+    }
+  </span>
+}
+
+view DeedIcon(deed: Deed) {
+  <span class="marker" class.approval-marker={deed is :approved(_, _)}>
+    match deed {
+      :loaded(_) => <Icon name={icons.upload}/>
+      :approved(_, _) => <Icon name={icons.banknote}/>
+      :cancelled(_) => <Icon name={icons.ban}/>
     }
   </span>
 }
