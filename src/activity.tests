@@ -1,11 +1,13 @@
+import tasks
 import test_tabs { BrowserTab, css }
-import server/scenarios { kill, start, wait }
+import server/scenarios { TestClient, kill, move_clock, start, wait }
 import ./fixtures { Team, add_supplier }
 import ./account { signed_in }
 import ./callbacks
 import ./main { play }
 import ./people { invited }
-import ./run_fixtures { a, acme_and_birch, approve, b, load, look, standing, upload, x }
+import ./run_fixtures { a, acme_and_birch, approve, b, cancel, load, look, standing, upload, x }
+import ./run_review
 import ./runs
 
 test "a request's history has its own events and notes, newest first" with scenarios, test_tabs {
@@ -149,5 +151,139 @@ test "a refused step has no entry" with scenarios, test_tabs {
     expect approve(team, load(team, ["999,{x},7"])) fails e and e.kind is :invalid
     entries = told(team.cleo.open_tab("/activity"))
     expect entries.size == 5 and entries[0] == "cleo loaded PR-1, with 1 line"
+  })
+}
+
+// ## Pages with both kinds of entry
+
+// Follows "Older" from this cursor to the end.
+fn pages_from(reader: TestClient, take cursor: Text?) -> List<List<Entry>> {
+  var pages = List<List<Entry>>()
+  loop {
+    page = reader.send(Server.activity.all(cursor))
+    pages.push(page.entries)
+    cursor = page.next else return pages
+  }
+}
+
+fn texts_of(pages: [List<Entry>]) -> List<Text> {
+  pages.flat_map(page => page.map(entry => copy entry.text))
+}
+
+test "a run that's loaded meanwhile doesn't move the older pages" with scenarios, test_tabs {
+  set_time_limit(3m)
+  play(() => {
+    team = acme_and_birch().0
+    _ = team.enter(x)
+    for i in 1..=60 {
+      wait(1m, jumps: 1)
+      team.ann.send(Server.activity.add_note(1, "Note {i}"))
+      wait(1m, jumps: 1)
+      _ = load(team, ["00123,{a},10"])
+    }
+
+    flo = invited("flo", :auditor).0
+    tab = flo.open_tab("/activity")
+    expect told(tab).size == 50 and told(tab)[0] == "cleo loaded PR-60, with 1 line"
+    expect tab.texts(css(".timeline li:last-child q")) == ["Note 36"]
+    older = tab.attribute("Older", "href") else panic("there are more")
+    tab.close()
+    wait(1m)
+    _ = load(team, ["00123,{a},10"])
+
+    later = flo.open_tab(older)
+    expect told(later).size == 50 and told(later)[0] == "cleo loaded PR-35, with 1 line"
+    later.click("Older")
+    expect told(later).size == 25 and not later.is_visible("Older")
+
+    // Runs take no room on a clerk's pages, even by way of an auditor's link.
+    expect pages_from(team.ann, none).map(page => Int(page.size)) == [50, 15]
+    anns = team.ann.open_tab(older)
+    expect told(anns).size == 40 and not anns.screen().contains("PR-")
+
+    // A clerk's link takes an auditor to the same place, with the runs below it.
+    from_note_11 = pages_from(flo, team.ann.send(Server.activity.all(none)).next)
+    expect from_note_11 == [pages_from(flo, none).flat_map(page => copy page)[101..]]
+  })
+}
+
+test "steps of one instant fill their pages exactly, each run's in order" with scenarios {
+  set_time_limit(3m)
+  play(() => {
+    team = acme_and_birch().0
+    flo = invited("flo", :auditor).0
+    move_clock(-50s)  // The store's time then stands still until the clock has caught up.
+    for _ in 0..48 { approve(team, load(team, ["00123,{a},10"])) }
+    pages = pages_from(flo, none)
+    expect pages.map(page => Int(page.size)) == [50, 50]
+    expect pages[0][0].at == pages[1][45].at
+
+    var expected = List<Text>()
+    for run in reverse 1..=48 {
+      expected += ["approved PR-{run}: 1 payment, for 10.00", "loaded PR-{run}, with 1 line"]
+    }
+
+    expect texts_of(pages) == expected + texts_of(pages_from(team.ann, none))
+  })
+}
+
+test "a clock that's set back loses no entry, and reorders no run's or register's" with scenarios {
+  set_time_limit(3m)
+  play(() => {
+    team = acme_and_birch().0
+    _ = team.enter(x)
+    for i in 1..=30 {
+      team.ann.send(Server.activity.add_note(1, "Note {i}"))
+      run = load(team, ["V-200,{b},10"])
+      move_clock(if i % 3 == 0 { -1h } else { 10m })
+      approve(team, run)
+      cancel(team, run)
+    }
+
+    entries = pages_from(team.cleo, none).flat_map(page => copy page)
+    expect entries.size == 125
+    expect entries.filter(it => it.subject is :supplier(_, _, _))
+      == pages_from(team.ann, none).flat_map(page => copy page)
+    for run in 1..=30 {
+      own = entries.filter(it => it.subject is :run(number, _) and number == run)
+      page = team.cleo.send(Server.run_review.one(run))
+      expect own.map(it => some(it.at))
+        == [page.cancelled?.signature.at, page.approved?.at, page.loaded.at]
+    }
+  })
+}
+
+test "the older pages stay as they were while others are at work" with scenarios {
+  set_time_limit(3m)
+  play(() => {
+    team = acme_and_birch().0
+    _ = team.enter(x)
+
+    // The first page has only notes, or only runs.
+    for is_run in each([true, false], [false, true]) {
+      for _ in 0..51 {
+        if is_run {
+          _ = load(team, ["V-200,{b},10"])
+        } else {
+          team.ann.send(Server.activity.add_note(1, "Noted"))
+        }
+      }
+
+      wait(1s)
+    }
+
+    cursor = team.cleo.send(Server.activity.all(none)).next
+    expected = pages_from(team.cleo, cursor)
+    approving = Server.runs.approve(look(team, 1))
+    _ = simulate(only: [], () => {
+      _ = tasks.map_index(4, i => match i {
+        0 => team.cleo.send(approving)
+        1 => team.ann.send(Server.activity.add_note(1, "Meanwhile"))
+        2 => _ = load(team, ["V-200,{b},10"])
+        else => expect pages_from(team.cleo, cursor) == expected
+      })
+    })
+
+    expect pages_from(team.cleo, cursor) == expected
   })
 }
