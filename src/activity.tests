@@ -1,7 +1,7 @@
 import tasks
 import test_tabs { BrowserTab, css }
-import server/scenarios { TestClient, kill, move_clock, start, wait }
-import ./fixtures { Team, add_supplier }
+import server/scenarios { kill, move_clock, start, wait }
+import ./fixtures { Team, add_supplier, pages_from }
 import ./account { signed_in }
 import ./callbacks
 import ./main { play }
@@ -155,16 +155,6 @@ test "a refused step has no entry" with scenarios, test_tabs {
 }
 
 // ## Pages with both kinds of entry
-
-// Follows "Older" from this cursor to the end.
-fn pages_from(reader: TestClient, take cursor: Text?) -> List<List<Entry>> {
-  var pages = List<List<Entry>>()
-  loop {
-    page = reader.send(Server.activity.all(cursor))
-    pages.push(page.entries)
-    cursor = page.next else return pages
-  }
-}
 
 fn texts_of(pages: [List<Entry>]) -> List<Text> {
   pages.flat_map(page => page.map(entry => copy entry.text))

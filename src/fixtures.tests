@@ -3,6 +3,7 @@ import calls { Seen }
 import test_tabs { BrowserTab }
 import time
 import server/scenarios { TestClient }
+import ./activity { Entry }
 import ./details { Arrival, BankDetails, ContactDetails, Profile }
 import ./people { invited }
 import ./suppliers
@@ -126,6 +127,16 @@ pub fn one_account_three_times() -> (Team, Team) {
 
 pub fn Team.account_on_record(self) -> Text {
   @cleo.send(Server.suppliers.one(@acme)).account.number
+}
+
+// Follows Activity's "Older" from this cursor to the end.
+pub fn pages_from(reader: TestClient, take cursor: Text?) -> List<List<Entry>> {
+  var pages = List<List<Entry>>()
+  loop {
+    page = reader.send(Server.activity.all(cursor))
+    pages.push(page.entries)
+    cursor = page.next else return pages
+  }
 }
 
 pub fn fill_account(tab: BrowserTab, account_number: Str) {

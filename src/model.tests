@@ -434,6 +434,22 @@ fn Ledger.compare_recalls(self, team: Team, model: Model) {
   }
 }
 
+fn Ledger.compare_activity(self, team: Team, models: [Model]) {
+  var expected: List<Text> = ["loaded PR-1, with 15 lines"]
+  for at, fixed in @approved {
+    payments: Text = if paid(fixed).size == 1 { "1 payment" } else { "{paid(fixed).size} payments" }
+    expected.push("loaded PR-{at + 2}, with 15 lines")
+    expected.push("approved PR-{at + 2}: {payments}, for {paid(fixed).sum(it => it.0 + 1)}.00")
+  }
+
+  cleos = fixtures.pages_from(team.cleo, none).flat_map(page => copy page).reversed()
+  bos = fixtures.pages_from(team.bo, none).flat_map(page => copy page).reversed()
+  expect cleos.filter(it => it.subject is :run(_, _)).map(it => copy it.text) == expected
+  expect cleos.filter(it => it.subject is not :run(_, _)) == bos
+  expect bos.size == models.sum(it => it.events.size)
+  expect cleos == cleos.sorted_by(it => it.at)
+}
+
 test "the server agrees with a plain model of the rules" (seed: u32) with scenarios {
   set_time_limit(5m)
   starts_with_repeats = each(false, true)
@@ -466,5 +482,6 @@ test "the server agrees with a plain model of the rules" (seed: u32) with scenar
     }
 
     for model in models { ledger.compare_recalls(acme, model) }
+    ledger.compare_activity(acme, models)
   })
 }

@@ -2,7 +2,7 @@
 """Runs the built server with 1,000 suppliers, one of which has a chain of 60 changes that each
 relied on the one before. Denying one in the middle, and then marking the first fraudulent, has to
 put all the others back on hold, along with the other suppliers' changes to the fraud's account.
-Payment runs of the largest size are checked before and after that."""
+Payment runs of the largest size are checked before and after that, and then read in Activity."""
 import json
 import os
 import re
@@ -113,6 +113,15 @@ def approve_run(cleo, file):
     assert timed("Its download", lambda: cleo.download(f"/runs/{run}/approved.csv")) == file
 
 
+def activity(user):
+    entries, before = [], None
+    while True:
+        page = user("activity/all", before=before)
+        entries += page["entries"]
+        if not (before := page.get("next")):
+            return entries
+
+
 def check():
     admin = signed_in("admin")
     ann, bo = invited(admin, "ann", "clerk"), invited(admin, "bo", "clerk")
@@ -170,6 +179,17 @@ def check():
     assert counts(page) == {"fraud": 5 * SHARING, "on_hold": 5, "pay": PAYMENTS - 5 * SHARING - 5}
     timed("Cancelling a run", lambda: cleo(
         "runs/cancel", seen={"number": 3, "stage": "open"}, reason="It never went."))
+
+    # These fill Activity's first page with steps of the largest runs.
+    unheld = largest_file([(SUPPLIERS - 1, SUPPLIERS - 1)])
+    for run in [cleo("runs/load", file=unheld) for _ in range(50)]:
+        cleo("runs/approve", seen=cleo("run_review/one", number=run)["results"])
+    page = timed("A page of Activity", lambda: cleo("activity/all", before=None))
+    assert [it["text"] for it in page["entries"]] == [
+        f"approved PR-{run}: 5,000 payments, for 4,999,999,999,950.00" for run in range(53, 3, -1)]
+    cleos, anns = timed("All of Activity", lambda: activity(cleo)), activity(ann)
+    assert len({it["id"] for it in cleos}) == len(cleos) == len(anns) + 2 * 53
+    assert [it for it in cleos if "run" not in it["subject"]] == anns
 
 
 settings = {"ADMIN_EMAIL": "admin@example.com", "ADMIN_PASSWORD": PASSWORD, "SMTP": "log"}
