@@ -2,8 +2,11 @@
 // hold for any mutation, and they stop being proved if those rules are loosened too far.
 import ./changes { Actor }
 import ./contact_specs { first_came_with, have_same_line, is_trusted }
+import ./payment_runs { Run }
 import ./register { Contact, Register }
 import ./roles { Role }
+import ./run_changes
+import ./run_steps
 import ./soundness { chain_start, is_sound, relies_on }
 import ./state { Supplier }
 
@@ -153,4 +156,17 @@ proof fn released_chains_are_old(
 spec fn parent_of(register: Register, change: Int) -> Int? {
   call = try (try register.requests.get(change)).status.confirmation()
   if chain_start(register.contacts, call.contact) is :request(parent) { parent } else { none }
+}
+
+// Approving or cancelling a run adds one step to Activity, and doesn't change or move the others.
+pub proof fn earlier_steps_stay(actor: Actor, number: Int, before: Run, after: Run) {
+  require run_changes.is_in_order(actor, before, after)
+
+  spec was = run_steps.of(before)
+  spec now = run_steps.of(after)
+  spec old_orders = run_steps.orders(number, before)
+  spec new_orders = run_steps.orders(number, after)
+  claim now.size == was.size + 1 and actor.signed(now[was.size].stamp)
+  claim now[..was.size] == was
+  claim new_orders.size == old_orders.size + 1 and new_orders[..old_orders.size] == old_orders
 }

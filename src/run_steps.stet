@@ -11,6 +11,24 @@ pub data Step { deed: Deed, stamp: Stamp }
 
 // Oldest first.
 pub fn of(run: Run) -> List<Step> {
+  spec cancellations = if run.stage() is :cancelled { 1 } else { 0 }
+  claim result.size == 1 + (if run.approval() is none { 0 } else { 1 }) + cancellations
+  claim result.map(step => copy step.stamp) == stamps(run)
+  claim result[0] == Step { deed: :loaded(run.line_count), stamp: run.loaded }
+  claim if run.approval() is some(stamp) {
+    result[1].stamp == stamp and result[1].deed is :approved(_, _)
+  }
+
+  claim if run.status is :approved(_, _) {
+    result[1].deed is :approved(payments, total)
+      and payments == run.transfers().size
+      and total == run.transfers().sum(it => it.amount)
+  }
+
+  claim if run.status is :cancelled(_, it) {
+    result.last() == Step { deed: :cancelled(it.reason), stamp: it.stamp }
+  }
+
   var steps: List<Step> = [Step { deed: :loaded(run.line_count), stamp: run.loaded }]
   match run.status {
     :open => {}
@@ -36,12 +54,27 @@ pub type Order = (Int, Int, Int)
 // A step takes the time of its run's latest so far, so it comes after the one before it even if the
 // clock was set back.
 pub fn orders(number: Int, run: Run) -> List<Order> {
+  claim result.size == stamps(run).size and result[0] == (run.loaded.at.ms(), number, 0)
+  claim every i in 1..result.size {
+    result[i] == (max(result[i - 1].0, stamps(run)[i].at.ms()), number, i)
+  }
+
+  claim every i in 1..result.size { result[i - 1] < result[i] }
+
   var found = List<Order>(), latest = run.loaded.at.ms()
-  for position, step in of(run) {
-    latest = max(latest, step.stamp.at.ms())
+  for position, stamp in stamps(run) {
+    latest = max(latest, stamp.at.ms())
     found.push((latest, number, position))
   }
 
+  found
+}
+
+// These are all that an order needs, so indexing a run doesn't add up its payments.
+fn stamps(run: Run) -> List<Stamp> {
+  var found: List<Stamp> = [run.loaded]
+  if run.approval() is some(stamp) { found.push(stamp) }
+  if run.status is :cancelled(_, it) { found.push(it.stamp) }
   found
 }
 

@@ -14,7 +14,9 @@ view ActivityScreen(before: Text? = none) at "/activity" in Shell {
       <h1>"Activity"</h1>
       <p>
         "Everything that has been done to the register"
-        if @me.may.has(:read_runs) { ", and each payment run's loading, approval and cancellation" }
+        if @me.may.has(:read_runs) {
+          ", and each payment run's loading, approval and cancellation"
+        }
         ". Nobody can edit or remove an entry."
       </p>
     </hgroup>
