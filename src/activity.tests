@@ -154,6 +154,33 @@ test "a refused step has no entry" with scenarios, test_tabs {
   })
 }
 
+// A run is saved just as it was before it had entries, so this is also what happens to older data.
+test "a run that's read from disk has its entries, at the times that its page gives"
+    with scenarios {
+  play(() => {
+    team = acme_and_birch().0
+    wait(1m)
+    run = load(team, ["00123,{a},10"])
+    wait(1m)
+    approve(team, run)
+    wait(1m)
+    _ = team.enter(x)
+    kill()
+    wait(1h)
+    start([])
+
+    flo = invited("flo", :auditor).0
+    entries = flo.send(Server.activity.all(none)).entries
+    expect entries[..3].map(it => copy it.text) == [
+      "entered CR-1, to pay Westbank •••• 0010",
+      "approved PR-1: 1 payment, for 10.00",
+      "loaded PR-1, with 1 line",
+    ]
+    page = flo.send(Server.run_review.one(run))
+    expect entries[1].at == page.approved?.at and entries[2].at == page.loaded.at
+  })
+}
+
 // ## Pages with both kinds of entry
 
 fn texts_of(pages: [List<Entry>]) -> List<Text> {
