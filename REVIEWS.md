@@ -69,3 +69,74 @@ Each of these was tried. All but the last two are as README.md or NOTES.md says,
 - **Pages:** lost replies to a load and an approval, a corrected file after a lost reply, a double
   click, Back while a dialog asks, a controller demoted with a run open, and sorting by amount.
 - **Size:** a chain of 150 changes with a run of 5,000 lines. No step took over half a second.
+
+## 2027-01-08, of f692350
+A second review of the same code, which looked where the first didn't. Three more bugs, all seen on the
+built server. The people, Acme and X are as above. Birch (V-200) was added after Acme, and has its own
+Dana. Y is 11110011.
+
+### Bugs, worst first
+**4. The supplier search in "Enter a request" doesn't search, and Enter picks the wrong supplier.** Seen
+in Chromium. It takes only two suppliers and ordinary typing.
+- *Input:* Ann opens "Enter a request", types "Birch" in Supplier, and presses Enter. She fills in the
+  rest, with account X, and presses "Enter and hold payments".
+- *Right answer:* the list narrows to Birch, the request is Birch's, and Birch goes on hold. The field
+  says "Search by name or vendor number".
+- *What happened:* the list still had every supplier, with Acme highlighted, and Enter replaced "Birch"
+  with "Acme (00123)". CR-1 was saved for Acme. The hold list had only Acme, and a run then had Acme as
+  On hold and Birch as Pay.
+- "V-200" and "zzz" pick Acme too. Only the whole label,
+  "Birch (V-200)", picks Birch. With 10,000 suppliers, "V-9876" lists all 10,000, and Enter picks V-0.
+
+**5. Correcting a request drops the serious warnings about a number that it gave.**
+- *Input:* Ann enters CR-1 (Acme, X), naming Mal, 07700 900666. Bo adds that number from "Official
+  register" and phones it, and Mal reads out Y. Cleo closes CR-1 as mistyped, and Ann enters CR-2 (Acme,
+  Y), naming Mal again. Bo phones his own entry, and Mal reads out Y. Cleo releases CR-2 with no reason.
+- *Right answer:* the release is refused. The number came from the request, and NOTES.md says that a
+  second clerk's entry of such a number "carries a serious warning". Closing and entering again is its
+  way to correct a request. The warning is given if Bo adds the number after CR-2 is entered.
+- *What happened:* it's released, and a payment to Y is Pay. The only warnings are mild: "Mal was added
+  less than 30 days before this request" and "The request names its own contact to phone".
+- It's the same if both requests are for one account. Bo's call then gives CR-1 two serious warnings,
+  that it gave the number and that the caller added it, and CR-2 has neither.
+
+**6. An IBAN with the impossible check digits 99 is accepted, and hides a fraud's account.** Money is
+lost only if the bank accepts it too.
+- *Input:* Acme's request for GB02 WEST 1234 5698 7600 82 is marked fraudulent. Ann enters Birch's request
+  for GB99 WEST 1234 5698 7600 82, Bo confirms it with Dana, and Cleo releases it with no reason.
+- *Right answer:* the request is refused, as it is for other wrong check digits. NOTES.md asks for "an
+  IBAN with the right check digits". Those run from 02 to 98, and this account's are 02.
+- *What happened:* it's released with no serious warning. In one run, Birch's line with GB99 is Pay,
+  and its line with GB02 is Fraud's account.
+
+### For the owner to decide
+Each of these was tried, and no rule forbids it.
+- **Closing a denied request forgets the denial.** Dana denies a change to X, and Cleo closes it. The
+  same request, entered again, has no warning of that. Another contact confirms it, and it's released
+  with no reason.
+- **A number that ends in a trusted one's seven digits counts as on file.** CR-1 names +234 803 946 0001,
+  and Dana has 020 7946 0001. Ann, who entered CR-1, can add it again as from Dana, and it confirms CR-1.
+- **Retiring a vouched entry doesn't undo the vouching.** Cleo retires Bo's entry of CR-1's number, as
+  its source was fake. Ann can now add the number herself, and it confirms CR-1, with serious warnings.
+  This is close to bug 1.
+- **A clerk can test guesses at a request's account.** Entering the right one is refused with "CR-7
+  already asks for that account". For an eight-digit number, only four digits are hidden.
+- **A typo in an IBAN's first four characters can skip its check.** GB8WEST12345698765432 and
+  GBB2WEST12345698765432 are accepted as domestic accounts. A correct IBAN that's pasted with narrow or
+  thin spaces is refused as a typo.
+- **A vendor number can hide a zero-width space.** So a second "Acme" can have what looks just like 00123.
+
+### What was tried, and held
+- **In Chromium:** adding a contact while the list of requests changes, renaming, changing a call's
+  answer, Back and a reload with a call's dialog open, signing in again in the middle of a denial, a
+  run's results changing twice while its approval asks, a server that stops and returns, searching the
+  suppliers and requests, made-up addresses, and six screens at a phone's width.
+- **Repeated phone numbers:** 9,000 random steps over 120 suppliers, with four numbers for each pair.
+  Each verdict and denial held just what its preview listed, a denial was accepted just from those whom
+  the page offered, and nothing panicked or hung.
+- **Size:** 10,000 suppliers, 400 open requests for one account, and a chain of 300 contacts. The
+  slowest screen took 1.4 seconds.
+- **Starting:** data saved by the build at 823323b, from before payment runs, and an ADMIN_EMAIL that's a
+  clerk's or an invited person's.
+- **Odd input:** dates in the year 0, amounts of 60 digits, and formulas and NUL in vendor numbers.
+- **Not tried:** backups, since `stet deploy docker` needs a tool that this copy of Stet lacks.
