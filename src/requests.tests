@@ -1,8 +1,10 @@
 import tasks
-import test_tabs { css }
+import test_tabs { BrowserTab, css }
 import server/scenarios { kill, start, wait }
 import ./fixtures { Team, arrival, bank_details, person }
 import ./main { play }
+import ./run_fixtures { acme_and_birch, x }
+import ./suppliers
 
 with scenarios
 
@@ -112,6 +114,41 @@ test "a request needn't name a contact, and a link can choose its supplier" with
     tab.type("Who it says it's from", "Dana")
     tab.click("Enter and hold payments")
     expect tab.address() == "/requests/1" and tab.count(css(".contact")) == 1
+  })
+}
+
+fn offered(tab: BrowserTab) -> List<Text> { tab.texts(css("[role=option]")) }
+
+test "a search lists only the suppliers that match, and holds the one that's picked"
+    with test_tabs {
+  play(() => {
+    (acme, _) = acme_and_birch()
+    _ = fixtures.add_supplier(acme.ann, "Cedar", "V-20")
+    tab = acme.ann.open_tab("/new-request")
+    fixtures.fill_account(tab, x)
+    tab.type("Who it says it's from", "Dana")
+    tab.type("Supplier", "zzz")
+    expect offered(tab).is_empty() and tab.is_visible("No supplier matches that.")
+    tab.press("enter")
+    tab.click("Enter and hold payments")
+    expect tab.value("Supplier") == "zzz" and acme.ann.send(Server.requests.list()).is_empty()
+
+    tab.type("Supplier", " v-20")
+    expect offered(tab) == ["Cedar (V-20)", "Birch (V-200)"]
+    tab.press("enter")
+    expect tab.value("Supplier") == "Cedar (V-20)"
+
+    tab.type("Supplier", "birch")
+    expect offered(tab) == ["Birch (V-200)"]
+    tab.press("enter")
+    tab.click("Enter and hold payments")
+    expect acme.ann.send(Server.requests.list()).map(it => copy it.supplier) == ["Birch"]
+    held = acme.ann.send(Server.suppliers.list()).filter(it => it.is_on_hold)
+    expect held.map(it => copy it.name) == ["Birch"]
+
+    tab.visit("/suppliers/{acme.acme}")
+    tab.click("Enter a request")
+    expect tab.value("Supplier") == "Acme (00123)"
   })
 }
 
