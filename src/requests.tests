@@ -1,8 +1,11 @@
+import random
 import tasks
 import test_tabs { BrowserTab, css }
+import unicode
 import server/scenarios { kill, start, wait }
 import ./fixtures { Team, arrival, bank_details, person }
 import ./main { play }
+import ./people
 import ./run_fixtures { acme_and_birch, x }
 import ./suppliers
 
@@ -149,6 +152,73 @@ test "a search lists only the suppliers that match, and holds the one that's pic
     tab.visit("/suppliers/{acme.acme}")
     tab.click("Enter a request")
     expect tab.value("Supplier") == "Acme (00123)"
+  })
+}
+
+// Names and vendor numbers that are parts of each other, in the order that they're added.
+const lookalikes: List<(Text, Text)> = [
+  ("Acme", "V-100"), ("Café V-1", "V-10"), ("Cafe", "v-1"), ("ACME Birch", "100"), ("Birch", "10"),
+]
+
+// Part of a label or a vendor number, in any case, and perhaps with spaces or a typo.
+fn random_search(edit rng: random.Rng) -> Text {
+  (name, number) = lookalikes[rng.below(lookalikes.size)]
+  var letters = List<Text>()
+  for char in "{name} ({number})".chars { letters.push("{char}") }
+  start = rng.below(letters.size)
+  part = letters[start..start + rng.below(letters.size - start + 1)].join("")
+  words: Text = [copy part, copy number, copy name, "{part}z", ""][rng.below(5)]
+  cased: Text = [copy words, unicode.upper(words), unicode.lower(words)][rng.below(3)]
+  "{" ".repeat(rng.below(2))}{cased}{" ".repeat(rng.below(2))}"
+}
+
+fn labels_for(typed: Str) -> List<Text> {
+  wanted = unicode.lower(typed.trim())
+  var labels = List<Text>()
+  for (name, number) in lookalikes {
+    label: Text = "{name} ({number})"
+    if unicode.lower(number) == wanted {
+      labels.insert(0, label)
+    } else if unicode.lower(label).contains(wanted) {
+      labels.push(label)
+    }
+  }
+
+  labels
+}
+
+test "whatever is typed or pressed, the search offers and picks only what the field matches" (
+  seed: u32,
+) with test_tabs {
+  set_time_limit(2m)
+  play(() => {
+    ann = people.invited("ann").0
+    var ids = List<Text>(), rng = random.new(seed)
+    for (name, number) in lookalikes { ids.push(fixtures.add_supplier(ann, name, number)) }
+    tab = ann.open_tab("/new-request?supplier={ids[rng.below(ids.size)]}")
+    for _ in 0..40 {
+      before = tab.value("Supplier")
+      match rng.below(7) {
+        0 => tab.click("Supplier")
+        1 => tab.press_in("Supplier", "escape")
+        2 => tab.press_in("Supplier", ["up", "down"][rng.below(2)])
+        3 => {
+          tab.press_in("Supplier", "enter")
+          expect (labels_for(before) + [copy before]).has(tab.value("Supplier"))
+        }
+        else => {
+          typed = random_search(edit rng)
+          if typed == before { continue }
+          tab.type("Supplier", typed)
+          expect offered(tab) == labels_for(typed)
+          if typed.is_blank() or rng.below(2) == 0 { continue }
+          tab.press("enter")
+          expect tab.value("Supplier") == (labels_for(typed).first() else typed)
+        }
+      }
+
+      expect offered(tab).is_empty() or offered(tab) == labels_for(tab.value("Supplier"))
+    }
   })
 }
 
