@@ -35,6 +35,7 @@ None.
 18. Going from Activity's newest page to its oldest never skips or repeats an entry, even if more is
     done meanwhile.
 19. A run's entries in Activity agree with its page on who, when and how much.
+20. The supplier search never offers or picks a supplier that doesn't match.
 
 | Role | May |
 |-|-|
@@ -49,6 +50,10 @@ None.
 - An account is an IBAN with the right check digits, or a bank code followed by an account number.
   Spacing and case don't matter, but the two forms of one account count as different numbers. So an
   honest contact can cause a mismatch, and a fraud's account isn't recognized in its other form.
+- The search in "Enter a request" lists the suppliers whose label, such as "Birch (V-200)", contains
+  what's in the field, ignoring case and the spaces around it, but not accents. One with exactly that
+  vendor number goes first, and the rest keep their order. If none matches, it says so, and Enter picks
+  nobody. An empty field lists everyone, and one that holds a chosen supplier lists only that one.
 - A request is refused if it's dated in the future, if an open request for that supplier asks for the
   same account, or if its text, its sender, or its contact's name, job title or note has the last
   eight characters of that account's number, whatever spaces or marks are between them. So is any

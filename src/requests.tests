@@ -187,10 +187,10 @@ fn labels_for(typed: Str) -> List<Text> {
   labels
 }
 
-test "whatever is typed or pressed, the search offers and picks only what the field matches" (
-  seed: u32,
-) with test_tabs {
+test "whatever is typed or pressed, the search offers and picks only what the field matches"
+    with test_tabs {
   set_time_limit(2m)
+  seed = each(0..8)
   play(() => {
     ann = people.invited("ann").0
     var ids = List<Text>(), rng = random.new(seed)
@@ -208,12 +208,15 @@ test "whatever is typed or pressed, the search offers and picks only what the fi
         }
         else => {
           typed = random_search(edit rng)
-          if typed == before { continue }
           tab.type("Supplier", typed)
+
+          // Emptying an empty field doesn't open its list.
+          if before.is_empty() and typed.is_blank() { tab.click("Supplier") }
           expect offered(tab) == labels_for(typed)
           if typed.is_blank() or rng.below(2) == 0 { continue }
+          picked = labels_for(typed).first() else tab.value("Supplier")
           tab.press("enter")
-          expect tab.value("Supplier") == (labels_for(typed).first() else typed)
+          expect tab.value("Supplier") == picked
         }
       }
 

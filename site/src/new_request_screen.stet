@@ -1,12 +1,13 @@
 // The form that enters a request.
 import locale
 import router
+import unicode
 import widgets/combobox { Option, SearchableSelect }
 import ../../src/access { Action }
 import ../../src/account
 import ../../src/details { Channel }
 import ../../src/requests
-import ../../src/suppliers
+import ../../src/suppliers { SupplierRow }
 import ./contact_forms { ContactFields }
 import ./layout { Field, Shell }
 import ./parts { BankFields, CancelButton, LongField }
@@ -14,8 +15,6 @@ import ./parts { BankFields, CancelButton, LongField }
 view NewRequestScreen(supplier: Text? = none) at "/new-request" in Shell {
   live me = await Server.account.me()
   live rows = await Server.suppliers.list()
-  live options =
-    @rows.map(row => Option { value: row.id, label: "{row.name} ({row.vendor_number})" })
 
   <title>"Enter a request"</title>
   <header>
@@ -26,14 +25,14 @@ view NewRequestScreen(supplier: Text? = none) at "/new-request" in Shell {
   </header>
   if not @me.may.has(:enter) {
     <p class="alert">{Action.enter.refusal}</p>
-  } else if @options.is_empty() {
+  } else if @rows.is_empty() {
     <p class="empty"><a href="/suppliers">"Add a supplier first."</a></p>
   } else {
-    <RequestForm options={@options} initial={@options.first_where(it => it.value == supplier)}/>
+    <RequestForm rows={@rows} initial={@rows.first_where(it => it.id == supplier).map(option_for)}/>
   }
 }
 
-view RequestForm(options: [Option], initial: Option?) {
+view RequestForm(rows: [SupplierRow], initial: Option?) {
   // allow(unchecked-edit): This only adds a request.
   <form
     class="long-form"
@@ -44,19 +43,7 @@ view RequestForm(options: [Option], initial: Option?) {
   >
     <section class="panel">
       <h2>"What it asks for"</h2>
-      <div>
-        <label>
-          "Supplier"
-          <SearchableSelect
-            name="supplier_id"
-            options={options}
-            initial={initial}
-            mode={:auto_highlight}
-            placeholder="Search by name or vendor number"
-            required
-          />
-        </label>
-      </div>
+      <SupplierField rows={rows} initial={initial}/>
       <BankFields/>
     </section>
     <ArrivalFields/>
@@ -66,6 +53,44 @@ view RequestForm(options: [Option], initial: Option?) {
       <button class="primary">"Enter and hold payments"</button>
     </footer>
   </form>
+}
+
+view SupplierField(rows: [SupplierRow], initial: Option?) {
+  var typed = ""
+  live options = matching(rows, @typed)
+
+  <div>
+    <label>
+      "Supplier"
+      // The widget searches for "" once a supplier is chosen, so a click or a key that may open its
+      // list again reads the field.
+      <SearchableSelect
+        name="supplier_id"
+        options={@options}
+        initial={initial}
+        mode={:auto_highlight}
+        no_options="No supplier matches that."
+        placeholder="Search by name or vendor number"
+        required
+        on.search={@typed = value}
+        on.click={@typed = value}
+        on.keydown={@typed = value}
+      />
+    </label>
+  </div>
+}
+
+// Enter picks the first, so that's the one with exactly this vendor number, if there is one.
+fn matching(rows: [SupplierRow], typed: Str) -> List<Option> {
+  wanted = unicode.name_key(typed)
+  rows
+    .filter(row => unicode.name_key(option_for(row).label).contains(wanted))
+    .sorted_by(row => unicode.name_key(row.vendor_number) != wanted)
+    .map(option_for)
+}
+
+fn option_for(row: SupplierRow) -> Option {
+  Option { value: row.id, label: "{row.name} ({row.vendor_number})" }
 }
 
 view ArrivalFields() {
