@@ -5,8 +5,10 @@ import ./details { Arrival, BankDetails, Profile }
 import ./directory
 import ./fixtures { Team, add_supplier, arrival, person }
 import ./main { play }
+import ./people { invited }
 import ./requests
 import ./register { Contact, Register, Stamp, contact_from, stamp }
+import ./run_fixtures { acme_and_birch, x, y }
 import ./steps { add_contact, confirm_and_release, enter_naming, introduce, one_request }
 import ./verdicts
 
@@ -163,6 +165,53 @@ test "that still takes a reason if the request was entered again, or the number 
     expect team.phone(request, 3, "11111111") is :confirmed
     expect texts(team, request)[0].starts_with("This request gave Reception's number")
     expect team.release(request) fails e and e.message.contains("serious warning")
+  })
+}
+
+fn serious_texts(team: Team, request: Int) -> List<Text> {
+  team.case(request).warnings.filter(it => it.is_serious).map(it => copy it.text)
+}
+
+// How a request is corrected, and whom Bo then phones.
+type Correction = names_mal | names_nobody | leaves_it_open | phones_nia
+
+test "a vouched number's warning names the request that gave it, on a corrected request too"
+    with test_tabs {
+  correction = Correction.all[each(0..4)]
+  play(() => {
+    (team, mal) = (acme_and_birch().0, person("Mal", "07700 900666"))
+    _ = team.enter(x, mal)
+    team.bo.send(Server.contacts.add(team.acme, :independent(:public_register), mal))
+    if correction is :phones_nia {
+      nia = person("Nia", "07700 900777")
+      invited("eve").0.send(Server.contacts.add(team.acme, :contact(2), nia))
+    }
+
+    if correction is not :leaves_it_open { team.rule(1, :close) }
+    _ = team.enter(y, if correction is :names_nobody { none } else { some(mal) })
+    expect team.phone(2, if correction is :phones_nia { 3 } else { 2 }, y) is :confirmed
+    warning = "CR-1 gave Mal's number before it was on file. Check the source yourself."
+    expect team.cleo.open_tab("/requests/2").texts(css(".signs .serious")) == [warning]
+    expect team.release(2) fails e and e.message.contains("serious warning")
+    team.release(2, note: "I've seen the register.")
+  })
+}
+
+test "a corrected request's own contact needs no reason, once it's confirmed by someone else" {
+  is_vouched_for = each(false, true)
+  play(() => {
+    (team, mal) = (acme_and_birch().0, person("Mal", "07700 900666"))
+    team.rule(team.enter(x, mal), :close)
+    if is_vouched_for {
+      team.bo.send(Server.contacts.add(team.acme, :independent(:contract), mal))
+    }
+
+    _ = team.phone(team.enter(y, mal), 0, y)
+    expect serious_texts(team, 2).is_empty()
+    team.release(2)
+    _ = team.phone(team.enter(x), if is_vouched_for { 3 } else { 2 }, x)
+    expect serious_texts(team, 3).is_empty()
+    team.release(3)
   })
 }
 
