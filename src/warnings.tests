@@ -1,3 +1,4 @@
+import random
 import test_tabs { css }
 import server/scenarios { wait }
 import ./contacts
@@ -7,10 +8,10 @@ import ./fixtures { Team, add_supplier, arrival, person }
 import ./main { play }
 import ./people { invited }
 import ./requests
-import ./register { Contact, Register, Stamp, contact_from, stamp }
+import ./register { Contact, Register, Source, Stamp, contact_from, stamp }
 import ./run_fixtures { acme_and_birch, x, y }
 import ./steps { add_contact, confirm_and_release, enter_naming, introduce, one_request }
-import ./verdicts
+import ./verdicts { Verdict }
 
 with scenarios
 
@@ -266,6 +267,108 @@ test "any trust that comes through a request's own number is a serious warning, 
 
   expect about_timing(supplier_with(register), phoned, number).any(it => it.is_serious)
     != was_on_file
+}
+
+// There are few lines, so they recur. Each vouching is by a new clerk, so none is refused.
+fn take_random_step(edit register: Register, edit rng: random.Rng) {
+  number = 1 + rng.below(register.requests.size)
+  (contact, line) = (rng.below(register.contacts.size), rng.below(8))
+  match rng.below(12) {
+    0..=2 => _ = enter_naming(edit register, line)
+    3..=4 => add_contact(edit register, contact_from(:contact(contact), line: line))
+    5..=6 => add_contact(edit register, Contact {
+      ..contact_from(:independent(:contract), line: line),
+      added: stamp("clerk {register.contacts.size}"),
+    })
+    7..=9 => confirm_and_release(edit register, number, contact)
+    else => verdicts.give(edit register, number, Verdict.all[rng.below(3)])
+  }
+}
+
+// The request at which a source's introductions begin.
+fn start(register: Register, source: Source) -> Int? {
+  match source {
+    :independent(_) => none
+    :contact(id) => start(register, register.contacts[id].source)
+    :request(number) => number
+  }
+}
+
+// A trusted contact, and every entry that their trust comes through.
+fn entries_behind(register: Register, id: Int) -> List<Int> {
+  match register.contacts[id].source {
+    :independent(_) => [id]
+    :contact(introducer) => [id] + entries_behind(register, introducer)
+    :request(number) => {
+      call = register.requests[number].status.confirmation() else panic("it's released")
+      [id] + entries_behind(register, call.contact)
+    }
+  }
+}
+
+// The requests that gave this entry's number first, if it's from an independent source.
+fn vouched_against(register: Register, id: Int) -> List<Int> {
+  var givers = List<Int>()
+  if register.contacts[id].source is not :independent(_) { return givers }
+  for listed in register.contacts {
+    if listed.details.phone != register.contacts[id].details.phone { continue }
+    givers.push(start(register, listed.source) else break)
+  }
+
+  givers
+}
+
+test "in any history, trust that comes through a vouching names each unreleased request behind it" (
+  seed: u32,
+) {
+  var register = one_request(), rng = random.new(seed)
+  for _ in 0..50 {
+    take_random_step(edit register, edit rng) catch steps.Refusal(_) {}
+  }
+
+  _ = enter_naming(edit register, rng.below(8))
+  for number in register.open_requests() {
+    for id in 0..register.contacts.size {
+      if not register.may_confirm(id, number) { continue }
+      given = about_timing(supplier_with(register), id, number).filter(it => it.is_serious)
+      named = register.requests.keys().filter(request => {
+        who: Text = if request == number { "This request" } else { "CR-{request}" }
+        given.any(it => it.text.starts_with("{who} gave "))
+      })
+
+      behind = entries_behind(register, id)
+      for giver in behind.flat_map(entry => vouched_against(register, entry)) {
+        expect named.has(giver) != register.is_released(giver)
+      }
+
+      has_vouched_number = behind.any(entry => {
+        phone = register.contacts[entry].details.phone
+        so_far = register.contacts[..entry + 1].filter(it => it.details.phone == phone)
+        so_far[0].source is not :independent(_) and so_far.any(it => it.source is :independent(_))
+      })
+
+      expect has_vouched_number or given.is_empty()
+    }
+  }
+}
+
+test "a vouched number doesn't lose its warning by being listed once more" {
+  var register = one_request()
+  _ = enter_naming(edit register, 666)
+  vouching = Contact { ..contact_from(:independent(:contract), line: 666), added: stamp("bo") }
+  add_contact(edit register, vouching)
+  match each(0..3) {
+    0 => add_contact(edit register, Contact { ..vouching, added: stamp("eve") })
+    1 => add_contact(edit register, contact_from(:contact(0), line: 666))
+    else => {
+      _ = enter_naming(edit register, 666)
+      confirm_and_release(edit register, 3, 0)
+    }
+  }
+
+  if register.requests.size == 2 { verdicts.give(edit register, 2, :close) }
+  expect about_timing(supplier_with(register), 3, 1)[0]
+    == serious("CR-2 gave Dana's number before it was on file. Check the source yourself.")
 }
 
 data Added { hop: Hop, is_by_caller: Bool, is_late: Bool }
