@@ -92,8 +92,13 @@ None.
   makes a different number.
 - A number that's known only from a request that isn't released can be entered as trusted only from
   an independent source, by a clerk who neither listed it nor entered the request at which its chain
-  begins. No other second entry can confirm the request that first gave the number, and that one
-  carries a serious warning, as does anyone whose trust comes through it.
+  begins. No other second entry can confirm the request that first gave the number.
+- README.md gives the warning about a vouched number. It's given for each request that the number was
+  known from, even if that was released when the clerk vouched, and has been sent back since.
+- Later entries of a vouched number carry its warning too, so listing it again doesn't shed that. The
+  exception is a later request's own contact, who gets none about a request that's closed.
+- That warning undoes no confirmation or release. Only an open request's page has "Warning signs", so
+  a released one shows it under its confirming contact, unless they've been retired.
 - One clerk's word on where a contact came from is enough. But a change has a serious warning if its
   caller added the confirming contact, or anyone in that contact's chain, after the request was
   entered. That's the whole chain that the page shows, which runs on through released requests.

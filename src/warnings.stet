@@ -187,31 +187,50 @@ fn about_timing(supplier: Supplier, id: Int, number: Int) -> List<Warning> {
   found
 }
 
-// A second clerk may have vouched for a number that the request gave, anywhere in a contact's
-// chain.
+// A clerk may have vouched for a number that a request gave, anywhere in a contact's chain. Nothing
+// says which request corrects which, so it needn't be this one.
 fn about_given_numbers(register: Register, id: Int, number: Int) -> List<Warning> {
-  listings = listings_of_new_numbers(register, number)
-  if listings.is_empty() { return [] }
-  tracing.chain(register, id)
-    .filter(link => link.source is :contact(listing) and listings.has(listing))
-    .map(
-      link => serious(
-        "This request gave {link.label}'s number before it was on file. Check the source yourself."
-      )
-    )
-}
+  vouchings = vouchings_by_line(register)
+  if vouchings.is_empty() { return [] }
+  var found = List<Warning>()
+  for link in tracing.chain(register, id) {
+    :contact(entry) = link.source else continue
+    contact = register.contacts[entry]
+    vouching = vouchings.get(phones.line_key(contact.details.phone)) else continue
+    if entry < vouching.entry { continue }
+    gave = "gave {link.label}'s number before it was on file. Check the source yourself."
+    if vouching.givers.has(number) { found.push(serious("This request {gave}")) }
+    for giver in vouching.givers {
+      if giver == number or register.is_released(giver) { continue }
 
-// The entries of each number that this request gave before any trusted contact had it.
-fn listings_of_new_numbers(register: Register, number: Int) -> Set<Int> {
-  var on_file = Set<Text>(), given = Set<Text>(), listings = Set<Int>()
-  for id, basis in register.bases() {
-    line = phones.line_key(register.contacts[id].details.phone)
-    if basis == :request(number) and not on_file.has(line) { given.add(line) }
-    if register.stands(basis) { on_file.add(line) }
-    if given.has(line) { listings.add(id) }
+      // A corrected request can give the number again, and its contact then needs no vouching.
+      if register.requests[giver].status is :closed and contact.source is :request(_) { continue }
+      found.push(serious("{reference(giver)} {gave}"))
+    }
   }
 
-  listings
+  found
+}
+
+// A number's first entry from an independent source, and the requests that it was known from.
+data Vouching { entry: Int, givers: Set<Int> }
+
+fn vouchings_by_line(register: Register) -> Map<Text, Vouching> {
+  var on_file = Set<Text>(), givers = Map<Text, Set<Int>>(), vouchings = Map<Text, Vouching>()
+  for entry, basis in register.bases() {
+    contact = register.contacts[entry]
+    line = phones.line_key(contact.details.phone)
+    if basis is :independent { on_file.add(line) }
+    if basis is :request(giver) and not on_file.has(line) {
+      givers.get_or_insert(line, Set()).add(giver)
+    }
+
+    if contact.source is :independent(_) and givers.swap_remove(line) is some(so_far) {
+      vouchings[line] = Vouching { entry, givers: so_far }
+    }
+  }
+
+  vouchings
 }
 
 fn about_phone(db: State, user: User, person: ContactDetails) -> List<Warning> {
