@@ -1,9 +1,12 @@
 import test_tabs { BrowserTab, css }
-import server/scenarios
+import server/scenarios { TestClient }
+import ./details { ContactDetails }
 import ./fixtures { Team, person }
 import ./main { play }
 import ./suppliers
 import ./people
+import ./run_fixtures { acme_and_birch, x, y }
+import ./verdicts { Verdict }
 
 with scenarios
 
@@ -100,6 +103,52 @@ test "the clerk who entered a request can't vouch for a number whose chain begin
 
     people.invited("di").0.send(vouching)
     expect team.safe_names() == ["Dana", "Mal"]
+  })
+}
+
+// Returns false if the clerk is told that someone else has to.
+fn vouches(team: Team, clerk: TestClient, contact: ContactDetails) -> Bool {
+  clerk.send(Server.contacts.add(team.acme, :independent(:contract), contact)) catch refusal {
+    expect refusal.kind is :invalid and refusal.message.contains("another clerk has to")
+    return false
+  }
+
+  true
+}
+
+test "she can't once it's released either, whoever else has vouched for it" with test_tabs {
+  play(() => {
+    (team, mal) = (acme_and_birch().0, person("Mal", "07700 900666"))
+    team.complete(x, 0, mal)
+    tab = team.ann.open_tab("/suppliers/{team.acme}")
+    fill_contact(tab, "Mel", "+44 7700 900666", "An independent source")
+    tab.type("Which source?", "contract")
+    tab.type("Where exactly?", "Page 4")
+    tab.click("Add contact")
+    expect tab.texts(css(".contact strong")) == ["Dana", "Mal"]
+    expect tab.has_text(css("dialog"), "another clerk has to make this entry")
+
+    expect vouches(team, team.bo, mal) and not vouches(team, team.ann, mal)
+    team.cleo.send(Server.contacts.retire(team.acme, 2, "That contract was a fake."))
+    expect not vouches(team, team.ann, mal)
+    for verdict in [Verdict.send_back, :close, :fraud] {
+      team.rule(1, verdict)
+      expect not vouches(team, team.ann, mal)
+    }
+  })
+}
+
+test "nor can whoever listed it for a released request, unless it was on file first" {
+  play(() => {
+    (team, nia) = (acme_and_birch().0, person("Nia", "07700 900777"))
+    team.complete(x, 0, person("Mal", "07700 900666"))
+    team.bo.send(Server.contacts.add(team.acme, :contact(1), nia))
+    expect not vouches(team, team.ann, nia) and not vouches(team, team.bo, nia)
+    expect vouches(team, people.invited("eve").0, nia)
+
+    dana = person("Dana", "020 7946 0001")
+    _ = team.enter(y, dana)
+    expect vouches(team, team.ann, dana)
   })
 }
 
