@@ -100,6 +100,20 @@ pub spec fn is_vouched_for(register: Register, contact: Contact) -> Bool {
   }
 }
 
+// Whether this is an entry from an independent source, by a clerk who had a hand in its number
+// before any chain from an independent source had that. No request's status matters.
+pub spec fn is_self_vouched(register: Register, contact: Contact) -> Bool {
+  contact.source is :independent(_) and any id in 0..register.contacts.size {
+    have_same_line(register.contacts[id], contact)
+      and had_a_hand_in(register, id, contact.added.by)
+      and every so_far in 0..=id {
+        if have_same_line(register.contacts[so_far], contact) {
+          chain_start(register.contacts, so_far) is not :independent
+        }
+      }
+  }
+}
+
 // Whether a clerk listed this contact, or entered the request at which their chain begins.
 pub spec fn had_a_hand_in(register: Register, id: Int, clerk: Str) -> Bool {
   (register.contacts.get(id) is some(listed) and listed.added.by == clerk)

@@ -118,6 +118,18 @@ spec fn leads_back_to(contacts: [Contact], id: Int, ancestor: Int) -> Bool {
       and leads_back_to(contacts, introducer, ancestor))
 }
 
+// No save lets a clerk vouch for a number that first came from a request that they entered.
+pub proof fn nobody_vouches_for_their_own_request(before: Register, after: Register, source: Int) {
+  require changes.introductions_are_in_order(before, after)
+  claim every id in before.contacts.size..after.contacts.size {
+    if after.contacts[id].source is :independent(_)
+        and first_came_with(after.contacts, id, source)
+        and after.requests.get(source) is some(request) {
+      after.contacts[id].added.by != request.entered.by
+    }
+  }
+}
+
 // Requests can't vouch for each other in a ring. A new register has none, and no save makes one.
 pub proof fn no_save_closes_a_ring(before: Register, after: Register, change: Int, depth: Int) {
   require is_sound(before) and is_sound(after)

@@ -168,6 +168,13 @@ fn Model.list(edit self, new: Listing) -> Bool {
   })
 
   if @trusts(new.source) and is_doubtful and not is_vouched_for { return false }
+  if new.source is :independent(_) {
+    for id in same {
+      giver = @start(:contact(id)) else break
+      if @listings[id].by == new.by or @changes[giver].by == new.by { return false }
+    }
+  }
+
   @listings.push(new)
   @events.push(:contact)
   true
@@ -267,6 +274,11 @@ fn repeats(edit rng: random.Rng) -> List<Step> {
 
   steps.push(:rule(1 + rng.below(2), Verdict.all[rng.below(3)]))
   steps
+}
+
+// Both clerks try to vouch for lines that the opening's requests may have given.
+fn vouchings(edit rng: random.Rng) -> List<Step> {
+  List.filled_by(3, _ => Step.list(Clerk.all[rng.below(2)], :independent(:contract), 2 + rng.below(2)))
 }
 
 fn send(team: Team, step: Step, model: Model) {
@@ -458,12 +470,13 @@ test "the server agrees with a plain model of the rules" (seed: u32) with scenar
     teams = [copy acme, acme.with_birch()]
     var models = List.filled(2, Model {}), rng = random.new(seed)
     models[1].listings[0].line = 100  // Birch's Dana has a number of her own.
-    acmes = if starts_with_repeats {
+    var acmes = if starts_with_repeats {
       repeats(edit rng)
     } else {
       chain_of(rng.below(4), 1, edit rng)
     }
 
+    if rng.below(2) == 0 { acmes += vouchings(edit rng) }
     birchs = chain_of(rng.below(4), 1 + acmes.count(it => it is :enter(_, _)), edit rng)
     opening = acmes + birchs
     var ledger = Ledger {}

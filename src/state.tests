@@ -3,7 +3,9 @@
 import ./history
 import ./ledger_files
 import ./payment_runs { Cancellation, Transfer }
-import ./register { Call, Contact, Outcome, Status, call_to, contact_from, request_by, stamp }
+import ./register {
+  Call, Contact, Outcome, Source, Status, call_to, contact_from, request_by, stamp,
+}
 
 // Contact 0 is in the contract, request 1 introduced contact 1, and they introduced contact 2. Ann
 // entered both requests, for different accounts.
@@ -358,6 +360,32 @@ test "a request's number becomes trusted only if another clerk finds it independ
     contact_from(if is_independent { :independent(:contract) } else { :contact(0) }, line: 666)
   rule = broken_by_listing(start, Contact { ..again, added: stamp(clerk) })
   expect if clerk == "bo" and is_independent { rule == "" } else { rule.contains("introduced") }
+}
+
+test "no clerk vouches for a number that they brought in, whatever its request's status" {
+  var start = sample(each(Status.waiting, released(0), Status.closed, Status.fraudulent))
+  start.register.contacts.push(Contact {
+    ..contact_from(:contact(1), line: 666),
+    added: stamp("di"),
+  })
+
+  vouching = contact_from(:independent(:contract), line: 666)
+  if each(false, true) {
+    start.register.contacts.push(Contact { ..vouching, added: stamp("bo") })
+  }
+
+  clerk = each("ann", "di", "eve")
+  rule = broken_by_listing(start, Contact { ..vouching, added: stamp(clerk) })
+  expect if clerk == "eve" { rule == "" } else { rule.contains("introduced") }
+}
+
+test "nor by listing it for the request and vouching for it in one save" {
+  var end = sample()
+  for source in [Source.request(1), :independent(:contract)] {
+    end.register.contacts.push(contact_from(source, line: 666))
+  }
+
+  expect broken("ann", :clerk, sample(), end).contains("introduced")
 }
 
 test "the history can't be skipped, erased or forged" {

@@ -3,7 +3,7 @@ import ../share/phones
 import ./changes
 import ./contact_specs {
   can_confirm, can_introduce, gives_trust, had_a_hand_in, has_unproven_line, have_same_line,
-  is_active, is_trusted, is_vouched_for,
+  is_active, is_self_vouched, is_trusted, is_vouched_for,
 }
 import ./register { Call, Contact, Outcome, Register, Request, Source, Stamp, Status, origin }
 import ./roles { Role }
@@ -37,6 +37,7 @@ pub fn add_contact(edit register: Register, contact: Contact) {
   claim identical(register.requests, old register.requests)
   claim succeeds
     == (can_introduce(old register, contact.source)
+      and not is_self_vouched(old register, contact)
       and if gives_trust(old register, contact.source)
           and has_unproven_line(old register, contact) {
             is_vouched_for(old register, contact)
