@@ -36,6 +36,7 @@ None.
     done meanwhile.
 19. A run's entries in Activity agree with its page on who, when and how much.
 20. The supplier search never offers or picks a supplier that doesn't match.
+21. No clerk can vouch for a number that first came from a request that they entered.
 
 | Role | May |
 |-|-|
@@ -93,6 +94,10 @@ None.
 - A number that's known only from a request that isn't released can be entered as trusted only from
   an independent source, by a clerk who neither listed it nor entered the request at which its chain
   begins. No other second entry can confirm the request that first gave the number.
+- If requests, or their contacts, gave a number before any chain from an independent source had it, no
+  clerk who entered one of those requests, or listed the number for one, may enter it from an
+  independent source. That holds whatever their status, and whoever else has vouched for it. Here a
+  chain begins at a request or an independent source, and doesn't run on through released requests.
 - README.md gives the warning about a vouched number. It's given for each request that the number was
   known from, even if that was released when the clerk vouched, and has been sent back since.
 - Later entries of a vouched number carry its warning too, so listing it again doesn't shed that. The

@@ -159,6 +159,7 @@ pub fn introductions_are_in_order(before: Register, after: Register) -> Bool {
     }
 
     if has_trusted_source and steps.is_doubtful(before, contact) { return false }
+    if steps.vouches_for_own_number(after, contact) { return false }
   }
 
   true

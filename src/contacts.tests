@@ -116,7 +116,7 @@ fn vouches(team: Team, clerk: TestClient, contact: ContactDetails) -> Bool {
   true
 }
 
-test "she can't once it's released either, whoever else has vouched for it" with test_tabs {
+test "that clerk can't whatever the request's status, and whoever else has vouched" with test_tabs {
   play(() => {
     (team, mal) = (acme_and_birch().0, person("Mal", "07700 900666"))
     team.complete(x, 0, mal)

@@ -278,7 +278,10 @@ fn repeats(edit rng: random.Rng) -> List<Step> {
 
 // Both clerks try to vouch for lines that the opening's requests may have given.
 fn vouchings(edit rng: random.Rng) -> List<Step> {
-  List.filled_by(3, _ => Step.list(Clerk.all[rng.below(2)], :independent(:contract), 2 + rng.below(2)))
+  List.filled_by(
+    3,
+    _ => Step.list(Clerk.all[rng.below(2)], :independent(:contract), 2 + rng.below(2)),
+  )
 }
 
 fn send(team: Team, step: Step, model: Model) {

@@ -15,6 +15,7 @@ pub table Refusal    | message: Str {
   no_contact         | "There's no such contact for this supplier."
   retired            | "That contact has been retired."
   doubtful_number    | "That number came from a request that isn't released. It can only be trusted if another clerk finds it in an independent source."
+  own_number         | "You entered a request that this number came from, or listed it for one, so another clerk has to make this entry."
   own_contact        | "This request introduced that contact, so they can never confirm it."
   untrusted_contact  | "That contact came from a request that isn't released, so they can't confirm anything."
   dependent_contact  | "That contact is only trusted because of this request, so they can't deny it."
@@ -59,6 +60,7 @@ pub fn add_contact(edit register: Register, contact: Contact) {
 
   would_be_trusted = passes_on_trust(register, contact.source)
   if would_be_trusted and is_doubtful(register, contact) { fail Refusal.doubtful_number }
+  if vouches_for_own_number(register, contact) { fail Refusal.own_number }
   register.contacts.push(contact)
   proof soundness.trust_lasts(old register, register, old register.contacts.size)
 }
@@ -97,16 +99,33 @@ pub fn is_doubtful(register: Register, contact: Contact) -> Bool {
 
     if phones.line_key(listed.details.phone) != phones.line_key(contact.details.phone) { continue }
     if register.trusts(id) { return false }
-    entered_its_request = origin(register.contacts, id) is :request(number)
-      and register.requests.get(number)?.entered.by == contact.added.by
-    if contact.source is not :independent(_)
-        or listed.added.by == contact.added.by
-        or entered_its_request {
+    if contact.source is not :independent(_) or brought_in(register, id, contact.added.by) {
       needs_vouching = true
     }
   }
 
   needs_vouching
+}
+
+// An entry from an independent source outlasts any verdict on the requests that gave its number, so
+// it takes another clerk even while they're released.
+pub fn vouches_for_own_number(register: Register, contact: Contact) -> Bool {
+  claim result == is_self_vouched(register, contact)
+
+  if contact.source is not :independent(_) { return false }
+  for id, listed in register.contacts {
+    if phones.line_key(listed.details.phone) != phones.line_key(contact.details.phone) { continue }
+    if origin(register.contacts, id) is :independent { return false }
+    if brought_in(register, id, contact.added.by) { return true }
+  }
+
+  false
+}
+
+fn brought_in(register: Register, id: Int, clerk: Str) -> Bool {
+  register.contacts[id].added.by == clerk
+    or (origin(register.contacts, id) is :request(number)
+      and register.requests.get(number)?.entered.by == clerk)
 }
 
 // Someone who has left can't be phoned, but what they confirmed and whom they introduced stand.
