@@ -1,7 +1,10 @@
+import calls { Seen }
 import random
 import test_tabs { css }
 import server/scenarios { wait }
+import ./callbacks
 import ./contacts
+import ./decisions
 import ./details { Arrival, BankDetails, Profile }
 import ./directory
 import ./fixtures { Team, add_supplier, arrival, person }
@@ -213,6 +216,59 @@ test "a corrected request's own contact needs no reason, once it's confirmed by 
     _ = team.phone(team.enter(x), if is_vouched_for { 3 } else { 2 }, x)
     expect serious_texts(team, 3).is_empty()
     team.release(3)
+  })
+}
+
+// Eve adds Eli, who is contact 1, from Acme's contract.
+fn with_eli() -> Team {
+  (team, eli) = (acme_and_birch().0, person("Eli", "020 7946 0777"))
+  invited("eve").0.send(Server.contacts.add(team.acme, :independent(:contract), eli))
+  team
+}
+
+fn deny(team: Team, request: Int, contact: Int) {
+  _ = team.bo.send(Server.callbacks.record(request, contact, :denied, ""))
+}
+
+test "a denial is still a serious warning when its request is closed and entered again"
+    with test_tabs {
+  play(() => {
+    team = with_eli()
+    deny(team, team.enter(x), 0)
+    team.rule(1, :close)
+    expect team.phone(team.enter(x), 1, x) is :confirmed
+    expect team.cleo.open_tab("/requests/2").texts(css(".signs .serious"))
+      == ["Dana denied CR-1, which asked for the same account."]
+    expect team.release(2) fails e and e.message.contains("serious warning")
+    team.release(2, note: "Dana hadn't been told.")
+  })
+}
+
+test "a mismatch isn't carried over, and nor is a denial of another account" {
+  is_denied = each(true, false)
+  play(() => {
+    (team, again) = (with_eli(), Text(if is_denied { y } else { x }))
+    _ = team.enter(x)
+    if is_denied { deny(team, 1, 0) } else { expect team.phone(1, 0, y) is :mismatch }
+    team.rule(1, :close)
+    expect team.phone(team.enter(again), 1, again) is :confirmed
+    expect serious_texts(team, 2).is_empty()
+    team.release(2)
+  })
+}
+
+test "a denial of one request undoes nothing of another, and its warning names everyone who denied" {
+  play(() => {
+    team = with_eli()
+    team.complete(x, 0)
+    team.complete(x, 0)
+    _ = team.phone(team.enter(x), 1, x)
+    seen = Seen.of(team.case(3))
+    for contact in [1, 0, 1] { deny(team, 1, contact) }
+    expect team.case(2).stage is :released and team.case(3).stage is :needs_release
+    expect serious_texts(team, 3) == ["Eli and Dana denied CR-1, which asked for the same account."]
+    expect team.cleo.send(Server.decisions.release(seen, "I saw no denial.")) fails e
+      and e.code == "changed_elsewhere"
   })
 }
 
