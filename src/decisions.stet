@@ -9,6 +9,7 @@ import ./details { Note, Reason }
 import ./history
 import ./hold_proofs
 import ./holds
+import ./soundness
 import ./stages { Stage, stage_of }
 import ./state { Event, EventKind, State, Supplier }
 import ./steps
@@ -87,6 +88,16 @@ export mutation release(user: User, edit db: State, edit tx: Tx, seen: Seen<Case
         and if note.is_blank() {
           saved.calls.all(call => call.outcome is :confirmed | :no_answer)
         }
+    }
+  }
+
+  // Nor if a contact has denied any of that supplier's requests for the account.
+  claim if succeeds and note.is_blank() {
+    any id: Text {
+      db.suppliers.row(id) is some(saved)
+        and saved.register.requests.get(seen.value.number) is some(change)
+        and change.status is :released(_, _)
+        and not soundness.was_denied(saved.register, change.account.number_id)
     }
   }
 

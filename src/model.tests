@@ -29,7 +29,14 @@ type Step =
   | rule(request: Int, Verdict)
 
 data Listing { by: Clerk, source: Source, line: Int, is_retired: Bool = false }
-data Change { by: Clerk, account: Int, stage: Stage = :needs_call, confirmer: Int? = none }
+
+data Change {
+  by: Clerk,
+  account: Int,
+  stage: Stage = :needs_call,
+  confirmer: Int? = none,
+  was_denied: Bool = false,
+}
 
 // One supplier.
 data Model {
@@ -197,6 +204,7 @@ fn Model.call(edit self, by: Clerk, number: Int, id: Int, outcome: Outcome) -> B
 
   @events.push(:call)
   if outcome is :denied {
+    @changes[number].was_denied = true
     @move(number, :disputed)
     @hold([number])
   }
@@ -357,9 +365,19 @@ fn compare(team: Team, model: Model, first_number: Str) {
 
   for number, change in model.changes {
     if change.stage is :closed | :fraudulent { continue }
-    for contact in team.bo.send(Server.review.of_request(number)).contacts {
+    shown = team.bo.send(Server.review.of_request(number))
+    for contact in shown.contacts {
       expect (contact.standing is :safe) == model.can_confirm(contact.id, number)
     }
+
+    if not open.has(number) { continue }
+    denied = model.changes.keys().filter(it => {
+      it != number and model.changes[it].was_denied and model.changes[it].account == change.account
+    })
+
+    told = shown.case.warnings.filter(it => it.is_serious and it.text.contains(" denied CR-"))
+    expect told.size == denied.size
+    for at, other in denied { expect told[at].text.contains(" denied CR-{other},") }
   }
 }
 

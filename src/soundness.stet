@@ -150,6 +150,12 @@ pub spec fn confirms_account(register: Register, number_id: Str) -> Bool {
   }
 }
 
+pub spec fn was_denied(register: Register, number_id: Str) -> Bool {
+  any _, request in register.requests {
+    request.account.number_id == number_id and request.calls.any(call => call.outcome is :denied)
+  }
+}
+
 // Each request but `source` is as it was, or else differs only in being back on hold.
 pub spec fn only_reopens(before: Register, after: Register, source: Int?) -> Bool {
   identical(after.contacts, before.contacts)
