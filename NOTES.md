@@ -37,6 +37,8 @@ None.
 19. A run's entries in Activity agree with its page on who, when and how much.
 20. The supplier search never offers or picks a supplier that doesn't match.
 21. No clerk can vouch for a number that first came from a request that they entered.
+22. Closing a request and entering it again never hides that its account was denied, or that a vouched
+    number came from it.
 
 | Role | May |
 |-|-|
@@ -70,6 +72,9 @@ None.
   has to phone someone else, or ask a controller to send it back.
 - A denial cancels any confirmation, and no call can confirm the request until a controller sends it
   back.
+- An open request has a serious warning for each other request of that supplier, for the same account,
+  that a contact has denied, whatever became of it. It names that request and everyone who denied it,
+  and undoes no confirmation or release. A mismatch isn't carried over, since that's how typos are found.
 - Sending a released change back, or recording its denial, also puts the changes that relied on it
   back on hold. Each needs a new call and a new release.
 - Only a fraud spreads by account, and not a closing, a denial or a sending back. It holds a change

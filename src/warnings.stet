@@ -6,6 +6,7 @@ import ../share/references { reference }
 import ./access
 import ./account
 import ./register { Call, Register }
+import ./soundness { was_denied }
 import ./tracing
 import ./state { State, Supplier }
 import ./details { ContactDetails }
@@ -25,9 +26,16 @@ pub fn of_request(db: State, user: User, supplier: Supplier, number: Int) -> Lis
     result.any(warning => warning.is_serious)
   }
 
+  // Nor is a denial forgotten if the same account is asked for again.
+  claim if supplier.register.requests.get(number) is some(request)
+      and was_denied(supplier.register, request.account.number_id) {
+    result.any(warning => warning.is_serious)
+  }
+
   var found = about_other_uses(db, user, supplier, number)
     + about_own_contacts(db, user, supplier, number)
     + about_calls(supplier, number)
+    + about_other_denials(supplier.register, number)
     + about_confirmer(db, user, supplier, number)
     + about_the_change(supplier, number)
   found.sort_by(warning => not warning.is_serious)
@@ -68,6 +76,12 @@ fn about_own_contacts(db: State, user: User, supplier: Supplier, number: Int) ->
 }
 
 fn about_calls(supplier: Supplier, number: Int) -> List<Warning> {
+  claim if supplier.register.requests[number].calls.any(
+    call => call.outcome is :denied | :mismatch
+  ) {
+    result.any(warning => warning.is_serious)
+  }
+
   supplier.register.requests[number].calls.filter_map(call => {
     name = supplier.register.contacts[call.contact].details.name
     match call.outcome {
@@ -76,6 +90,39 @@ fn about_calls(supplier: Supplier, number: Int) -> List<Warning> {
       :confirmed | :no_answer => none
     }
   })
+}
+
+// A mismatch isn't carried over, since that's how typos are found.
+fn about_other_denials(register: Register, number: Int) -> List<Warning> {
+  claim every other, request in register.requests {
+    if other != number
+        and request.account.number_id == register.requests[number].account.number_id
+        and request.calls.any(call => call.outcome is :denied) {
+      result.any(warning => warning.is_serious)
+    }
+  }
+
+  number_id = register.requests[number].account.number_id
+  var found = List<Warning>()
+  for other, request in register.requests {
+    if other == number or request.account.number_id != number_id { continue }
+    denials = request.calls.filter(call => call.outcome is :denied)
+    if denials.is_empty() { continue }
+    who = names_of(register, denials)
+    found.push(serious("{who} denied {reference(other)}, which asked for the same account."))
+  }
+
+  found
+}
+
+fn names_of(register: Register, calls: [Call]) -> Text {
+  var names = List<Text>()
+  for call in calls {
+    name = register.contacts[call.contact].details.name
+    if not names.has(name) { names.push(name) }
+  }
+
+  names.join(" and ")
 }
 
 fn about_confirmer(db: State, user: User, supplier: Supplier, number: Int) -> List<Warning> {
