@@ -1,9 +1,11 @@
+import test_tabs { css }
 import unicode
 import server/scenarios
 import ./details { Arrival, Profile }
 import ./fixtures { Team, arrival, bank_details, person }
 import ./main { play }
 import ./requests
+import ./run_fixtures
 import ./suppliers
 
 with scenarios
@@ -24,6 +26,35 @@ test "a new supplier's bank can't give away its account number" {
     account = BankDetails { ..bank_details(secret), bank: "Westbank 20-45-77 31926819" }
     adding = Server.suppliers.add(Profile { name: "Birch", vendor_number: "V-200" }, account)
     expect Team().ann.send(adding) fails e and e.message.starts_with("Take the account number out")
+  })
+}
+
+test "an IBAN with 00, 01 or 99 is refused in both forms, and is unreadable in a run"
+    with test_tabs {
+  (wrong, right) = each(
+    ("GB99 WEST 1234 5698 7600 82", "GB02 WEST 1234 5698 7600 82"),
+    ("GB00 WEST 1234 5698 7610 88", "GB97 WEST 1234 5698 7610 88"),
+    ("GB01 WEST 1234 5698 7610 70", "GB98 WEST 1234 5698 7610 70"),
+  )
+  play(() => {
+    team = run_fixtures.acme_and_birch().0
+    requesting = team.ann.open_tab("/new-request?supplier={team.acme}")
+    requesting.type("Who it says it's from", "Dana")
+    adding = team.ann.open_tab("/suppliers")
+    adding.click("New supplier")
+    adding.type("Name", "Cedar")
+    adding.type("Number in your ledger", "V-20")
+    for (tab, button) in [(requesting, "Enter and hold payments"), (adding, "Add supplier")] {
+      fixtures.fill_account(tab, wrong)
+      tab.click(button)
+      expect tab.has_text(css("main"), "Check this for a typo.")
+      fixtures.fill_account(tab, right)
+      tab.click(button)
+    }
+
+    expect requesting.address() == "/requests/1" and adding.texts(css("h1")) == ["Cedar"]
+    run = run_fixtures.load(team, ["V-20,{wrong},5", "V-20,{right},5"])
+    expect run_fixtures.results(team, run) == ["Unreadable", "Pay"]
   })
 }
 

@@ -3,7 +3,9 @@ import server/private_rows { Private }
 import ./ledger_files { Content, Payment }
 import ./details { Profile }
 import ./register { Register, call_to, request_by, stamp }
+import ./run_lines
 import ./state { Event, EventKind, Logged }
+import ./suppliers
 
 // Acme's CR-1 and CR-2 both ask for 11110010, and these decisions were made in the same instant.
 fn register_after(decisions: [(EventKind, Int)]) -> State {
@@ -46,4 +48,21 @@ test "a release after the verdict clears it, even in the same instant" {
 test "it's cleared only for that supplier" {
   other = each(Text("V-2"), Text(""), "V".repeat(100_000))
   expect finding_after([(:fraud, 1), (:release, 2)], other) == :fraud([1])
+}
+
+// Check digits of 00, 01 and 99 used to be accepted, and such data is still on file.
+test "a saved account with impossible check digits stays on record, but no run pays it" {
+  (iban, cleo) = (Text("GB99WEST12345698760082"), backend.fake_user("cleo"))
+  var db = register_after([(:fraud, 1), (:release, 2)])
+  db.numbers.put("n", Private("controllers", iban))
+  expect suppliers.one(cleo, db, "acme").change_in_force == 2
+  fresh = ledger_files.read("Vendor number,Account,Amount\nV-1,{iban},1").lines[0]
+  saved = Line {
+    ..fresh,
+    content: :payment(Payment { vendor_number: "V-1", account: iban, amount: 1 }),
+  }
+
+  line = each(copy fresh, copy saved)
+  expect finding(db, cleo, line) is :unreadable
+  expect run_lines.row(db, cleo, line, :unreadable).why.starts_with("Its account isn't valid.")
 }
