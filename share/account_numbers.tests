@@ -37,3 +37,16 @@ test "only spacing and case are ignored" (keys: List<(Symbol, Gap, Bool)>) {
 
   expect normalized(typed) == plain
 }
+
+// A second spelling would count as another account. Any 97 numbers in a row have every remainder.
+test "an account has just one IBAN, whose check digits are those that ISO 13616 gives it" (
+  first: u32,
+) {
+  for number in Int(first)..Int(first) + 97 {
+    // In an IBAN's arithmetic, DE is 1314.
+    right = 98 - (number * 1_000_000 + 131_400) % 97
+    for digits in 0..100 {
+      expect is_valid("DE{digits.zero_pad(2)}{number.zero_pad(18)}") == (digits == right)
+    }
+  }
+}
