@@ -53,6 +53,11 @@ None.
 - An account is an IBAN with the right check digits, or a bank code followed by an account number.
   Spacing and case don't matter, but the two forms of one account count as different numbers. So an
   honest contact can cause a mismatch, and a fraud's account isn't recognized in its other form.
+- Check digits run from 02 to 98, so 00, 01 and 99 are wrong ones everywhere. An account that was saved
+  with those stays saved, and on record, but a call can't match it. A run's line for it is Unreadable,
+  even if it was loaded earlier, and one that was approved earlier stops that run's download. It takes
+  a new request, for the right IBAN, to pay that supplier again. The two count as different numbers,
+  so a fraud or a denial of the saved one isn't recognized in the right one.
 - The search in "Enter a request" lists the suppliers whose label, such as "Birch (V-200)", contains
   what's in the field, ignoring case and the spaces around it, but not accents. One with exactly that
   vendor number goes first, and the rest keep their order. If none matches, it says so, and Enter picks

@@ -29,8 +29,10 @@ pub fn country(number: Str) -> Text? {
   }
 }
 
-// ISO 13616: with its first four characters moved to the end, an IBAN is 1 modulo 97.
+// ISO 13616: with its first four characters moved to the end, an IBAN is 1 modulo 97. Its check
+// digits run from 02 to 98, though 00, 01 and 99 can leave that remainder too.
 fn has_right_check_digits(iban: [u8]) -> Bool {
+  if iban is [_, _, '0', '0' | '1', ..] | [_, _, '9', '9', ..] { return false }
   var remainder = 0
   for i in 0..iban.size {
     value = Int(iban[(i + 4) % iban.size].to_digit(36) else return false)

@@ -4,7 +4,7 @@ import server/backend { User }
 import ../share/account_numbers
 import ../share/amounts { Money }
 import ./access
-import ./ledger_files { Line }
+import ./ledger_files { Flaw, Line }
 import ./payment_runs { Finding }
 import ./state { State }
 
@@ -72,7 +72,8 @@ pub fn row(db: State, user: User, line: Line, finding: Finding) -> LineRow {
       supplier: "",
       why: "No supplier was found with this vendor number.",
     }
-    :unreadable | :pay(_) => shown
+    :unreadable => LineRow { ..shown, why: Flaw.account.explanation }
+    :pay(_) => shown
   }
 }
 

@@ -1,6 +1,7 @@
 // Comparing a run's lines with the register.
 import unicode
 import server/backend { User }
+import ../share/account_numbers
 import ./access
 import ./bank_accounts
 import ./history
@@ -37,6 +38,9 @@ pub fn finding(db: State, user: User, line: Line) -> Finding {
   }
 
   :payment(payment) = line.content else return :unreadable
+
+  // An earlier release may have read the file, and accepted impossible check digits.
+  if not account_numbers.is_valid(payment.account) { return :unreadable }
   number_id = bank_accounts.find_number(db, payment.account)
   payee = access.supplier_numbered(db, user, payment.vendor_number)
   if number_id is some(id) {
@@ -67,9 +71,10 @@ fn was_cleared(db: State, user: User, supplier: Supplier, number_id: Str, frauds
 
 // ## For proofs
 
-// The line's supplier isn't on hold, and its account is the one on record.
+// The line's supplier isn't on hold, and its account is valid and is the one on record.
 pub spec fn agrees(db: State, line: Line, transfer: Transfer) -> Bool {
   line.content is :payment(payment)
+    and account_numbers.is_valid(payment.account)
     and db.suppliers.row(transfer.supplier_id) is some(supplier)
     and unicode.name_key(supplier.profile.vendor_number) == unicode.name_key(payment.vendor_number)
     and not supplier.register.is_on_hold()
