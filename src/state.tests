@@ -379,7 +379,17 @@ test "no clerk vouches for a number that they brought in, whatever its request's
   expect if clerk == "eve" { rule == "" } else { rule.contains("introduced") }
 }
 
-test "nor by listing it for the request and vouching for it in one save" {
+test "a clerk's own vouching that's already saved is still trusted, and stops no other save" {
+  var start = sample(released(0))
+  for source in [Source.request(1), :independent(:contract)] {
+    start.register.contacts.push(contact_from(source, line: 666))
+  }
+
+  expect is_sound(start.register) and start.register.is_safe_to_phone(4)
+  expect broken_by_listing(start, contact_from(:contact(0))) == ""
+}
+
+test "a clerk can't list a number for a request and vouch for it in one save" {
   var end = sample()
   for source in [Source.request(1), :independent(:contract)] {
     end.register.contacts.push(contact_from(source, line: 666))
