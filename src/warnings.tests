@@ -198,6 +198,7 @@ test "a vouched number's warning names the request that gave it, on a corrected 
     expect team.cleo.open_tab("/requests/2").texts(css(".signs .serious")) == [warning]
     expect team.release(2) fails e and e.message.contains("serious warning")
     team.release(2, note: "I've seen the register.")
+    expect team.cleo.open_tab("/requests/2").texts(css(".confirmer .serious")) == [warning]
   })
 }
 
