@@ -1,4 +1,6 @@
 # Reviews
+Bugs 2 and 3 are still open. Bugs 1, 4, 5 and 6 are fixed, and closing a denied request no longer
+forgets the denial.
 
 ## 2027-01-08, of dceaf6d
 Three bugs. The first takes a clerk's false word on a source, and the other two take a server clock
