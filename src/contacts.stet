@@ -5,6 +5,7 @@ import ./access
 import ./details { ContactDetails, Reason }
 import ./history
 import ./register { Contact, Source }
+import ./soundness { is_sound }
 import ./state { Event, State, Supplier }
 import ./steps
 import ./tracing
@@ -38,6 +39,8 @@ pub fn introduce(
   source: Source,
   person: ContactDetails,
 ) {
+  claim if is_sound(old supplier.register) { is_sound(supplier.register) }
+
   contact = Contact { details: person, source, added: history.stamp(tx) }
   steps.add_contact(edit supplier.register, contact) catch refusal {
     fail calls.invalid(refusal.message)

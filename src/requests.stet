@@ -12,7 +12,7 @@ import ./contacts
 import ./details { Arrival, BankDetails, ContactDetails }
 import ./history
 import ./register { Account, Request }
-import ./soundness
+import ./soundness { is_sound }
 import ./stages { Stage, stage_of }
 import ./state { Event, State, Supplier }
 import ./steps
@@ -73,6 +73,16 @@ export mutation enter(
       and saved.register.contacts.last() is some(listed)
       and listed.details == named
       and listed.source == :request(result)
+  }
+
+  // State.rules needs this.
+  claim every id: Text {
+    if succeeds and db.suppliers.row(id) is some(now) {
+      (old db).suppliers.row(id) is some(was)
+        and if is_sound(was.register) returns held and is_sound(now.register) returns kept {
+          kept or not held
+        }
+    }
   }
 
   access.permit(tx, :enter)

@@ -58,6 +58,11 @@ pub fn add_contact(edit register: Register, contact: Contact) {
     }
   }
 
+  // It keeps the rules of a save, if an independent source has its note.
+  claim if changes.introductions_are_in_order(old register, register) returns kept {
+    kept or (contact.source is :independent(_) and contact.details.note.is_blank())
+  }
+
   would_be_trusted = passes_on_trust(register, contact.source)
   if would_be_trusted and is_doubtful(register, contact) { fail Refusal.doubtful_number }
   if vouches_for_own_number(register, contact) { fail Refusal.own_number }
