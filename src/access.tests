@@ -10,11 +10,11 @@ import ./callbacks
 import ./contacts
 import ./decisions
 import ./details { Profile }
-import ./fixtures { Team, arrival, bank_details, person }
+import ./fixtures { Team, acme_and_birch, acmes_account, arrival, bank_details, iban, person, y }
 import ./register { Evidence }
 import ./requests
 import ./queue
-import ./run_fixtures { a, acme_and_birch, file_of, upload, y }
+import ./run_fixtures { file_of, upload }
 import ./run_review
 import ./runs
 import ./suppliers
@@ -71,10 +71,10 @@ test "only controllers and auditors can tell what the start of an account number
         owner: team.cleo,
         outsiders: [team.bo, signed_in("admin"), anonymous()],
         () => team.ann.post_call(
-          Server.requests.enter(team.acme, bank_details("20457731926819"), arrival(), none)
+          Server.requests.enter(team.supplier_id, bank_details("20457731926819"), arrival(), none)
         ),
         () => team.ann.post_call(
-          Server.requests.enter(team.acme, bank_details("60161355506819"), arrival(), none)
+          Server.requests.enter(team.supplier_id, bank_details("60161355506819"), arrival(), none)
         ),
       )
 
@@ -88,10 +88,9 @@ test "a clerk or an admin can't tell that a run was loaded, approved or cancelle
   set_time_limit(5m)
   secret = each(0..3)
   two_worlds.run(play, worlds => {
-    team = Team()
-    birch = team.with_birch()
-    _ = birch.enter(fixtures.first_number)
-    lines: [Str] = ["V-100,{fixtures.first_number},10", "V-200,99999999,20"]
+    (team, birch) = acme_and_birch()
+    _ = birch.enter(acmes_account)
+    lines: [Str] = ["00123,{acmes_account},10", "V-200,99999999,20"]
     if secret > 0 { _ = run_fixtures.load(team, lines) }
     if secret > 1 { run_fixtures.approve(team, 1) }
     _ = worlds.secretly(
@@ -111,12 +110,14 @@ test "a clerk or an admin can't tell that a run was loaded, approved or cancelle
 
 // The test can't make up valid arguments for these.
 fn try_clerks_forms(team: Team) {
-  team.bo.send(Server.contacts.add(team.acme, :contact(0), person("Pat", "020 7946 0002")))
-  team.bo.send(Server.contacts.retire(team.acme, 1, "Left"))
-  _ = team.bo.send(Server.requests.enter(team.acme, bank_details("99999999"), arrival(), none))
+  team.bo.send(Server.contacts.add(team.supplier_id, :contact(0), person("Pat", "020 7946 0002")))
+  team.bo.send(Server.contacts.retire(team.supplier_id, 1, "Left"))
+  _ = team.bo.send(
+    Server.requests.enter(team.supplier_id, bank_details("99999999"), arrival(), none)
+  )
   seen = Seen.of(team.case(1))
   for outsider in [copy team.bo, signed_in("admin")] {
-    _ = outsider.post_call(Server.runs.load(upload(file_of(["V-100,99999999,1"]))))
+    _ = outsider.post_call(Server.runs.load(upload(file_of(["00123,99999999,1"]))))
     _ = outsider.post_call(Server.runs.approve(Seen.of(runs.Results { number: 1, digest: "" })))
     _ = outsider.post_call(Server.decisions.release(seen, ""))
     _ = outsider.post_call(Server.decisions.rule_against(seen, :fraud, "Fake"))
@@ -127,8 +128,8 @@ fn try_clerks_forms(team: Team) {
 fn statuses_for(caller: TestClient, team: Team) -> List<Int> {
   _ = team.phone(team.enter("11111111"), 0, "11111111")
   _ = fixtures.add_supplier(team.ann, "Cedar", "V-3")
-  run = run_fixtures.load(team, ["V-3,{fixtures.first_number},1"])
-  acme = Profile { name: "Acme", vendor_number: "V-100" }
+  run = run_fixtures.load(team, ["V-3,{iban},1"])
+  acme = Profile { name: "Acme", vendor_number: "00123" }
   [
     caller.post_call(
       Server.suppliers.add(
@@ -136,18 +137,22 @@ fn statuses_for(caller: TestClient, team: Team) -> List<Int> {
         bank_details("22222222"),
       )
     ),
-    caller.post_call(Server.suppliers.rename(team.acme, Edit.of(acme, Profile {
+    caller.post_call(Server.suppliers.rename(team.supplier_id, Edit.of(acme, Profile {
       ..acme,
       name: "Acme 2",
     }))),
-    caller.post_call(Server.contacts.add(team.acme, :contact(0), person("Pat", "020 7946 0002"))),
-    caller.post_call(Server.requests.enter(team.acme, bank_details("33333333"), arrival(), none)),
+    caller.post_call(
+      Server.contacts.add(team.supplier_id, :contact(0), person("Pat", "020 7946 0002"))
+    ),
+    caller.post_call(
+      Server.requests.enter(team.supplier_id, bank_details("33333333"), arrival(), none)
+    ),
     caller.post_call(Server.callbacks.record(1, 0, :no_answer, "")),
     caller.post_call(Server.decisions.release(Seen.of(team.case(1)), "")),
     caller.post_call(Server.decisions.rule_against(Seen.of(team.case(1)), :fraud, "Fake")),
-    caller.post_call(Server.contacts.retire(team.acme, 0, "Left")),
+    caller.post_call(Server.contacts.retire(team.supplier_id, 0, "Left")),
     caller.post_call(Server.activity.add_note(1, "Noted")),
-    caller.post_call(Server.runs.load(upload(file_of(["V-100,11111111,1"])))),
+    caller.post_call(Server.runs.load(upload(file_of(["00123,11111111,1"])))),
     caller.post_call(Server.runs.approve(run_fixtures.look(team, run))),
     caller.post_call(Server.runs.cancel(run_fixtures.standing(team, run), "It never went.")),
   ].map(reply => Int(reply.status()))
@@ -178,7 +183,7 @@ fn replies_about_run(caller: TestClient, team: Team, number: Int) -> List<(Int, 
   [
     caller.post_call(Server.run_review.list()),
     caller.post_call(Server.run_review.one(number)),
-    caller.post_call(Server.runs.load(upload(file_of(["00123,{a},1"])))),
+    caller.post_call(Server.runs.load(upload(file_of(["00123,{acmes_account},1"])))),
     caller.post_call(Server.runs.approve(Seen.of(results))),
     caller.post_call(Server.runs.cancel(Seen.of(runs.Standing { number, stage: :approved }), "No")),
     caller.get("/runs/{number}/approved.csv"),
@@ -199,7 +204,10 @@ test "an auditor can only read a run, and others can't tell it from one that doe
   play(() => {
     team = acme_and_birch().0
     shown = register_as_shown(team)
-    run_fixtures.approve(team, run_fixtures.load(team, ["00123,{a},10", "V-200,{y},20"]))
+    run_fixtures.approve(team, run_fixtures.load(team, [
+      "00123,{acmes_account},10",
+      "V-200,{y},20",
+    ]))
     expect replies_about_run(invited("flo", :auditor).0, team, 1).map(it => it.0)
       == [200, 200, 403, 403, 403, 403]
     for (outsider, status) in [
@@ -222,8 +230,8 @@ fn set_up_users(name: Str) -> Customer {
   expect signed_out.post("/_calls/sign_out", "").status() == 204
   (leaver, leaver_id) = invited("left-{name}")
   controller = invited("controller-{name}", :controller).0
-  acme = fixtures.add_supplier(leaver, "Supplier of {name}", name)
-  team = Team { ann: leaver, bo: user, cleo: controller, acme }
+  supplier_id = fixtures.add_supplier(leaver, "Supplier of {name}", name)
+  team = Team { ann: leaver, bo: user, cleo: controller, supplier_id }
   for evidence in Evidence.all {
     team.add_contact(:independent(evidence), "Dana", "020 7946 0001")
   }
@@ -234,9 +242,9 @@ fn set_up_users(name: Str) -> Customer {
   team.release(request, note: "I checked.")
   team.rule(request, :send_back)
   _ = fixtures.add_supplier(leaver, "Payee of {name}", "{name}-2")
-  _ = run_fixtures.load(team, ["{name}-2,{fixtures.first_number},1"])
+  _ = run_fixtures.load(team, ["{name}-2,{iban},1"])
 
-  run_fixtures.approve(team, run_fixtures.load(team, ["{name}-2,{fixtures.first_number},2"]))
+  run_fixtures.approve(team, run_fixtures.load(team, ["{name}-2,{iban},2"]))
   admin.send(Server.people.set_disabled(leaver_id, true))
   members_only: Text = "/hold-list.csv /runs/* /_calls/* "
     + "except /_calls/reset/* /_calls/account/sign_in /_calls/sign_out /_calls/live"

@@ -1,12 +1,14 @@
 import tasks
 import test_tabs { BrowserTab, css }
 import server/scenarios { kill, move_clock, start, wait }
-import ./fixtures { Team, add_supplier, pages_from }
+import ./fixtures {
+  Team, acme_and_birch, acmes_account, add_supplier, birchs_account, pages_from, x,
+}
 import ./account { signed_in }
 import ./callbacks
 import ./main { play }
 import ./people { invited }
-import ./run_fixtures { a, acme_and_birch, approve, b, cancel, load, look, standing, upload, x }
+import ./run_fixtures { approve, cancel, load, look, standing, upload }
 import ./run_review
 import ./runs
 
@@ -38,14 +40,14 @@ test "a request's history has its own events and notes, newest first" with scena
 test "the activity of all suppliers is in order of time, across pages" with scenarios, test_tabs {
   play(() => {
     team = Team()
-    birch = add_supplier(team.ann, "Birch", "V-200")
+    cedar = add_supplier(team.ann, "Cedar", "V-300")
     _ = team.enter("11111111")
     for i in 1..=49 { team.bo.send(Server.activity.add_note(1, "{i}")) }
     tab = team.cleo.open_tab("/activity")
     expect tab.count(css(".timeline li")) == 50 and tab.texts(css("q"))[0] == "49"
     tab.click("Older")
-    expect tab.texts(css(".timeline a")) == ["Birch", "Acme", "Acme"]
-    expect team.cleo.send(Server.activity.of_supplier(birch)).size == 1
+    expect tab.texts(css(".timeline a")) == ["Cedar", "Acme", "Acme"]
+    expect team.cleo.send(Server.activity.of_supplier(cedar)).size == 1
   })
 }
 
@@ -59,7 +61,7 @@ test "a run's loading and approval link to it, and its download has no entry"
     team = acme_and_birch().0
     di = invited("di", :controller).0
     wait(1m)
-    run = load(team, ["00123,{a},100.10", "V-200,{b},50.20", "999,{x},7"])
+    run = load(team, ["00123,{acmes_account},100.10", "V-200,{birchs_account},50.20", "999,{x},7"])
     wait(1m)
     di.send(Server.runs.approve(look(team, run)))
     expect di.get("/runs/1/approved.csv").status() == 200
@@ -115,13 +117,13 @@ test "cancelling adds an entry with its reason, and leaves the earlier ones"
   play(() => {
     team = acme_and_birch().0
     (di, flo) = (invited("di", :controller).0, invited("flo", :auditor).0)
-    approve(team, load(team, ["00123,{a},10"]))
+    approve(team, load(team, ["00123,{acmes_account},10"]))
     expect team.cleo.get("/runs/1/approved.csv").status() == 200
     earlier = flo.send(Server.activity.all(none)).entries
     wait(1m)
     team.cleo.send(Server.runs.cancel(standing(team, 1), "The bank rejected it"))
     wait(1m)
-    _ = load(team, ["00123,{a},10"])
+    _ = load(team, ["00123,{acmes_account},10"])
     wait(1m)
     di.send(Server.runs.cancel(standing(team, 2), "A repeat"))
 
@@ -146,7 +148,7 @@ test "cancelling adds an entry with its reason, and leaves the earlier ones"
 test "a refused step has no entry" with scenarios, test_tabs {
   play(() => {
     team = acme_and_birch().0
-    no_amounts = upload("Vendor number,Account\n00123,{a}\n")
+    no_amounts = upload("Vendor number,Account\n00123,{acmes_account}\n")
     expect team.cleo.send(Server.runs.load(no_amounts)) fails e and e.kind is :invalid
     expect approve(team, load(team, ["999,{x},7"])) fails e and e.kind is :invalid
     entries = told(team.cleo.open_tab("/activity"))
@@ -160,7 +162,7 @@ test "a run that's read from disk has its entries, at the times that its page gi
   play(() => {
     team = acme_and_birch().0
     wait(1m)
-    run = load(team, ["00123,{a},10"])
+    run = load(team, ["00123,{acmes_account},10"])
     wait(1m)
     approve(team, run)
     wait(1m)
@@ -196,7 +198,7 @@ test "a run that's loaded meanwhile doesn't move the older pages" with scenarios
       wait(1m, jumps: 1)
       team.ann.send(Server.activity.add_note(1, "Note {i}"))
       wait(1m, jumps: 1)
-      _ = load(team, ["00123,{a},10"])
+      _ = load(team, ["00123,{acmes_account},10"])
     }
 
     flo = invited("flo", :auditor).0
@@ -206,7 +208,7 @@ test "a run that's loaded meanwhile doesn't move the older pages" with scenarios
     older = tab.attribute("Older", "href") else panic("there are more")
     tab.close()
     wait(1m)
-    _ = load(team, ["00123,{a},10"])
+    _ = load(team, ["00123,{acmes_account},10"])
 
     later = flo.open_tab(older)
     expect told(later).size == 50 and told(later)[0] == "cleo loaded PR-35, with 1 line"
@@ -230,7 +232,7 @@ test "steps of one instant fill their pages exactly, each run's in order" with s
     team = acme_and_birch().0
     flo = invited("flo", :auditor).0
     move_clock(-50s)  // The store's time then stands still until the clock has caught up.
-    for _ in 0..48 { approve(team, load(team, ["00123,{a},10"])) }
+    for _ in 0..48 { approve(team, load(team, ["00123,{acmes_account},10"])) }
     pages = pages_from(flo, none)
     expect pages.map(page => Int(page.size)) == [50, 50]
     expect pages[0][0].at == pages[1][45].at
@@ -251,7 +253,7 @@ test "a clock that's set back loses no entry, and reorders no run's or register'
     _ = team.enter(x)
     for i in 1..=30 {
       team.ann.send(Server.activity.add_note(1, "Note {i}"))
-      run = load(team, ["V-200,{b},10"])
+      run = load(team, ["V-200,{birchs_account},10"])
       move_clock(if i % 3 == 0 { -1h } else { 10m })
       approve(team, run)
       cancel(team, run)
@@ -280,7 +282,7 @@ test "the older pages stay as they were while others are at work" with scenarios
     for is_run in each([true, false], [false, true]) {
       for _ in 0..51 {
         if is_run {
-          _ = load(team, ["V-200,{b},10"])
+          _ = load(team, ["V-200,{birchs_account},10"])
         } else {
           team.ann.send(Server.activity.add_note(1, "Noted"))
         }
@@ -296,7 +298,7 @@ test "the older pages stay as they were while others are at work" with scenarios
       _ = tasks.map_index(4, i => match i {
         0 => team.cleo.send(approving)
         1 => team.ann.send(Server.activity.add_note(1, "Meanwhile"))
-        2 => _ = load(team, ["V-200,{b},10"])
+        2 => _ = load(team, ["V-200,{birchs_account},10"])
         else => expect pages_from(team.cleo, cursor) == expected
       })
     })

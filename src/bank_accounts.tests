@@ -2,7 +2,7 @@ import test_tabs { css }
 import unicode
 import server/scenarios
 import ./details { Arrival, Profile }
-import ./fixtures { Team, arrival, bank_details, person }
+import ./fixtures { Team, acme_and_birch, arrival, bank_details, person }
 import ./main { play }
 import ./requests
 import ./run_fixtures
@@ -16,7 +16,7 @@ test "a pasted email can't give away its account number, with a thin space or a 
   play(() => {
     team = Team()
     pasted = Arrival { ..arrival(), note: each("3192\u{202f}6819", "3192–6819", "> 3192\n> 6819") }
-    entering = Server.requests.enter(team.acme, bank_details(secret), pasted, none)
+    entering = Server.requests.enter(team.supplier_id, bank_details(secret), pasted, none)
     expect team.ann.send(entering) fails e and e.message.starts_with("Take the account number out")
   })
 }
@@ -37,8 +37,8 @@ test "an IBAN with 00, 01 or 99 is refused in both forms, and is unreadable in a
     ("GB01 WEST 1234 5698 7610 70", "GB98 WEST 1234 5698 7610 70"),
   )
   play(() => {
-    team = run_fixtures.acme_and_birch().0
-    requesting = team.ann.open_tab("/new-request?supplier={team.acme}")
+    team = acme_and_birch().0
+    requesting = team.ann.open_tab("/new-request?supplier={team.supplier_id}")
     requesting.type("Who it says it's from", "Dana")
     adding = team.ann.open_tab("/suppliers")
     adding.click("New supplier")
@@ -87,7 +87,7 @@ fn submit(team: Team, field: TextField, text: Str, number: Str) {
       Server.suppliers.add(Profile { name: "Birch", vendor_number: field.name }, account)
     )
   } else {
-    _ = team.ann.send(Server.requests.enter(team.acme, account, arrived, named))
+    _ = team.ann.send(Server.requests.enter(team.supplier_id, account, arrived, named))
   }
 }
 

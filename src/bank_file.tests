@@ -2,8 +2,9 @@ import csv
 import test_tabs { css }
 import server/scenarios { becomes_true, kill, start }
 import ./callbacks
+import ./fixtures { acme_and_birch, acmes_account, birchs_account, x, y }
 import ./main { play }
-import ./run_fixtures { a, acme_and_birch, approve, b, header, load, upload, x, y }
+import ./run_fixtures { approve, header, load, upload }
 import ./runs
 
 with scenarios
@@ -32,7 +33,7 @@ test "the download has the header and the approved lines, with every cell as it 
 test "a formula and a byte that isn't UTF-8 go to the bank unchanged" {
   play(() => {
     acme = acme_and_birch().0
-    file = concat(["{header},Name\r\n00123,{a},1,=M", [0xfc], "ller\r\n"])
+    file = concat(["{header},Name\r\n00123,{acmes_account},1,=M", [0xfc], "ller\r\n"])
     approve(acme, acme.cleo.send(Server.runs.load(upload(file))))
     expect acme.cleo.get(address).bytes() == file
   })
@@ -42,9 +43,9 @@ test "a line that was stopped stays out of the download, though it could now be 
   play(() => {
     (acme, birch) = acme_and_birch()
     _ = birch.enter(y)
-    approve(acme, load(acme, ["00123,{a},10", "V-200,{b},20"]))
+    approve(acme, load(acme, ["00123,{acmes_account},10", "V-200,{birchs_account},20"]))
     for step in 0..3 {
-      expect acme.cleo.get(address).body == "{header}\r\n00123,{a},10\r\n"
+      expect acme.cleo.get(address).body == "{header}\r\n00123,{acmes_account},10\r\n"
       if step == 0 {
         birch.rule(1, :close)
       } else {
@@ -60,7 +61,7 @@ test "the page says which approved payment would now be stopped, and the downloa
   play(() => {
     acme = acme_and_birch().0
     acme.complete(x, 0)
-    approve(acme, load(acme, ["00123,{x},100", "V-200,{b},20"]))
+    approve(acme, load(acme, ["00123,{x},100", "V-200,{birchs_account},20"]))
     tab = acme.cleo.open_tab("/runs/1")
     expect tab.attribute("Download for the bank", "href") == address
     _ = acme.ann.send(Server.callbacks.record(1, 0, :denied, ""))
@@ -75,12 +76,17 @@ test "the page says which approved payment would now be stopped, and the downloa
 test "a new account or a fraud refuses the download, and a hold only while it lasts" {
   play(() => {
     (acme, birch) = acme_and_birch()
-    approve(acme, load(acme, ["00123,{a},10"]))
+    approve(acme, load(acme, ["00123,{acmes_account},10"]))
     _ = acme.enter(x)
     expect acme.cleo.get(address).status() == 409
     acme.rule(1, :close)
     expect acme.cleo.get(address).status() == 200
-    if each(true, false) { acme.complete(x, 0) } else { birch.rule(birch.enter(a), :fraud) }
+    if each(true, false) {
+      acme.complete(x, 0)
+    } else {
+      birch.rule(birch.enter(acmes_account), :fraud)
+    }
+
     expect acme.cleo.get(address).status() == 409
   })
 }

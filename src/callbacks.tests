@@ -4,7 +4,7 @@ import test_tabs { css }
 import server/scenarios { becomes_true }
 import ./activity
 import ./contacts
-import ./fixtures { Team, person }
+import ./fixtures { Team, acmes_account, person }
 import ./main { play }
 import ./queue
 import ./decisions
@@ -26,8 +26,8 @@ test "a denial of a released change holds it, and the changes that relied on it"
     expect clerk.send(Server.callbacks.record(1, 0, :denied, "")) is :denied
     expect team.case(1).stage is :disputed and team.case(2).stage is :back_on_hold
     expect team.cleo.send(Server.queue.open()).mine.map(it => it.request.number) == [1]
-    expect team.safe_names() == ["Dana"] and team.account_on_record() == fixtures.first_number
-    expect team.bo.get("/hold-list.csv").body.lines()[1..] == ["V-100,Acme,CR-1 CR-2"]
+    expect team.safe_names() == ["Dana"] and team.account_on_record() == acmes_account
+    expect team.bo.get("/hold-list.csv").body.lines()[1..] == ["00123,Acme,CR-1 CR-2"]
   })
 }
 
@@ -57,7 +57,7 @@ test "a released change takes no other call, and no denial by someone who couldn
     }
 
     _ = team.enter("44444444", person("Oz", "07700 900888"))
-    team.cleo.send(Server.contacts.retire(team.acme, 0, "She has left."))
+    team.cleo.send(Server.contacts.retire(team.supplier_id, 0, "She has left."))
     refusals: List<Text> = [
       "retired",
       "introduced that contact",
@@ -84,7 +84,7 @@ test "a denial that races with the release is recorded, and ends on hold" {
       if i == 0 { team.cleo.post_call(releasing) } else { team.ann.post_call(denying) }
     }))
 
-    expect team.case(1).stage is :disputed and team.account_on_record() == fixtures.first_number
+    expect team.case(1).stage is :disputed and team.account_on_record() == acmes_account
   })
 }
 
@@ -101,7 +101,7 @@ test "a clerk is shown what a denial of a released change will undo" with test_t
     tab.click("Record a denial by {each("Dana", "Pat")}")
     expect tab.texts(css("dialog .choices label")) == ["They didn't ask for any change"]
     expect tab.has_text(css("dialog"), "puts Acme on hold")
-    expect tab.texts(css("dialog dd")) == ["CR-2 for Acme", "Westbank •••• 5432"]
+    expect tab.texts(css("dialog dd")) == ["CR-2 for Acme", "Westbank •••• 0001"]
     tab.click("They didn't ask for any change")
     tab.click("Save the call")
     expect tab.texts(css("hgroup .badge")) == ["Denied by contact", "On hold"]

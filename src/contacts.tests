@@ -1,11 +1,10 @@
 import test_tabs { BrowserTab, css }
 import server/scenarios { TestClient }
 import ./details { ContactDetails }
-import ./fixtures { Team, person }
+import ./fixtures { Team, acme_and_birch, person, x, y }
 import ./main { play }
 import ./suppliers
 import ./people
-import ./run_fixtures { acme_and_birch, x, y }
 import ./verdicts { Verdict }
 
 with scenarios
@@ -25,7 +24,7 @@ test "a clerk adds contacts from each kind of source, and sees who is safe" with
   play(() => {
     team = Team()
     _ = team.enter("11111111")
-    tab = team.ann.open_tab("/suppliers/{team.acme}")
+    tab = team.ann.open_tab("/suppliers/{team.supplier_id}")
     fill_contact(tab, "Mal", "07700 900666", "A change request")
     tab.type("Which request?", "1")
     tab.click("Add contact")
@@ -51,7 +50,7 @@ test "a clerk adds contacts from each kind of source, and sees who is safe" with
 test "a chain runs through released requests, until a fraud breaks it" with test_tabs {
   play(() => {
     team = Team.with_three_changes()
-    tab = team.bo.open_tab("/suppliers/{team.acme}")
+    tab = team.bo.open_tab("/suppliers/{team.supplier_id}")
     nias_chain = css(`[aria-label="How we know Nia"] li`)
     expect tab.texts(nias_chain) == ["Signed contract", "Dana", "CR-1", "Mal", "CR-2", "Nia"]
     expect at_level(tab, 1) == ["Signed contract"] and at_level(tab, 6) == ["Nia"]
@@ -78,9 +77,13 @@ test "a fraud's number isn't safe under a later entry, until it's found independ
     team.add_contact(:contact(2), "Mo", "07700 900667")
     team.rule(1, :fraud)
     team.bo.send(
-      Server.contacts.add(team.acme, :independent(:contract), person("Reception", "07700 900666"))
+      Server.contacts.add(
+        team.supplier_id,
+        :independent(:contract),
+        person("Reception", "07700 900666"),
+      )
     )
-    tab = team.bo.open_tab("/suppliers/{team.acme}")
+    tab = team.bo.open_tab("/suppliers/{team.supplier_id}")
     expect tab.texts(css(".contact strong")) == ["Dana", "Reception", "Mal", "Mel", "Mo"]
     expect tab.texts(css(".contact .badge"))
       == ["Safe to phone", "Safe to phone", "From a fraud", "From a fraud", "From a fraud"]
@@ -94,9 +97,9 @@ test "the clerk who entered a request can't vouch for a number whose chain begin
   play(() => {
     (team, mal) = (Team(), person("Mal", "07700 900672"))
     _ = team.enter("11110010")
-    team.bo.send(Server.contacts.add(team.acme, :request(1), person("Mo", "07700 900673")))
-    team.bo.send(Server.contacts.add(team.acme, each(:request(1), :contact(1)), mal))
-    vouching = Server.contacts.add(team.acme, :independent(:contract), mal)
+    team.bo.send(Server.contacts.add(team.supplier_id, :request(1), person("Mo", "07700 900673")))
+    team.bo.send(Server.contacts.add(team.supplier_id, each(:request(1), :contact(1)), mal))
+    vouching = Server.contacts.add(team.supplier_id, :independent(:contract), mal)
     for clerk in [copy team.ann, copy team.bo] {
       expect clerk.send(vouching) fails e and e.message.contains("if another clerk finds it")
     }
@@ -108,7 +111,9 @@ test "the clerk who entered a request can't vouch for a number whose chain begin
 
 // Returns false if the clerk is told that someone else has to.
 fn vouches(team: Team, clerk: TestClient, contact: ContactDetails) -> Bool {
-  clerk.send(Server.contacts.add(team.acme, :independent(:contract), contact)) catch refusal {
+  clerk.send(
+    Server.contacts.add(team.supplier_id, :independent(:contract), contact)
+  ) catch refusal {
     expect refusal.kind is :invalid and refusal.message.contains("another clerk has to")
     return false
   }
@@ -120,7 +125,7 @@ test "that clerk can't whatever the request's status, and whoever else has vouch
   play(() => {
     (team, mal) = (acme_and_birch().0, person("Mal", "07700 900666"))
     team.complete(x, 0, mal)
-    tab = team.ann.open_tab("/suppliers/{team.acme}")
+    tab = team.ann.open_tab("/suppliers/{team.supplier_id}")
     fill_contact(tab, "Mel", "+44 7700 900666", "An independent source")
     tab.type("Which source?", "contract")
     tab.type("Where exactly?", "Page 4")
@@ -129,7 +134,7 @@ test "that clerk can't whatever the request's status, and whoever else has vouch
     expect tab.has_text(css("dialog"), "another clerk has to make this entry")
 
     expect vouches(team, team.bo, mal) and not vouches(team, team.ann, mal)
-    team.cleo.send(Server.contacts.retire(team.acme, 2, "That contract was a fake."))
+    team.cleo.send(Server.contacts.retire(team.supplier_id, 2, "That contract was a fake."))
     expect not vouches(team, team.ann, mal)
     for verdict in [Verdict.send_back, :close, :fraud] {
       team.rule(1, verdict)
@@ -142,7 +147,7 @@ test "nor can whoever listed it for a released request, unless it was on file fi
   play(() => {
     (team, nia) = (acme_and_birch().0, person("Nia", "07700 900777"))
     team.complete(x, 0, person("Mal", "07700 900666"))
-    team.bo.send(Server.contacts.add(team.acme, :contact(1), nia))
+    team.bo.send(Server.contacts.add(team.supplier_id, :contact(1), nia))
     expect not vouches(team, team.ann, nia) and not vouches(team, team.bo, nia)
     expect vouches(team, people.invited("eve").0, nia)
 
@@ -154,23 +159,22 @@ test "nor can whoever listed it for a released request, unless it was on file fi
 
 test "a retired contact's number brings a mild caution, for that supplier alone" with test_tabs {
   play(() => {
-    acme = Team()
-    birch = acme.with_birch()
+    (acme, birch) = acme_and_birch()
     acme.add_contact(:contact(0), "Pat", "020 7946 0001")
-    acme.cleo.send(Server.contacts.retire(acme.acme, 0, "Her phone was stolen."))
+    acme.cleo.send(Server.contacts.retire(acme.supplier_id, 0, "Her phone was stolen."))
     for team in [copy acme, copy birch] {
       team.add_contact(:independent(:contract), "Eve", "+44 20 7946 0001")
     }
 
     _ = acme.enter("11110010", person("Mal", "020 7946 0001"))
-    tab = acme.bo.open_tab("/suppliers/{acme.acme}")
+    tab = acme.bo.open_tab("/suppliers/{acme.supplier_id}")
     expect tab.texts(css(".contact .badge"))
       == ["Safe to phone", "Safe to phone", "Don't phone", "Retired"]
     expect tab.texts(css(".warnings li")) == ["Pat", "Eve", "Mal"].map(
       name => Text("{name} has the same number as Dana, who was retired.")
     )
     expect tab.count(css(".serious")) == 0
-    tab.visit("/suppliers/{birch.acme}")
+    tab.visit("/suppliers/{birch.supplier_id}")
     expect tab.texts(css(".contact strong")) == ["Dana", "Eve"]
       and tab.count(css(".warnings li")) == 0
 
@@ -182,7 +186,7 @@ test "a retired contact's number brings a mild caution, for that supplier alone"
 test "retiring the last safe contact leaves nobody to phone" with test_tabs {
   play(() => {
     team = Team()
-    tab = team.cleo.open_tab("/suppliers/{team.acme}")
+    tab = team.cleo.open_tab("/suppliers/{team.supplier_id}")
     expect not tab.is_visible("New contact")
     tab.click("Retire Dana")
     tab.type("Reason", "She has left.")

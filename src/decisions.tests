@@ -3,7 +3,9 @@ import test_tabs { css }
 import server/scenarios { becomes_true, kill, start, wait }
 import ./account { signed_in }
 import ./callbacks
-import ./fixtures { Team, one_account_three_times, person }
+import ./fixtures {
+  Team, acme_and_birch, acmes_account, birchs_account, one_account_three_times, person,
+}
 import ./main { play }
 import ./people { give_role }
 import ./review
@@ -17,7 +19,7 @@ test "a call confirms a change only if the contact reads out its number" {
     team = Team()
     request = team.enter("20-45-77 31926819")
     expect team.phone(request, 0, "20-45-78 31926819") is :mismatch
-    expect team.phone(request, 0, fixtures.first_number) is :mismatch
+    expect team.phone(request, 0, acmes_account) is :mismatch
     expect team.release(request) fails e and e.message.contains("hasn't been confirmed")
     expect team.phone(request, 0, "204577 3192 6819") is :confirmed
   })
@@ -153,10 +155,10 @@ test "a fraud holds every change to its account, and those that relied on them" 
     for earlier in [Verdict.send_back, :close][..each(0..=2)] { acme.rule(1, earlier) }
     acme.rule(1, :fraud)
     for number in 2..=4 { expect acme.case(number).stage is :back_on_hold }
-    expect acme.account_on_record() == fixtures.first_number
-    expect birch.account_on_record() == fixtures.birchs_first_number
+    expect acme.account_on_record() == acmes_account
+    expect birch.account_on_record() == birchs_account
     expect acme.bo.get("/hold-list.csv").body.lines()[1..]
-      == ["V-100,Acme,CR-2", "V-200,Birch,CR-3 CR-4"]
+      == ["00123,Acme,CR-2", "V-200,Birch,CR-3 CR-4"]
   })
 }
 
@@ -182,8 +184,7 @@ test "a fraud holds a change to its account that has since been replaced" {
 
 test "a verdict of fraud is refused if its list has changed, and what it holds can be released again" {
   play(() => {
-    acme = Team()
-    birch = acme.with_birch()
+    (acme, birch) = acme_and_birch()
     (_, _) = (acme.enter("11110010"), birch.enter("11110010"))
     marking = Server.decisions.rule_against(Seen.of(acme.case(1)), :fraud, "The bank told us.")
     _ = birch.phone(2, 0, "11110010")
@@ -201,8 +202,7 @@ test "a verdict of fraud is refused if its list has changed, and what it holds c
 
 test "no other decision is refused because that list has changed" with test_tabs {
   play(() => {
-    acme = Team()
-    birch = acme.with_birch()
+    (acme, birch) = acme_and_birch()
     _ = acme.phone(acme.enter("11110010"), 0, "11110010")
     _ = birch.enter("11110010")
     (button, stage) =
@@ -220,8 +220,7 @@ test "no other decision is refused because that list has changed" with test_tabs
 test "a release that races with a fraud on its account ends on hold" {
   set_time_limit(3m)
   play(() => {
-    acme = Team()
-    birch = acme.with_birch()
+    (acme, birch) = acme_and_birch()
     _ = acme.enter("11110010")
     _ = birch.phone(birch.enter("11110010"), 0, "11110010")
     controllers = [copy acme.cleo, people.invited("di", :controller).0]
@@ -246,7 +245,7 @@ test "a controller is shown each supplier's changes that a fraud's account will 
     tab.click("Cancel")
     tab.click("Mark fraudulent…")
     expect tab.texts(css("dialog .held")) == ["CR-2 for Acme", "CR-3, CR-4 for Birch"]
-    expect tab.texts(css("dialog dd"))[1] == "Westbank •••• 5432"
+    expect tab.texts(css("dialog dd"))[1] == "Westbank •••• 0001"
     tab.type("Reason", "Acme was never paid.")
     tab.click("Mark fraudulent")
     expect tab.texts(css("hgroup .badge")) == ["Fraudulent", "On hold"]
@@ -260,7 +259,7 @@ test "a controller is shown what a fraud will undo, and others see it at once" w
     expect tab.texts(css(".decisions button")) == ["Send back…", "Mark fraudulent…"]
     expect clerks.count(css(".decisions button")) == 0
     tab.click("Mark fraudulent…")
-    expect tab.texts(css("dialog dd")) == ["CR-2, CR-3 for Acme", "Westbank •••• 5432"]
+    expect tab.texts(css("dialog dd")) == ["CR-2, CR-3 for Acme", "Westbank •••• 0001"]
     tab.type("Reason", "Acme was never paid.")
     tab.click("Mark fraudulent")
     expect tab.texts(css("hgroup .badge")) == ["Fraudulent", "On hold"]

@@ -1,4 +1,4 @@
-// The people and the supplier that most scenes begin with.
+// The people and the suppliers that scenes begin with.
 import calls { Seen }
 import test_tabs { BrowserTab }
 import time
@@ -16,36 +16,49 @@ import ./decisions { Case }
 import ./review
 import ./verdicts { Verdict }
 
-pub const first_number = "GB82 WEST 1234 5698 7654 32"
+// Acme's first account, Birch's, and two that nobody has yet.
+pub const acmes_account = "55550001"
+pub const birchs_account = "55550002"
+pub const x = "11110010"
+pub const y = "11110011"
 
-// Ann and Bo are clerks, and Cleo is a controller. `acme` is their one supplier's id. Its contract
-// names Dana, who is contact 0.
-pub data Team { ann: TestClient, bo: TestClient, cleo: TestClient, acme: Text }
+pub const iban = "GB82 WEST 1234 5698 7654 32"
 
-pub fn Team.new() -> Team {
+// Ann and Bo are clerks, and Cleo is a controller. Their steps are about one supplier.
+pub data Team { ann: TestClient, bo: TestClient, cleo: TestClient, supplier_id: Text }
+
+// The team at work on Acme (00123). Its contract names Dana, who is contact 0.
+pub fn Team.new(first_account: Str = acmes_account) -> Team {
   (ann, bo, cleo) = (invited("ann").0, invited("bo").0, invited("cleo", :controller).0)
-  acme = add_supplier(ann, "Acme", "V-100")
-  ann.send(Server.contacts.add(acme, :independent(:contract), person("Dana", "020 7946 0001")))
-  Team { ann, bo, cleo, acme }
+  acme = Team { ann, bo, cleo, supplier_id: add_supplier(ann, "Acme", "00123", first_account) }
+  acme.add_contact(:independent(:contract), "Dana", "020 7946 0001")
+  acme
+}
+
+// The same team at work on Birch (V-200). Its contract names a Dana too.
+pub fn Team.with_birch(self) -> Team {
+  birch = @with_supplier("Birch", "V-200", birchs_account)
+  birch.add_contact(:independent(:contract), "Dana", "020 7946 0100")
+  birch
+}
+
+pub fn acme_and_birch() -> (Team, Team) {
+  acme = Team()
+  birch = acme.with_birch()
+  (acme, birch)
+}
+
+// The same team at work on a new supplier, which has no contacts.
+pub fn Team.with_supplier(self, name: Str, vendor_number: Str, account: Str = iban) -> Team {
+  Team { ..self, supplier_id: add_supplier(@ann, name, vendor_number, account) }
+}
+
+pub fn add_supplier(clerk: TestClient, name: Str, vendor_number: Str, account: Str = iban) -> Text {
+  clerk.send(Server.suppliers.add(Profile { name, vendor_number }, bank_details(account)))
 }
 
 pub fn bank_details(account_number: Str) -> BankDetails {
   BankDetails { holder: "Acme Ltd", bank: "Westbank", account_number }
-}
-
-pub fn add_supplier(clerk: TestClient, name: Str, vendor_number: Str) -> Text {
-  clerk.send(Server.suppliers.add(Profile { name, vendor_number }, bank_details(first_number)))
-}
-
-pub const birchs_first_number = "55550000"
-
-// The same team, at work on a second supplier. Its contract names a Dana too.
-pub fn Team.with_birch(self) -> Team {
-  profile = Profile { name: "Birch", vendor_number: "V-200" }
-  id = @ann.send(Server.suppliers.add(profile, bank_details(birchs_first_number)))
-  birch = Team { ..self, acme: id }
-  birch.add_contact(:independent(:contract), "Dana", "020 7946 0100")
-  birch
 }
 
 pub fn person(name: Str, phone: Str) -> ContactDetails {
@@ -56,7 +69,7 @@ pub fn arrival(received: Str = "2027-02-26") -> Arrival {
   day = time.Date.parse(received) else panic("not a date")
   Arrival {
     channel: :email,
-    sender: "billing@acme.example",
+    sender: "billing@supplier_id.example",
     received: day,
     is_urgent: false,
     note: "",
@@ -64,16 +77,16 @@ pub fn arrival(received: Str = "2027-02-26") -> Arrival {
 }
 
 pub fn Team.add_contact(self, source: Source, name: Str, phone: Str) {
-  @ann.send(Server.contacts.add(@acme, source, person(name, phone)))
+  @ann.send(Server.contacts.add(@supplier_id, source, person(name, phone)))
 }
 
-// Ann enters a request for Acme, and this returns its number.
+// Ann enters a request, and this returns its number.
 pub fn Team.enter(self, account_number: Str, contact: ContactDetails? = none) -> Int {
-  @ann.send(Server.requests.enter(@acme, bank_details(account_number), arrival(), contact))
+  @ann.send(Server.requests.enter(@supplier_id, bank_details(account_number), arrival(), contact))
 }
 
 pub fn Team.safe_names(self) -> List<Text> {
-  listed = @bo.send(Server.directory.of_supplier(@acme)).contacts
+  listed = @bo.send(Server.directory.of_supplier(@supplier_id)).contacts
   listed.filter(contact => contact.standing is :safe).map(contact => Text(contact.details.name))
 }
 
@@ -115,8 +128,7 @@ pub fn Team.with_three_changes() -> Team {
 
 // Acme's CR-1 and CR-2 and Birch's CR-3 ask for one account. CR-3 brings Mal, who confirms CR-4.
 pub fn one_account_three_times() -> (Team, Team) {
-  acme = Team()
-  birch = acme.with_birch()
+  (acme, birch) = acme_and_birch()
   acme.complete("11110010", 0)
   acme.complete("11110010", 0)
   _ = birch.phone(birch.enter("11110010", person("Mal", "07700 900666")), 0, "11110010")
@@ -126,7 +138,7 @@ pub fn one_account_three_times() -> (Team, Team) {
 }
 
 pub fn Team.account_on_record(self) -> Text {
-  @cleo.send(Server.suppliers.one(@acme)).account.number
+  @cleo.send(Server.suppliers.one(@supplier_id)).account.number
 }
 
 // Follows Activity's "Older" from this cursor to the end.

@@ -6,7 +6,7 @@ import server/scenarios
 import ./activity
 import ./callbacks { Answer }
 import ./contacts
-import ./fixtures { Team, arrival, bank_details, person }
+import ./fixtures { Team, arrival, bank_details, birchs_account, iban, person }
 import ./main { play }
 import ./queue
 import ./register { Outcome, Source }
@@ -296,12 +296,12 @@ fn send(team: Team, step: Step, model: Model) {
   clerks = [copy team.ann, copy team.bo]
   match step {
     :enter(by, account) => _ = clerks[Int(by)].send(
-      Server.requests.enter(team.acme, bank_details(account.zero_pad(8)), arrival(), none)
+      Server.requests.enter(team.supplier_id, bank_details(account.zero_pad(8)), arrival(), none)
     )
     :list(by, source, line) => clerks[Int(by)].send(
-      Server.contacts.add(team.acme, source, person("Pat", "020 7946 {line.zero_pad(4)}"))
+      Server.contacts.add(team.supplier_id, source, person("Pat", "020 7946 {line.zero_pad(4)}"))
     )
-    :retire(id) => team.cleo.send(Server.contacts.retire(team.acme, id, "Left"))
+    :retire(id) => team.cleo.send(Server.contacts.retire(team.supplier_id, id, "Left"))
     :call(by, number, id, outcome) => {
       account = model.changes[number].account
       answer: Answer = match outcome {
@@ -330,7 +330,7 @@ fn is_accepted(team: Team, step: Step, model: Model) -> Bool {
 
 fn compare_lists(team: Team, models: [Model]) {
   var rows = List<Text>()
-  for at, supplier in ["V-100,Acme", "V-200,Birch"] {
+  for at, supplier in ["00123,Acme", "V-200,Birch"] {
     held = models[at].open().map(number => Text("CR-{number}"))
     if not held.is_empty() { rows.push("{supplier},{held.join(" ")}") }
   }
@@ -344,13 +344,13 @@ fn compare_lists(team: Team, models: [Model]) {
 fn compare(team: Team, model: Model, first_number: Str) {
   open = model.open()
   paid = model.changes.keys().last_where(it => model.changes[it].stage is :released)
-  page = team.cleo.send(Server.suppliers.one(team.acme))
+  page = team.cleo.send(Server.suppliers.one(team.supplier_id))
   expect page.requests.map(row => row.stage).reversed() == model.changes.map((_, it) => it.stage)
   expect page.is_on_hold != open.is_empty()
   expect page.account.number
     == (paid.map(it => model.changes[it].account.zero_pad(8)) else first_number)
 
-  entries = team.bo.send(Server.activity.of_supplier(team.acme))
+  entries = team.bo.send(Server.activity.of_supplier(team.supplier_id))
   kinds = entries.map(entry => {
     :supplier(_, _, kind) = entry.subject else panic("it's about a supplier")
     kind
@@ -388,8 +388,9 @@ fn compare(team: Team, model: Model, first_number: Str) {
 fn payments() -> List<(Int, Int)> { List.filled_by(15, at => (at / 5, at % 5)) }
 
 fn line_for(supplier: Int, account: Int) -> Text {
-  first: Text = if supplier == 0 { fixtures.first_number } else { fixtures.birchs_first_number }
-  "v-{supplier + 1}00,{if account == 0 { first } else { account.zero_pad(8) }},{supplier + 1}"
+  first: Text = if supplier == 0 { iban } else { birchs_account }
+  vendor_number = ["00123", "v-200", "v-300"][supplier]
+  "{vendor_number},{if account == 0 { first } else { account.zero_pad(8) }},{supplier + 1}"
 }
 
 // `decisions` has the request of each release and each verdict of fraud, in order. `approved` has
@@ -487,7 +488,7 @@ test "the server agrees with a plain model of the rules" (seed: u32) with scenar
   set_time_limit(5m)
   starts_with_repeats = each(false, true)
   play(() => {
-    acme = Team()
+    acme = Team(first_account: iban)
     teams = [copy acme, acme.with_birch()]
     var models = List.filled(2, Model {}), rng = random.new(seed)
     models[1].listings[0].line = 100  // Birch's Dana has a number of her own.
@@ -509,8 +510,8 @@ test "the server agrees with a plain model of the rules" (seed: u32) with scenar
       is_allowed = apply(edit models, supplier, step)
       expect was_accepted == is_allowed
       if not was_accepted { continue }
-      compare(teams[0], models[0], fixtures.first_number)
-      compare(teams[1], models[1], fixtures.birchs_first_number)
+      compare(teams[0], models[0], iban)
+      compare(teams[1], models[1], birchs_account)
       compare_lists(acme, models)
       ledger.follow(acme, models, step)
     }

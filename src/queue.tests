@@ -1,17 +1,17 @@
 import test_tabs { css }
 import server/scenarios
 import ./callbacks
-import ./fixtures { Team, add_supplier }
+import ./fixtures { Team, person }
 import ./main { play }
 
 test "each person's queue has their own turn first, and the same figures"
     with scenarios, test_tabs {
   play(() => {
     team = Team.with_three_changes()
-    _ = add_supplier(team.ann, "Cedar", "V-300")
-    birch = Team { ..team, acme: add_supplier(team.ann, "Birch", "V-200") }
+    _ = team.with_birch()
+    cedar = team.with_supplier("Cedar", "V-300")
     team.rule(2, :fraud)
-    _ = birch.enter("44444444")
+    _ = cedar.enter("44444444")
     _ = team.phone(team.enter("55555555"), 0, "55555555")
     _ = team.phone(team.enter("66666666"), 0, "66666666")
     _ = team.bo.send(Server.callbacks.record(team.enter("77777777"), 0, :denied, ""))
@@ -19,7 +19,7 @@ test "each person's queue has their own turn first, and the same figures"
 
     (anns, bos, cleos) = (team.ann.open_tab("/"), team.bo.open_tab("/"), team.cleo.open_tab("/"))
     expect anns.is_visible("Nothing is waiting for you.") and anns.count(css(".others li")) == 6
-    expect bos.texts(css(".mine a")) == ["Acme · CR-3", "Birch · CR-4", "Acme · CR-8"]
+    expect bos.texts(css(".mine a")) == ["Acme · CR-3", "Cedar · CR-4", "Acme · CR-8"]
     expect bos.texts(css(".mine .badge"))
       == ["Back on hold", "Nobody to phone", "Needs a call", "Needs a call"]
     expect cleos.texts(css(".mine a")) == ["Acme · CR-7", "Acme · CR-5", "Acme · CR-6"]

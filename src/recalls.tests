@@ -2,10 +2,11 @@ import test_tabs { css }
 import server/scenarios { becomes_true, wait }
 import ./account { signed_in }
 import ./callbacks
+import ./fixtures { acme_and_birch, acmes_account, birchs_account, x }
 import ./main { play }
 import ./people { invited }
 import ./review
-import ./run_fixtures { a, acme_and_birch, approve, b, cancel, load, x }
+import ./run_fixtures { approve, cancel, load }
 
 with scenarios
 
@@ -13,7 +14,7 @@ test "a fraud's dialog and its page list what was approved for its account" with
   play(() => {
     acme = acme_and_birch().0
     acme.complete(x, 0)
-    approve(acme, load(acme, ["00123,{x},100", "V-200,{b},20"]))
+    approve(acme, load(acme, ["00123,{x},100", "V-200,{birchs_account},20"]))
     second = load(acme, ["00123,{x},250.50", "V-200,{x},7"])
     wait(24h)
     approve(acme, second)
@@ -51,11 +52,15 @@ test "the list has other suppliers' payments, and a change to it doesn't refuse 
     with test_tabs {
   play(() => {
     acme = acme_and_birch().0
-    tab = acme.cleo.open_tab("/requests/{acme.enter(b)}")
+    tab = acme.cleo.open_tab("/requests/{acme.enter(birchs_account)}")
     tab.click("Mark fraudulent…")
     tab.type("Reason", "The bank told us.")
     expect tab.has_text(css("dialog .recall"), "There are none.")
-    approve(acme, load(acme, ["V-200,{b},20", "00123,{a},1", "V-200,{b},20"]))
+    approve(acme, load(acme, [
+      "V-200,{birchs_account},20",
+      "00123,{acmes_account},1",
+      "V-200,{birchs_account},20",
+    ]))
     if each(true, false) {
       expect becomes_true(15s, () => tab.texts(css("dialog .total")) == ["Total: 40.00"])
     }
@@ -70,7 +75,7 @@ test "a long list can be paged through in the dialog, without giving the verdict
   play(() => {
     acme = acme_and_birch().0
     approve(acme, load(acme, List.filled(30, "V-200,55550002,1")))
-    tab = acme.cleo.open_tab("/requests/{acme.enter(b)}")
+    tab = acme.cleo.open_tab("/requests/{acme.enter(birchs_account)}")
     tab.click("Mark fraudulent…")
     tab.type("Reason", "The bank told us.")
     tab.click(css("dialog th button", text: "Amount"))

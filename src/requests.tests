@@ -3,10 +3,9 @@ import tasks
 import test_tabs { BrowserTab, css }
 import unicode
 import server/scenarios { kill, start, wait }
-import ./fixtures { Team, arrival, bank_details, person }
+import ./fixtures { Team, acme_and_birch, arrival, bank_details, person, x }
 import ./main { play }
 import ./people
-import ./run_fixtures { acme_and_birch, x }
 import ./suppliers
 
 with scenarios
@@ -27,7 +26,7 @@ test "a request can't have arrived in the future" {
   play(() => {
     team = Team()
     entering =
-      Server.requests.enter(team.acme, bank_details("11111111"), arrival("2027-03-02"), none)
+      Server.requests.enter(team.supplier_id, bank_details("11111111"), arrival("2027-03-02"), none)
     expect team.ann.send(entering) fails e and e.message == "That date is in the future."
   })
 }
@@ -36,7 +35,7 @@ test "a request's note can't give away its account number" {
   play(() => {
     team = Team()
     pasted = Arrival { ..arrival(), note: "Sort code 20-45-77, account 3192 6819" }
-    entering = Server.requests.enter(team.acme, bank_details("20457731926819"), pasted, none)
+    entering = Server.requests.enter(team.supplier_id, bank_details("20457731926819"), pasted, none)
     expect team.ann.send(entering) fails e and e.message.starts_with("Take the account number out")
   })
 }
@@ -56,7 +55,7 @@ test "an account number can't hide in a request's other fields, or across lines"
       else => named.note = "Under 31926819 in the letter"
     }
 
-    entering = Server.requests.enter(team.acme, asked_for, arrived, named)
+    entering = Server.requests.enter(team.supplier_id, asked_for, arrived, named)
     expect team.ann.send(entering) fails e and e.message.starts_with("Take the account number out")
   })
 }
@@ -65,7 +64,7 @@ test "of two clerks who enter the same request at once, one is told that it's th
   play(() => {
     team = Team()
     clerks = [copy team.ann, copy team.bo]
-    entering = Server.requests.enter(team.acme, bank_details("11111111"), arrival(), none)
+    entering = Server.requests.enter(team.supplier_id, bank_details("11111111"), arrival(), none)
     replies = tasks.map_index(2, i => clerks[i].post_call(entering))
     expect replies.count(reply => reply.contains("CR-1 already asks for that account")) == 1
     expect team.ann.send(Server.requests.list()).size == 1
@@ -76,7 +75,7 @@ test "a request is entered once, even if it's sent again after a restart" {
   play(() => {
     team = Team()
     same_call = team.ann.with_header("idempotency-key", "k1")
-    entering = Server.requests.enter(team.acme, bank_details("11111111"), arrival(), none)
+    entering = Server.requests.enter(team.supplier_id, bank_details("11111111"), arrival(), none)
     expect same_call.send(entering) == 1
     kill()
     start([])
@@ -112,7 +111,7 @@ test "a clerk enters a request with its contact, though the reply is lost" with 
 test "a request needn't name a contact, and a link can choose its supplier" with test_tabs {
   play(() => {
     team = Team()
-    tab = team.ann.open_tab("/new-request?supplier={team.acme}")
+    tab = team.ann.open_tab("/new-request?supplier={team.supplier_id}")
     fixtures.fill_account(tab, "11111111")
     tab.type("Who it says it's from", "Dana")
     tab.click("Enter and hold payments")
@@ -149,7 +148,7 @@ test "a search lists only the suppliers that match, and holds the one that's pic
     held = acme.ann.send(Server.suppliers.list()).filter(it => it.is_on_hold)
     expect held.map(it => copy it.name) == ["Birch"]
 
-    tab.visit("/suppliers/{acme.acme}")
+    tab.visit("/suppliers/{acme.supplier_id}")
     tab.click("Enter a request")
     expect tab.value("Supplier") == "Acme (00123)"
   })

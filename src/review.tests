@@ -21,7 +21,7 @@ test "a second clerk is shown whom to phone, and confirms the change" with test_
     expect anns.is_visible("You entered this request, so someone else has to take this step.")
 
     tab = team.bo.open_tab("/requests/1")
-    expect tab.texts(css("dd.digits")) == ["•••• 5432", "•••• 1111"]
+    expect tab.texts(css("dd.digits")) == ["•••• 0001", "•••• 1111"]
     expect tab.texts(css(".to-phone strong")) == ["Dana"]
     expect tab.texts(css(".not-to-phone strong")) == ["Mal", "Mo"]
     expect tab.count(css(".not-to-phone button")) == 0

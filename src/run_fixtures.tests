@@ -1,36 +1,8 @@
-// The suppliers and the files that the scenes about payment runs begin with.
+// The files and the steps that the scenes about payment runs use.
 import calls { Seen }
-import ./details { Profile }
-import ./fixtures { Team, bank_details }
-import ./people { invited }
+import ./fixtures { Team }
 import ./run_review
 import ./runs { Results, Standing }
-import ./suppliers
-
-// Acme's first account, Birch's, and two that nobody has yet.
-pub const a = "55550001"
-pub const b = "55550002"
-pub const x = "11110010"
-pub const y = "11110011"
-
-// One team, at work on Acme (00123) and on Birch (V-200). Each one's contract names a Dana.
-pub fn acme_and_birch() -> (Team, Team) {
-  team = Team {
-    ann: invited("ann").0,
-    bo: invited("bo").0,
-    cleo: invited("cleo", :controller).0,
-    acme: "",
-  }
-
-  (at_work_on(team, "Acme", "00123", a), at_work_on(team, "Birch", "V-200", b))
-}
-
-fn at_work_on(team: Team, name: Str, vendor_number: Str, account: Str) -> Team {
-  id = team.ann.send(Server.suppliers.add(Profile { name, vendor_number }, bank_details(account)))
-  working = Team { ..team, acme: id }
-  working.add_contact(:independent(:contract), "Dana", "020 7946 {account[4..]}")
-  working
-}
 
 pub const header = "Vendor number,Account,Amount"
 

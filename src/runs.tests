@@ -3,12 +3,10 @@ import tasks
 import test_tabs { BrowserTab, css }
 import server/scenarios { kill, start, wait }
 import ./details { Profile }
-import ./fixtures { arrival, bank_details }
+import ./fixtures { acme_and_birch, acmes_account, arrival, bank_details, birchs_account, x, y }
 import ./main { play }
 import ./people
-import ./run_fixtures {
-  a, acme_and_birch, approve, b, cancel, file_of, header, look, results, upload, x, y,
-}
+import ./run_fixtures { approve, cancel, file_of, header, look, results, upload }
 import ./requests
 import ./run_review
 import ./suppliers
@@ -25,8 +23,8 @@ test "a controller loads files, and they're listed newest first" with test_tabs 
     tab = acme_and_birch().0.cleo.open_tab("/")
     tab.click("Payment runs")
     expect tab.is_visible("No runs have been loaded yet.")
-    choose_file(tab, file_of(["00123,{a},1"]))
-    choose_file(tab, file_of(["00123,{a},1", "?"]))
+    choose_file(tab, file_of(["00123,{acmes_account},1"]))
+    choose_file(tab, file_of(["00123,{acmes_account},1", "?"]))
     expect tab.texts(css("tbody td:first-child")) == ["PR-2", "PR-1"]
     expect tab.texts(css("tbody tr:first-child td"))
       == ["PR-2", "Not approved", "2", "", "cleo", "Mar 1, 2027, 9:00 AM"]
@@ -37,8 +35,8 @@ test "the page says why a file is refused" with test_tabs {
   play(() => {
     tab = acme_and_birch().0.cleo.open_tab("/runs")
     (text, why) = each(
-      (Text("Vendor number,Account\n00123,{a}\n"), "The header has no Amount column."),
-      (file_of(["00123,{a},1"]).pad_end(2_000_001), "2 MB"),
+      (Text("Vendor number,Account\n00123,{acmes_account}\n"), "The header has no Amount column."),
+      (file_of(["00123,{acmes_account},1"]).pad_end(2_000_001), "2 MB"),
     )
     choose_file(tab, text)
     expect tab.has_text(css(".uploads"), why) and tab.is_visible("No runs have been loaded yet.")
@@ -48,10 +46,10 @@ test "the page says why a file is refused" with test_tabs {
 test "a refused file takes no number, and one of 2 MB is accepted" {
   play(() => {
     cleo = acme_and_birch().0.cleo
-    line = "00123,{a},1\n"
+    line = "00123,{acmes_account},1\n"
     for text in [
-      Text("Vendor number,Account\n00123,{a}\n"),
-      "{header},Account\n00123,{a},1,{a}\n",
+      Text("Vendor number,Account\n00123,{acmes_account}\n"),
+      "{header},Account\n00123,{acmes_account},1,{acmes_account}\n",
       "{header}\n",
       "{header}\n\"{line}",
       "{header}\n{line.repeat(5_001)}",
@@ -69,13 +67,14 @@ test "a refused file takes no number, and one of 2 MB is accepted" {
 test "an auditor can read runs, and they aren't offered to a clerk" with test_tabs {
   play(() => {
     team = acme_and_birch().0
-    _ = run_fixtures.load(team, ["00123,{a},1"])
+    _ = run_fixtures.load(team, ["00123,{acmes_account},1"])
     flos = people.invited("flo", :auditor).0.open_tab("/")
     expect not flos.is_visible("Your turn")
     flos.click("Payment runs")
     expect flos.is_visible("PR-1") and not flos.is_visible("Load a file")
     flos.click("PR-1")
-    expect flos.texts(css(".to-pay .digits")) == [a] and flos.count(css(".decisions")) == 0
+    expect flos.texts(css(".to-pay .digits")) == [acmes_account]
+      and flos.count(css(".decisions")) == 0
     anns = team.ann.open_tab("/")
     expect not anns.is_visible("Payment runs")
     anns.visit("/runs")
@@ -88,7 +87,7 @@ test "an auditor can read runs, and they aren't offered to a clerk" with test_ta
 test "an approval needs the results that were seen, and fixes them for good" {
   play(() => {
     (acme, birch) = acme_and_birch()
-    run = run_fixtures.load(acme, ["00123,{a},10", "V-200,{b},20"])
+    run = run_fixtures.load(acme, ["00123,{acmes_account},10", "V-200,{birchs_account},20"])
     seen = look(acme, run)
     _ = birch.enter(y)
     expect acme.cleo.send(Server.runs.approve(seen)) fails e and e.code == "changed_elsewhere"
@@ -108,14 +107,14 @@ test "a change to a stopped line's result refuses an approval too, and nothing e
   play(() => {
     (acme, birch) = acme_and_birch()
     _ = birch.enter(x)
-    run = run_fixtures.load(acme, ["00123,{a},10", "V-200,{b},20"])
+    run = run_fixtures.load(acme, ["00123,{acmes_account},10", "V-200,{birchs_account},20"])
     stale = look(acme, run)
     _ = birch.enter(y)
     expect acme.cleo.send(Server.runs.approve(stale)) fails e and e.code == "changed_elsewhere"
 
     seen = look(acme, run)
     was = Profile { name: "Acme", vendor_number: "00123" }
-    _ = acme.ann.send(Server.suppliers.rename(acme.acme, Edit.of(was, Profile {
+    _ = acme.ann.send(Server.suppliers.rename(acme.supplier_id, Edit.of(was, Profile {
       ..was,
       name: "Acme 2",
     })))
@@ -130,7 +129,12 @@ test "a run with nothing to pay can't be approved" with test_tabs {
   play(() => {
     acme = acme_and_birch().0
     _ = acme.enter(x)
-    run = run_fixtures.load(acme, ["00123,{a},1", "00123,{x},2", "V-200,{x},3", "999,{x},4"])
+    run = run_fixtures.load(acme, [
+      "00123,{acmes_account},1",
+      "00123,{x},2",
+      "V-200,{x},3",
+      "999,{x},4",
+    ])
     expect approve(acme, run) fails e and e.message == "No line of this run can be paid."
     expect not acme.cleo.open_tab("/runs/1").is_visible("Approve…")
   })
@@ -139,7 +143,9 @@ test "a run with nothing to pay can't be approved" with test_tabs {
 test "the page stops an approval once if a result changed while it was asking" with test_tabs {
   play(() => {
     (acme, birch) = acme_and_birch()
-    tab = acme.cleo.open_tab("/runs/{run_fixtures.load(acme, ["00123,{a},10", "V-200,{b},20"])}")
+    tab = acme.cleo.open_tab(
+      "/runs/{run_fixtures.load(acme, ["00123,{acmes_account},10", "V-200,{birchs_account},20"])}"
+    )
     tab.click("Approve…")
     expect tab.has_text(css("dialog"), "That's 2 payments, for 30.00.")
     _ = birch.enter(y)
@@ -164,10 +170,10 @@ test "of two approvals that race with a new request, one at most is saved, and a
   set_time_limit(3m)
   play(() => {
     acme = acme_and_birch().0
-    run = run_fixtures.load(acme, ["00123,{a},10", "V-200,{b},20"])
+    run = run_fixtures.load(acme, ["00123,{acmes_account},10", "V-200,{birchs_account},20"])
     controllers = [copy acme.cleo, people.invited("di", :controller).0]
     approving = Server.runs.approve(look(acme, run))
-    entering = Server.requests.enter(acme.acme, bank_details(x), arrival(), none)
+    entering = Server.requests.enter(acme.supplier_id, bank_details(x), arrival(), none)
     var statuses = List<Int>()
     _ = simulate(only: [], () => {
       statuses = tasks.map_index(3, i => {
@@ -192,7 +198,7 @@ test "of two approvals that race with a new request, one at most is saved, and a
 test "a cancelled run keeps its results, and can't be approved, downloaded or cancelled again" {
   play(() => {
     (acme, birch) = acme_and_birch()
-    run = run_fixtures.load(acme, ["00123,{a},10", "V-200,{b},20"])
+    run = run_fixtures.load(acme, ["00123,{acmes_account},10", "V-200,{birchs_account},20"])
     was_approved = each(true, false)
     if was_approved { approve(acme, run) }
     _ = birch.enter(y)
@@ -213,7 +219,7 @@ test "a cancelled run keeps its results, and can't be approved, downloaded or ca
 test "a cancellation needs a reason, and is refused if the run has been approved since" {
   play(() => {
     acme = acme_and_birch().0
-    run = run_fixtures.load(acme, ["00123,{a},10"])
+    run = run_fixtures.load(acme, ["00123,{acmes_account},10"])
     blank = `{"seen":{"number":1,"stage":"open"},"reason":" "}`
     expect acme.cleo.post("/_calls/runs/cancel", blank).contains("Write a few words")
     cancelling = Server.runs.cancel(run_fixtures.standing(acme, run), "It's a repeat.")
@@ -226,7 +232,7 @@ test "the page keeps a reason through Escape, and shows who cancelled a run and 
     with test_tabs {
   play(() => {
     acme = acme_and_birch().0
-    approve(acme, run_fixtures.load(acme, ["00123,{a},10"]))
+    approve(acme, run_fixtures.load(acme, ["00123,{acmes_account},10"]))
     wait(1h)
     tab = people.invited("di", :controller).0.open_tab("/runs/1")
     tab.click("Cancel the run…")

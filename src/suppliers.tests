@@ -3,7 +3,7 @@ import server/scenarios { anonymous }
 import ./account { joined, signed_in }
 import ./main { play }
 import ./people { invited }
-import ./fixtures { Team, add_supplier, fill_account }
+import ./fixtures { Team, acme_and_birch, add_supplier, fill_account, iban }
 
 test "a new register has no suppliers, and a visitor can't read it" with scenarios, test_tabs {
   play(() => {
@@ -14,8 +14,8 @@ test "a new register has no suppliers, and a visitor can't read it" with scenari
 
 test "only a controller or an auditor sees a whole account number" with scenarios {
   play(() => {
-    team = Team()
-    page = Server.suppliers.one(team.acme)
+    team = Team(first_account: iban)
+    page = Server.suppliers.one(team.supplier_id)
     expect team.ann.send(page).account.number == "•••• 5432"
     expect signed_in("admin").send(page).account.number == "•••• 5432"
     expect team.cleo.send(page).account.number == "GB82 WEST 1234 5698 7654 32"
@@ -25,14 +25,13 @@ test "only a controller or an auditor sees a whole account number" with scenario
 
 test "two suppliers can't share a vendor number, however it's typed" with scenarios {
   play(() => {
-    team = Team()
-    expect add_supplier(team.bo, "Acme 2", " v-100") fails e
-      and e.message == "Acme already has that number."
-    birch = add_supplier(team.bo, "Birch", "V-200")
-    seen = team.bo.send(Server.suppliers.one(birch)).profile
-    renaming =
-      Server.suppliers.rename(birch, Edit.of(seen, Profile { ..seen, vendor_number: "V-100" }))
-    expect team.bo.send(renaming) fails e and e.message == "A vendor number can't be changed."
+    birch = acme_and_birch().1
+    expect add_supplier(birch.bo, "Birch 2", " v-200") fails e
+      and e.message == "Birch already has that number."
+    seen = birch.bo.send(Server.suppliers.one(birch.supplier_id)).profile
+    to_acmes = Edit.of(seen, Profile { ..seen, vendor_number: "00123" })
+    expect birch.bo.send(Server.suppliers.rename(birch.supplier_id, to_acmes)) fails e
+      and e.message == "A vendor number can't be changed."
   })
 }
 
@@ -40,13 +39,16 @@ test "a clerk can't free a held supplier's vendor number for another account" wi
   play(() => {
     team = Team()
     _ = team.enter("11111111")
-    seen = team.bo.send(Server.suppliers.one(team.acme)).profile
-    moving =
-      Server.suppliers.rename(team.acme, Edit.of(seen, Profile { ..seen, vendor_number: "X" }))
+    seen = team.bo.send(Server.suppliers.one(team.supplier_id)).profile
+    moving = Server.suppliers.rename(team.supplier_id, Edit.of(seen, Profile {
+      ..seen,
+      vendor_number: "X",
+    }))
+
     expect team.bo.send(moving) fails e and e.message == "A vendor number can't be changed."
-    expect add_supplier(team.bo, "Acme", "V-100") fails e
+    expect add_supplier(team.bo, "Acme", "00123") fails e
       and e.message == "Acme already has that number."
-    expect team.bo.get("/hold-list.csv").body.lines()[1..] == ["V-100,Acme,CR-1"]
+    expect team.bo.get("/hold-list.csv").body.lines()[1..] == ["00123,Acme,CR-1"]
   })
 }
 
@@ -74,15 +76,15 @@ test "both screens show the hold and the account, before and after a fraud"
     with scenarios, test_tabs {
   play(() => {
     team = Team.with_three_changes()
-    _ = add_supplier(team.ann, "Birch", "V-200")
-    birch: List<Text> = ["Birch", "V-200", "Clear to pay", "Westbank •••• 5432", "None"]
+    _ = add_supplier(team.ann, "Cedar", "V-300")
+    cedar: List<Text> = ["Cedar", "V-300", "Clear to pay", "Westbank •••• 5432", "None"]
     tab = team.bo.open_tab("/suppliers")
     expect tab.texts(css("td"))
-      == ["Acme", "V-100", "Clear to pay", "Westbank •••• 3333", "3"] + birch
+      == ["Acme", "00123", "Clear to pay", "Westbank •••• 3333", "3"] + cedar
 
     team.rule(2, :fraud)
     tab.reload()
-    expect tab.texts(css("td")) == ["Acme", "V-100", "On hold", "Westbank •••• 1111", "2"] + birch
+    expect tab.texts(css("td")) == ["Acme", "00123", "On hold", "Westbank •••• 1111", "2"] + cedar
     tab.click("Acme")
     expect tab.texts(css(".hold-notice")) == ["Don't pay this supplier. Still open: CR-3."]
     expect tab.texts(css(".requests .badge")) == ["Back on hold", "Fraudulent", "Released"]

@@ -7,12 +7,11 @@ import ./contacts
 import ./decisions
 import ./details { Arrival, BankDetails, Profile }
 import ./directory
-import ./fixtures { Team, add_supplier, arrival, person }
+import ./fixtures { Team, acme_and_birch, arrival, birchs_account, iban, person, x, y }
 import ./main { play }
 import ./people { invited }
 import ./requests
 import ./register { Contact, Register, Source, Stamp, contact_from, stamp }
-import ./run_fixtures { acme_and_birch, x, y }
 import ./steps { add_contact, confirm_and_release, enter_naming, introduce, one_request }
 import ./verdicts { Verdict }
 
@@ -24,7 +23,7 @@ fn texts(team: Team, request: Int) -> List<Text> {
 
 test "a plain request has no warnings, and a typical fake has several" {
   play(() => {
-    team = Team()
+    team = Team(first_account: iban)
     expect texts(team, team.enter("GB29NWBK60161331926819")).is_empty()
     abroad = BankDetails {
       holder: "AC Trading",
@@ -33,8 +32,9 @@ test "a plain request has no warnings, and a typical fake has several" {
     }
 
     urgent = Arrival { ..arrival(), is_urgent: true }
-    fake =
-      team.ann.send(Server.requests.enter(team.acme, abroad, urgent, person("Mal", "07700 900666")))
+    fake = team.ann.send(
+      Server.requests.enter(team.supplier_id, abroad, urgent, person("Mal", "07700 900666"))
+    )
     expect texts(team, fake) == [
       "The account is in a different name.",
       "The account moves from GB to DE.",
@@ -49,18 +49,18 @@ test "a fraud's account and phone number are recognized at another supplier" {
   play(() => {
     team = Team()
     team.complete("11111111", 0, person("Mal", "07700 900666"))
-    birch = Team { ..team, acme: add_supplier(team.ann, "Birch", "V-200") }
-    birch.add_contact(:independent(:onboarding), "Mel", "+44 7700 900666")
-    request = birch.enter("1111 1111")
+    cedar = team.with_supplier("Cedar", "V-300")
+    cedar.add_contact(:independent(:onboarding), "Mel", "+44 7700 900666")
+    request = cedar.enter("1111 1111")
     expect texts(team, request) == ["This account has also been given for Acme."]
 
     team.rule(1, :fraud)
     expect texts(team, request) == ["This account was used in CR-1, a fraudulent request for Acme."]
-    expect team.bo.send(Server.directory.of_supplier(birch.acme)).contacts[0].warnings
+    expect team.bo.send(Server.directory.of_supplier(cedar.supplier_id)).contacts[0].warnings
       == [serious("Mel's number also came with CR-1, a fraudulent request for Acme.")]
-    expect team.bo.send(Server.directory.of_supplier(team.acme)).contacts[0].warnings
+    expect team.bo.send(Server.directory.of_supplier(team.supplier_id)).contacts[0].warnings
       == [serious("Dana confirmed CR-1, which was fraudulent.")]
-    again = birch.enter("22222222", person("Max", "07700 900666"))
+    again = cedar.enter("22222222", person("Max", "07700 900666"))
     expect texts(team, again)[0]
       == "Max's number also came with CR-1, a fraudulent request for Acme."
   })
@@ -69,11 +69,10 @@ test "a fraud's account and phone number are recognized at another supplier" {
 test "a first account that a fraud asked for has a serious warning while it's on record"
     with test_tabs {
   play(() => {
-    acme = Team()
-    birch = acme.with_birch()
+    (acme, birch) = acme_and_birch()
     (asked, name) = if each(true, false) { (copy acme, "Acme") } else { (copy birch, "Birch") }
-    _ = asked.enter(fixtures.birchs_first_number)
-    tab = acme.bo.open_tab("/suppliers/{birch.acme}")
+    _ = asked.enter(birchs_account)
+    tab = acme.bo.open_tab("/suppliers/{birch.supplier_id}")
     expect tab.count(css(".serious")) == 0
 
     acme.rule(1, :fraud)
@@ -109,7 +108,7 @@ test "a release needs a reason if the caller added the contact after the request
     team = Team()
     request = team.enter("11110010")
     team.bo.send(
-      Server.contacts.add(team.acme, :independent(:contract), person("Zed", "07700 900671"))
+      Server.contacts.add(team.supplier_id, :independent(:contract), person("Zed", "07700 900671"))
     )
     _ = team.phone(request, 1, "11110010")
     expect team.case(request).warnings[0]
@@ -125,7 +124,7 @@ test "calls that went badly are still shown after one that went well" {
     request = team.enter("11111111")
     _ = team.phone(request, 0, "99999999")
     _ = team.phone(request, 0, "11111111")
-    team.cleo.send(Server.contacts.retire(team.acme, 0, "She has left."))
+    team.cleo.send(Server.contacts.retire(team.supplier_id, 0, "She has left."))
     expect texts(team, request) == [
       "Dana read out a different account.",
       "Dana has been retired since confirming this.",
@@ -140,9 +139,9 @@ test "a request's number can be used once a second clerk finds it in the contrac
     request = team.enter("11111111", person("Accounts", "020 7946 0500"))
     wait(1m)
     switchboard = person("Reception", "020 7946 0500")
-    expect team.bo.send(Server.contacts.add(team.acme, :contact(0), switchboard)) fails e
+    expect team.bo.send(Server.contacts.add(team.supplier_id, :contact(0), switchboard)) fails e
       and e.message.contains("only be trusted if another clerk finds it")
-    team.bo.send(Server.contacts.add(team.acme, :independent(:contract), switchboard))
+    team.bo.send(Server.contacts.add(team.supplier_id, :independent(:contract), switchboard))
     expect team.phone(request, 1, "11111111") fails e and e.message.contains("can never confirm it")
     expect team.phone(request, 2, "11111111") is :confirmed
     expect team.case(request).warnings[0] == serious(
@@ -161,9 +160,11 @@ test "that still takes a reason if the request was entered again, or the number 
       request = team.enter("11111111", switchboard)
     }
 
-    team.bo.send(Server.contacts.add(team.acme, :independent(:contract), switchboard))
+    team.bo.send(Server.contacts.add(team.supplier_id, :independent(:contract), switchboard))
     if not is_entered_again {
-      team.bo.send(Server.contacts.add(team.acme, :contact(2), person("Pat", "020 7946 0501")))
+      team.bo.send(
+        Server.contacts.add(team.supplier_id, :contact(2), person("Pat", "020 7946 0501"))
+      )
     }
 
     expect team.phone(request, 3, "11111111") is :confirmed
@@ -185,10 +186,10 @@ test "a vouched number's warning names the request that gave it, on a corrected 
   play(() => {
     (team, mal) = (acme_and_birch().0, person("Mal", "07700 900666"))
     _ = team.enter(x, mal)
-    team.bo.send(Server.contacts.add(team.acme, :independent(:public_register), mal))
+    team.bo.send(Server.contacts.add(team.supplier_id, :independent(:public_register), mal))
     if correction is :phones_nia {
       nia = person("Nia", "07700 900777")
-      invited("eve").0.send(Server.contacts.add(team.acme, :contact(2), nia))
+      invited("eve").0.send(Server.contacts.add(team.supplier_id, :contact(2), nia))
     }
 
     if correction is not :leaves_it_open { team.rule(1, :close) }
@@ -208,7 +209,7 @@ test "a corrected request's own contact needs no reason, once it's confirmed by 
     (team, mal) = (acme_and_birch().0, person("Mal", "07700 900666"))
     team.rule(team.enter(x, mal), :close)
     if is_vouched_for {
-      team.bo.send(Server.contacts.add(team.acme, :independent(:contract), mal))
+      team.bo.send(Server.contacts.add(team.supplier_id, :independent(:contract), mal))
     }
 
     _ = team.phone(team.enter(y, mal), 0, y)
@@ -223,7 +224,7 @@ test "a corrected request's own contact needs no reason, once it's confirmed by 
 // Eve adds Eli, who is contact 1, from Acme's contract.
 fn with_eli() -> Team {
   (team, eli) = (acme_and_birch().0, person("Eli", "020 7946 0777"))
-  invited("eve").0.send(Server.contacts.add(team.acme, :independent(:contract), eli))
+  invited("eve").0.send(Server.contacts.add(team.supplier_id, :independent(:contract), eli))
   team
 }
 
