@@ -1,9 +1,7 @@
 import tasks
 import test_tabs { BrowserTab, css }
 import server/scenarios { kill, move_clock, start, wait }
-import ./fixtures {
-  Team, acme_and_birch, acmes_account, add_supplier, birchs_account, pages_from, x,
-}
+import ./fixtures { Team, acme_and_birch, acmes_account, add_supplier, birchs_account, pages_from, x }
 import ./account { signed_in }
 import ./callbacks
 import ./main { play }
@@ -14,7 +12,7 @@ import ./runs
 
 test "a request's history has its own events and notes, newest first" with scenarios, test_tabs {
   play(() => {
-    team = Team.with_three_changes()
+    team = Team.with_changes(3)
     team.rule(1, :fraud)
     tab = team.ann.open_tab("/requests/2")
     tab.type("New note", "I'll ask Dana.")

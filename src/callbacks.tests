@@ -11,17 +11,9 @@ import ./decisions
 
 with scenarios
 
-// Dana confirms CR-1, which brings Mal, who confirms CR-2.
-fn two_changes() -> Team {
-  team = Team()
-  team.complete("11110010", 0, person("Mal", "07700 900666"))
-  team.complete("11110011", 1)
-  team
-}
-
 test "a denial of a released change holds it, and the changes that relied on it" {
   play(() => {
-    team = two_changes()
+    team = Team.with_changes(2)
     clerk = if each(true, false) { copy team.ann } else { copy team.bo }
     expect clerk.send(Server.callbacks.record(1, 0, :denied, "")) is :denied
     expect team.case(1).stage is :disputed and team.case(2).stage is :back_on_hold
@@ -50,7 +42,7 @@ test "the clerk who entered a request can record its denial, and no other call" 
 
 test "a released change takes no other call, and no denial by someone who couldn't confirm it" {
   play(() => {
-    team = Team.with_three_changes()
+    team = Team.with_changes(3)
     for answer in [Answer.read_out("11111111"), :read_out("22222222"), :no_answer] {
       expect team.bo.send(Server.callbacks.record(1, 0, answer, "")) fails e
         and e.message == "This request is no longer open."
@@ -92,7 +84,7 @@ test "a denial that races with the release is recorded, and ends on hold" {
 
 test "a clerk is shown what a denial of a released change will undo" with test_tabs {
   play(() => {
-    team = two_changes()
+    team = Team.with_changes(2)
     team.add_contact(:request(2), "Nia", "07700 900777")
     team.add_contact(:contact(0), "Pat", "020 7946 0002")
     expect team.cleo.open_tab("/requests/1").count(css(".contact button")) == 0

@@ -49,7 +49,7 @@ test "a clerk adds contacts from each kind of source, and sees who is safe" with
 
 test "a chain runs through released requests, until a fraud breaks it" with test_tabs {
   play(() => {
-    team = Team.with_three_changes()
+    team = Team.with_changes(3)
     tab = team.bo.open_tab("/suppliers/{team.supplier_id}")
     nias_chain = css(`[aria-label="How we know Nia"] li`)
     expect tab.texts(nias_chain) == ["Signed contract", "Dana", "CR-1", "Mal", "CR-2", "Nia"]

@@ -3,9 +3,7 @@ import test_tabs { css }
 import server/scenarios { becomes_true, kill, start, wait }
 import ./account { signed_in }
 import ./callbacks
-import ./fixtures {
-  Team, acme_and_birch, acmes_account, birchs_account, one_account_three_times, person,
-}
+import ./fixtures { Team, acme_and_birch, acmes_account, birchs_account, one_account_three_times, person }
 import ./main { play }
 import ./people { give_role }
 import ./review
@@ -74,7 +72,7 @@ test "a clerk who is promoted can't release what they entered or confirmed" {
 
 test "fraud puts the whole chain back on hold, and that lasts through a restart" {
   play(() => {
-    team = Team.with_three_changes()
+    team = Team.with_changes(3)
     team.rule(1, :fraud)
     kill()
     start([])
@@ -86,7 +84,7 @@ test "fraud puts the whole chain back on hold, and that lasts through a restart"
 test "a crash never leaves a fraud marked without its holds" {
   set_time_limit(3m)
   play(() => {
-    team = Team.with_three_changes()
+    team = Team.with_changes(3)
     marking = Server.decisions.rule_against(Seen.of(team.case(1)), :fraud, "The bank told us.")
     _ = simulate(() => team.cleo.post_call(marking))
     found = stages(team)
@@ -141,7 +139,7 @@ test "a controller can't release on the strength of a call that they haven't see
 
 test "a verdict's preview names the account that would then be on record" {
   play(() => {
-    team = Team.with_three_changes()
+    team = Team.with_changes(3)
     expect team.case(2).account_without_it == "Westbank •••• 1111"
     expect team.case(3).account_without_it == "Westbank •••• 2222"
   })
@@ -254,7 +252,7 @@ test "a controller is shown each supplier's changes that a fraud's account will 
 
 test "a controller is shown what a fraud will undo, and others see it at once" with test_tabs {
   play(() => {
-    team = Team.with_three_changes()
+    team = Team.with_changes(3)
     (tab, clerks) = (team.cleo.open_tab("/requests/1"), team.bo.open_tab("/requests/3"))
     expect tab.texts(css(".decisions button")) == ["Send back…", "Mark fraudulent…"]
     expect clerks.count(css(".decisions button")) == 0

@@ -117,12 +117,15 @@ pub fn Team.complete(
   @release(request)
 }
 
-// Dana confirms CR-1, which brings Mal. Mal confirms CR-2, which brings Nia. Nia confirms CR-3.
-pub fn Team.with_three_changes() -> Team {
+// Up to three released changes, each of which relies on the one before. Dana confirms CR-1, which
+// brings Mal. Mal confirms CR-2, which brings Nia. Nia confirms CR-3. The last one brings nobody.
+pub fn Team.with_changes(count: Int) -> Team {
   team = Team()
-  team.complete("11111111", 0, person("Mal", "07700 900666"))
-  team.complete("22222222", 1, person("Nia", "07700 900777"))
-  team.complete("33333333", 2)
+  brought = [person("Mal", "07700 900666"), person("Nia", "07700 900777")]
+  for at in 0..count {
+    team.complete("{at + 1}".repeat(8), at, brought[..count - 1].get(at))
+  }
+
   team
 }
 

@@ -1,10 +1,11 @@
 import server/scenarios { anonymous }
+import ./drawn_text { spelled }
 import ./fixtures { Team }
 import ./main { play }
 
 test "the hold list has just the suppliers on hold, and a visitor can't get it" with scenarios {
   play(() => {
-    team = Team.with_three_changes()
+    team = Team.with_changes(3)
     _ = team.with_birch()
     team.rule(1, :fraud)
     expect team.bo.get("/hold-list.csv").body.lines()[1..] == ["00123,Acme,CR-2 CR-3"]
@@ -47,15 +48,13 @@ const pieces: List<Text> = [
 type Picks = List<u8> where it.size <= 5
 type Drawn = List<(Picks, Picks)> where it.size <= 30
 
-fn spelled(picks: Picks) -> Text { picks.map(it => copy pieces[Int(it) % pieces.size]).join("") }
-
 test "any vendor number reads back as entered, unless it begins a formula, and names stay guarded" (
   drawn: Drawn,
 ) with scenarios {
   set_time_limit(2m)
   play(() => {
     team = Team()
-    typed = drawn.map(((number, name)) => (spelled(number), spelled(name)))
+    typed = drawn.map(((number, name)) => (spelled(number, pieces), spelled(name, pieces)))
       + pieces.flat_map(it => [(Text("{it}5"), Text("{it}5")), (Text("A{it}=1"), Text("A{it}=1"))])
     var expected = List<List<Text>>(), taken = Set<Text>()
     for (number, name) in typed {

@@ -1,3 +1,5 @@
+import ./drawn_text { spelled }
+
 const header = "Vendor number,Account,Amount\n"
 
 fn payment(vendor_number: Str, account: Str, amount: Money) -> Content {
@@ -79,12 +81,10 @@ test "only a plain amount in range is read" {
 // What a CSV reader or writer might treat specially.
 const pieces: List<Text> = ["0", "é", "=", "'", "\"", ",", ";", " ", "\r", "\n", "\u{feff}"]
 
-fn spelled(picks: [u8]) -> Text { picks.map(it => copy pieces[Int(it) % pieces.size]).join("") }
-
 test "every cell is written as it was read" (drawn: List<(List<u8>, List<u8>)>) {
   var rows: List<List<Text>> = [["=Ref", "Vendor number", "Account", "Amount"], ["", "", "", ""]]
   for (reference, vendor_number) in drawn {
-    rows.push([spelled(reference), spelled(vendor_number), " 5555-0001", "0.2"])
+    rows.push([spelled(reference, pieces), spelled(vendor_number, pieces), " 5555-0001", "0.2"])
   }
 
   quoted = rows.map(row => row.map(cell => `"` + cell.replace(`"`, `""`) + `"`).join(","))

@@ -7,7 +7,7 @@ import ./main { play }
 test "each person's queue has their own turn first, and the same figures"
     with scenarios, test_tabs {
   play(() => {
-    team = Team.with_three_changes()
+    team = Team.with_changes(3)
     _ = team.with_birch()
     cedar = team.with_supplier("Cedar", "V-300")
     team.rule(2, :fraud)

@@ -87,7 +87,7 @@ test "a call is refused if its contact lost their trust while the clerk was on t
 
 test "a replaced change shows the account that it replaced, and what replaced it" with test_tabs {
   play(() => {
-    tab = Team.with_three_changes().cleo.open_tab("/requests/2")
+    tab = Team.with_changes(3).cleo.open_tab("/requests/2")
     expect tab.texts(css("dd.digits")) == ["11111111", "22222222"]
     expect tab.texts(css(".situation")) == ["This change has been replaced by CR-3."]
     tab.visit("/requests/4")

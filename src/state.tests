@@ -36,19 +36,17 @@ fn logged_by(user_id: Str) -> Logged {
   Logged { event: Event { kind: :note, text: "" }, stamp: stamp(user_id) }
 }
 
+// What's saved before an edit: this supplier, an account number and an event.
+fn saved_with(supplier: Supplier) -> State {
+  var db = State { last_request: 2 }
+  db.suppliers.insert(supplier.id, supplier)
+  db.numbers.insert("n", Private("controllers", Text("12345678")))
+  db.history.insert(("acme", "1"), logged_by("ann"))
+  db
+}
+
 // Returns the name of the rule that an edit breaks, or "".
-fn broken_by_edit(
-  user_id: Str,
-  role: Role,
-  start: Supplier,
-  make_edit: fn(edit State),
-  beside: Supplier? = none,
-) -> Text {
-  var before = State { last_request: 2 }
-  before.suppliers.insert("acme", start)
-  if beside is some(other) { before.suppliers.insert(other.id, other) }
-  before.numbers.insert("n", Private("controllers", Text("12345678")))
-  before.history.insert(("acme", "1"), logged_by("ann"))
+fn broken_by_edit(user_id: Str, role: Role, before: State, make_edit: fn(edit State)) -> Text {
   var after = copy before, tx = saved_state.fake_tx(user_id, Moment.epoch(), role.rank)
   make_edit(edit after)
   saved_state.run_rules(before, after, edit tx)
@@ -70,7 +68,7 @@ fn save(edit db: State, user_id: Str, supplier: Supplier) {
 }
 
 fn broken(user_id: Str, role: Role, start: Supplier, end: Supplier) -> Text {
-  broken_by_edit(user_id, role, start, db => save(edit db, user_id, end))
+  broken_by_edit(user_id, role, saved_with(start), db => save(edit db, user_id, end))
 }
 
 // The supplier with these statuses, and the calls that it had.
@@ -142,8 +140,12 @@ test "only a clerk renames a supplier, and an auditor or an admin can't even wri
   var renamed = sample()
   renamed.profile.name = "Birch"
   expect broken("di", role, sample(), renamed).is_empty() == (role is :clerk)
-  rule =
-    broken_by_edit("di", role, sample(), db => db.history.insert(("acme", "2"), logged_by("di")))
+  rule = broken_by_edit(
+    "di",
+    role,
+    saved_with(sample()),
+    db => db.history.insert(("acme", "2"), logged_by("di")),
+  )
   expect rule.is_empty() == (role is :clerk | :controller)
 }
 
@@ -158,8 +160,12 @@ test "a contact, a request, a release or an event can't be given another time" {
   expect broken("ann", :clerk, start, entered).contains("role")
   expect broken("cleo", :controller, start, sample(:released(call_to(0), cleos))).contains("role")
   backdated = Logged { ..logged_by("ann"), stamp: anns }
-  expect broken_by_edit("ann", :clerk, start, db => db.history.insert(("acme", "2"), backdated))
-    .contains("history")
+  expect broken_by_edit(
+    "ann",
+    :clerk,
+    saved_with(start),
+    db => db.history.insert(("acme", "2"), backdated),
+  ).contains("history")
 }
 
 test "a closed request stays closed, and a released one can't be closed" {
@@ -188,12 +194,14 @@ fn broken_at_birch(start: Supplier, end: Supplier, number_id: Str, status: Statu
   birch.register.requests = Map()
   birch.register.requests[3] = request_by("ann", released(0))
   birch.register.requests[3].account.number_id = number_id
-  broken_by_edit("cleo", :controller, start, db => {
+  var before = saved_with(start)
+  before.suppliers.insert(birch.id, birch)
+  broken_by_edit("cleo", :controller, before, db => {
     save(edit db, "cleo", end)
     _ = db.suppliers.update("birch", it => { it.register.requests[3].status = status })
     event = Event { kind: :hold, text: "put CR-3 back on hold", request: 3 }
     db.history.insert(("birch", "2"), Logged { event, stamp: stamp("cleo") })
-  }, beside: birch)
+  })
 }
 
 test "fraud can't leave a change to its account standing, for any supplier" {
@@ -239,16 +247,17 @@ test "what has been entered is never rewritten" {
   }
 
   expect broken("cleo", :controller, start, end).contains("rewritten")
-  expect broken_by_edit("ann", :clerk, start, db => db.suppliers.remove("acme"))
+  expect broken_by_edit("ann", :clerk, saved_with(start), db => db.suppliers.remove("acme"))
     .contains("rewritten")
-  expect broken_by_edit("ann", :clerk, start, db => db.numbers.remove("n")).contains("rewritten")
+  expect broken_by_edit("ann", :clerk, saved_with(start), db => db.numbers.remove("n"))
+    .contains("rewritten")
 }
 
 test "a new request gets a higher number than any before it" {
   for (number, last, is_allowed) in [(3, 3, true), (0, 3, false), (3, 2, false)] {
     var end = sample()
     end.register.requests[number] = request_by("ann")
-    rule = broken_by_edit("ann", :clerk, sample(), db => {
+    rule = broken_by_edit("ann", :clerk, saved_with(sample()), db => {
       save(edit db, "ann", end)
       db.last_request = last
     })
@@ -256,7 +265,8 @@ test "a new request gets a higher number than any before it" {
     expect if is_allowed { rule == "" } else { rule.contains("numbered") }
   }
 
-  expect broken_by_edit("ann", :clerk, sample(), db => { db.last_request = 1 }).contains("numbered")
+  expect broken_by_edit("ann", :clerk, saved_with(sample()), db => { db.last_request = 1 })
+    .contains("numbered")
 }
 
 test "a call is never dropped or altered" {
@@ -400,7 +410,7 @@ test "a clerk can't list a number for a request and vouch for it in one save" {
 
 test "the history can't be skipped, erased or forged" {
   edit_number = each(0..3)
-  rule = broken_by_edit("cleo", :controller, sample(), db => match edit_number {
+  rule = broken_by_edit("cleo", :controller, saved_with(sample()), db => match edit_number {
     0 => db.suppliers.put("acme", sample(:closed))
     1 => _ = db.history.remove(("acme", "1"))
     else => db.history.insert(("acme", "2"), logged_by("ann"))
@@ -416,7 +426,7 @@ fn broken_by_logging(
   end: Supplier,
   events: [Event],
 ) -> Text {
-  broken_by_edit(user_id, role, start, db => {
+  broken_by_edit(user_id, role, saved_with(start), db => {
     db.suppliers.put("acme", end)
     db.last_request = 3
     for at, event in events {
@@ -464,7 +474,7 @@ test "an event has to be of the right kind, under the right request, and say wha
 test "an event in another supplier's history doesn't count" {
   supplier_id = each("acme", "birch")
   event = Event { kind: :close, text: "closed CR-1", request: 1 }
-  rule = broken_by_edit("cleo", :controller, sample(), db => {
+  rule = broken_by_edit("cleo", :controller, saved_with(sample()), db => {
     db.suppliers.put("acme", sample(:closed))
     db.history.insert(("acme", "2"), logged_by("cleo"))
     db.history.insert((supplier_id, "3"), Logged { event, stamp: stamp("cleo") })
@@ -484,7 +494,8 @@ test "each change that goes back on hold needs an event of its own" {
 
 test "only an admin can set someone else's name" {
   role = each(Role.clerk, Role.controller, Role.admin)
-  expect broken_by_edit("bo", role, sample(), db => db.names.put("ann", "Ann")).is_empty()
+  expect broken_by_edit("bo", role, saved_with(sample()), db => db.names.put("ann", "Ann"))
+      .is_empty()
     == (role is :admin)
 }
 
@@ -504,14 +515,10 @@ fn broken_for_run(
   role: Role = :controller,
   supplier: Supplier = sample(:closed, :closed),
 ) -> Text {
-  var before = State { last_request: 2 }
-  before.suppliers.insert("acme", supplier)
+  var before = saved_with(supplier)
   before.runs.insert(1, start)
   before.run_files.insert(1, file_with(1))
-  var after = copy before, tx = saved_state.fake_tx("cleo", Moment.epoch(), role.rank)
-  make_edit(edit after)
-  saved_state.run_rules(before, after, edit tx)
-  if tx.broken_rule is some(rule) { "{rule.text()}" } else { "" }
+  broken_by_edit("cleo", role, before, make_edit)
 }
 
 fn load_second(edit db: State) {
@@ -530,8 +537,8 @@ test "a save that changes a run changes nothing else" {
   rule = broken_for_run(loaded_by("di"), db => {
     load_second(edit db)
     match other {
-      0 => db.history.insert(("acme", "1"), logged_by("cleo"))
-      1 => db.numbers.insert("n", Private("controllers", Text("12345678")))
+      0 => db.history.insert(("acme", "2"), logged_by("cleo"))
+      1 => db.numbers.insert("m", Private("controllers", Text("87654321")))
       2 => db.names.insert("cleo", "Cleo")
       else => db.last_request = 3
     }

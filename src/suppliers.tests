@@ -75,7 +75,7 @@ test "a clerk adds a supplier after mending a typo, and renames it" with scenari
 test "both screens show the hold and the account, before and after a fraud"
     with scenarios, test_tabs {
   play(() => {
-    team = Team.with_three_changes()
+    team = Team.with_changes(3)
     _ = add_supplier(team.ann, "Cedar", "V-300")
     cedar: List<Text> = ["Cedar", "V-300", "Clear to pay", "Westbank •••• 5432", "None"]
     tab = team.bo.open_tab("/suppliers")
