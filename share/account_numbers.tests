@@ -16,7 +16,7 @@ test "a bank code and an account number need no check digits" {
   expect country("20457731926819") is none and printed("20457731926819") == "20457731926819"
 }
 
-test "other text is refused" {
+test "a text that's neither an IBAN nor a bank code and number is refused" {
   expect not is_valid(
     each("", "1234567", "see the letter", "12345678é", "12345678901234567890123456789012345")
   )

@@ -29,6 +29,6 @@ test "one line has one key, however it's written" {
   expect is_valid(typed) and line_key(typed) == "9460958"
 }
 
-test "other text isn't a phone number" {
+test "a phone number needs seven digits, and has no words or stray plus" {
   expect not is_valid(each("", "123456", "call me", "020 7946 0958 x12", "020+79460958"))
 }

@@ -12,6 +12,35 @@ with scenarios
 
 const secret = "20457731926819"
 
+test "a request's note can't give away its account number" {
+  play(() => {
+    team = Team()
+    pasted = Arrival { ..arrival(), note: "Sort code 20-45-77, account 3192 6819" }
+    entering = Server.requests.enter(team.supplier_id, bank_details(secret), pasted, none)
+    expect team.ann.send(entering) fails e and e.message.starts_with("Take the account number out")
+  })
+}
+
+test "an account number can't hide in a request's sender, holder, bank or contact, or across lines" {
+  play(() => {
+    team = Team()
+    var asked_for = bank_details(secret), arrived = arrival()
+    var named = person("Mal", "07700 900666")
+    match each(0..7) {
+      0 => arrived.note = "Our new account is 20-45-77 3192\r\n6819."
+      1 => arrived.sender = "Mal, about 31926819"
+      2 => asked_for.holder = "Acme 31926819"
+      3 => asked_for.bank = "Westbank 20-45-77 31926819"
+      4 => named.name = "Mal 31926819"
+      5 => named.job_title = "Account 31926819"
+      else => named.note = "Under 31926819 in the letter"
+    }
+
+    entering = Server.requests.enter(team.supplier_id, asked_for, arrived, named)
+    expect team.ann.send(entering) fails e and e.message.starts_with("Take the account number out")
+  })
+}
+
 test "a pasted email can't give away its account number, with a thin space or a quoted line" {
   play(() => {
     team = Team()

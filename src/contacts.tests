@@ -121,7 +121,7 @@ fn vouches(team: Team, clerk: TestClient, contact: ContactDetails) -> Bool {
   true
 }
 
-test "that clerk can't whatever the request's status, and whoever else has vouched" with test_tabs {
+test "the clerk who entered a request can't vouch for its number, whatever its status or who else has" with test_tabs {
   play(() => {
     (team, mal) = (acme_and_birch().0, person("Mal", "07700 900666"))
     team.complete(x, 0, mal)
@@ -143,7 +143,7 @@ test "that clerk can't whatever the request's status, and whoever else has vouch
   })
 }
 
-test "nor can whoever listed it for a released request, unless it was on file first" {
+test "a clerk who brought a number in for a released request can vouch only if it was on file first" {
   play(() => {
     (team, nia) = (acme_and_birch().0, person("Nia", "07700 900777"))
     team.complete(x, 0, person("Mal", "07700 900666"))

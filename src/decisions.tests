@@ -110,8 +110,8 @@ test "a release that races with the fraud that it relies on ends on hold" {
   })
 }
 
-// Saves take effect one at a time, so these are the only two orders that the race can have.
-test "it ends on hold whichever of the two is saved first" {
+// Saves take effect one at a time, so these are the only two orders that their race can have.
+test "a change that relies on a fraud ends on hold, whether the release or the verdict is first" {
   play(() => {
     team = Team()
     team.complete("11111111", 0, person("Mal", "07700 900666"))
@@ -198,7 +198,7 @@ test "a verdict of fraud is refused if its list has changed, and what it holds c
   })
 }
 
-test "no other decision is refused because that list has changed" with test_tabs {
+test "only a verdict of fraud is refused because what a fraud would hold has changed" with test_tabs {
   play(() => {
     (acme, birch) = acme_and_birch()
     _ = acme.phone(acme.enter("11110010"), 0, "11110010")

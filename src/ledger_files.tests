@@ -23,7 +23,7 @@ test "a bad file is refused whole, saying why" {
   expect read(text) fails e and e.why == why
 }
 
-test "a stray quote is broken too" {
+test "a file with a stray quote is refused" {
   expect read("{header}{each("1\"", "\"1\"2")},55550001,1\n") fails e
     and e.why.starts_with("Line 2 can't be read")
 }

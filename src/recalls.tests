@@ -48,7 +48,7 @@ test "a fraud's dialog and its page list what was approved for its account" with
   })
 }
 
-test "the list has other suppliers' payments, and a change to it doesn't refuse the verdict"
+test "a recall lists other suppliers' payments, and a change to it doesn't refuse the verdict"
     with test_tabs {
   play(() => {
     acme = acme_and_birch().0
@@ -71,7 +71,7 @@ test "the list has other suppliers' payments, and a change to it doesn't refuse 
   })
 }
 
-test "a long list can be paged through in the dialog, without giving the verdict" with test_tabs {
+test "a long recall can be paged through in the dialog, without giving the verdict" with test_tabs {
   play(() => {
     acme = acme_and_birch().0
     approve(acme, load(acme, List.filled(30, "V-200,55550002,1")))

@@ -103,7 +103,7 @@ test "an approval needs the results that were seen, and fixes them for good" {
   })
 }
 
-test "a change to a stopped line's result refuses an approval too, and nothing else does" {
+test "a change to a stopped line's result refuses an approval, but a new name or a call doesn't" {
   play(() => {
     (acme, birch) = acme_and_birch()
     _ = birch.enter(x)

@@ -39,13 +39,13 @@ test "a change that an earlier verdict left released doesn't clear the fraud's a
   expect finding_after([(:release, 2), (:fraud, 1), (:note, 2)]) == :fraud([1])
 }
 
-test "a release after the verdict clears it, even in the same instant" {
+test "a release after the verdict clears a fraud's account, even in the same instant" {
   expect finding_after([(:fraud, 1), (:release, 2)]) is :pay(_)
   expect finding_after([(:release, 2), (:fraud, 1), (:hold, 2), (:release, 2)]) is :pay(_)
   expect finding_after([(:fraud, 1), (:release, 2), (:note, 1)]) is :pay(_)
 }
 
-test "it's cleared only for that supplier" {
+test "a release clears a fraud's account only for its own supplier" {
   other = each(Text("V-2"), Text(""), "V".repeat(100_000))
   expect finding_after([(:fraud, 1), (:release, 2)], other) == :fraud([1])
 }

@@ -89,7 +89,7 @@ pub fn enter_naming(edit register: Register, line: Int) -> Int {
   register.contacts.size - 1
 }
 
-test "whoever that number introduces can't confirm the request either" {
+test "whoever a request's number introduces under a later entry can't confirm that request" {
   var register = one_request()
   add_contact(edit register, contact_from(:request(1), line: 666))
   again = enter_naming(edit register, 666)
@@ -98,7 +98,7 @@ test "whoever that number introduces can't confirm the request either" {
   expect record_call(edit register, 1, call_to(friend)) fails Refusal.untrusted_contact
 }
 
-test "nor can a request's number confirm it because it was closed and entered again" {
+test "closing a request and entering it again doesn't let its number confirm it" {
   var register = one_request()
   add_contact(edit register, contact_from(:request(1), line: 666))
   verdicts.give(edit register, 1, :close)

@@ -44,7 +44,7 @@ test "fraud puts a change back on hold even if its contact had been listed a sec
   expect not register.is_safe_to_phone(again)
 }
 
-test "sending a released change back also reopens what relied on it" {
+test "sending a released change back reopens what relied on it" {
   var register = family()
   give(edit register, 2, :send_back)
   expect register.requests[2].status is :waiting and reopened(family(), register) == [3, 4]

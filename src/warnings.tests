@@ -150,7 +150,7 @@ test "a request's number can be used once a second clerk finds it in the contrac
   })
 }
 
-test "that still takes a reason if the request was entered again, or the number passes the call on" {
+test "a vouched number takes a reason even if its request is entered again, or it passes the call on" {
   play(() => {
     (team, switchboard) = (Team(), person("Reception", "020 7946 0500"))
     var request = team.enter("11111111", switchboard)
@@ -246,7 +246,7 @@ test "a denial is still a serious warning when its request is closed and entered
   })
 }
 
-test "a mismatch isn't carried over, and nor is a denial of another account" {
+test "a later request isn't warned of a mismatch, or of a denial of another account" {
   is_denied = each(true, false)
   play(() => {
     (team, again) = (with_eli(), Text(if is_denied { y } else { x }))
