@@ -1,7 +1,9 @@
 import tasks
 import test_tabs { BrowserTab, css }
 import server/scenarios { kill, move_clock, start, wait }
-import ./fixtures { Team, acme_and_birch, acmes_account, add_supplier, birchs_account, pages_from, x }
+import ./fixtures {
+  Team, acme_and_birch, acmes_account, add_supplier, birchs_account, pages_from, x,
+}
 import ./account { signed_in }
 import ./callbacks
 import ./main { play }

@@ -1,10 +1,12 @@
 import csv
 import test_tabs { css }
 import server/scenarios { becomes_true, kill, start }
+import ./activity
 import ./callbacks
-import ./fixtures { acme_and_birch, acmes_account, birchs_account, x, y }
+import ./fixtures { Team, acme_and_birch, acmes_account, birchs_account, x, y }
 import ./main { play }
-import ./run_fixtures { approve, header, load, upload }
+import ./run_fixtures { approve, cancel, header, load, upload }
+import ./run_review
 import ./runs
 
 with scenarios
@@ -88,5 +90,31 @@ test "a new account or a fraud refuses the download, and a hold only while it la
     }
 
     expect acme.cleo.get(address).status() == 409
+  })
+}
+
+fn lines_now_stopped(team: Team) -> List<Int> {
+  team.cleo.send(Server.run_review.one(1)).now_stopped.map(row => row.number)
+}
+
+test "the page lists each payment that would now be stopped, and the download names the first" {
+  play(() => {
+    (acme, birch) = acme_and_birch()
+    approve(acme, load(acme, [
+      "00123,{acmes_account},10",
+      "V-200,{birchs_account},20.50",
+      "00123,{birchs_account},7",
+    ]))
+
+    (_, _) = (acme.enter(x), birch.enter(y))
+    expect lines_now_stopped(acme) == [2, 3]
+    expect acme.cleo.get(address).text_at("error") == "The payment on line 2 would now be stopped."
+    acme.rule(1, :close)
+    expect lines_now_stopped(acme) == [3]
+    expect acme.cleo.get(address).text_at("error") == "The payment on line 3 would now be stopped."
+    cancel(acme, 1)
+    expect lines_now_stopped(acme).is_empty()
+    expect acme.cleo.send(Server.activity.all(none)).entries
+      .any(entry => entry.text == "approved PR-1: 2 payments, for 30.50")
   })
 }

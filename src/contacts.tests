@@ -121,7 +121,8 @@ fn vouches(team: Team, clerk: TestClient, contact: ContactDetails) -> Bool {
   true
 }
 
-test "the clerk who entered a request can't vouch for its number, whatever its status or who else has" with test_tabs {
+test "the clerk who entered a request can't vouch for its number, whatever its status or who else has"
+    with test_tabs {
   play(() => {
     (team, mal) = (acme_and_birch().0, person("Mal", "07700 900666"))
     team.complete(x, 0, mal)
@@ -140,6 +141,24 @@ test "the clerk who entered a request can't vouch for its number, whatever its s
       team.rule(1, verdict)
       expect not vouches(team, team.ann, mal)
     }
+  })
+}
+
+test "a clerk who vouches for their own request's number is told why not, as things then stand" {
+  play(() => {
+    (team, mal) = (Team(), person("Mal", "07700 900666"))
+    vouching = Server.contacts.add(team.supplier_id, :independent(:contract), mal)
+    doubtful = "That number came from a request that isn't released"
+    own = "You entered a request that this number came from"
+    _ = team.enter(x, mal)
+    expect team.ann.send(vouching) fails e and e.message.starts_with(doubtful)
+    _ = team.phone(1, 0, x)
+    team.release(1)
+    expect team.ann.send(vouching) fails e and e.message.starts_with(own)
+    team.rule(1, :send_back)
+    expect team.ann.send(vouching) fails e and e.message.starts_with(doubtful)
+    team.bo.send(vouching)
+    expect team.ann.send(vouching) fails e and e.message.starts_with(own)
   })
 }
 

@@ -3,7 +3,9 @@ import test_tabs { css }
 import server/scenarios { becomes_true, kill, start, wait }
 import ./account { signed_in }
 import ./callbacks
-import ./fixtures { Team, acme_and_birch, acmes_account, birchs_account, one_account_three_times, person }
+import ./fixtures {
+  Team, acme_and_birch, acmes_account, birchs_account, one_account_three_times, person, x, y,
+}
 import ./main { play }
 import ./people { give_role }
 import ./review
@@ -198,7 +200,8 @@ test "a verdict of fraud is refused if its list has changed, and what it holds c
   })
 }
 
-test "only a verdict of fraud is refused because what a fraud would hold has changed" with test_tabs {
+test "only a verdict of fraud is refused because what a fraud would hold has changed"
+    with test_tabs {
   play(() => {
     (acme, birch) = acme_and_birch()
     _ = acme.phone(acme.enter("11110010"), 0, "11110010")
@@ -212,6 +215,33 @@ test "only a verdict of fraud is refused because what a fraud would hold has cha
     wait(15s)
     tab.click(button)
     expect acme.case(1).stage == stage
+  })
+}
+
+test "a supplier's new name refuses only a verdict of fraud, whose list shows it" {
+  verdict = each(Verdict.send_back, Verdict.fraud)
+  play(() => {
+    team = Team.with_changes(2)
+    ruling = Server.decisions.rule_against(Seen.of(team.case(1)), verdict, "The bank told us.")
+    team.rename("Acme 2")
+    if verdict is :fraud {
+      expect team.cleo.send(ruling) fails e and e.code == "changed_elsewhere"
+    } else {
+      team.cleo.send(ruling)
+    }
+  })
+}
+
+test "a verdict of fraud is refused if what sending back would leave has changed" {
+  play(() => {
+    team = Team()
+    team.complete(x, 0)
+    _ = team.phone(team.enter(x), 0, x)
+    seen = Seen.of(team.case(1))
+    team.release(2)
+    expect team.case(1).if_fraudulent == seen.value.if_fraudulent
+    expect team.cleo.send(Server.decisions.rule_against(seen, :fraud, "The bank told us.")) fails e
+      and e.code == "changed_elsewhere"
   })
 }
 
@@ -283,6 +313,54 @@ test "a release is stopped once if a warning came while its dialog was open" wit
     expect tab.has_text(css("body"), "has changed since") and team.case(1).stage is :needs_release
     tab.click("Release")
     expect tab.texts(css("hgroup .badge")) == ["Released", "Clear to pay"]
+  })
+}
+
+test "sending back is stopped once if another change has come to rely on it" with test_tabs {
+  play(() => {
+    team = Team()
+    team.complete(x, 0, person("Mal", "07700 900666"))
+    _ = team.enter(y)
+    tab = team.cleo.open_tab("/requests/1")
+    tab.click("Send back…")
+    tab.type("Reason", "Phone again.")
+    expect tab.texts(css("dialog dd"))[0] == "No other change"
+    _ = team.phone(2, 1, y)
+    wait(each(0s, 15s))
+    tab.click("Send back")
+    expect tab.has_text(css("body"), "has changed") and team.case(1).stage is :released
+    expect tab.texts(css("dialog dd"))[0] == "CR-2 for Acme"
+    tab.click("Send back")
+    expect team.case(2).stage is :back_on_hold
+  })
+}
+
+test "sending back isn't stopped by the supplier's new name, which its dialog shows"
+    with test_tabs {
+  play(() => {
+    team = Team.with_changes(2)
+    tab = team.cleo.open_tab("/requests/1")
+    tab.click("Send back…")
+    tab.type("Reason", "Phone again.")
+    team.rename("Acme 2")
+    expect becomes_true(15s, () => tab.texts(css("dialog .held")) == ["CR-2 for Acme 2"])
+    tab.click("Send back")
+    expect team.case(1).stage is :needs_call
+  })
+}
+
+test "a closed request can only be marked fraudulent, which lists just what still stands"
+    with test_tabs {
+  play(() => {
+    (acme, birch) = acme_and_birch()
+    acme.complete(x, 0, person("Mal", "07700 900666"))
+    acme.complete(y, 1)
+    for verdict in [Verdict.send_back, :close] { acme.rule(1, verdict) }
+    _ = birch.phone(birch.enter(x), 0, x)
+    tab = acme.cleo.open_tab("/requests/1")
+    expect tab.texts(css(".decisions button")) == ["Mark fraudulent…"]
+    tab.click("Mark fraudulent…")
+    expect tab.texts(css("dialog dd")) == ["CR-3 for Birch", "Westbank •••• 0001"]
   })
 }
 

@@ -1,5 +1,5 @@
 // The people and the suppliers that scenes begin with.
-import calls { Seen }
+import calls { Edit, Seen }
 import test_tabs { BrowserTab }
 import time
 import server/scenarios { TestClient }
@@ -74,6 +74,11 @@ pub fn arrival(received: Str = "2027-02-26") -> Arrival {
     is_urgent: false,
     note: "",
   }
+}
+
+pub fn Team.rename(self, name: Str) {
+  was = @ann.send(Server.suppliers.one(@supplier_id)).profile
+  _ = @ann.send(Server.suppliers.rename(@supplier_id, Edit.of(was, Profile { ..was, name })))
 }
 
 pub fn Team.add_contact(self, source: Source, name: Str, phone: Str) {

@@ -125,6 +125,20 @@ test "a search lists only the suppliers that match, and holds the one that's pic
   })
 }
 
+test "typing over a chosen supplier without picking another saves no request" with test_tabs {
+  play(() => {
+    acme = acme_and_birch().0
+    tab = acme.ann.open_tab("/suppliers/{acme.supplier_id}")
+    tab.click("Enter a request")
+    tab.type("Supplier", "birch")
+    fixtures.fill_account(tab, x)
+    tab.type("Who it says it's from", "Dana")
+    tab.click("Enter and hold payments")
+    expect tab.is_visible("Choose one of the options.")
+    expect acme.ann.send(Server.requests.list()).is_empty()
+  })
+}
+
 // Names and vendor numbers that are parts of each other, in the order that they're added.
 const lookalikes: List<(Text, Text)> = [
   ("Acme", "V-100"), ("Café V-1", "V-10"), ("Cafe", "v-1"), ("ACME Birch", "100"), ("Birch", "10"),

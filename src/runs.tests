@@ -1,15 +1,12 @@
-import calls { Edit }
 import tasks
 import test_tabs { BrowserTab, css }
 import server/scenarios { kill, start, wait }
-import ./details { Profile }
 import ./fixtures { acme_and_birch, acmes_account, arrival, bank_details, birchs_account, x, y }
 import ./main { play }
 import ./people
 import ./run_fixtures { approve, cancel, file_of, header, look, results, upload }
 import ./requests
 import ./run_review
-import ./suppliers
 
 with scenarios
 
@@ -113,12 +110,7 @@ test "a change to a stopped line's result refuses an approval, but a new name or
     expect acme.cleo.send(Server.runs.approve(stale)) fails e and e.code == "changed_elsewhere"
 
     seen = look(acme, run)
-    was = Profile { name: "Acme", vendor_number: "00123" }
-    _ = acme.ann.send(Server.suppliers.rename(acme.supplier_id, Edit.of(was, Profile {
-      ..was,
-      name: "Acme 2",
-    })))
-
+    acme.rename("Acme 2")
     _ = birch.phone(1, 0, x)
     people.invited("di", :controller).0.send(Server.runs.approve(seen))
     expect acme.cleo.send(Server.run_review.one(run)).approved?.by == "di"

@@ -7,7 +7,9 @@ import ./contacts
 import ./decisions
 import ./details { Arrival, BankDetails, Profile }
 import ./directory
-import ./fixtures { Team, acme_and_birch, arrival, birchs_account, iban, person, x, y }
+import ./fixtures {
+  Team, acme_and_birch, arrival, bank_details, birchs_account, iban, person, x, y,
+}
 import ./main { play }
 import ./people { invited }
 import ./requests
@@ -221,6 +223,24 @@ test "a corrected request's own contact needs no reason, once it's confirmed by 
   })
 }
 
+test "a vouched number's warning comes when its request is sent back, and goes with its release" {
+  play(() => {
+    (team, mal) = (Team(), person("Mal", "07700 900666"))
+    team.complete(x, 0, mal)
+    invited("eve").0.send(Server.contacts.add(team.supplier_id, :independent(:contract), mal))
+    _ = team.phone(team.enter(y), 2, y)
+    expect serious_texts(team, 2).is_empty()
+    team.rule(1, :send_back)
+    expect team.case(2).stage is :needs_release
+    expect serious_texts(team, 2)
+      == ["CR-1 gave Mal's number before it was on file. Check the source yourself."]
+    _ = team.phone(1, 0, x)
+    team.release(1)
+    expect serious_texts(team, 2).is_empty()
+    team.release(2)
+  })
+}
+
 // Eve adds Eli, who is contact 1, from Acme's contract.
 fn with_eli() -> Team {
   (team, eli) = (acme_and_birch().0, person("Eli", "020 7946 0777"))
@@ -271,6 +291,28 @@ test "a denial of one request undoes nothing of another, and its warning names e
     expect serious_texts(team, 3) == ["Eli and Dana denied CR-1, which asked for the same account."]
     expect team.cleo.send(Server.decisions.release(seen, "I saw no denial.")) fails e
       and e.code == "changed_elsewhere"
+  })
+}
+
+test "a fraud that's tried again has each of its warnings in order, and another supplier gets one" {
+  play(() => {
+    ((acme, birch), mal) = (acme_and_birch(), person("Mal", "07700 900666"))
+    deny(acme, acme.enter(x, mal), 0)
+    acme.rule(1, :fraud)
+    urgent = Arrival { ..arrival(), is_urgent: true }
+    _ = acme.ann.send(Server.requests.enter(acme.supplier_id, bank_details(x), urgent, mal))
+    _ = acme.phone(2, 0, y)
+    used = serious("This account was used in CR-1, a fraudulent request for Acme.")
+    expect acme.case(2).warnings == [
+      used,
+      serious("Mal's number also came with CR-1, a fraudulent request for Acme."),
+      serious("Dana read out a different account."),
+      serious("Dana denied CR-1, which asked for the same account."),
+      Warning { text: "The sender pressed for urgency or secrecy." },
+      Warning { text: "The request names its own contact to phone." },
+    ]
+
+    expect birch.case(birch.enter(x)).warnings == [used]
   })
 }
 
