@@ -1,6 +1,7 @@
 // A controller's decisions on a request.
 import calls { Seen }
 import server/backend { Tx, User }
+import ../share/cases { Case, Fallout, Held }
 import ../share/references { reference }
 import ./access
 import ./bank_accounts
@@ -10,52 +11,25 @@ import ./history
 import ./hold_proofs
 import ./holds
 import ./soundness
-import ./stages { Stage, stage_of }
 import ./state { Event, EventKind, State, Supplier }
 import ./steps
 import ./verdicts { Verdict }
-import ./warnings { Warning }
+import ./warnings
 
-// All that a decision depends on. The page passes back what the controller saw, and the decision is
-// refused if any of it has changed since.
-pub data Case {
+// What a fraud would undo is worked out only `for_fraud`, since that looks at other suppliers.
+pub fn case_of(
+  db: State,
+  user: User,
+  supplier: Supplier,
   number: Int,
-  stage: Stage,
-  call_count: Int,
-  warnings: List<Warning>,
-  newer_change: Int?,  // A later change that's in force, and that releasing this won't replace.
-  // What goes back on hold if it's sent back, denied or closed, and the account that's left.
-  relied_on_by: List<Int>,
-  account_without_it: Text,
-  if_fraudulent: Fallout? = none,  // Only a verdict of fraud depends on this.
-}
-
-// All that a verdict puts back on hold, and the account that its own supplier is left with.
-pub data Fallout { held: List<Held>, account: Text }
-pub data Held { supplier: Text, changes: List<Int> }
-
-pub fn case_of(db: State, user: User, supplier: Supplier, number: Int) -> Case {
-  case = case_short_of_fraud(db, user, supplier, number)
-
-  // This is only refused if the request is fraudulent already.
-  effects = holds.effects_of(db, user, supplier, number, :fraud) catch _ { return case }
-  held = effects
-    .map(it => Held { supplier: it.after.profile.name, changes: it.reopened() })
-    .filter(it => not it.changes.is_empty())
-  Case {
-    ..case,
-    if_fraudulent: Fallout { held, account: bank_accounts.summary(effects[0].after.account()) },
-  }
-}
-
-fn case_short_of_fraud(db: State, user: User, supplier: Supplier, number: Int) -> Case {
+  for_fraud: Bool = false,
+) -> Case {
   request = supplier.register.requests[number]
   in_force = supplier.register.change_in_force()
   is_overtaken = request.status is :confirmed(_) and in_force is some(newer) and newer > number
-  fallen = without(supplier, number)
   Case {
     number,
-    stage: stage_of(request.status),
+    stage: request.status.stage(),
     call_count: request.calls.size,
     warnings: if request.status.is_open() {
       warnings.of_request(db, user, supplier, number)
@@ -63,20 +37,40 @@ fn case_short_of_fraud(db: State, user: User, supplier: Supplier, number: Int) -
       []
     },
     newer_change: if is_overtaken { in_force } else { none },
-    relied_on_by: verdicts.reopened(supplier.register, fallen.register),
-    account_without_it: bank_accounts.summary(fallen.account()),
+    // A request that can't be sent back has no confirmation to lose.
+    if_sent_back: fallout_of(db, user, supplier, number, :send_back)
+      else Fallout { held: [], account: bank_accounts.summary(supplier.account()) },
+    if_fraudulent: if for_fraud { fallout_of(db, user, supplier, number, :fraud) } else { none },
   }
 }
 
-// The supplier as it would be if this request were sent back.
-pub fn without(take supplier: Supplier, number: Int) -> Supplier {
-  // This is only refused if the request has no confirmation to lose.
-  verdicts.give(edit supplier.register, number, :send_back) catch _ {}
-  supplier
+// This is none if the verdict would be refused.
+fn fallout_of(
+  db: State,
+  user: User,
+  supplier: Supplier,
+  number: Int,
+  verdict: Verdict,
+) -> Fallout? {
+  effects = holds.effects_of(db, user, supplier, number, verdict) catch _ { return none }
+  held = effects
+    .map(it => Held { supplier: it.after.profile.name, changes: it.reopened() })
+    .filter(it => not it.changes.is_empty())
+  Fallout { held, account: bank_accounts.summary(effects[0].after.account()) }
 }
 
-fn check_all_but_fraud(seen: Seen<Case>, case: Case) {
-  seen.check_unchanged(Case { ..case, if_fraudulent: seen.value.if_fraudulent })
+// Returns the case as it is now, and fails if the decision's grounds aren't what the controller
+// saw.
+fn checked_case(
+  db: State,
+  user: User,
+  supplier: Supplier,
+  seen: Seen<Case>,
+  for_fraud: Bool = false,
+) -> Case {
+  case = case_of(db, user, supplier, seen.value.number, for_fraud)
+  Seen.of(seen.value.grounds(for_fraud)).check_unchanged(case.grounds(for_fraud))
+  case
 }
 
 export mutation release(user: User, edit db: State, edit tx: Tx, seen: Seen<Case>, note: Note) {
@@ -104,8 +98,7 @@ export mutation release(user: User, edit db: State, edit tx: Tx, seen: Seen<Case
   access.permit(tx, :decide)
   number = seen.value.number
   var supplier = access.supplier_of(db, user, number)
-  case = case_short_of_fraud(db, user, supplier, number)
-  check_all_but_fraud(seen, case)
+  case = checked_case(db, user, supplier, seen)
   steps.release(edit supplier.register, number, history.stamp(tx)) catch refusal {
     fail calls.invalid(refusal.message)
   }
@@ -139,12 +132,7 @@ export mutation rule_against(
   access.permit(tx, :decide)
   number = seen.value.number
   before = access.supplier_of(db, user, number)
-  if verdict is :fraud {
-    seen.check_unchanged(case_of(db, user, before, number))
-  } else {
-    check_all_but_fraud(seen, case_short_of_fraud(db, user, before, number))
-  }
-
+  _ = checked_case(db, user, before, seen, for_fraud: verdict is :fraud)
   effects = holds.effects_of(db, user, before, number, verdict) catch refusal {
     fail calls.invalid(refusal.message)
   }

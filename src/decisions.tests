@@ -1,6 +1,7 @@
 import tasks
 import test_tabs { css }
 import server/scenarios { becomes_true, kill, start, wait }
+import ../share/stages { Stage }
 import ./account { signed_in }
 import ./callbacks
 import ./fixtures {
@@ -142,8 +143,8 @@ test "a controller can't release on the strength of a call that they haven't see
 test "a verdict's preview names the account that would then be on record" {
   play(() => {
     team = Team.with_changes(3)
-    expect team.case(2).account_without_it == "Westbank •••• 1111"
-    expect team.case(3).account_without_it == "Westbank •••• 2222"
+    expect team.case(2).if_sent_back.account == "Westbank •••• 1111"
+    expect team.case(3).if_sent_back.account == "Westbank •••• 2222"
   })
 }
 

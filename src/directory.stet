@@ -1,12 +1,12 @@
 // A supplier's contacts, as the page shows them.
 import server/backend { User }
+import ../share/cases { Warning }
 import ./access
 import ./account
-import ./decisions
 import ./details { ContactDetails }
 import ./state { State, Supplier }
-import ./tracing { Link, Standing }
-import ./warnings { Warning }
+import ./tracing { Link, Standing, Topic }
+import ./warnings
 
 pub data ShownContact {
   key id: Int,
@@ -37,21 +37,15 @@ pub fn shown_contacts(
   supplier: Supplier,
   about: Int?,
 ) -> List<ShownContact> {
-  dependents = about.map(number => dependents_of(supplier, number)) else Set()
+  topic = about.map(number => Topic(supplier.register, number))
   var shown = List<ShownContact>()
   for id, contact in supplier.register.contacts {
-    var standing = tracing.standing(supplier.register, id, about)
-    var explanation = tracing.explain(supplier.register, id, about)
-    if standing is :safe and dependents.has(id) {
-      standing = :unproven
-      explanation = "Only trusted because of this request, so can't deny it."
-    }
-
+    standing = tracing.standing(supplier.register, id, topic)
     shown.push(ShownContact {
       id,
       details: contact.details,
       standing,
-      explanation,
+      explanation: tracing.explain(supplier.register, id, topic),
       chain: tracing.chain(supplier.register, id),
       warnings: if standing is :safe {
         warnings.of_contact(db, user, supplier, id, about)
@@ -65,16 +59,4 @@ pub fn shown_contacts(
   }
 
   shown
-}
-
-// The contacts who would have no trust without this request's release.
-fn dependents_of(supplier: Supplier, number: Int) -> Set<Int> {
-  var dependents = Set<Int>()
-  if not supplier.register.is_released(number) { return dependents }
-  register = decisions.without(supplier, number).register
-  for id, basis in register.bases() {
-    if not register.stands(basis) { dependents.add(id) }
-  }
-
-  dependents
 }

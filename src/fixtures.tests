@@ -3,6 +3,7 @@ import calls { Edit, Seen }
 import test_tabs { BrowserTab }
 import time
 import server/scenarios { TestClient }
+import ../share/cases { Case }
 import ./activity { Entry }
 import ./details { Arrival, BankDetails, ContactDetails, Profile }
 import ./people { invited }
@@ -12,7 +13,7 @@ import ./directory
 import ./register { Outcome, Source }
 import ./requests
 import ./callbacks
-import ./decisions { Case }
+import ./decisions
 import ./review
 import ./verdicts { Verdict }
 

@@ -3,6 +3,7 @@
 // story.
 import random
 import server/scenarios
+import ../share/stages { Stage }
 import ./activity
 import ./callbacks { Answer }
 import ./contacts
@@ -13,7 +14,6 @@ import ./register { Outcome, Source }
 import ./requests
 import ./review
 import ./run_fixtures
-import ./stages { Stage }
 import ./state { EventKind }
 import ./suppliers
 import ./verdicts { Verdict }

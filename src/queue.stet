@@ -1,11 +1,12 @@
 // The open requests, and whose turn it is on each.
 import server/backend { User }
+import ../share/cases { Warning }
 import ./access
 import ./register { Request }
 import ./requests { RequestRow }
 import ./review
 import ./state { State }
-import ./warnings { Warning }
+import ./warnings
 
 pub data Waiting {
   request: RequestRow,

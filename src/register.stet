@@ -3,6 +3,7 @@ import ./contact_specs { can_confirm, first_came_with, is_trusted, is_withdrawn 
 import ./details { Arrival, ContactDetails, Name }
 import ./soundness { chain_start }
 import ../share/phones
+import ../share/stages { Stage }
 
 // Who did something, by their user id, and when.
 pub data Stamp { by: Text, at: Moment }
@@ -53,6 +54,16 @@ pub type Origin = independent | request(Int) | unknown
 pub table Status.is_open(self) -> Bool {
   :waiting or :reopened(_) or :disputed or :confirmed(_) => true
   :released(_, _) or :closed or :fraudulent              => false
+}
+
+pub table Status.stage(self) -> Stage {
+  :waiting        => :needs_call
+  :reopened(_)    => :back_on_hold
+  :disputed       => :disputed
+  :confirmed(_)   => :needs_release
+  :released(_, _) => :released
+  :closed         => :closed
+  :fraudulent     => :fraudulent
 }
 
 pub fn Status.needs_call(self) -> Bool { self is :waiting | :reopened(_) }

@@ -4,6 +4,7 @@ import fields
 import time
 import server/backend { Tx, User }
 import ../share/references { reference }
+import ../share/stages { Stage }
 import ./access
 import ./account
 import ./audit
@@ -13,7 +14,6 @@ import ./details { Arrival, BankDetails, ContactDetails }
 import ./history
 import ./register { Account, Request }
 import ./soundness { is_sound }
-import ./stages { Stage, stage_of }
 import ./state { Event, State, Supplier }
 import ./steps
 
@@ -34,7 +34,7 @@ pub fn row(db: State, supplier: Supplier, number: Int, request: Request) -> Requ
     number,
     reference: reference(number),
     supplier: supplier.profile.name,
-    stage: stage_of(request.status),
+    stage: request.status.stage(),
     account: bank_accounts.summary(request.account),
     received: request.arrival.received,
     entered_by: account.name_of(db, request.entered.by),

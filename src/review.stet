@@ -1,9 +1,10 @@
 // One request, with all that someone needs in order to confirm it or decide on it.
 import server/backend { User }
+import ../share/cases { Case }
 import ./access
 import ./account
 import ./bank_accounts { ShownAccount }
-import ./decisions { Case }
+import ./decisions
 import ./details { Arrival, Profile }
 import ./directory { ShownContact }
 import ./holds { SharedAccount }
@@ -52,7 +53,7 @@ export query of_request(user: User, db: State, number: Int) -> Review {
   supplier = access.supplier_of(db, user, number)
   request = supplier.register.requests[number]
   Review {
-    case: decisions.case_of(db, user, supplier, number),
+    case: decisions.case_of(db, user, supplier, number, for_fraud: true),
     supplier_id: supplier.id,
     supplier: supplier.profile,
     is_on_hold: supplier.register.is_on_hold(),

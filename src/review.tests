@@ -115,3 +115,15 @@ test "a request's own contact is never called safe for it, even with a known num
     expect mal.explanation == "Traces back to this very request, so can never confirm it."
   })
 }
+
+test "a contact who is trusted only because of a release is told apart from those who may deny it" {
+  play(() => {
+    shown = Team.with_changes(3).bo.send(Server.review.of_request(1)).contacts
+    expect shown.map(it => it.standing) == [:safe, :unproven, :unproven]
+    expect shown.map(it => copy it.explanation) == [
+      "Traces back to an independent source.",
+      "Traces back to this very request, so can never confirm it.",
+      "Only trusted because of this request, so can't deny it.",
+    ]
+  })
+}

@@ -3,13 +3,14 @@ import calls { Edit }
 import fields
 import unicode
 import server/backend { Tx, User }
+import ../share/cases { Warning }
 import ./access
 import ./bank_accounts { ShownAccount }
 import ./details { BankDetails, Profile }
 import ./state { Event, State, Supplier }
 import ./history
 import ./requests { RequestRow }
-import ./warnings { Warning }
+import ./warnings
 
 pub data SupplierRow {
   key id: Text,

@@ -1,8 +1,9 @@
 // Puts into words where each contact's trust comes from. register.stet decides who is trusted.
 import ../share/references { reference }
+import ../share/stages { Stage }
 import ./contact_specs { can_confirm, is_active, is_trusted }
 import ./register { Register, Source, origin }
-import ./stages { Stage, stage_of }
+import ./verdicts
 
 pub table Standing | title: Str      | tone: Literal {
   safe             | "Safe to phone" | "success"
@@ -33,8 +34,8 @@ fn parent(register: Register, source: Source) -> Source? {
 }
 
 fn link(register: Register, source: Source) -> Link {
-  stage = if source is :request(number) {
-    some(stage_of(register.requests[number].status))
+  stage: Stage? = if source is :request(number) {
+    register.requests[number].status.stage()
   } else {
     none
   }
@@ -66,16 +67,36 @@ pub fn all_links(register: Register) -> List<Link> {
   links
 }
 
-// `about` is the request that someone would be phoning about.
-pub fn standing(register: Register, contact: Int, about: Int?) -> Standing {
+// A request that someone would be phoning about. Once it's released, the only call is its denial,
+// which can't come from its `dependents`, since they'd have no trust without that release.
+pub data Topic { request: Int, dependents: Set<Int> = Set() }
+
+pub fn Topic.new(register: Register, request: Int) -> Topic {
+  claim result.request == request
+  claim if not register.is_released(request) {
+    every id: Int { not result.dependents.has(id) }
+  }
+
+  var topic = Topic { request }
+  if not register.is_released(request) { return topic }
+  var without = copy register
+  verdicts.give(edit without, request, :send_back) catch _ { panic("a release can be sent back") }
+  for id, basis in without.bases() {
+    if not without.stands(basis) { topic.dependents.add(id) }
+  }
+
+  topic
+}
+
+pub fn standing(register: Register, contact: Int, about: Topic?) -> Standing {
   // The page offers just the contacts that steps.record_call accepts.
   claim (result is :safe) == match about {
-    some(request) => can_confirm(register, contact, request)
+    some(it) => can_confirm(register, contact, it.request) and not it.dependents.has(contact)
     none => is_active(register, contact) and is_trusted(register, contact)
   }
 
   is_safe = match about {
-    some(request) => register.may_confirm(contact, request)
+    some(it) => register.may_confirm(contact, it.request) and not it.dependents.has(contact)
     none => register.is_safe_to_phone(contact)
   }
 
@@ -89,15 +110,20 @@ pub fn standing(register: Register, contact: Int, about: Int?) -> Standing {
 }
 
 // Why a contact may or may not be phoned, about one request or in general.
-pub fn explain(register: Register, contact: Int, about: Int?) -> Text {
+pub fn explain(register: Register, contact: Int, about: Topic?) -> Text {
   if standing(register, contact, about) is :retired {
     return "No longer a contact for this supplier."
   }
 
-  if about is some(request)
-      and not register.may_confirm(contact, request)
-      and register.came_with(contact, request) {
-    return "Traces back to this very request, so can never confirm it."
+  if about is some(topic) {
+    may_confirm = register.may_confirm(contact, topic.request)
+    if may_confirm and topic.dependents.has(contact) {
+      return "Only trusted because of this request, so can't deny it."
+    }
+
+    if not may_confirm and register.came_with(contact, topic.request) {
+      return "Traces back to this very request, so can never confirm it."
+    }
   }
 
   basis = register.basis(contact)

@@ -1,6 +1,7 @@
 // Signs that a request or a contact deserves a second look. None of them changes who is trusted.
 import unicode
 import server/backend { User }
+import ../share/cases { Warning }
 import ../share/phones
 import ../share/references { reference }
 import ./access
@@ -10,9 +11,6 @@ import ./soundness { was_denied }
 import ./tracing
 import ./state { State, Supplier }
 import ./details { ContactDetails }
-
-// A controller has to give a reason for releasing a change that has a serious warning.
-pub data Warning { text: Text, is_serious: Bool = false }
 
 const new_contact_age = 720h
 

@@ -130,7 +130,7 @@ view CallDialog(request: Review, contact: ShownContact, on.close) {
         <p class="alert warning">
           "{reference(request.case.number)} is released. A denial undoes that, and puts {request.supplier.name} on hold for a controller to decide."
         </p>
-        <FalloutFacts fallout={fallout.if_sent_back(request)}/>
+        <FalloutFacts fallout={request.case.if_sent_back}/>
       }
       <Field label="Note" name="note" autocomplete="off"/>
       <footer>

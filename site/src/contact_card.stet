@@ -1,9 +1,9 @@
 // A contact, with the chain of introductions that leads to them.
 import icons { Icon }
 import locale
+import ../../share/cases { Warning }
 import ../../src/directory { ShownContact }
 import ../../src/tracing { Link }
-import ../../src/warnings { Warning }
 
 // The children are its buttons.
 pub view ContactCard(contact: ShownContact, children: view()) {

@@ -3,7 +3,7 @@ import calls
 import icons { Icon }
 import widgets/toasts
 import ../../share/references { reference }
-import ../../src/decisions { Case }
+import ../../src/decisions
 import ../../src/review { Review }
 import ../../src/verdicts { Verdict }
 import ./contact_card { WarningList }
@@ -61,7 +61,7 @@ pub view DecisionButtons(request: Review) {
 }
 
 view ReleaseDialog(request: Review, edit note: Text, on.close) {
-  live decision = calls.deciding_on(Case { ..request.case, if_fraudulent: none })
+  live decision = calls.deciding_on(request.case.grounds())
   live needs_reason = request.case.warnings.any(warning => warning.is_serious)
 
   fn finish() {
@@ -100,8 +100,8 @@ view ReleaseDialog(request: Review, edit note: Text, on.close) {
 }
 
 view VerdictDialog(request: Review, verdict: Verdict, edit reason: Text, on.close) {
-  live if_fraudulent = if verdict is :fraud { request.case.if_fraudulent } else { none }
-  live decision = calls.deciding_on(Case { ..request.case, if_fraudulent: @if_fraudulent })
+  live grounds = request.case.grounds(for_fraud: verdict is :fraud)
+  live decision = calls.deciding_on(@grounds)
 
   fn finish() {
     @reason = ""
@@ -119,7 +119,7 @@ view VerdictDialog(request: Review, verdict: Verdict, edit reason: Text, on.clos
       }
     >
       <p>{meaning(verdict)}</p>
-      <FalloutFacts fallout={@if_fraudulent else fallout.if_sent_back(request)}/>
+      <FalloutFacts fallout={@grounds.if_fraudulent else request.case.if_sent_back}/>
       if verdict is :fraud and request.recall is some(recall) { <RecallList recall={recall}/> }
       <LongField label="Reason" name="reason" value={edit @reason} required autofocus/>
       <footer>

@@ -1,15 +1,6 @@
 // What a step will undo, for the dialog that comes before it.
+import ../../share/cases { Fallout }
 import ../../share/references { reference }
-import ../../src/decisions { Fallout, Held }
-import ../../src/review { Review }
-
-pub fn if_sent_back(request: Review) -> Fallout {
-  changes = request.case.relied_on_by
-  Fallout {
-    held: if changes.is_empty() { [] } else { [Held { supplier: request.supplier.name, changes }] },
-    account: request.case.account_without_it,
-  }
-}
 
 pub view FalloutFacts(fallout: Fallout) {
   <div class="panel">

@@ -2,7 +2,7 @@
 import icons { Icon }
 import widgets/dialog
 import ../../src/bank_accounts { ShownAccount }
-import ../../src/stages { Stage }
+import ../../share/stages { Stage }
 import ./layout { Field }
 
 pub view StageBadge(stage: Stage) { <span class="badge {stage.tone}">{stage.title}</span> }

@@ -3,7 +3,7 @@ import locale
 import extra/data_table { DataTable, FilterOption, column }
 import ../../src/account
 import ../../src/requests
-import ../../src/stages { Stage }
+import ../../share/stages { Stage }
 import ./layout { Shell }
 import ./parts { NewRequestLink, StageBadge }
 

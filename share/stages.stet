@@ -1,5 +1,4 @@
 // A request's status, as the page shows it.
-import ./register { Status }
 
 pub table Stage | title: Str          | tone: Literal | is_open: Bool {
   disputed      | "Denied by contact" | "danger"      | true
@@ -9,14 +8,4 @@ pub table Stage | title: Str          | tone: Literal | is_open: Bool {
   released      | "Released"          | "success"     | false
   closed        | "Closed"            | "muted"       | false
   fraudulent    | "Fraudulent"        | "danger"      | false
-}
-
-pub table stage_of(status: Status) -> Stage {
-  :waiting        => :needs_call
-  :reopened(_)    => :back_on_hold
-  :disputed       => :disputed
-  :confirmed(_)   => :needs_release
-  :released(_, _) => :released
-  :closed         => :closed
-  :fraudulent     => :fraudulent
 }
