@@ -1,9 +1,9 @@
 // How a register may differ from one save to the next, for State.rules. This names the roles
 // itself, so that a slip in access.stet can't get past it.
 import ./register { Call, Register, Request, Stamp, Status }
+import ./repeated_numbers { is_doubtful, vouches_for_own_number }
 import ./roles { Role }
 import ./state { State }
-import ./steps
 
 pub data Actor { id: Text, rank: Int, now: Moment }
 
@@ -158,8 +158,11 @@ pub fn introductions_are_in_order(before: Register, after: Register) -> Bool {
       :contact(introducer) => before.trusts(introducer)
     }
 
-    if has_trusted_source and steps.is_doubtful(before, contact) { return false }
-    if steps.vouches_for_own_number(after, contact) { return false }
+    // In `after`, the new contact would itself be a trusted entry of its number.
+    if has_trusted_source and is_doubtful(before, contact) { return false }
+
+    // `before` would miss a request or an entry that gave the number earlier in this same save.
+    if vouches_for_own_number(after, contact) { return false }
   }
 
   true

@@ -79,6 +79,29 @@ pub fn Status.confirmation(self) -> Call? {
   }
 }
 
+// Two contacts have the same number just if they have the same line.
+pub fn Contact.line(self) -> Text { phones.line_key(@details.phone) }
+
+// The ids of the contacts on a line, earliest first.
+pub fn Register.entries_on(self, line: Str) -> List<Int> {
+  claim every id: Int {
+    result.has(id)
+      == (@contacts.get(id) is some(it)
+        and phones.last_seven_digits(it.details.phone) == line.bytes)
+  }
+
+  claim every later in 0..result.size {
+    every earlier in 0..later { result[earlier] < result[later] }
+  }
+
+  var ids = List<Int>()
+  for id, contact in @contacts {
+    if contact.line() == line { ids.push(id) }
+  }
+
+  ids
+}
+
 pub fn origin(contacts: [Contact], id: Int) -> Origin {
   claim result == chain_start(contacts, id)
 
@@ -136,7 +159,7 @@ pub fn Register.bases(self) -> List<Origin> {
       }
     }
 
-    line = phones.line_key(contact.details.phone)
+    line = contact.line()
     var basis: Origin = match contact.source {
       :independent(_) => :independent
       :request(number) => :request(number)
@@ -180,8 +203,7 @@ pub fn Register.phone_came_with(self, contact: Int, request: Int) -> Bool {
   claim result == first_came_with(@contacts, contact, request)
 
   listed = @contacts.get(contact) else return false
-  line = phones.line_key(listed.details.phone)
-  first = @contacts.find_where(it => phones.line_key(it.details.phone) == line) else return false
+  first = @entries_on(listed.line())[0]
   origin(@contacts, first) == :request(request)
 }
 

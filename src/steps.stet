@@ -1,11 +1,11 @@
 // The steps that change a register. Whether someone's role allows a step is up to access.stet.
-import ../share/phones
 import ./changes
 import ./contact_specs {
-  can_confirm, can_introduce, gives_trust, had_a_hand_in, has_unproven_line, have_same_line,
-  is_active, is_self_vouched, is_trusted, is_vouched_for,
+  can_confirm, can_introduce, gives_trust, has_unproven_line, have_same_line, is_active,
+  is_self_vouched, is_trusted, is_vouched_for,
 }
-import ./register { Call, Contact, Outcome, Register, Request, Source, Stamp, Status, origin }
+import ./register { Call, Contact, Outcome, Register, Request, Source, Stamp, Status }
+import ./repeated_numbers { is_doubtful, vouches_for_own_number }
 import ./roles { Role }
 import ./soundness { chain_start, is_confirmed, is_sound, only_reopens }
 import ./verdicts
@@ -82,55 +82,6 @@ fn passes_on_trust(register: Register, source: Source) -> Bool {
       register.trusts(id)
     }
   }
-}
-
-// A number that's known only from a request doesn't become safe by being entered again. But a
-// request may well quote the real switchboard, so a second clerk can vouch for it from a document.
-pub fn is_doubtful(register: Register, contact: Contact) -> Bool {
-  claim result == (has_unproven_line(register, contact) and not is_vouched_for(register, contact))
-
-  var needs_vouching = false
-  for id, listed in register.contacts {
-    invariant every earlier in 0..id {
-      if have_same_line(register.contacts[earlier], contact) { not is_trusted(register, earlier) }
-    }
-
-    // This is `not is_vouched_for`, for the entries so far.
-    invariant needs_vouching == any earlier in 0..id {
-      have_same_line(register.contacts[earlier], contact)
-        and (contact.source is not :independent(_)
-          or had_a_hand_in(register, earlier, contact.added.by))
-    }
-
-    if phones.line_key(listed.details.phone) != phones.line_key(contact.details.phone) { continue }
-    if register.trusts(id) { return false }
-    if contact.source is not :independent(_) or brought_in(register, id, contact.added.by) {
-      needs_vouching = true
-    }
-  }
-
-  needs_vouching
-}
-
-// An entry from an independent source outlasts any verdict on the requests that gave its number, so
-// it takes another clerk even while they're released.
-pub fn vouches_for_own_number(register: Register, contact: Contact) -> Bool {
-  claim result == is_self_vouched(register, contact)
-
-  if contact.source is not :independent(_) { return false }
-  for id, listed in register.contacts {
-    if phones.line_key(listed.details.phone) != phones.line_key(contact.details.phone) { continue }
-    if origin(register.contacts, id) is :independent { return false }
-    if brought_in(register, id, contact.added.by) { return true }
-  }
-
-  false
-}
-
-fn brought_in(register: Register, id: Int, clerk: Str) -> Bool {
-  register.contacts[id].added.by == clerk
-    or (origin(register.contacts, id) is :request(number)
-      and register.requests.get(number)?.entered.by == clerk)
 }
 
 // Someone who has left can't be phoned, but what they confirmed and whom they introduced stand.

@@ -2,15 +2,14 @@
 import unicode
 import server/backend { User }
 import ../share/cases { Warning }
-import ../share/phones
 import ../share/references { reference }
 import ./access
 import ./account
-import ./register { Call, Register }
+import ./register { Call, Contact, Register }
+import ./repeated_numbers
 import ./soundness { was_denied }
 import ./tracing
 import ./state { State, Supplier }
-import ./details { ContactDetails }
 
 const new_contact_age = 720h
 
@@ -70,7 +69,7 @@ fn used_in_fraud(supplier: Supplier, fraud: Int) -> Warning {
 fn about_own_contacts(db: State, user: User, supplier: Supplier, number: Int) -> List<Warning> {
   supplier.register.contacts
     .filter(contact => contact.source == :request(number))
-    .flat_map(contact => about_phone(db, user, contact.details))
+    .flat_map(contact => about_phone(db, user, contact))
 }
 
 fn about_calls(supplier: Supplier, number: Int) -> List<Warning> {
@@ -186,7 +185,7 @@ pub fn of_contact(
 ) -> List<Warning> {
   contact = supplier.register.contacts[id]
   name = contact.details.name
-  var found = about_phone(db, user, contact.details)
+  var found = about_phone(db, user, contact)
   for number, request in supplier.register.requests {
     if request.status is :fraudulent
         and request.calls.any(call => call.contact == id and call.outcome is :confirmed) {
@@ -195,53 +194,47 @@ pub fn of_contact(
   }
 
   found += about_retired_number(supplier.register, id)
-  if about is some(number) { found + about_timing(supplier, id, number) } else { found }
+  number = about else return found
+  found
+    + about_vouched_numbers(supplier.register, id, number)
+    + about_timing(supplier.register, id, number)
 }
 
 // The number may have been retired because it was stolen.
 pub fn about_retired_number(register: Register, id: Int) -> List<Warning> {
-  person = register.contacts[id].details
-  line = phones.line_key(person.phone)
-  var found = List<Warning>()
-  for other_id, other in register.contacts {
-    if other_id != id and other.is_retired and phones.line_key(other.details.phone) == line {
-      found.push(Warning {
-        text: "{person.name} has the same number as {other.details.name}, who was retired.",
-      })
-    }
-  }
-
-  found
+  contact = register.contacts[id]
+  register.entries_on(contact.line()).filter_map(entry => {
+    other = register.contacts[entry]
+    if entry == id or not other.is_retired { return none }
+    some(Warning {
+      text: "{contact.details.name} has the same number as {other.details.name}, who was retired.",
+    })
+  })
 }
 
-fn about_timing(supplier: Supplier, id: Int, number: Int) -> List<Warning> {
-  contact = supplier.register.contacts[id]
+fn about_timing(register: Register, id: Int, number: Int) -> List<Warning> {
+  (contact, entered) = (register.contacts[id], register.requests[number].entered)
   name = contact.details.name
-  var found = about_given_numbers(supplier.register, id, number)
-  entered = supplier.register.requests[number].entered
   whose: Str = if contact.added.by == entered.by { ", by the clerk who entered it" } else { "" }
   if contact.added.at > entered.at {
-    found.push(Warning {
-      text: "{name} was added after this request{whose}.",
-      is_serious: not whose.is_empty(),
-    })
-  } else if entered.at - contact.added.at < new_contact_age {
-    found.push(Warning { text: "{name} was added less than 30 days before this request{whose}." })
+    text = "{name} was added after this request{whose}."
+    return [Warning { text, is_serious: not whose.is_empty() }]
   }
 
-  found
+  if entered.at - contact.added.at >= new_contact_age { return [] }
+  [Warning { text: "{name} was added less than 30 days before this request{whose}." }]
 }
 
 // A clerk may have vouched for a number that a request gave, anywhere in a contact's chain. Nothing
 // says which request corrects which, so it needn't be this one.
-fn about_given_numbers(register: Register, id: Int, number: Int) -> List<Warning> {
-  vouchings = vouchings_by_line(register)
+fn about_vouched_numbers(register: Register, id: Int, number: Int) -> List<Warning> {
+  vouchings = repeated_numbers.vouchings_by_line(register)
   if vouchings.is_empty() { return [] }
   var found = List<Warning>()
   for link in tracing.chain(register, id) {
     :contact(entry) = link.source else continue
     contact = register.contacts[entry]
-    vouching = vouchings.get(phones.line_key(contact.details.phone)) else continue
+    vouching = vouchings.get(contact.line()) else continue
     if entry < vouching.entry { continue }
     gave = "gave {link.label}'s number before it was on file. Check the source yourself."
     if vouching.givers.has(number) { found.push(serious("This request {gave}")) }
@@ -257,40 +250,17 @@ fn about_given_numbers(register: Register, id: Int, number: Int) -> List<Warning
   found
 }
 
-// A number's first entry from an independent source, and the requests that it was known from.
-data Vouching { entry: Int, givers: Set<Int> }
-
-fn vouchings_by_line(register: Register) -> Map<Text, Vouching> {
-  var on_file = Set<Text>(), givers = Map<Text, Set<Int>>(), vouchings = Map<Text, Vouching>()
-  for entry, basis in register.bases() {
-    contact = register.contacts[entry]
-    line = phones.line_key(contact.details.phone)
-    if basis is :independent { on_file.add(line) }
-    if basis is :request(giver) and not on_file.has(line) {
-      givers.get_or_insert(line, Set()).add(giver)
-    }
-
-    if contact.source is :independent(_) and givers.swap_remove(line) is some(so_far) {
-      vouchings[line] = Vouching { entry, givers: so_far }
-    }
-  }
-
-  vouchings
-}
-
-fn about_phone(db: State, user: User, person: ContactDetails) -> List<Warning> {
-  line = phones.line_key(person.phone)
+fn about_phone(db: State, user: User, contact: Contact) -> List<Warning> {
+  line = contact.line()
   var labels = List<Text>()
   for supplier in access.suppliers_defrauded_from(db, user, line) {
-    for id, contact in supplier.register.contacts {
+    for id in supplier.register.entries_on(line) {
       label = fraud_label(supplier, supplier.register.fraud_behind(id) else continue)
-      if phones.line_key(contact.details.phone) == line and not labels.has(label) {
-        labels.push(label)
-      }
+      if not labels.has(label) { labels.push(label) }
     }
   }
 
-  labels.map(fraud => serious("{person.name}'s number also came with {fraud}."))
+  labels.map(fraud => serious("{contact.details.name}'s number also came with {fraud}."))
 }
 
 pub fn fraud_label(supplier: Supplier, number: Int) -> Text {

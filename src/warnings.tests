@@ -5,7 +5,7 @@ import server/scenarios { wait }
 import ./callbacks
 import ./contacts
 import ./decisions
-import ./details { Arrival, BankDetails, Profile }
+import ./details { Arrival, BankDetails }
 import ./directory
 import ./fixtures {
   Team, acme_and_birch, arrival, bank_details, birchs_account, iban, person, x, y,
@@ -316,9 +316,9 @@ test "a fraud that's tried again has each of its warnings in order, and another 
   })
 }
 
-fn supplier_with(register: Register) -> Supplier {
-  profile = Profile { name: "Acme", vendor_number: "V-1" }
-  Supplier { id: "acme", profile, first_account: register.requests[1].account, register }
+// The warnings about a contact that depend on the request that they'd be phoned about.
+fn about_phoning(register: Register, id: Int, number: Int) -> List<Warning> {
+  about_vouched_numbers(register, id, number) + about_timing(register, id, number)
 }
 
 // What became of an earlier request that gave the same number.
@@ -365,8 +365,7 @@ test "any trust that comes through a request's own number is a serious warning, 
   var phoned = register.contacts.size - 1
   for hop in hops { phoned = pass_on(edit register, phoned, hop) }
 
-  expect about_timing(supplier_with(register), phoned, number).any(it => it.is_serious)
-    != was_on_file
+  expect about_phoning(register, phoned, number).any(it => it.is_serious) != was_on_file
 }
 
 // There are few lines, so they recur. Each vouching is by a new clerk, so none is refused.
@@ -430,7 +429,7 @@ test "in any history, trust that comes through a vouching names each unreleased 
   for number in register.open_requests() {
     for id in 0..register.contacts.size {
       if not register.may_confirm(id, number) { continue }
-      given = about_timing(supplier_with(register), id, number).filter(it => it.is_serious)
+      given = about_phoning(register, id, number).filter(it => it.is_serious)
       named = register.requests.keys().filter(request => {
         who: Text = if request == number { "This request" } else { "CR-{request}" }
         given.any(it => it.text.starts_with("{who} gave "))
@@ -467,7 +466,7 @@ test "a vouched number doesn't lose its warning by being listed once more" {
   }
 
   if register.requests.size == 2 { verdicts.give(edit register, 2, :close) }
-  expect about_timing(supplier_with(register), 3, 1)[0]
+  expect about_phoning(register, 3, 1)[0]
     == serious("CR-2 gave Dana's number before it was on file. Check the source yourself.")
 }
 
@@ -502,5 +501,5 @@ test "a contact counts as new for 30 days" {
   days = each(29, 30)
   var register = one_request()
   register.requests[1].entered.at = Moment.epoch() + 24h * days
-  expect about_timing(supplier_with(register), 0, 1).is_empty() == (days == 30)
+  expect about_phoning(register, 0, 1).is_empty() == (days == 30)
 }
