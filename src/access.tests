@@ -99,7 +99,7 @@ test "a clerk or an admin can't tell that a run was loaded, approved or cancelle
       () => match secret {
         0 => team.cleo.post_call(Server.runs.load(upload(file_of(lines))))
         1 => team.cleo.post_call(Server.runs.approve(run_fixtures.look(team, 1)))
-        else => team.cleo.post_call(Server.runs.cancel(run_fixtures.standing(team, 1), "Unsent"))
+        else => team.cleo.post_call(Server.runs.cancel(run_fixtures.seen_stage(team, 1), "Unsent"))
       },
     )
 
@@ -154,7 +154,7 @@ fn statuses_for(caller: TestClient, team: Team) -> List<Int> {
     caller.post_call(Server.activity.add_note(1, "Noted")),
     caller.post_call(Server.runs.load(upload(file_of(["00123,11111111,1"])))),
     caller.post_call(Server.runs.approve(run_fixtures.look(team, run))),
-    caller.post_call(Server.runs.cancel(run_fixtures.standing(team, run), "It never went.")),
+    caller.post_call(Server.runs.cancel(run_fixtures.seen_stage(team, run), "It never went.")),
   ].map(reply => Int(reply.status()))
 }
 
@@ -185,7 +185,7 @@ fn replies_about_run(caller: TestClient, team: Team, number: Int) -> List<(Int, 
     caller.post_call(Server.run_review.one(number)),
     caller.post_call(Server.runs.load(upload(file_of(["00123,{acmes_account},1"])))),
     caller.post_call(Server.runs.approve(Seen.of(results))),
-    caller.post_call(Server.runs.cancel(Seen.of(runs.Standing { number, stage: :approved }), "No")),
+    caller.post_call(Server.runs.cancel(Seen.of(runs.RunStage { number, stage: :approved }), "No")),
     caller.get("/runs/{number}/approved.csv"),
   ].map(reply => (Int(reply.status()), copy reply.body))
 }

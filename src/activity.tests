@@ -8,7 +8,7 @@ import ./account { signed_in }
 import ./callbacks
 import ./main { play }
 import ./people { invited }
-import ./run_fixtures { approve, cancel, load, look, standing, upload }
+import ./run_fixtures { approve, cancel, load, look, seen_stage, upload }
 import ./run_review
 import ./runs
 
@@ -121,11 +121,11 @@ test "cancelling adds an entry with its reason, and leaves the earlier ones"
     expect team.cleo.get("/runs/1/approved.csv").status() == 200
     earlier = flo.send(Server.activity.all(none)).entries
     wait(1m)
-    team.cleo.send(Server.runs.cancel(standing(team, 1), "The bank rejected it"))
+    team.cleo.send(Server.runs.cancel(seen_stage(team, 1), "The bank rejected it"))
     wait(1m)
     _ = load(team, ["00123,{acmes_account},10"])
     wait(1m)
-    di.send(Server.runs.cancel(standing(team, 2), "A repeat"))
+    di.send(Server.runs.cancel(seen_stage(team, 2), "A repeat"))
 
     for _ in 0..2 {
       tab = flo.open_tab("/activity")

@@ -49,12 +49,11 @@ fn approved_file(db: State, user: User, number: Int) -> LedgerFile {
   for at, line in file.lines {
     invariant lines == approved_lines(file.lines, findings, at)
 
-    if findings[at] is not :pay(_) { continue }
-    if screening.finding(db, user, line) is not :pay(_) {
+    if screening.now_stopped(db, user, line, findings[at]) is not none {
       fail error.conflict("The payment on line {line.number} would now be stopped.")
     }
 
-    lines.push(line)
+    if findings[at] is :pay(_) { lines.push(line) }
   }
 
   LedgerFile { ..file, lines }

@@ -19,6 +19,17 @@ pub type Finding =
 
 pub Finding is Json
 
+// The payments among a run's findings, in order. They're borrowed, since a page of Activity adds up
+// those of 50 runs.
+pub fn transfers_in(findings: [Finding]) -> List<read Transfer> {
+  // run_steps.of is checked against `Run.transfers`, and both call this.
+  claim result.size == findings.count(it => it is :pay(_))
+  claim result.sum(it => it.amount)
+    == findings.sum(it => if it is :pay(paid) { paid.amount } else { 0 })
+
+  findings.filter_map(finding => if finding is :pay(transfer) { some(transfer) } else { none })
+}
+
 // A run that's decided keeps a finding for each line of its file, in order.
 pub type Status = open | approved(List<Finding>, Stamp) | cancelled(List<Finding>, Cancellation)
 
@@ -65,9 +76,9 @@ pub fn Run.approval(self) -> Stamp? {
 }
 
 // The payments that are approved for the bank.
-pub fn Run.transfers(self) -> List<Transfer> {
+pub fn Run.transfers(self) -> List<read Transfer> {
   :approved(findings, _) = @status else return []
-  findings.filter_map(finding => if finding is :pay(transfer) { some(copy transfer) } else { none })
+  transfers_in(findings)
 }
 
 // A run's status, as the page shows it.

@@ -4,6 +4,7 @@ import server/backend { User }
 import ../share/amounts { Money }
 import ../share/references { run_reference }
 import ./access
+import ./payment_runs { transfers_in }
 import ./roles { Role }
 import ./state { State }
 
@@ -30,8 +31,7 @@ pub fn of_account(db: State, user: User, number_id: Str) -> Recall? {
   var payments = List<PaidRow>()
   for row in runs.all_with_key(it => it.paid_account, number_id) {
     :approved(findings, approval) = row.value().status else continue
-    for finding in findings {
-      :pay(transfer) = finding else continue
+    for transfer in transfers_in(findings) {
       if transfer.number_id != number_id { continue }
       payments.push(PaidRow {
         id: payments.size,

@@ -2,7 +2,7 @@
 import calls { Seen }
 import ./fixtures { Team }
 import ./run_review
-import ./runs { Results, Standing }
+import ./runs { Results, RunStage }
 
 pub const header = "Vendor number,Account,Amount"
 
@@ -44,10 +44,10 @@ pub fn look(team: Team, run: Int) -> Seen<Results> {
 
 pub fn approve(team: Team, run: Int) { team.cleo.send(Server.runs.approve(look(team, run))) }
 
-pub fn standing(team: Team, run: Int) -> Seen<Standing> {
-  Seen.of(Standing { number: run, stage: team.cleo.send(Server.run_review.one(run)).stage })
+pub fn seen_stage(team: Team, run: Int) -> Seen<RunStage> {
+  Seen.of(RunStage { number: run, stage: team.cleo.send(Server.run_review.one(run)).stage })
 }
 
 pub fn cancel(team: Team, run: Int) {
-  team.cleo.send(Server.runs.cancel(standing(team, run), "It never went."))
+  team.cleo.send(Server.runs.cancel(seen_stage(team, run), "It never went."))
 }

@@ -43,6 +43,7 @@ pub fn row(db: State, user: User, line: Line, finding: Finding) -> LineRow {
   (number, result) = (line.number, result_of(finding))
   payment = match line.content {
     :payment(it) => it
+    // Its flaw was found when the file was read, so it has no payment to show.
     :unreadable(flaw) => return LineRow {
       number,
       result,
@@ -72,6 +73,7 @@ pub fn row(db: State, user: User, line: Line, finding: Finding) -> LineRow {
       supplier: "",
       why: "No supplier was found with this vendor number.",
     }
+    // An earlier release read this as a payment, though its IBAN has impossible check digits.
     :unreadable => LineRow { ..shown, why: Flaw.account.explanation }
     :pay(_) => shown
   }

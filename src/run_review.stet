@@ -74,17 +74,16 @@ export query one(user: User, db: State, number: Int) -> RunPage {
     totals: Result.all.map(result => run_lines.total_of(rows, result)),
     stopped: rows.filter(it => it.result is not :pay),
     to_pay: rows.filter(it => it.result is :pay),
-    now_stopped: now_stopped(db, user, run, lines),
+    now_stopped: rows_now_stopped(db, user, run, lines),
   }
 }
 
-fn now_stopped(db: State, user: User, run: Run, lines: [Line]) -> List<LineRow> {
+fn rows_now_stopped(db: State, user: User, run: Run, lines: [Line]) -> List<LineRow> {
   :approved(fixed, _) = run.status else return []
   var rows = List<LineRow>()
   for at, line in lines {
-    if fixed[at] is not :pay(_) { continue }
-    today = screening.finding(db, user, line)
-    if today is not :pay(_) { rows.push(run_lines.row(db, user, line, today)) }
+    today = screening.now_stopped(db, user, line, fixed[at]) else continue
+    rows.push(run_lines.row(db, user, line, today))
   }
 
   rows

@@ -2,7 +2,7 @@
 // history.
 import ../share/amounts { Money }
 import ../share/references { run_reference }
-import ./payment_runs { Finding, Run }
+import ./payment_runs { Finding, Run, transfers_in }
 import ./register { Stamp }
 
 pub type Deed = loaded(lines: Int) | approved(payments: Int, total: Money) | cancelled(reason: Text)
@@ -43,8 +43,8 @@ pub fn of(run: Run) -> List<Step> {
 }
 
 fn approval(findings: [Finding], stamp: Stamp) -> Step {
-  paid = findings.filter_map(it => if it is :pay(transfer) { some(transfer.amount) } else { none })
-  Step { deed: :approved(paid.size, paid.sum()), stamp }
+  paid = transfers_in(findings)
+  Step { deed: :approved(paid.size, paid.sum(it => it.amount)), stamp }
 }
 
 // Where a step comes among those of all runs: a time in milliseconds, its run's number, and its

@@ -46,19 +46,19 @@ export mutation approve(user: User, edit db: State, edit tx: Tx, seen: Seen<Resu
 }
 
 // Someone else may have approved a run, and sent it to the bank, since the controller looked.
-pub data Standing { number: Int, stage: Stage }
+pub data RunStage { number: Int, stage: Stage }
 
 export mutation cancel(
   user: User,
   edit db: State,
   edit tx: Tx,
-  seen: Seen<Standing>,
+  seen: Seen<RunStage>,
   reason: Reason,
 ) {
   access.permit(tx, :manage_runs)
   number = seen.value.number
   var run = access.run(db, user, number)
-  seen.check_unchanged(Standing { number, stage: run.stage() })
+  seen.check_unchanged(RunStage { number, stage: run.stage() })
   findings = screening.findings(db, user, run, access.run_file(db, user, number).lines)
   run.cancel(findings, history.stamp(tx), reason) catch refusal {
     fail calls.invalid(refusal.message)

@@ -214,7 +214,7 @@ test "a cancellation needs a reason, and is refused if the run has been approved
     run = run_fixtures.load(acme, ["00123,{acmes_account},10"])
     blank = `{"seen":{"number":1,"stage":"open"},"reason":" "}`
     expect acme.cleo.post("/_calls/runs/cancel", blank).contains("Write a few words")
-    cancelling = Server.runs.cancel(run_fixtures.standing(acme, run), "It's a repeat.")
+    cancelling = Server.runs.cancel(run_fixtures.seen_stage(acme, run), "It's a repeat.")
     approve(acme, run)
     expect acme.cleo.send(cancelling) fails e and e.code == "changed_elsewhere"
   })

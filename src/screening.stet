@@ -58,6 +58,14 @@ pub fn finding(db: State, user: User, line: Line) -> Finding {
   :pay(Transfer { supplier_id: supplier.id, number_id: on_record, amount: payment.amount })
 }
 
+// What would stop an approved payment today, if anything. `fixed` is the line's finding when its
+// run was approved.
+pub fn now_stopped(db: State, user: User, line: Line, fixed: Finding) -> Finding? {
+  if fixed is not :pay(_) { return none }
+  today = finding(db, user, line)
+  if today is :pay(_) { none } else { today }
+}
+
 // Whether a supplier has this account on record by a change that was released after all of these
 // frauds were marked. The history's ids give the order, since times can tie or go backward.
 fn was_cleared(db: State, user: User, supplier: Supplier, number_id: Str, frauds: [Int]) -> Bool {

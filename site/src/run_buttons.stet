@@ -5,12 +5,12 @@ import widgets/dialog
 import ../../share/amounts
 import ../../share/references { run_reference }
 import ../../src/run_review { RunPage }
-import ../../src/runs { Standing }
+import ../../src/runs { RunStage }
 import ./parts { FormDialog, LongField }
 
 pub view RunButtons(run: RunPage) {
   live approving = calls.deciding_on(run.results)
-  live cancelling = calls.deciding_on(Standing { number: run.results.number, stage: run.stage })
+  live cancelling = calls.deciding_on(RunStage { number: run.results.number, stage: run.stage })
   live name = run_reference(run.results.number)
   var is_cancelling = false
   var reason = ""  // This outlasts its dialog, so that Escape loses nothing.
