@@ -2,6 +2,7 @@
 import time
 import ../share/account_numbers
 import ../share/phones
+import ../share/references { supplier_label }
 
 pub type Name = Text
   where not it.is_blank() and it.char_count() <= 100, "Enter a name of up to 100 characters."
@@ -11,7 +12,7 @@ pub type VendorNumber = Text
 
 pub data Profile { name: Name, vendor_number: VendorNumber }
 
-pub fn Profile.label(self) -> Text { "{@name} ({@vendor_number})" }
+pub fn Profile.label(self) -> Text { supplier_label(@name, @vendor_number) }
 
 pub type AccountNumber = Text
   where account_numbers.is_valid(it),

@@ -1,13 +1,12 @@
 // Which changes go back on hold across all suppliers, saving them, and saying why each one did.
 import server/backend { Tx, User }
-import ../share/references { reference }
+import ../share/references { fraud_label, reference }
 import ./access
 import ./history
 import ./hold_proofs { are_saved, is_effect_of, is_plan, is_saved, only_saves }
 import ./register { Register, Request }
 import ./state { Event, State, Supplier }
 import ./verdicts { Verdict }
-import ./warnings
 
 // A verdict on one supplier's request, which asks for the account with this `number_id`.
 pub data Ruling { supplier_id: Text, number: Int, number_id: Text, verdict: Verdict }
@@ -144,5 +143,5 @@ fn fraud_that_holds(db: State, user: User, change: Request) -> Text? {
     return none
   }
 
-  warnings.fraud_label(supplier, cause)
+  fraud_label(cause, supplier.profile.name)
 }

@@ -1,8 +1,9 @@
 import test_tabs { css }
 import server/scenarios
 import ./callbacks
-import ./fixtures { Team, person }
+import ./fixtures { Team }
 import ./main { play }
+import ./people { invited }
 
 test "each person's queue has their own turn first, and the same figures"
     with scenarios, test_tabs {
@@ -28,5 +29,15 @@ test "each person's queue has their own turn first, and the same figures"
     for tab in [anns, bos, cleos] {
       expect tab.texts(css(".stats dd")) == ["2 of 3", "3", "2", "1"]
     }
+  })
+}
+
+test "an auditor and an admin see the open requests, and never have a turn"
+    with scenarios, test_tabs {
+  play(() => {
+    _ = Team().enter("11111111")
+    tab = invited("flo", each(:auditor, :admin)).0.open_tab("/")
+    expect tab.texts(css(".panel h2")) == ["Open requests"]
+    expect tab.texts(css(".others a")) == ["Acme · CR-1"]
   })
 }

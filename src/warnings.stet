@@ -2,7 +2,7 @@
 import unicode
 import server/backend { User }
 import ../share/cases { Warning }
-import ../share/references { reference }
+import ../share/references { fraud_label, reference }
 import ./access
 import ./account
 import ./register { Call, Contact, Register }
@@ -63,7 +63,7 @@ pub fn of_first_account(db: State, user: User, supplier: Supplier) -> List<Warni
 }
 
 fn used_in_fraud(supplier: Supplier, fraud: Int) -> Warning {
-  serious("This account was used in {fraud_label(supplier, fraud)}.")
+  serious("This account was used in {fraud_label(fraud, supplier.profile.name)}.")
 }
 
 fn about_own_contacts(db: State, user: User, supplier: Supplier, number: Int) -> List<Warning> {
@@ -255,14 +255,11 @@ fn about_phone(db: State, user: User, contact: Contact) -> List<Warning> {
   var labels = List<Text>()
   for supplier in access.suppliers_defrauded_from(db, user, line) {
     for id in supplier.register.entries_on(line) {
-      label = fraud_label(supplier, supplier.register.fraud_behind(id) else continue)
+      fraud = supplier.register.fraud_behind(id) else continue
+      label = fraud_label(fraud, supplier.profile.name)
       if not labels.has(label) { labels.push(label) }
     }
   }
 
-  labels.map(fraud => serious("{contact.details.name}'s number also came with {fraud}."))
-}
-
-pub fn fraud_label(supplier: Supplier, number: Int) -> Text {
-  "{reference(number)}, a fraudulent request for {supplier.profile.name}"
+  labels.map(label => serious("{contact.details.name}'s number also came with {label}."))
 }

@@ -3,6 +3,7 @@ import locale
 import router
 import unicode
 import widgets/combobox { Option, SearchableSelect }
+import ../../share/references { supplier_label }
 import ../../src/access { Action }
 import ../../src/account
 import ../../src/details { Channel }
@@ -90,7 +91,7 @@ fn matching(rows: [SupplierRow], typed: Str) -> List<Option> {
 }
 
 fn option_for(row: SupplierRow) -> Option {
-  Option { value: row.id, label: "{row.name} ({row.vendor_number})" }
+  Option { value: row.id, label: supplier_label(row.name, row.vendor_number) }
 }
 
 view ArrivalFields() {

@@ -9,7 +9,9 @@ import ./parts { NewRequestLink, StageBadge }
 view QueueScreen() at "/" in Shell {
   live me = await Server.account.me()
   live open = await Server.queue.open()
-  live takes_steps = @me.may.any(it => it is not :read_runs)
+
+  // A request only ever waits for a call or a decision, so auditors and admins never have a turn.
+  live takes_steps = @me.may.has(:call) or @me.may.has(:decide)
 
   <title>"Queue"</title>
   <header>
