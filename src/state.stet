@@ -196,121 +196,17 @@ pub State is saved_state.Stored {
   keeps_jobs = true
   staff_role = Role.admin.rank  // The lowest rank for an export that takes `Staff`.
 
-  // This runs after every change. If a rule is broken, nothing is saved.
+  // This runs after every change. If a rule is broken, nothing is saved. A `keeps_rule` is also
+  // proved of every mutation, by the `proved require` after it, and a `guard_rule` isn't.
   fn rules(before: State, after: State, edit tx: saved_state.Tx) {
-    State { names, suppliers, numbers, history, last_request, runs, run_files } = after
-
-    stays_sound = suppliers.all_changes(before.suppliers, (_, was, now) => {
-      not is_sound(register_of(was)) or is_sound(register_of(now))
-    })
-
-    kept_sound = tx.keeps_rule("a register stays sound", stays_sound)
-    proved require kept_sound
-
-    is_intact = suppliers.all_changes(before.suppliers, (_, was, now) => keeps_entries(was, now))
-    kept_entries = tx.keeps_rule("what has been entered is never rewritten", is_intact)
-    proved require kept_entries
-
-    kept_numbers = tx.keeps_rule(
-      "an account number is never rewritten",
-      numbers.all_old_rows(before.numbers, _ => false),
-    )
-    proved require kept_numbers
-
-    // Supplier.account takes the highest number to be the request that was entered last.
-    is_numbered = last_request >= before.last_request
-      and suppliers.all_changes(before.suppliers, (_, was, now) => {
-        changes.numbers_new_requests(
-          register_of(was),
-          register_of(now),
-          before.last_request,
-          last_request,
-        )
-      })
-
-    kept_numbering = tx.keeps_rule("requests are numbered as they're entered", is_numbered)
-    proved require kept_numbering
-
     actor = changes.Actor { id: tx.user_id, rank: tx.role, now: tx.now }
-    is_permitted = suppliers.all_changes(before.suppliers, (_, was, now) => {
-      (was?.profile == now?.profile or actor.is_clerk())
-        and changes.may_change_contacts(actor, register_of(was), register_of(now))
-        and changes.may_change_requests(actor, register_of(was), register_of(now))
-    })
+    entry_rules(before, after, edit tx)
+    step_rules(before, after, actor, edit tx)
+    history_rules(before, after, actor, edit tx)
+    run_rules(before, after, actor, edit tx)
 
-    kept_roles = tx.keeps_rule("people act in their own name, and within their role", is_permitted)
-    proved require kept_roles
-
-    moves_in_order = suppliers.all_changes(before.suppliers, (_, was, now) => {
-      changes.moves_are_in_order(register_of(was), register_of(now))
-        and changes.holds_have_cause(before, after, register_of(was), register_of(now))
-    })
-
-    kept_moves = tx.keeps_rule("a request's status moves in order", moves_in_order)
-    proved require kept_moves
-
-    stops_frauds = suppliers.all_changes(before.suppliers, (_, was, now) => {
-      changes.frauds_stop_their_accounts(after, register_of(was), register_of(now))
-    })
-
-    kept_frauds = tx.keeps_rule("a fraud leaves no change to its account confirmed", stops_frauds)
-    proved require kept_frauds
-
-    is_introduced = suppliers.all_changes(before.suppliers, (_, was, now) => {
-      changes.introductions_are_in_order(register_of(was), register_of(now))
-    })
-
-    kept_introductions = tx.keeps_rule("a new contact is properly introduced", is_introduced)
-    proved require kept_introductions
-
-    calls_in_order = suppliers.all_changes(before.suppliers, (_, was, now) => {
-      changes.calls_are_in_order(register_of(was), register_of(now))
-    })
-
-    kept_calls = tx.keeps_rule("a call is to someone safe, and has its effect", calls_in_order)
-    proved require kept_calls
-
-    only_grows = history.all_changes(before.history, (_, was, now) => {
-      was is none
-        and now is some(logged)
-        and actor.signed(logged.stamp)
-        and (actor.is_clerk() or actor.is_controller())
-    })
-
-    kept_history =
-      tx.keeps_rule("the history is only added to, by a clerk or a controller", only_grows)
-    proved require kept_history
-
-    is_logged = suppliers.all_changes(before.suppliers, (id, was, now) => {
-      audit.Save { before, after, supplier_id: id }.tells_of(was, now)
-    })
-
-    kept_log = tx.keeps_rule("every change to a supplier is in its history", is_logged)
-    proved require kept_log
-
-    is_described = suppliers.all_changes(before.suppliers, (id, was, now) => {
-      history.count_under(id) > before.history.count_under(id)
-        and audit.Save { before, after, supplier_id: id, checks_wording: true }.tells_of(was, now)
-    })
-
-    tx.guard_rule("the history's wording says what changed", is_described)
-
-    runs_in_order = runs.all_changes(before.runs, (_, was, now) => {
-      actor.is_controller() and run_changes.is_in_order(actor, was, now)
-    })
-
-    kept_runs = tx.keeps_rule("a run only moves forward, in a controller's own name", runs_in_order)
-    proved require kept_runs
-
-    are_payable =
-      runs.all_changes(before.runs, (_, _, now) => run_changes.approves_only_payable(after, now))
-    kept_payments = tx.keeps_rule("an approved payment agrees with the register", are_payable)
-    proved require kept_payments
-
-    files_stay = run_files.all_old_rows(before.run_files, _ => false)
-    kept_files = tx.keeps_rule("a run's file is never rewritten", files_stay)
-    proved require kept_files
-
+    // A new table won't compile until it's listed here, and it belongs on one side of this rule.
+    State { names, suppliers, numbers, history, last_request, runs, run_files } = after
     leaves_runs = runs.all_changes(before.runs, (_, _, _) => false)
       and run_files.all_changes(before.run_files, (_, _, _) => false)
     leaves_the_rest = last_request == before.last_request
@@ -335,6 +231,141 @@ pub State is saved_state.Stored {
     checks.guard_rule("every register is sound", all_sound)
   }
 }
+
+// ## The register's rules
+
+// What's on file stays sound, and is only added to.
+fn entry_rules(before: State, after: State, edit tx: saved_state.Tx) {
+  State { suppliers, numbers, last_request, .. } = after
+
+  // A proof starts from any rows at all, so it can only show that a sound register stays so.
+  stays_sound = suppliers.all_changes(before.suppliers, (_, was, now) => {
+    not is_sound(register_of(was)) or is_sound(register_of(now))
+  })
+
+  kept_sound = tx.keeps_rule("a register stays sound", stays_sound)
+  proved require kept_sound
+
+  is_intact = suppliers.all_changes(before.suppliers, (_, was, now) => keeps_entries(was, now))
+  kept_entries = tx.keeps_rule("what has been entered is never rewritten", is_intact)
+  proved require kept_entries
+
+  kept_numbers = tx.keeps_rule(
+    "an account number is never rewritten",
+    numbers.all_old_rows(before.numbers, _ => false),
+  )
+  proved require kept_numbers
+
+  // Supplier.account takes the highest number to be the request that was entered last.
+  is_numbered = last_request >= before.last_request
+    and suppliers.all_changes(before.suppliers, (_, was, now) => {
+      changes.numbers_new_requests(
+        register_of(was),
+        register_of(now),
+        before.last_request,
+        last_request,
+      )
+    })
+
+  kept_numbering = tx.keeps_rule("requests are numbered as they're entered", is_numbered)
+  proved require kept_numbering
+}
+
+// Each step is taken by the right person, in its turn, and has its whole effect.
+fn step_rules(before: State, after: State, actor: changes.Actor, edit tx: saved_state.Tx) {
+  State { suppliers, .. } = after
+  is_permitted = suppliers.all_changes(before.suppliers, (_, was, now) => {
+    (was?.profile == now?.profile or actor.is_clerk())
+      and changes.may_change_contacts(actor, register_of(was), register_of(now))
+      and changes.may_change_requests(actor, register_of(was), register_of(now))
+  })
+
+  kept_roles = tx.keeps_rule("people act in their own name, and within their role", is_permitted)
+  proved require kept_roles
+
+  moves_in_order = suppliers.all_changes(before.suppliers, (_, was, now) => {
+    changes.moves_are_in_order(register_of(was), register_of(now))
+      and changes.holds_have_cause(before, after, register_of(was), register_of(now))
+  })
+
+  kept_moves = tx.keeps_rule("a request's status moves in order", moves_in_order)
+  proved require kept_moves
+
+  stops_frauds = suppliers.all_changes(before.suppliers, (_, was, now) => {
+    changes.frauds_stop_their_accounts(after, register_of(was), register_of(now))
+  })
+
+  kept_frauds = tx.keeps_rule("a fraud leaves no change to its account confirmed", stops_frauds)
+  proved require kept_frauds
+
+  is_introduced = suppliers.all_changes(before.suppliers, (_, was, now) => {
+    changes.introductions_are_in_order(register_of(was), register_of(now))
+  })
+
+  kept_introductions = tx.keeps_rule("a new contact is properly introduced", is_introduced)
+  proved require kept_introductions
+
+  calls_in_order = suppliers.all_changes(before.suppliers, (_, was, now) => {
+    changes.calls_are_in_order(register_of(was), register_of(now))
+  })
+
+  kept_calls = tx.keeps_rule("a call is to someone safe, and has its effect", calls_in_order)
+  proved require kept_calls
+}
+
+// ## The history's rules
+
+fn history_rules(before: State, after: State, actor: changes.Actor, edit tx: saved_state.Tx) {
+  State { suppliers, history, .. } = after
+  only_grows = history.all_changes(before.history, (_, was, now) => {
+    was is none
+      and now is some(logged)
+      and actor.signed(logged.stamp)
+      and (actor.is_clerk() or actor.is_controller())
+  })
+
+  kept_history =
+    tx.keeps_rule("the history is only added to, by a clerk or a controller", only_grows)
+  proved require kept_history
+
+  is_logged = suppliers.all_changes(before.suppliers, (id, was, now) => {
+    audit.Save { before, after, supplier_id: id }.tells_of(was, now)
+  })
+
+  kept_log = tx.keeps_rule("every change to a supplier is in its history", is_logged)
+  proved require kept_log
+
+  // This is the same test with the events' words too, which is checked but not proved.
+  is_described = suppliers.all_changes(before.suppliers, (id, was, now) => {
+    history.count_under(id) > before.history.count_under(id)
+      and audit.Save { before, after, supplier_id: id, checks_wording: true }.tells_of(was, now)
+  })
+
+  tx.guard_rule("the history's wording says what changed", is_described)
+}
+
+// ## The rules of payment runs
+
+fn run_rules(before: State, after: State, actor: changes.Actor, edit tx: saved_state.Tx) {
+  State { runs, run_files, .. } = after
+  runs_in_order = runs.all_changes(before.runs, (_, was, now) => {
+    actor.is_controller() and run_changes.is_in_order(actor, was, now)
+  })
+
+  kept_runs = tx.keeps_rule("a run only moves forward, in a controller's own name", runs_in_order)
+  proved require kept_runs
+
+  are_payable =
+    runs.all_changes(before.runs, (_, _, now) => run_changes.approves_only_payable(after, now))
+  kept_payments = tx.keeps_rule("an approved payment agrees with the register", are_payable)
+  proved require kept_payments
+
+  files_stay = run_files.all_old_rows(before.run_files, _ => false)
+  kept_files = tx.keeps_rule("a run's file is never rewritten", files_stay)
+  proved require kept_files
+}
+
+// ## For the rules
 
 // A supplier that has yet to be added counts as having an empty register.
 fn register_of(supplier: Supplier?) -> Register { supplier?.register else Register {} }
