@@ -3,10 +3,7 @@
 import ../share/references { reference }
 import ./changes
 import ./history
-import ./hold_proofs { is_saved }
-import ./holds { Effect }
-import ./register { Call, Register, Request, Status }
-import ./soundness { only_reopens }
+import ./register { Register, Request, Status }
 import ./state { EventKind, State, Supplier }
 
 // One save, and a supplier that it changed. The wording has a rule of its own, which isn't proved.
@@ -79,42 +76,4 @@ fn Save.has_event(self, kind: EventKind, request: Int?, mentions: [Str]) -> Bool
       and event.request == request
       and (not @checks_wording or mentions.all(words => event.text.contains(words))))
   })
-}
-
-// A new request needs its own event, and one for any contact that it names.
-pub proof fn entry_is_told(before: State, after: State, was: Supplier, now: Supplier, number: Int) {
-  require after.history.has_same_origin(before.history) and was.profile == now.profile
-  require history.has_new(before, after, now.id, :request, number)
-  require not was.register.requests.has(number)
-  require every other, request in now.register.requests {
-    other == number or identical(was.register.requests.get(other), some(request))
-  }
-
-  require every id, contact in now.register.contacts {
-    if id < was.register.contacts.size {
-      contact == was.register.contacts[id]
-    } else {
-      contact.source == :request(number)
-        and history.has_new(before, after, now.id, :contact, number)
-    }
-  }
-
-  claim Save { before, after, supplier_id: now.id }.tells_of(was, now)
-}
-
-// A call needs its own event, and one for each change that it reopened.
-pub proof fn call_is_told(before: State, after: State, effect: Effect, number: Int, call: Call) {
-  spec was = effect.before
-  spec now = effect.after
-
-  require after.history.has_same_origin(before.history) and is_saved(before, after, effect)
-  require was.profile == now.profile and only_reopens(was.register, now.register, number)
-  require history.has_new(before, after, now.id, :call, number)
-  require 0 <= call.contact < now.register.contacts.size
-  require was.register.requests.get(number) is some(earlier)
-    and now.register.requests.get(number) is some(request)
-    and request.calls == earlier.calls + [call]
-    and (request.status == earlier.status or request.status is :confirmed(_) | :disputed)
-
-  claim Save { before, after, supplier_id: now.id }.tells_of(was, now)
 }

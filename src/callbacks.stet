@@ -3,14 +3,13 @@ import calls
 import server/backend { Tx, User }
 import ../share/references { reference }
 import ./access
-import ./audit
 import ./bank_accounts { has_number }
-import ./changes
 import ./details { AccountNumber, Note }
 import ./history
 import ./hold_proofs
 import ./holds { Effect }
 import ./register { Call, Outcome, Request }
+import ./save_proofs
 import ./state { Event, State }
 import ./steps
 
@@ -42,6 +41,7 @@ export mutation record(
     }
   }
 
+  // State.rules is proved of this mutation from this claim.
   claim if succeeds { hold_proofs.is_fair_save(old db, db, tx) }
 
   access.permit(tx, :call)
@@ -59,18 +59,7 @@ export mutation record(
   effect = Effect { before, after: supplier }
   event = Event { kind: :call, text, request: number, note }
   holds.save(edit db, edit tx, user, [copy effect], event)
-
-  // These steps show State.rules that only this supplier changed, and that its history says how.
-  prove hold_proofs.is_saved(old db, db, effect)
-  prove every id: Text {
-    id == effect.after.id or identical(db.suppliers.row(id), (old db).suppliers.row(id))
-  }
-
-  prove changes.holds_have_cause(old db, db, effect.before.register, effect.after.register)
-  prove changes.frauds_stop_their_accounts(db, effect.before.register, effect.after.register)
-  prove db.suppliers.differs_only_at(old db.suppliers, effect.after.id)
-  prove identical((old db).suppliers.row(effect.after.id), some(effect.before))
-  proof audit.call_is_told(old db, db, effect, number, call)
+  proof save_proofs.call_keeps_rules(old db, db, effect, number, call)
   outcome
 }
 

@@ -39,6 +39,8 @@ pub fn introduce(
   source: Source,
   person: ContactDetails,
 ) {
+  // State.rules asks that a register stays sound. Saying so here spares its proof a search through
+  // this function, for each mutation that calls it.
   claim if is_sound(old supplier.register) { is_sound(supplier.register) }
 
   contact = Contact { details: person, source, added: history.stamp(tx) }

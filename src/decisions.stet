@@ -127,6 +127,7 @@ export mutation rule_against(
     }
   }
 
+  // State.rules is proved of this mutation from this claim.
   claim if succeeds { hold_proofs.is_fair_save(old db, db, tx) }
 
   access.permit(tx, :decide)

@@ -6,7 +6,7 @@ import ./changes { Actor }
 import ./history
 import ./holds { Effect, Ruling }
 import ./register { Request, Stamp }
-import ./soundness { confirms_account, is_confirmed, is_sound, is_supported, only_reopens }
+import ./soundness { confirms_account, is_confirmed, is_supported, only_reopens, stays_sound }
 import ./state { State, Supplier }
 import ./verdicts { Verdict, is_held_though_trusted }
 
@@ -213,7 +213,8 @@ spec fn all_keep_rules(before: State, after: State, actor: Actor) -> Bool {
     }
 }
 
-// What State.rules asks of each supplier that has changed.
+// What State.rules asks of each supplier that has changed. `if rule() returns kept { kept }` says
+// that the rule is true if it returns at all, for the reason that `stays_sound` gives.
 spec fn keeps_rules(
   before: State,
   after: State,
@@ -225,7 +226,7 @@ spec fn keeps_rules(
   (earlier, later) = (was.register, now.register)
   was.profile == now.profile
     and identical(earlier.contacts, later.contacts)
-    and (if is_sound(earlier) returns held and is_sound(later) returns kept { kept or not held })
+    and stays_sound(earlier, later)
     and (if state.keeps_entries(was, now) returns kept { kept })
     and (if changes.numbers_new_requests(
       earlier, later, before.last_request, after.last_request,

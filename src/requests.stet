@@ -7,13 +7,12 @@ import ../share/references { reference }
 import ../share/stages { Stage }
 import ./access
 import ./account
-import ./audit
 import ./bank_accounts { check_leaves_out }
 import ./contacts
 import ./details { Arrival, BankDetails, ContactDetails }
 import ./history
 import ./register { Account, Request }
-import ./soundness { is_sound }
+import ./save_proofs
 import ./state { Event, State, Supplier }
 import ./steps
 
@@ -75,15 +74,9 @@ export mutation enter(
       and listed.source == :request(result)
   }
 
-  // State.rules needs this.
-  claim every id: Text {
-    if succeeds and db.suppliers.row(id) is some(now) {
-      (old db).suppliers.row(id) is some(was)
-        and if is_sound(was.register) returns held and is_sound(now.register) returns kept {
-          kept or not held
-        }
-    }
-  }
+  // Every register stays sound. State.rules asks for that, and saying it here saves its proof a
+  // long search through this mutation.
+  claim if succeeds { save_proofs.all_stay_sound(old db, db) }
 
   access.permit(tx, :enter)
   var supplier = access.supplier(db, user, supplier_id)
@@ -109,14 +102,7 @@ export mutation enter(
 
   spec after = supplier
   db.suppliers.put(supplier.id, supplier)
-
-  // These steps show State.rules that this supplier is still sound, that its history says how it
-  // changed, and that no other did.
-  proof soundness.trust_lasts(before.register, after.register, before.register.contacts.size)
-  proof audit.entry_is_told(old db, db, before, after, number)
-  prove db.suppliers.differs_only_at(old db.suppliers, after.id)
-  prove identical((old db).suppliers.row(after.id), some(before))
-  prove identical(db.suppliers.row(after.id), some(after))
+  proof save_proofs.entry_keeps_rules(old db, db, before, after, number)
   number
 }
 

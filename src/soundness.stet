@@ -49,6 +49,15 @@ pub fn confirmations_are_calls(register: Register) -> Bool {
 
 // ## For proofs
 
+// `is_sound` builds lists, so the prover can't take it that a call of it returns. `f() returns x`
+// names the answer if there is one, so this says: if both return, and the register was sound
+// before, then it's sound after. That's enough, since nothing is saved unless State.rules returns.
+pub spec fn stays_sound(before: Register, after: Register) -> Bool {
+  if is_sound(before) returns was_sound and is_sound(after) returns is_still_sound {
+    is_still_sound or not was_sound
+  }
+}
+
 pub spec fn chain_start(contacts: [Contact], id: Int) -> Origin {
   decreases max(id, 0)
 

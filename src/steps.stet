@@ -58,7 +58,8 @@ pub fn add_contact(edit register: Register, contact: Contact) {
     }
   }
 
-  // It keeps the rules of a save, if an independent source has its note.
+  // It keeps the rule of a save about new contacts, unless an independent source lacks its note,
+  // which contacts.add refuses. `soundness.stays_sound` explains `returns`.
   claim if changes.introductions_are_in_order(old register, register) returns kept {
     kept or (contact.source is :independent(_) and contact.details.note.is_blank())
   }
