@@ -36,7 +36,14 @@ None.
     done meanwhile.
 19. A run's entries in Activity agree with its page on who, when and how much.
 20. The supplier search never offers or picks a supplier that doesn't match.
-21. No clerk can vouch for a number that first came from a request that they entered.
+21. No clerk can vouch for a number that first came from a request that they entered. Vouching is
+    entering it from an independent source, and it's the only way to enter a number as trusted while
+    it's listed only for untrusted contacts. A clerk had a hand in an entry if they listed it, or
+    entered the request at which its chain begins. Here a chain doesn't run on through released
+    requests. They can't vouch if they had a hand in:
+    - any entry of the number, while none is trusted; or
+    - an entry from before any chain from an independent source had the number, whatever its
+      request's status, and whoever else has vouched.
 22. Closing a request and entering it again never hides that its account was denied, or that a vouched
     number came from it.
 
@@ -48,16 +55,18 @@ None.
 | Admin | Invite people, give roles and disable accounts. Admins can read the register, but not change it |
 
 ## Other rules
-- Nobody joins without an invitation.
-- A contact belongs to one supplier.
+### Suppliers and requests
 - An account is an IBAN with the right check digits, or a bank code followed by an account number.
-  Spacing and case don't matter, but the two forms of one account count as different numbers. So an
-  honest contact can cause a mismatch, and a fraud's account isn't recognized in its other form.
+  Spacing and case don't matter.
 - Check digits run from 02 to 98, so 00, 01 and 99 are wrong ones everywhere. An account that was saved
   with those stays saved, and on record, but a call can't match it. A run's line for it is Unreadable,
   even if it was loaded earlier, and one that was approved earlier stops that run's download. It takes
   a new request, for the right IBAN, to pay that supplier again. The two count as different numbers,
   so a fraud or a denial of the saved one isn't recognized in the right one.
+- The account on record is that of the released request that was entered last.
+- A mistyped vendor number can't be corrected. The supplier is added again under the right one, and
+  the wrong row stays, with its number.
+- The hold list has each vendor number as it was entered, less any spaces around it.
 - The search in "Enter a request" lists the suppliers whose label, such as "Birch (V-200)", contains
   what's in the field, ignoring case and the spaces around it, but not accents. One with exactly that
   vendor number goes first, and the rest keep their order. If none matches, it says so, and Enter picks
@@ -65,71 +74,63 @@ None.
 - A request is refused if it's dated in the future, if an open request for that supplier asks for the
   same account, or if its text, its sender, or its contact's name, job title or note has the last
   eight characters of that account's number, whatever spaces or marks are between them. So is any
-  account, including a supplier's first, whose holder or bank has them.
+  account, including a supplier's first, whose holder or bank has them. Other texts aren't checked,
+  since a clerk could then test guesses without leaving a trace.
 - A mistaken request is closed by a controller and entered again. A released one has to be sent back
   or denied first. A closed one can't be reopened, but can still be marked fraudulent.
   Until then its contacts don't count as first entries, so the corrected request can give them again.
-- A second clerk also records calls that get another number or no answer, while the request is open.
-- Any clerk can record a denial of an open or released request, by any contact who could confirm it.
-  The page shows what it will undo, but a denial is never refused because that has changed since.
-- Nobody can deny a change if it introduced them, or if they're trusted only because it's released.
-  So if CR-1 names Mal, who confirms CR-2, which names Nia, her denial of CR-1 is refused. The clerk
-  has to phone someone else, or ask a controller to send it back.
-- A denial cancels any confirmation, and no call can confirm the request until a controller sends it
-  back.
-- An open request has a serious warning for each other request of that supplier, for the same account,
-  that a contact has denied, whatever became of it. It names that request and everyone who denied it,
-  and undoes no confirmation or release. A mismatch isn't carried over, since that's how typos are found.
-- Sending a released change back, or recording its denial, also puts the changes that relied on it
-  back on hold. Each needs a new call and a new release.
-- Only a fraud spreads by account, and not a closing, a denial or a sending back. It holds a change
-  even if that has been replaced, and each one's page and history say why. None becomes fraudulent.
-  A change to its account can be confirmed again, and released with a reason. One that merely relied
-  on such a change needs a reason only if it has a serious warning of its own.
-- A controller sees all that a fraud will hold, by supplier, and that verdict is refused if the list
-  has changed since. Their other decisions don't depend on it.
-- A first account isn't held. While its number is the one on record, its supplier's page has a
-  serious warning that names each fraud that asked for it.
-- A fraud holds changes only at the moment that it's marked. Earlier verdicts aren't revisited, so
-  a change that one of those left released stays so, with no warning. A run stops payments to it.
-- The account on record is that of the released request that was entered last.
-- Releasing a change that has a serious warning takes a written reason.
 - A request's steps are headed "Confirm by phone" and "Release" until they're done.
-- Escape keeps what was typed in a decision's dialog, or the one that cancels a run, until the
-  controller leaves that page. Each dialog has its own text. Its Cancel or Keep button
-  discards that.
-- A contact from an independent source needs a note of where the number was found.
-- Two phone numbers count as the same if their last seven digits are, so a digit added at the end
-  makes a different number.
-- A number that's known only from a request that isn't released can be entered as trusted only from
-  an independent source, by a clerk who neither listed it nor entered the request at which its chain
-  begins. No other second entry can confirm the request that first gave the number.
-- If requests, or their contacts, gave a number before any chain from an independent source had it, no
-  clerk who entered one of those requests, or listed the number for one, may enter it from an
-  independent source. That holds whatever their status, and whoever else has vouched for it. Here a
-  chain begins at a request or an independent source, and doesn't run on through released requests.
-- README.md gives the warning about a vouched number. It's given for each request that the number was
-  known from, even if that was released when the clerk vouched, and has been sent back since.
-- Later entries of a vouched number carry its warning too, so listing it again doesn't shed that. The
-  exception is a later request's own contact, who gets none about a request that's closed.
-- That warning undoes no confirmation or release. Only an open request's page has "Warning signs", so
-  a released one shows it under its confirming contact, unless they've been retired.
-- One clerk's word on where a contact came from is enough. But a change has a serious warning if its
-  caller added the confirming contact, or anyone in that contact's chain, after the request was
-  entered. That's the whole chain that the page shows, which runs on through released requests.
+
+### Contacts and calls
+- A contact from an independent source needs a note of where the number was found. One clerk's word
+  on that is enough.
+- A number can confirm the request that first gave it only under an entry from an independent source.
 - Retiring a contact doesn't retire their number, since people share switchboards. Each other contact
   of that supplier who has the number gets a mild caution that names the retired one.
+- A second clerk also records calls that get another number or no answer, while the request is open.
+- Any clerk can record a denial of an open or released request, by any contact who could confirm it
+  and would be trusted without its release. So if CR-1 names Mal, who confirms CR-2, which names Nia,
+  neither can deny CR-1. A denial cancels any confirmation or release, and no call can confirm the
+  request until a controller sends it back. The page shows what it will undo, but it's never refused
+  because that has changed since.
+
+### Decisions
+- Sending a released change back, or recording its denial, also puts the changes that relied on it
+  back on hold. Each needs a new call and a new release.
+- Only a fraud spreads by account, and only at the moment that it's marked. It holds a change even if
+  that has been replaced, and each one's page and history say why. A change to its account can be
+  confirmed again, and released with a reason. One that merely relied on such a change needs a reason
+  only if it has a serious warning of its own. A change that an earlier version's verdict left
+  released stays so, with no warning, but a run stops payments to it.
+- A decision is refused if the request's status, calls or warnings, or what sending it back would undo,
+  have changed since the controller looked. Only a verdict of fraud also depends on the list of all
+  that a fraud will hold, by supplier's name.
 - A request's contacts are only those that it introduced. Someone who merely confirmed a fraud stays
   "Safe to phone", with a caution, until they're retired. The changes to other accounts that they
   confirmed stand, and whoever they introduced gets no caution. The same goes for a number that a
-  fraud gave, if it was on file first, has been found in an independent source, or is listed for
-  another supplier, since fakes quote real ones.
-- A supplier's first account needs no confirmation, since it's checked when the supplier is taken on.
-  So one clerk can add a second "Acme" with any account, under a vendor number such as V100 for V-100.
-- A mistyped vendor number can't be corrected. The supplier is added again under the right one, and
-  the wrong row stays, with its number.
-- Later notes and contacts aren't checked for an account number, and nor is a phone number, since a
-  clerk could then test guesses at it without leaving a trace.
+  fraud gave, if it was on file first or has been found in an independent source, since fakes quote
+  real ones.
+- Escape keeps what was typed in a decision's dialog, or the one that cancels a run, until the
+  controller leaves that page. Each dialog has its own text. Its Cancel or Keep button discards that.
+
+### Warnings
+- Releasing a change that has a serious warning takes a written reason. A warning undoes no
+  confirmation or release.
+- **A vouched number.** Where a clerk vouched for a number that was known only from requests, every
+  change that's confirmed through that entry, at any depth, has a serious warning that names each of
+  those requests while it isn't released, even if it was when they vouched. For a closed request,
+  that's for good. Later entries of the number carry the warning too, so listing it again doesn't shed
+  that. The exception is a later request's own contact, who gets none about a request that's closed.
+  Only an open request's page has "Warning signs", so a released one shows this warning under its
+  confirming contact, unless they've been retired.
+- **A denied account.** An open request has a serious warning for each other request of that supplier,
+  for the same account, that a contact has denied, whatever became of it. It names that request and
+  everyone who denied it. A mismatch isn't carried over, since that's how typos are found.
+- **The caller's own contact.** A change has a serious warning if its caller added the confirming
+  contact, or anyone in that contact's chain, after the request was entered. That's the whole chain
+  that the page shows, which runs on through released requests.
+- **A first account** isn't held by a fraud. While its number is the one on record, its supplier's page
+  has a serious warning that names each fraud that asked for it.
 
 ### Payment runs
 - A file is comma-separated. Its header has "Vendor number", "Account" and "Amount" once each, in any
@@ -156,8 +157,9 @@ None.
 - Any controller can approve a run's Pay lines, if it has any, even the one who loaded it. That's
   refused if any line's result isn't what they saw, including the requests that it names and the
   account on record that it shows. A supplier's new name doesn't count.
-- The download is refused while any approved payment would be stopped, and works again once none
-  would. Downloads aren't recorded.
+- The download has the header and the approved lines, with every cell as it was loaded. It has CR LF
+  line ends, no byte order mark, and quotes only where they're needed. It's refused while any approved
+  payment would be stopped, and works again once none would. Downloads aren't recorded.
 - Cancelling takes a reason. It's refused if the run has been approved since the controller looked.
   A cancelled run's page doesn't say which payments would now be stopped.
 - A downloaded run can be cancelled, since a bank may reject a file. That takes its payments off the
@@ -168,10 +170,8 @@ None.
 
 ### Activity
 - Controllers and auditors get an entry for each loading, approval and cancellation of a run, which
-  links to that run. Clerks and admins get only the register's entries, by rule 17.
-- They read "loaded PR-1, with 3 lines", "approved PR-1: 2 payments, for 150.30" and "cancelled PR-1",
-  which has its reason as a note. Cancelling leaves the earlier ones as they were. A download or a
-  refused step has no entry.
+  links to that run. They read "loaded PR-1, with 3 lines", "approved PR-1: 2 payments, for 150.30" and
+  "cancelled PR-1", which has its reason as a note. A download or a refused step has no entry.
 - Entries go by time, newest first. At one instant, runs go above the register's entries, and a later
   run above an earlier one. The register's entries always keep their order, and so do a run's own
   steps, even if the clock was set back between them.
