@@ -82,6 +82,8 @@ pub fn Status.confirmation(self) -> Call? {
 // Two contacts have the same number just if they have the same line.
 pub fn Contact.line(self) -> Text { phones.line_key(@details.phone) }
 
+pub fn Contact.is_on(self, line: Str) -> Bool { @line() == line }
+
 // The ids of the contacts on a line, earliest first.
 pub fn Register.entries_on(self, line: Str) -> List<Int> {
   claim every id: Int {
@@ -96,7 +98,7 @@ pub fn Register.entries_on(self, line: Str) -> List<Int> {
 
   var ids = List<Int>()
   for id, contact in @contacts {
-    if contact.line() == line { ids.push(id) }
+    if contact.is_on(line) { ids.push(id) }
   }
 
   ids
@@ -203,7 +205,8 @@ pub fn Register.phone_came_with(self, contact: Int, request: Int) -> Bool {
   claim result == first_came_with(@contacts, contact, request)
 
   listed = @contacts.get(contact) else return false
-  first = @entries_on(listed.line())[0]
+  line = listed.line()
+  first = @contacts.find_where(it => it.is_on(line)) else return false
   origin(@contacts, first) == :request(request)
 }
 

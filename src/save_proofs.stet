@@ -10,8 +10,8 @@ import ./soundness { only_reopens, stays_sound }
 import ./state { State, Supplier }
 import ./verdicts { is_held_though_trusted }
 
-// A save replaced just one supplier's row. Both lemmas require this, so each mutation proves it once,
-// and the proof of each rule needn't find it again.
+// A save replaced just one supplier's row. Both lemmas require this, so each mutation proves it
+// once, and the proof of each rule needn't find it again.
 spec fn replaces(before: State, after: State, was: Supplier, now: Supplier) -> Bool {
   after.suppliers.differs_only_at(before.suppliers, now.id)
     and identical(before.suppliers.row(now.id), some(was))

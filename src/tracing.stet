@@ -111,7 +111,7 @@ pub fn standing(register: Register, contact: Int, about: Topic?) -> Standing {
 
 // Why a contact may or may not be phoned, about one request or in general.
 pub fn explain(register: Register, contact: Int, about: Topic?) -> Text {
-  if standing(register, contact, about) is :retired {
+  if register.contacts[contact].is_retired and standing(register, contact, about) is :retired {
     return "No longer a contact for this supplier."
   }
 

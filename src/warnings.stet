@@ -203,13 +203,17 @@ pub fn of_contact(
 // The number may have been retired because it was stolen.
 pub fn about_retired_number(register: Register, id: Int) -> List<Warning> {
   contact = register.contacts[id]
-  register.entries_on(contact.line()).filter_map(entry => {
-    other = register.contacts[entry]
-    if entry == id or not other.is_retired { return none }
-    some(Warning {
-      text: "{contact.details.name} has the same number as {other.details.name}, who was retired.",
-    })
-  })
+  line = contact.line()
+  var found = List<Warning>()
+  for other_id, other in register.contacts {
+    if other_id != id and other.is_retired and other.is_on(line) {
+      found.push(Warning {
+        text: "{contact.details.name} has the same number as {other.details.name}, who was retired.",
+      })
+    }
+  }
+
+  found
 }
 
 fn about_timing(register: Register, id: Int, number: Int) -> List<Warning> {
@@ -254,8 +258,9 @@ fn about_phone(db: State, user: User, contact: Contact) -> List<Warning> {
   line = contact.line()
   var labels = List<Text>()
   for supplier in access.suppliers_defrauded_from(db, user, line) {
-    for id in supplier.register.entries_on(line) {
+    for id, other in supplier.register.contacts {
       fraud = supplier.register.fraud_behind(id) else continue
+      if not other.is_on(line) { continue }
       label = fraud_label(fraud, supplier.profile.name)
       if not labels.has(label) { labels.push(label) }
     }
