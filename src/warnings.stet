@@ -35,6 +35,12 @@ pub fn of_request(db: State, user: User, supplier: Supplier, number: Int) -> Lis
     + about_other_denials(supplier.register, number)
     + about_confirmer(db, user, supplier, number)
     + about_the_change(supplier, number)
+
+  // Without this step, the first claim takes a long search.
+  prove if about_calls(supplier, number) returns from_calls {
+    every warning in from_calls { found.has(warning) }
+  }
+
   found.sort_by(warning => not warning.is_serious)
   found
 }
